@@ -1,0 +1,3 @@
+// Uncached file reads and writes, on a device that finishes its commands in any order.
+
+pub module
