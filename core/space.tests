@@ -1,0 +1,57 @@
+import random
+
+fn span(start: Int, end: Int) -> Span { Span { start, end } }
+
+test "the first extent starts the disk, and later ones leave their neighbors room to grow" {
+  var space = Space.new(span(10, 112))
+  expect space.take_anywhere(2, 0) == span(10, 12)
+  expect space.take_anywhere(2, 0) == span(61, 63)
+  expect space.take_from(span(12, 100)) == span(12, 61)
+  expect space.take_from(span(62, 64)) is none
+}
+
+test "room is left for the blocks that come earlier in the file, if there's enough" {
+  var space = Space.new(span(0, 100))
+  expect space.take_anywhere(1, 99) == span(99, 100)
+  expect space.take_anywhere(1, 99) == span(0, 1)
+}
+
+test "it agrees with a flag for each block" (seed: Int) {
+  var rng = random.new(seed), space = Space.new(span(0, 40)), is_free = List.filled(40, true)
+  var held = List<Span>()
+  for _ in 0..80 {
+    var taken: Span? = none
+    match rng.below(3) {
+      0 => {
+        start = rng.between(-2, 42)
+        wanted = span(start, start + rng.between(1, 6))
+        var end = start
+        while end < wanted.end and is_free.get(end) == true { end += 1 }
+        taken = space.take_from(wanted)
+        expect taken == if end > start { some(span(start, end)) } else { none }
+      }
+      1 => if is_free.has(true) {
+        count = rng.between(1, 9)
+        largest = is_free.split_where(flag => not flag).map(run => run.size).max() else 0
+        taken = space.take_anywhere(count, rng.below(9))
+        expect taken?.count() == min(count, largest)
+      }
+      else => if not held.is_empty() {
+        released = held.swap_remove(rng.below(held.size))
+        space.release(released)
+        is_free[released.start..released.end].fill(true)
+      }
+    }
+
+    if taken is some(blocks) {
+      expect not is_free[blocks.start..blocks.end].has(false)
+      is_free[blocks.start..blocks.end].fill(false)
+      held.push(blocks)
+    }
+
+    expect space.free_count == is_free.count(flag => flag)
+  }
+
+  for blocks in held { space.release(blocks) }
+  expect space.by_size.keys() == [(40, 0)]
+}
