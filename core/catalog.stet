@@ -1,0 +1,109 @@
+// What a volume knows about its files: their lengths, where their blocks are on the device, and
+// which of those have been written. Nothing here touches the device.
+
+import ./runs { RunMap }
+import ./space { Space }
+import ./span { Span }
+
+pub type FileId = u32
+
+// Why a call was turned down. A call that's refused changes nothing.
+pub table Refusal | message: Str {
+  no_such_file    | "there's no such file"
+  file_exists     | "the file already exists"
+  too_many_files  | "the volume already has the max_files that it was formatted with"
+  no_space        | "the device hasn't enough free blocks"
+}
+
+Refusal is Shown {
+  fn text(self) -> Text { @message }
+}
+
+// A block's number on the device is its number in the file plus `shift`. So two neighboring extents
+// can be joined exactly if their placements are equal.
+//
+// Until a block is written, the device still holds its previous owner's bytes there.
+pub data Placement { shift: Int, is_written: Bool }
+
+pub type File { pub readonly length: Int, pub readonly extents: RunMap<Placement> }
+
+pub type Catalog {
+  pub readonly files: Map<FileId, File> = Map(),
+  pub readonly space: Space,
+  max_files: Int,
+}
+
+pub fn Catalog.new(data_blocks: Span, max_files: Int) -> Catalog {
+  Catalog { space: Space.new(data_blocks), max_files }
+}
+
+pub fn Catalog.file(self, id: FileId) -> read File fails Refusal {
+  @files.get(id) else fail :no_such_file
+}
+
+pub fn Catalog.create(edit self, id: FileId) fails Refusal {
+  if @files.has(id) { fail :file_exists }
+  if @files.size >= @max_files { fail :too_many_files }
+  @files[id] = File { length: 0, extents: RunMap.new() }
+}
+
+// Gives each of these blocks that has no place on the device an unwritten one.
+pub fn Catalog.reserve(edit self, id: FileId, blocks: Span) fails Refusal {
+  edit file = @files.get(id) else fail :no_such_file
+  if blocks.count() > @space.free_count and file.hole_count(blocks) > @space.free_count {
+    fail :no_space
+  }
+
+  var rest = blocks
+  while not rest.is_empty() {
+    part = file.extents.first_part(rest)
+    if part.value is not none {
+      rest = rest.after(part.span)
+      continue
+    }
+
+    taken = file.place(part.span, edit @space)
+    shift = taken.start - rest.start
+    placed = taken.shifted(-shift)
+    file.extents.set(placed, Placement { shift, is_written: false })
+    rest = rest.after(placed)
+  }
+}
+
+// Records that the device has written these blocks in full. They all have this shift.
+pub fn Catalog.mark_written(edit self, id: FileId, blocks: Span, shift: Int) {
+  edit file = @files.get(id) else panic("a file outlives its requests")
+  part = file.extents.first_part(blocks)
+  written = Placement { shift, is_written: true }
+  if part.span == blocks and part.value == written { return }
+  file.extents.set(blocks, written)
+}
+
+// Moves a file's length forward to `end`, unless it's already there.
+pub fn Catalog.lengthen(edit self, id: FileId, end: Int) {
+  edit file = @files.get(id) else panic("a file outlives its requests")
+  if end > file.length { file.length = end }
+}
+
+fn File.hole_count(self, blocks: Span) -> Int {
+  var count = 0, rest = blocks
+  while not rest.is_empty() {
+    part = @extents.first_part(rest)
+    if part.value is none { count += part.span.count() }
+    rest = rest.after(part.span)
+  }
+
+  count
+}
+
+// Takes device blocks for a first part of a hole. It prefers those in line with a neighboring
+// extent, however far off, so that the two join once the blocks between them are filled.
+fn File.place(self, hole: Span, edit space: Space) -> Span {
+  left = @extents.before(hole.start)
+  for neighbor in [left, @extents.at_or_after(hole.end)] {
+    shift = neighbor?.value.shift else continue
+    if space.take_from(hole.shifted(shift)) is some(taken) { return taken }
+  }
+
+  space.take_anywhere(hole.count(), lead: hole.start - (left?.span.end else 0))
+}

@@ -1,0 +1,62 @@
+import random
+
+fn span(start: Int, end: Int) -> Span { Span { start, end } }
+
+fn catalog_of(block_count: Int, file_count: u32) -> Catalog {
+  var catalog = Catalog.new(span(100, 100 + block_count), Int(file_count))
+  for id in 0..file_count { catalog.create(u32(id)) }
+  catalog
+}
+
+// A letter for each block of each extent: w if it's written, and u if it isn't.
+fn Catalog.picture(self, id: FileId) -> Text {
+  @file(id).extents
+    .list()
+    .map(run => (if run.value.is_written { "w" } else { "u" }).repeat(run.span.count()))
+    .join(" ")
+}
+
+test "an unwritten extent splits as its parts are written, and ends as one again" {
+  var catalog = catalog_of(50, 1)
+  catalog.reserve(0, span(0, 6))
+  expect catalog.picture(0) == "uuuuuu"
+  catalog.mark_written(0, span(2, 3), 100)
+  expect catalog.picture(0) == "uu w uuu"
+  catalog.mark_written(0, span(4, 6), 100)
+  expect catalog.picture(0) == "uu w u ww"
+  catalog.mark_written(0, span(0, 4), 100)
+  expect catalog.picture(0) == "wwwwww"
+}
+
+test "reserving fills only the holes, and does nothing if they don't all fit" {
+  var catalog = catalog_of(6, 1)
+  catalog.reserve(0, span(2, 4))
+  catalog.mark_written(0, span(2, 4), 100)
+  expect catalog.reserve(0, span(0, 7)) fails :no_space
+  expect catalog.picture(0) == "ww" and catalog.space.free_count == 4
+
+  catalog.reserve(0, span(0, 6))
+  expect catalog.picture(0) == "uu ww uu" and catalog.space.free_count == 0
+}
+
+test "files that are filled side by side, in any order, have one extent each" (seed: Int) {
+  var catalog = catalog_of(1000, 3), rng = random.new(seed)
+  var order = List.filled_by(3 * 60, i => (u32(i % 3), i / 3))
+  rng.shuffle(edit order)
+  for (id, block) in order { catalog.reserve(id, span(block, block + 1)) }
+  for _, file in catalog.files { expect file.extents.list().size == 1 }
+}
+
+test "the length never moves back" {
+  var catalog = catalog_of(1, 1)
+  catalog.lengthen(0, 900)
+  catalog.lengthen(0, 100)
+  expect catalog.file(0).length == 900
+}
+
+test "refusals" {
+  var catalog = catalog_of(1, 1)
+  expect catalog.create(0) fails :file_exists
+  expect catalog.create(1) fails :too_many_files
+  expect catalog.reserve(1, span(0, 1)) fails :no_such_file
+}
