@@ -41,6 +41,11 @@ pub fn Catalog.file(self, id: FileId) -> read File fails Refusal {
   @files.get(id) else fail :no_such_file
 }
 
+// Returns a file that has a request in progress.
+pub fn Catalog.open_file(self, id: FileId) -> read File {
+  @files.get(id) else panic("a file outlives its requests")
+}
+
 pub fn Catalog.create(edit self, id: FileId) fails Refusal {
   if @files.has(id) { fail :file_exists }
   if @files.size >= @max_files { fail :too_many_files }
@@ -83,6 +88,25 @@ pub fn Catalog.mark_written(edit self, id: FileId, blocks: Span, shift: Int) {
 pub fn Catalog.lengthen(edit self, id: FileId, end: Int) {
   edit file = @files.get(id) else panic("a file outlives its requests")
   if end > file.length { file.length = end }
+}
+
+pub fn File.is_written(self, block: Int) -> Bool {
+  @extents.first_part(Span { start: block, end: block + 1 }).value?.is_written else false
+}
+
+// Returns the longest first part of a span that's consecutive on the device, written or not, and
+// its shift. If the span starts with a hole, it returns that, and no shift.
+pub fn File.first_stretch(self, blocks: Span) -> (Span, Int?) {
+  first = @extents.first_part(blocks)
+  shift = first.value?.shift
+  var stretch = first.span
+  while stretch.end < blocks.end {
+    next = @extents.first_part(blocks.after(stretch))
+    if next.value?.shift != shift { break }
+    stretch.end = next.span.end
+  }
+
+  (stretch, shift)
 }
 
 fn File.hole_count(self, blocks: Span) -> Int {

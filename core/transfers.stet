@@ -1,0 +1,263 @@
+// The reads and writes that are in progress.
+//
+// A request is cut into pieces, each of which is consecutive on the device and either has its
+// blocks to itself or stands in line behind one earlier piece. A piece lies wholly within the one
+// that it waits for, so all that's ahead of it, however indirectly, shares its every block.
+
+import ../device { Device, Reply }
+import ./catalog { Catalog, File, FileId }
+import ./edges
+import ./outcome { Ending, Outcome, RequestId }
+import ./runs { RunMap }
+import ./slab { Slab }
+import ./span { Span, covering }
+
+// A request for the bytes from `start` up to `end`.
+pub data Access { id: RequestId, file: FileId, start: Int, end: Int }
+
+type Request {
+  access: Access,
+  is_write: Bool,
+  pieces_left: Int = 0,
+  has_failed: Bool = false,
+
+  // A write's bytes, until its pieces have them. For a read, what has been fetched so far.
+  bytes: List<u8> = [],
+}
+
+type Piece {
+  request: Int,
+  blocks: Span,
+  shift: Int,
+  commands_left: Int = 0,
+  has_failed: Bool = false,
+  waiters: List<Int> = [],
+
+  // A write's whole blocks, and how many bytes at each end of them aren't its own.
+  bytes: List<u8> = [],
+  front: Size = 0,
+  back: Size = 0,
+}
+
+// What a command is for. The numbers are blocks of the file.
+type Purpose = fetch(Int) | fetch_edge(Int) | store
+
+type Command { piece: Int, purpose: Purpose }
+
+pub type Transfers {
+  block_size: Int,
+  requests: Slab<Request> = Slab.new(),
+  pieces: Slab<Piece> = Slab.new(),
+  commands: Slab<Command> = Slab.new(),  // A command's slot is its tag.
+  last_in_line: Map<FileId, RunMap<Int>> = Map(),  // The newest unfinished piece on each block.
+  ready: Deque<Int> = Deque(),  // Pieces whose turn has come. It's empty between calls.
+
+  // The requests that have ended, until they're collected.
+  pub outcomes: Deque<Outcome> = Deque(),
+}
+
+pub fn Transfers.new(block_size: Int) -> Transfers { Transfers { block_size } }
+
+// Submits a write, whose blocks have been reserved.
+pub fn Transfers.write(edit self, access: Access, take bytes: List<u8>, edit catalog: Catalog) {
+  require bytes.size == access.end - access.start
+
+  @submit(Request { access, is_write: true, bytes }, edit catalog)
+}
+
+pub fn Transfers.read(edit self, access: Access, edit catalog: Catalog) {
+  @submit(Request { access, is_write: false }, edit catalog)
+}
+
+// Takes the device's reply to one of the commands that were started here.
+pub fn Transfers.complete(edit self, tag: Int, take reply: Reply, edit catalog: Catalog) {
+  command = @commands.remove(tag)
+  edit piece = @pieces.at(command.piece)
+  piece.commands_left -= 1
+  match (command.purpose, take reply) {
+    (_, :failed) => piece.has_failed = true
+    (:fetch(block), :bytes(stored)) =>
+      @requests.at(piece.request).gather(block * @block_size, stored)
+    (:fetch_edge(block), :bytes(stored)) => piece.keep_edges(block, stored)
+    (:store, :done) => {
+      catalog.mark_written(@requests.at(piece.request).access.file, piece.blocks, piece.shift)
+    }
+    else => panic("the device's reply doesn't suit its command")
+  }
+
+  if piece.commands_left > 0 { return }
+  if command.purpose is :fetch_edge(_) and not piece.has_failed {
+    @start_store(command.piece)
+  } else {
+    @finish_piece(command.piece, edit catalog)
+    @start_ready(edit catalog)
+  }
+}
+
+fn Transfers.submit(edit self, take request: Request, edit catalog: Catalog) {
+  access = request.access
+  slot = @requests.add(request)
+  if access.start < access.end {
+    var rest = covering(access.start, access.end, @block_size)
+    while not rest.is_empty() {
+      // Only a read meets holes. Every earlier write has reserved its blocks, so a hole is zeros.
+      (blocks, maybe_shift) = catalog.open_file(access.file).first_stretch(rest)
+      if maybe_shift is some(shift) { @line_up(slot, access.file, blocks, shift) }
+      rest = rest.after(blocks)
+    }
+  }
+
+  @requests.at(slot).bytes = []
+  if @requests.at(slot).pieces_left == 0 { @finish_request(slot, edit catalog) }
+  @start_ready(edit catalog)
+}
+
+// Makes a piece for each part of these blocks that has a different piece last in line, or none.
+fn Transfers.line_up(edit self, request_slot: Int, file: FileId, blocks: Span, shift: Int) {
+  edit request = @requests.at(request_slot)
+  edit line = @last_in_line.get_or_insert_by(file, () => RunMap.new())
+  var rest = blocks
+  while not rest.is_empty() {
+    part = line.first_part(rest)
+    var piece = Piece { request: request_slot, blocks: part.span, shift }
+    if request.is_write { request.share_bytes(edit piece, @block_size) }
+    request.pieces_left += 1
+
+    slot = @pieces.add(piece)
+    line.set(part.span, slot)
+    if part.value is some(ahead) {
+      @pieces.at(ahead).waiters.push(slot)
+    } else {
+      @ready.push_back(slot)
+    }
+
+    rest = rest.after(part.span)
+  }
+}
+
+// Only now are the pieces' blocks known to be written or not, since that depends on how the pieces
+// ahead of them ended.
+fn Transfers.start_ready(edit self, edit catalog: Catalog) {
+  while @ready.pop_front() is some(slot) {
+    request = @pieces.at(slot).request
+    id = @requests.at(request).access.file
+    if @requests.at(request).is_write {
+      @fetch_edges(slot, catalog.open_file(id))
+      if @pieces.at(slot).commands_left == 0 { @start_store(slot) }
+    } else {
+      @fetch_written(slot, catalog.open_file(id))
+      if @pieces.at(slot).commands_left == 0 { @finish_piece(slot, edit catalog) }
+    }
+  }
+}
+
+// An edge in an unwritten block keeps the zeros that it was padded with.
+fn Transfers.fetch_edges(edit self, slot: Int, file: File) {
+  piece = @pieces.at(slot)
+  (first, last, shift) = (piece.blocks.start, piece.blocks.end - 1, piece.shift)
+  keeps_front = piece.front > 0 and file.is_written(first)
+  keeps_back = piece.back > 0 and file.is_written(last)
+  if keeps_front {
+    Device.start_read(@new_tag(slot, :fetch_edge(first)), first + shift, 1)
+  }
+
+  if keeps_back and not (keeps_front and first == last) {
+    Device.start_read(@new_tag(slot, :fetch_edge(last)), last + shift, 1)
+  }
+}
+
+// Unwritten blocks are never read from the device.
+fn Transfers.fetch_written(edit self, slot: Int, file: File) {
+  var rest = @pieces.at(slot).blocks
+  while not rest.is_empty() {
+    part = file.extents.first_part(rest)
+    if part.value is some(placement) and placement.is_written {
+      tag = @new_tag(slot, :fetch(rest.start))
+      Device.start_read(tag, rest.start + placement.shift, part.span.count())
+    }
+
+    rest = rest.after(part.span)
+  }
+}
+
+fn Transfers.start_store(edit self, slot: Int) {
+  tag = @new_tag(slot, :store)
+  edit piece = @pieces.at(slot)
+  Device.start_write(tag, piece.blocks.start + piece.shift, piece.bytes.take())
+}
+
+fn Transfers.new_tag(edit self, piece: Int, purpose: Purpose) -> Int {
+  @pieces.at(piece).commands_left += 1
+  @commands.add(Command { piece, purpose })
+}
+
+fn Transfers.finish_piece(edit self, slot: Int, edit catalog: Catalog) {
+  piece = @pieces.remove(slot)
+  edit request = @requests.at(piece.request)
+  edit line = @last_in_line.get(request.access.file) else panic("the piece is in its file's line")
+
+  // The waiters' blocks pass to them, and the rest become free.
+  var free_from = piece.blocks.start
+  for blocks in piece.waiters
+      .map(waiter => @pieces.at(waiter).blocks)
+      .sorted_by(each => each.start) {
+    if free_from < blocks.start { line.clear(Span { start: free_from, end: blocks.start }) }
+    free_from = blocks.end
+  }
+
+  if free_from < piece.blocks.end { line.clear(Span { ..piece.blocks, start: free_from }) }
+  for waiter in piece.waiters { @ready.push_back(waiter) }
+
+  if piece.has_failed { request.has_failed = true }
+  request.pieces_left -= 1
+  if request.pieces_left == 0 { @finish_request(piece.request, edit catalog) }
+}
+
+fn Transfers.finish_request(edit self, slot: Int, edit catalog: Catalog) {
+  var request = @requests.remove(slot)
+  access = request.access
+  ending: Ending = if request.has_failed {
+    :failed
+  } else if request.is_write {
+    if access.start < access.end { catalog.lengthen(access.file, access.end) }
+    :written
+  } else {
+    request.bytes.grow_to(access.end - access.start, 0)
+    :bytes(take request.bytes)
+  }
+
+  @outcomes.push_back(Outcome { request: access.id, ending })
+}
+
+// Gives a piece its share of a write's bytes. If that's all of them, they aren't copied.
+fn Request.share_bytes(edit self, edit piece: Piece, block_size: Int) {
+  (low, high) = (piece.blocks.start * block_size, piece.blocks.end * block_size)
+  (start, end) = (max(low, @access.start), min(high, @access.end))
+  share = if end - start == @bytes.size {
+    @bytes.take()
+  } else {
+    copy @bytes[start - @access.start..end - @access.start]
+  }
+
+  piece.front = start - low
+  piece.back = high - end
+  piece.bytes = edges.padded(share, piece.front, piece.back)
+}
+
+// Adds to a read what it asked for of some blocks, which start at the byte `low` of the file.
+fn Request.gather(edit self, low: Int, take stored: List<u8>) {
+  high = low + stored.size
+  if low == @access.start and high == @access.end {
+    @bytes = stored
+    return
+  }
+
+  (start, end) = (max(low, @access.start), min(high, @access.end))
+  @bytes.grow_to(@access.end - @access.start, 0)
+  @bytes[start - @access.start..end - @access.start].copy_from(stored[start - low..end - low])
+}
+
+fn Piece.keep_edges(edit self, block: Int, stored: [u8]) {
+  if block == @blocks.start { edges.keep_front(edit @bytes, @front, stored) }
+  if block == @blocks.end - 1 { edges.keep_back(edit @bytes, @back, stored) }
+}
