@@ -34,3 +34,17 @@ pub port Device {
   // Waits for a completion. It's only called while a command is outstanding.
   wait() within forever -> Completion
 }
+
+// A wait for the device ended without a completion, as it does when its task is canceled.
+pub data Interrupted {}
+
+Interrupted is Shown {
+  fn text(self) -> Text { "the wait for the device was interrupted" }
+}
+
+internal fn next_completion() -> Completion fails Interrupted {
+  match Device.wait() {
+    :ok(completion) => completion
+    :timed_out | :canceled | :malformed => fail Interrupted {}
+  }
+}

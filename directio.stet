@@ -1,3 +1,126 @@
 // Uncached file reads and writes, on a device that finishes its commands in any order.
+//
+// `write` and `read` submit a request and return its number at once. `poll` and `wait` pass the
+// device's completions to the volume, and return each request's outcome as it ends.
 
 pub module
+
+import ./core/catalog { Catalog }
+import ./core/outcome
+import ./core/span { Span, covering }
+import ./core/transfers { Access, Transfers }
+import ./device { Completion, Device }
+
+// A file is named by a number that its creator chooses.
+pub type FileId = catalog.FileId
+pub type Refusal = catalog.Refusal
+pub type RequestId = outcome.RequestId
+pub type Ending = outcome.Ending
+pub type Outcome = outcome.Outcome
+pub type Interrupted = device.Interrupted
+
+// A run of a file's blocks that are consecutive on the device. Unwritten blocks read as zeros.
+pub data Extent { file_block: Int, device_block: Int, count: Int, is_written: Bool }
+
+// The files on one device. Every call has to have that device as the provider of Device, and
+// nothing else may use it meanwhile.
+pub unique type Volume {
+  pub readonly block_size: Int,
+  catalog: Catalog,
+  transfers: Transfers,
+  next_request: RequestId = 0,
+}
+
+// Starts an empty volume that covers the device.
+pub fn Volume.format(max_files: u32 = 1024) -> Volume uses device.Device {
+  geometry = Device.geometry()
+  Volume {
+    block_size: geometry.block_size,
+    catalog: Catalog.new(Span { start: 0, end: geometry.block_count }, max_files),
+    transfers: Transfers.new(geometry.block_size),
+  }
+}
+
+pub fn Volume.create(edit self, file: FileId) fails Refusal { @catalog.create(file) }
+
+// Sets blocks aside for a range of bytes, so that writes there can't be refused for lack of space.
+// They read as zeros, and the file's length doesn't change.
+pub fn Volume.reserve(edit self, file: FileId, offset: Int, size: Int) fails Refusal {
+  check_range(offset, size)
+  _ = @catalog.file(file)
+  if size > 0 {
+    @catalog.reserve(file, covering(offset, offset + size, @block_size))
+  }
+}
+
+// Submits a write, of any size at any offset. If it succeeds, the file's length moves forward to
+// its end. If it fails, any of its bytes may have been written, and the length stays.
+pub fn Volume.write(edit self, file: FileId, offset: Int, take bytes: List<u8>) -> RequestId
+    fails Refusal uses device.Device {
+  @reserve(file, offset, bytes.size)
+  id = @new_request()
+  access = Access { id, file, start: offset, end: offset + bytes.size }
+  @transfers.write(access, bytes, edit @catalog)
+  id
+}
+
+// Submits a read, which stops at the length that the file has now. Within that length, it sees
+// every write that was submitted before it, and none that's submitted after it.
+pub fn Volume.read(edit self, file: FileId, offset: Int, size: Int) -> RequestId fails Refusal
+    uses device.Device {
+  if offset < 0 or size < 0 { fail :out_of_range }
+  available = max(0, @length(file) - offset)
+  id = @new_request()
+  access = Access { id, file, start: offset, end: offset + min(size, available) }
+  @transfers.read(access, edit @catalog)
+  id
+}
+
+// Deals with all the completions that the device has ready, and returns the outcome of a request
+// that has ended, if there is one. It never waits.
+pub fn Volume.poll(edit self) -> Outcome? uses device.Device {
+  while Device.poll() is some(completion) { @complete(completion) }
+  @transfers.outcomes.pop_front()
+}
+
+// Waits for a request to end, and returns its outcome. It returns none once all have been returned.
+// If it's interrupted, nothing is lost, and it can be called again.
+pub fn Volume.wait(edit self) -> Outcome? fails Interrupted uses device.Device {
+  loop {
+    if @poll() is some(ended) { return ended }
+    if Device.outstanding() == 0 { return none }
+    @complete(device.next_completion())
+  }
+}
+
+// Lists the files, in ascending order.
+pub fn Volume.files(self) -> List<FileId> { @catalog.files.keys().sorted() }
+
+pub fn Volume.length(self, file: FileId) -> Int fails Refusal { @catalog.file(file).length }
+
+// Lists a file's extents, in order. The gaps between them are holes, which read as zeros.
+pub fn Volume.extents(self, file: FileId) -> List<Extent> fails Refusal {
+  @catalog.file(file).extents.list().map(run => Extent {
+    file_block: run.span.start,
+    device_block: run.span.start + run.value.shift,
+    count: run.span.count(),
+    is_written: run.value.is_written,
+  })
+}
+
+pub fn Volume.free_blocks(self) -> Int { @catalog.space.free_count }
+
+fn Volume.new_request(edit self) -> RequestId {
+  @next_request += 1
+  @next_request - 1
+}
+
+fn Volume.complete(edit self, take completion: Completion) {
+  @transfers.complete(completion.tag, take completion.reply, edit @catalog)
+}
+
+fn check_range(offset: Int, size: Int) fails Refusal {
+  claim succeeds == (offset >= 0 and size >= 0 and offset + size <= 1 << 56)
+
+  if offset < 0 or size < 0 or size > catalog.max_length - offset { fail :out_of_range }
+}

@@ -7,12 +7,16 @@ import ./span { Span }
 
 pub type FileId = u32
 
+// The largest size that Stet has.
+pub const max_length = 1 << 56
+
 // Why a call was turned down. A call that's refused changes nothing.
 pub table Refusal | message: Str {
   no_such_file    | "there's no such file"
   file_exists     | "the file already exists"
   too_many_files  | "the volume already has the max_files that it was formatted with"
   no_space        | "the device hasn't enough free blocks"
+  out_of_range    | "offsets and sizes can't be negative, and a file ends by 2^56 bytes"
 }
 
 Refusal is Shown {

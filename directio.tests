@@ -1,0 +1,86 @@
+import random
+import ./device { Geometry }
+import ./sim_disk { SimDisk }
+
+fn new_disk(seed: Int = 1) -> SimDisk {
+  SimDisk.new(Geometry { block_size: 128, block_count: 600 }, '?', seed)
+}
+
+fn with_one_file() -> Volume {
+  var volume = Volume.format(max_files: 4)
+  volume.create(1)
+  volume
+}
+
+fn Volume.drain(edit self) -> List<Ending> {
+  var endings = List<Ending>()
+  while @wait() is some(ended) { endings.push(ended.ending) }
+  endings
+}
+
+// Zeros are shown as dots.
+fn Volume.read_text(edit self, file: FileId, offset: Int, size: Int) -> Text {
+  _ = @drain()
+  _ = @read(file, offset, size)
+  :bytes(bytes) = @drain()[0] else panic("the read failed")
+  bytes.replace([0], ".").utf8_lossy()
+}
+
+test "gaps read as zeros, and a read stops at the length" with Device = new_disk() {
+  var volume = with_one_file()
+  _ = volume.write(1, 126, copy "abc".bytes)
+  _ = volume.write(1, 1000, copy "z".bytes)
+  expect volume.length(1) == 0
+  expect volume.drain() == [:written, :written] and volume.length(1) == 1001
+  expect volume.read_text(1, 0, Int.max_value()) == ".".repeat(126) + "abc" + ".".repeat(871) + "z"
+  expect volume.read_text(1, Int.max_value(), 5) == ""
+}
+
+test "reserving and empty writes leave the length alone" with Device = new_disk() {
+  var volume = with_one_file()
+  free = volume.free_blocks()
+  volume.reserve(1, 127, 2)
+  _ = volume.write(1, 5000, [])
+  expect volume.drain() == [:written] and volume.length(1) == 0
+  expect volume.free_blocks() == free - 2
+}
+
+test "the last byte that a file can have works, and the next is refused" with Device = new_disk() {
+  var volume = with_one_file()
+  _ = volume.write(1, (1 << 56) - 1, ['z'])
+  expect volume.read_text(1, (1 << 56) - 3, 9) == "..z"
+  expect volume.write(1, 1 << 56, ['z']) fails :out_of_range
+}
+
+test "a refused call changes nothing" with Device = new_disk() {
+  var volume = with_one_file()
+  free = volume.free_blocks()
+  expect volume.write(1, -1, ['a']) fails :out_of_range
+  expect volume.write(1, Int.max_value(), ['a']) fails :out_of_range
+  expect volume.read(1, 0, -1) fails :out_of_range
+  expect volume.reserve(1, 0, -1) fails :out_of_range
+  expect volume.write(2, 0, []) fails :no_such_file
+  expect volume.read(2, 0, 1) fails :no_such_file
+  expect volume.reserve(1, 0, 1 << 56) fails :no_space
+  expect volume.write(1, 1, List.filled(free * 128, u8(1))) fails :no_space
+  expect volume.drain() == [] and volume.free_blocks() == free and volume.extents(1) == []
+}
+
+test "independent writes are all in flight together, and end as one extent" (seed: Int)
+    with Device = new_disk() {
+  var volume = with_one_file(), blocks = List.filled_by(200, i => i), rng = random.new(seed)
+  rng.shuffle(edit blocks)
+  for block in blocks { _ = volume.write(1, block * 128, List.filled(128, u8(1))) }
+  expect Device.outstanding() == 200
+
+  expect volume.drain().all(ending => ending == :written)
+  expect volume.extents(1).map(extent => (extent.count, extent.is_written)) == [(200, true)]
+}
+
+test "an interrupted wait loses nothing" with Device = new_disk() {
+  var volume = with_one_file()
+  request = volume.write(1, 0, ['a'])
+  Device.wait.answer_next(:canceled)
+  expect volume.wait() fails Interrupted {}
+  expect volume.wait() == Outcome { request, ending: :written }
+}
