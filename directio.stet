@@ -6,7 +6,9 @@
 pub module
 
 import ./core/catalog { Catalog }
+import ./core/journal { Journal }
 import ./core/outcome
+import ./core/startup { Started }
 import ./core/span { Span, covering }
 import ./core/transfers { Access, Transfers }
 import ./device { Completion, Device }
@@ -17,6 +19,7 @@ pub type Refusal = catalog.Refusal
 pub type RequestId = outcome.RequestId
 pub type Ending = outcome.Ending
 pub type Outcome = outcome.Outcome
+pub type StartError = startup.StartError
 pub type Interrupted = device.Interrupted
 
 // A run of a file's blocks that are consecutive on the device. Unwritten blocks read as zeros.
@@ -28,17 +31,14 @@ pub unique type Volume {
   pub readonly block_size: Int,
   catalog: Catalog,
   transfers: Transfers,
+  journal: Journal,
   next_request: RequestId = 0,
 }
 
-// Starts an empty volume that covers the device.
-pub fn Volume.format(max_files: u32 = 1024) -> Volume uses device.Device {
-  geometry = Device.geometry()
-  Volume {
-    block_size: geometry.block_size,
-    catalog: Catalog.new(Span { start: 0, end: geometry.block_count }, max_files),
-    transfers: Transfers.new(geometry.block_size),
-  }
+// Makes an empty volume that covers the device, and waits until it's durable. It doesn't erase the
+// data blocks, and doesn't need to.
+pub fn Volume.format(max_files: u32 = 1024) -> Volume fails StartError | Interrupted uses Device {
+  Volume.of(startup.format(max_files))
 }
 
 pub fn Volume.create(edit self, file: FileId) fails Refusal { @catalog.create(file) }
@@ -76,6 +76,14 @@ pub fn Volume.read(edit self, file: FileId, offset: Int, size: Int) -> RequestId
   id
 }
 
+// Submits a sync. If it succeeds, all that had ended before this call will survive a crash: writes,
+// lengths, reservations and files. It doesn't wait for requests in progress, or they for it.
+pub fn Volume.sync(edit self) -> RequestId uses Device {
+  id = @new_request()
+  @journal.sync(id, edit @catalog)
+  id
+}
+
 // Deals with all the completions that the device has ready, and returns the outcome of a request
 // that has ended, if there is one. It never waits.
 pub fn Volume.poll(edit self) -> Outcome? uses device.Device {
@@ -110,13 +118,27 @@ pub fn Volume.extents(self, file: FileId) -> List<Extent> fails Refusal {
 
 pub fn Volume.free_blocks(self) -> Int { @catalog.space.free_count }
 
+fn Volume.of(take started: Started) -> Volume {
+  Started { layout, catalog, journal } = take started
+  Volume {
+    block_size: layout.block_size,
+    catalog,
+    transfers: Transfers.new(layout.block_size),
+    journal,
+  }
+}
+
 fn Volume.new_request(edit self) -> RequestId {
   @next_request += 1
   @next_request - 1
 }
 
 fn Volume.complete(edit self, take completion: Completion) {
-  @transfers.complete(completion.tag, take completion.reply, edit @catalog)
+  if completion.tag == journal.tag {
+    @journal.complete(completion.reply, edit @catalog, edit @transfers.outcomes)
+  } else {
+    @transfers.complete(completion.tag, take completion.reply, edit @catalog)
+  }
 }
 
 fn check_range(offset: Int, size: Int) fails Refusal {

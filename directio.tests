@@ -1,6 +1,6 @@
 import random
 import ./device { Geometry }
-import ./sim_disk { SimDisk }
+import ./sim_disk { Kind, SimDisk }
 
 fn new_disk(seed: Int = 1) -> SimDisk {
   SimDisk.new(Geometry { block_size: 128, block_count: 600 }, '?', seed)
@@ -83,4 +83,34 @@ test "an interrupted wait loses nothing" with Device = new_disk() {
   Device.wait.answer_next(:canceled)
   expect volume.wait() fails Interrupted {}
   expect volume.wait() == Outcome { request, ending: :written }
+}
+
+test "a device that's too small, or that fails, can't be formatted" with Device = new_disk() {
+  expect Volume.format(max_files: 5000) fails StartError.too_small
+  Device.failure_rate = 1.0
+  expect Volume.format(max_files: 4) fails StartError.device_failed
+}
+
+test "a sync flushes, logs and flushes, and holds back no write" with Device = new_disk() {
+  var volume = with_one_file()
+  sync = volume.sync()
+  for stage, kind in [Kind.flushing, :writing, :flushing] {
+    request = volume.write(1, 0, List.filled(128, u8(1)))
+    Device.finish(1)
+    expect volume.poll() == Outcome { request, ending: :written }
+    expect Device.in_flight().map(command => command.kind) == [kind] and volume.poll() is none
+    Device.finish(0)
+    expect volume.poll()
+      == if stage == 2 { some(Outcome { request: sync, ending: :synced }) } else { none }
+  }
+}
+
+test "syncs that arrive during a commit share the next, which only flushes if nothing changed"
+    with Device = new_disk() {
+  var volume = with_one_file()
+  (flushes, writes) = (Device.start_flush.calls.size, Device.start_write.calls.size)
+  for _ in 0..5 { _ = volume.sync() }
+  expect volume.drain() == List.filled(5, Ending.synced)
+  expect Device.start_flush.calls.size == flushes + 3
+    and Device.start_write.calls.size == writes + 1
 }

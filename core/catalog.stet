@@ -1,6 +1,7 @@
 // What a volume knows about its files: their lengths, where their blocks are on the device, and
 // which of those have been written. Nothing here touches the device.
 
+import ./records { ExtentRecord, Record }
 import ./runs { RunMap }
 import ./space { Space }
 import ./span { Span }
@@ -9,6 +10,9 @@ pub type FileId = u32
 
 // The largest size that Stet has.
 pub const max_length = 1 << 56
+
+// So few changes are always worth keeping, however small a snapshot would be.
+const few_changes = 256
 
 // Why a call was turned down. A call that's refused changes nothing.
 pub table Refusal | message: Str {
@@ -35,6 +39,10 @@ pub type Catalog {
   pub readonly files: Map<FileId, File> = Map(),
   pub readonly space: Space,
   max_files: Int,
+  extent_count: Int = 0,
+
+  // The changes that the log hasn't been given. They're dropped once a snapshot would be shorter.
+  changes: List<Record>? = none,
 }
 
 pub fn Catalog.new(data_blocks: Span, max_files: Int) -> Catalog {
@@ -54,17 +62,18 @@ pub fn Catalog.create(edit self, id: FileId) fails Refusal {
   if @files.has(id) { fail :file_exists }
   if @files.size >= @max_files { fail :too_many_files }
   @files[id] = File { length: 0, extents: RunMap.new() }
+  @note(:file(id, 0))
 }
 
 // Gives each of these blocks that has no place on the device an unwritten one.
 pub fn Catalog.reserve(edit self, id: FileId, blocks: Span) fails Refusal {
-  edit file = @files.get(id) else fail :no_such_file
-  if blocks.count() > @space.free_count and file.hole_count(blocks) > @space.free_count {
+  if blocks.count() > @space.free_count and @file(id).hole_count(blocks) > @space.free_count {
     fail :no_space
   }
 
   var rest = blocks
   while not rest.is_empty() {
+    file = @files.get(id) else fail :no_such_file
     part = file.extents.first_part(rest)
     if part.value is not none {
       rest = rest.after(part.span)
@@ -74,24 +83,62 @@ pub fn Catalog.reserve(edit self, id: FileId, blocks: Span) fails Refusal {
     taken = file.place(part.span, edit @space)
     shift = taken.start - rest.start
     placed = taken.shifted(-shift)
-    file.extents.set(placed, Placement { shift, is_written: false })
+    @set_extent(id, placed, Placement { shift, is_written: false })
     rest = rest.after(placed)
   }
 }
 
 // Records that the device has written these blocks in full. They all have this shift.
 pub fn Catalog.mark_written(edit self, id: FileId, blocks: Span, shift: Int) {
-  edit file = @files.get(id) else panic("a file outlives its requests")
-  part = file.extents.first_part(blocks)
+  part = @open_file(id).extents.first_part(blocks)
   written = Placement { shift, is_written: true }
-  if part.span == blocks and part.value == written { return }
-  file.extents.set(blocks, written)
+  if part.span != blocks or part.value != written { @set_extent(id, blocks, written) }
 }
 
 // Moves a file's length forward to `end`, unless it's already there.
 pub fn Catalog.lengthen(edit self, id: FileId, end: Int) {
   edit file = @files.get(id) else panic("a file outlives its requests")
-  if end > file.length { file.length = end }
+  if end <= file.length { return }
+  file.length = end
+  @note(:file(id, end))
+}
+
+// Returns the changes since the last call, or none if only a snapshot can describe them.
+pub fn Catalog.take_changes(edit self) -> List<Record>? { replace(edit @changes, some([])) }
+
+// Returns records that describe every file.
+pub fn Catalog.snapshot(self) -> List<Record> {
+  var all = List<Record>()
+  for id, file in @files {
+    all.push(:file(id, file.length))
+    for run in file.extents.list() { all.push(extent_record(id, run.span, run.value)) }
+  }
+
+  all
+}
+
+fn Catalog.set_extent(edit self, id: FileId, blocks: Span, placement: Placement) {
+  edit extents = (@files.get(id) else panic("the caller found the file")).extents
+  @extent_count -= extents.run_count()
+  extents.set(blocks, placement)
+  @extent_count += extents.run_count()
+  @note(extent_record(id, blocks, placement))
+}
+
+fn Catalog.note(edit self, change: Record) {
+  edit changes = @changes else return
+  changes.push(change)
+  if changes.size > few_changes + @files.size + @extent_count { @changes = none }
+}
+
+fn extent_record(file: FileId, blocks: Span, placement: Placement) -> Record {
+  :extent(ExtentRecord {
+    file,
+    file_block: blocks.start,
+    device_block: blocks.start + placement.shift,
+    count: blocks.count(),
+    is_written: placement.is_written,
+  })
 }
 
 pub fn File.is_written(self, block: Int) -> Bool {

@@ -4,6 +4,6 @@
 pub type RequestId = Int
 
 // `failed` means that the device failed one of the request's commands.
-pub type Ending = written | bytes(List<u8>) | failed
+pub type Ending = written | bytes(List<u8>) | synced | failed
 
 pub data Outcome { request: RequestId, ending: Ending }

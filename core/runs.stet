@@ -16,6 +16,8 @@ pub type RunMap<V: Plain + Equal> { by_end: SortedMap<Int, Rest<V>> }
 
 pub fn RunMap.new() -> RunMap<V> { RunMap { by_end: SortedMap.new() } }
 
+pub fn RunMap.run_count(self) -> Size { @by_end.size }
+
 pub fn RunMap.list(self) -> List<Run<V>> { @by_end.iter().map((end, rest) => run(end, rest)) }
 
 // Returns the run that holds a block, or else the first one after it.

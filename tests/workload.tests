@@ -18,6 +18,7 @@ type World {
   volume: Volume,
   rng: random.Rng,
   failure_rate: F64,
+  data_blocks: Int,
   history: List<Submitted> = [],
   endings: Map<RequestId, Ending> = Map(),
 }
@@ -26,7 +27,8 @@ fn World.new(seed: Int, failure_rate: F64) -> World {
   var disk = SimDisk.new(Geometry { block_size, block_count }, leftover, seed)
   var volume = with Device = edit disk { Volume.format(max_files: file_count) }
   for file in 0..file_count { volume.create(u32(file)) }
-  World { disk, volume, rng: random.new(seed), failure_rate }
+  data_blocks = volume.free_blocks()
+  World { disk, volume, rng: random.new(seed), failure_rate, data_blocks }
 }
 
 // Half of all places are on the edge of a block.
@@ -116,7 +118,7 @@ fn World.expect_sound_extents(self) {
     }
   }
 
-  expect owned.size + @volume.free_blocks() == block_count
+  expect owned.size + @volume.free_blocks() == @data_blocks
 }
 
 fn World.expect_right_reads(self) {

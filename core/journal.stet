@@ -1,0 +1,108 @@
+// Makes the catalog durable, while reads and writes carry on.
+//
+// A commit flushes the device, writes the catalog's changes to the log, and flushes again. The
+// first flush is what keeps old contents hidden: the log never calls a block written until the
+// bytes that were written there are durable. When its half of the log is full, a commit writes a
+// snapshot to the other half instead, under the next generation.
+
+import ../device { Device, Reply }
+import ./catalog { Catalog }
+import ./layout { Layout }
+import ./outcome { Ending, Outcome, RequestId }
+import ./records { Position }
+
+// The journal has at most one command in flight, and no other command has a negative tag.
+pub const tag = -1
+
+// Where the last commit that succeeded ended.
+pub data Head { is_second_half: Bool, position: Position }
+
+type Stage = flushing_data | writing_log | flushing_log
+
+type Commit {
+  syncs: List<RequestId>,
+  stage: Stage = :flushing_data,
+  block: Int = 0,
+  bytes: List<u8> = [],  // It's empty if there's nothing to log, and once the device has it.
+  head: Head,            // What the head becomes if this succeeds.
+}
+
+pub type Journal {
+  layout: Layout,
+  head: Head,
+
+  // It's false after a crash or a failure, which may have left part of a commit beyond the head.
+  can_append: Bool = false,
+  commit: Commit? = none,
+  waiting: List<RequestId> = [],  // The syncs that came too late for that commit.
+}
+
+pub fn Journal.new(layout: Layout, head: Head) -> Journal { Journal { layout, head } }
+
+pub fn Journal.sync(edit self, request: RequestId, edit catalog: Catalog) {
+  claim Device.start_write never called
+
+  @waiting.push(request)
+  if @commit is none { @begin(edit catalog) }
+}
+
+// Takes the device's reply to the journal's command.
+pub fn Journal.complete(
+  edit self,
+  reply: Reply,
+  edit catalog: Catalog,
+  edit outcomes: Deque<Outcome>,
+) {
+  // Records reach the log only once the flush that began their commit has succeeded.
+  claim before Device.start_write(_, _, _) {
+    reply is :done and (old @commit) is some(commit) and commit.stage is :flushing_data
+  }
+
+  edit commit = @commit else panic("the journal has a command in flight")
+  if reply is not :done {
+    @end(:failed, edit catalog, edit outcomes)
+  } else if commit.stage is :flushing_data and not commit.bytes.is_empty() {
+    commit.stage = :writing_log
+    Device.start_write(tag, commit.block, commit.bytes.take())
+  } else if commit.stage is :writing_log {
+    commit.stage = :flushing_log
+    Device.start_flush(tag)
+  } else {
+    @end(:synced, edit catalog, edit outcomes)
+  }
+}
+
+// The records are fixed before the flush starts, since it doesn't cover writes that finish later.
+fn Journal.begin(edit self, edit catalog: Catalog) {
+  var commit = Commit { syncs: @waiting.take(), head: @head }
+  room = @layout.half_size - @head.position.blocks_used
+  if catalog.take_changes() is some(changes)
+      and @can_append
+      and (changes.is_empty() or records.blocks_needed(changes.size, @layout) <= room) {
+    if not changes.is_empty() { commit.log(changes, @layout) }
+  } else {
+    commit.head = Head {
+      is_second_half: not @head.is_second_half,
+      position: Position { generation: @head.position.generation + 1 },
+    }
+
+    commit.log(catalog.snapshot(), @layout)
+  }
+
+  @commit = commit
+  Device.start_flush(tag)
+}
+
+fn Commit.log(edit self, changes: [records.Record], layout: Layout) {
+  @block = layout.half(@head.is_second_half).start + @head.position.blocks_used
+  @bytes = records.encode_commit(changes, layout, edit @head.position)
+  if @head.position.blocks_used > layout.half_size { panic("a half of the log holds any snapshot") }
+}
+
+fn Journal.end(edit self, ending: Ending, edit catalog: Catalog, edit outcomes: Deque<Outcome>) {
+  commit = @commit.take() else panic("a commit is in progress")
+  @can_append = ending is :synced
+  if ending is :synced { @head = commit.head }
+  for request in commit.syncs { outcomes.push_back(Outcome { request, ending }) }
+  if not @waiting.is_empty() { @begin(edit catalog) }
+}
