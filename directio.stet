@@ -41,6 +41,12 @@ pub fn Volume.format(max_files: u32 = 1024) -> Volume fails StartError | Interru
   Volume.of(startup.format(max_files))
 }
 
+// Opens the volume that's on the device, whether or not it was left by a crash. It writes to the
+// device, and waits for it.
+pub fn Volume.mount() -> Volume fails StartError | Interrupted uses Device {
+  Volume.of(startup.mount())
+}
+
 pub fn Volume.create(edit self, file: FileId) fails Refusal { @catalog.create(file) }
 
 // Sets blocks aside for a range of bytes, so that writes there can't be refused for lack of space.

@@ -114,3 +114,67 @@ test "syncs that arrive during a commit share the next, which only flushes if no
   expect Device.start_flush.calls.size == flushes + 3
     and Device.start_write.calls.size == writes + 1
 }
+
+test "what was synced survives a crash, through many turns of the log" with Device = new_disk() {
+  var volume = with_one_file()
+  volume.reserve(1, 0, 10_000)
+  for at in 0..300 {
+    _ = volume.write(1, at, ['a'])
+    _ = volume.drain()
+    _ = volume.sync()
+    expect volume.drain() == [:synced]
+  }
+
+  extents = volume.extents(1)
+  Device.crash()
+  var mounted = Volume.mount()
+  expect mounted.extents(1) == extents and mounted.read_text(1, 0, 999) == "a".repeat(300)
+}
+
+test "bytes that a crash leaves beyond the length don't appear when the file grows"
+    with Device = new_disk() {
+  var volume = with_one_file()
+  _ = volume.write(1, 0, ['a'])
+  _ = volume.drain()
+
+  // The last write's second block is written and logged, but its first is still held back.
+  _ = volume.write(1, 1, ['b'])
+  _ = volume.write(1, 2, List.filled(200, u8('c')))
+  Device.finish(1)
+  _ = volume.poll()
+  _ = volume.sync()
+  _ = volume.drain()
+
+  var mounted = Volume.mount()
+  _ = mounted.write(1, 300, ['z'])
+  expect mounted.read_text(1, 0, 999) == "a" + ".".repeat(299) + "z"
+}
+
+test "a volume with an extent for every block still syncs" with Device = new_disk() {
+  var volume = Volume.format(max_files: 4)
+  for file in 0..4 { volume.create(u32(file)) }
+  count = volume.free_blocks()
+  for i in 0..count { _ = volume.write(0, i << 30, ['a']) }
+  _ = volume.drain()
+  _ = volume.sync()
+  expect volume.drain() == [:synced]
+
+  Device.crash()
+  expect Volume.mount().extents(0).size == count
+}
+
+test "formatting again doesn't bring back the old files" with Device = new_disk() {
+  var volume = with_one_file()
+  _ = volume.sync()
+  _ = volume.drain()
+  _ = Volume.format(max_files: 4)
+  Device.crash()
+  expect Volume.mount().files() == []
+}
+
+test "a device without a volume or a log isn't mounted" with Device = new_disk() {
+  expect Volume.mount() fails StartError.not_a_volume
+  _ = Volume.format(max_files: 4)
+  Device.start_write(0, 1, List.filled(128, u8(0)))
+  expect Volume.mount() fails StartError.corrupt
+}

@@ -1,7 +1,7 @@
 // What a volume knows about its files: their lengths, where their blocks are on the device, and
 // which of those have been written. Nothing here touches the device.
 
-import ./records { ExtentRecord, Record }
+import ./records { ExtentRecord, Malformed, Record }
 import ./runs { RunMap }
 import ./space { Space }
 import ./span { Span }
@@ -53,9 +53,9 @@ pub fn Catalog.file(self, id: FileId) -> read File fails Refusal {
   @files.get(id) else fail :no_such_file
 }
 
-// Returns a file that has a request in progress.
+// Returns a file that's known to exist, as one with a request in progress does.
 pub fn Catalog.open_file(self, id: FileId) -> read File {
-  @files.get(id) else panic("a file outlives its requests")
+  @files.get(id) else panic("the file exists")
 }
 
 pub fn Catalog.create(edit self, id: FileId) fails Refusal {
@@ -117,6 +117,53 @@ pub fn Catalog.snapshot(self) -> List<Record> {
   all
 }
 
+// Applies a record from the log. It fails rather than give a block to two places.
+pub fn Catalog.replay(edit self, record: Record) fails Malformed {
+  match record {
+    :file(id, length) => {
+      if not @files.has(id) {
+        @create(id) catch _ { fail Malformed {} }
+      }
+
+      @lengthen(id, length)
+    }
+    :extent(extent) => @replay_extent(extent)
+  }
+}
+
+// Marks a file's blocks as unwritten from this one on. They stay reserved.
+pub fn Catalog.unwrite_from(edit self, id: FileId, block: Int) {
+  var from = block
+  while @open_file(id).extents.at_or_after(from) is some(run) {
+    blocks = Span { ..run.span, start: max(from, run.span.start) }
+    @set_extent(id, blocks, Placement { ..run.value, is_written: false })
+    from = blocks.end
+  }
+}
+
+fn Catalog.replay_extent(edit self, extent: ExtentRecord) fails Malformed {
+  file = @files.get(extent.file) else fail Malformed {}
+  blocks = Span { start: extent.file_block, end: extent.file_block + extent.count }
+  shift = extent.device_block - extent.file_block
+  if blocks.is_empty() or blocks.end > max_length { fail Malformed {} }
+
+  var rest = blocks
+  while not rest.is_empty() {
+    part = file.extents.first_part(rest)
+    wanted = part.span.shifted(shift)
+    is_ours = if part.value is some(placement) {
+      placement.shift == shift
+    } else {
+      @space.take_from(wanted) == wanted
+    }
+
+    if not is_ours { fail Malformed {} }
+    rest = rest.after(part.span)
+  }
+
+  @set_extent(extent.file, blocks, Placement { shift, is_written: extent.is_written })
+}
+
 fn Catalog.set_extent(edit self, id: FileId, blocks: Span, placement: Placement) {
   edit extents = (@files.get(id) else panic("the caller found the file")).extents
   @extent_count -= extents.run_count()
@@ -141,9 +188,11 @@ fn extent_record(file: FileId, blocks: Span, placement: Placement) -> Record {
   })
 }
 
-pub fn File.is_written(self, block: Int) -> Bool {
-  @extents.first_part(Span { start: block, end: block + 1 }).value?.is_written else false
+pub fn File.placement(self, block: Int) -> Placement? {
+  @extents.first_part(Span { start: block, end: block + 1 }).value
 }
+
+pub fn File.is_written(self, block: Int) -> Bool { @placement(block)?.is_written else false }
 
 // Returns the longest first part of a span that's consecutive on the device, written or not, and
 // its shift. If the span starts with a hole, it returns that, and no shift.

@@ -60,3 +60,33 @@ test "refusals" {
   expect catalog.create(1) fails :too_many_files
   expect catalog.reserve(1, span(0, 1)) fails :no_such_file
 }
+
+fn extent(file: FileId, file_block: Size, device_block: Size, count: Size) -> Record {
+  :extent(ExtentRecord { file, file_block, device_block, count, is_written: true })
+}
+
+test "a log that would share, move or invent a block or a file is refused" {
+  var catalog = catalog_of(10, 2)
+  catalog.replay(extent(0, 0, 102, 3))
+  record = each(
+    extent(1, 0, 100, 3),
+    extent(0, 1, 108, 1),
+    extent(1, 0, 99, 1),
+    extent(1, 0, 108, 3),
+    extent(1, 0, 108, 0),
+    extent(2, 0, 108, 1),
+    Record.file(2, 0),
+  )
+
+  expect catalog.replay(record) fails Malformed {}
+}
+
+test "changes are kept until a snapshot would be shorter" {
+  var catalog = catalog_of(1000, 1)
+  _ = catalog.take_changes()
+  catalog.lengthen(0, 5)
+  expect catalog.take_changes() == [Record.file(0, 5)]
+
+  for block in 0..1000 { catalog.reserve(0, span(block, block + 1)) }
+  expect catalog.take_changes() is none and catalog.snapshot().size == 2
+}

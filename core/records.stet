@@ -65,17 +65,14 @@ pub fn Reader.push(edit self, block: [u8]) -> Bool fails Malformed {
   if block.load_le64(0) != checksum { return false }
 
   count = block.load_le64(16)
-  if count >= u64(block.size / record_size) { fail Malformed {} }
+  generation = block.load_le64(8)
+  if count >= u64(block.size / record_size) or generation >= 1 << 63 { fail Malformed {} }
   for i in 1..=Int(count) {
     @records.push(decode(block.chunk(i, record_size)) else fail Malformed {})
   }
 
   if block.load_le64(24) != 0 { @committed = @records.size }
-  @position = Position {
-    generation: block.load_le64(8),
-    blocks_used: @position.blocks_used + 1,
-    checksum,
-  }
+  @position = Position { generation, blocks_used: @position.blocks_used + 1, checksum }
 
   true
 }

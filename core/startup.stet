@@ -1,11 +1,11 @@
-// Formatting a device. Unlike the rest of the package, this waits for each command in turn.
+// Formatting and mounting. Unlike the rest of the package, this waits for each command in turn.
 
 import ../device { Device }
-import ./catalog { Catalog }
+import ./catalog { Catalog, File }
 import ./journal { Head, Journal }
 import ./layout { Layout }
 import ./outcome { Outcome }
-import ./records { Position }
+import ./records { Malformed, Position, Reader }
 import ./span { Span }
 
 // How many of the log's blocks go in one command.
@@ -13,6 +13,8 @@ const batch = 256
 
 pub table StartError | message: Str {
   too_small          | "blocks are under 64 bytes, or the log for max_files leaves none for data"
+  not_a_volume       | "the device wasn't formatted, or has changed its size since"
+  corrupt            | "the volume's log is damaged"
   device_failed      | "the device failed a command"
 }
 
@@ -33,9 +35,70 @@ pub fn format(max_files: u32) -> Started {
 
   head = Head { is_second_half: true, position: Position { generation: 0 } }
   started = start(layout, Catalog.new(layout.data_blocks(), max_files), head)
-  write(0, layout.first_block())
+  write_blocks(0, layout.first_block())
   flush()
   started
+}
+
+// Recovers the last commit that's whole. A mount that fails or crashes can just be tried again.
+pub fn mount() -> Started {
+  geometry = Device.geometry()
+  if Layout.plan(geometry, 0) is none { fail StartError.not_a_volume }
+  discard_completions()
+
+  // If only the program crashed, the newest commit may be readable and not yet durable. It has to
+  // be both before the other half of the log is overwritten.
+  flush()
+
+  layout = Layout.from_first_block(read_blocks(0, 1), geometry) else fail StartError.not_a_volume
+  (recovered, head) = recover(layout) catch Malformed(_) { fail StartError.corrupt }
+
+  // Writes that never got as far as moving a file's length may have left bytes beyond it. Those
+  // have to go, or they'd appear when the file next grows.
+  var catalog = recovered
+  for id in catalog.files.keys() {
+    catalog.unwrite_from(id, catalog.open_file(id).length.ceil_div(layout.block_size))
+  }
+
+  started = start(layout, catalog, head)
+  for _, file in started.catalog.files { zero_tail(file, layout) }
+  started
+}
+
+fn recover(layout: Layout) -> (Catalog, Head) {
+  (first, second) = (read_log(layout.half(false), layout), read_log(layout.half(true), layout))
+  is_second_half = second.committed_records() is not none
+    and (first.committed_records() is none
+      or second.position.generation > first.position.generation)
+
+  newest = if is_second_half { second } else { first }
+  var catalog = Catalog.new(layout.data_blocks(), layout.max_files)
+  for record in (newest.committed_records() else fail Malformed {}) { catalog.replay(record) }
+  (catalog, Head { is_second_half, position: newest.position })
+}
+
+fn read_log(half: Span, layout: Layout) -> Reader {
+  var reader = Reader.new()
+  for at in half.start..half.end by batch {
+    blocks = read_blocks(at, min(batch, half.end - at))
+    for block in blocks.chunks(layout.block_size) {
+      if not reader.push(block) { return reader }
+    }
+  }
+
+  reader
+}
+
+// The commit that next moves the length flushes these zeros first.
+fn zero_tail(file: File, layout: Layout) {
+  (last, used) = (file.length / layout.block_size, file.length % layout.block_size)
+  placement = file.placement(last) else return
+  if not placement.is_written { return }
+
+  var block = read_blocks(last + placement.shift, 1)
+  if block[used..].all(byte => byte == 0) { return }
+  block[used..].fill(0)
+  write_blocks(last + placement.shift, block)
 }
 
 // Commits a snapshot, so that nothing is ever appended to a log that a crash has cut short.
@@ -57,11 +120,17 @@ fn discard_completions() {
 
 fn wipe(blocks: Span, layout: Layout) {
   for block in blocks.start..blocks.end by batch {
-    write(block, List.filled(min(batch, blocks.end - block) * layout.block_size, 0))
+    write_blocks(block, List.filled(min(batch, blocks.end - block) * layout.block_size, 0))
   }
 }
 
-fn write(block: Int, take bytes: List<u8>) {
+fn read_blocks(block: Int, count: Int) -> List<u8> {
+  Device.start_read(0, block, count)
+  :bytes(bytes) = device.next_completion().reply else fail StartError.device_failed
+  bytes
+}
+
+fn write_blocks(block: Int, take bytes: List<u8>) {
   Device.start_write(0, block, bytes)
   expect_done()
 }
