@@ -49,6 +49,13 @@ pub fn Volume.mount() -> Volume fails StartError | Interrupted uses Device {
 
 pub fn Volume.create(edit self, file: FileId) fails Refusal { @catalog.create(file) }
 
+// Removes a file that has no request in progress. Its blocks are free once a later sync succeeds.
+pub fn Volume.remove(edit self, file: FileId) fails Refusal {
+  if @transfers.is_busy(file) { fail :file_busy }
+  @catalog.remove(file)
+  @transfers.forget(file)
+}
+
 // Sets blocks aside for a range of bytes, so that writes there can't be refused for lack of space.
 // They read as zeros, and the file's length doesn't change.
 pub fn Volume.reserve(edit self, file: FileId, offset: Int, size: Int) fails Refusal {

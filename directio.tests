@@ -178,3 +178,28 @@ test "a device without a volume or a log isn't mounted" with Device = new_disk()
   Device.start_write(0, 1, List.filled(128, u8(0)))
   expect Volume.mount() fails StartError.corrupt
 }
+
+test "a removed file's blocks are reused only after a sync, and show none of its bytes"
+    with Device = new_disk() {
+  var volume = with_one_file()
+  all = volume.free_blocks()
+  _ = volume.write(1, 0, List.filled(all * 128, u8('s')))
+  expect volume.remove(1) fails :file_busy
+  _ = volume.drain()
+
+  // The first sync started too early to cover the removal, and the second fails.
+  _ = volume.sync()
+  volume.remove(1)
+  expect volume.remove(1) fails :no_such_file
+  expect volume.drain() == [:synced] and volume.free_blocks() == 0
+  _ = volume.sync()
+  Device.finish(0, is_ok: false)
+  expect volume.drain() == [:failed] and volume.free_blocks() == 0
+  _ = volume.sync()
+  expect volume.drain() == [:synced] and volume.free_blocks() == all
+
+  volume.create(2)
+  volume.reserve(2, 0, all * 128)
+  _ = volume.write(2, 300, ['z'])
+  expect volume.read_text(2, 0, 999) == ".".repeat(300) + "z"
+}

@@ -18,6 +18,7 @@ const few_changes = 256
 pub table Refusal | message: Str {
   no_such_file    | "there's no such file"
   file_exists     | "the file already exists"
+  file_busy       | "the file has requests in progress"
   too_many_files  | "the volume already has the max_files that it was formatted with"
   no_space        | "the device hasn't enough free blocks"
   out_of_range    | "offsets and sizes can't be negative, and a file ends by 2^56 bytes"
@@ -43,6 +44,10 @@ pub type Catalog {
 
   // The changes that the log hasn't been given. They're dropped once a snapshot would be shorter.
   changes: List<Record>? = none,
+
+  // The device blocks of removed files. Until the removal is durable, a crash could bring a file
+  // back, and it would then show the bytes of whichever file had been given its blocks.
+  retired: List<Span> = [],
 }
 
 pub fn Catalog.new(data_blocks: Span, max_files: Int) -> Catalog {
@@ -63,6 +68,23 @@ pub fn Catalog.create(edit self, id: FileId) fails Refusal {
   if @files.size >= @max_files { fail :too_many_files }
   @files[id] = File { length: 0, extents: RunMap.new() }
   @note(:file(id, 0))
+}
+
+pub fn Catalog.remove(edit self, id: FileId) fails Refusal {
+  claim identical(@space, old @space)
+
+  file = @files.swap_remove(id) else fail :no_such_file
+  for run in file.extents.list() { @retired.push(run.span.shifted(run.value.shift)) }
+  @extent_count -= file.extents.run_count()
+  @note(:removal(id))
+}
+
+// Returns the blocks of the files that were removed since the last call.
+pub fn Catalog.take_retired(edit self) -> List<Span> { @retired.take() }
+
+// Frees retired blocks, once their files' removal is durable.
+pub fn Catalog.release(edit self, retired: [Span]) {
+  for blocks in retired { @space.release(blocks) }
 }
 
 // Gives each of these blocks that has no place on the device an unwritten one.
@@ -128,6 +150,11 @@ pub fn Catalog.replay(edit self, record: Record) fails Malformed {
       @lengthen(id, length)
     }
     :extent(extent) => @replay_extent(extent)
+    :removal(id) => {
+      @remove(id) catch _ { fail Malformed {} }
+      retired = @take_retired()
+      @release(retired)
+    }
   }
 }
 

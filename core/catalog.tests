@@ -76,6 +76,7 @@ test "a log that would share, move or invent a block or a file is refused" {
     extent(1, 0, 108, 0),
     extent(2, 0, 108, 1),
     Record.file(2, 0),
+    Record.removal(2),
   )
 
   expect catalog.replay(record) fails Malformed {}

@@ -10,6 +10,7 @@ import ./catalog { Catalog }
 import ./layout { Layout }
 import ./outcome { Ending, Outcome, RequestId }
 import ./records { Position }
+import ./span { Span }
 
 // The journal has at most one command in flight, and no other command has a negative tag.
 pub const tag = -1
@@ -35,6 +36,7 @@ pub type Journal {
   can_append: Bool = false,
   commit: Commit? = none,
   waiting: List<RequestId> = [],  // The syncs that came too late for that commit.
+  retired: List<Span> = [],       // The blocks that the next commit to succeed will free.
 }
 
 pub fn Journal.new(layout: Layout, head: Head) -> Journal { Journal { layout, head } }
@@ -58,6 +60,11 @@ pub fn Journal.complete(
     reply is :done and (old @commit) is some(commit) and commit.stage is :flushing_data
   }
 
+  // A removed file's blocks are freed only by a flush that has succeeded.
+  claim before Catalog.release(_, _) {
+    reply is :done and (old @commit) is some(commit) and commit.stage is not :writing_log
+  }
+
   edit commit = @commit else panic("the journal has a command in flight")
   if reply is not :done {
     @end(:failed, edit catalog, edit outcomes)
@@ -75,6 +82,7 @@ pub fn Journal.complete(
 // The records are fixed before the flush starts, since it doesn't cover writes that finish later.
 fn Journal.begin(edit self, edit catalog: Catalog) {
   var commit = Commit { syncs: @waiting.take(), head: @head }
+  @retired.append(catalog.take_retired())
   room = @layout.half_size - @head.position.blocks_used
   if catalog.take_changes() is some(changes)
       and @can_append
@@ -102,7 +110,11 @@ fn Commit.log(edit self, changes: [records.Record], layout: Layout) {
 fn Journal.end(edit self, ending: Ending, edit catalog: Catalog, edit outcomes: Deque<Outcome>) {
   commit = @commit.take() else panic("a commit is in progress")
   @can_append = ending is :synced
-  if ending is :synced { @head = commit.head }
+  if ending is :synced {
+    @head = commit.head
+    catalog.release(@retired.take())
+  }
+
   for request in commit.syncs { outcomes.push_back(Outcome { request, ending }) }
   if not @waiting.is_empty() { @begin(edit catalog) }
 }

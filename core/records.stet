@@ -16,7 +16,7 @@ pub data ExtentRecord {
 }
 
 // `file` gives a file's length, and creates it if need be.
-pub type Record = file(u32, Size) | extent(ExtentRecord)
+pub type Record = file(u32, Size) | extent(ExtentRecord) | removal(u32)
 
 // How far one half of the log has been written or read.
 pub data Position { generation: u64, blocks_used: Int = 0, checksum: u64 = 0 }
@@ -86,6 +86,7 @@ fn encode(record: Record) -> [u8; record_size] {
 
   (kind, file, first, second, third) = match record {
     :file(file, length) => (1, file, length, 0, 0)
+    :removal(file) => (4, file, 0, 0, 0)
     :extent(extent) => (
       if extent.is_written { 3 } else { 2 },
       extent.file,
@@ -118,6 +119,7 @@ fn decode(bytes: [u8]) -> Record? {
       count: try Size.of(bytes.load_le64(24)),
       is_written: kind == 3,
     })
+    4 => :removal(file)
     else => none
   }
 }

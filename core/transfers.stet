@@ -69,6 +69,16 @@ pub fn Transfers.read(edit self, access: Access, edit catalog: Catalog) {
   @submit(Request { access, is_write: false }, edit catalog)
 }
 
+pub fn Transfers.is_busy(self, file: FileId) -> Bool {
+  @last_in_line.get(file) is some(line) and line.run_count() > 0
+}
+
+pub fn Transfers.forget(edit self, file: FileId) {
+  require not @is_busy(file)
+
+  _ = @last_in_line.swap_remove(file)
+}
+
 // Takes the device's reply to one of the commands that were started here.
 pub fn Transfers.complete(edit self, tag: Int, take reply: Reply, edit catalog: Catalog) {
   command = @commands.remove(tag)
