@@ -1,6 +1,6 @@
-// Random requests on a small, busy disk, checked against plain files.
+// Random requests, failures and crashes on a small, busy disk, checked against plain files.
 
-import directio { Ending, FileId, Outcome, RequestId, Volume }
+import directio { Ending, FileId, Outcome, RequestId, StartError, Volume }
 import random
 import ../device { Device, Geometry }
 import ../sim_disk { SimDisk }
@@ -10,8 +10,22 @@ const block_size = 64
 const block_count = 80
 const file_count: u32 = 3
 
+// Times are counts of the events so far. What a mount found dates from 0.
+type Time = Int
+const forever_later: Time = 1 << 60
+
 type Action = write(List<u8>) | read
-type Submitted { request: RequestId, file: FileId, offset: Int, action: Action, size: Int }
+type Submitted { request: RequestId, offset: Int, action: Action, size: Int }
+type Ended { ending: Ending, at: Time }
+
+// One file, from its creation or the last mount until its removal.
+type Life {
+  file: FileId,
+  first_bytes: List<u8> = [],
+  created_at: Time = 0,
+  removed_at: Time = forever_later,
+  history: List<Submitted> = [],
+}
 
 type World {
   disk: SimDisk,
@@ -19,21 +33,48 @@ type World {
   rng: random.Rng,
   failure_rate: F64,
   data_blocks: Int,
-  history: List<Submitted> = [],
-  endings: Map<RequestId, Ending> = Map(),
+  now: Time = 0,
+  lives: List<Life> = [],
+  syncs: Map<RequestId, Time> = Map(),
+  endings: Map<RequestId, Ended> = Map(),
 }
 
 fn World.new(seed: Int, failure_rate: F64) -> World {
   var disk = SimDisk.new(Geometry { block_size, block_count }, leftover, seed)
-  var volume = with Device = edit disk { Volume.format(max_files: file_count) }
-  for file in 0..file_count { volume.create(u32(file)) }
+  volume = with Device = edit disk { Volume.format(max_files: file_count) }
   data_blocks = volume.free_blocks()
   World { disk, volume, rng: random.new(seed), failure_rate, data_blocks }
 }
 
-// Half of all places are on the edge of a block.
+fn World.tick(edit self) -> Time {
+  @now += 1
+  @now
+}
+
+// Half of all sizes are whole blocks.
 fn World.random_size(edit self, blocks: Int) -> Int {
   @rng.below(blocks) * block_size + (if @rng.chance(0.5) { 0 } else { @rng.below(block_size) })
+}
+
+fn World.life(self, file: FileId) -> edit Life {
+  @lives.last_where(life => life.file == file) else panic("the file was created")
+}
+
+fn World.create_if_missing(edit self, file: FileId) {
+  @volume.create(file) catch :file_exists { return }
+  created_at = @tick()
+  @lives.push(Life { file, created_at })
+}
+
+fn World.remove(edit self, file: FileId) {
+  if @life(file).history.any(each => not @endings.has(each.request)) {
+    expect @volume.remove(file) fails :file_busy
+    return
+  }
+
+  @volume.remove(file)
+  now = @tick()
+  @life(file).removed_at = now
 }
 
 fn World.write(edit self, file: FileId, offset: Int, size: Int) {
@@ -42,21 +83,29 @@ fn World.write(edit self, file: FileId, offset: Int, size: Int) {
     return
   }
 
-  @history.push(Submitted { request, file, offset, action: :write(bytes), size })
+  @life(file).history.push(Submitted { request, offset, action: :write(bytes), size })
 }
 
 fn World.read(edit self, file: FileId, offset: Int, wanted: Int) {
-  size = max(0, min(wanted, @plain_length(file) - offset))
+  size = max(0, min(wanted, @plain_length(@life(file), forever_later) - offset))
   request = with Device = edit @disk { @volume.read(file, offset, wanted) }
-  @history.push(Submitted { request, file, offset, action: :read, size })
+  @life(file).history.push(Submitted { request, offset, action: :read, size })
+}
+
+fn World.sync(edit self) {
+  request = with Device = edit @disk { @volume.sync() }
+  @syncs[request] = @tick()
 }
 
 fn World.submit_any(edit self) {
   file = u32(@rng.below(file_count))
+  @create_if_missing(file)
   (offset, size) = (@random_size(10), @random_size(4))
-  match @rng.below(8) {
-    0 => @volume.reserve(file, offset, size) catch :no_space {}
-    1..=3 => @read(file, offset, size)
+  match @rng.below(16) {
+    0 => @remove(file)
+    1 => @volume.reserve(file, offset, size) catch :no_space {}
+    2..=3 => @sync()
+    4..=8 => @read(file, offset, size)
     else => @write(file, offset, size)
   }
 
@@ -78,23 +127,32 @@ fn World.poll(edit self) -> Outcome? {
 
 fn World.collect(edit self) {
   while @poll() is some(outcome) {
-    expect @endings.put(outcome.request, outcome.ending) is none
+    at = @tick()
+    expect @endings.put(outcome.request, Ended { ending: outcome.ending, at }) is none
     expect outcome.ending != :failed or @failure_rate > 0.0
   }
 
-  for file in @volume.files() { expect @volume.length(file) == @plain_length(file) }
-  @expect_sound_extents()
+  for file in @volume.files() {
+    expect @volume.length(file) == @plain_length(@life(file), forever_later)
+  }
+
+  expect @owned_blocks() + @volume.free_blocks() <= @data_blocks
 }
 
 fn World.settle(edit self) {
   while not @disk.in_flight().is_empty() { @finish_any() }
-  expect @history.all(each => @endings.has(each.request))
+  expect @lives.all(life => life.history.all(each => @endings.has(each.request)))
+  expect @syncs.all((request, _) => @endings.has(request))
 }
 
-fn World.plain_length(self, file: FileId) -> Int {
-  var length = 0
-  for each in @history {
-    if each.file == file and each.size > 0 and @endings.get(each.request) == :written {
+fn World.was_written(self, request: RequestId, by_time: Time) -> Bool {
+  @endings.get(request) is some(ended) and ended.ending == :written and ended.at < by_time
+}
+
+fn World.plain_length(self, life: Life, time: Time) -> Int {
+  var length = life.first_bytes.size
+  for each in life.history {
+    if each.size > 0 and @was_written(each.request, time) {
       length = max(length, each.offset + each.size)
     }
   }
@@ -102,7 +160,8 @@ fn World.plain_length(self, file: FileId) -> Int {
   length
 }
 
-fn World.expect_sound_extents(self) {
+// Counts the files' blocks, and checks that none is shared and that no two extents could be joined.
+fn World.owned_blocks(self) -> Int {
   var owned = Set<Int>()
   for file in @volume.files() {
     extents = @volume.extents(file)
@@ -118,20 +177,28 @@ fn World.expect_sound_extents(self) {
     }
   }
 
-  expect owned.size + @volume.free_blocks() == @data_blocks
+  owned.size
 }
 
-fn World.expect_right_reads(self) {
-  var files = List.filled(file_count, PlainFile.new())
-  for each in @history {
-    ending = @endings.get(each.request)
+// Goes through a file's requests in submission order, and checks each read. Only the writes that
+// had succeeded by `time` are sure to be in the file.
+fn World.replay(self, life: Life, time: Time) -> PlainFile {
+  var file = PlainFile.new()
+  file.apply(0, life.first_bytes, is_certain: true)
+  for each in life.history {
     match each.action {
-      :write(bytes) => files[each.file].apply(each.offset, bytes, is_certain: ending == :written)
-      :read => if ending is some(:bytes(bytes)) {
-        expect bytes.size == each.size and files[each.file].find_wrong(each.offset, bytes) is none
+      :write(bytes) => file.apply(each.offset, bytes, is_certain: @was_written(each.request, time))
+      :read => if @endings.get(each.request)?.ending is some(:bytes(bytes)) {
+        expect bytes.size == each.size and file.find_wrong(each.offset, bytes) is none
       }
     }
   }
+
+  file
+}
+
+fn World.expect_right_reads(self) {
+  for life in @lives { _ = @replay(life, forever_later) }
 }
 
 // Some runs keep few requests in flight, and others let them pile up.
@@ -142,13 +209,80 @@ fn World.run(edit self, steps: Int) {
   }
 }
 
+// Sometimes only the program crashes, and the disk carries on. Mounting may fail and crash too.
+fn World.crash_and_mount(edit self) {
+  @disk.failure_rate = 0.1
+  loop {
+    if @rng.chance(0.7) { @disk.crash() }
+    @volume = with Device = edit @disk { Volume.mount() } catch StartError(:device_failed) {
+      continue
+    }
+
+    break
+  }
+
+  @disk.failure_rate = 0.0
+}
+
+fn World.contents(edit self, file: FileId) -> List<u8> {
+  with Device = edit @disk {
+    _ = @volume.read(file, 0, Int.max_value())
+    :bytes(bytes) = @volume.wait()?.ending else panic("the disk isn't failing")
+    bytes
+  }
+}
+
+// Checks what a mount found against the last sync that succeeded, and starts a new history from it.
+fn World.expect_recovered(edit self) {
+  var synced_at: Time = 1
+  for request, time in @syncs {
+    if @endings.get(request)?.ending == :synced { synced_at = max(synced_at, time) }
+  }
+
+  for life in @lives {
+    is_durable = life.created_at < synced_at and life.removed_at == forever_later
+    if is_durable { expect @volume.files().has(life.file) }
+  }
+
+  var found = List<Life>()
+  for file in @volume.files() {
+    bytes = @contents(file)
+    expect @lives.any(
+      life => life.file == file
+        and life.removed_at > synced_at
+        and @plain_length(life, synced_at) <= bytes.size <= @plain_length(life, forever_later)
+        and @replay(life, synced_at).find_wrong(0, bytes) is none
+    )
+    found.push(Life { file, first_bytes: bytes })
+  }
+
+  expect @owned_blocks() + @volume.free_blocks() == @data_blocks
+  @lives = found
+  @syncs.clear()
+  @endings.clear()
+}
+
 test "reads see the writes in submission order, and nothing else" (seed: Int) {
   var world = World.new(seed, failure_rate: each(0.0, 0.2))
   world.run(120)
   world.settle()
+  world.failure_rate = 0.0
   for file in world.volume.files() { world.read(file, 0, Int.max_value()) }
+  world.sync()
   world.settle()
   world.expect_right_reads()
+  expect world.owned_blocks() + world.volume.free_blocks() == world.data_blocks
+}
+
+test "a crash keeps what was synced, and shows nothing that wasn't written there" (seed: Int) {
+  var world = World.new(seed, failure_rate: each(0.0, 0.1))
+  for _ in 0..6 {
+    steps = world.rng.below(150)
+    world.run(steps)
+    world.expect_right_reads()
+    world.crash_and_mount()
+    world.expect_recovered()
+  }
 }
 
 test "while one write is stalled, every request that shares no block with it ends" (seed: Int) {
@@ -156,6 +290,7 @@ test "while one write is stalled, every request that shares no block with it end
   world.run(30)
   world.settle()
   (offset, size) = (world.random_size(10), 1 + world.random_size(3))
+  world.create_if_missing(0)
   world.write(0, offset, size)
   stalled = world.disk.in_flight()
   for _ in 0..40 { world.submit_any() }
@@ -165,14 +300,35 @@ test "while one write is stalled, every request that shares no block with it end
     world.collect()
   }
 
-  for each in world.history {
-    is_apart = each.file != 0
-      or each.size == 0
-      or (each.offset + each.size - 1) / block_size < offset / block_size
-      or each.offset / block_size > (offset + size - 1) / block_size
-    if is_apart { expect world.endings.has(each.request) }
+  expect world.syncs.all((request, _) => world.endings.has(request))
+  for life in world.lives {
+    for each in life.history {
+      is_apart = life.file != 0
+        or each.size == 0
+        or (each.offset + each.size - 1) / block_size < offset / block_size
+        or each.offset / block_size > (offset + size - 1) / block_size
+
+      if is_apart { expect world.endings.has(each.request) }
+    }
   }
 
   world.settle()
   world.expect_right_reads()
+}
+
+test "a crash while formatting leaves the old volume, the new one or none" (seed: Int) {
+  var world = World.new(seed, failure_rate: 0.0)
+  world.run(60)
+  world.disk.failure_rate = 0.15
+  _ = with Device = edit world.disk {
+    Volume.format(max_files: file_count)
+  } catch StartError(:device_failed) {}
+
+  world.disk.failure_rate = 0.0
+  world.disk.crash()
+  world.volume = with Device = edit world.disk { Volume.mount() } catch StartError(:not_a_volume) {
+    return
+  }
+
+  if not world.volume.files().is_empty() { world.expect_recovered() }
 }
