@@ -45,11 +45,6 @@ pub fn mount() -> Started {
   geometry = Device.geometry()
   if Layout.plan(geometry, 0) is none { fail StartError.not_a_volume }
   discard_completions()
-
-  // If only the program crashed, the newest commit may be readable and not yet durable. It has to
-  // be both before the other half of the log is overwritten.
-  flush()
-
   layout = Layout.from_first_block(read_blocks(0, 1), geometry) else fail StartError.not_a_volume
   (recovered, head) = recover(layout) catch Malformed(_) { fail StartError.corrupt }
 
@@ -101,7 +96,9 @@ fn zero_tail(file: File, layout: Layout) {
   write_blocks(last + placement.shift, block)
 }
 
-// Commits a snapshot, so that nothing is ever appended to a log that a crash has cut short.
+// Commits a snapshot, so that nothing is ever appended to a log that a crash has cut short. If
+// only the program crashed, the newest commit may not be durable yet, but this one's first flush
+// makes it so before the other half is overwritten.
 fn start(layout: Layout, take catalog: Catalog, head: Head) -> Started {
   var journal = Journal.new(layout, head), outcomes = Deque<Outcome>()
   journal.sync(0, edit catalog)
