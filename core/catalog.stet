@@ -75,7 +75,7 @@ pub fn Catalog.remove(edit self, id: FileId) fails Refusal {
 
   file = @files.swap_remove(id) else fail :no_such_file
   for run in file.extents.list() { @retired.push(run.span.shifted(run.value.shift)) }
-  @extent_count -= file.extents.run_count()
+  @extent_count -= file.extents.run_count
   @note(:removal(id))
 }
 
@@ -193,9 +193,9 @@ fn Catalog.replay_extent(edit self, extent: ExtentRecord) fails Malformed {
 
 fn Catalog.set_extent(edit self, id: FileId, blocks: Span, placement: Placement) {
   edit extents = (@files.get(id) else panic("the caller found the file")).extents
-  @extent_count -= extents.run_count()
+  @extent_count -= extents.run_count
   extents.set(blocks, placement)
-  @extent_count += extents.run_count()
+  @extent_count += extents.run_count
   @note(extent_record(id, blocks, placement))
 }
 

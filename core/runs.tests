@@ -29,7 +29,7 @@ fn plain_runs(values: [Int?]) -> List<Run<Int>> {
 
 fn expect_same(map: RunMap<Int>, values: [Int?], asked: Span) {
   runs = plain_runs(values)
-  expect map.list() == runs
+  expect map.list() == runs and map.run_count == runs.size
   expect map.at_or_after(asked.start) == runs.first_where(each => each.span.end > asked.start)
   expect map.before(asked.start) == runs.last_where(each => each.span.end <= asked.start)
 

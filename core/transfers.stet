@@ -70,7 +70,7 @@ pub fn Transfers.read(edit self, access: Access, edit catalog: Catalog) {
 }
 
 pub fn Transfers.is_busy(self, file: FileId) -> Bool {
-  @last_in_line.get(file) is some(line) and line.run_count() > 0
+  @last_in_line.get(file) is some(line) and line.run_count > 0
 }
 
 pub fn Transfers.forget(edit self, file: FileId) {
