@@ -60,9 +60,12 @@ pub fn Journal.complete(
     reply is :done and (old @commit) is some(commit) and commit.stage is :flushing_data
   }
 
-  // A removed file's blocks are freed only by a flush that has succeeded.
+  // A removed file's blocks are freed only once a commit's last flush has succeeded.
   claim before Catalog.release(_, _) {
-    reply is :done and (old @commit) is some(commit) and commit.stage is not :writing_log
+    reply is :done
+      and (old @commit) is some(commit)
+      and (commit.stage is :flushing_log
+        or (commit.stage is :flushing_data and commit.bytes.is_empty()))
   }
 
   edit commit = @commit else panic("the journal has a command in flight")
