@@ -203,3 +203,20 @@ test "a removed file's blocks are reused only after a sync, and show none of its
   _ = volume.write(2, 300, ['z'])
   expect volume.read_text(2, 0, 999) == ".".repeat(300) + "z"
 }
+
+test "reserved files end as one extent each, however they're written" (seed: Int)
+    with Device = new_disk() {
+  var volume = Volume.format(max_files: 4), rng = random.new(seed)
+  for file in 0..2 {
+    volume.create(u32(file))
+    volume.reserve(u32(file), 0, 80 * 128)
+  }
+
+  var parts = List.filled_by(2 * 128, i => (u32(i % 2), i / 2 * 80))
+  rng.shuffle(edit parts)
+  for (file, offset) in parts { _ = volume.write(file, offset, List.filled(80, u8(1))) }
+  _ = volume.drain()
+  for file in volume.files() {
+    expect volume.extents(file).map(extent => (extent.count, extent.is_written)) == [(80, true)]
+  }
+}

@@ -3,8 +3,8 @@
 
 import directio { Volume }
 import random
-import ../device { Completion, Device, Geometry, Reply }
-import ../sim_disk { SimDisk }
+import directio/device { Completion, Device, Geometry, Reply }
+import directio/sim_disk { SimDisk }
 
 const block_size = 4096
 const depth = 256

@@ -2,8 +2,8 @@
 
 import directio { Ending, FileId, Outcome, RequestId, StartError, Volume }
 import random
-import ../device { Device, Geometry }
-import ../sim_disk { SimDisk }
+import directio/device { Device, Geometry }
+import directio/sim_disk { SimDisk }
 import ./plain { PlainFile, leftover }
 
 const block_size = 64
