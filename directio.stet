@@ -69,7 +69,7 @@ pub fn Volume.reserve(edit self, file: FileId, offset: Int, size: Int) fails Ref
 // Submits a write, of any size at any offset. If it succeeds, the file's length moves forward to
 // its end. If it fails, any of its bytes may have been written, and the length stays.
 pub fn Volume.write(edit self, file: FileId, offset: Int, take bytes: List<u8>) -> RequestId
-    fails Refusal uses device.Device {
+    fails Refusal uses Device {
   @reserve(file, offset, bytes.size)
   id = @new_request()
   access = Access { id, file, start: offset, end: offset + bytes.size }
@@ -80,7 +80,7 @@ pub fn Volume.write(edit self, file: FileId, offset: Int, take bytes: List<u8>) 
 // Submits a read, which stops at the length that the file has now. Within that length, it sees
 // every write that was submitted before it, and none that's submitted after it.
 pub fn Volume.read(edit self, file: FileId, offset: Int, size: Int) -> RequestId fails Refusal
-    uses device.Device {
+    uses Device {
   if offset < 0 or size < 0 { fail :out_of_range }
   available = max(0, @length(file) - offset)
   id = @new_request()
@@ -99,14 +99,14 @@ pub fn Volume.sync(edit self) -> RequestId uses Device {
 
 // Deals with all the completions that the device has ready, and returns the outcome of a request
 // that has ended, if there is one. It never waits.
-pub fn Volume.poll(edit self) -> Outcome? uses device.Device {
+pub fn Volume.poll(edit self) -> Outcome? uses Device {
   while Device.poll() is some(completion) { @complete(completion) }
   @transfers.outcomes.pop_front()
 }
 
 // Waits for a request to end, and returns its outcome. It returns none once all have been returned.
 // If it's interrupted, nothing is lost, and it can be called again.
-pub fn Volume.wait(edit self) -> Outcome? fails Interrupted uses device.Device {
+pub fn Volume.wait(edit self) -> Outcome? fails Interrupted uses Device {
   loop {
     if @poll() is some(ended) { return ended }
     if Device.outstanding() == 0 { return none }

@@ -42,7 +42,10 @@ pub type Journal {
 pub fn Journal.new(layout: Layout, head: Head) -> Journal { Journal { layout, head } }
 
 pub fn Journal.sync(edit self, request: RequestId, edit catalog: Catalog) {
-  claim Device.start_write never called
+  claim Device.start_write never called, Catalog.release never called
+  claim if (old @commit) is none {
+    @commit is some(commit) and commit.stage is :flushing_data and Device.start_flush called
+  }
 
   @waiting.push(request)
   if @commit is none { @begin(edit catalog) }
@@ -66,6 +69,15 @@ pub fn Journal.complete(
       and (old @commit) is some(commit)
       and (commit.stage is :flushing_log
         or (commit.stage is :flushing_data and commit.bytes.is_empty()))
+  }
+
+  // A stage that's named for a flush really has started one, and the last follows the log's write.
+  claim if @commit is some(commit) and commit.stage is not :writing_log {
+    Device.start_flush called
+  }
+
+  claim if @commit is some(commit) and commit.stage is :flushing_log {
+    reply is :done and (old @commit) is some(earlier) and earlier.stage is :writing_log
   }
 
   edit commit = @commit else panic("the journal has a command in flight")
