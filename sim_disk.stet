@@ -21,6 +21,9 @@ type Started {
 // A write that isn't durable yet, with the bytes that it replaced.
 type Unflushed { block: Int, bytes: List<u8> }
 
+// What's stored of a torn block. `scattered` can give any mix, but would hardly ever give the rest.
+type Tear = nothing | whole | first_part | last_part | one_byte | all_but_one_byte | scattered
+
 pub type SimDisk {
   // The chance that a command fails, when the disk chooses which to finish.
   pub failure_rate: F64 = 0.0,
@@ -110,15 +113,26 @@ fn SimDisk.exchange(edit self, block: Int, edit bytes: [u8]) {
   for i in 0..bytes.size { swap(edit stored[i], edit bytes[i]) }
 }
 
-// Stores none of each block, all of it, its first part or its last.
+// Stores any of a write's bytes. Each block is torn in its own way.
 fn SimDisk.tear(edit self, block: Int, bytes: [u8]) {
-  at = block * @block_size
   for index in 0..bytes.size / @block_size {
-    low = index * @block_size
-    high = low + @block_size
-    cut = @rng.between(low, high)
-    (from, to) = [(low, low), (low, high), (low, cut), (cut, high)][@rng.below(4)]
-    @contents[at + from..at + to].copy_from(bytes[from..to])
+    edit stored = @contents.chunk(block + index, @block_size)
+    written = bytes.chunk(index, @block_size)
+    cut = @rng.below(@block_size)
+    tear = Tear.all[@rng.below(Tear.all.size)]
+    for i, byte in written {
+      is_stored = match tear {
+        :nothing => false
+        :whole => true
+        :first_part => i < cut
+        :last_part => i >= cut
+        :one_byte => i == cut
+        :all_but_one_byte => i != cut
+        :scattered => @rng.chance(0.5)
+      }
+
+      if is_stored { stored[i] = byte }
+    }
   }
 }
 

@@ -16,16 +16,31 @@ test "commands finish in the order that's asked for" with Device = SimDisk.new(s
   expect Device.contents[..5] == [1, 2, 3, 4, 9] and Device.outstanding() == 0
 }
 
-test "a failed write leaves each byte old or new, in all sorts of mixes" {
+test "a failed write leaves each byte old or new, in every mix" {
   var seen = Set<List<u8>>()
-  for seed in 0..100 {
+  for seed in 0..1000 {
     var disk = SimDisk.new(small, 9, seed)
     disk.write_now(1, 1, is_ok: false)
     expect disk.contents[..4] == [9, 9, 9, 9] and disk.contents[8..] == [9, 9, 9, 9]
     seen.add(copy disk.contents[4..8])
   }
 
-  expect seen.size == 8 and seen.all(block => block.all(byte => byte == 1 or byte == 9))
+  expect seen.size == 16 and seen.all(block => block.all(byte => byte == 1 or byte == 9))
+}
+
+test "a crash leaves each byte of a write that's unflushed or in flight old or new, in every mix" {
+  has_finished = each(true, false)
+  var seen = Set<List<u8>>()
+  for seed in 0..1000 {
+    var disk = SimDisk.new(small, 9, seed)
+    with Device = edit disk { Device.start_write(0, 1, [1, 1, 1, 1]) }
+    if has_finished { disk.finish(0) }
+    disk.crash()
+    expect disk.contents[..4] == [9, 9, 9, 9] and disk.contents[8..] == [9, 9, 9, 9]
+    seen.add(copy disk.contents[4..8])
+  }
+
+  expect seen.size == 16 and seen.all(block => block.all(byte => byte == 1 or byte == 9))
 }
 
 test "a crash keeps only the writes that finished before a successful flush started" {
