@@ -1,4 +1,4 @@
-// Random requests, failures and crashes on a small, busy disk, checked against plain files.
+// Random requests, failures and crashes on disks of several shapes, checked against plain files.
 
 import directio { Ending, FileId, Outcome, RequestId, StartError, Volume }
 import random
@@ -6,9 +6,18 @@ import directio/device { Device, Geometry }
 import directio/sim_disk { SimDisk }
 import ./plain { PlainFile, leftover }
 
-const block_size = 64
-const block_count = 80
-const file_count: u32 = 3
+// Requests start within a file's first `reach` blocks. `ballast` is how many extents one more file
+// is given at the start, which makes every snapshot at least that long.
+table Shape | block_size: Int | block_count: Int | file_count: u32 | reach: Int | ballast: Int {
+  small     | 64              | 80               | 3               | 10         | 0
+  least     | 64              | 8                | 1               | 1          | 0
+  crowded   | 128             | 24               | 4               | 6          | 0
+  odd_sized | 101             | 70               | 2               | 10         | 0
+  sectors   | 512             | 20               | 2               | 5          | 0
+  pages     | 4096            | 9                | 2               | 2          | 0
+  sparse    | 96              | 400              | 6               | 60         | 0
+  long_log  | 64              | 1000             | 3               | 10         | 245
+}
 
 // Times are counts of the events so far. What a mount found dates from 0.
 type Time = Int
@@ -28,6 +37,7 @@ type Life {
 }
 
 type World {
+  shape: Shape,
   disk: SimDisk,
   volume: Volume,
   rng: random.Rng,
@@ -39,11 +49,22 @@ type World {
   endings: Map<RequestId, Ended> = Map(),
 }
 
-fn World.new(seed: Int, failure_rate: F64) -> World {
-  var disk = SimDisk.new(Geometry { block_size, block_count }, leftover, seed)
-  volume = with Device = edit disk { Volume.format(max_files: file_count) }
+fn Shape.max_files(self) -> u32 {
+  if @ballast > 0 { @file_count + 1 } else { @file_count }
+}
+
+fn World.new(seed: Int, failure_rate: F64, shape: Shape = :small) -> World {
+  geometry = Geometry { block_size: shape.block_size, block_count: shape.block_count }
+  var disk = SimDisk.new(geometry, leftover, seed)
+  volume = with Device = edit disk { Volume.format(shape.max_files()) }
   data_blocks = volume.free_blocks()
-  World { disk, volume, rng: random.new(seed), failure_rate, data_blocks }
+  var world = World { shape, disk, volume, rng: random.new(seed), failure_rate, data_blocks }
+  for i in 0..shape.ballast {
+    world.create_if_missing(shape.file_count)
+    world.reserve(shape.file_count, i << 30, 1)
+  }
+
+  world
 }
 
 fn World.tick(edit self) -> Time {
@@ -53,6 +74,7 @@ fn World.tick(edit self) -> Time {
 
 // Half of all sizes are whole blocks.
 fn World.random_size(edit self, blocks: Int) -> Int {
+  block_size = @shape.block_size
   @rng.below(blocks) * block_size + (if @rng.chance(0.5) { 0 } else { @rng.below(block_size) })
 }
 
@@ -77,6 +99,10 @@ fn World.remove(edit self, file: FileId) {
   @life(file).removed_at = now
 }
 
+fn World.reserve(edit self, file: FileId, offset: Int, size: Int) {
+  @volume.reserve(file, offset, size) catch :no_space {}
+}
+
 fn World.write(edit self, file: FileId, offset: Int, size: Int) {
   bytes = List.filled_by(size, _ => u8(@rng.between(1, leftover - 1)))
   request = with Device = edit @disk { @volume.write(file, offset, bytes) } catch :no_space {
@@ -98,12 +124,12 @@ fn World.sync(edit self) {
 }
 
 fn World.submit_any(edit self) {
-  file = u32(@rng.below(file_count))
+  file = u32(@rng.below(@shape.file_count))
   @create_if_missing(file)
-  (offset, size) = (@random_size(10), @random_size(4))
+  (offset, size) = (@random_size(@shape.reach), @random_size(4))
   match @rng.below(16) {
     0 => @remove(file)
-    1 => @volume.reserve(file, offset, size) catch :no_space {}
+    1 => @reserve(file, offset, size)
     2..=3 => @sync()
     4..=8 => @read(file, offset, size)
     else => @write(file, offset, size)
@@ -262,8 +288,8 @@ fn World.expect_recovered(edit self) {
   @endings.clear()
 }
 
-test "reads see the writes in submission order, and nothing else" (seed: Int) {
-  var world = World.new(seed, failure_rate: each(0.0, 0.2))
+fn expect_reads_in_order(take start: World) {
+  var world = start
   world.run(120)
   world.settle()
   world.failure_rate = 0.0
@@ -274,9 +300,9 @@ test "reads see the writes in submission order, and nothing else" (seed: Int) {
   expect world.owned_blocks() + world.volume.free_blocks() == world.data_blocks
 }
 
-test "a crash keeps what was synced, and shows nothing that wasn't written there" (seed: Int) {
-  var world = World.new(seed, failure_rate: each(0.0, 0.1))
-  for _ in 0..6 {
+fn expect_crashes_survived(take start: World, crash_count: Int) {
+  var world = start
+  for _ in 0..crash_count {
     steps = world.rng.below(150)
     world.run(steps)
     world.expect_right_reads()
@@ -285,8 +311,30 @@ test "a crash keeps what was synced, and shows nothing that wasn't written there
   }
 }
 
+test "reads see the writes in submission order, and nothing else" (seed: Int) {
+  expect_reads_in_order(World.new(seed, failure_rate: each(0.0, 0.2)))
+}
+
+test "reads see the writes in submission order on a disk of every shape" (seed: Int) {
+  set_time_limit(120s)
+  expect_reads_in_order(World.new(seed, failure_rate: 0.1, shape: each(Shape.all)))
+}
+
+test "a crash keeps what was synced, and shows nothing that wasn't written there" (seed: Int) {
+  expect_crashes_survived(World.new(seed, failure_rate: each(0.0, 0.1)), crash_count: 6)
+}
+
+test "crashes are survived on a disk of every shape" (seed: Int) {
+  set_time_limit(120s)
+  expect_crashes_survived(
+    World.new(seed, failure_rate: 0.05, shape: each(Shape.all)),
+    crash_count: 4,
+  )
+}
+
 test "while one write is stalled, every request that shares no block with it ends" (seed: Int) {
   var world = World.new(seed, failure_rate: 0.1)
+  block_size = world.shape.block_size
   world.run(30)
   world.settle()
   (offset, size) = (world.random_size(10), 1 + world.random_size(3))
@@ -317,11 +365,11 @@ test "while one write is stalled, every request that shares no block with it end
 }
 
 test "a crash while formatting leaves the old volume, the new one or none" (seed: Int) {
-  var world = World.new(seed, failure_rate: 0.0)
+  var world = World.new(seed, failure_rate: 0.0, shape: each(Shape.small, :odd_sized, :long_log))
   world.run(60)
   world.disk.failure_rate = 0.15
   _ = with Device = edit world.disk {
-    Volume.format(max_files: file_count)
+    Volume.format(world.shape.max_files())
   } catch StartError(:device_failed) {}
 
   world.disk.failure_rate = 0.0
