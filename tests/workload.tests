@@ -34,6 +34,7 @@ type Life {
   created_at: Time = 0,
   removed_at: Time = forever_later,
   history: List<Submitted> = [],
+  reserved_at: Map<Int, Time> = Map(),  // When each block was first reserved or written to.
 }
 
 type World {
@@ -99,16 +100,42 @@ fn World.remove(edit self, file: FileId) {
   @life(file).removed_at = now
 }
 
+// The blocks that these bytes need, and that the file hasn't been given yet.
+fn World.missing_blocks(self, file: FileId, offset: Int, size: Int) -> List<Int> {
+  var missing = List<Int>()
+  for at in offset..offset + size {
+    block = at / @shape.block_size
+    if missing.last() != block and not @life(file).reserved_at.has(block) { missing.push(block) }
+  }
+
+  missing
+}
+
+// A call is refused exactly if it needs more blocks than are free, and otherwise takes just those.
+fn World.note_blocks(edit self, file: FileId, missing: [Int], were_free: Int, is_refused: Bool) {
+  expect is_refused == (missing.size > were_free)
+  expect @volume.free_blocks() == if is_refused { were_free } else { were_free - missing.size }
+  if is_refused { return }
+  now = @tick()
+  for block in missing { @life(file).reserved_at[block] = now }
+}
+
 fn World.reserve(edit self, file: FileId, offset: Int, size: Int) {
-  @volume.reserve(file, offset, size) catch :no_space {}
+  (missing, were_free) = (@missing_blocks(file, offset, size), @volume.free_blocks())
+  var is_refused = false
+  @volume.reserve(file, offset, size) catch :no_space { is_refused = true }
+  @note_blocks(file, missing, were_free, is_refused)
 }
 
 fn World.write(edit self, file: FileId, offset: Int, size: Int) {
   bytes = List.filled_by(size, _ => u8(@rng.between(1, leftover - 1)))
+  (missing, were_free) = (@missing_blocks(file, offset, size), @volume.free_blocks())
   request = with Device = edit @disk { @volume.write(file, offset, bytes) } catch :no_space {
+    @note_blocks(file, missing, were_free, is_refused: true)
     return
   }
 
+  @note_blocks(file, missing, were_free, is_refused: false)
   @life(file).history.push(Submitted { request, offset, action: :write(bytes), size })
 }
 
@@ -273,13 +300,20 @@ fn World.expect_recovered(edit self) {
   var found = List<Life>()
   for file in @volume.files() {
     bytes = @contents(file)
+    var reserved_at = Map<Int, Time>()
+    for extent in @volume.extents(file) {
+      for i in 0..extent.count { reserved_at[extent.file_block + i] = 0 }
+    }
+
     expect @lives.any(
       life => life.file == file
         and life.removed_at > synced_at
         and @plain_length(life, synced_at) <= bytes.size <= @plain_length(life, forever_later)
         and @replay(life, synced_at).find_wrong(0, bytes) is none
+        and life.reserved_at.all((block, time) => time > synced_at or reserved_at.has(block))
+        and reserved_at.all((block, _) => life.reserved_at.has(block))
     )
-    found.push(Life { file, first_bytes: bytes })
+    found.push(Life { file, first_bytes: bytes, reserved_at })
   }
 
   expect @owned_blocks() + @volume.free_blocks() == @data_blocks
