@@ -4,7 +4,7 @@ pub module
 
 pub data Geometry { block_size: Int, block_count: Int }
 
-// A read that succeeds gives `bytes`, and a write or a flush gives `done`.
+// A read that succeeds gives `bytes`, which fill its blocks, and a write or a flush gives `done`.
 pub type Reply = done | bytes(List<u8>) | failed
 
 pub data Completion { tag: Int, reply: Reply }

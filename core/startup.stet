@@ -45,7 +45,8 @@ pub fn mount() -> Started {
   geometry = Device.geometry()
   if Layout.plan(geometry, 0) is none { fail StartError.not_a_volume }
   discard_completions()
-  layout = Layout.from_first_block(read_blocks(0, 1), geometry) else fail StartError.not_a_volume
+  layout = Layout.from_first_block(read_blocks(0, 1, geometry.block_size), geometry)
+    else fail StartError.not_a_volume
   (recovered, head) = recover(layout) catch Malformed(_) { fail StartError.corrupt }
 
   // Writes that never got as far as moving a file's length may have left bytes beyond it. Those
@@ -75,7 +76,7 @@ fn recover(layout: Layout) -> (Catalog, Head) {
 fn read_log(half: Span, layout: Layout) -> Reader {
   var reader = Reader.new()
   for at in half.start..half.end by batch {
-    blocks = read_blocks(at, min(batch, half.end - at))
+    blocks = read_blocks(at, min(batch, half.end - at), layout.block_size)
     for block in blocks.chunks(layout.block_size) {
       if not reader.push(block) { return reader }
     }
@@ -90,7 +91,7 @@ fn zero_tail(file: File, layout: Layout) {
   placement = file.placement(last) else return
   if not placement.is_written { return }
 
-  var block = read_blocks(last + placement.shift, 1)
+  var block = read_blocks(last + placement.shift, 1, layout.block_size)
   if block[used..].all(byte => byte == 0) { return }
   block[used..].fill(0)
   write_blocks(last + placement.shift, block)
@@ -121,9 +122,10 @@ fn wipe(blocks: Span, layout: Layout) {
   }
 }
 
-fn read_blocks(block: Int, count: Int) -> List<u8> {
+fn read_blocks(block: Int, count: Int, block_size: Int) -> List<u8> {
   Device.start_read(0, block, count)
   :bytes(bytes) = device.next_completion().reply else fail StartError.device_failed
+  if bytes.size != count * block_size { panic("the device's reply doesn't suit its command") }
   bytes
 }
 

@@ -40,7 +40,7 @@ type Piece {
 }
 
 // What a command is for. The numbers are blocks of the file.
-type Purpose = fetch(Int) | fetch_edge(Int) | store
+type Purpose = fetch(Span) | fetch_edge(Int) | store
 
 type Command { piece: Int, purpose: Purpose }
 
@@ -86,9 +86,10 @@ pub fn Transfers.complete(edit self, tag: Int, take reply: Reply, edit catalog: 
   piece.commands_left -= 1
   match (command.purpose, take reply) {
     (_, :failed) => piece.has_failed = true
-    (:fetch(block), :bytes(stored)) =>
-      @requests.at(piece.request).gather(block * @block_size, stored)
-    (:fetch_edge(block), :bytes(stored)) => piece.keep_edges(block, stored)
+    (:fetch(blocks), :bytes(stored)) if stored.size == blocks.count() * @block_size =>
+      @requests.at(piece.request).gather(blocks.start * @block_size, stored)
+    (:fetch_edge(block), :bytes(stored)) if stored.size == @block_size =>
+      piece.keep_edges(block, stored)
     (:store, :done) => {
       catalog.mark_written(@requests.at(piece.request).access.file, piece.blocks, piece.shift)
     }
@@ -182,7 +183,7 @@ fn Transfers.fetch_written(edit self, slot: Int, file: File) {
   while not rest.is_empty() {
     part = file.extents.first_part(rest)
     if part.value is some(placement) and placement.is_written {
-      tag = @new_tag(slot, :fetch(rest.start))
+      tag = @new_tag(slot, :fetch(part.span))
       Device.start_read(tag, rest.start + placement.shift, part.span.count())
     }
 
