@@ -26,3 +26,11 @@ pub fn covering(start: Int, end: Int, block_size: Int) -> Span {
 
   Span { start: start / block_size, end: (end - 1) / block_size + 1 }
 }
+
+pub spec fn Span.has(self, block: Int) -> Bool { @start <= block < @end }
+
+pub spec fn Span.is_within(self, outer: Span) -> Bool {
+  outer.start <= @start and @end <= outer.end
+}
+
+pub spec fn Span.overlaps(self, other: Span) -> Bool { @start < other.end and other.start < @end }
