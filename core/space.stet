@@ -5,21 +5,58 @@ import ./runs { RunMap }
 import ./span { Span }
 
 pub type Space {
-  whole: Span,
+  pub readonly whole: Span,
   free: RunMap<()>,
   by_size: SortedSet<(Int, Int)>,  // Each free run's count and start.
   pub readonly free_count: Int,
 }
+  claim every block: Int { @whole.has(block) or @free.get(block) is none }
+  claim @free_count == count_in(@free, @whole.start, @whole.end)
+
+pub spec fn Space.is_free(self, block: Int) -> Bool { @free.get(block) is not none }
+
+// How many of the blocks from `start` up to `end` are in the map.
+spec fn count_in(free: RunMap<()>, start: Int, end: Int) -> Int {
+  decreases end - start
+
+  if end <= start { return 0 }
+  count_in(free, start, end - 1) + if free.get(end - 1) is none { 0 } else { 1 }
+}
 
 pub fn Space.new(whole: Span) -> Space {
+  claim result.whole == whole
+  claim every block: Int { result.is_free(block) == whole.has(block) }
+
   var space = Space { whole, free: RunMap.new(), by_size: SortedSet.new(), free_count: 0 }
+  proof none_counted(space.free, whole, whole.end)
   if not whole.is_empty() { space.release(whole) }
   space
+}
+
+// These blocks were all free, and now they aren't. Nothing else has changed.
+pub spec fn Space.has_given(self, was: Space, taken: Span) -> Bool {
+  taken.start < taken.end
+    and @whole == was.whole
+    and @free_count == was.free_count - (taken.end - taken.start)
+    and (every block in taken.start..taken.end { was.is_free(block) })
+    and every block: Int {
+      @is_free(block) == (was.is_free(block) and not taken.has(block))
+    }
 }
 
 // Takes as long a first part of a span as is free, or returns none if its first block isn't.
 pub fn Space.take_from(edit self, wanted: Span) -> Span? {
   require not wanted.is_empty()
+
+  claim (result is not none) == (old self).is_free(wanted.start)
+  claim if result is some(taken) {
+    @has_given(old self, taken)
+      and taken.start == wanted.start
+      and taken.end <= wanted.end
+      and (taken.end == wanted.end or not @is_free(taken.end))
+  } else {
+    identical(self, old self)
+  }
 
   run = (try @free.at_or_after(wanted.start)).span
   if run.start > wanted.start { return none }
@@ -27,6 +64,8 @@ pub fn Space.take_from(edit self, wanted: Span) -> Span? {
   taken = Span { ..wanted, end: min(wanted.end, run.end) }
   @free.clear(taken)
   @free_count -= taken.count()
+  prove @whole.has(taken.start) and @whole.has(taken.end - 1)
+  proof span_counted(@free, old @free, taken, @whole, @whole.end)
   @forget_size(run)
   @note_size(Span { ..run, end: taken.start })
   @note_size(run.after(taken))
@@ -38,6 +77,8 @@ pub fn Space.take_from(edit self, wanted: Span) -> Span? {
 pub fn Space.take_anywhere(edit self, count: Int, lead: Int) -> Span {
   require count > 0, lead >= 0, @free_count > 0
 
+  claim @has_given(old self, result) and result.end - result.start <= count
+
   (size, start) = @by_size.last() else panic("free blocks are in some run")
   front = if lead <= size - count { lead } else { 0 }
   spare = max(0, size - count - front)
@@ -48,7 +89,12 @@ pub fn Space.take_anywhere(edit self, count: Int, lead: Int) -> Span {
 }
 
 pub fn Space.release(edit self, span: Span) {
-  require not span.is_empty()
+  require @whole.start <= span.start < span.end <= @whole.end
+
+  claim @whole == old @whole
+  claim every block: Int {
+    @is_free(block) == ((old self).is_free(block) or span.has(block))
+  }
 
   var joined = span
   if @free.before(span.start) is some(left) and left.span.end == span.start {
@@ -64,6 +110,7 @@ pub fn Space.release(edit self, span: Span) {
 
   @free.set(span, ())
   @free_count += span.count()
+  proof span_counted(old @free, @free, span, @whole, @whole.end)
   @note_size(joined)
 }
 
@@ -72,3 +119,30 @@ fn Space.note_size(edit self, run: Span) {
 }
 
 fn Space.forget_size(edit self, run: Span) { _ = @by_size.remove((run.count(), run.start)) }
+
+proof fn none_counted(free: RunMap<()>, whole: Span, end: Int) {
+  require end <= whole.end, every block: Int { free.get(block) is none }
+  decreases end - whole.start
+
+  claim count_in(free, whole.start, end) == 0
+
+  if end > whole.start { none_counted(free, whole, end - 1) }
+}
+
+proof fn span_counted(fewer: RunMap<()>, more: RunMap<()>, span: Span, whole: Span, end: Int) {
+  require span.start < span.end, span.is_within(whole), end <= whole.end
+  require every block: Int {
+    if span.has(block) {
+      fewer.get(block) is none and more.get(block) is not none
+    } else {
+      fewer.get(block) == more.get(block)
+    }
+  }
+
+  decreases end - whole.start
+
+  claim count_in(more, whole.start, end)
+    == count_in(fewer, whole.start, end) + max(0, min(end, span.end) - span.start)
+
+  if end > whole.start { span_counted(fewer, more, span, whole, end - 1) }
+}
