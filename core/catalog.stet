@@ -46,8 +46,9 @@ pub type Catalog {
   changes: List<Record>? = none,
 
   // The device blocks of removed files. Until the removal is durable, a crash could bring a file
-  // back, and it would then show the bytes of whichever file had been given its blocks.
-  retired: List<Span> = [],
+  // back, and it would then show the bytes of whichever file had been given its blocks. The oldest
+  // come first.
+  pub readonly retired: List<Span> = [],
 }
 
 pub fn Catalog.new(data_blocks: Span, max_files: Int) -> Catalog {
@@ -79,12 +80,12 @@ pub fn Catalog.remove(edit self, id: FileId) fails Refusal {
   @note(:removal(id))
 }
 
-// Returns the blocks of the files that were removed since the last call.
-pub fn Catalog.take_retired(edit self) -> List<Span> { @retired.take() }
+// Frees the first few retired spans, once their files' removal is durable.
+pub fn Catalog.release(edit self, count: Int) {
+  require 0 <= count <= @retired.size
 
-// Frees retired blocks, once their files' removal is durable.
-pub fn Catalog.release(edit self, retired: [Span]) {
-  for blocks in retired { @space.release(blocks) }
+  for i in 0..count { @space.release(@retired[i]) }
+  @retired.remove_range(0, count)
 }
 
 // Gives each of these blocks that has no place on the device an unwritten one.
@@ -152,8 +153,7 @@ pub fn Catalog.replay(edit self, record: Record) fails Malformed {
     :extent(extent) => @replay_extent(extent)
     :removal(id) => {
       @remove(id) catch _ { fail Malformed {} }
-      retired = @take_retired()
-      @release(retired)
+      @release(@retired.size)
     }
   }
 }

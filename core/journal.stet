@@ -10,7 +10,6 @@ import ./catalog { Catalog }
 import ./layout { Layout }
 import ./outcome { Ending, Outcome, RequestId }
 import ./records { Position }
-import ./span { Span }
 
 // The journal has at most one command in flight, and no other command has a negative tag.
 pub const tag = -1
@@ -26,6 +25,7 @@ type Commit {
   block: Int = 0,
   bytes: List<u8> = [],  // It's empty if there's nothing to log, and once the device has it.
   head: Head,            // What the head becomes if this succeeds.
+  retired_count: Size,   // How many of the catalog's retired spans it frees if it succeeds.
 }
 
 pub type Journal {
@@ -36,7 +36,6 @@ pub type Journal {
   can_append: Bool = false,
   commit: Commit? = none,
   waiting: List<RequestId> = [],  // The syncs that came too late for that commit.
-  retired: List<Span> = [],       // The blocks that the next commit to succeed will free.
 }
 
 pub fn Journal.new(layout: Layout, head: Head) -> Journal { Journal { layout, head } }
@@ -63,10 +62,12 @@ pub fn Journal.complete(
     reply is :done and (old @commit) is some(commit) and commit.stage is :flushing_data
   }
 
-  // A removed file's blocks are freed only once a commit's last flush has succeeded.
-  claim before Catalog.release(_, _) {
+  // A removed file's blocks are freed only once a commit's last flush has succeeded, and only if
+  // it was removed before that commit began.
+  claim before Catalog.release(_, count) {
     reply is :done
       and (old @commit) is some(commit)
+      and count == commit.retired_count
       and (commit.stage is :flushing_log
         or (commit.stage is :flushing_data and commit.bytes.is_empty()))
   }
@@ -96,8 +97,7 @@ pub fn Journal.complete(
 
 // The records are fixed before the flush starts, since it doesn't cover writes that finish later.
 fn Journal.begin(edit self, edit catalog: Catalog) {
-  var commit = Commit { syncs: @waiting.take(), head: @head }
-  @retired.append(catalog.take_retired())
+  var commit = Commit { syncs: @waiting.take(), head: @head, retired_count: catalog.retired.size }
   room = @layout.half_size - @head.position.blocks_used
   if catalog.take_changes() is some(changes)
       and @can_append
@@ -127,7 +127,7 @@ fn Journal.end(edit self, ending: Ending, edit catalog: Catalog, edit outcomes: 
   @can_append = ending is :synced
   if ending is :synced {
     @head = commit.head
-    catalog.release(@retired.take())
+    catalog.release(commit.retired_count)
   }
 
   for request in commit.syncs { outcomes.push_back(Outcome { request, ending }) }
