@@ -1,8 +1,10 @@
 // What a volume knows about its files: their lengths, where their blocks are on the device, and
 // which of those have been written. Nothing here touches the device.
 
+part proofs/catalog
+
 import ./records { ExtentRecord, Malformed, Record }
-import ./runs { RunMap }
+import ./runs { Run, RunMap, is_tidy }
 import ./space { Space }
 import ./span { Span }
 
@@ -36,23 +38,106 @@ pub data Placement { shift: Int, is_written: Bool }
 
 pub type File { pub readonly length: Int, pub readonly extents: RunMap<Placement> }
 
+// The changes that the log hasn't been given. They're dropped once a snapshot would be shorter.
+type Changes { records: List<Record>? = none, extent_count: Int = 0 }
+
+type Files = Map<FileId, File>
+
 pub type Catalog {
   pub readonly files: Map<FileId, File> = Map(),
   pub readonly space: Space,
   max_files: Int,
-  extent_count: Int = 0,
-
-  // The changes that the log hasn't been given. They're dropped once a snapshot would be shorter.
-  changes: List<Record>? = none,
+  changes: Changes = Changes {},
 
   // The device blocks of removed files. Until the removal is durable, a crash could bring a file
   // back, and it would then show the bytes of whichever file had been given its blocks. The oldest
   // come first.
   pub readonly retired: List<Span> = [],
 }
+  claim is_unshared(@files, @space.whole)
+  claim is_accounted(@files, @space, @retired)
+
+// The files' blocks are all data blocks of the device, and no two are in the same place.
+spec fn is_unshared(files: Files, whole: Span) -> Bool {
+  opaque
+  every id: FileId {
+    every block: Int {
+      if placed(files, id, block) is some(placement) {
+        whole.has(block + placement.shift) and every other_id: FileId {
+          every other: Int {
+            if is_at(files, other_id, other, block + placement.shift) {
+              other_id == id and other == block
+            }
+          }
+        }
+      }
+    }
+  }
+}
+
+// Each data block is just one of these: a file's, free or retired. So none is ever lost.
+spec fn is_accounted(files: Files, space: Space, retired: [Span]) -> Bool {
+  opaque
+  (every span in retired { span.start < span.end }) and every block: Int {
+    one_if(is_owned(files, block)) + one_if(space.is_free(block)) + times_in(retired, block)
+      == one_if(space.whole.has(block))
+  }
+}
+
+spec fn placed(files: Files, id: FileId, block: Int) -> Placement? {
+  opaque
+  (try files.get(id)).extents.get(block)
+}
+
+spec fn is_at(files: Files, id: FileId, block: Int, device_block: Int) -> Bool {
+  placed(files, id, block) is some(placement) and block + placement.shift == device_block
+}
+
+spec fn is_owned(files: Files, device_block: Int) -> Bool {
+  opaque
+  any id: FileId {
+    any block: Int { is_at(files, id, block, device_block) }
+  }
+}
+
+spec fn times_in(spans: [Span], block: Int) -> Int { spans.count(span => span.has(block)) }
+
+spec fn one_if(is_so: Bool) -> Int {
+  if is_so { 1 } else { 0 }
+}
+
+// Where a file's block is, or none if it's a hole or there's no such file.
+pub spec fn Catalog.placement(self, id: FileId, block: Int) -> Placement? {
+  placed(@files, id, block)
+}
+
+pub spec fn Catalog.is_written(self, id: FileId, block: Int) -> Bool {
+  @placement(id, block) is some(placement) and placement.is_written
+}
+
+// These blocks are all on the device, with this shift.
+pub spec fn Catalog.has_blocks(self, id: FileId, blocks: Span, shift: Int) -> Bool {
+  every block in blocks.start..blocks.end { @placement(id, block)?.shift == shift }
+}
+
+pub spec fn Catalog.length(self, id: FileId) -> Int? { @files.get(id)?.length }
+
+pub spec fn Catalog.has_same_blocks(self, was: Catalog) -> Bool {
+  every id: FileId {
+    every block: Int { @placement(id, block) == was.placement(id, block) }
+  }
+}
+
+pub spec fn Catalog.has_same_lengths(self, was: Catalog) -> Bool {
+  every id: FileId { @length(id) == was.length(id) }
+}
 
 pub fn Catalog.new(data_blocks: Span, max_files: Int) -> Catalog {
-  Catalog { space: Space.new(data_blocks), max_files }
+  claim result.files.is_empty() and result.space.whole == data_blocks
+
+  space = Space.new(data_blocks)
+  proof starts_accounted(Map(), space)
+  Catalog { space, max_files }
 }
 
 pub fn Catalog.file(self, id: FileId) -> read File fails Refusal {
@@ -65,69 +150,171 @@ pub fn Catalog.open_file(self, id: FileId) -> read File {
 }
 
 pub fn Catalog.create(edit self, id: FileId) fails Refusal {
+  claim succeeds == (not (old @files).has(id) and old @files.size < @max_files)
+  claim if fails { identical(self, old self) }
+  claim @has_same_blocks(old self)
+  claim every other: FileId {
+    @length(other) == if succeeds and other == id { some(0) } else { (old self).length(other) }
+  }
+
   if @files.has(id) { fail :file_exists }
   if @files.size >= @max_files { fail :too_many_files }
   @files[id] = File { length: 0, extents: RunMap.new() }
-  @note(:file(id, 0))
+  proof nothing_moved(old @files, @files, @space, @retired)
+  @changes.note(:file(id, 0), @files.size)
 }
 
 pub fn Catalog.remove(edit self, id: FileId) fails Refusal {
   claim identical(@space, old @space)
+  claim succeeds == (old @files).has(id)
+  claim if fails { identical(self, old self) }
+  claim every other: FileId {
+    @length(other) == if other == id { none } else { (old self).length(other) }
+  }
+
+  claim every other: FileId {
+    every block: Int {
+      @placement(other, block)
+        == if other == id { none } else { (old self).placement(other, block) }
+    }
+  }
 
   file = @files.swap_remove(id) else fail :no_such_file
-  for run in file.extents.list() { @retired.push(run.span.shifted(run.value.shift)) }
-  @extent_count -= file.extents.run_count
-  @note(:removal(id))
+  extents = file.extents.list()
+  spec kept = @retired
+  for i, run in extents {
+    invariant kept.is_prefix_of(@retired) and are_places(@retired[kept.size..], extents[..i])
+
+    @retired.push(run.span.shifted(run.value.shift))
+  }
+
+  prove every block: Int { placed(old @files, id, block) == file.extents.get(block) }
+  proof file_retired(old @files, @files, @space, kept, id, extents, @retired[kept.size..])
+  prove identical(@retired, kept + @retired[kept.size..])
+  @changes.extent_count -= file.extents.run_count
+  @changes.note(:removal(id), @files.size)
 }
 
 // Frees the first few retired spans, once their files' removal is durable.
 pub fn Catalog.release(edit self, count: Int) {
   require 0 <= count <= @retired.size
 
-  for i in 0..count { @space.release(@retired[i]) }
+  claim identical(@files, old @files) and @retired == (old @retired)[count..]
+
+  for i in 0..count {
+    invariant @space.whole == old @space.whole and is_accounted(@files, @space, @retired[i..])
+
+    spec before = @space
+    proof retired_is_held(@files, @space, @retired[i..])
+    @space.release(@retired[i])
+    proof span_freed(@files, before, @space, @retired[i..])
+    prove identical(@retired[i..][1..], @retired[i + 1..])
+  }
+
   @retired.remove_range(0, count)
 }
 
 // Gives each of these blocks that has no place on the device an unwritten one.
 pub fn Catalog.reserve(edit self, id: FileId, blocks: Span) fails Refusal {
+  claim if @files.has(id) and blocks.end - blocks.start <= old @space.free_count { succeeds }
+  claim if fails { identical(self, old self) }
+  claim if succeeds {
+    every block in blocks.start..blocks.end { @placement(id, block) is not none }
+  }
+
+  claim @has_only_reserved(old self, id, blocks) and @has_same_lengths(old self)
+
   if blocks.count() > @space.free_count and @file(id).hole_count(blocks) > @space.free_count {
     fail :no_space
   }
 
   var rest = blocks
   while not rest.is_empty() {
+    invariant blocks.start <= rest.start and rest.end == blocks.end
+    invariant is_unshared(@files, @space.whole) and is_accounted(@files, @space, @retired)
+    invariant @files.has(id) or identical(self, old self)
+    invariant every block in blocks.start..rest.start { @placement(id, block) is not none }
+    invariant @has_only_reserved(old self, id, blocks) and @has_same_lengths(old self)
+
+    spec before = self
     file = @files.get(id) else fail :no_such_file
     part = file.extents.first_part(rest)
+    prove every block in part.span.start..part.span.end { placed(@files, id, block) == part.value }
     if part.value is not none {
       rest = rest.after(part.span)
       continue
     }
 
     taken = file.place(part.span, edit @space)
-    shift = taken.start - rest.start
-    placed = taken.shifted(-shift)
-    @set_extent(id, placed, Placement { shift, is_written: false })
-    rest = rest.after(placed)
+    placement = Placement { shift: taken.start - rest.start, is_written: false }
+    filled = taken.shifted(-placement.shift)
+    set_extent(edit @files, edit @changes, id, filled, placement)
+    proof hole_filled(
+      before.files, @files, before.space, @space, @retired, id, filled, taken, placement,
+    )
+    rest = rest.after(filled)
   }
 }
 
-// Records that the device has written these blocks in full. They all have this shift.
+// No block has changed, apart from holes among these that have become unwritten blocks.
+pub spec fn Catalog.has_only_reserved(self, was: Catalog, id: FileId, blocks: Span) -> Bool {
+  every other: FileId {
+    every block: Int {
+      @placement(other, block) == was.placement(other, block)
+        or (other == id
+          and blocks.has(block)
+          and was.placement(id, block) is none
+          and not @is_written(id, block))
+    }
+  }
+}
+
+// Records that the device has written these blocks in full.
 pub fn Catalog.mark_written(edit self, id: FileId, blocks: Span, shift: Int) {
+  claim is_set(old @files, @files, id, blocks, Placement { shift, is_written: true })
+  claim @has_same_lengths(old self)
+
+  if @open_file(id).first_stretch(blocks) != (blocks, some(shift)) {
+    panic("the blocks have this shift")
+  }
+
   part = @open_file(id).extents.first_part(blocks)
   written = Placement { shift, is_written: true }
-  if part.span != blocks or part.value != written { @set_extent(id, blocks, written) }
+  if part.span != blocks or part.value != written {
+    set_extent(edit @files, edit @changes, id, blocks, written)
+    proof nothing_moved(old @files, @files, @space, @retired)
+  }
+}
+
+// These blocks now have this placement, and every other block is as it was.
+pub spec fn is_set(was: Files, now: Files, id: FileId, blocks: Span, placement: Placement) -> Bool {
+  every other: FileId {
+    every block: Int {
+      placed(now, other, block)
+        == if other == id and blocks.has(block) {
+          some(placement)
+        } else {
+          placed(was, other, block)
+        }
+    }
+  }
 }
 
 // Moves a file's length forward to `end`, unless it's already there.
 pub fn Catalog.lengthen(edit self, id: FileId, end: Int) {
+  claim (old self).length(id) is some(length) and @length(id) == max(length, end)
+  claim every other: FileId { other == id or @length(other) == (old self).length(other) }
+  claim @has_same_blocks(old self)
+
   edit file = @files.get(id) else panic("a file outlives its requests")
   if end <= file.length { return }
   file.length = end
-  @note(:file(id, end))
+  proof nothing_moved(old @files, @files, @space, @retired)
+  @changes.note(:file(id, end), @files.size)
 }
 
 // Returns the changes since the last call, or none if only a snapshot can describe them.
-pub fn Catalog.take_changes(edit self) -> List<Record>? { replace(edit @changes, some([])) }
+pub fn Catalog.take_changes(edit self) -> List<Record>? { replace(edit @changes.records, some([])) }
 
 // Returns records that describe every file.
 pub fn Catalog.snapshot(self) -> List<Record> {
@@ -142,6 +329,14 @@ pub fn Catalog.snapshot(self) -> List<Record> {
 
 // Applies a record from the log. It fails rather than give a block to two places.
 pub fn Catalog.replay(edit self, record: Record) fails Malformed {
+  claim if succeeds {
+    match record {
+      :file(_, _) => @has_same_blocks(old self)
+      :extent(extent) => @has_replayed(old self, extent, extent.count)
+      :removal(id) => not @files.has(id)
+    }
+  }
+
   match record {
     :file(id, length) => {
       if not @files.has(id) {
@@ -159,50 +354,119 @@ pub fn Catalog.replay(edit self, record: Record) fails Malformed {
 }
 
 // Marks a file's blocks as unwritten from this one on. They stay reserved.
-pub fn Catalog.unwrite_from(edit self, id: FileId, block: Int) {
-  var from = block
+pub fn Catalog.unwrite_from(edit self, id: FileId, first: Int) {
+  claim @has_unwritten(old self, id, first, none) and @has_same_lengths(old self)
+
+  var from = first
   while @open_file(id).extents.at_or_after(from) is some(run) {
+    invariant is_unshared(@files, @space.whole) and is_accounted(@files, @space, @retired)
+    invariant first <= from
+      and @has_unwritten(old self, id, first, from)
+      and @has_same_lengths(old self)
+
+    spec before = @files
     blocks = Span { ..run.span, start: max(from, run.span.start) }
-    @set_extent(id, blocks, Placement { ..run.value, is_written: false })
+    prove every block in from..blocks.end {
+      placed(@files, id, block) == if block < blocks.start { none } else { some(run.value) }
+    }
+
+    set_extent(edit @files, edit @changes, id, blocks, Placement { ..run.value, is_written: false })
+    proof nothing_moved(before, @files, @space, @retired)
     from = blocks.end
   }
 }
 
+// The file's blocks from `start` up to any `end` have become unwritten, and nothing else has
+// changed.
+pub spec fn Catalog.has_unwritten(self, was: Catalog, id: FileId, start: Int, end: Int?) -> Bool {
+  every other: FileId {
+    every block: Int {
+      if other == id and start <= block and (end is not some(limit) or block < limit) {
+        @placement(id, block)?.shift == was.placement(id, block)?.shift
+          and not @is_written(id, block)
+      } else {
+        @placement(other, block) == was.placement(other, block)
+      }
+    }
+  }
+}
+
 fn Catalog.replay_extent(edit self, extent: ExtentRecord) fails Malformed {
-  file = @files.get(extent.file) else fail Malformed {}
+  claim if succeeds { @has_replayed(old self, extent, extent.count) }
+  claim @has_same_lengths(old self)
+
+  id = extent.file
   blocks = Span { start: extent.file_block, end: extent.file_block + extent.count }
-  shift = extent.device_block - extent.file_block
-  if blocks.is_empty() or blocks.end > max_length { fail Malformed {} }
+  placement = Placement {
+    shift: extent.device_block - extent.file_block,
+    is_written: extent.is_written,
+  }
+
+  if not @files.has(id) or blocks.is_empty() or blocks.end > max_length { fail Malformed {} }
 
   var rest = blocks
   while not rest.is_empty() {
-    part = file.extents.first_part(rest)
-    wanted = part.span.shifted(shift)
-    is_ours = if part.value is some(placement) {
-      placement.shift == shift
+    invariant blocks.start <= rest.start <= rest.end == blocks.end
+    invariant is_unshared(@files, @space.whole) and is_accounted(@files, @space, @retired)
+    invariant @has_replayed(old self, extent, rest.start - blocks.start)
+    invariant @has_same_lengths(old self)
+
+    spec before = self
+    part = @open_file(id).extents.first_part(rest)
+    prove every block in part.span.start..part.span.end { placed(@files, id, block) == part.value }
+    if part.value is some(known) {
+      if known.shift != placement.shift { fail Malformed {} }
+      set_extent(edit @files, edit @changes, id, part.span, placement)
+      proof nothing_moved(before.files, @files, @space, @retired)
+      rest = rest.after(part.span)
     } else {
-      @space.take_from(wanted) == wanted
+      taken = @space.take_from(part.span.shifted(placement.shift)) else fail Malformed {}
+      filled = taken.shifted(-placement.shift)
+      set_extent(edit @files, edit @changes, id, filled, placement)
+      proof hole_filled(
+        before.files, @files, before.space, @space, @retired, id, filled, taken, placement,
+      )
+      rest = rest.after(filled)
     }
-
-    if not is_ours { fail Malformed {} }
-    rest = rest.after(part.span)
   }
-
-  @set_extent(extent.file, blocks, Placement { shift, is_written: extent.is_written })
 }
 
-fn Catalog.set_extent(edit self, id: FileId, blocks: Span, placement: Placement) {
-  edit extents = (@files.get(id) else panic("the caller found the file")).extents
-  @extent_count -= extents.run_count
+// The record's first `count` blocks are as it says, and every other block is as it was.
+pub spec fn Catalog.has_replayed(self, was: Catalog, extent: ExtentRecord, count: Int) -> Bool {
+  every id: FileId {
+    every block: Int {
+      if id == extent.file and extent.file_block <= block < extent.file_block + count {
+        @placement(id, block) is some(placement)
+          and placement.shift == extent.device_block - extent.file_block
+          and placement.is_written == extent.is_written
+      } else {
+        @placement(id, block) == was.placement(id, block)
+      }
+    }
+  }
+}
+
+fn set_extent(
+  edit files: Files,
+  edit changes: Changes,
+  id: FileId,
+  blocks: Span,
+  placement: Placement,
+) {
+  claim is_set(old files, files, id, blocks, placement)
+  claim every other: FileId { files.get(other)?.length == (old files).get(other)?.length }
+
+  edit extents = (files.get(id) else panic("the caller found the file")).extents
+  changes.extent_count -= extents.run_count
   extents.set(blocks, placement)
-  @extent_count += extents.run_count
-  @note(extent_record(id, blocks, placement))
+  changes.extent_count += extents.run_count
+  changes.note(extent_record(id, blocks, placement), files.size)
 }
 
-fn Catalog.note(edit self, change: Record) {
-  edit changes = @changes else return
-  changes.push(change)
-  if changes.size > few_changes + @files.size + @extent_count { @changes = none }
+fn Changes.note(edit self, change: Record, file_count: Int) {
+  edit records = @records else return
+  records.push(change)
+  if records.size > few_changes + file_count + @extent_count { @records = none }
 }
 
 fn extent_record(file: FileId, blocks: Span, placement: Placement) -> Record {
@@ -216,6 +480,8 @@ fn extent_record(file: FileId, blocks: Span, placement: Placement) -> Record {
 }
 
 pub fn File.placement(self, block: Int) -> Placement? {
+  claim result == @extents.get(block)
+
   @extents.first_part(Span { start: block, end: block + 1 }).value
 }
 
@@ -224,6 +490,9 @@ pub fn File.is_written(self, block: Int) -> Bool { @placement(block)?.is_written
 // Returns the longest first part of a span that's consecutive on the device, written or not, and
 // its shift. If the span starts with a hole, it returns that, and no shift.
 pub fn File.first_stretch(self, blocks: Span) -> (Span, Int?) {
+  claim result.0.start == blocks.start < result.0.end <= blocks.end
+  claim every block in blocks.start..result.0.end { @extents.get(block)?.shift == result.1 }
+
   first = @extents.first_part(blocks)
   shift = first.value?.shift
   var stretch = first.span
@@ -250,8 +519,12 @@ fn File.hole_count(self, blocks: Span) -> Int {
 // Takes device blocks for a first part of a hole. It prefers those in line with a neighboring
 // extent, however far off, so that the two join once the blocks between them are filled.
 fn File.place(self, hole: Span, edit space: Space) -> Span {
+  claim space.has_given(old space, result) and result.end - result.start <= hole.end - hole.start
+
   left = @extents.before(hole.start)
   for neighbor in [left, @extents.at_or_after(hole.end)] {
+    invariant identical(space, old space)
+
     shift = neighbor?.value.shift else continue
     if space.take_from(hole.shifted(shift)) is some(taken) { return taken }
   }

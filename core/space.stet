@@ -89,7 +89,9 @@ pub fn Space.take_anywhere(edit self, count: Int, lead: Int) -> Span {
 }
 
 pub fn Space.release(edit self, span: Span) {
-  require @whole.start <= span.start < span.end <= @whole.end
+  require not span.is_empty()
+  proved require span.is_within(@whole)
+  proved require every block in span.start..span.end { not @is_free(block) }
 
   claim @whole == old @whole
   claim every block: Int {
