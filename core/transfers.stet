@@ -1,14 +1,13 @@
 // The reads and writes that are in progress.
 //
-// A request is cut into pieces, each of which is consecutive on the device and either has its
-// blocks to itself or stands in line behind one earlier piece. A piece lies wholly within the one
-// that it waits for, so all that's ahead of it, however indirectly, shares its every block.
+// A request is cut into pieces, each of which is consecutive on the device and waits in line for
+// its blocks by itself.
 
 import ../device { Device, Reply }
 import ./catalog { Catalog, File, FileId }
 import ./edges
+import ./line { Line, Ticket }
 import ./outcome { Ending, Outcome, RequestId }
-import ./runs { RunMap }
 import ./slab { Slab }
 import ./span { Span, covering }
 
@@ -31,7 +30,6 @@ type Piece {
   shift: Int,
   commands_left: Int = 0,
   has_failed: Bool = false,
-  waiters: List<Int> = [],
 
   // A write's whole blocks, and how many bytes at each end of them aren't its own.
   bytes: List<u8> = [],
@@ -49,8 +47,7 @@ pub type Transfers {
   requests: Slab<Request> = Slab.new(),
   pieces: Slab<Piece> = Slab.new(),
   commands: Slab<Command> = Slab.new(),  // A command's slot is its tag.
-  last_in_line: Map<FileId, RunMap<Int>> = Map(),  // The newest unfinished piece on each block.
-  ready: Deque<Int> = Deque(),  // Pieces whose turn has come. It's empty between calls.
+  line: Line = Line.new(),               // A piece has the same number there as here.
 
   // The requests that have ended, until they're collected.
   pub outcomes: Deque<Outcome> = Deque(),
@@ -69,15 +66,9 @@ pub fn Transfers.read(edit self, access: Access, edit catalog: Catalog) {
   @submit(Request { access, is_write: false }, edit catalog)
 }
 
-pub fn Transfers.is_busy(self, file: FileId) -> Bool {
-  @last_in_line.get(file) is some(line) and line.run_count > 0
-}
+pub fn Transfers.is_busy(self, file: FileId) -> Bool { @line.is_busy(file) }
 
-pub fn Transfers.forget(edit self, file: FileId) {
-  require not @is_busy(file)
-
-  _ = @last_in_line.swap_remove(file)
-}
+pub fn Transfers.forget(edit self, file: FileId) { @line.forget(file) }
 
 // Takes the device's reply to one of the commands that were started here.
 pub fn Transfers.complete(edit self, tag: Int, take reply: Reply, edit catalog: Catalog) {
@@ -113,7 +104,7 @@ fn Transfers.submit(edit self, take request: Request, edit catalog: Catalog) {
     while not rest.is_empty() {
       // Only a read meets holes. Every earlier write has reserved its blocks, so a hole is zeros.
       (blocks, maybe_shift) = catalog.open_file(access.file).first_stretch(rest)
-      if maybe_shift is some(shift) { @line_up(slot, access.file, blocks, shift) }
+      if maybe_shift is some(shift) { @line_up(slot, blocks, shift) }
       rest = rest.after(blocks)
     }
   }
@@ -124,32 +115,28 @@ fn Transfers.submit(edit self, take request: Request, edit catalog: Catalog) {
 }
 
 // Makes a piece for each part of these blocks that has a different piece last in line, or none.
-fn Transfers.line_up(edit self, request_slot: Int, file: FileId, blocks: Span, shift: Int) {
+fn Transfers.line_up(edit self, request_slot: Int, blocks: Span, shift: Int) {
   edit request = @requests.at(request_slot)
-  edit line = @last_in_line.get_or_insert_by(file, () => RunMap.new())
   var rest = blocks
   while not rest.is_empty() {
-    part = line.first_part(rest)
-    var piece = Piece { request: request_slot, blocks: part.span, shift }
+    slot = @pieces.add(Piece { request: request_slot, blocks: rest, shift })
+    edit piece = @pieces.at(slot)
+    piece.blocks = @line.join(slot, Ticket {
+      request: request.access.id,
+      file: request.access.file,
+      blocks: rest,
+    })
+
     if request.is_write { request.share_bytes(edit piece, @block_size) }
     request.pieces_left += 1
-
-    slot = @pieces.add(piece)
-    line.set(part.span, slot)
-    if part.value is some(ahead) {
-      @pieces.at(ahead).waiters.push(slot)
-    } else {
-      @ready.push_back(slot)
-    }
-
-    rest = rest.after(part.span)
+    rest = rest.after(piece.blocks)
   }
 }
 
 // Only now are the pieces' blocks known to be written or not, since that depends on how the pieces
 // ahead of them ended.
 fn Transfers.start_ready(edit self, edit catalog: Catalog) {
-  while @ready.pop_front() is some(slot) {
+  while @line.next_turn() is some(slot) {
     request = @pieces.at(slot).request
     id = @requests.at(request).access.file
     if @requests.at(request).is_write {
@@ -205,20 +192,7 @@ fn Transfers.new_tag(edit self, piece: Int, purpose: Purpose) -> Int {
 fn Transfers.finish_piece(edit self, slot: Int, edit catalog: Catalog) {
   piece = @pieces.remove(slot)
   edit request = @requests.at(piece.request)
-  edit line = @last_in_line.get(request.access.file) else panic("the piece is in its file's line")
-
-  // The waiters' blocks pass to them, and the rest become free.
-  var free_from = piece.blocks.start
-  for blocks in piece.waiters
-      .map(waiter => @pieces.at(waiter).blocks)
-      .sorted_by(each => each.start) {
-    if free_from < blocks.start { line.clear(Span { start: free_from, end: blocks.start }) }
-    free_from = blocks.end
-  }
-
-  if free_from < piece.blocks.end { line.clear(Span { ..piece.blocks, start: free_from }) }
-  for waiter in piece.waiters { @ready.push_back(waiter) }
-
+  @line.leave(slot)
   if piece.has_failed { request.has_failed = true }
   request.pieces_left -= 1
   if request.pieces_left == 0 { @finish_request(piece.request, edit catalog) }

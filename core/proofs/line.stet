@@ -1,0 +1,262 @@
+// What a Line's fields have to say about its tickets, and why joining and leaving keep that true.
+
+part of line
+
+spec fn waiters_in(places: [Place?], piece: Int) -> [Int] {
+  opaque
+  if 0 <= piece < places.size and places[piece] is some(place) { place.waiters } else { [] }
+}
+
+spec fn last_on(last: Map<FileId, RunMap<Int>>, file: FileId, block: Int) -> Int? {
+  opaque
+  (try last.get(file)).get(block)
+}
+
+spec fn holds(places: [Place?], piece: Int, file: FileId, block: Int) -> Bool {
+  ticket_in(places, piece) is some(ticket) and ticket.file == file and ticket.blocks.has(block)
+}
+
+spec fn are_apart(places: [Place?], one: Int, other: Int) -> Bool {
+  ticket_in(places, one) is some(a)
+    and ticket_in(places, other) is some(b)
+    and not a.blocks.overlaps(b.blocks)
+}
+
+// A piece's waiters are behind it and share no block. Whatever else is behind it is behind a
+// waiter.
+spec fn has_right_waiters(places: [Place?]) -> Bool {
+  opaque
+  every piece: Int { are_right_waiters(places, piece, waiters_in(places, piece)) }
+}
+
+spec fn are_right_waiters(places: [Place?], piece: Int, waiters: [Int]) -> Bool {
+  (every waiter in waiters { is_ahead(places, piece, waiter) })
+    and (every j in 0..waiters.size {
+      every i in 0..j { are_apart(places, waiters[i], waiters[j]) }
+    })
+    and every later: Int {
+      if is_ahead(places, piece, later) {
+        waiters.any(waiter => waiter == later or is_ahead(places, waiter, later))
+      }
+    }
+}
+
+spec fn knows_the_last(places: [Place?], last: Map<FileId, RunMap<Int>>) -> Bool {
+  opaque
+  every file: FileId {
+    every block: Int {
+      (last_on(last, file, block) is not some(newest) or holds(places, newest, file, block))
+        and every piece: Int {
+          if holds(places, piece, file, block) {
+            last_on(last, file, block) is some(newest)
+              and (piece == newest or is_ahead(places, piece, newest))
+          }
+        }
+    }
+  }
+}
+
+spec fn are_ready(places: [Place?], ready: [Int]) -> Bool {
+  (every piece in ready { is_first_in(places, piece) }) and every j in 0..ready.size {
+    every i in 0..j { ready[i] != ready[j] }
+  }
+}
+
+spec fn is_made_last(
+  was: Map<FileId, RunMap<Int>>,
+  now: Map<FileId, RunMap<Int>>,
+  ticket: Ticket,
+  piece: Int,
+) -> Bool {
+  every file: FileId {
+    every block: Int {
+      if file == ticket.file and ticket.blocks.has(block) {
+        last_on(now, file, block) is some(newest) and newest == piece
+      } else {
+        last_on(now, file, block) == last_on(was, file, block)
+      }
+    }
+  }
+}
+
+spec fn is_added(was: [Place?], now: [Place?], piece: Size, ticket: Ticket, ahead: Int?) -> Bool {
+  every other: Int {
+    ticket_in(now, other) == (if other == piece { some(ticket) } else { ticket_in(was, other) })
+      and waiters_in(now, other)
+        == if other == ahead { waiters_in(was, other) + [piece] } else { waiters_in(was, other) }
+  }
+}
+
+spec fn is_removed(was: [Place?], now: [Place?], piece: Int) -> Bool {
+  every other: Int {
+    if other == piece {
+      ticket_in(now, other) is none and waiters_in(now, other).size == 0
+    } else {
+      ticket_in(now, other) == ticket_in(was, other)
+        and waiters_in(now, other) == waiters_in(was, other)
+    }
+  }
+}
+
+proof fn busy_if_last(places: [Place?], last: Map<FileId, RunMap<Int>>, file: FileId) {
+  require is_nested(places), knows_the_last(places, last)
+
+  claim every piece: Int {
+    if ticket_in(places, piece) is some(ticket) and ticket.file == file {
+      last_on(last, file, ticket.blocks.start) is not none
+    }
+  }
+
+  claim if last.get(file) is some(blocks) {
+    every block: Int {
+      if blocks.get(block) is some(piece) { ticket_in(places, piece)?.file == file }
+    }
+  }
+
+  prove if last.get(file) is some(blocks) {
+    every block: Int { blocks.get(block) == last_on(last, file, block) }
+  }
+}
+
+proof fn joined(
+  was: [Place?],
+  now: [Place?],
+  old_last: Map<FileId, RunMap<Int>>,
+  last: Map<FileId, RunMap<Int>>,
+  piece: Size,
+  ticket: Ticket,
+  ahead: Int?,
+) {
+  require is_nested(was), has_right_waiters(was), knows_the_last(was, old_last)
+  require ticket_in(was, piece) is none, ticket.blocks.start < ticket.blocks.end
+  require every other: Int {
+    if ticket_in(was, other) is some(each) and each.shares_a_block(ticket) {
+      each.request < ticket.request
+    }
+  }
+
+  require every block in ticket.blocks.start..ticket.blocks.end {
+    last_on(old_last, ticket.file, block) == ahead
+  }
+
+  require is_added(was, now, piece, ticket, ahead), is_made_last(old_last, last, ticket, piece)
+
+  claim is_nested(now), has_right_waiters(now), knows_the_last(now, last)
+  claim is_first_in(now, piece) == (ahead is none)
+  claim every other: Int {
+    other == piece or is_first_in(now, other) == is_first_in(was, other)
+  }
+
+  unfold is_nested(was)
+  if ahead is some(other) {
+    prove holds(was, other, ticket.file, ticket.blocks.start),
+      holds(was, other, ticket.file, ticket.blocks.end - 1)
+    prove is_ahead(now, other, piece)
+  }
+
+  prove every other: Int {
+    if ticket_in(was, other) is some(each) and each.shares_a_block(ticket) {
+      ahead is some(newest) and (other == newest or is_ahead(was, other, newest))
+    }
+  } by {
+    if ticket_in(was, other) is some(each) {
+      prove if each.shares_a_block(ticket) {
+        holds(was, other, ticket.file, max(each.blocks.start, ticket.blocks.start))
+      }
+    }
+  }
+
+  prove is_nested(now)
+  prove every other: Int { are_right_waiters(now, other, waiters_in(now, other)) } by {
+    prove are_right_waiters(was, other, waiters_in(was, other))
+    cases other == piece, other == ahead
+  }
+}
+
+proof fn waiters_are_first(was: [Place?], now: [Place?], piece: Int) {
+  require is_nested(was),
+    has_right_waiters(was),
+    is_first_in(was, piece),
+    is_removed(was, now, piece)
+
+  claim is_nested(now), has_right_waiters(now)
+  claim are_right_waiters(was, piece, waiters_in(was, piece))
+  claim every other: Int {
+    other == piece
+      or is_first_in(now, other) == (is_first_in(was, other) or waiters_in(was, piece).has(other))
+  }
+
+  unfold is_nested(was)
+  unfold is_first_in(was, piece)
+  prove are_right_waiters(was, piece, waiters_in(was, piece))
+  prove every other: Int { are_right_waiters(now, other, waiters_in(now, other)) } by {
+    prove are_right_waiters(was, other, waiters_in(was, other))
+  }
+
+  prove every waiter in waiters_in(was, piece) {
+    every other: Int { other == piece or not is_ahead(was, other, waiter) }
+  } by {
+    prove is_ahead(was, piece, other)
+  }
+}
+
+proof fn last_after_leaving(
+  was: [Place?],
+  now: [Place?],
+  old_last: Map<FileId, RunMap<Int>>,
+  last: Map<FileId, RunMap<Int>>,
+  piece: Int,
+  ticket: Ticket,
+  kept: [Span],
+) {
+  require is_nested(was),
+    knows_the_last(was, old_last),
+    is_first_in(was, piece),
+    is_removed(was, now, piece)
+  require ticket_in(was, piece) == ticket, are_right_waiters(was, piece, waiters_in(was, piece))
+  require kept.size == waiters_in(was, piece).size
+  require every i, waiter in waiters_in(was, piece) { ticket_in(was, waiter)?.blocks == kept[i] }
+  require every file: FileId {
+    every block: Int {
+      last_on(last, file, block)
+        == if file == ticket.file
+            and ticket.blocks.has(block)
+            and not kept.any(span => span.has(block)) {
+              none
+            } else {
+              last_on(old_last, file, block)
+            }
+    }
+  }
+
+  claim knows_the_last(now, last)
+
+  unfold is_nested(was)
+  unfold is_first_in(was, piece)
+  prove every block in ticket.blocks.start..ticket.blocks.end {
+    every other: Int {
+      if other != piece and holds(was, other, ticket.file, block) {
+        is_ahead(was, piece, other) and kept.any(span => span.has(block))
+      }
+    }
+  }
+
+  prove every i, span in kept {
+    every block in span.start..span.end { last_on(old_last, ticket.file, block) != piece }
+  } by {
+    prove holds(was, waiters_in(was, piece)[i], ticket.file, block)
+  }
+}
+
+proof fn ready_after_leaving(was: [Place?], now: [Place?], ready: [Int], piece: Int) {
+  require is_nested(was),
+    has_right_waiters(was),
+    is_first_in(was, piece),
+    is_removed(was, now, piece)
+  require are_ready(was, ready), not ready.has(piece)
+
+  claim are_ready(now, ready + waiters_in(was, piece))
+  claim every waiter in waiters_in(was, piece) { not is_first_in(was, waiter) }
+
+  waiters_are_first(was, now, piece)
+}
