@@ -34,6 +34,8 @@ pub unique type Volume {
   journal: Journal,
   next_request: RequestId = 0,
 }
+  claim @transfers.is_at_rest(@catalog)
+  claim @transfers.newest < @next_request
 
 // Makes an empty volume that covers the device, and waits until it's durable. It doesn't erase the
 // data blocks, and doesn't need to.
@@ -51,9 +53,7 @@ pub fn Volume.create(edit self, file: FileId) fails Refusal { @catalog.create(fi
 
 // Removes a file that has no request in progress. Its blocks are free once a later sync succeeds.
 pub fn Volume.remove(edit self, file: FileId) fails Refusal {
-  if @transfers.is_busy(file) { fail :file_busy }
-  @catalog.remove(file)
-  @transfers.forget(file)
+  @transfers.remove_file(file, edit @catalog)
 }
 
 // Sets blocks aside for a range of bytes, so that writes there can't be refused for lack of space.

@@ -271,12 +271,10 @@ pub spec fn Catalog.has_only_reserved(self, was: Catalog, id: FileId, blocks: Sp
 
 // Records that the device has written these blocks in full.
 pub fn Catalog.mark_written(edit self, id: FileId, blocks: Span, shift: Int) {
+  proved require @has_blocks(id, blocks, shift)
+
   claim is_set(old @files, @files, id, blocks, Placement { shift, is_written: true })
   claim @has_same_lengths(old self)
-
-  if @open_file(id).first_stretch(blocks) != (blocks, some(shift)) {
-    panic("the blocks have this shift")
-  }
 
   part = @open_file(id).extents.first_part(blocks)
   written = Placement { shift, is_written: true }

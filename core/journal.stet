@@ -41,6 +41,7 @@ pub type Journal {
 pub fn Journal.new(layout: Layout, head: Head) -> Journal { Journal { layout, head } }
 
 pub fn Journal.sync(edit self, request: RequestId, edit catalog: Catalog) {
+  claim identical(catalog.files, old catalog.files)
   claim Device.start_write never called, Catalog.release never called
   claim if (old @commit) is none {
     @commit is some(commit) and commit.stage is :flushing_data and Device.start_flush called
@@ -57,6 +58,8 @@ pub fn Journal.complete(
   edit catalog: Catalog,
   edit outcomes: Deque<Outcome>,
 ) {
+  claim identical(catalog.files, old catalog.files)
+
   // Records reach the log only once the flush that began their commit has succeeded.
   claim before Device.start_write(_, _, _) {
     reply is :done and (old @commit) is some(commit) and commit.stage is :flushing_data

@@ -87,6 +87,27 @@ pub proof fn turns_are_in_order(line: Line, piece: Int, other: Int) {
     }
 }
 
+pub proof fn only_those_ahead_hold_back(line: Line, piece: Int) {
+  require line.has_given_all_turns()
+
+  claim if line.ticket(piece) is some(ticket) and not line.has_turn(piece) {
+    any other: Int {
+      line.ticket(other) is some(rival)
+        and rival.shares_a_block(ticket)
+        and rival.request < ticket.request
+    }
+  }
+}
+
+pub proof fn later_lies_within(line: Line, piece: Int, later: Int) {
+  claim if line.ticket(piece) is some(a)
+      and line.ticket(later) is some(b)
+      and a.shares_a_block(b)
+      and a.request < b.request {
+    b.blocks.start < b.blocks.end and b.blocks.is_within(a.blocks)
+  }
+}
+
 pub fn Line.new() -> Line {
   claim result.has_given_all_turns()
   claim every piece: Int { result.ticket(piece) is none and not result.has_turn(piece) }

@@ -3,8 +3,10 @@
 // A request is cut into pieces, each of which is consecutive on the device and waits in line for
 // its blocks by itself.
 
+part proofs/transfers
+
 import ../device { Device, Reply }
-import ./catalog { Catalog, File, FileId }
+import ./catalog { Catalog, FileId, Refusal }
 import ./edges
 import ./line { Line, Ticket }
 import ./outcome { Ending, Outcome, RequestId }
@@ -49,29 +51,120 @@ pub type Transfers {
   commands: Slab<Command> = Slab.new(),  // A command's slot is its tag.
   line: Line = Line.new(),               // A piece has the same number there as here.
 
+  // The number of the last request that was submitted.
+  pub readonly newest: ProofOnly<RequestId> = proof_only(-1),
+
   // The requests that have ended, until they're collected.
   pub outcomes: Deque<Outcome> = Deque(),
 }
 
-pub fn Transfers.new(block_size: Int) -> Transfers { Transfers { block_size } }
+// What holds between calls. The next three lemmas say what it means for the order of requests.
+pub spec fn Transfers.is_at_rest(self, catalog: Catalog) -> Bool {
+  @is_sound(catalog, none) and @has_no_idle_request(none) and @line.has_given_all_turns()
+}
+
+// A piece only has a command in flight once every earlier piece on its blocks has ended, and no
+// later one has a command in flight then.
+pub proof fn overlaps_go_in_order(transfers: Transfers, catalog: Catalog, slot: Int, other: Int) {
+  require transfers.is_at_rest(catalog), transfers.is_in_flight(slot), other != slot
+
+  claim if transfers.share_a_block(slot, other) {
+    transfers.is_earlier(slot, other) and not transfers.is_in_flight(other)
+  }
+
+  line.turns_are_in_order(transfers.line, slot, other)
+}
+
+// A piece is only ever held back by an earlier one that shares a block with it.
+pub proof fn nothing_else_holds_back(transfers: Transfers, catalog: Catalog, slot: Int) {
+  require transfers.is_at_rest(catalog), transfers.pieces.get(slot) is not none
+
+  claim transfers.is_in_flight(slot) or any other: Int {
+    transfers.share_a_block(slot, other) and transfers.is_earlier(other, slot)
+  }
+
+  line.only_those_ahead_hold_back(transfers.line, slot)
+}
+
+// What holds back a piece that's ahead of this one shares a block with this one too.
+pub proof fn none_holds_back_by_way_of_another(
+  transfers: Transfers,
+  catalog: Catalog,
+  first: Int,
+  second: Int,
+  third: Int,
+) {
+  require transfers.is_at_rest(catalog)
+  require transfers.share_a_block(first, second), transfers.is_earlier(first, second)
+  require transfers.share_a_block(second, third), transfers.is_earlier(second, third)
+
+  claim transfers.share_a_block(first, third)
+
+  line.later_lies_within(transfers.line, first, second)
+  line.later_lies_within(transfers.line, second, third)
+}
+
+spec fn Transfers.is_in_flight(self, slot: Int) -> Bool {
+  @commands.slots.any(command => command?.piece == slot)
+}
+
+spec fn Transfers.access_of(self, slot: Int) -> Access? {
+  @requests.get((try @pieces.get(slot)).request)?.access
+}
+
+spec fn Transfers.is_earlier(self, slot: Int, other: Int) -> Bool {
+  @access_of(slot) is some(a) and @access_of(other) is some(b) and a.id < b.id
+}
+
+spec fn Transfers.share_a_block(self, slot: Int, other: Int) -> Bool {
+  @pieces.get(slot) is some(a)
+    and @pieces.get(other) is some(b)
+    and a.blocks.overlaps(b.blocks)
+    and @access_of(slot)?.file == @access_of(other)?.file
+}
+
+pub fn Transfers.new(block_size: Int) -> Transfers {
+  claim result.newest < 0 and every catalog: Catalog { result.is_at_rest(catalog) }
+
+  Transfers { block_size }
+}
 
 // Submits a write, whose blocks have been reserved.
 pub fn Transfers.write(edit self, access: Access, take bytes: List<u8>, edit catalog: Catalog) {
   require bytes.size == access.end - access.start
+  proved require @is_at_rest(catalog), @newest < access.id
+
+  claim @is_at_rest(catalog) and @newest == access.id
 
   @submit(Request { access, is_write: true, bytes }, edit catalog)
 }
 
 pub fn Transfers.read(edit self, access: Access, edit catalog: Catalog) {
+  proved require @is_at_rest(catalog), @newest < access.id
+
+  claim @is_at_rest(catalog) and @newest == access.id
+
   @submit(Request { access, is_write: false }, edit catalog)
 }
 
-pub fn Transfers.is_busy(self, file: FileId) -> Bool { @line.is_busy(file) }
+// Removes a file from the catalog, unless it has a request in progress.
+pub fn Transfers.remove_file(edit self, file: FileId, edit catalog: Catalog) fails Refusal {
+  proved require @is_at_rest(catalog)
 
-pub fn Transfers.forget(edit self, file: FileId) { @line.forget(file) }
+  claim @is_at_rest(catalog)
+  claim (fails :file_busy) == any slot: Int { (old @line).ticket(slot)?.file == file }
+
+  if @line.is_busy(file) { fail :file_busy }
+  catalog.remove(file)
+  @line.forget(file)
+}
 
 // Takes the device's reply to one of the commands that were started here.
 pub fn Transfers.complete(edit self, tag: Int, take reply: Reply, edit catalog: Catalog) {
+  proved require @is_at_rest(catalog)
+
+  claim @is_at_rest(catalog)
+
   command = @commands.remove(tag)
   edit piece = @pieces.at(command.piece)
   piece.commands_left -= 1
@@ -87,9 +180,10 @@ pub fn Transfers.complete(edit self, tag: Int, take reply: Reply, edit catalog: 
     else => panic("the device's reply doesn't suit its command")
   }
 
-  if piece.commands_left > 0 { return }
-  if command.purpose is :fetch_edge(_) and not piece.has_failed {
-    @start_store(command.piece)
+  prove @is_sound(catalog, command.piece), @has_no_idle_request(none)
+  if @pieces.at(command.piece).commands_left > 0 { return }
+  if command.purpose is :fetch_edge(_) and not @pieces.at(command.piece).has_failed {
+    @start_store(command.piece, proof_only(catalog))
   } else {
     @finish_piece(command.piece, edit catalog)
     @start_ready(edit catalog)
@@ -97,14 +191,24 @@ pub fn Transfers.complete(edit self, tag: Int, take reply: Reply, edit catalog: 
 }
 
 fn Transfers.submit(edit self, take request: Request, edit catalog: Catalog) {
+  proved require @is_at_rest(catalog), @newest < request.access.id, request.pieces_left == 0
+
+  claim @is_at_rest(catalog) and @newest == request.access.id
+
   access = request.access
+  @newest = proof_only(access.id)
   slot = @requests.add(request)
   if access.start < access.end {
     var rest = covering(access.start, access.end, @block_size)
     while not rest.is_empty() {
+      invariant @is_lining_up(catalog, slot, access, rest.start)
+
       // Only a read meets holes. Every earlier write has reserved its blocks, so a hole is zeros.
       (blocks, maybe_shift) = catalog.open_file(access.file).first_stretch(rest)
-      if maybe_shift is some(shift) { @line_up(slot, blocks, shift) }
+      if maybe_shift is some(shift) {
+        @line_up(slot, blocks, shift, proof_only(access), proof_only(catalog))
+      }
+
       rest = rest.after(blocks)
     }
   }
@@ -115,10 +219,25 @@ fn Transfers.submit(edit self, take request: Request, edit catalog: Catalog) {
 }
 
 // Makes a piece for each part of these blocks that has a different piece last in line, or none.
-fn Transfers.line_up(edit self, request_slot: Int, blocks: Span, shift: Int) {
-  edit request = @requests.at(request_slot)
+fn Transfers.line_up(
+  edit self,
+  request_slot: Int,
+  blocks: Span,
+  shift: Int,
+  access: ProofOnly<Access>,
+  catalog: ProofOnly<Catalog>,
+) {
+  proved require @is_lining_up(catalog, request_slot, access, blocks.start)
+  proved require blocks.start < blocks.end, catalog.has_blocks(access.file, blocks, shift)
+
+  claim @is_lining_up(catalog, request_slot, access, blocks.end)
+
   var rest = blocks
   while not rest.is_empty() {
+    invariant blocks.start <= rest.start <= rest.end == blocks.end
+    invariant @is_lining_up(catalog, request_slot, access, rest.start)
+
+    edit request = @requests.at(request_slot)
     slot = @pieces.add(Piece { request: request_slot, blocks: rest, shift })
     edit piece = @pieces.at(slot)
     piece.blocks = @line.join(slot, Ticket {
@@ -136,22 +255,33 @@ fn Transfers.line_up(edit self, request_slot: Int, blocks: Span, shift: Int) {
 // Only now are the pieces' blocks known to be written or not, since that depends on how the pieces
 // ahead of them ended.
 fn Transfers.start_ready(edit self, edit catalog: Catalog) {
+  proved require @is_sound(catalog, none), @has_no_idle_request(none)
+
+  claim @is_at_rest(catalog)
+
   while @line.next_turn() is some(slot) {
+    invariant @is_sound(catalog, none) and @has_no_idle_request(none)
+
+    prove @is_sound(catalog, slot)
     request = @pieces.at(slot).request
-    id = @requests.at(request).access.file
     if @requests.at(request).is_write {
-      @fetch_edges(slot, catalog.open_file(id))
-      if @pieces.at(slot).commands_left == 0 { @start_store(slot) }
+      @fetch_edges(slot, catalog)
+      if @pieces.at(slot).commands_left == 0 { @start_store(slot, proof_only(catalog)) }
     } else {
-      @fetch_written(slot, catalog.open_file(id))
+      @fetch_written(slot, catalog)
       if @pieces.at(slot).commands_left == 0 { @finish_piece(slot, edit catalog) }
     }
   }
 }
 
 // An edge in an unwritten block keeps the zeros that it was padded with.
-fn Transfers.fetch_edges(edit self, slot: Int, file: File) {
+fn Transfers.fetch_edges(edit self, slot: Int, catalog: Catalog) {
+  proved require @is_sound(catalog, slot)
+
+  claim @is_sound(catalog, slot)
+
   piece = @pieces.at(slot)
+  file = catalog.open_file(@requests.at(piece.request).access.file)
   (first, last, shift) = (piece.blocks.start, piece.blocks.end - 1, piece.shift)
   keeps_front = piece.front > 0 and file.is_written(first)
   keeps_back = piece.back > 0 and file.is_written(last)
@@ -165,9 +295,16 @@ fn Transfers.fetch_edges(edit self, slot: Int, file: File) {
 }
 
 // Unwritten blocks are never read from the device.
-fn Transfers.fetch_written(edit self, slot: Int, file: File) {
+fn Transfers.fetch_written(edit self, slot: Int, catalog: Catalog) {
+  proved require @is_sound(catalog, slot)
+
+  claim @is_sound(catalog, slot)
+
+  file = catalog.open_file(@requests.at(@pieces.at(slot).request).access.file)
   var rest = @pieces.at(slot).blocks
   while not rest.is_empty() {
+    invariant @is_sound(catalog, slot)
+
     part = file.extents.first_part(rest)
     if part.value is some(placement) and placement.is_written {
       tag = @new_tag(slot, :fetch(part.span))
@@ -178,7 +315,11 @@ fn Transfers.fetch_written(edit self, slot: Int, file: File) {
   }
 }
 
-fn Transfers.start_store(edit self, slot: Int) {
+fn Transfers.start_store(edit self, slot: Int, catalog: ProofOnly<Catalog>) {
+  proved require @is_sound(catalog, slot)
+
+  claim @is_sound(catalog, none)
+
   tag = @new_tag(slot, :store)
   edit piece = @pieces.at(slot)
   Device.start_write(tag, piece.blocks.start + piece.shift, piece.bytes.take())
@@ -190,6 +331,12 @@ fn Transfers.new_tag(edit self, piece: Int, purpose: Purpose) -> Int {
 }
 
 fn Transfers.finish_piece(edit self, slot: Int, edit catalog: Catalog) {
+  proved require @is_sound(catalog, slot),
+    @has_no_idle_request(none),
+    @pieces.get(slot)?.commands_left == 0
+
+  claim @is_sound(catalog, none) and @has_no_idle_request(none)
+
   piece = @pieces.remove(slot)
   edit request = @requests.at(piece.request)
   @line.leave(slot)
@@ -199,6 +346,12 @@ fn Transfers.finish_piece(edit self, slot: Int, edit catalog: Catalog) {
 }
 
 fn Transfers.finish_request(edit self, slot: Int, edit catalog: Catalog) {
+  proved require @is_sound(catalog, none),
+    @has_no_idle_request(slot),
+    @requests.get(slot)?.pieces_left == 0
+
+  claim @is_sound(catalog, none) and @has_no_idle_request(none)
+
   var request = @requests.remove(slot)
   access = request.access
   ending: Ending = if request.has_failed {
