@@ -13,6 +13,19 @@ import ./core/span { Span, covering }
 import ./core/transfers { Access, Transfers }
 import ./device { Completion, Device }
 
+// Whatever is added later, the device is only reached by way of the functions that have claims
+// about it, and only a reply from the device makes a block written, apart from a mount's replay.
+claim never uses Device.start_read except [Transfers.start_fetch, startup.mount]
+
+claim never uses Device.start_write except [
+  Transfers.start_store,
+  Journal.complete,
+  startup.format,
+  startup.mount,
+]
+
+claim never uses Catalog.mark_written except [Transfers.complete]
+
 // A file is named by a number that its creator chooses.
 pub type FileId = catalog.FileId
 pub type Refusal = catalog.Refusal

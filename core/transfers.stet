@@ -39,8 +39,8 @@ type Piece {
   back: Size = 0,
 }
 
-// What a command is for. The numbers are blocks of the file.
-type Purpose = fetch(Span) | fetch_edge(Int) | store
+// What a command is for. The span is of the file's blocks. A write only fetches an edge's block.
+type Purpose = fetch(Span) | store
 
 type Command { piece: Int, purpose: Purpose }
 
@@ -135,6 +135,7 @@ pub fn Transfers.write(edit self, access: Access, take bytes: List<u8>, edit cat
   proved require @is_at_rest(catalog), @newest < access.id
 
   claim @is_at_rest(catalog) and @newest == access.id
+  claim catalog.has_same_blocks(old catalog)
 
   @submit(Request { access, is_write: true, bytes }, edit catalog)
 }
@@ -143,6 +144,7 @@ pub fn Transfers.read(edit self, access: Access, edit catalog: Catalog) {
   proved require @is_at_rest(catalog), @newest < access.id
 
   claim @is_at_rest(catalog) and @newest == access.id
+  claim catalog.has_same_blocks(old catalog)
 
   @submit(Request { access, is_write: false }, edit catalog)
 }
@@ -165,27 +167,41 @@ pub fn Transfers.complete(edit self, tag: Int, take reply: Reply, edit catalog: 
 
   claim @is_at_rest(catalog)
 
+  // A block becomes written exactly when the device reports that its store has succeeded.
+  claim every id: FileId {
+    every block: Int {
+      catalog.placement(id, block)?.shift == (old catalog).placement(id, block)?.shift
+        and catalog.is_written(id, block)
+          == ((old catalog).is_written(id, block)
+            or (reply is :done and (old self).is_storing(tag, id, block)))
+    }
+  }
+
   command = @commands.remove(tag)
-  edit piece = @pieces.at(command.piece)
+  slot = command.piece
+  edit piece = @pieces.at(slot)
+  edit request = @requests.at(piece.request)
   piece.commands_left -= 1
   match (command.purpose, take reply) {
     (_, :failed) => piece.has_failed = true
-    (:fetch(blocks), :bytes(stored)) if stored.size == blocks.count() * @block_size =>
-      @requests.at(piece.request).gather(blocks.start * @block_size, stored)
-    (:fetch_edge(block), :bytes(stored)) if stored.size == @block_size =>
-      piece.keep_edges(block, stored)
-    (:store, :done) => {
-      catalog.mark_written(@requests.at(piece.request).access.file, piece.blocks, piece.shift)
-    }
+    (:fetch(blocks), :bytes(stored))
+      if stored.size == blocks.count() * @block_size => if request.is_write {
+        piece.keep_edges(blocks.start, stored)
+      } else {
+        request.gather(blocks.start * @block_size, stored)
+      }
+    (:store, :done) => catalog.mark_written(request.access.file, piece.blocks, piece.shift)
     else => panic("the device's reply doesn't suit its command")
   }
 
-  prove @is_sound(catalog, command.piece), @has_no_idle_request(none)
-  if @pieces.at(command.piece).commands_left > 0 { return }
-  if command.purpose is :fetch_edge(_) and not @pieces.at(command.piece).has_failed {
-    @start_store(command.piece, proof_only(catalog))
+  has_edges = request.is_write and command.purpose is :fetch(_) and not piece.has_failed
+  is_waiting = piece.commands_left > 0
+  prove @is_sound(catalog, slot), @has_no_idle_request(none)
+  if is_waiting { return }
+  if has_edges {
+    @start_store(slot, proof_only(catalog))
   } else {
-    @finish_piece(command.piece, edit catalog)
+    @finish_piece(slot, edit catalog)
     @start_ready(edit catalog)
   }
 }
@@ -194,6 +210,7 @@ fn Transfers.submit(edit self, take request: Request, edit catalog: Catalog) {
   proved require @is_at_rest(catalog), @newest < request.access.id, request.pieces_left == 0
 
   claim @is_at_rest(catalog) and @newest == request.access.id
+  claim catalog.has_same_blocks(old catalog)
 
   access = request.access
   @newest = proof_only(access.id)
@@ -257,10 +274,11 @@ fn Transfers.line_up(
 fn Transfers.start_ready(edit self, edit catalog: Catalog) {
   proved require @is_sound(catalog, none), @has_no_idle_request(none)
 
-  claim @is_at_rest(catalog)
+  claim @is_at_rest(catalog) and catalog.has_same_blocks(old catalog)
 
   while @line.next_turn() is some(slot) {
     invariant @is_sound(catalog, none) and @has_no_idle_request(none)
+    invariant catalog.has_same_blocks(old catalog)
 
     prove @is_sound(catalog, slot)
     request = @pieces.at(slot).request
@@ -276,47 +294,90 @@ fn Transfers.start_ready(edit self, edit catalog: Catalog) {
 
 // An edge in an unwritten block keeps the zeros that it was padded with.
 fn Transfers.fetch_edges(edit self, slot: Int, catalog: Catalog) {
-  proved require @is_sound(catalog, slot)
+  proved require @is_sound(catalog, slot), @is_write(slot)
 
-  claim @is_sound(catalog, slot)
+  claim @is_sound(catalog, slot) and @has_same_job(old self, slot)
 
   piece = @pieces.at(slot)
   file = catalog.open_file(@requests.at(piece.request).access.file)
-  (first, last, shift) = (piece.blocks.start, piece.blocks.end - 1, piece.shift)
+  (first, last) = (piece.blocks.start, piece.blocks.end - 1)
   keeps_front = piece.front > 0 and file.is_written(first)
   keeps_back = piece.back > 0 and file.is_written(last)
   if keeps_front {
-    Device.start_read(@new_tag(slot, :fetch_edge(first)), first + shift, 1)
+    @start_fetch(slot, Span { start: first, end: first + 1 }, proof_only(catalog))
   }
 
   if keeps_back and not (keeps_front and first == last) {
-    Device.start_read(@new_tag(slot, :fetch_edge(last)), last + shift, 1)
+    @start_fetch(slot, Span { start: last, end: last + 1 }, proof_only(catalog))
   }
 }
 
-// Unwritten blocks are never read from the device.
 fn Transfers.fetch_written(edit self, slot: Int, catalog: Catalog) {
-  proved require @is_sound(catalog, slot)
+  spec blocks = (old self).blocks_of(slot)
 
-  claim @is_sound(catalog, slot)
+  proved require @is_sound(catalog, slot), not @is_write(slot)
+
+  claim @is_sound(catalog, slot) and not @is_write(slot)
+
+  // A read misses no written block.
+  claim every block in blocks.start..blocks.end {
+    if catalog.is_written(@file_of(slot), block) { @is_fetching(slot, block) }
+  }
 
   file = catalog.open_file(@requests.at(@pieces.at(slot).request).access.file)
   var rest = @pieces.at(slot).blocks
   while not rest.is_empty() {
-    invariant @is_sound(catalog, slot)
+    invariant @is_sound(catalog, slot) and @has_same_job(old self, slot)
+    invariant blocks.start <= rest.start and rest.end == blocks.end
+    invariant every block in blocks.start..rest.start {
+      if catalog.is_written(@file_of(slot), block) { @is_fetching(slot, block) }
+    }
 
     part = file.extents.first_part(rest)
+    prove every block in rest.start..part.span.end {
+      catalog.placement(@file_of(slot), block) == part.value
+    }
+
     if part.value is some(placement) and placement.is_written {
-      tag = @new_tag(slot, :fetch(part.span))
-      Device.start_read(tag, rest.start + placement.shift, part.span.count())
+      @start_fetch(slot, part.span, proof_only(catalog))
     }
 
     rest = rest.after(part.span)
   }
 }
 
+// This is the only way that a file's blocks are read once a volume is mounted.
+fn Transfers.start_fetch(edit self, slot: Int, blocks: Span, catalog: ProofOnly<Catalog>) {
+  proved require @is_sound(catalog, slot), @may_fetch(catalog, slot, blocks)
+
+  // It's this piece's turn, and the device only reads blocks that are written and are its file's.
+  claim before Device.start_read(_, first, count) {
+    (old @line).has_turn(slot)
+      and count == blocks.end - blocks.start
+      and every block in blocks.start..blocks.end {
+        catalog.placement((old self).file_of(slot), block) is some(placement)
+          and placement.is_written
+          and blocks.start + placement.shift == first
+      }
+  }
+
+  claim Device.start_read.calls.size == 1
+  claim every Device.start_read(tag, _, _) returned _ {
+    (old @commands).get(tag) is none
+      and @commands.get(tag) == Command { piece: slot, purpose: :fetch(blocks) }
+  }
+
+  claim @is_sound(catalog, slot) and @has_same_job(old self, slot)
+  claim every block: Int {
+    @is_fetching(slot, block) == (blocks.has(block) or (old self).is_fetching(slot, block))
+  }
+
+  tag = @new_tag(slot, :fetch(blocks))
+  Device.start_read(tag, blocks.start + @pieces.at(slot).shift, blocks.count())
+}
+
 fn Transfers.start_store(edit self, slot: Int, catalog: ProofOnly<Catalog>) {
-  proved require @is_sound(catalog, slot)
+  proved require @is_sound(catalog, slot), @is_write(slot)
 
   claim @is_sound(catalog, none)
 
@@ -336,6 +397,7 @@ fn Transfers.finish_piece(edit self, slot: Int, edit catalog: Catalog) {
     @pieces.get(slot)?.commands_left == 0
 
   claim @is_sound(catalog, none) and @has_no_idle_request(none)
+  claim catalog.has_same_blocks(old catalog)
 
   piece = @pieces.remove(slot)
   edit request = @requests.at(piece.request)
@@ -351,6 +413,7 @@ fn Transfers.finish_request(edit self, slot: Int, edit catalog: Catalog) {
     @requests.get(slot)?.pieces_left == 0
 
   claim @is_sound(catalog, none) and @has_no_idle_request(none)
+  claim catalog.has_same_blocks(old catalog)
 
   var request = @requests.remove(slot)
   access = request.access
