@@ -24,6 +24,7 @@ type Request {
 
   // A write's bytes, until its pieces have them. For a read, what has been fetched so far.
   bytes: List<u8> = [],
+  given: ProofOnly<List<u8>> = proof_only([]),  // The bytes that a write was called with.
 }
 
 type Piece {
@@ -37,6 +38,11 @@ type Piece {
   bytes: List<u8> = [],
   front: Size = 0,
   back: Size = 0,
+
+  // What the device returned for a write's first and last blocks, and whether it has the bytes now.
+  read_first: ProofOnly<List<u8>?> = proof_only(none),
+  read_last: ProofOnly<List<u8>?> = proof_only(none),
+  is_sent: ProofOnly<Bool> = proof_only(false),
 }
 
 // What a command is for. The span is of the file's blocks. A write only fetches an edge's block.
@@ -56,7 +62,7 @@ pub type Transfers {
 
   // The requests that have ended, until they're collected.
   pub outcomes: Deque<Outcome> = Deque(),
-}
+} where block_size > 0
 
 // What holds between calls. The next three lemmas say what it means for the order of requests.
 pub spec fn Transfers.is_at_rest(self, catalog: Catalog) -> Bool {
@@ -137,7 +143,8 @@ pub fn Transfers.write(edit self, access: Access, take bytes: List<u8>, edit cat
   claim @is_at_rest(catalog) and @newest == access.id
   claim catalog.has_same_blocks(old catalog)
 
-  @submit(Request { access, is_write: true, bytes }, edit catalog)
+  spec given = bytes
+  @submit(Request { access, is_write: true, bytes, given: proof_only(given) }, edit catalog)
 }
 
 pub fn Transfers.read(edit self, access: Access, edit catalog: Catalog) {
@@ -166,39 +173,13 @@ pub fn Transfers.complete(edit self, tag: Int, take reply: Reply, edit catalog: 
   proved require @is_at_rest(catalog)
 
   claim @is_at_rest(catalog)
+  claim (old self).marks_only_stored(old catalog, catalog, tag, reply)
 
-  // A block becomes written exactly when the device reports that its store has succeeded.
-  claim every id: FileId {
-    every block: Int {
-      catalog.placement(id, block)?.shift == (old catalog).placement(id, block)?.shift
-        and catalog.is_written(id, block)
-          == ((old catalog).is_written(id, block)
-            or (reply is :done and (old self).is_storing(tag, id, block)))
-    }
-  }
-
-  command = @commands.remove(tag)
-  slot = command.piece
-  edit piece = @pieces.at(slot)
-  edit request = @requests.at(piece.request)
-  piece.commands_left -= 1
-  match (command.purpose, take reply) {
-    (_, :failed) => piece.has_failed = true
-    (:fetch(blocks), :bytes(stored))
-      if stored.size == blocks.count() * @block_size => if request.is_write {
-        piece.keep_edges(blocks.start, stored)
-      } else {
-        request.gather(blocks.start * @block_size, stored)
-      }
-    (:store, :done) => catalog.mark_written(request.access.file, piece.blocks, piece.shift)
-    else => panic("the device's reply doesn't suit its command")
-  }
-
-  has_edges = request.is_write and command.purpose is :fetch(_) and not piece.has_failed
-  is_waiting = piece.commands_left > 0
-  prove @is_sound(catalog, slot), @has_no_idle_request(none)
-  if is_waiting { return }
-  if has_edges {
+  Command { piece: slot, purpose } = @take_reply(tag, reply, edit catalog)
+  piece = @pieces.at(slot)
+  proof back_in_flight(self, catalog, slot)
+  if piece.commands_left > 0 { return }
+  if purpose is :fetch(_) and @requests.at(piece.request).is_write and not piece.has_failed {
     @start_store(slot, proof_only(catalog))
   } else {
     @finish_piece(slot, edit catalog)
@@ -206,8 +187,58 @@ pub fn Transfers.complete(edit self, tag: Int, take reply: Reply, edit catalog: 
   }
 }
 
+// No block moves, and one becomes written exactly if the device reports that its store succeeded.
+pub spec fn Transfers.marks_only_stored(
+  self,
+  was: Catalog,
+  now: Catalog,
+  tag: Int,
+  reply: Reply,
+) -> Bool {
+  every id: FileId {
+    every block: Int {
+      now.placement(id, block)?.shift == was.placement(id, block)?.shift
+        and now.is_written(id, block)
+          == (was.is_written(id, block) or (reply is :done and @is_storing(tag, id, block)))
+    }
+  }
+}
+
+// Passes a reply to its command's piece, and returns that command.
+fn Transfers.take_reply(edit self, tag: Int, take reply: Reply, edit catalog: Catalog) -> Command {
+  proved require @is_at_rest(catalog)
+
+  claim @is_sound(catalog, result.piece) and @sees_to_edges(catalog, result.piece)
+  claim @has_no_idle_request(none)
+  claim @pieces.get(result.piece) is some(piece)
+    and if @is_write(result.piece) { piece.is_sent == (result.purpose is :store) }
+  claim (old self).marks_only_stored(old catalog, catalog, tag, reply)
+
+  command = @commands.remove(tag)
+  proof command_has_turn(old self, catalog, tag, command)
+  edit piece = @pieces.at(command.piece)
+  edit request = @requests.at(piece.request)
+  piece.commands_left -= 1
+  match (command.purpose, take reply) {
+    (_, :failed) => piece.has_failed = true
+    (:fetch(blocks), :bytes(stored))
+      if stored.size == blocks.count() * @block_size => if request.is_write {
+        prove catalog.is_written(request.access.file, blocks.start)
+        piece.keep_edges(blocks.start, stored, proof_only(request))
+      } else {
+        request.gather(blocks.start * @block_size, stored)
+      }
+    (:store, :done) => catalog.mark_written(request.access.file, piece.blocks, piece.shift)
+    else => panic("the device's reply doesn't suit its command")
+  }
+
+  proof piece_changed(old self, self, old catalog, catalog, none, command.piece)
+  command
+}
+
 fn Transfers.submit(edit self, take request: Request, edit catalog: Catalog) {
   proved require @is_at_rest(catalog), @newest < request.access.id, request.pieces_left == 0
+  proved require if request.is_write { request.has_its_bytes() }
 
   claim @is_at_rest(catalog) and @newest == request.access.id
   claim catalog.has_same_blocks(old catalog)
@@ -219,6 +250,7 @@ fn Transfers.submit(edit self, take request: Request, edit catalog: Catalog) {
     var rest = covering(access.start, access.end, @block_size)
     while not rest.is_empty() {
       invariant @is_lining_up(catalog, slot, access, rest.start)
+      invariant every block in rest.start..rest.end { access.touches(block, @block_size) }
 
       // Only a read meets holes. Every earlier write has reserved its blocks, so a hole is zeros.
       (blocks, maybe_shift) = catalog.open_file(access.file).first_stretch(rest)
@@ -246,6 +278,7 @@ fn Transfers.line_up(
 ) {
   proved require @is_lining_up(catalog, request_slot, access, blocks.start)
   proved require blocks.start < blocks.end, catalog.has_blocks(access.file, blocks, shift)
+  proved require every block in blocks.start..blocks.end { access.touches(block, @block_size) }
 
   claim @is_lining_up(catalog, request_slot, access, blocks.end)
 
@@ -263,6 +296,8 @@ fn Transfers.line_up(
       blocks: rest,
     })
 
+    prove access.touches(piece.blocks.start, @block_size),
+      access.touches(piece.blocks.end - 1, @block_size)
     if request.is_write { request.share_bytes(edit piece, @block_size) }
     request.pieces_left += 1
     rest = rest.after(piece.blocks)
@@ -280,13 +315,15 @@ fn Transfers.start_ready(edit self, edit catalog: Catalog) {
     invariant @is_sound(catalog, none) and @has_no_idle_request(none)
     invariant catalog.has_same_blocks(old catalog)
 
-    prove @is_sound(catalog, slot)
+    prove @is_sound(catalog, slot), @is_unsent(slot)
     request = @pieces.at(slot).request
     if @requests.at(request).is_write {
       @fetch_edges(slot, catalog)
+      proof back_in_flight(self, catalog, slot)
       if @pieces.at(slot).commands_left == 0 { @start_store(slot, proof_only(catalog)) }
     } else {
       @fetch_written(slot, catalog)
+      proof back_in_flight(self, catalog, slot)
       if @pieces.at(slot).commands_left == 0 { @finish_piece(slot, edit catalog) }
     }
   }
@@ -294,9 +331,9 @@ fn Transfers.start_ready(edit self, edit catalog: Catalog) {
 
 // An edge in an unwritten block keeps the zeros that it was padded with.
 fn Transfers.fetch_edges(edit self, slot: Int, catalog: Catalog) {
-  proved require @is_sound(catalog, slot), @is_write(slot)
+  proved require @is_sound(catalog, slot), @is_write(slot), @is_unsent(slot)
 
-  claim @is_sound(catalog, slot) and @has_same_job(old self, slot)
+  claim @is_sound(catalog, slot) and @has_same_job(old self, slot) and @sees_to_edges(catalog, slot)
 
   piece = @pieces.at(slot)
   file = catalog.open_file(@requests.at(piece.request).access.file)
@@ -372,18 +409,76 @@ fn Transfers.start_fetch(edit self, slot: Int, blocks: Span, catalog: ProofOnly<
     @is_fetching(slot, block) == (blocks.has(block) or (old self).is_fetching(slot, block))
   }
 
+  proof current_has_turn(self, catalog, slot)
   tag = @new_tag(slot, :fetch(blocks))
+  proof piece_changed(old self, self, catalog, catalog, slot, slot)
   Device.start_read(tag, blocks.start + @pieces.at(slot).shift, blocks.count())
 }
 
+// This is the only way that a file's blocks are written once a volume is mounted.
 fn Transfers.start_store(edit self, slot: Int, catalog: ProofOnly<Catalog>) {
-  proved require @is_sound(catalog, slot), @is_write(slot)
+  proved require @is_sound(catalog, slot), @is_write(slot), @sees_to_edges(catalog, slot)
+  proved require @pieces.get(slot) is some(piece)
+    and piece.commands_left == 0
+    and not piece.is_sent
+    and not piece.has_failed
+
+  // It's this piece's turn, and the device is given the whole of its blocks, in its file's place.
+  claim before Device.start_write(_, first, bytes) {
+    (old @line).has_turn(slot)
+      and (old @pieces).get(slot) is some(piece)
+      and catalog.has_blocks((old self).file_of(slot), piece.blocks, first - piece.blocks.start)
+      and bytes.size == (piece.blocks.end - piece.blocks.start) * old @block_size
+  }
+
+  // Each byte is the caller's if the write covers it. If not, it's zero in an unwritten block, and
+  // what was read from the device in a written one.
+  claim before Device.start_write(_, _, bytes) {
+    (old @pieces).get(slot) is some(piece)
+      and (old @requests).get(piece.request) is some(request)
+      and every i, byte in bytes {
+        request.byte_to_store(piece, i, old @block_size, catalog) == byte
+      }
+  }
+
+  claim Device.start_write.calls.size == 1
+  claim every Device.start_write(tag, _, _) returned _ {
+    (old @commands).get(tag) is none
+      and @commands.get(tag) == Command { piece: slot, purpose: :store }
+  }
 
   claim @is_sound(catalog, none)
 
+  proof current_has_turn(self, catalog, slot)
+  proof if @pieces.get(slot) is some(piece) and @requests.get(piece.request) is some(request) {
+    prove @is_piece_sound(catalog, slot),
+      not @is_fetching(slot, piece.blocks.start),
+      not @is_fetching(slot, piece.blocks.end - 1)
+    ready_to_store(request, piece, @block_size, catalog)
+  }
+
   tag = @new_tag(slot, :store)
   edit piece = @pieces.at(slot)
+  piece.is_sent = proof_only(true)
   Device.start_write(tag, piece.blocks.start + piece.shift, piece.bytes.take())
+  proof piece_changed(old self, self, catalog, catalog, slot, slot)
+  proof back_in_flight(self, catalog, slot)
+}
+
+spec fn Request.byte_to_store(
+  self,
+  piece: Piece,
+  i: Int,
+  block_size: Int,
+  catalog: Catalog,
+) -> u8? {
+  at = piece.blocks.start * block_size + i
+  if @access.start <= at < @access.end { return @given.get(at - @access.start) }
+
+  is_front = at < @access.start
+  block = if is_front { piece.blocks.start } else { piece.blocks.end - 1 }
+  if not catalog.is_written(@access.file, block) { return 0 }
+  (try if is_front { piece.read_first } else { piece.read_last }).get(at - block * block_size)
 }
 
 fn Transfers.new_tag(edit self, piece: Int, purpose: Purpose) -> Int {
@@ -432,6 +527,14 @@ fn Transfers.finish_request(edit self, slot: Int, edit catalog: Catalog) {
 
 // Gives a piece its share of a write's bytes. If that's all of them, they aren't copied.
 fn Request.share_bytes(edit self, edit piece: Piece, block_size: Int) {
+  proved require @has_its_bytes(), block_size > 0, piece.blocks.start < piece.blocks.end
+  proved require @access.start < @access.end, piece.read_first is none, piece.read_last is none
+  proved require @access.touches(piece.blocks.start, block_size),
+    @access.touches(piece.blocks.end - 1, block_size)
+
+  claim piece.is_filled(self, block_size)
+  claim @has_its_bytes() or @access.end <= piece.blocks.end * block_size
+
   (low, high) = (piece.blocks.start * block_size, piece.blocks.end * block_size)
   (start, end) = (max(low, @access.start), min(high, @access.end))
   share = if end - start == @bytes.size {
@@ -458,7 +561,18 @@ fn Request.gather(edit self, low: Int, take stored: List<u8>) {
   @bytes[start - @access.start..end - @access.start].copy_from(stored[start - low..end - low])
 }
 
-fn Piece.keep_edges(edit self, block: Int, stored: [u8]) {
-  if block == @blocks.start { edges.keep_front(edit @bytes, @front, stored) }
-  if block == @blocks.end - 1 { edges.keep_back(edit @bytes, @back, stored) }
+fn Piece.keep_edges(edit self, block: Int, stored: [u8], request: ProofOnly<Request>) {
+  claim @read_first == if block == @blocks.start { some(stored) } else { old @read_first }
+  claim @read_last == if block == @blocks.end - 1 { some(stored) } else { old @read_last }
+  claim if (old self).is_filled(request, stored.size) { @is_filled(request, stored.size) }
+
+  if block == @blocks.start {
+    edges.keep_front(edit @bytes, @front, stored)
+    @read_first = proof_only(some(stored))
+  }
+
+  if block == @blocks.end - 1 {
+    edges.keep_back(edit @bytes, @back, stored)
+    @read_last = proof_only(some(stored))
+  }
 }

@@ -4,12 +4,16 @@ part of transfers
 
 // `current` is a piece that has its turn, and that may be between commands.
 spec fn Transfers.is_sound(self, catalog: Catalog, current: Int?) -> Bool {
+  opaque
   are_commands_counted(@pieces, @commands)
     and are_pieces_counted(@requests, @pieces)
     and (every slot: Int {
       @requests.get(slot) is not some(request) or request.access.id <= @newest
     })
     and (every slot: Int { @is_piece_sound(catalog, slot) })
+    and (every slot: Int {
+      slot == current or not @line.has_turn(slot) or @sees_to_edges(catalog, slot)
+    })
     and (every command in @commands.slots {
       command is not some(each) or @is_command_sound(catalog, each)
     })
@@ -24,6 +28,12 @@ spec fn Transfers.is_piece_sound(self, catalog: Catalog, slot: Int) -> Bool {
   @line.ticket(slot)
       == Ticket { request: request.access.id, file: request.access.file, blocks: piece.blocks }
     and catalog.has_blocks(request.access.file, piece.blocks, piece.shift)
+    and request.access.touches(piece.blocks.start, @block_size)
+    and request.access.touches(piece.blocks.end - 1, @block_size)
+    and (not request.is_write or piece.is_sent or piece.is_filled(request, @block_size))
+    and (piece.read_first is none or catalog.is_written(request.access.file, piece.blocks.start))
+    and (piece.read_last is none or catalog.is_written(request.access.file, piece.blocks.end - 1))
+    and (@line.has_turn(slot) or @is_unsent(slot))
 }
 
 spec fn are_commands_counted(pieces: Slab<Piece>, commands: Slab<Command>) -> Bool {
@@ -57,6 +67,9 @@ spec fn Transfers.is_lining_up(
     and @has_no_idle_request(slot)
     and @requests.get(slot)?.access == access
     and access.id == @newest
+    and access.start < access.end
+    and @requests.get(slot) is some(request)
+    and (not request.is_write or request.has_its_bytes() or access.end <= next * @block_size)
     and every piece: Int {
       @line.ticket(piece) is not some(ticket)
         or ticket.request < access.id
@@ -67,7 +80,7 @@ spec fn Transfers.is_lining_up(
 spec fn Transfers.is_command_sound(self, catalog: Catalog, command: Command) -> Bool {
   match command.purpose {
     :fetch(blocks) => @may_fetch(catalog, command.piece, blocks)
-    :store => @is_write(command.piece)
+    :store => @is_write(command.piece) and @pieces.get(command.piece)?.is_sent == true
   }
 }
 
@@ -76,7 +89,7 @@ spec fn Transfers.may_fetch(self, catalog: Catalog, slot: Int, blocks: Span) -> 
   @pieces.get(slot) is some(piece)
     and blocks.start < blocks.end
     and blocks.is_within(piece.blocks)
-    and (not @is_write(slot) or blocks.end == blocks.start + 1)
+    and (not @is_write(slot) or (blocks.end == blocks.start + 1 and not piece.is_sent))
     and every block in blocks.start..blocks.end { catalog.is_written(@file_of(slot), block) }
 }
 
@@ -115,4 +128,208 @@ spec fn Transfers.has_same_job(self, was: Transfers, slot: Int) -> Bool {
     and @pieces.get(slot) is some(piece)
     and was.pieces.get(slot) is some(earlier)
     and identical(piece, Piece { ..earlier, commands_left: piece.commands_left })
+}
+
+spec fn Transfers.is_unsent(self, slot: Int) -> Bool {
+  @pieces.get(slot) is some(piece) and not piece.is_sent and not piece.has_failed
+}
+
+// Some of the bytes are in this block.
+spec fn Access.touches(self, block: Int, block_size: Int) -> Bool {
+  block * block_size < @end and @start < (block + 1) * block_size
+}
+
+spec fn Request.has_its_bytes(self) -> Bool {
+  @bytes == @given and @given.size == @access.end - @access.start
+}
+
+// If this piece is yet to be stored, each ragged edge in a written block has been read back, or is
+// being read.
+spec fn Transfers.sees_to_edges(self, catalog: Catalog, slot: Int) -> Bool {
+  piece = @pieces.get(slot) else return true
+  if not @is_write(slot) or piece.is_sent or piece.has_failed { return true }
+
+  (first, last) = (piece.blocks.start, piece.blocks.end - 1)
+  file = @file_of(slot)
+  (piece.front == 0
+      or not catalog.is_written(file, first)
+      or piece.read_first is not none
+      or @is_fetching(slot, first))
+    and (piece.back == 0
+      or not catalog.is_written(file, last)
+      or piece.read_last is not none
+      or @is_fetching(slot, last))
+}
+
+// The piece has its share of the write's bytes, and each edge is zeros or what was read there.
+spec fn Piece.is_filled(self, request: Request, block_size: Int) -> Bool {
+  (low, high) = (@blocks.start * block_size, @blocks.end * block_size)
+  @front == max(0, request.access.start - low) < block_size
+    and @back == max(0, high - request.access.end) < block_size
+    and @bytes.size == high - low >= block_size
+    and @front + @back < @bytes.size
+    and are_in_place(
+      @bytes,
+      @front,
+      @back,
+      request.given,
+      low - request.access.start,
+      @read_first,
+      @read_last,
+      block_size,
+    )
+}
+
+spec fn are_in_place(
+  bytes: [u8],
+  front: Int,
+  back: Int,
+  given: [u8],
+  skipped: Int,
+  first: List<u8>?,
+  last: List<u8>?,
+  block_size: Int,
+) -> Bool {
+  opaque
+  every i, byte in bytes {
+    if i < front {
+      edge_byte(first, i) == byte
+    } else if i >= bytes.size - back {
+      edge_byte(last, i - (bytes.size - block_size)) == byte
+    } else {
+      given.get(skipped + i) == byte
+    }
+  }
+}
+
+spec fn edge_byte(stored: List<u8>?, i: Int) -> u8? {
+  if stored is some(block) { block.get(i) } else { 0 }
+}
+
+proof fn ready_to_store(request: Request, piece: Piece, block_size: Int, catalog: Catalog) {
+  require piece.is_filled(request, block_size)
+  require piece.front == 0
+    or (piece.read_first is not none) == catalog.is_written(request.access.file, piece.blocks.start)
+  require piece.back == 0
+    or (piece.read_last is not none)
+      == catalog.is_written(request.access.file, piece.blocks.end - 1)
+
+  claim every i, byte in piece.bytes {
+    request.byte_to_store(piece, i, block_size, catalog) == byte
+  }
+}
+
+proof fn command_has_turn(transfers: Transfers, catalog: Catalog, tag: Int, command: Command) {
+  require transfers.is_sound(catalog, none), transfers.commands.get(tag) == command
+
+  claim transfers.line.has_turn(command.piece), transfers.is_command_sound(catalog, command)
+  claim transfers.is_piece_sound(catalog, command.piece),
+    transfers.sees_to_edges(catalog, command.piece)
+  claim are_commands_counted(transfers.pieces, transfers.commands)
+
+  unfold transfers.is_sound(catalog, none)
+}
+
+proof fn current_has_turn(transfers: Transfers, catalog: Catalog, slot: Int) {
+  require transfers.is_sound(catalog, slot)
+
+  claim transfers.line.has_turn(slot), transfers.is_piece_sound(catalog, slot)
+  claim are_commands_counted(transfers.pieces, transfers.commands)
+
+  unfold transfers.is_sound(catalog, slot)
+}
+
+proof fn back_in_flight(transfers: Transfers, catalog: Catalog, slot: Int) {
+  require transfers.is_sound(catalog, slot), transfers.sees_to_edges(catalog, slot)
+
+  claim transfers.pieces.get(slot) is some(piece)
+    and (piece.commands_left == 0 or transfers.is_sound(catalog, none))
+
+  unfold transfers.is_sound(catalog, slot)
+}
+
+// A piece that has its turn can change itself, its commands and its blocks without upsetting
+// others.
+proof fn piece_changed(
+  was: Transfers,
+  now: Transfers,
+  old_catalog: Catalog,
+  catalog: Catalog,
+  current: Int?,
+  slot: Int,
+) {
+  require was.is_sound(old_catalog, current),
+    was.line.has_turn(slot),
+    current is none or current == slot
+  require identical(now.line, was.line), now.newest == was.newest, now.block_size == was.block_size
+  require was.pieces.get(slot) is some(earlier)
+    and now.pieces.get(slot) is some(piece)
+    and identical(now.pieces.slots, was.pieces.slots.with_item_at(slot, some(piece)))
+    and piece.request == earlier.request
+    and piece.blocks == earlier.blocks
+  require every other: Int {
+    is_same_request(now.requests.get(other), was.requests.get(other))
+  }
+
+  require every command: Command {
+    command.piece == slot
+      or now.commands.slots.has(some(command)) == was.commands.slots.has(some(command))
+  }
+
+  require are_commands_counted(now.pieces, now.commands), now.is_piece_sound(catalog, slot)
+  require every command in now.commands.slots {
+    if command is some(each) and each.piece == slot {
+      now.is_command_sound(catalog, each)
+        or (was.commands.slots.has(command)
+          and now.pieces.get(slot)?.is_sent == was.pieces.get(slot)?.is_sent)
+    }
+  }
+
+  require every id: FileId {
+    every block: Int {
+      catalog.placement(id, block)?.shift == old_catalog.placement(id, block)?.shift
+        and (catalog.is_written(id, block) == old_catalog.is_written(id, block)
+          or (id == was.file_of(slot)
+            and was.blocks_of(slot).has(block)
+            and catalog.is_written(id, block)))
+    }
+  }
+
+  claim now.is_sound(catalog, slot)
+
+  unfold was.is_sound(old_catalog, current)
+  prove are_pieces_counted(now.requests, now.pieces)
+  prove every other: Int {
+    now.is_write(other) == was.is_write(other) and now.file_of(other) == was.file_of(other)
+  }
+
+  prove every other: Int { now.is_piece_sound(catalog, other) } by {
+    prove was.is_piece_sound(old_catalog, other)
+  }
+
+  prove every other: Int {
+    other == slot or not now.line.has_turn(other) or now.sees_to_edges(catalog, other)
+  } by {
+    line.turns_are_in_order(was.line, slot, other)
+    prove was.is_piece_sound(old_catalog, other),
+      was.is_piece_sound(old_catalog, slot),
+      was.sees_to_edges(old_catalog, other)
+    prove every block: Int {
+      if was.is_fetching(other, block) { now.is_fetching(other, block) }
+    }
+  }
+
+  prove every command in now.commands.slots {
+    command is not some(each) or now.is_command_sound(catalog, each)
+  }
+}
+
+// Only a read's bytes may differ.
+spec fn is_same_request(now: Request?, was: Request?) -> Bool {
+  a = now else return was is none
+  b = was else return false
+  a.access == b.access
+    and a.is_write == b.is_write
+    and a.given == b.given
+    and a.pieces_left == b.pieces_left
 }
