@@ -26,6 +26,9 @@ claim never uses Device.start_write except [
 
 claim never uses Catalog.mark_written except [Transfers.complete]
 
+// A length only moves when a request ends, or a mount replays it.
+claim never uses Catalog.lengthen except [Transfers.finish_request, startup.mount]
+
 // A file is named by a number that its creator chooses.
 pub type FileId = catalog.FileId
 pub type Refusal = catalog.Refusal
@@ -49,6 +52,9 @@ pub unique type Volume {
 }
   claim @transfers.is_at_rest(@catalog)
   claim @transfers.newest < @next_request
+  claim @transfers.block_size == @block_size
+  // A file never gets shorter.
+  claim every method except [remove] { @catalog.has_not_shrunk(old @catalog) }
 
 // Makes an empty volume that covers the device, and waits until it's durable. It doesn't erase the
 // data blocks, and doesn't need to.
@@ -72,6 +78,10 @@ pub fn Volume.remove(edit self, file: FileId) fails Refusal {
 // Sets blocks aside for a range of bytes, so that writes there can't be refused for lack of space.
 // They read as zeros, and the file's length doesn't change.
 pub fn Volume.reserve(edit self, file: FileId, offset: Int, size: Int) fails Refusal {
+  claim if succeeds {
+    @transfers.has_no_holes(@catalog, Access { id: 0, file, start: offset, end: offset + size })
+  }
+
   check_range(offset, size)
   _ = @catalog.file(file)
   if size > 0 {
@@ -113,7 +123,12 @@ pub fn Volume.sync(edit self) -> RequestId uses Device {
 // Deals with all the completions that the device has ready, and returns the outcome of a request
 // that has ended, if there is one. It never waits.
 pub fn Volume.poll(edit self) -> Outcome? uses Device {
-  while Device.poll() is some(completion) { @complete(completion) }
+  while Device.poll() is some(completion) {
+    invariant @catalog.has_not_shrunk(old @catalog)
+
+    @complete(completion)
+  }
+
   @transfers.outcomes.pop_front()
 }
 
@@ -121,6 +136,8 @@ pub fn Volume.poll(edit self) -> Outcome? uses Device {
 // If it's interrupted, nothing is lost, and it can be called again.
 pub fn Volume.wait(edit self) -> Outcome? fails Interrupted uses Device {
   loop {
+    invariant @catalog.has_not_shrunk(old @catalog)
+
     if @poll() is some(ended) { return ended }
     if Device.outstanding() == 0 { return none }
     @complete(device.next_completion())

@@ -132,6 +132,17 @@ pub spec fn Catalog.has_same_lengths(self, was: Catalog) -> Bool {
   every id: FileId { @length(id) == was.length(id) }
 }
 
+// Every file is still there, and is at least as long.
+pub spec fn Catalog.has_not_shrunk(self, was: Catalog) -> Bool {
+  every id: FileId {
+    was.length(id) is not some(length) or (@length(id) is some(now) and now >= length)
+  }
+}
+
+pub spec fn Catalog.has_only_lengthened(self, was: Catalog) -> Bool {
+  @has_same_blocks(was) and @has_not_shrunk(was)
+}
+
 pub fn Catalog.new(data_blocks: Span, max_files: Int) -> Catalog {
   claim result.files.is_empty() and result.space.whole == data_blocks
 

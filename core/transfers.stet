@@ -25,6 +25,10 @@ type Request {
   // A write's bytes, until its pieces have them. For a read, what has been fetched so far.
   bytes: List<u8> = [],
   given: ProofOnly<List<u8>> = proof_only([]),  // The bytes that a write was called with.
+
+  // The blocks of each of its pieces, and of each whose store the device has reported as done.
+  cut: ProofOnly<List<Span>> = proof_only([]),
+  stored: ProofOnly<List<Span>> = proof_only([]),
 }
 
 type Piece {
@@ -51,7 +55,7 @@ type Purpose = fetch(Span) | store
 type Command { piece: Int, purpose: Purpose }
 
 pub type Transfers {
-  block_size: Int,
+  pub readonly block_size: Int,
   requests: Slab<Request> = Slab.new(),
   pieces: Slab<Piece> = Slab.new(),
   commands: Slab<Command> = Slab.new(),  // A command's slot is its tag.
@@ -138,10 +142,11 @@ pub fn Transfers.new(block_size: Int) -> Transfers {
 // Submits a write, whose blocks have been reserved.
 pub fn Transfers.write(edit self, access: Access, take bytes: List<u8>, edit catalog: Catalog) {
   require bytes.size == access.end - access.start
+  proved require @has_no_holes(catalog, access)
   proved require @is_at_rest(catalog), @newest < access.id
 
   claim @is_at_rest(catalog) and @newest == access.id
-  claim catalog.has_same_blocks(old catalog)
+  claim catalog.has_only_lengthened(old catalog)
 
   spec given = bytes
   @submit(Request { access, is_write: true, bytes, given: proof_only(given) }, edit catalog)
@@ -151,7 +156,7 @@ pub fn Transfers.read(edit self, access: Access, edit catalog: Catalog) {
   proved require @is_at_rest(catalog), @newest < access.id
 
   claim @is_at_rest(catalog) and @newest == access.id
-  claim catalog.has_same_blocks(old catalog)
+  claim catalog.has_only_lengthened(old catalog)
 
   @submit(Request { access, is_write: false }, edit catalog)
 }
@@ -174,6 +179,7 @@ pub fn Transfers.complete(edit self, tag: Int, take reply: Reply, edit catalog: 
 
   claim @is_at_rest(catalog)
   claim (old self).marks_only_stored(old catalog, catalog, tag, reply)
+  claim catalog.has_not_shrunk(old catalog)
 
   Command { piece: slot, purpose } = @take_reply(tag, reply, edit catalog)
   piece = @pieces.at(slot)
@@ -213,6 +219,22 @@ fn Transfers.take_reply(edit self, tag: Int, take reply: Reply, edit catalog: Ca
   claim @pieces.get(result.piece) is some(piece)
     and if @is_write(result.piece) { piece.is_sent == (result.purpose is :store) }
   claim (old self).marks_only_stored(old catalog, catalog, tag, reply)
+  claim catalog.has_same_lengths(old catalog)
+
+  // A piece fails exactly if one of its commands does, and only a store that's done counts as
+  // stored.
+  claim (old @commands).get(tag) == result
+  claim @pieces.get(result.piece) is some(piece)
+    and (old @pieces).get(result.piece) is some(earlier)
+    and piece.has_failed == (earlier.has_failed or reply is :failed)
+    and @requests.get(piece.request) is some(request)
+    and (old @requests).get(piece.request) is some(was)
+    and request.stored
+      == if result.purpose is :store and reply is not :failed {
+        was.stored + [piece.blocks]
+      } else {
+        was.stored
+      }
 
   command = @commands.remove(tag)
   proof command_has_turn(old self, catalog, tag, command)
@@ -228,7 +250,10 @@ fn Transfers.take_reply(edit self, tag: Int, take reply: Reply, edit catalog: Ca
       } else {
         request.gather(blocks.start * @block_size, stored)
       }
-    (:store, :done) => catalog.mark_written(request.access.file, piece.blocks, piece.shift)
+    (:store, :done) => {
+      catalog.mark_written(request.access.file, piece.blocks, piece.shift)
+      request.stored = proof_only(request.stored + [piece.blocks])
+    }
     else => panic("the device's reply doesn't suit its command")
   }
 
@@ -238,12 +263,16 @@ fn Transfers.take_reply(edit self, tag: Int, take reply: Reply, edit catalog: Ca
 
 fn Transfers.submit(edit self, take request: Request, edit catalog: Catalog) {
   proved require @is_at_rest(catalog), @newest < request.access.id, request.pieces_left == 0
-  proved require if request.is_write { request.has_its_bytes() }
+  proved require request.cut.size == 0
+  proved require if request.is_write {
+    request.has_its_bytes() and @has_no_holes(catalog, request.access)
+  }
 
   claim @is_at_rest(catalog) and @newest == request.access.id
-  claim catalog.has_same_blocks(old catalog)
+  claim catalog.has_only_lengthened(old catalog)
 
   access = request.access
+  spec is_write = request.is_write
   @newest = proof_only(access.id)
   slot = @requests.add(request)
   if access.start < access.end {
@@ -251,6 +280,9 @@ fn Transfers.submit(edit self, take request: Request, edit catalog: Catalog) {
     while not rest.is_empty() {
       invariant @is_lining_up(catalog, slot, access, rest.start)
       invariant every block in rest.start..rest.end { access.touches(block, @block_size) }
+      invariant access.end <= rest.end * @block_size
+      invariant if is_write { @has_no_holes(catalog, access) }
+      invariant @requests.get(slot)?.is_write == is_write
 
       // Only a read meets holes. Every earlier write has reserved its blocks, so a hole is zeros.
       (blocks, maybe_shift) = catalog.open_file(access.file).first_stretch(rest)
@@ -281,11 +313,13 @@ fn Transfers.line_up(
   proved require every block in blocks.start..blocks.end { access.touches(block, @block_size) }
 
   claim @is_lining_up(catalog, request_slot, access, blocks.end)
+  claim @requests.get(request_slot)?.is_write == (old @requests).get(request_slot)?.is_write
 
   var rest = blocks
   while not rest.is_empty() {
     invariant blocks.start <= rest.start <= rest.end == blocks.end
     invariant @is_lining_up(catalog, request_slot, access, rest.start)
+    invariant @requests.get(request_slot)?.is_write == (old @requests).get(request_slot)?.is_write
 
     edit request = @requests.at(request_slot)
     slot = @pieces.add(Piece { request: request_slot, blocks: rest, shift })
@@ -300,6 +334,7 @@ fn Transfers.line_up(
       access.touches(piece.blocks.end - 1, @block_size)
     if request.is_write { request.share_bytes(edit piece, @block_size) }
     request.pieces_left += 1
+    request.cut = proof_only(request.cut + [piece.blocks])
     rest = rest.after(piece.blocks)
   }
 }
@@ -309,11 +344,11 @@ fn Transfers.line_up(
 fn Transfers.start_ready(edit self, edit catalog: Catalog) {
   proved require @is_sound(catalog, none), @has_no_idle_request(none)
 
-  claim @is_at_rest(catalog) and catalog.has_same_blocks(old catalog)
+  claim @is_at_rest(catalog) and catalog.has_only_lengthened(old catalog)
 
   while @line.next_turn() is some(slot) {
     invariant @is_sound(catalog, none) and @has_no_idle_request(none)
-    invariant catalog.has_same_blocks(old catalog)
+    invariant catalog.has_only_lengthened(old catalog)
 
     prove @is_sound(catalog, slot), @is_unsent(slot)
     request = @pieces.at(slot).request
@@ -490,9 +525,12 @@ fn Transfers.finish_piece(edit self, slot: Int, edit catalog: Catalog) {
   proved require @is_sound(catalog, slot),
     @has_no_idle_request(none),
     @pieces.get(slot)?.commands_left == 0
+  proved require @pieces.get(slot) is some(piece)
+    and @requests.get(piece.request) is some(request)
+    and (not request.is_write or piece.has_failed or request.stored.has(piece.blocks))
 
   claim @is_sound(catalog, none) and @has_no_idle_request(none)
-  claim catalog.has_same_blocks(old catalog)
+  claim catalog.has_only_lengthened(old catalog)
 
   piece = @pieces.remove(slot)
   edit request = @requests.at(piece.request)
@@ -506,10 +544,17 @@ fn Transfers.finish_request(edit self, slot: Int, edit catalog: Catalog) {
   proved require @is_sound(catalog, none),
     @has_no_idle_request(slot),
     @requests.get(slot)?.pieces_left == 0
+  proved require @requests.get(slot) is some(request) and request.is_wholly_cut(@block_size)
 
   claim @is_sound(catalog, none) and @has_no_idle_request(none)
-  claim catalog.has_same_blocks(old catalog)
+  claim catalog.has_only_lengthened(old catalog)
 
+  claim (old @requests).get(slot) is some(request)
+    and @outcomes.items().last() is some(outcome)
+    and @outcomes.items() == (old @outcomes).items() + [outcome]
+    and request.has_right_outcome(outcome, old catalog, catalog, @block_size)
+
+  proof none_is_left(self, catalog, slot)
   var request = @requests.remove(slot)
   access = request.access
   ending: Ending = if request.has_failed {
@@ -523,6 +568,31 @@ fn Transfers.finish_request(edit self, slot: Int, edit catalog: Catalog) {
   }
 
   @outcomes.push_back(Outcome { request: access.id, ending })
+}
+
+// A request fails just if a piece did. A write only succeeds if the device has stored all of its
+// blocks, and that alone moves a length: forward, to where the write ends.
+spec fn Request.has_right_outcome(
+  self,
+  outcome: Outcome,
+  was: Catalog,
+  now: Catalog,
+  block_size: Int,
+) -> Bool {
+  has_written = outcome.ending is :written and @access.start < @access.end
+  outcome.request == @access.id
+    and (outcome.ending is :failed) == @has_failed
+    and (outcome.ending is :written) == (@is_write and not @has_failed)
+    and (every block: Int {
+      if has_written and @access.touches(block, block_size) { @stored.any(span => span.has(block)) }
+    })
+    and every id: FileId {
+      if has_written and id == @access.file {
+        was.length(id) is some(length) and now.length(id) == max(length, @access.end)
+      } else {
+        now.length(id) == was.length(id)
+      }
+    }
 }
 
 // Gives a piece its share of a write's bytes. If that's all of them, they aren't copied.

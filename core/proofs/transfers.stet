@@ -7,6 +7,7 @@ spec fn Transfers.is_sound(self, catalog: Catalog, current: Int?) -> Bool {
   opaque
   are_commands_counted(@pieces, @commands)
     and are_pieces_counted(@requests, @pieces)
+    and is_no_piece_lost(@requests, @pieces)
     and (every slot: Int {
       @requests.get(slot) is not some(request) or request.access.id <= @newest
     })
@@ -51,7 +52,9 @@ spec fn are_pieces_counted(requests: Slab<Request>, pieces: Slab<Piece>) -> Bool
 
 spec fn Transfers.has_no_idle_request(self, but: Int?) -> Bool {
   every slot: Int {
-    slot == but or @requests.get(slot) is not some(request) or request.pieces_left > 0
+    slot == but
+      or @requests.get(slot) is not some(request)
+      or (request.pieces_left > 0 and request.is_wholly_cut(@block_size))
   }
 }
 
@@ -70,6 +73,11 @@ spec fn Transfers.is_lining_up(
     and access.start < access.end
     and @requests.get(slot) is some(request)
     and (not request.is_write or request.has_its_bytes() or access.end <= next * @block_size)
+    and (not request.is_write or every block: Int {
+      if block < next and access.touches(block, @block_size) {
+        request.cut.any(span => span.has(block))
+      }
+    })
     and every piece: Int {
       @line.ticket(piece) is not some(ticket)
         or ticket.request < access.id
@@ -299,6 +307,15 @@ proof fn piece_changed(
 
   unfold was.is_sound(old_catalog, current)
   prove are_pieces_counted(now.requests, now.pieces)
+  prove is_no_piece_lost(now.requests, now.pieces) by {
+    unfold is_no_piece_lost(was.requests, was.pieces)
+    prove every other: Int {
+      every span: Span {
+        is_pending(now.pieces, other, span) == is_pending(was.pieces, other, span)
+      }
+    }
+  }
+
   prove every other: Int {
     now.is_write(other) == was.is_write(other) and now.file_of(other) == was.file_of(other)
   }
@@ -324,7 +341,7 @@ proof fn piece_changed(
   }
 }
 
-// Only a read's bytes may differ.
+// Only a read's bytes may differ, and a write may have stored more.
 spec fn is_same_request(now: Request?, was: Request?) -> Bool {
   a = now else return was is none
   b = was else return false
@@ -332,4 +349,53 @@ spec fn is_same_request(now: Request?, was: Request?) -> Bool {
     and a.is_write == b.is_write
     and a.given == b.given
     and a.pieces_left == b.pieces_left
+    and a.has_failed == b.has_failed
+    and a.cut == b.cut
+    and (every span in b.stored { a.stored.has(span) })
+}
+
+pub spec fn Transfers.has_no_holes(self, catalog: Catalog, access: Access) -> Bool {
+  every block: Int {
+    if access.start < access.end and access.touches(block, @block_size) {
+      catalog.placement(access.file, block) is not none
+    }
+  }
+}
+
+// If this is a write, each of its blocks has been given to a piece.
+spec fn Request.is_wholly_cut(self, block_size: Int) -> Bool {
+  every block: Int {
+    if @is_write and @access.start < @access.end and @access.touches(block, block_size) {
+      @cut.any(span => span.has(block))
+    }
+  }
+}
+
+// Unless a write has failed, each piece that it was cut into has been stored or is still there.
+spec fn is_no_piece_lost(requests: Slab<Request>, pieces: Slab<Piece>) -> Bool {
+  opaque
+  every slot: Int {
+    if requests.get(slot) is some(request) and request.is_write and not request.has_failed {
+      every span in request.cut { request.stored.has(span) or is_pending(pieces, slot, span) }
+    }
+  }
+}
+
+spec fn is_pending(pieces: Slab<Piece>, request: Int, blocks: Span) -> Bool {
+  pieces.slots.any(
+    piece => piece is some(each) and each.request == request and each.blocks == blocks
+  )
+}
+
+proof fn none_is_left(transfers: Transfers, catalog: Catalog, slot: Int) {
+  require transfers.is_sound(catalog, none), transfers.requests.get(slot)?.pieces_left == 0
+
+  claim every piece in transfers.pieces.slots { piece?.request != slot }
+  claim if transfers.requests.get(slot) is some(request)
+      and request.is_write
+      and not request.has_failed {
+    every span in request.cut { request.stored.has(span) }
+  }
+
+  unfold transfers.is_sound(catalog, none)
 }
