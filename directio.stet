@@ -93,6 +93,13 @@ pub fn Volume.reserve(edit self, file: FileId, offset: Int, size: Int) fails Ref
 // its end. If it fails, any of its bytes may have been written, and the length stays.
 pub fn Volume.write(edit self, file: FileId, offset: Int, take bytes: List<u8>) -> RequestId
     fails Refusal uses Device {
+  claim before Transfers.write(_, access, given, _) {
+    access == Access { id: old @next_request, file, start: offset, end: offset + bytes.size }
+      and given == bytes
+  }
+
+  claim if succeeds { Transfers.write called and result == old @next_request }
+
   @reserve(file, offset, bytes.size)
   id = @new_request()
   access = Access { id, file, start: offset, end: offset + bytes.size }
@@ -104,6 +111,17 @@ pub fn Volume.write(edit self, file: FileId, offset: Int, take bytes: List<u8>) 
 // every write that was submitted before it, and none that's submitted after it.
 pub fn Volume.read(edit self, file: FileId, offset: Int, size: Int) -> RequestId fails Refusal
     uses Device {
+  claim succeeds == (offset >= 0 and size >= 0 and (old @catalog).length(file) is not none)
+  claim before Transfers.read(_, access, _) {
+    (old @catalog).length(file) is some(length)
+      and access.id == old @next_request
+      and access.file == file
+      and access.start == offset
+      and access.end == max(offset, min(offset + size, length))
+  }
+
+  claim if succeeds { Transfers.read called and result == old @next_request }
+
   if offset < 0 or size < 0 { fail :out_of_range }
   available = max(0, @length(file) - offset)
   id = @new_request()

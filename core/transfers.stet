@@ -29,6 +29,26 @@ type Request {
   // The blocks of each of its pieces, and of each whose store the device has reported as done.
   cut: ProofOnly<List<Span>> = proof_only([]),
   stored: ProofOnly<List<Span>> = proof_only([]),
+
+  // What the device has returned for a read.
+  fetched: ProofOnly<List<Fetched>> = proof_only([]),
+}
+  claim @is_write or is_gathered(@bytes, @access, @fetched)
+
+// Some blocks' bytes, which start at the byte `low` of the file.
+data Fetched { low: Int, bytes: List<u8> }
+
+// A read holds nothing but zeros and what was fetched, each byte in its place.
+spec fn is_gathered(bytes: [u8], access: Access, fetched: [Fetched]) -> Bool {
+  opaque
+  bytes.size <= access.end - access.start and every at in access.start..access.end {
+    (bytes.get(at - access.start) else 0) == fetched_byte(fetched, at)
+  }
+}
+
+spec fn fetched_byte(fetched: [Fetched], at: Int) -> u8 {
+  newest = fetched.last() else return 0
+  newest.bytes.get(at - newest.low) else fetched_byte(fetched[..fetched.size - 1], at)
 }
 
 type Piece {
@@ -153,6 +173,7 @@ pub fn Transfers.write(edit self, access: Access, take bytes: List<u8>, edit cat
 }
 
 pub fn Transfers.read(edit self, access: Access, edit catalog: Catalog) {
+  require access.start <= access.end
   proved require @is_at_rest(catalog), @newest < access.id
 
   claim @is_at_rest(catalog) and @newest == access.id
@@ -236,6 +257,23 @@ fn Transfers.take_reply(edit self, tag: Int, take reply: Reply, edit catalog: Ca
         was.stored
       }
 
+  // A read is only given the device's reply, and for the place that was fetched.
+  claim before Request.gather(_, low, stored) {
+    reply == :bytes(stored)
+      and (old @commands).get(tag)?.purpose is some(:fetch(blocks))
+      and low == blocks.start * old @block_size
+      and stored.size == (blocks.end - blocks.start) * old @block_size
+  }
+
+  claim if reply is :bytes(_) and not @is_write(result.piece) { Request.gather called }
+
+  // A write's edge is only kept from the device's reply for that block.
+  claim before Piece.keep_edges(_, block, stored, _) {
+    reply == :bytes(stored)
+      and (old @commands).get(tag)?.purpose is some(:fetch(blocks))
+      and block == blocks.start
+  }
+
   command = @commands.remove(tag)
   proof command_has_turn(old self, catalog, tag, command)
   edit piece = @pieces.at(command.piece)
@@ -294,7 +332,7 @@ fn Transfers.submit(edit self, take request: Request, edit catalog: Catalog) {
     }
   }
 
-  @requests.at(slot).bytes = []
+  if @requests.at(slot).is_write { @requests.at(slot).bytes = [] }
   if @requests.at(slot).pieces_left == 0 { @finish_request(slot, edit catalog) }
   @start_ready(edit catalog)
 }
@@ -532,6 +570,16 @@ fn Transfers.finish_piece(edit self, slot: Int, edit catalog: Catalog) {
   claim @is_sound(catalog, none) and @has_no_idle_request(none)
   claim catalog.has_only_lengthened(old catalog)
 
+  // Its request fails if it has failed, and for no other new reason.
+  claim (old @pieces).get(slot) is some(piece)
+    and (old @requests).get(piece.request) is some(was)
+    and (was.has_failed or piece.has_failed)
+      == if @requests.get(piece.request) is some(request) {
+        request.has_failed
+      } else {
+        @outcomes.items().last()?.ending == :failed
+      }
+
   piece = @pieces.remove(slot)
   edit request = @requests.at(piece.request)
   @line.leave(slot)
@@ -563,6 +611,7 @@ fn Transfers.finish_request(edit self, slot: Int, edit catalog: Catalog) {
     if access.start < access.end { catalog.lengthen(access.file, access.end) }
     :written
   } else {
+    proof unfold is_gathered(request.bytes, access, request.fetched)
     request.bytes.grow_to(access.end - access.start, 0)
     :bytes(take request.bytes)
   }
@@ -571,7 +620,8 @@ fn Transfers.finish_request(edit self, slot: Int, edit catalog: Catalog) {
 }
 
 // A request fails just if a piece did. A write only succeeds if the device has stored all of its
-// blocks, and that alone moves a length: forward, to where the write ends.
+// blocks, and that alone moves a length: forward, to where the write ends. A read gives what was
+// fetched for it, and zeros elsewhere.
 spec fn Request.has_right_outcome(
   self,
   outcome: Outcome,
@@ -583,6 +633,10 @@ spec fn Request.has_right_outcome(
   outcome.request == @access.id
     and (outcome.ending is :failed) == @has_failed
     and (outcome.ending is :written) == (@is_write and not @has_failed)
+    and (outcome.ending is :bytes(_)) == (not @is_write and not @has_failed)
+    and (outcome.ending is not :bytes(bytes)
+      or (bytes.size == @access.end - @access.start
+        and every i, byte in bytes { byte == fetched_byte(@fetched, @access.start + i) }))
     and (every block: Int {
       if has_written and @access.touches(block, block_size) { @stored.any(span => span.has(block)) }
     })
@@ -597,7 +651,7 @@ spec fn Request.has_right_outcome(
 
 // Gives a piece its share of a write's bytes. If that's all of them, they aren't copied.
 fn Request.share_bytes(edit self, edit piece: Piece, block_size: Int) {
-  proved require @has_its_bytes(), block_size > 0, piece.blocks.start < piece.blocks.end
+  proved require @is_write, @has_its_bytes(), block_size > 0, piece.blocks.start < piece.blocks.end
   proved require @access.start < @access.end, piece.read_first is none, piece.read_last is none
   proved require @access.touches(piece.blocks.start, block_size),
     @access.touches(piece.blocks.end - 1, block_size)
@@ -620,7 +674,11 @@ fn Request.share_bytes(edit self, edit piece: Piece, block_size: Int) {
 
 // Adds to a read what it asked for of some blocks, which start at the byte `low` of the file.
 fn Request.gather(edit self, low: Int, take stored: List<u8>) {
+  claim @fetched == old @fetched + [Fetched { low, bytes: stored }]
+
+  proof unfold is_gathered(@bytes, @access, @fetched)
   high = low + stored.size
+  @fetched = proof_only(@fetched + [Fetched { low, bytes: stored }])
   if low == @access.start and high == @access.end {
     @bytes = stored
     return
