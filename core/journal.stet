@@ -37,8 +37,26 @@ pub type Journal {
   commit: Commit? = none,
   waiting: List<RequestId> = [],  // The syncs that came too late for that commit.
 }
+  claim 0 <= @head.position.blocks_used <= @layout.half_size
+  claim if @commit is some(commit) {
+    0 <= commit.head.position.blocks_used <= @layout.half_size
+      and (commit.bytes.is_empty() or is_spare(@layout, @head, commit.block, commit.bytes.size))
+  }
 
-pub fn Journal.new(layout: Layout, head: Head) -> Journal { Journal { layout, head } }
+// This many bytes, from this block on, are in the log and clear of all that's been committed to the
+// head's half. So writing them, even in part, harms no file and no earlier sync.
+spec fn is_spare(layout: Layout, head: Head, block: Int, size: Int) -> Bool {
+  (own, other) = (layout.half(head.is_second_half), layout.half(not head.is_second_half))
+  end = block * layout.block_size + size
+  (own.start + head.position.blocks_used <= block and end <= own.end * layout.block_size)
+    or (other.start <= block and end <= other.end * layout.block_size)
+}
+
+pub fn Journal.new(layout: Layout, head: Head) -> Journal {
+  proved require 0 <= head.position.blocks_used <= layout.half_size
+
+  Journal { layout, head }
+}
 
 pub fn Journal.sync(edit self, request: RequestId, edit catalog: Catalog) {
   claim identical(catalog.files, old catalog.files)
@@ -64,6 +82,25 @@ pub fn Journal.complete(
   claim before Device.start_write(_, _, _) {
     reply is :done and (old @commit) is some(commit) and commit.stage is :flushing_data
   }
+
+  // They're the records that were fixed before that flush, and they overwrite nothing that's
+  // needed.
+  claim before Device.start_write(_, block, bytes) {
+    (old @commit)?.bytes == bytes and is_spare(old @layout, old @head, block, bytes.size)
+  }
+
+  // The syncs of this commit, and no others, end when it does. They succeed only if it has.
+  claim (old @commit) is some(commit)
+    and outcomes.items()
+      == (old outcomes).items()
+        + if reply is not :done {
+          commit.outcomes(:failed)
+        } else if commit.stage is :flushing_log
+            or (commit.stage is :flushing_data and commit.bytes.is_empty()) {
+              commit.outcomes(:synced)
+            } else {
+              []
+            }
 
   // A removed file's blocks are freed only once a commit's last flush has succeeded, and only if
   // it was removed before that commit began.
@@ -117,6 +154,10 @@ fn Journal.begin(edit self, edit catalog: Catalog) {
 
   @commit = commit
   Device.start_flush(tag)
+}
+
+spec fn Commit.outcomes(self, ending: Ending) -> [Outcome] {
+  @syncs.map(request => Outcome { request, ending })
 }
 
 fn Commit.log(edit self, changes: [records.Record], layout: Layout) {

@@ -38,6 +38,9 @@ pub fn Layout.plan(geometry: Geometry, max_files: u32) -> Layout? {
 pub fn Layout.records_per_block(self) -> Int { @block_size / record_size - 1 }
 
 pub fn Layout.half(self, is_second: Bool) -> Span {
+  claim 1 <= result.start and result.end <= @data_blocks().start
+  claim result.end - result.start == @half_size
+
   start = if is_second { 1 + @half_size } else { 1 }
   Span { start, end: start + @half_size }
 }

@@ -27,6 +27,9 @@ pub fn blocks_needed(record_count: Size, layout: Layout) -> Int {
 
 // Returns a commit's blocks, and moves the position past them.
 pub fn encode_commit(records: [Record], layout: Layout, edit position: Position) -> List<u8> {
+  claim position.blocks_used > old position.blocks_used
+  claim result.size == (position.blocks_used - old position.blocks_used) * layout.block_size
+
   count = blocks_needed(records.size, layout)
   var blocks = List.filled(count * layout.block_size, u8(0))
   for index in 0..count {
@@ -60,6 +63,10 @@ pub fn Reader.new() -> Reader { Reader {} }
 // Returns false if the log ended before this block.
 pub fn Reader.push(edit self, block: [u8]) -> Bool fails Malformed {
   require block.size >= record_size
+
+  claim if succeeds {
+    @position.blocks_used == old @position.blocks_used + if result { 1 } else { 0 }
+  }
 
   checksum = xxh.xxh64(block[8..], @position.checksum)
   if block.load_le64(0) != checksum { return false }

@@ -62,6 +62,8 @@ pub fn mount() -> Started {
 }
 
 fn recover(layout: Layout) -> (Catalog, Head) {
+  claim if succeeds { 0 <= result.1.position.blocks_used <= layout.half_size }
+
   (first, second) = (read_log(layout.half(false), layout), read_log(layout.half(true), layout))
   is_second_half = second.committed_records() is not none
     and (first.committed_records() is none
@@ -74,11 +76,24 @@ fn recover(layout: Layout) -> (Catalog, Head) {
 }
 
 fn read_log(half: Span, layout: Layout) -> Reader {
+  require half.start <= half.end
+
+  // It only stops at the end of the half, or at a block that isn't part of the log.
+  claim if succeeds {
+    0 <= result.position.blocks_used <= half.end - half.start
+      and (result.position.blocks_used == half.end - half.start or Reader.push returned false)
+  }
+
   var reader = Reader.new()
   for at in half.start..half.end by batch {
-    blocks = read_blocks(at, min(batch, half.end - at), layout.block_size)
-    for block in blocks.chunks(layout.block_size) {
-      if not reader.push(block) { return reader }
+    invariant reader.position.blocks_used == at - half.start
+
+    count = min(batch, half.end - at)
+    blocks = read_blocks(at, count, layout.block_size)
+    for i in 0..count {
+      invariant reader.position.blocks_used == at - half.start + i
+
+      if not reader.push(blocks.chunk(i, layout.block_size)) { return reader }
     }
   }
 
@@ -101,6 +116,8 @@ fn zero_tail(file: File, layout: Layout) {
 // only the program crashed, the newest commit may not be durable yet, but this one's first flush
 // makes it so before the other half is overwritten.
 fn start(layout: Layout, take catalog: Catalog, head: Head) -> Started {
+  proved require 0 <= head.position.blocks_used <= layout.half_size
+
   var journal = Journal.new(layout, head), outcomes = Deque<Outcome>()
   journal.sync(0, edit catalog)
   while outcomes.is_empty() {
