@@ -26,6 +26,9 @@ claim never uses Device.start_write except [
 
 claim never uses Catalog.mark_written except [Transfers.complete]
 
+// Blocks are only freed by a commit, or as a mount replays one.
+claim never uses Catalog.release except [Journal.complete, startup.mount]
+
 // A length only moves when a request ends, or a mount replays it.
 claim never uses Catalog.lengthen except [Transfers.finish_request, startup.mount]
 
@@ -53,6 +56,18 @@ pub unique type Volume {
   claim @transfers.is_at_rest(@catalog)
   claim @transfers.newest < @next_request
   claim @transfers.block_size == @block_size
+  // A call that's refused changes nothing.
+  claim every pub method except [wait] {
+    if fails { identical(self, old self) }
+  }
+  // Only the device's replies make a block written.
+  claim every pub method except [poll, wait] {
+    every id: FileId {
+      every block: Int {
+        if @catalog.is_written(id, block) { (old @catalog).is_written(id, block) }
+      }
+    }
+  }
   // A file never gets shorter.
   claim every method except [remove] { @catalog.has_not_shrunk(old @catalog) }
 

@@ -327,13 +327,74 @@ pub fn Catalog.take_changes(edit self) -> List<Record>? { replace(edit @changes.
 
 // Returns records that describe every file.
 pub fn Catalog.snapshot(self) -> List<Record> {
+  claim every record in result { @agrees_with(record) }
+  claim every id, _ in @files { @is_described(id, result) }
+
   var all = List<Record>()
   for id, file in @files {
+    invariant every record in all { @agrees_with(record) }
+    invariant every other, _ in @files { _rest.has(other) or @is_described(other, all) }
+
+    spec earlier = all
     all.push(:file(id, file.length))
-    for run in file.extents.list() { all.push(extent_record(id, run.span, run.value)) }
+    extents = file.extents.list()
+    prove every block: Int { @placement(id, block) == file.extents.get(block) }
+    for i, run in extents {
+      invariant every record in all { @agrees_with(record) }
+      invariant earlier.is_prefix_of(all) and all.size == earlier.size + 1 + i
+      invariant all[earlier.size] is :file(same, _) and same == id
+      invariant every j in 0..i {
+        is_record_of(all[earlier.size + 1 + j], id, extents[j].span, extents[j].value)
+      }
+
+      all.push(extent_record(id, run.span, run.value))
+    }
+
+    prove @is_described(id, all) by {
+      prove every j, run in extents {
+        every block in run.span.start..run.span.end {
+          mentions(all[earlier.size + 1 + j], id, block)
+        }
+      }
+    }
   }
 
   all
+}
+
+// What this record says is so. In particular, it only calls a block written if it is.
+pub spec fn Catalog.agrees_with(self, record: Record) -> Bool {
+  match record {
+    :file(id, length) => @length(id) == length
+    :extent(extent) => every block in extent.file_block..extent.file_block + extent.count {
+      @placement(extent.file, block) is some(placement)
+        and placement.shift == extent.device_block - extent.file_block
+        and placement.is_written == extent.is_written
+    }
+    :removal(id) => not @files.has(id)
+  }
+}
+
+// The records give this file's length, and each of its blocks.
+pub spec fn Catalog.is_described(self, id: FileId, all: [Record]) -> Bool {
+  all.any(record => record is :file(same, _) and same == id) and every block: Int {
+    @placement(id, block) is none or all.any(record => mentions(record, id, block))
+  }
+}
+
+spec fn mentions(record: Record, id: FileId, block: Int) -> Bool {
+  record is :extent(extent)
+    and extent.file == id
+    and extent.file_block <= block < extent.file_block + extent.count
+}
+
+spec fn is_record_of(record: Record, id: FileId, blocks: Span, placement: Placement) -> Bool {
+  record is :extent(extent)
+    and extent.file == id
+    and extent.file_block == blocks.start
+    and extent.device_block == blocks.start + placement.shift
+    and extent.count == blocks.end - blocks.start
+    and extent.is_written == placement.is_written
 }
 
 // Applies a record from the log. It fails rather than give a block to two places.
@@ -464,6 +525,10 @@ fn set_extent(
 ) {
   claim is_set(old files, files, id, blocks, placement)
   claim every other: FileId { files.get(other)?.length == (old files).get(other)?.length }
+
+  // The log is told just what was done.
+  claim Changes.note called
+  claim before Changes.note(_, record, _) { is_record_of(record, id, blocks, placement) }
 
   edit extents = (files.get(id) else panic("the caller found the file")).extents
   changes.extent_count -= extents.run_count

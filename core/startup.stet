@@ -1,7 +1,7 @@
 // Formatting and mounting. Unlike the rest of the package, this waits for each command in turn.
 
 import ../device { Device }
-import ./catalog { Catalog, File }
+import ./catalog { Catalog, File, FileId }
 import ./journal { Head, Journal }
 import ./layout { Layout }
 import ./outcome { Outcome }
@@ -42,6 +42,11 @@ pub fn format(max_files: u32) -> Started {
 
 // Recovers the last commit that's whole. A mount that fails or crashes can just be tried again.
 pub fn mount() -> Started {
+  // No block that lies wholly beyond its file's length is left written.
+  claim if succeeds {
+    every id, _ in result.catalog.files { is_trimmed(result.catalog, id, result.layout) }
+  }
+
   geometry = Device.geometry()
   if Layout.plan(geometry, 0) is none { fail StartError.not_a_volume }
   discard_completions()
@@ -51,14 +56,27 @@ pub fn mount() -> Started {
 
   // Writes that never got as far as moving a file's length may have left bytes beyond it. Those
   // have to go, or they'd appear when the file next grows.
+  spec recovered_files = recovered
   var catalog = recovered
-  for id in catalog.files.keys() {
+  ids = catalog.files.keys()
+  for i, id in ids {
+    invariant catalog.has_same_lengths(recovered_files)
+    invariant every done in ids[..i] { is_trimmed(catalog, done, layout) }
+
     catalog.unwrite_from(id, catalog.open_file(id).length.ceil_div(layout.block_size))
   }
 
   started = start(layout, catalog, head)
   for _, file in started.catalog.files { zero_tail(file, layout) }
   started
+}
+
+pub spec fn is_trimmed(catalog: Catalog, id: FileId, layout: Layout) -> Bool {
+  every block: Int {
+    if catalog.length(id) is some(length) and block * layout.block_size >= length {
+      not catalog.is_written(id, block)
+    }
+  }
 }
 
 fn recover(layout: Layout) -> (Catalog, Head) {
@@ -102,6 +120,25 @@ fn read_log(half: Span, layout: Layout) -> Reader {
 
 // The commit that next moves the length flushes these zeros first.
 fn zero_tail(file: File, layout: Layout) {
+  spec last_block = file.length / layout.block_size
+
+  // It only touches the file's last block, if that's written, and only zeroes what's past the
+  // length.
+  claim before read_blocks(first, count, _) {
+    count == 1
+      and file.extents.get(last_block) is some(placement)
+      and placement.is_written
+      and first == last_block + placement.shift
+  }
+
+  claim before write_blocks(first, bytes) {
+    any read_blocks(same, _, _) returned stored {
+      same == first and bytes.size == stored.size and every i, byte in bytes {
+        byte == if i < file.length % layout.block_size { stored[i] } else { 0 }
+      }
+    }
+  }
+
   (last, used) = (file.length / layout.block_size, file.length % layout.block_size)
   placement = file.placement(last) else return
   if not placement.is_written { return }
@@ -118,9 +155,15 @@ fn zero_tail(file: File, layout: Layout) {
 fn start(layout: Layout, take catalog: Catalog, head: Head) -> Started {
   proved require 0 <= head.position.blocks_used <= layout.half_size
 
+  claim if succeeds {
+    result.layout == layout and identical(result.catalog.files, catalog.files)
+  }
+
   var journal = Journal.new(layout, head), outcomes = Deque<Outcome>()
   journal.sync(0, edit catalog)
   while outcomes.is_empty() {
+    invariant identical(catalog.files, old catalog.files)
+
     journal.complete(device.next_completion().reply, edit catalog, edit outcomes)
   }
 

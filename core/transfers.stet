@@ -187,6 +187,10 @@ pub fn Transfers.remove_file(edit self, file: FileId, edit catalog: Catalog) fai
   proved require @is_at_rest(catalog)
 
   claim @is_at_rest(catalog)
+  claim if fails {
+    identical(self, old self) and identical(catalog, old catalog)
+  }
+
   claim (fails :file_busy) == any slot: Int { (old @line).ticket(slot)?.file == file }
 
   if @line.is_busy(file) { fail :file_busy }
