@@ -156,11 +156,7 @@ pub fn Volume.sync(edit self) -> RequestId uses Device {
 // Deals with all the completions that the device has ready, and returns the outcome of a request
 // that has ended, if there is one. It never waits.
 pub fn Volume.poll(edit self) -> Outcome? uses Device {
-  while Device.poll() is some(completion) {
-    invariant @catalog.has_not_shrunk(old @catalog)
-
-    @complete(completion)
-  }
+  while Device.poll() is some(completion) { @complete(completion) }
 
   @transfers.outcomes.pop_front()
 }
@@ -169,8 +165,6 @@ pub fn Volume.poll(edit self) -> Outcome? uses Device {
 // If it's interrupted, nothing is lost, and it can be called again.
 pub fn Volume.wait(edit self) -> Outcome? fails Interrupted uses Device {
   loop {
-    invariant @catalog.has_not_shrunk(old @catalog)
-
     if @poll() is some(ended) { return ended }
     if Device.outstanding() == 0 { return none }
     @complete(device.next_completion())

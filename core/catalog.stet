@@ -147,7 +147,6 @@ pub fn Catalog.new(data_blocks: Span, max_files: Int) -> Catalog {
   claim result.files.is_empty() and result.space.whole == data_blocks
 
   space = Space.new(data_blocks)
-  proof starts_accounted(Map(), space)
   Catalog { space, max_files }
 }
 
@@ -215,11 +214,8 @@ pub fn Catalog.release(edit self, count: Int) {
   for i in 0..count {
     invariant @space.whole == old @space.whole and is_accounted(@files, @space, @retired[i..])
 
-    spec before = @space
     proof retired_is_held(@files, @space, @retired[i..])
     @space.release(@retired[i])
-    proof span_freed(@files, before, @space, @retired[i..])
-    prove identical(@retired[i..][1..], @retired[i + 1..])
   }
 
   @retired.remove_range(0, count)
@@ -245,7 +241,6 @@ pub fn Catalog.reserve(edit self, id: FileId, blocks: Span) fails Refusal {
     invariant is_unshared(@files, @space.whole) and is_accounted(@files, @space, @retired)
     invariant @files.has(id) or identical(self, old self)
     invariant every block in blocks.start..rest.start { @placement(id, block) is not none }
-    invariant @has_only_reserved(old self, id, blocks) and @has_same_lengths(old self)
 
     spec before = self
     file = @files.get(id) else fail :no_such_file
@@ -429,7 +424,6 @@ pub fn Catalog.unwrite_from(edit self, id: FileId, first: Int) {
 
   var from = first
   while @open_file(id).extents.at_or_after(from) is some(run) {
-    invariant is_unshared(@files, @space.whole) and is_accounted(@files, @space, @retired)
     invariant first <= from
       and @has_unwritten(old self, id, first, from)
       and @has_same_lengths(old self)
@@ -476,10 +470,7 @@ fn Catalog.replay_extent(edit self, extent: ExtentRecord) fails Malformed {
 
   var rest = blocks
   while not rest.is_empty() {
-    invariant blocks.start <= rest.start <= rest.end == blocks.end
-    invariant is_unshared(@files, @space.whole) and is_accounted(@files, @space, @retired)
     invariant @has_replayed(old self, extent, rest.start - blocks.start)
-    invariant @has_same_lengths(old self)
 
     spec before = self
     part = @open_file(id).extents.first_part(rest)

@@ -164,7 +164,6 @@ pub fn Line.join(edit self, piece: Size, wanted: Ticket) -> Span {
     last_on(old @last, ticket.file, block) == part.value
   }
 
-  prove last_on(old @last, ticket.file, part.span.start) == part.value
   prove is_made_last(old @last, @last, ticket, piece)
   @places.grow_to(piece + 1, none)
   @places[piece] = Place { ticket }
@@ -174,7 +173,6 @@ pub fn Line.join(edit self, piece: Size, wanted: Ticket) -> Span {
     @ready.push_back(piece)
   }
 
-  prove is_added(old @places, @places, piece, ticket, part.value)
   proof joined(old @places, @places, old @last, @last, piece, ticket, part.value)
   part.span
 }
@@ -208,7 +206,6 @@ pub fn Line.leave(edit self, piece: Int) {
   proof waiters_are_first(old @places, @places, piece)
   kept = waiters.map(waiter => (@places[waiter] else panic("a waiter is in line")).ticket.blocks)
   prove every i, waiter in waiters { ticket_in(old @places, waiter)?.blocks == kept[i] }
-  proof unfold has_right_waiters(old @places)
   edit last = @last.get(ticket.file) else panic("the piece is in its file's line")
   spec passed_on = kept
   clear_gaps(edit last, ticket.blocks, kept)
@@ -240,13 +237,6 @@ fn clear_gaps(edit last: RunMap<Int>, blocks: Span, take kept: List<Span>) {
 
   in_order = kept.sorted_by(span => span.start)
   var free_from = blocks.start
-  prove every j in 0..in_order.size {
-    every i in 0..j { not in_order[i].overlaps(in_order[j]) }
-  }
-
-  prove every j in 0..in_order.size {
-    every i in 0..j { in_order[i].end <= in_order[j].start }
-  }
 
   for i, span in in_order {
     invariant free_from == if i == 0 { blocks.start } else { in_order[i - 1].end }

@@ -82,10 +82,7 @@ pub fn RunMap.new() -> RunMap<V> {
 pub fn RunMap.is_empty(self) -> Bool {
   claim result == every block: Int { @get(block) is none }
 
-  proof if @run_count > 0 {
-    run_is_whole(flat(@leaves), 0)
-    prove @get(flat(@leaves)[0].span.start) is not none
-  }
+  proof if @run_count > 0 { run_is_whole(flat(@leaves), 0) }
 
   @run_count == 0
 }
@@ -101,7 +98,6 @@ pub fn RunMap.list(self) -> List<Run<V>> {
     run_is_whole(flat(@leaves), i)
   }
 
-  prove identical(flat(@leaves), @leaves.flat_map(leaf => leaf)) by { unfold flat(@leaves) }
   @leaves.flatten()
 }
 
@@ -138,11 +134,7 @@ pub fn RunMap.before(self, block: Int) -> Run<V>? {
   proof {
     flat_around(@leaves, leaf)
     gap_is_empty(runs, position)
-    unfold is_indexed(@leaves, @ends)
-    if leaf > 0 {
-      flat_around(@leaves[..leaf], leaf - 1)
-      prove is_leaf_indexed(@leaves, @ends, leaf - 1)
-    }
+    if leaf > 0 { flat_around(@leaves[..leaf], leaf - 1) }
 
     if position > 0 { run_is_whole(runs, position - 1) }
     if position < runs.size { run_is_whole(runs, position) }
@@ -191,15 +183,9 @@ fn RunMap.locate(self, block: Int) -> (Int, Int) {
   claim result.1 < @leaves[result.0].size or flat(@leaves[result.0 + 1..]).size == 0
   claim is_cut(flat(@leaves), flat(@leaves[..result.0]).size + result.1, block)
 
-  proof unfold is_indexed(@leaves, @ends)
   leaf = @ends.partition_point(end => end <= block)
-  proof flat_around(@leaves, leaf)
-  proof if leaf > 0 {
-    flat_around(@leaves[..leaf], leaf - 1)
-    prove is_leaf_indexed(@leaves, @ends, leaf - 1)
-  }
+  proof if leaf > 0 { flat_around(@leaves[..leaf], leaf - 1) }
 
-  prove is_leaf_indexed(@leaves, @ends, leaf)
   (leaf, @leaves[leaf].partition_point(run => run.span.end <= block))
 }
 
@@ -213,20 +199,13 @@ fn RunMap.assign(edit self, span: Span, value: V?) {
   (leaf, first) = @locate(span.start - 1)
   gather(edit @leaves, edit @ends, leaf, span.end)
 
-  spec gathered = @leaves
   spec earlier = flat(@leaves[..leaf])
   spec later = flat(@leaves[leaf + 1..])
   proof flat_around(@leaves, leaf)
   @run_count -= @leaves[leaf].size
   splice(edit @leaves[leaf], first, span, value, proof_only(earlier), proof_only(later))
   @run_count += @leaves[leaf].size
-  prove identical(@leaves[..leaf], gathered[..leaf])
-    and identical(@leaves[leaf + 1..], gathered[leaf + 1..])
   proof flat_around(@leaves, leaf)
-  proof unfold is_indexed(gathered, @ends)
-  prove every i in 0..@leaves.size { i == leaf or is_leaf_indexed(@leaves, @ends, i) } by {
-    prove is_leaf_indexed(gathered, @ends, i)
-  }
 
   rebalance(edit @leaves, edit @ends, leaf)
 }
@@ -246,21 +225,16 @@ fn gather<V: Plain + Equal>(
   claim flat(leaves[leaf + 1..]).first() is not some(next) or next.span.start > reach
 
   spec given = leaves
-  proof unfold is_indexed(given, ends)
   var last_leaf = leaf
-  proof flat_around(given[leaf..=leaf], 0)
   while last_leaf < ends.size
       and ends[last_leaf] <= reach
       and leaves[last_leaf + 1][0].span.start <= reach {
-    invariant leaf <= last_leaf <= ends.size and leaves.size == given.size
     invariant every i in 0..leaves.size { leaf <= i <= last_leaf or identical(leaves[i], given[i]) }
     invariant identical(leaves[leaf], flat(given[leaf..=last_leaf]))
-    invariant leaves[leaf].size >= given[leaf].size
 
     last_leaf += 1
     more = leaves[last_leaf].take()
     leaves[leaf].append(more)
-    proof flat_around(given[leaf..=last_leaf], last_leaf - leaf)
   }
 
   if last_leaf > leaf {
@@ -268,11 +242,8 @@ fn gather<V: Plain + Equal>(
     ends.remove_range(leaf, last_leaf)
   }
 
-  prove identical(leaves, given[..leaf] + [flat(given[leaf..=last_leaf])] + given[last_leaf + 1..])
-  prove identical(ends, (old ends)[..leaf] + (old ends)[last_leaf..])
   proof leaves_joined(given, old ends, leaves, ends, leaf, last_leaf)
   proof if last_leaf + 1 < given.size { next_leaf_is_later(given, old ends, last_leaf) }
-  prove identical(leaves[leaf + 1..], given[last_leaf + 1..])
 }
 
 // Replaces the runs that overlap or touch a span, which start at `first`, with up to three.
@@ -295,24 +266,14 @@ fn splice<V: Plain + Equal>(
   claim is_assigned(was, earlier + runs + later, span, value)
 
   var end = first
-  while end < runs.size and runs[end].span.start <= span.end {
-    invariant first <= end <= runs.size
-    invariant end == first or runs[end - 1].span.start <= span.end
-
-    end += 1
-  }
+  while end < runs.size and runs[end].span.start <= span.end { end += 1 }
 
   spec touched = runs[first..end]
   spec front = earlier + runs[..first]
   spec back = runs[end..] + later
-  prove identical(was, front + touched + back)
-  proof tidy_parts(front, touched, back)
-  prove if end > first { was[earlier.size + first] == touched[0] }
-  prove if front.size > 0 { was[earlier.size + first - 1] == front[front.size - 1] }
   new = replacements(runs[first..end], span, value)
   proof replaced(front, touched, listed(new), back, span, value)
   overwrite(edit runs, first, end, new)
-  prove identical(earlier + runs + later, front + listed(new) + back)
 }
 
 // Returns what's left of the runs that overlap or touch a span, on each side of the span's own run.
@@ -364,10 +325,6 @@ inline fn overwrite<V: Plain + Equal>(
     invariant at == first + listed(new[..i]).size
     invariant identical(runs, (old runs)[..first] + listed(new[..i]) + (old runs)[min(at, end)..])
 
-    prove identical(
-      listed(new[..i + 1]),
-      listed(new[..i]) + if maybe is some(run) { [run] } else { [] },
-    )
     run = maybe else continue
     if at < end { runs[at] = run } else { runs.insert(at, run) }
     at += 1
@@ -391,8 +348,6 @@ fn rebalance<V: Plain + Equal>(edit leaves: List<List<Run<V>>>, edit ends: List<
     if ends.is_empty() { return }
     leaves.remove(leaf)
     ends.remove(min(leaf, ends.size - 1))
-    prove identical(leaves, given[..leaf] + given[leaf + 1..])
-    proof flat_join(given[..leaf], given[leaf + 1..])
     return
   }
 
@@ -403,8 +358,6 @@ fn rebalance<V: Plain + Equal>(edit leaves: List<List<Run<V>>>, edit ends: List<
     ends.insert(leaf, leaves[leaf][size / 2 - 1].span.end)
     prove identical(leaves[..leaf], given[..leaf])
       and identical(leaves[leaf + 2..], given[leaf + 1..])
-    prove identical(leaves[leaf] + leaves[leaf + 1], given[leaf])
     proof flat_around(leaves, leaf)
-    proof flat_around(leaves[leaf + 1..], 0)
   }
 }

@@ -28,7 +28,6 @@ pub fn Space.new(whole: Span) -> Space {
   claim every block: Int { result.is_free(block) == whole.has(block) }
 
   var space = Space { whole, free: RunMap.new(), by_size: SortedSet.new(), free_count: 0 }
-  proof none_counted(space.free, whole, whole.end)
   if not whole.is_empty() { space.release(whole) }
   space
 }
@@ -121,15 +120,6 @@ fn Space.note_size(edit self, run: Span) {
 }
 
 fn Space.forget_size(edit self, run: Span) { _ = @by_size.remove((run.count(), run.start)) }
-
-proof fn none_counted(free: RunMap<()>, whole: Span, end: Int) {
-  require end <= whole.end, every block: Int { free.get(block) is none }
-  decreases end - whole.start
-
-  claim count_in(free, whole.start, end) == 0
-
-  if end > whole.start { none_counted(free, whole, end - 1) }
-}
 
 proof fn span_counted(fewer: RunMap<()>, more: RunMap<()>, span: Span, whole: Span, end: Int) {
   require span.start < span.end, span.is_within(whole), end <= whole.end

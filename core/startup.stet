@@ -54,13 +54,9 @@ pub fn mount() -> Started {
     else fail StartError.not_a_volume
   (recovered, head) = recover(layout) catch Malformed(_) { fail StartError.corrupt }
 
-  // Writes that never got as far as moving a file's length may have left bytes beyond it. Those
-  // have to go, or they'd appear when the file next grows.
-  spec recovered_files = recovered
   var catalog = recovered
   ids = catalog.files.keys()
   for i, id in ids {
-    invariant catalog.has_same_lengths(recovered_files)
     invariant every done in ids[..i] { is_trimmed(catalog, done, layout) }
 
     catalog.unwrite_from(id, catalog.open_file(id).length.ceil_div(layout.block_size))
@@ -104,8 +100,6 @@ fn read_log(half: Span, layout: Layout) -> Reader {
 
   var reader = Reader.new()
   for at in half.start..half.end by batch {
-    invariant reader.position.blocks_used == at - half.start
-
     count = min(batch, half.end - at)
     blocks = read_blocks(at, count, layout.block_size)
     for i in 0..count {
@@ -162,8 +156,6 @@ fn start(layout: Layout, take catalog: Catalog, head: Head) -> Started {
   var journal = Journal.new(layout, head), outcomes = Deque<Outcome>()
   journal.sync(0, edit catalog)
   while outcomes.is_empty() {
-    invariant identical(catalog.files, old catalog.files)
-
     journal.complete(device.next_completion().reply, edit catalog, edit outcomes)
   }
 

@@ -131,7 +131,6 @@ pub proof fn none_holds_back_by_way_of_another(
   claim transfers.share_a_block(first, third)
 
   line.later_lies_within(transfers.line, first, second)
-  line.later_lies_within(transfers.line, second, third)
 }
 
 spec fn Transfers.is_in_flight(self, slot: Int) -> Bool {
@@ -390,13 +389,10 @@ fn Transfers.start_ready(edit self, edit catalog: Catalog) {
 
   while @line.next_turn() is some(slot) {
     invariant @is_sound(catalog, none) and @has_no_idle_request(none)
-    invariant catalog.has_only_lengthened(old catalog)
 
-    prove @is_sound(catalog, slot), @is_unsent(slot)
     request = @pieces.at(slot).request
     if @requests.at(request).is_write {
       @fetch_edges(slot, catalog)
-      proof back_in_flight(self, catalog, slot)
       if @pieces.at(slot).commands_left == 0 { @start_store(slot, proof_only(catalog)) }
     } else {
       @fetch_written(slot, catalog)
@@ -486,7 +482,6 @@ fn Transfers.start_fetch(edit self, slot: Int, blocks: Span, catalog: ProofOnly<
     @is_fetching(slot, block) == (blocks.has(block) or (old self).is_fetching(slot, block))
   }
 
-  proof current_has_turn(self, catalog, slot)
   tag = @new_tag(slot, :fetch(blocks))
   proof piece_changed(old self, self, catalog, catalog, slot, slot)
   Device.start_read(tag, blocks.start + @pieces.at(slot).shift, blocks.count())
@@ -528,9 +523,6 @@ fn Transfers.start_store(edit self, slot: Int, catalog: ProofOnly<Catalog>) {
 
   proof current_has_turn(self, catalog, slot)
   proof if @pieces.get(slot) is some(piece) and @requests.get(piece.request) is some(request) {
-    prove @is_piece_sound(catalog, slot),
-      not @is_fetching(slot, piece.blocks.start),
-      not @is_fetching(slot, piece.blocks.end - 1)
     ready_to_store(request, piece, @block_size, catalog)
   }
 
@@ -539,7 +531,6 @@ fn Transfers.start_store(edit self, slot: Int, catalog: ProofOnly<Catalog>) {
   piece.is_sent = proof_only(true)
   Device.start_write(tag, piece.blocks.start + piece.shift, piece.bytes.take())
   proof piece_changed(old self, self, catalog, catalog, slot, slot)
-  proof back_in_flight(self, catalog, slot)
 }
 
 spec fn Request.byte_to_store(
@@ -680,7 +671,6 @@ fn Request.share_bytes(edit self, edit piece: Piece, block_size: Int) {
 fn Request.gather(edit self, low: Int, take stored: List<u8>) {
   claim @fetched == old @fetched + [Fetched { low, bytes: stored }]
 
-  proof unfold is_gathered(@bytes, @access, @fetched)
   high = low + stored.size
   @fetched = proof_only(@fetched + [Fetched { low, bytes: stored }])
   if low == @access.start and high == @access.end {

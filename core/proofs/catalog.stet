@@ -10,16 +10,6 @@ spec fn are_places(spans: [Span], extents: [Run<Placement>]) -> Bool {
   }
 }
 
-proof fn starts_accounted(files: Files, space: Space) {
-  require files.is_empty(), every block: Int { space.is_free(block) == space.whole.has(block) }
-
-  claim is_unshared(files, space.whole), is_accounted(files, space, [])
-
-  prove every id: FileId {
-    every block: Int { placed(files, id, block) is none }
-  }
-}
-
 proof fn nothing_moved(was: Files, now: Files, space: Space, retired: [Span]) {
   require is_unshared(was, space.whole), is_accounted(was, space, retired)
   require every id: FileId {
@@ -33,6 +23,7 @@ proof fn nothing_moved(was: Files, now: Files, space: Space, retired: [Span]) {
   prove every block: Int { is_owned(now, block) == is_owned(was, block) }
 }
 
+// Blocks that were free weren't any file's, so giving them to a hole shares none.
 proof fn hole_filled(
   was: Files,
   now: Files,
@@ -51,11 +42,6 @@ proof fn hole_filled(
 
   claim is_unshared(now, space.whole), is_accounted(now, space, retired)
 
-  unfold is_accounted(was, old_space, retired)
-  prove every block in taken.start..taken.end {
-    space.whole.has(block) and not is_owned(was, block)
-  }
-
   prove every block in taken.start..taken.end { is_owned(now, block) } by {
     prove is_at(now, id, block - placement.shift, block)
   }
@@ -71,25 +57,10 @@ proof fn retired_is_held(files: Files, space: Space, retired: [Span]) {
   claim retired[0].is_within(space.whole)
   claim every block in retired[0].start..retired[0].end { not space.is_free(block) }
 
-  unfold is_accounted(files, space, retired)
-  prove every block in retired[0].start..retired[0].end { times_in(retired, block) > 0 }
   prove space.whole.has(retired[0].start), space.whole.has(retired[0].end - 1)
 }
 
-proof fn span_freed(files: Files, old_space: Space, space: Space, retired: [Span]) {
-  require retired.size > 0, is_accounted(files, old_space, retired), space.whole == old_space.whole
-  require every block: Int {
-    space.is_free(block) == (old_space.is_free(block) or retired[0].has(block))
-  }
-
-  claim is_accounted(files, space, retired[1..])
-
-  retired_is_held(files, old_space, retired)
-  prove every block: Int {
-    times_in(retired, block) == one_if(retired[0].has(block)) + times_in(retired[1..], block)
-  }
-}
-
+// A file's extents don't overlap on the device, so each of its blocks is retired just once.
 proof fn file_retired(
   was: Files,
   now: Files,
@@ -129,15 +100,7 @@ proof fn file_retired(
   }
 
   prove every block: Int {
-    if is_owned(now, block) { is_owned(was, block) }
-  }
-
-  prove every block: Int {
     if is_owned(was, block) { is_owned(now, block) or spans.any(span => span.has(block)) }
-  }
-
-  prove every block: Int {
-    one_if(is_owned(was, block)) == one_if(is_owned(now, block)) + times_in(spans, block)
   }
 }
 

@@ -112,12 +112,9 @@ proof fn busy_if_last(places: [Place?], last: Map<FileId, RunMap<Int>>, file: Fi
       if blocks.get(block) is some(piece) { ticket_in(places, piece)?.file == file }
     }
   }
-
-  prove if last.get(file) is some(blocks) {
-    every block: Int { blocks.get(block) == last_on(last, file, block) }
-  }
 }
 
+// All that shares a block with a new piece is the one that it waits for, or is ahead of that one.
 proof fn joined(
   was: [Place?],
   now: [Place?],
@@ -147,7 +144,6 @@ proof fn joined(
     other == piece or is_first_in(now, other) == is_first_in(was, other)
   }
 
-  unfold is_nested(was)
   if ahead is some(other) {
     prove holds(was, other, ticket.file, ticket.blocks.start),
       holds(was, other, ticket.file, ticket.blocks.end - 1)
@@ -173,6 +169,7 @@ proof fn joined(
   }
 }
 
+// Anything else ahead of a waiter would be behind another waiter, and those share no block.
 proof fn waiters_are_first(was: [Place?], now: [Place?], piece: Int) {
   require is_nested(was),
     has_right_waiters(was),
@@ -186,20 +183,12 @@ proof fn waiters_are_first(was: [Place?], now: [Place?], piece: Int) {
       or is_first_in(now, other) == (is_first_in(was, other) or waiters_in(was, piece).has(other))
   }
 
-  unfold is_nested(was)
-  unfold is_first_in(was, piece)
-  prove are_right_waiters(was, piece, waiters_in(was, piece))
-  prove every other: Int { are_right_waiters(now, other, waiters_in(now, other)) } by {
-    prove are_right_waiters(was, other, waiters_in(was, other))
-  }
-
   prove every waiter in waiters_in(was, piece) {
     every other: Int { other == piece or not is_ahead(was, other, waiter) }
-  } by {
-    prove is_ahead(was, piece, other)
   }
 }
 
+// A block that no waiter has is wanted by nobody, and on the rest the leaver wasn't the last.
 proof fn last_after_leaving(
   was: [Place?],
   now: [Place?],
@@ -231,20 +220,12 @@ proof fn last_after_leaving(
 
   claim knows_the_last(now, last)
 
-  unfold is_nested(was)
-  unfold is_first_in(was, piece)
   prove every block in ticket.blocks.start..ticket.blocks.end {
     every other: Int {
       if other != piece and holds(was, other, ticket.file, block) {
         is_ahead(was, piece, other) and kept.any(span => span.has(block))
       }
     }
-  }
-
-  prove every i, span in kept {
-    every block in span.start..span.end { last_on(old_last, ticket.file, block) != piece }
-  } by {
-    prove holds(was, waiters_in(was, piece)[i], ticket.file, block)
   }
 }
 

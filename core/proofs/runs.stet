@@ -38,26 +38,12 @@ spec fn listed<V: Plain + Equal>(maybes: [Run<V>?]) -> [Run<V>] {
   maybes.flat_map(maybe => if maybe is some(run) { [run] } else { [] })
 }
 
-proof fn flat_join<V: Plain + Equal>(a: [List<Run<V>>], b: [List<Run<V>>]) {
-  claim identical(flat(a + b), flat(a) + flat(b))
-
-  unfold flat(a + b)
-  unfold flat(a)
-  unfold flat(b)
-}
-
 proof fn flat_around<V: Plain + Equal>(leaves: [List<Run<V>>], leaf: Int) {
   require 0 <= leaf < leaves.size
 
   claim identical(flat(leaves), flat(leaves[..leaf]) + leaves[leaf] + flat(leaves[leaf + 1..]))
   claim leaf > 0 or flat(leaves[..leaf]).size == 0
   claim leaf + 1 < leaves.size or flat(leaves[leaf + 1..]).size == 0
-
-  prove identical(leaves, leaves[..leaf] + [leaves[leaf]] + leaves[leaf + 1..])
-
-  flat_join(leaves[..leaf] + [leaves[leaf]], leaves[leaf + 1..])
-  flat_join(leaves[..leaf], [leaves[leaf]])
-  unfold flat([leaves[leaf]])
 }
 
 proof fn leaves_joined<V: Plain + Equal>(
@@ -76,16 +62,6 @@ proof fn leaves_joined<V: Plain + Equal>(
   claim is_indexed(now, ends)
 
   prove identical(was, was[..first] + was[first..=last] + was[last + 1..])
-
-  flat_join(was[..first] + was[first..=last], was[last + 1..])
-  flat_join(was[..first], was[first..=last])
-  prove identical(now[..first], was[..first]) and identical(now[first + 1..], was[last + 1..])
-  flat_around(now, first)
-  flat_around(was[first..=last], last - first)
-  unfold is_indexed(was, old_ends)
-  prove every i in 0..now.size { is_leaf_indexed(now, ends, i) } by {
-    prove is_leaf_indexed(was, old_ends, if i < first { i } else { i + last - first })
-  }
 }
 
 proof fn next_leaf_is_later<V: Plain + Equal>(leaves: [List<Run<V>>], ends: [Int], leaf: Int) {
@@ -101,20 +77,6 @@ proof fn next_leaf_is_later<V: Plain + Equal>(leaves: [List<Run<V>>], ends: [Int
   unfold is_indexed(leaves, ends)
   prove is_leaf_indexed(leaves, ends, leaf), is_leaf_indexed(leaves, ends, leaf + 1)
   flat_around(leaves, leaf)
-  flat_around(leaves[leaf + 1..], 0)
-  at = flat(leaves[..leaf]).size + leaves[leaf].size
-  unfold is_tidy(flat(leaves))
-  prove precedes(flat(leaves)[at - 1], flat(leaves)[at])
-}
-
-proof fn value_is_a_runs<V: Plain + Equal>(runs: [Run<V>], block: Int) {
-  claim if value_in(runs, block) is some(value) {
-    runs.any(run => run.span.has(block) and run.value == value)
-  } else {
-    every run in runs { not run.span.has(block) }
-  }
-
-  unfold value_in(runs, block)
 }
 
 proof fn run_is_whole<V: Plain + Equal>(runs: [Run<V>], at: Int) {
@@ -123,19 +85,11 @@ proof fn run_is_whole<V: Plain + Equal>(runs: [Run<V>], at: Int) {
   claim runs[at].span.start < runs[at].span.end
   claim every block in runs[at].span.start..runs[at].span.end {
     value_in(runs, block) == runs[at].value
-  } by {
-    value_is_a_runs(runs, block)
   }
 
-  claim value_in(runs, runs[at].span.start - 1) != runs[at].value by {
-    value_is_a_runs(runs, runs[at].span.start - 1)
-  }
+  claim value_in(runs, runs[at].span.start - 1) != runs[at].value
 
-  claim value_in(runs, runs[at].span.end) != runs[at].value by {
-    value_is_a_runs(runs, runs[at].span.end)
-  }
-
-  unfold is_tidy(runs)
+  claim value_in(runs, runs[at].span.end) != runs[at].value
 }
 
 // There's nothing between the run at this position and the one before it.
@@ -147,11 +101,7 @@ proof fn gap_is_empty<V: Plain + Equal>(runs: [Run<V>], at: Int) {
         and (at == runs.size or block < runs[at].span.start) {
       value_in(runs, block) is none
     }
-  } by {
-    value_is_a_runs(runs, block)
   }
-
-  unfold is_tidy(runs)
 }
 
 proof fn outside_of_span<V: Plain + Equal>(touched: [Run<V>], span: Span) {
@@ -180,13 +130,6 @@ proof fn outside_of_span<V: Plain + Equal>(touched: [Run<V>], span: Span) {
         }
     }
   }
-
-  gap_is_empty(touched, 0)
-  gap_is_empty(touched, touched.size)
-  if touched.size > 0 {
-    run_is_whole(touched, 0)
-    run_is_whole(touched, touched.size - 1)
-  }
 }
 
 spec fn value_of<V: Plain + Equal>(maybe: Run<V>?, block: Int) -> V? {
@@ -207,40 +150,16 @@ proof fn three_runs<V: Plain + Equal>(new: [Run<V>?]) {
   claim every block: Int {
     value_in(listed(new), block)
       == (value_of(new[0], block) else value_of(new[1], block) else value_of(new[2], block))
-  } by {
-    value_is_a_runs(listed(new), block)
   }
-
-  prove identical(new, [new[0], new[1], new[2]])
-  prove identical(listed(new), listed([new[0]]) + listed([new[1]]) + listed([new[2]]))
 }
 
 proof fn tidy_join<V: Plain + Equal>(a: [Run<V>], b: [Run<V>]) {
   claim is_tidy(a + b)
     == (is_tidy(a) and is_tidy(b) and (a.size == 0 or b.size == 0 or precedes(a[a.size - 1], b[0])))
-
-  unfold is_tidy(a + b)
-  unfold is_tidy(a)
-  unfold is_tidy(b)
-  prove every i in 0..a.size { (a + b)[i] == a[i] }
-  prove every i in 0..b.size { (a + b)[a.size + i] == b[i] }
-}
-
-proof fn tidy_parts<V: Plain + Equal>(front: [Run<V>], middle: [Run<V>], back: [Run<V>]) {
-  require is_tidy(front + middle + back)
-
-  claim is_tidy(front), is_tidy(middle), is_tidy(back)
-
-  tidy_join(front + middle, back)
-  tidy_join(front, middle)
 }
 
 proof fn value_in_join<V: Plain + Equal>(a: [Run<V>], b: [Run<V>], block: Int) {
   claim value_in(a + b, block) == (value_in(a, block) else value_in(b, block))
-
-  unfold value_in(a + b, block)
-  unfold value_in(a, block)
-  unfold value_in(b, block)
 }
 
 // Replacing the runs that touch a span leaves the runs on each side as they should be.
@@ -264,7 +183,6 @@ proof fn replaced<V: Plain + Equal>(
   tidy_join(front + touched, back)
   tidy_join(front, touched)
   tidy_join(front, new)
-  tidy_join(front + new, back)
   gap_is_empty(front, front.size)
   gap_is_empty(back, 0)
   prove every block: Int {
@@ -273,7 +191,6 @@ proof fn replaced<V: Plain + Equal>(
   } by {
     value_in_join(front + touched, back, block)
     value_in_join(front, touched, block)
-    value_in_join(front + new, back, block)
     value_in_join(front, new, block)
   }
 }

@@ -234,8 +234,6 @@ proof fn command_has_turn(transfers: Transfers, catalog: Catalog, tag: Int, comm
   claim transfers.is_piece_sound(catalog, command.piece),
     transfers.sees_to_edges(catalog, command.piece)
   claim are_commands_counted(transfers.pieces, transfers.commands)
-
-  unfold transfers.is_sound(catalog, none)
 }
 
 proof fn current_has_turn(transfers: Transfers, catalog: Catalog, slot: Int) {
@@ -243,8 +241,6 @@ proof fn current_has_turn(transfers: Transfers, catalog: Catalog, slot: Int) {
 
   claim transfers.line.has_turn(slot), transfers.is_piece_sound(catalog, slot)
   claim are_commands_counted(transfers.pieces, transfers.commands)
-
-  unfold transfers.is_sound(catalog, slot)
 }
 
 proof fn back_in_flight(transfers: Transfers, catalog: Catalog, slot: Int) {
@@ -396,6 +392,4 @@ proof fn none_is_left(transfers: Transfers, catalog: Catalog, slot: Int) {
       and not request.has_failed {
     every span in request.cut { request.stored.has(span) }
   }
-
-  unfold transfers.is_sound(catalog, none)
 }
