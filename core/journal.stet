@@ -61,6 +61,10 @@ pub fn Journal.new(layout: Layout, head: Head) -> Journal {
 pub fn Journal.sync(edit self, request: RequestId, edit catalog: Catalog) {
   claim identical(catalog.files, old catalog.files)
   claim Device.start_write never called, Catalog.release never called
+  claim if (old @commit) is not none {
+    identical(@commit, old @commit) and @waiting == old @waiting + [request]
+  }
+
   claim if (old @commit) is none {
     @commit is some(commit) and commit.stage is :flushing_data and Device.start_flush called
   }
@@ -112,6 +116,13 @@ pub fn Journal.complete(
         or (commit.stage is :flushing_data and commit.bytes.is_empty()))
   }
 
+  // A commit takes on no more syncs or removals once it has begun.
+  claim if @commit is some(commit) and commit.stage is not :flushing_data {
+    (old @commit) is some(earlier)
+      and commit.syncs == earlier.syncs
+      and commit.retired_count == earlier.retired_count
+  }
+
   // A stage that's named for a flush really has started one, and the last follows the log's write.
   claim if @commit is some(commit) and commit.stage is not :writing_log {
     Device.start_flush called
@@ -137,6 +148,12 @@ pub fn Journal.complete(
 
 // The records are fixed before the flush starts, since it doesn't cover writes that finish later.
 fn Journal.begin(edit self, edit catalog: Catalog) {
+  // It covers the syncs and the removals that have come so far.
+  claim @commit is some(commit)
+    and commit.syncs == old @waiting
+    and commit.retired_count == old catalog.retired.size
+  claim @waiting.is_empty()
+
   var commit = Commit { syncs: @waiting.take(), head: @head, retired_count: catalog.retired.size }
   room = @layout.half_size - @head.position.blocks_used
   if catalog.take_changes() is some(changes)
