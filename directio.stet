@@ -26,6 +26,12 @@ claim never uses Device.start_write except [
 
 claim never uses Catalog.mark_written except [Transfers.complete]
 
+// A command only counts as in flight if the device was given it, and a read's bytes and a write's
+// edges only come from the device's replies.
+claim never uses Transfers.new_tag except [Transfers.start_fetch, Transfers.start_store]
+claim never uses transfers.Request.gather except [Transfers.take_reply]
+claim never uses transfers.Piece.keep_edges except [Transfers.take_reply]
+
 // Blocks are only freed by a commit, or as a mount replays one.
 claim never uses Catalog.release except [Journal.complete, startup.mount]
 

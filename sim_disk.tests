@@ -1,3 +1,6 @@
+import sim
+import tasks
+
 const small = Geometry { block_size: 4, block_count: 3 }
 
 fn SimDisk.write_now(edit self, block: Int, value: u8, is_ok: Bool = true) {
@@ -62,4 +65,33 @@ test "a crash keeps only the writes that finished before a successful flush star
   }
 
   expect seen == Set.of([(1, 9, 9), (1, 2, 9), (1, 3, 9), (1, 9, 4), (1, 2, 4), (1, 3, 4)])
+}
+
+// The other tests rely on these panics to notice a volume that breaks the port's rules.
+type Misuse = shared_block | off_the_end | no_blocks | ragged | no_misuse
+
+fn start_second_command(misuse: Misuse) {
+  with Device = SimDisk.new(small, 9, 1) {
+    Device.start_read(0, 0, 2)
+    match misuse {
+      :shared_block => Device.start_write(1, 1, [1, 1, 1, 1])
+      :off_the_end => Device.start_read(1, 2, 2)
+      :no_blocks => Device.start_read(1, 2, 0)
+      :ragged => Device.start_write(1, 2, [1, 1, 1, 1, 1])
+      :no_misuse => Device.start_write(1, 2, [1, 1, 1, 1])
+    }
+  }
+}
+
+test "a command that breaks one of the port's rules is a panic" {
+  sim.allow_panics(1)
+  misuse = each(Misuse.all)
+  if misuse is :no_misuse {
+    expect tasks.isolated(() => start_second_command(misuse)) succeeds
+  } else {
+    expect tasks.isolated(() => start_second_command(misuse)) fails tasks.StopReport {
+      reason: :panic,
+      ..,
+    }
+  }
 }
