@@ -62,6 +62,9 @@ pub unique type Volume {
   claim @transfers.is_at_rest(@catalog)
   claim @transfers.newest < @next_request
   claim @transfers.block_size == @block_size
+  // The files' blocks are the ones that the log keeps clear of.
+  claim @catalog.space.whole == @journal.layout.data_blocks()
+    and @block_size == @journal.layout.block_size
   // A call that's refused changes nothing.
   claim every pub method except [wait] {
     if fails { identical(self, old self) }
@@ -195,6 +198,8 @@ pub fn Volume.extents(self, file: FileId) -> List<Extent> fails Refusal {
 pub fn Volume.free_blocks(self) -> Int { @catalog.space.free_count }
 
 fn Volume.of(take started: Started) -> Volume {
+  proved require started.is_consistent()
+
   Started { layout, catalog, journal } = take started
   Volume {
     block_size: layout.block_size,

@@ -29,7 +29,7 @@ type Commit {
 }
 
 pub type Journal {
-  layout: Layout,
+  pub readonly layout: Layout,
   head: Head,
 
   // It's false after a crash or a failure, which may have left part of a commit beyond the head.

@@ -24,9 +24,15 @@ StartError is Shown {
 
 pub data Started { layout: Layout, catalog: Catalog, journal: Journal }
 
+pub spec fn Started.is_consistent(self) -> Bool {
+  @journal.layout == @layout and @catalog.space.whole == @layout.data_blocks()
+}
+
 // The first block is wiped first and written last, so a crash leaves the old volume, the new one
 // or none. The log is wiped too, or an old volume's records could pass for this one's.
 pub fn format(max_files: u32) -> Started {
+  claim if succeeds { result.is_consistent() }
+
   layout = Layout.plan(Device.geometry(), max_files) else fail StartError.too_small
   discard_completions()
   wipe(Span { start: 0, end: 1 }, layout)
@@ -42,6 +48,8 @@ pub fn format(max_files: u32) -> Started {
 
 // Recovers the last commit that's whole. A mount that fails or crashes can just be tried again.
 pub fn mount() -> Started {
+  claim if succeeds { result.is_consistent() }
+
   // No block that lies wholly beyond its file's length is left written.
   claim if succeeds {
     every id, _ in result.catalog.files { is_trimmed(result.catalog, id, result.layout) }
@@ -76,6 +84,7 @@ pub spec fn is_trimmed(catalog: Catalog, id: FileId, layout: Layout) -> Bool {
 }
 
 fn recover(layout: Layout) -> (Catalog, Head) {
+  claim if succeeds { result.0.space.whole == layout.data_blocks() }
   claim if succeeds { 0 <= result.1.position.blocks_used <= layout.half_size }
 
   (first, second) = (read_log(layout.half(false), layout), read_log(layout.half(true), layout))
@@ -147,10 +156,13 @@ fn zero_tail(file: File, layout: Layout) {
 // only the program crashed, the newest commit may not be durable yet, but this one's first flush
 // makes it so before the other half is overwritten.
 fn start(layout: Layout, take catalog: Catalog, head: Head) -> Started {
+  proved require catalog.space.whole == layout.data_blocks()
   proved require 0 <= head.position.blocks_used <= layout.half_size
 
   claim if succeeds {
-    result.layout == layout and identical(result.catalog.files, catalog.files)
+    result.is_consistent()
+      and result.layout == layout
+      and identical(result.catalog.files, catalog.files)
   }
 
   var journal = Journal.new(layout, head), outcomes = Deque<Outcome>()
