@@ -53,7 +53,7 @@ For a longer tour, which draws the extents as they split and merge, run `stet ru
 
 ## How it works
 - **Extents** (core/catalog.stet). A write first reserves unwritten blocks, in line with its file's other extents if those are free. They're converted only when the device reports success, and are never read before that. If you'll fill files in random order on a crowded device, `reserve` them first, or they can end up with thousands of extents.
-- **Order** (core/transfers.stet). A request is cut into pieces, and only those on a busy block wait. So a stalled write delays nothing that doesn't touch its own blocks.
+- **Order** (core/line.stet and core/transfers.stet). A request is cut into pieces, and only those on a busy block wait. So a stalled write delays nothing that doesn't touch its own blocks.
 - **Edges** (core/edges.stet). The rest of a partly covered block is zeroed if it's unwritten, and read back first if it's written.
 - **Crashes** (core/journal.stet). A sync flushes the data, logs the extents and lengths, and flushes again. The log takes 1.6% of a device with 4096-byte blocks, and 12% with 512-byte ones.
 
@@ -61,12 +61,41 @@ For a longer tour, which draws the extents as they split and merge, run `stet ru
 `stet build bench/main.stet -o tmp/bench` builds a benchmark. With a million 4 KiB writes, 256 in flight, and a device that costs almost nothing, a write took about 0.5 µs in order, 1.4 µs as a ragged append and 4 µs shuffled. Mounting 250,000 extents took 0.2 s. The bytes of an aligned write that's in one piece are never copied. Now and then a sync writes out every extent, which takes time in proportion to their number.
 
 ## What's proved
-- A range of bytes is mapped to exactly the blocks that hold it, and a write or reservation passes the range check exactly if it lies between 0 and 2^56.
-- Padding keeps a write's bytes and adds only zeros. Keeping an edge changes only that edge, to the bytes that were read. Choosing between the two is only tested.
-- A commit writes to the log only after its first flush has succeeded, and frees blocks only after its last. Removing a file frees nothing by itself.
+These hold for every call that returns, in any order of completions and failures. The proofs are about what the volume keeps and what it asks of the device. They have no model of the device's contents, so the last step, from these to what a user reads back, is only tested.
+
+**Old contents stay hidden**
+- A block is unwritten when a write or a reservation gives it to a file. While a volume is mounted, a block becomes written exactly when the device reports success for a write of that whole block.
+- Reads and writes only read blocks from the device that are written and are their own file's.
+- Each byte that a write sends is the caller's, if the write covers it. Otherwise it's zero in an unwritten block, and in a written one it's what the device returned for that place.
+- A read's result has the size that was asked for, up to the file's length. Each byte is one that the device returned for that place, or else zero. That a read's pieces cover all of its range, so that it gives no zeros in place of data, is only tested.
+
+**Order**
+- A piece of a request only has a command in flight once every earlier request's pieces on its blocks have ended, and no later piece on those blocks has one then.
+- Between calls, every piece has a command in flight unless an earlier piece shares a block with it. Whatever holds that one back shares a block with it too. A piece only has blocks that its request's bytes are in.
+
+**Lengths**
+- While a volume is mounted, a file's length only moves forward, and only to the end of a write for which the device has reported every block as stored. A read or a write fails if one of its commands does.
+
+**Blocks**
+- Each data block is just one of these: at one place in one file, free, or waiting for a removal to be synced. That holds after replaying any log, too.
+- The extent map acts as a value for each block would, and keeps no two extents that could be joined. The count of free blocks is right.
+- A call that's refused changes nothing. A range passes its check exactly if it lies between 0 and 2^56. That `no_space` is given exactly when the blocks don't fit is only tested.
+
+**The log**
+- A commit writes to the log only after its first flush has succeeded. That write touches no data block, and nothing that's been committed to the newest half of the log.
+- A sync succeeds, and blocks are freed, only once a commit's last flush has succeeded. A commit covers just the syncs and removals that came before it began.
+- A snapshot describes every file and block, and calls a block written only if it is. Replaying an extent's record sets just the blocks that it names.
+- A mount reads each half of the log until it ends or a block is rejected. It leaves no block written that's wholly beyond its file's length.
 - Each half of the log has room for a record for every file and every data block, and each record decodes to what was encoded.
 
-## What's only tested
-The rules in NOTES.md as a whole are tested, and not proved. tests/workload.tests runs random reads, writes, removals and syncs, with commands that finish in any order, fail and tear, and with crashes at any point, including during a mount or a format. It checks every byte that's read, and every length, against a plain file. It also stalls one write, and checks that every request that shares no block with it still ends. The extent map and the free space are each compared with a plain array.
+The claims are beside the code, and their lemmas are in core/proofs/. `stet prove --list-claims` lists them.
 
-Indexes, sums and the device's replies are checked at run time, and panic if they're wrong. So does releasing a block twice.
+## What's only tested
+- **What survives a crash.** The steps above are proved, but not that they add up to it. Nor is it proved that the log is told of every change, that a commit reads back whole or not at all, that a mount picks the right half and zeroes the end of each file's last block, or that formatting is safe.
+- **That every request ends,** and that `poll` and `wait` pass on each completion and outcome. No loop is proved to end, and no call is proved not to panic.
+- **Where extents are placed,** and so how few a file ends up with.
+
+tests/workload.tests runs random reads, writes, reservations, removals and syncs on disks of eight shapes, with blocks of 64 to 4096 bytes. Commands finish in any order, fail and tear into any mix of old and new bytes, and the power fails at any point, including during a mount or a format. It checks every byte that's read, every length and every `no_space` against a plain file. It also stalls one write, and checks that every request that shares no block with it still ends. tests/long_log.tests mounts and wipes logs of up to 601 blocks, which take several commands.
+
+## What's checked at run time
+Indexes and sums panic if they're out of range. So does a reply to a read or a write that's of the wrong kind or size, or that has an unknown tag, and a commit that wouldn't fit in its half of the log. A sync, a format or a mount takes a reply of the wrong kind as a failure, and a mount panics at a read of the wrong size.
