@@ -35,3 +35,73 @@ test "four files that are filled in random order don't take turns on the same bl
   finish_all(edit volume)
   expect most_extents(volume) <= 10
 }
+
+// `jumbled` goes forward, but out of order within each 32 writes.
+type Order = forward | backward | jumbled | shuffled
+
+// A write, and when it's submitted.
+type Planned { time: F64, file: FileId, offset: Int, size: Int }
+
+fn any_order(edit rng: random.Rng) -> Order { Order.all[rng.below(Order.all.size)] }
+
+// Plans to fill a file, starting at some time from 0 to 1 and taking `duration`.
+fn plan_file(
+  edit rng: random.Rng,
+  file: FileId,
+  size: Int,
+  order: Order,
+  duration: F64,
+) -> List<Planned> {
+  step = rng.between(block_size / 2, 4 * block_size)
+  var offsets = List.filled_by(size.ceil_div(step), i => i * step)
+  match order {
+    :forward => {}
+    :backward => offsets.reverse()
+    :jumbled => for i in 0..offsets.size.ceil_div(32) {
+      rng.shuffle(edit offsets.chunk_up_to(i, 32))
+    }
+    :shuffled => rng.shuffle(edit offsets)
+  }
+
+  (start, pace) = (rng.float(), duration / F64(offsets.size))
+  List.filled_by(offsets.size, i => Planned {
+    time: start + pace * F64(i),
+    file,
+    offset: offsets[i],
+    size: min(step, size - offsets[i]),
+  })
+}
+
+// Each file is created just before its first write.
+fn carry_out(edit volume: Volume, plan: [Planned]) {
+  for each in plan.sorted_by(each => each.time) {
+    volume.create(each.file) catch :file_exists {}
+    write(edit volume, each.file, each.offset, each.size)
+  }
+
+  finish_all(edit volume)
+}
+
+// Plans to fill this many bytes in all, with up to six files. Most are filled in the given order.
+fn plan_large_files(edit rng: random.Rng, total: Int, usual: Order) -> List<Planned> {
+  var plan = List<Planned>()
+  (count, duration) = (rng.between(1, 6), 5.0 * rng.float())
+  for file in 0..count {
+    order = if rng.chance(0.75) { usual } else { any_order(edit rng) }
+    plan.append(plan_file(edit rng, u32(file), total / count, order, duration))
+  }
+
+  plan
+}
+
+// A large file here has hundreds or thousands of blocks.
+const few = 32
+
+test "files that are filled in any order, and at any times, end with few extents" (seed: u64)
+    with Device = new_disk() {
+  set_time_limit(120s)
+  var volume = Volume.format(), rng = random.new(seed)
+  total = volume.free_blocks() * block_size * rng.between(70, 90) / 100
+  carry_out(edit volume, plan_large_files(edit rng, total, each(Order.all)))
+  expect most_extents(volume) <= few
+}
