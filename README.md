@@ -52,7 +52,7 @@ For a longer tour, which draws the extents as they split and merge, run `stet ru
 `SimDisk` reorders commands, fails them at its `failure_rate`, tears writes and loses power. With `in_flight` and `finish`, you choose the order yourself. For another device, provide the port in device.stet, whose comment says what the volume relies on. The volume doesn't defend against a device that damages what it has flushed.
 
 ## How it works
-- **Extents** (core/catalog.stet). A write first reserves unwritten blocks, in line with its file's other extents if those are free. They're converted only when the device reports success, and are never read before that. If you'll fill files in random order on a crowded device, `reserve` them first, or they can end up with thousands of extents.
+- **Extents** (core/catalog.stet). A write first reserves unwritten blocks, in line with its file's other extents if it could join one of them. They're converted only when the device reports success, and are never read before that.
 - **Order** (core/line.stet and core/transfers.stet). A request is cut into pieces, and only those on a busy block wait. So a stalled write delays nothing that doesn't touch its own blocks.
 - **Edges** (core/edges.stet). The rest of a partly covered block is zeroed if it's unwritten, and read back first if it's written.
 - **Crashes** (core/journal.stet). A sync flushes the data, logs the extents and lengths, and flushes again. The log takes 1.6% of a device with 4096-byte blocks, and 12% with 512-byte ones.

@@ -582,16 +582,27 @@ fn File.hole_count(self, blocks: Span) -> Int {
 }
 
 // Takes device blocks for a first part of a hole. It prefers those in line with a neighboring
-// extent, however far off, so that the two join once the blocks between them are filled.
+// extent, however far off, so that the two join once the blocks between them are filled. Those have
+// to be free too. If they weren't, two files would share a stretch of the device block by block.
 fn File.place(self, hole: Span, edit space: Space) -> Span {
   claim space.has_given(old space, result) and result.end - result.start <= hole.end - hole.start
 
   left = @extents.before(hole.start)
-  for neighbor in [left, @extents.at_or_after(hole.end)] {
+  for maybe in [left, @extents.at_or_after(hole.end)] {
     invariant identical(space, old space)
 
-    shift = neighbor?.value.shift else continue
-    if space.take_from(hole.shifted(shift)) is some(taken) { return taken }
+    neighbor = maybe else continue
+    shift = neighbor.value.shift
+
+    // The hole's first block, and all that lie between it and the neighbor.
+    bridge = Span {
+      start: min(hole.start, neighbor.span.end),
+      end: max(hole.start + 1, neighbor.span.start),
+    }
+
+    if space.is_all_free(bridge.shifted(shift)) {
+      return space.take_from(hole.shifted(shift)) else panic("the bridge has its first block")
+    }
   }
 
   space.take_anywhere(hole.count(), lead: hole.start - (left?.span.end else 0))

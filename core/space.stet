@@ -43,6 +43,13 @@ pub spec fn Space.has_given(self, was: Space, taken: Span) -> Bool {
     }
 }
 
+pub fn Space.is_all_free(self, span: Span) -> Bool {
+  claim result == every block in span.start..span.end { @is_free(block) }
+
+  part = @free.first_part(span)
+  part.span == span and part.value is not none
+}
+
 // Takes as long a first part of a span as is free, or returns none if its first block isn't.
 pub fn Space.take_from(edit self, wanted: Span) -> Span? {
   require not wanted.is_empty()
