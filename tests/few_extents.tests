@@ -105,3 +105,18 @@ test "files that are filled in any order, and at any times, end with few extents
   carry_out(edit volume, plan_large_files(edit rng, total, each(Order.all)))
   expect most_extents(volume) <= few
 }
+
+test "small files don't cut up the space that a large one needs" with Device = new_disk() {
+  var volume = Volume.format()
+  for file in 1..=500 {
+    volume.create(u32(file))
+    write(edit volume, u32(file), 0, 1)
+  }
+
+  volume.create(0)
+  count = volume.free_blocks() / 2
+  if each(true, false) { volume.reserve(0, 0, count * block_size) }
+  for block in 0..count { write(edit volume, 0, block * block_size, block_size) }
+  finish_all(edit volume)
+  expect volume.extents(0).size <= 10
+}
