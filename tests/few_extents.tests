@@ -72,7 +72,7 @@ fn plan_file(
   })
 }
 
-// Each file is created just before its first write.
+// A file that's missing is created just before its first write.
 fn carry_out(edit volume: Volume, plan: [Planned]) {
   for each in plan.sorted_by(each => each.time) {
     volume.create(each.file) catch :file_exists {}
@@ -119,4 +119,33 @@ test "small files don't cut up the space that a large one needs" with Device = n
   for block in 0..count { write(edit volume, 0, block * block_size, block_size) }
   finish_all(edit volume)
   expect volume.extents(0).size <= 10
+}
+
+// Plans up to 300 files of up to three blocks, each of which is soon filled.
+fn plan_small_files(edit rng: random.Rng) -> List<Planned> {
+  var plan = List<Planned>()
+  (count, largest) = (rng.between(1, 300), rng.between(1, 3 * block_size))
+  for file in 100..100 + count {
+    (size, order) = (rng.between(1, largest), any_order(edit rng))
+    plan.append(plan_file(edit rng, u32(file), size, order, duration: 0.02))
+  }
+
+  plan
+}
+
+test "large files end with few extents, however many small ones come before or meanwhile" (
+  seed: u64,
+) with Device = new_disk() {
+  set_time_limit(120s)
+  var volume = Volume.format(), rng = random.new(seed)
+  total = volume.free_blocks() * block_size * rng.between(1, 60) / 100
+  plan = plan_large_files(edit rng, total, each(Order.all)) + plan_small_files(edit rng)
+  if rng.chance(0.5) {
+    for each in plan {
+      volume.create(each.file) catch :file_exists {}
+    }
+  }
+
+  carry_out(edit volume, plan)
+  expect most_extents(volume) <= few
 }
