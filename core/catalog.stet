@@ -16,6 +16,12 @@ pub const max_length = 1 << 56
 // So few changes are always worth keeping, however small a snapshot would be.
 const few_changes = 256
 
+// So few files can each be given half of the largest free run, without cutting the space up much.
+const few_files = 4
+
+// Among more files than that, a new extent gets room for its file to grow by this many times.
+const growth = 8
+
 // Why a call was turned down. A call that's refused changes nothing.
 pub table Refusal | message: Str {
   no_such_file    | "there's no such file"
@@ -251,7 +257,7 @@ pub fn Catalog.reserve(edit self, id: FileId, blocks: Span) fails Refusal {
       continue
     }
 
-    taken = file.place(part.span, edit @space)
+    taken = file.place(part.span, edit @space, @files.size)
     placement = Placement { shift: taken.start - rest.start, is_written: false }
     filled = taken.shifted(-placement.shift)
     set_extent(edit @files, edit @changes, id, filled, placement)
@@ -584,7 +590,7 @@ fn File.hole_count(self, blocks: Span) -> Int {
 // Takes device blocks for a first part of a hole. It prefers those in line with a neighboring
 // extent, however far off, so that the two join once the blocks between them are filled. Those have
 // to be free too. If they weren't, two files would share a stretch of the device block by block.
-fn File.place(self, hole: Span, edit space: Space) -> Span {
+fn File.place(self, hole: Span, edit space: Space, file_count: Int) -> Span {
   claim space.has_given(old space, result) and result.end - result.start <= hole.end - hole.start
 
   left = @extents.before(hole.start)
@@ -605,5 +611,10 @@ fn File.place(self, hole: Span, edit space: Space) -> Span {
     }
   }
 
-  space.take_anywhere(hole.count(), lead: hole.start - (left?.span.end else 0))
+  space.take_anywhere(
+    hole.count(),
+    lead: hole.start - (left?.span.end else 0),
+    room: if file_count <= few_files { Int.max_value() } else { growth * hole.start },
+    is_backward: left is none and not @extents.is_empty(),
+  )
 }

@@ -79,9 +79,16 @@ pub fn Space.take_from(edit self, wanted: Span) -> Span? {
 }
 
 // Takes up to `count` blocks from the largest free run. If it can, it leaves `lead` free blocks in
-// front of them, for the part of the file that comes before.
-pub fn Space.take_anywhere(edit self, count: Int, lead: Int) -> Span {
-  require count > 0, lead >= 0, @free_count > 0
+// front of them, for the part of the file that comes before. It also leaves up to `room` on the
+// side that the file is growing toward, which later calls keep out of while there's a larger run.
+pub fn Space.take_anywhere(
+  edit self,
+  count: Int,
+  lead: Int,
+  room: Int = Int.max_value(),
+  is_backward: Bool = false,
+) -> Span {
+  require count > 0, lead >= 0, room >= 0, @free_count > 0
 
   claim @has_given(old self, result) and result.end - result.start <= count
 
@@ -89,8 +96,10 @@ pub fn Space.take_anywhere(edit self, count: Int, lead: Int) -> Span {
   front = if lead <= size - count { lead } else { 0 }
   spare = max(0, size - count - front)
 
-  // Whatever ends where this run starts may grow too, so it gets half of the spare blocks.
-  first = start + front + (if start == @whole.start { 0 } else { spare / 2 })
+  // Whatever is at the run's other end may grow too, so it keeps at least half of the spare blocks.
+  own = min(room, spare / 2)
+  gap = if start == @whole.start { 0 } else if is_backward { own } else { spare - own }
+  first = start + gap + front
   @take_from(Span { start: first, end: first + count }) else panic("the run is free")
 }
 

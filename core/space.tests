@@ -16,6 +16,14 @@ test "room is left for the blocks that come earlier in the file, if there's enou
   expect space.take_anywhere(1, 99) == span(0, 1)
 }
 
+test "an extent that needs little room leaves the rest of the run whole" {
+  var space = Space.new(span(0, 100))
+  expect space.take_anywhere(1, 0, room: 0) == span(0, 1)
+  expect space.take_anywhere(1, 0, room: 0) == span(99, 100)
+  expect space.take_anywhere(2, 0, room: 7) == span(90, 92)
+  expect space.take_anywhere(1, 3, room: 7, is_backward: true) == span(11, 12)
+}
+
 test "it agrees with a flag for each block" (seed: Int) {
   var rng = random.new(seed), space = Space.new(span(0, 40)), is_free = List.filled(40, true)
   var held = List<Span>()
@@ -33,7 +41,7 @@ test "it agrees with a flag for each block" (seed: Int) {
       1 => if is_free.has(true) {
         count = rng.between(1, 9)
         largest = is_free.split_where(flag => not flag).map(run => run.size).max() else 0
-        taken = space.take_anywhere(count, rng.below(9))
+        taken = space.take_anywhere(count, rng.below(9), rng.below(30), rng.chance(0.5))
         expect taken?.count() == min(count, largest)
       }
       else => if not held.is_empty() {

@@ -121,6 +121,19 @@ test "small files don't cut up the space that a large one needs" with Device = n
   expect volume.extents(0).size <= 10
 }
 
+test "a file that grows backward isn't cut off by each small file that's made meanwhile"
+    with Device = new_disk() {
+  var volume = Volume.format()
+  for file in 0..=100 { volume.create(u32(file)) }
+  for block in reverse 0..100 {
+    write(edit volume, u32(1 + block), 0, 1)
+    write(edit volume, 0, block * block_size, block_size)
+  }
+
+  finish_all(edit volume)
+  expect volume.extents(0).size <= 2
+}
+
 // Plans up to 300 files of up to three blocks, each of which is soon filled.
 fn plan_small_files(edit rng: random.Rng) -> List<Planned> {
   var plan = List<Planned>()
