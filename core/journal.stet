@@ -42,6 +42,15 @@ pub type Journal {
     0 <= commit.head.position.blocks_used <= @layout.half_size
       and (commit.bytes.is_empty() or is_spare(@layout, @head, commit.block, commit.bytes.size))
   }
+  // A commit's head is just past its blocks.
+  claim if @commit is some(commit) and not commit.bytes.is_empty() {
+    commit.block * @layout.block_size + commit.bytes.size
+      == commit.head.next_block(@layout) * @layout.block_size
+  }
+
+spec fn Head.next_block(self, layout: Layout) -> Int {
+  layout.half(@is_second_half).start + @position.blocks_used
+}
 
 // This many bytes, from this block on, are in the log and clear of all that's been committed to the
 // head's half. So writing them, even in part, harms no file and no earlier sync.
@@ -61,6 +70,7 @@ pub fn Journal.new(layout: Layout, head: Head) -> Journal {
 pub fn Journal.sync(edit self, request: RequestId, edit catalog: Catalog) {
   claim identical(catalog.files, old catalog.files)
   claim Device.start_write never called, Catalog.release never called
+  claim @head == old @head
   claim if (old @commit) is not none {
     identical(@commit, old @commit) and @waiting == old @waiting + [request]
   }
@@ -99,12 +109,15 @@ pub fn Journal.complete(
       == (old outcomes).items()
         + if reply is not :done {
           commit.outcomes(:failed)
-        } else if commit.stage is :flushing_log
-            or (commit.stage is :flushing_data and commit.bytes.is_empty()) {
-              commit.outcomes(:synced)
-            } else {
-              []
-            }
+        } else if commit.is_at_last_flush() {
+          commit.outcomes(:synced)
+        } else {
+          []
+        }
+
+  // The head moves past a commit just when that succeeds, so later commits keep clear of it.
+  claim (old @commit) is some(commit)
+    and @head == if reply is :done and commit.is_at_last_flush() { commit.head } else { old @head }
 
   // A removed file's blocks are freed only once a commit's last flush has succeeded, and only if
   // it was removed before that commit began.
@@ -112,15 +125,15 @@ pub fn Journal.complete(
     reply is :done
       and (old @commit) is some(commit)
       and count == commit.retired_count
-      and (commit.stage is :flushing_log
-        or (commit.stage is :flushing_data and commit.bytes.is_empty()))
+      and commit.is_at_last_flush()
   }
 
-  // A commit takes on no more syncs or removals once it has begun.
+  // A commit takes on no more syncs or removals once it has begun, and keeps its head.
   claim if @commit is some(commit) and commit.stage is not :flushing_data {
     (old @commit) is some(earlier)
       and commit.syncs == earlier.syncs
       and commit.retired_count == earlier.retired_count
+      and commit.head == earlier.head
   }
 
   // A stage that's named for a flush really has started one, and the last follows the log's write.
@@ -154,6 +167,9 @@ fn Journal.begin(edit self, edit catalog: Catalog) {
     and commit.retired_count == old catalog.retired.size
   claim @waiting.is_empty()
 
+  // If it has nothing to log, it won't move the head.
+  claim @commit is some(commit) and (not commit.bytes.is_empty() or commit.head == @head)
+
   var commit = Commit { syncs: @waiting.take(), head: @head, retired_count: catalog.retired.size }
   room = @layout.half_size - @head.position.blocks_used
   if catalog.take_changes() is some(changes)
@@ -171,6 +187,10 @@ fn Journal.begin(edit self, edit catalog: Catalog) {
 
   @commit = commit
   Device.start_flush(tag)
+}
+
+spec fn Commit.is_at_last_flush(self) -> Bool {
+  @stage is :flushing_log or (@stage is :flushing_data and @bytes.is_empty())
 }
 
 spec fn Commit.outcomes(self, ending: Ending) -> [Outcome] {
