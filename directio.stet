@@ -215,6 +215,21 @@ fn Volume.new_request(edit self) -> RequestId {
 }
 
 fn Volume.complete(edit self, take completion: Completion) {
+  // A reply goes unchanged to the one whose command it answers.
+  claim before Journal.complete(_, reply, _, _) {
+    completion.tag == journal.tag and reply == completion.reply
+  }
+
+  claim before Transfers.complete(_, tag, reply, _) {
+    tag == completion.tag and reply == completion.reply
+  }
+
+  claim if completion.tag == journal.tag {
+    Journal.complete called
+  } else {
+    Transfers.complete called
+  }
+
   if completion.tag == journal.tag {
     @journal.complete(completion.reply, edit @catalog, edit @transfers.outcomes)
   } else {
