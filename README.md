@@ -44,12 +44,12 @@ For a longer tour, which draws the extents as they split and merge, run `stet ru
 | `create(file)`, `remove(file)` | A file is named by a u32 that you choose. |
 | `reserve(file, offset, size)` | Sets aside unwritten blocks, which read as zeros. |
 | `write(file, offset, bytes)` | Submits a write, at any offset and of any size. The length moves when all of it has succeeded. |
-| `read(file, offset, size)` | Submits a read, which stops at the length that the file has now. |
+| `read(file, offset, size)` | Submits a read, which stops at the length that the file has now. Its whole result is held in memory, holes included. |
 | `sync()` | Submits a sync, which makes durable all that has already ended. |
 | `poll()`, `wait()` | Pass on the device's completions, and return a request's outcome. `poll` never waits. Held requests only move on during these calls. |
 | `files()`, `length(file)`, `extents(file)`, `free_blocks()` | Say how things stand. |
 
-`SimDisk` reorders commands, fails them at its `failure_rate`, tears writes and loses power. With `in_flight` and `finish`, you choose the order yourself. For another device, provide the port in device.stet, whose comment says what the volume relies on. The volume doesn't defend against a device that damages what it has flushed.
+`SimDisk` reorders commands, fails them at its `failure_rate`, tears writes and loses power. With `in_flight` and `finish`, you choose the order yourself. For another device, provide the port in device.stet, whose comment says what the volume relies on. The volume doesn't defend against a device that damages what it has flushed: a damaged log can lose synced changes without warning, and show one file's bytes in another.
 
 ## How it works
 - **Extents** (core/catalog.stet). A write first reserves unwritten blocks, in line with its file's other extents if it could join one of them. They're converted only when the device reports success, and are never read before that.
@@ -59,7 +59,7 @@ For a longer tour, which draws the extents as they split and merge, run `stet ru
 - **Crashes** (core/journal.stet). A sync flushes the data, logs the extents and lengths, and flushes again. The log takes 1.6% of a device with 4096-byte blocks, and 12% with 512-byte ones.
 
 ## Speed
-`stet build bench/main.stet -o tmp/bench` builds a benchmark. With a million 4 KiB writes, 256 in flight, and a device that costs almost nothing, a write took about 0.5 µs in order, 1.4 µs as a ragged append and 4 µs shuffled. Mounting 250,000 extents took 0.2 s. The bytes of an aligned write that's in one piece are never copied. Now and then a sync writes out every extent, which takes time in proportion to their number.
+`stet build bench/main.stet -o tmp/bench` builds a benchmark. With a million 4 KiB writes, 256 in flight, and a device that costs almost nothing, a write took about 0.5 µs in order, 1.4 µs as a ragged append and 4 µs shuffled. Mounting 250,000 extents took 0.2 s. The bytes of an aligned write that's in one piece are never copied. Now and then a sync writes out every extent, which takes time in proportion to their number. A mount's time and memory also grow with the number of syncs, until the log is full.
 
 ## What's proved
 These hold for every call that returns, in any order of completions and failures. The proofs are about what the volume keeps and what it asks of the device. They have no model of the device's contents, so the last step, from these to what a user reads back, is only tested.
@@ -86,7 +86,7 @@ These hold for every call that returns, in any order of completions and failures
 - A commit writes to the log only after its first flush has succeeded. That write touches no data block, and nothing that's been committed to the newest half of the log.
 - A sync succeeds, and blocks are freed, only once a commit's last flush has succeeded. A commit covers just the syncs and removals that came before it began.
 - A snapshot describes every file and block, and calls a block written only if it is. Replaying an extent's record sets just the blocks that it names.
-- A mount reads each half of the log until it ends or a block is rejected. It leaves no block written that's wholly beyond its file's length.
+- A mount reads each half of the log until it ends or a block is rejected. Which blocks it rejects is only tested. It leaves no block written that's wholly beyond its file's length.
 - Each half of the log has room for a record for every file and every data block, and each record decodes to what was encoded.
 
 The claims are beside the code, and their lemmas are in core/proofs/. `stet prove --list-claims` lists them.
