@@ -2,7 +2,7 @@
 
 ## Open questions about the spec
 - **Must old contents stay hidden if the device damages what it has flushed?** They don't today. A mount takes a damaged block of the log for its end, and silently drops the later commits. One flipped bit can bring back a removed file, which then shows the bytes of the file that was given its blocks. Catching that needs a change to the log's format.
-- **Should a mount retry, or carry on without a file?** It reads the last block of each file, and fails at the first command that does. So one unreadable block there shuts out the whole volume, and with 1000 files on a device that fails 1% of its commands, a mount almost never succeeds.
+- **Should a mount carry on without a file?** It reads the last block of each file, so one unreadable block there shuts out the whole volume.
 - **Should a read have a largest size?** It has none, and holes count. Reading the whole of a huge sparse file runs the program out of memory.
 - **How few are "a few" extents?** The tests allow 32 for a file. Files that have stopped growing can leave gaps that give a later one hundreds, and the volume isn't told when a file is finished.
 - **Is a finished write durable?** The spec doesn't say. As with O_DIRECT, it isn't until a later `sync` finishes. Committing each write by itself would make it wait for the records of writes that it shares no block with.
@@ -18,6 +18,7 @@
 5. A file's length moves only forward, and only to the end of a write that has wholly succeeded.
 6. What had finished when I asked for a sync is still there after a crash, if that sync succeeded.
 7. No block belongs to two files or gets lost, and extents that can be joined are joined.
+8. A mount that succeeds after failed commands leaves all that I had synced as safe from the next crash as one that met no failure.
 
 ## Other rules
 - A call that's refused changes nothing. A write that needs more blocks than are free is refused whole.

@@ -51,6 +51,9 @@ For a longer tour, which draws the extents as they split and merge, run `stet ru
 
 `SimDisk` reorders commands, fails them at its `failure_rate`, tears writes and loses power. With `in_flight` and `finish`, you choose the order yourself. For another device, provide the port in device.stet, whose comment says what the volume relies on. The volume doesn't defend against a device that damages what it has flushed: a damaged log can lose synced changes without warning, and show one file's bytes in another.
 
+## When commands fail
+A mount or a format tries a failed command again, up to five tries in all. If all five fail, it fails with `device_failed`. Reads, writes and syncs don't retry: they end as `failed`, and you can submit them again.
+
 ## How it works
 - **Extents** (core/catalog.stet). A write first reserves unwritten blocks, in line with its file's other extents if it could join one of them. They're converted only when the device reports success, and are never read before that.
 - **Placement** (core/space.stet). A new extent is given room to grow: half of the largest free run, or with more than four files, eight times what comes before it in its file. A file then ends with a handful of extents, or a few dozen on a device that's nearly full. But if hundreds of files have grown, stopped and left their room unused, a later one may have to fill those gaps, with an extent for each. So `reserve` a file whose size you know.
@@ -89,6 +92,9 @@ These hold for every call that returns, in any order of completions and failures
 - A mount reads each half of the log until it ends or a block is rejected. Which blocks it rejects is only tested. It leaves no block written that's wholly beyond its file's length.
 - Each half of the log has room for a record for every file and every data block, and each record decodes to what was encoded.
 
+**Retries**
+- A mount's or a format's wait for a command only gives up after five tries, makes no more, and only succeeds if the last try did. That every command is waited for in this way, and that each try is the same command, is only tested.
+
 The claims are beside the code, and their lemmas are in core/proofs/. `stet prove --list-claims` lists them.
 
 ## What's only tested
@@ -96,7 +102,7 @@ The claims are beside the code, and their lemmas are in core/proofs/. `stet prov
 - **That every request ends,** and that `poll` and `wait` pass on each completion and outcome. No loop is proved to end, and no call is proved not to panic.
 - **Where extents are placed,** and so how few a file ends up with.
 
-tests/workload.tests runs random reads, writes, reservations, removals and syncs on disks of eight shapes, with blocks of 64 to 4096 bytes. Commands finish in any order, fail and tear into any mix of old and new bytes, and the power fails at any point, including during a mount or a format. It checks every byte that's read, every length and every `no_space` against a plain file. It also stalls one write, and checks that every request that shares no block with it still ends. tests/long_log.tests mounts and wipes logs of up to 601 blocks, which take several commands. tests/few_extents.tests fills large files in any order, alone or among hundreds of small ones, and counts their extents.
+tests/workload.tests runs random reads, writes, reservations, removals and syncs on disks of eight shapes, with blocks of 64 to 4096 bytes. Commands finish in any order, fail and tear into any mix of old and new bytes, and the power fails at any point, including during a mount or a format. It checks every byte that's read, every length and every `no_space` against a plain file. It also stalls one write, and checks that every request that shares no block with it still ends. tests/long_log.tests mounts and wipes logs of up to 601 blocks, which take several commands. tests/retries.tests fails each command of a mount or a format up to five times, and compares it with one that met no failure. tests/few_extents.tests fills large files in any order, alone or among hundreds of small ones, and counts their extents.
 
 ## What's checked at run time
 Indexes and sums panic if they're out of range. So does a reply to a read or a write that's of the wrong kind or size, or that has an unknown tag, and a commit that wouldn't fit in its half of the log. A sync, a format or a mount takes a reply of the wrong kind as a failure, and a mount panics at a read of the wrong size.

@@ -23,7 +23,7 @@ type Commit {
   syncs: List<RequestId>,
   stage: Stage = :flushing_data,
   block: Int = 0,
-  bytes: List<u8> = [],  // It's empty if there's nothing to log, and once the device has it.
+  bytes: List<u8> = [],  // It's empty if there's nothing to log.
   head: Head,            // What the head becomes if this succeeds.
   retired_count: Size,   // How many of the catalog's retired spans it frees if it succeeds.
 }
@@ -42,6 +42,7 @@ pub type Journal {
     0 <= commit.head.position.blocks_used <= @layout.half_size
       and (commit.bytes.is_empty() or is_spare(@layout, @head, commit.block, commit.bytes.size))
   }
+  claim if @commit is some(commit) and commit.stage is :writing_log { not commit.bytes.is_empty() }
   // A commit's head is just past its blocks.
   claim if @commit is some(commit) and not commit.bytes.is_empty() {
     commit.block * @layout.block_size + commit.bytes.size
@@ -150,12 +151,37 @@ pub fn Journal.complete(
     @end(:failed, edit catalog, edit outcomes)
   } else if commit.stage is :flushing_data and not commit.bytes.is_empty() {
     commit.stage = :writing_log
-    Device.start_write(tag, commit.block, commit.bytes.take())
+    Device.start_write(tag, commit.block, commit.bytes)
   } else if commit.stage is :writing_log {
     commit.stage = :flushing_log
     Device.start_flush(tag)
   } else {
     @end(:synced, edit catalog, edit outcomes)
+  }
+}
+
+// Repeats the journal's command, in place of being given the reply that it failed.
+pub fn Journal.start_again(self) {
+  // It's the command of the stage that the commit is at, so it overwrites nothing that's needed.
+  claim before Device.start_write(_, block, bytes) {
+    @commit is some(commit)
+      and commit.stage is :writing_log
+      and block == commit.block
+      and bytes == commit.bytes
+      and is_spare(@layout, @head, block, bytes.size)
+  }
+
+  claim if @commit?.stage == :writing_log {
+    Device.start_write called
+  } else {
+    Device.start_flush called
+  }
+
+  commit = @commit else panic("the journal has a command in flight")
+  if commit.stage is :writing_log {
+    Device.start_write(tag, commit.block, commit.bytes)
+  } else {
+    Device.start_flush(tag)
   }
 }
 

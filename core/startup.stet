@@ -1,6 +1,7 @@
-// Formatting and mounting. Unlike the rest of the package, this waits for each command in turn.
+// Formatting and mounting. Unlike the rest of the package, this waits for each command in turn,
+// and tries it again if it fails.
 
-import ../device { Device }
+import ../device { Device, Reply }
 import ./catalog { Catalog, File, FileId }
 import ./journal { Head, Journal }
 import ./layout { Layout }
@@ -11,11 +12,13 @@ import ./span { Span }
 // How many of the log's blocks go in one command.
 const batch = 256
 
+const max_tries = 5
+
 pub table StartError | message: Str {
   too_small          | "blocks are under 64 bytes, or the log for max_files leaves none for data"
   not_a_volume       | "the device wasn't formatted, or has changed its size since"
   corrupt            | "the volume's log is damaged"
-  device_failed      | "the device failed a command"
+  device_failed      | "the device failed every try of a command"
 }
 
 StartError is Shown {
@@ -168,10 +171,10 @@ fn start(layout: Layout, take catalog: Catalog, head: Head) -> Started {
   var journal = Journal.new(layout, head), outcomes = Deque<Outcome>()
   journal.sync(0, edit catalog)
   while outcomes.is_empty() {
-    journal.complete(device.next_completion().reply, edit catalog, edit outcomes)
+    expect_done(() => journal.start_again())
+    journal.complete(:done, edit catalog, edit outcomes)
   }
 
-  if outcomes[0].ending is :failed { fail StartError.device_failed }
   Started { layout, catalog, journal }
 }
 
@@ -188,21 +191,43 @@ fn wipe(blocks: Span, layout: Layout) {
 
 fn read_blocks(block: Int, count: Int, block_size: Int) -> List<u8> {
   Device.start_read(0, block, count)
-  :bytes(bytes) = device.next_completion().reply else fail StartError.device_failed
+  reply = wait_for_success(is_read: true, () => Device.start_read(0, block, count))
+  :bytes(bytes) = reply else panic("a read that succeeds gives bytes")
   if bytes.size != count * block_size { panic("the device's reply doesn't suit its command") }
   bytes
 }
 
-fn write_blocks(block: Int, take bytes: List<u8>) {
+fn write_blocks(block: Int, bytes: List<u8>) {
   Device.start_write(0, block, bytes)
-  expect_done()
+  expect_done(() => Device.start_write(0, block, bytes))
 }
 
 fn flush() {
   Device.start_flush(0)
-  expect_done()
+  expect_done(() => Device.start_flush(0))
 }
 
-fn expect_done() {
-  if device.next_completion().reply is not :done { fail StartError.device_failed }
+fn expect_done(start_again: fn()) { _ = wait_for_success(is_read: false, start_again) }
+
+// Waits for the command in flight, and starts it again while it fails. Repeating just that command
+// is enough: a write that succeeds replaces what its failed tries tore, and a flush that succeeds
+// covers all that they would have.
+fn wait_for_success(is_read: Bool, start_again: fn()) -> Reply {
+  // It only gives up after five tries, and only succeeds if the last try did.
+  claim device.next_completion.calls.size <= 5
+  claim if fails StartError(_) { device.next_completion.calls.size == 5 }
+  claim if succeeds {
+    last device.next_completion returned completion
+      and completion.reply == result
+      and if is_read { result is :bytes(_) } else { result is :done }
+  }
+
+  for tries in 1..=max_tries {
+    reply = device.next_completion().reply
+    has_succeeded = if is_read { reply is :bytes(_) } else { reply is :done }
+    if has_succeeded { return reply }
+    if tries < max_tries { start_again() }
+  }
+
+  fail StartError.device_failed
 }

@@ -72,7 +72,7 @@ test "a snapshot that fills a half survives, in either half" with Device = new_d
 test "a mount that can't read all of a long log fails, and loses nothing"
     with Device = new_disk(each(0..20)) {
   bytes = append_and_sync(520)
-  Device.failure_rate = 0.3
+  Device.failure_rate = 0.79  // 30% of commands fail all five of their tries.
   loop {
     Device.crash()
     var mounted = Volume.mount() catch StartError(:device_failed) { continue }

@@ -264,7 +264,7 @@ fn World.run(edit self, steps: Int) {
 
 // Sometimes only the program crashes, and the disk carries on. Mounting may fail and crash too.
 fn World.crash_and_mount(edit self) {
-  @disk.failure_rate = 0.1
+  @disk.failure_rate = 0.63  // One command in ten fails all five of its tries.
   loop {
     if @rng.chance(0.7) { @disk.crash() }
     @volume = with Device = edit @disk { Volume.mount() } catch StartError(:device_failed) {
@@ -401,7 +401,7 @@ test "while one write is stalled, every request that shares no block with it end
 test "a crash while formatting leaves the old volume, the new one or none" (seed: Int) {
   var world = World.new(seed, failure_rate: 0.0, shape: each(Shape.small, :odd_sized, :long_log))
   world.run(60)
-  world.disk.failure_rate = 0.15
+  world.disk.failure_rate = 0.68  // 15% of commands fail all five of their tries.
   _ = with Device = edit world.disk {
     Volume.format(world.shape.max_files())
   } catch StartError(:device_failed) {}
