@@ -1,4 +1,4 @@
-// A simulated disk whose failures are chosen by the test, which gives it one command at a time.
+// A simulated disk whose failures are chosen by the test. It only finishes commands in `wait`.
 
 import directio/device { Completion, Device, Geometry }
 import directio/sim_disk { Command, SimDisk }
@@ -9,6 +9,10 @@ pub data FaultyDisk {
 
   // How many tries of each of the coming commands fail. A write that fails in this way is torn.
   failures: Deque<Int> = Deque(),
+
+  // Every read or write that touches one of these blocks fails. Such a write stores nothing.
+  unreadable: Set<Int> = Set(),
+  unwritable: Set<Int> = Set(),
 
   // Every try that has finished.
   tries: List<Command> = [],
@@ -31,6 +35,10 @@ fn FaultyDisk.takes_next_try(edit self) -> Bool {
   left == 0
 }
 
+fn touches(blocks: Set<Int>, first: Int, count: Int) -> Bool {
+  blocks.any(block => first <= block < first + count)
+}
+
 pub FaultyDisk is Device {
   fn geometry(self) -> Geometry { @shape }
 
@@ -39,7 +47,14 @@ pub FaultyDisk is Device {
   }
 
   fn start_write(edit self, tag: Int, block: Int, take bytes: List<u8>) {
-    with Device = edit @disk { Device.start_write(tag, block, bytes) }
+    count = bytes.size / @shape.block_size
+    given = if touches(@unwritable, block, count) {
+      copy @disk.contents[block * @shape.block_size..][..bytes.size]
+    } else {
+      bytes
+    }
+
+    with Device = edit @disk { Device.start_write(tag, block, given) }
   }
 
   fn start_flush(edit self, tag: Int) {
@@ -51,8 +66,15 @@ pub FaultyDisk is Device {
   fn poll(edit self) -> Completion? { none }
 
   fn wait(edit self) -> Device.wait {
-    @tries.push(@disk.in_flight()[0])
-    is_ok = @takes_next_try()
+    command = @disk.in_flight()[0]
+    is_bad = match command.kind {
+      :reading => touches(@unreadable, command.block, command.count)
+      :writing => touches(@unwritable, command.block, command.count)
+      :flushing => false
+    }
+
+    @tries.push(command)
+    is_ok = @takes_next_try() and not is_bad
     @disk.finish(0, is_ok)
     with Device = edit @disk { Device.wait() }
   }
