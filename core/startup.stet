@@ -53,6 +53,9 @@ pub fn format(max_files: u32) -> Started {
 pub fn mount() -> Started {
   claim if succeeds { result.is_consistent() }
 
+  // Once it turns to the files' blocks, only an interruption can stop it.
+  claim if fails StartError(_) { zero_tail never called }
+
   // No block that lies wholly beyond its file's length is left written.
   claim if succeeds {
     every id, _ in result.catalog.files { is_trimmed(result.catalog, id, result.layout) }

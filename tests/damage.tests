@@ -1,6 +1,7 @@
 // Mounting a device on which some of the files' blocks can't be read or written.
 
-import directio { FileId, Volume }
+import directio { FileId, Refusal, Volume }
+import random
 import directio/device { Device }
 import ./calls { bytes_of, read_now, sync_now, write_now }
 import ./faulty { FaultyDisk }
@@ -55,4 +56,73 @@ test "a last block that can't be zeroed hides its tail until a later mount can"
   volume = Volume.mount()
   expect write_now(edit volume, 1, 1000, "x") == :written
   expect read_now(edit volume, 1, 598, 4) == :bytes(['a', 'a', 0, 0])
+}
+
+const small_block = 64
+
+// Makes some of each file's blocks bad. Returns the files that have none.
+fn spoil_blocks(edit device: FaultyDisk, volume: Volume, edit rng: random.Rng) -> List<FileId> {
+  var healthy = List<FileId>()
+  for file in volume.files() {
+    if rng.chance(0.3) {
+      healthy.push(file)
+      continue
+    }
+
+    for extent in volume.extents(file) {
+      for block in extent.device_block..extent.device_block + extent.count {
+        if rng.chance(0.25) { device.unreadable.add(block) }
+        if rng.chance(0.5) { device.unwritable.add(block) }
+      }
+    }
+  }
+
+  healthy
+}
+
+// Writes a little way past a file's end, and brings its plain copy up to date.
+fn grow(edit volume: Volume, file: FileId, edit plain: List<u8>, edit rng: random.Rng) {
+  gap = if rng.chance(0.2) { small_block - 1 - plain.size % small_block } else { rng.below(100) }
+  expect write_now(edit volume, file, plain.size + gap, "a") == :written
+  plain.grow_by(gap, 0)
+  plain.push('a')
+}
+
+test "whichever data blocks go bad, the other files work, and no unsynced tail shows" (seed: Int) {
+  var rng = random.new(seed), device = FaultyDisk.new(small_block, block_count: 300, seed)
+  var plain = List.filled(4, List<u8>())
+  var volume = with Device = edit device { Volume.format(max_files: 4) }
+  for file in 0..4 { volume.create(u32(file)) }
+
+  for _ in 0..6 {
+    with Device = edit device {
+      for file in volume.files() {
+        grow(edit volume, file, edit plain[file], edit rng) catch Refusal(_) {}
+        expect read_now(edit volume, file, 0, 9999) == :bytes(plain[file])
+      }
+
+      expect sync_now(edit volume) == :synced
+      for file in volume.files() {
+        tail = "z".repeat(rng.below(100))
+        _ = write_now(edit volume, file, plain[file].size, tail) catch Refusal(_) {}
+      }
+    }
+
+    if rng.chance(0.7) { device.disk.crash() }
+    healthy = spoil_blocks(edit device, volume, edit rng)
+    with Device = edit device {
+      volume = Volume.mount()
+      expect volume.files().map(file => volume.length(file)) == plain.map(bytes => bytes.size)
+      for file in healthy {
+        grow(edit volume, file, edit plain[file], edit rng)
+        expect read_now(edit volume, file, 0, 9999) == :bytes(plain[file])
+      }
+
+      expect sync_now(edit volume) == :synced
+    }
+
+    // The blocks come right while the volume is still mounted, so whatever they hold could show.
+    device.unreadable.clear()
+    device.unwritable.clear()
+  }
 }
