@@ -2,7 +2,6 @@
 
 ## Open questions about the spec
 - **Must old contents stay hidden if the device damages what it has flushed?** They don't today. A mount takes a damaged block of the log for its end, and silently drops the later commits. One flipped bit can bring back a removed file, which then shows the bytes of the file that was given its blocks. Catching that needs a change to the log's format.
-- **Should a mount carry on without a file?** It reads the last block of each file, so one unreadable block there shuts out the whole volume.
 - **Should a read have a largest size?** It has none, and holes count. Reading the whole of a huge sparse file runs the program out of memory.
 - **How few are "a few" extents?** The tests allow 32 for a file. Files that have stopped growing can leave gaps that give a later one hundreds, and the volume isn't told when a file is finished.
 - **Is a finished write durable?** The spec doesn't say. As with O_DIRECT, it isn't until a later `sync` finishes. Committing each write by itself would make it wait for the records of writes that it shares no block with.
@@ -19,6 +18,8 @@
 6. What had finished when I asked for a sync is still there after a crash, if that sync succeeded.
 7. No block belongs to two files or gets lost, and extents that can be joined are joined.
 8. A mount that succeeds after failed commands leaves all that I had synced as safe from the next crash as one that met no failure.
+9. Trouble with one file's data blocks never keeps me from my other files.
+10. Bytes that lay beyond a file's length after a crash never show, however a mount's commands fail, and whatever writes, syncs and crashes follow.
 
 ## Other rules
 - A call that's refused changes nothing. A write that needs more blocks than are free is refused whole.
@@ -26,6 +27,7 @@
 - An empty write succeeds, and doesn't move the length. Nor does reserving.
 - A crash may keep any part of an unsynced write within the recovered length, and none beyond it.
 - A file with a request in progress can't be removed. A removed file's blocks are free only after a later sync succeeds.
+- The volume keeps no list of bad blocks. A damaged file's blocks are reused like any others once it's removed.
 - A sync that fails loses nothing, and can be tried again.
 - A file ends by 2^56 bytes. Blocks have at least 64 bytes, and a volume holds the `max_files` that it was formatted with, 1024 by default.
 - Mounting writes to the device. A device whose size has changed since it was formatted isn't mounted.

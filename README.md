@@ -47,12 +47,18 @@ For a longer tour, which draws the extents as they split and merge, run `stet ru
 | `read(file, offset, size)` | Submits a read, which stops at the length that the file has now. Its whole result is held in memory, holes included. |
 | `sync()` | Submits a sync, which makes durable all that has already ended. |
 | `poll()`, `wait()` | Pass on the device's completions, and return a request's outcome. `poll` never waits. Held requests only move on during these calls. |
-| `files()`, `length(file)`, `extents(file)`, `free_blocks()` | Say how things stand. |
+| `files()`, `damaged_files()`, `length(file)`, `extents(file)`, `free_blocks()` | Say how things stand. |
 
 `SimDisk` reorders commands, fails them at its `failure_rate`, tears writes and loses power. With `in_flight` and `finish`, you choose the order yourself. For another device, provide the port in device.stet, whose comment says what the volume relies on. The volume doesn't defend against a device that damages what it has flushed: a damaged log can lose synced changes without warning, and show one file's bytes in another.
 
 ## When commands fail
-A mount or a format tries a failed command again, up to five tries in all. If all five fail, it fails with `device_failed`. Reads, writes and syncs don't retry: they end as `failed`, and you can submit them again.
+A mount or a format tries a failed command again, up to five tries in all. If all five fail, it fails with `device_failed`, unless the command was for a file's block. Reads, writes and syncs don't retry: they end as `failed`, and you can submit them again.
+
+A crash can leave bytes beyond a file's length, so a mount reads each file's last block if that's partly used, and zeroes the rest of it if need be. If it can't do so in five tries, the mount still succeeds, and that file is *damaged*:
+- `damaged_files()` lists those files, in ascending order.
+- A damaged file keeps its length and blocks. It can be read, reserved, removed, and written within its length, and each request ends as the device allows.
+- A write that would move its length is refused with `damaged_file`, which comes after `out_of_range` and before `no_space`. An empty write still succeeds.
+- It stays damaged until it's removed, or until the next mount, which judges every file afresh.
 
 ## How it works
 - **Extents** (core/catalog.stet). A write first reserves unwritten blocks, in line with its file's other extents if it could join one of them. They're converted only when the device reports success, and are never read before that.
@@ -92,17 +98,19 @@ These hold for every call that returns, in any order of completions and failures
 - A mount reads each half of the log until it ends or a block is rejected. Which blocks it rejects is only tested. It leaves no block written that's wholly beyond its file's length.
 - Each half of the log has room for a record for every file and every data block, and each record decodes to what was encoded.
 
-**Retries**
+**Retries and damage**
 - A mount's or a format's wait for a command only gives up after five tries, makes no more, and only succeeds if the last try did. That every command is waited for in this way, and that each try is the same command, is only tested.
+- Once a mount has turned to the files' blocks, no failed command makes it fail. It finds a file damaged only if the device failed on that file's last block. For each other file whose last block is written, the device has shown or stored zeros beyond the length.
+- A write is refused with `damaged_file` exactly if it's in range, isn't empty, and ends beyond the length of a damaged file. A file stays damaged until it's removed, and no file becomes damaged while the volume is mounted.
 
 The claims are beside the code, and their lemmas are in core/proofs/. `stet prove --list-claims` lists them.
 
 ## What's only tested
-- **What survives a crash.** The steps above are proved, but not that they add up to it. Nor is it proved that the log is told of every change, that a commit reads back whole or not at all, that a mount picks the right half and zeroes the end of each file's last block, or that formatting is safe.
+- **What survives a crash.** The steps above are proved, but not that they add up to it. Nor is it proved that the log is told of every change, that a commit reads back whole or not at all, that a mount picks the right half, that the zeros at the end of a file's last block are durable before the file grows, or that formatting is safe.
 - **That every request ends,** and that `poll` and `wait` pass on each completion and outcome. No loop is proved to end, and no call is proved not to panic.
 - **Where extents are placed,** and so how few a file ends up with.
 
-tests/workload.tests runs random reads, writes, reservations, removals and syncs on disks of eight shapes, with blocks of 64 to 4096 bytes. Commands finish in any order, fail and tear into any mix of old and new bytes, and the power fails at any point, including during a mount or a format. It checks every byte that's read, every length and every `no_space` against a plain file. It also stalls one write, and checks that every request that shares no block with it still ends. tests/long_log.tests mounts and wipes logs of up to 601 blocks, which take several commands. tests/retries.tests fails each command of a mount or a format up to five times, and compares it with one that met no failure. tests/few_extents.tests fills large files in any order, alone or among hundreds of small ones, and counts their extents.
+tests/workload.tests runs random reads, writes, reservations, removals and syncs on disks of eight shapes, with blocks of 64 to 4096 bytes. Commands finish in any order, fail and tear into any mix of old and new bytes, and the power fails at any point, including during a mount or a format. It checks every byte that's read, every length and every `no_space` against a plain file. It also stalls one write, and checks that every request that shares no block with it still ends. tests/long_log.tests mounts and wipes logs of up to 601 blocks, which take several commands. tests/retries.tests fails each command of a mount or a format up to five times, and compares it with one that met no failure. tests/damage.tests makes any of the files' blocks stay bad, through several crashes, and checks just which files are damaged and what each one shows. tests/few_extents.tests fills large files in any order, alone or among hundreds of small ones, and counts their extents.
 
 ## What's checked at run time
 Indexes and sums panic if they're out of range. So does a reply to a read or a write that's of the wrong kind or size, or that has an unknown tag, and a commit that wouldn't fit in its half of the log. A sync, a format or a mount takes a reply of the wrong kind as a failure, and a mount panics at a read of the wrong size.

@@ -58,6 +58,10 @@ pub unique type Volume {
   transfers: Transfers,
   journal: Journal,
   next_request: RequestId = 0,
+
+  // The files whose last blocks may hold bytes from before the mount, beyond their lengths. Those
+  // stay hidden because these files can't grow.
+  damaged: Set<FileId>,
 }
   claim @transfers.is_at_rest(@catalog)
   claim @transfers.newest < @next_request
@@ -77,6 +81,8 @@ pub unique type Volume {
       }
     }
   }
+  // Only a mount finds damage, and only removing a file ends it.
+  claim every method except [remove] { identical(@damaged, old @damaged) }
   // A file never gets shorter.
   claim every method except [remove] { @catalog.has_not_shrunk(old @catalog) }
 
@@ -87,7 +93,8 @@ pub fn Volume.format(max_files: u32 = 1024) -> Volume fails StartError | Interru
 }
 
 // Opens the volume that's on the device, whether or not it was left by a crash. It writes to the
-// device, and waits for it.
+// device, and waits for it. A file whose last block keeps failing doesn't stop it, but is listed by
+// `damaged_files`.
 pub fn Volume.mount() -> Volume fails StartError | Interrupted uses Device {
   Volume.of(startup.mount())
 }
@@ -96,7 +103,12 @@ pub fn Volume.create(edit self, file: FileId) fails Refusal { @catalog.create(fi
 
 // Removes a file that has no request in progress. Its blocks are free once a later sync succeeds.
 pub fn Volume.remove(edit self, file: FileId) fails Refusal {
+  claim every other: FileId {
+    @damaged.has(other) == ((old @damaged).has(other) and (fails or other != file))
+  }
+
   @transfers.remove_file(file, edit @catalog)
+  _ = @damaged.swap_remove(file)
 }
 
 // Sets blocks aside for a range of bytes, so that writes there can't be refused for lack of space.
@@ -114,7 +126,8 @@ pub fn Volume.reserve(edit self, file: FileId, offset: Int, size: Int) fails Ref
 }
 
 // Submits a write, of any size at any offset. If it succeeds, the file's length moves forward to
-// its end. If it fails, any of its bytes may have been written, and the length stays.
+// its end. If it fails, any of its bytes may have been written, and the length stays. A damaged
+// file can only be written within its length.
 pub fn Volume.write(edit self, file: FileId, offset: Int, take bytes: List<u8>) -> RequestId
     fails Refusal uses Device {
   claim before Transfers.write(_, access, given, _) {
@@ -123,6 +136,25 @@ pub fn Volume.write(edit self, file: FileId, offset: Int, take bytes: List<u8>) 
   }
 
   claim if succeeds { Transfers.write called and result == old @next_request }
+
+  // No write that could lengthen a damaged file is ever submitted.
+  claim before Transfers.write(_, access, _, _) {
+    not (old @damaged).has(access.file)
+      or access.start == access.end
+      or ((old @catalog).length(access.file) is some(length) and access.end <= length)
+  }
+
+  claim (fails :damaged_file)
+    == ((old @damaged).has(file)
+      and offset >= 0
+      and bytes.size > 0
+      and (old @catalog).length(file) is some(length)
+      and length < offset + bytes.size <= 1 << 56)
+
+  check_range(offset, bytes.size)
+  if @damaged.has(file) and not bytes.is_empty() and offset + bytes.size > @length(file) {
+    fail :damaged_file
+  }
 
   @reserve(file, offset, bytes.size)
   id = @new_request()
@@ -183,6 +215,10 @@ pub fn Volume.wait(edit self) -> Outcome? fails Interrupted uses Device {
 // Lists the files, in ascending order.
 pub fn Volume.files(self) -> List<FileId> { @catalog.files.keys().sorted() }
 
+// Lists the files whose last block the mount had to read or write, and couldn't, in ascending
+// order.
+pub fn Volume.damaged_files(self) -> List<FileId> { @damaged.keys().sorted() }
+
 pub fn Volume.length(self, file: FileId) -> Int fails Refusal { @catalog.file(file).length }
 
 // Lists a file's extents, in order. The gaps between them are holes, which read as zeros.
@@ -200,12 +236,15 @@ pub fn Volume.free_blocks(self) -> Int { @catalog.space.free_count }
 fn Volume.of(take started: Started) -> Volume {
   proved require started.is_consistent()
 
-  Started { layout, catalog, journal } = take started
+  claim identical(result.damaged, started.damaged)
+
+  Started { layout, catalog, journal, damaged } = take started
   Volume {
     block_size: layout.block_size,
     catalog,
     transfers: Transfers.new(layout.block_size),
     journal,
+    damaged,
   }
 }
 

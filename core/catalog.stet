@@ -30,6 +30,7 @@ pub table Refusal | message: Str {
   too_many_files  | "the volume already has the max_files that it was formatted with"
   no_space        | "the device hasn't enough free blocks"
   out_of_range    | "offsets and sizes can't be negative, and a file ends by 2^56 bytes"
+  damaged_file    | "the mount couldn't check or clear the file's last block, so the file can't grow"
 }
 
 Refusal is Shown {
@@ -230,6 +231,7 @@ pub fn Catalog.release(edit self, count: Int) {
 // Gives each of these blocks that has no place on the device an unwritten one.
 pub fn Catalog.reserve(edit self, id: FileId, blocks: Span) fails Refusal {
   claim if @files.has(id) and blocks.end - blocks.start <= old @space.free_count { succeeds }
+  claim succeeds or fails :no_such_file or fails :no_space
   claim if fails { identical(self, old self) }
   claim if succeeds {
     every block in blocks.start..blocks.end { @placement(id, block) is not none }

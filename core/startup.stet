@@ -1,7 +1,7 @@
 // Formatting and mounting. Unlike the rest of the package, this waits for each command in turn,
 // and tries it again if it fails.
 
-import ../device { Device, Reply }
+import ../device { Device, Interrupted, Reply }
 import ./catalog { Catalog, File, FileId }
 import ./journal { Head, Journal }
 import ./layout { Layout }
@@ -25,7 +25,12 @@ StartError is Shown {
   fn text(self) -> Text { @message }
 }
 
-pub data Started { layout: Layout, catalog: Catalog, journal: Journal }
+pub data Started {
+  layout: Layout,
+  catalog: Catalog,
+  journal: Journal,
+  damaged: Set<FileId> = Set(),
+}
 
 pub spec fn Started.is_consistent(self) -> Bool {
   @journal.layout == @layout and @catalog.space.whole == @layout.data_blocks()
@@ -56,6 +61,11 @@ pub fn mount() -> Started {
   // Once it turns to the files' blocks, only an interruption can stop it.
   claim if fails StartError(_) { zero_tail never called }
 
+  // It reports all of the damage that it found.
+  claim if succeeds {
+    last zero_tails returned damaged and identical(result.damaged, damaged)
+  }
+
   // No block that lies wholly beyond its file's length is left written.
   claim if succeeds {
     every id, _ in result.catalog.files { is_trimmed(result.catalog, id, result.layout) }
@@ -76,8 +86,8 @@ pub fn mount() -> Started {
     catalog.unwrite_from(id, catalog.open_file(id).length.ceil_div(layout.block_size))
   }
 
-  started = start(layout, catalog, head)
-  for _, file in started.catalog.files { zero_tail(file, layout) }
+  var started = start(layout, catalog, head)
+  started.damaged = zero_tails(started.catalog, layout)
   started
 }
 
@@ -127,6 +137,28 @@ fn read_log(half: Span, layout: Layout) -> Reader {
   reader
 }
 
+// Returns the damaged files, whose last blocks may still hold bytes beyond their lengths. The log
+// isn't told of them, since every mount checks every file.
+fn zero_tails(catalog: Catalog, layout: Layout) -> Set<FileId> fails Interrupted {
+  // No file is passed over, and none is called damaged unless the device failed on it.
+  claim if succeeds {
+    every id, file in catalog.files {
+      if result.has(id) { zero_tail(file) failed StartError(_) } else { zero_tail(file) returned _ }
+    }
+  }
+
+  claim if succeeds {
+    every id in result { catalog.files.has(id) }
+  }
+
+  var damaged = Set<FileId>()
+  for id, file in catalog.files {
+    zero_tail(file, layout) catch StartError(_) { damaged.add(id) }
+  }
+
+  damaged
+}
+
 // The commit that next moves the length flushes these zeros first.
 fn zero_tail(file: File, layout: Layout) {
   spec last_block = file.length / layout.block_size
@@ -145,6 +177,13 @@ fn zero_tail(file: File, layout: Layout) {
       same == first and bytes.size == stored.size and every i, byte in bytes {
         byte == if i < file.length % layout.block_size { stored[i] } else { 0 }
       }
+    }
+  }
+
+  // It only succeeds if the device has shown or stored zeros there.
+  claim if succeeds and file.extents.get(last_block)?.is_written == true {
+    write_blocks returned _ or any read_blocks(_, _, _) returned stored {
+      every i, byte in stored { i < file.length % layout.block_size or byte == 0 }
     }
   }
 

@@ -1,6 +1,6 @@
 // Mounting a device on which some of the files' blocks can't be read or written.
 
-import directio { FileId, Refusal, Volume }
+import directio { FileId, Volume }
 import random
 import directio/device { Device }
 import ./calls { bytes_of, read_now, sync_now, write_now }
@@ -23,17 +23,59 @@ fn with_two_files() -> Volume {
   volume
 }
 
-test "a last block that can't be read shuts out no file" with Device = FaultyDisk.new() {
-  bad_block = device_block(with_two_files(), 1, 1)
-  Device.disk.crash()
-  Device.unreadable.add(bad_block)
+// File 1's second block can't be read.
+fn disk_with_bad_block() -> FaultyDisk {
+  var device = FaultyDisk.new()
+  bad_block = with Device = edit device { device_block(with_two_files(), 1, 1) }
+  device.disk.crash()
+  device.unreadable.add(bad_block)
+  device.tries.clear()
+  device
+}
 
+test "a last block that can't be read shuts out no file" with Device = disk_with_bad_block() {
   var volume = Volume.mount()
-  expect volume.files() == [1, 2] and volume.length(1) == 600
+  expect volume.files() == [1, 2] and volume.damaged_files() == [1] and volume.length(1) == 600
+  expect Device.tries.count(command => Device.unreadable.has(command.block)) == 5
   expect read_now(edit volume, 1, 0, 512) == bytes_of("a".repeat(512))
   expect read_now(edit volume, 1, 0, 600) == :failed
   expect write_now(edit volume, 2, 5, "!") == :written
   expect read_now(edit volume, 2, 0, 99) == bytes_of("hello!")
+}
+
+test "a damaged file can't grow until it's removed" with Device = disk_with_bad_block() {
+  var volume = Volume.mount()
+  free = volume.free_blocks()
+  expect write_now(edit volume, 1, 600, "x") fails :damaged_file
+  expect write_now(edit volume, 1, 599, "xy") fails :damaged_file
+  expect write_now(edit volume, 1, 5000, "x") fails :damaged_file
+  expect volume.free_blocks() == free
+  expect write_now(edit volume, 1, 0, "b") == :written
+  expect write_now(edit volume, 1, 5000, "") == :written
+
+  volume.remove(1)
+  volume.create(1)
+  expect volume.damaged_files() == []
+  expect write_now(edit volume, 1, 0, "new") == :written
+}
+
+test "damaged_file comes after out_of_range and before no_space"
+    with Device = disk_with_bad_block() {
+  var volume = Volume.mount()
+  volume.reserve(1, 1024, volume.free_blocks() * 512)
+  expect write_now(edit volume, 1, 1 << 56, "x") fails :out_of_range
+  expect write_now(edit volume, 1, 1 << 55, "x") fails :damaged_file
+  expect write_now(edit volume, 2, 1 << 55, "x") fails :no_space
+}
+
+test "a file stays damaged when its block comes right, or its removal is refused"
+    with Device = disk_with_bad_block() {
+  var volume = Volume.mount()
+  Device.unreadable.clear()
+  _ = volume.write(1, 512, List.filled(88, u8('b')))
+  expect volume.remove(1) fails :file_busy
+  expect volume.wait()?.ending == :written and sync_now(edit volume) == :synced
+  expect volume.damaged_files() == [1] and write_now(edit volume, 1, 600, "x") fails :damaged_file
 }
 
 test "a last block that can't be zeroed hides its tail until a later mount can"
@@ -48,12 +90,14 @@ test "a last block that can't be zeroed hides its tail until a later mount can"
   Device.disk.crash()
   Device.unwritable.add(bad_block)
   volume = Volume.mount()
+  expect volume.damaged_files() == [1]
   expect volume.length(1) == 600 and Device.disk.contents[bad_block * 512 + 88] == 'z'
   expect sync_now(edit volume) == :synced
 
   Device.disk.crash()
   Device.unwritable.clear()
   volume = Volume.mount()
+  expect volume.damaged_files() == []
   expect write_now(edit volume, 1, 1000, "x") == :written
   expect read_now(edit volume, 1, 598, 4) == :bytes(['a', 'a', 0, 0])
 }
@@ -80,10 +124,19 @@ fn spoil_blocks(edit device: FaultyDisk, volume: Volume, edit rng: random.Rng) -
   healthy
 }
 
+// A mount has to read a last block that's partly used, and to write it unless the rest is zeros.
+fn is_damaged(device: FaultyDisk, volume: Volume, file: FileId, length: Int) -> Bool {
+  if length % small_block == 0 { return false }
+  block = device_block(volume, file, length / small_block)
+  tail = device.disk.contents.chunk(block, small_block)[length % small_block..]
+  device.unreadable.has(block) or (device.unwritable.has(block) and tail.any(byte => byte != 0))
+}
+
 // Writes a little way past a file's end, and brings its plain copy up to date.
 fn grow(edit volume: Volume, file: FileId, edit plain: List<u8>, edit rng: random.Rng) {
   gap = if rng.chance(0.2) { small_block - 1 - plain.size % small_block } else { rng.below(100) }
-  expect write_now(edit volume, file, plain.size + gap, "a") == :written
+  ending = write_now(edit volume, file, plain.size + gap, "a")
+  expect ending == :written
   plain.grow_by(gap, 0)
   plain.push('a')
 }
@@ -92,26 +145,34 @@ test "whichever data blocks go bad, the other files work, and no unsynced tail s
   var rng = random.new(seed), device = FaultyDisk.new(small_block, block_count: 300, seed)
   var plain = List.filled(4, List<u8>())
   var volume = with Device = edit device { Volume.format(max_files: 4) }
-  for file in 0..4 { volume.create(u32(file)) }
+  var damaged = List<FileId>()
+  for file in reverse 0..4 { volume.create(u32(file)) }
 
   for _ in 0..6 {
     with Device = edit device {
       for file in volume.files() {
-        grow(edit volume, file, edit plain[file], edit rng) catch Refusal(_) {}
+        if damaged.has(file) {
+          expect grow(edit volume, file, edit plain[file], edit rng) fails :damaged_file
+        } else {
+          grow(edit volume, file, edit plain[file], edit rng)
+        }
+
         expect read_now(edit volume, file, 0, 9999) == :bytes(plain[file])
       }
 
       expect sync_now(edit volume) == :synced
-      for file in volume.files() {
+      for file in volume.files().filter(file => not damaged.has(file)) {
         tail = "z".repeat(rng.below(100))
-        _ = write_now(edit volume, file, plain[file].size, tail) catch Refusal(_) {}
+        expect write_now(edit volume, file, plain[file].size, tail) == :written
       }
     }
 
     if rng.chance(0.7) { device.disk.crash() }
     healthy = spoil_blocks(edit device, volume, edit rng)
+    damaged = volume.files().filter(file => is_damaged(device, volume, file, plain[file].size))
     with Device = edit device {
       volume = Volume.mount()
+      expect volume.damaged_files() == damaged
       expect volume.files().map(file => volume.length(file)) == plain.map(bytes => bytes.size)
       for file in healthy {
         grow(edit volume, file, edit plain[file], edit rng)

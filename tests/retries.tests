@@ -35,6 +35,7 @@ test "a volume with 1000 files mounts every time, when 1% of commands fail"
     Device.failure_rate = 0.01
     Device.crash()
     var volume = Volume.mount()
+    expect volume.damaged_files() == []
     Device.failure_rate = 0.0
     if round == 200 { expect_small_files(edit volume) }
   }
@@ -57,6 +58,7 @@ test "a format and a mount succeed if the first four tries of every command fail
   Device.disk.crash()
   Device.plan(List.filled(2000, 4))
   var volume = Volume.mount()
+  expect volume.damaged_files() == []
   Device.plan([])
   expect_small_files(edit volume)
 }
@@ -128,7 +130,7 @@ test "up to four failures of each command change nothing but the number of tries
 
   failures = healthy.tries.map(_ => rng.below(5))
   flaky.plan(failures)
-  _ = with Device = edit flaky { startup.run() }
+  with Device = edit flaky { expect startup.run().damaged_files() == [] }
   expect flaky.tries == repeated(healthy.tries, failures.map(count => count + 1))
   expect flaky.disk.contents == healthy.disk.contents
   expect_after_crash(edit flaky, if startup is :mount { texts } else { [] })

@@ -35,6 +35,7 @@ type Life {
   removed_at: Time = forever_later,
   history: List<Submitted> = [],
   reserved_at: Map<Int, Time> = Map(),  // When each block was first reserved or written to.
+  is_damaged: Bool = false,
 }
 
 type World {
@@ -130,6 +131,15 @@ fn World.reserve(edit self, file: FileId, offset: Int, size: Int) {
 fn World.write(edit self, file: FileId, offset: Int, size: Int) {
   bytes = List.filled_by(size, _ => u8(@rng.between(1, leftover - 1)))
   (missing, were_free) = (@missing_blocks(file, offset, size), @volume.free_blocks())
+  if @life(file).is_damaged and size > 0 and offset + size > @life(file).first_bytes.size {
+    with Device = edit @disk {
+      expect @volume.write(file, offset, bytes) fails :damaged_file
+    }
+
+    expect @volume.free_blocks() == were_free
+    return
+  }
+
   request = with Device = edit @disk { @volume.write(file, offset, bytes) } catch :no_space {
     @note_blocks(file, missing, were_free, is_refused: true)
     return
@@ -189,6 +199,7 @@ fn World.collect(edit self) {
     expect @volume.length(file) == @plain_length(@life(file), forever_later)
   }
 
+  expect @volume.damaged_files() == @volume.files().filter(file => @life(file).is_damaged)
   expect @owned_blocks() + @volume.free_blocks() <= @data_blocks
 }
 
@@ -262,7 +273,8 @@ fn World.run(edit self, steps: Int) {
   }
 }
 
-// Sometimes only the program crashes, and the disk carries on. Mounting may fail and crash too.
+// Sometimes only the program crashes, and the disk carries on. Mounting may fail and crash too, or
+// leave some files damaged.
 fn World.crash_and_mount(edit self) {
   @disk.failure_rate = 0.63  // One command in ten fails all five of its tries.
   loop {
@@ -313,7 +325,8 @@ fn World.expect_recovered(edit self) {
         and life.reserved_at.all((block, time) => time > synced_at or reserved_at.has(block))
         and reserved_at.all((block, _) => life.reserved_at.has(block))
     )
-    found.push(Life { file, first_bytes: bytes, reserved_at })
+    is_damaged = @volume.damaged_files().has(file)
+    found.push(Life { file, first_bytes: bytes, reserved_at, is_damaged })
   }
 
   expect @owned_blocks() + @volume.free_blocks() == @data_blocks
