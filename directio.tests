@@ -220,3 +220,12 @@ test "reserved files end as one extent each, however they're written" (seed: Int
     expect volume.extents(file).map(extent => (extent.count, extent.is_written)) == [(80, true)]
   }
 }
+
+test "a read of more than 2^30 bytes is refused, even if it's all holes" with Device = new_disk() {
+  var volume = with_one_file()
+  _ = volume.write(1, (1 << 56) - 1, ['x'])
+  expect volume.drain() == [:written]
+  expect volume.read(1, 0, 1 << 56) fails Refusal(_)
+  expect volume.read(1, 0, (1 << 30) + 1) fails Refusal(_)
+  expect volume.drain() == []
+}
