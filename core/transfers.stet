@@ -175,6 +175,9 @@ pub fn Transfers.read(edit self, access: Access, edit catalog: Catalog) {
   require access.start <= access.end
   proved require @is_at_rest(catalog), @newest < access.id
 
+  // The whole result is held in memory, and its holes cost as much as its data.
+  proved require access.end - access.start <= 1 << 30
+
   claim @is_at_rest(catalog) and @newest == access.id
   claim catalog.has_only_lengthened(old catalog)
 
