@@ -2,7 +2,6 @@
 
 ## Open questions about the spec
 - **Must old contents stay hidden if the device damages what it has flushed?** They don't today. A mount takes a damaged block of the log for its end, and silently drops the later commits. One flipped bit can bring back a removed file, which then shows the bytes of the file that was given its blocks. Catching that needs a change to the log's format.
-- **Should a read have a largest size?** It has none, and holes count. Reading the whole of a huge sparse file runs the program out of memory.
 - **How few are "a few" extents?** The tests allow 32 for a file. Files that have stopped growing can leave gaps that give a later one hundreds, and the volume isn't told when a file is finished.
 - **Is a finished write durable?** The spec doesn't say. As with O_DIRECT, it isn't until a later `sync` finishes. Committing each write by itself would make it wait for the records of writes that it shares no block with.
 - **What may a failed write leave behind?** Any of its own bytes, at the places that it aimed them at. It never moves the file's length, but what it left beyond the length may show once a later write moves the length past it.

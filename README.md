@@ -44,7 +44,7 @@ For a longer tour, which draws the extents as they split and merge, run `stet ru
 | `create(file)`, `remove(file)` | A file is named by a u32 that you choose. |
 | `reserve(file, offset, size)` | Sets aside unwritten blocks, which read as zeros. |
 | `write(file, offset, bytes)` | Submits a write, at any offset and of any size. The length moves when all of it has succeeded. |
-| `read(file, offset, size)` | Submits a read, which stops at the length that the file has now. Its whole result is held in memory, holes included. |
+| `read(file, offset, size)` | Submits a read, which stops at the length that the file has now. Its whole result is held in memory, holes included. If that would be more than 2^30 bytes, it's refused with `too_large`, after any other refusal. The limit is for each read, so several need that much memory each. |
 | `sync()` | Submits a sync, which makes durable all that has already ended. |
 | `poll()`, `wait()` | Pass on the device's completions, and return a request's outcome. `poll` never waits. Held requests only move on during these calls. |
 | `files()`, `damaged_files()`, `length(file)`, `extents(file)`, `free_blocks()` | Say how things stand. |
@@ -77,6 +77,7 @@ These hold for every call that returns, in any order of completions and failures
 - A block is unwritten when a write or a reservation gives it to a file. While a volume is mounted, a block becomes written exactly when the device reports success for a write of that whole block.
 - Reads and writes only read blocks from the device that are written and are their own file's.
 - Each byte that a write sends is the caller's, if the write covers it. Otherwise it's zero in an unwritten block, and in a written one it's what the device returned for that place.
+- A read of an existing file, with no negative offset or size, is accepted exactly if its result would be at most 2^30 bytes.
 - A read's result has the size that was asked for, up to the file's length. Each byte is one that the device returned for that place, or else zero. That a read's pieces cover all of its range, so that it gives no zeros in place of data, is only tested.
 
 **Order**
@@ -110,7 +111,7 @@ The claims are beside the code, and their lemmas are in core/proofs/. `stet prov
 - **That every request ends,** and that `poll` and `wait` pass on each completion and outcome. No loop is proved to end, and no call is proved not to panic.
 - **Where extents are placed,** and so how few a file ends up with.
 
-tests/workload.tests runs random reads, writes, reservations, removals and syncs on disks of eight shapes, with blocks of 64 to 4096 bytes. Commands finish in any order, fail and tear into any mix of old and new bytes, and the power fails at any point, including during a mount or a format. It checks every byte that's read, every length and every `no_space` against a plain file. It also stalls one write, and checks that every request that shares no block with it still ends. tests/long_log.tests mounts and wipes logs of up to 601 blocks, which take several commands. tests/retries.tests fails each command of a mount or a format up to five times, and compares it with one that met no failure. tests/damage.tests makes any of the files' blocks stay bad, through several crashes, and checks just which files are damaged and what each one shows. tests/few_extents.tests fills large files in any order, alone or among hundreds of small ones, and counts their extents.
+tests/workload.tests runs random reads, writes, reservations, removals and syncs on disks of eight shapes, with blocks of 64 to 4096 bytes. Commands finish in any order, fail and tear into any mix of old and new bytes, and the power fails at any point, including during a mount or a format. It checks every byte that's read, every length and every `no_space` against a plain file. It also stalls one write, and checks that every request that shares no block with it still ends. tests/long_log.tests mounts and wipes logs of up to 601 blocks, which take several commands. tests/retries.tests fails each command of a mount or a format up to five times, and compares it with one that met no failure. tests/damage.tests makes any of the files' blocks stay bad, through several crashes, and checks just which files are damaged and what each one shows. tests/few_extents.tests fills large files in any order, alone or among hundreds of small ones, and counts their extents. test/largest_read.stet makes a read of 2^30 bytes.
 
 ## What's checked at run time
 Indexes and sums panic if they're out of range. So does a reply to a read or a write that's of the wrong kind or size, or that has an unknown tag, and a commit that wouldn't fit in its half of the log. A sync, a format or a mount takes a reply of the wrong kind as a failure, and a mount panics at a read of the wrong size.

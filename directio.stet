@@ -38,6 +38,8 @@ claim never uses Catalog.release except [Journal.complete, startup.mount]
 // A length only moves when a request ends, or a mount replays it.
 claim never uses Catalog.lengthen except [Transfers.finish_request, startup.mount]
 
+const max_read_size = 1 << 30
+
 // A file is named by a number that its creator chooses.
 pub type FileId = catalog.FileId
 pub type Refusal = catalog.Refusal
@@ -164,10 +166,16 @@ pub fn Volume.write(edit self, file: FileId, offset: Int, take bytes: List<u8>) 
 }
 
 // Submits a read, which stops at the length that the file has now. Within that length, it sees
-// every write that was submitted before it, and none that's submitted after it.
+// every write that was submitted before it, and none that's submitted after it. It's
+// refused if it would give more than 2^30 bytes, holes included.
 pub fn Volume.read(edit self, file: FileId, offset: Int, size: Int) -> RequestId fails Refusal
     uses Device {
-  claim succeeds == (offset >= 0 and size >= 0 and (old @catalog).length(file) is not none)
+  claim if offset >= 0 and size >= 0 and (old @catalog).length(file) is some(length) {
+    if min(offset + size, length) - offset <= 1 << 30 { succeeds } else { fails :too_large }
+  } else {
+    fails :out_of_range or fails :no_such_file
+  }
+
   claim before Transfers.read(_, access, _) {
     (old @catalog).length(file) is some(length)
       and access.id == old @next_request
@@ -179,9 +187,10 @@ pub fn Volume.read(edit self, file: FileId, offset: Int, size: Int) -> RequestId
   claim if succeeds { Transfers.read called and result == old @next_request }
 
   if offset < 0 or size < 0 { fail :out_of_range }
-  available = max(0, @length(file) - offset)
+  result_size = min(size, max(0, @length(file) - offset))
+  if result_size > max_read_size { fail :too_large }
   id = @new_request()
-  access = Access { id, file, start: offset, end: offset + min(size, available) }
+  access = Access { id, file, start: offset, end: offset + result_size }
   @transfers.read(access, edit @catalog)
   id
 }

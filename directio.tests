@@ -225,7 +225,16 @@ test "a read of more than 2^30 bytes is refused, even if it's all holes" with De
   var volume = with_one_file()
   _ = volume.write(1, (1 << 56) - 1, ['x'])
   expect volume.drain() == [:written]
-  expect volume.read(1, 0, 1 << 56) fails Refusal(_)
-  expect volume.read(1, 0, (1 << 30) + 1) fails Refusal(_)
+  expect volume.read(1, 0, 1 << 56) fails :too_large
+  expect volume.read(1, 0, (1 << 30) + 1) fails :too_large
+  expect volume.read(1, (1 << 56) - (1 << 30) - 1, Int.max_value()) fails :too_large
+  expect volume.read(1, -1, 1 << 56) fails :out_of_range
   expect volume.drain() == []
+}
+
+test "a read's size only counts up to the file's length" with Device = new_disk() {
+  var volume = with_one_file()
+  _ = volume.write(1, 0, copy "hello".bytes)
+  expect volume.read_text(1, 0, 1 << 56) == "hello"
+  expect volume.read(9, 0, 1 << 56) fails :no_such_file
 }

@@ -31,6 +31,7 @@ pub table Refusal | message: Str {
   no_space        | "the device hasn't enough free blocks"
   out_of_range    | "offsets and sizes can't be negative, and a file ends by 2^56 bytes"
   damaged_file    | "the mount couldn't check or clear the file's last block, so the file can't grow"
+  too_large       | "a read can't give more than 2^30 bytes"
 }
 
 Refusal is Shown {
