@@ -49,7 +49,7 @@ For a longer tour, which draws the extents as they split and merge, run `stet ru
 | `poll()`, `wait()` | Pass on the device's completions, and return a request's outcome. `poll` never waits. Held requests only move on during these calls. |
 | `files()`, `damaged_files()`, `length(file)`, `extents(file)`, `free_blocks()` | Say how things stand. |
 
-`SimDisk` reorders commands, fails them at its `failure_rate`, tears writes and loses power. With `in_flight` and `finish`, you choose the order yourself. For another device, provide the port in device.stet, whose comment says what the volume relies on. The volume doesn't defend against a device that damages what it has flushed: a damaged log can lose synced changes without warning, and show one file's bytes in another.
+`SimDisk` reorders commands, fails them at its `failure_rate`, tears writes and loses power. With `in_flight` and `finish`, you choose the order yourself. For another device, provide the port in device.stet, whose comment says what the volume relies on. A device that silently changes what it has flushed is outside what the package promises: a changed log can lose synced changes without warning, and show one file's bytes in another.
 
 ## When commands fail
 A mount or a format tries a failed command again, up to five tries in all. If all five fail, it fails with `device_failed`, unless the command was for a file's block. Reads, writes and syncs don't retry: they end as `failed`, and you can submit them again.
