@@ -98,6 +98,10 @@ pub fn Volume.format(max_files: u32 = 1024) -> Volume fails StartError | Interru
 // device, and waits for it. A file whose last block keeps failing doesn't stop it, but is listed by
 // `damaged_files`.
 pub fn Volume.mount() -> Volume fails StartError | Interrupted uses Device {
+  claim if succeeds {
+    last startup.mount returned started and identical(result.damaged, started.damaged)
+  }
+
   Volume.of(startup.mount())
 }
 
@@ -226,7 +230,11 @@ pub fn Volume.files(self) -> List<FileId> { @catalog.files.keys().sorted() }
 
 // Lists the files whose last block the mount had to read or write, and couldn't, in ascending
 // order.
-pub fn Volume.damaged_files(self) -> List<FileId> { @damaged.keys().sorted() }
+pub fn Volume.damaged_files(self) -> List<FileId> {
+  claim every file: FileId { result.has(file) == @damaged.has(file) }
+
+  @damaged.keys().sorted()
+}
 
 pub fn Volume.length(self, file: FileId) -> Int fails Refusal { @catalog.file(file).length }
 

@@ -187,6 +187,8 @@ fn zero_tail(file: File, layout: Layout) {
     }
   }
 
+  claim if fails StartError(_) { read_blocks failed _ or write_blocks failed _ }
+
   (last, used) = (file.length / layout.block_size, file.length % layout.block_size)
   placement = file.placement(last) else return
   if not placement.is_written { return }
@@ -208,6 +210,12 @@ fn start(layout: Layout, take catalog: Catalog, head: Head) -> Started {
     result.is_consistent()
       and result.layout == layout
       and identical(result.catalog.files, catalog.files)
+  }
+
+  // The journal is only told that a command is done once a wait for that one has succeeded.
+  claim before Journal.complete(_, _, _, _) {
+    wait_for_success.calls.size == Journal.complete.calls.size + 1
+      and last wait_for_success returned :done
   }
 
   var journal = Journal.new(layout, head), outcomes = Deque<Outcome>()
