@@ -5,12 +5,15 @@
 2. Writes that overlap take effect in the order that I submitted them, in whatever order the device finishes them.
 3. My write is never held back by a write that it shares no block with, not even by way of a third one.
 4. A write never changes a byte outside its own range, even if it covers only part of a block.
-5. A file's length moves only forward, and only to the end of a write that has wholly succeeded.
+5. A file's length moves forward only to the end of a write that has wholly succeeded, and back only by a truncate that has succeeded.
 6. What had finished when I asked for a sync is still there after a crash, if that sync succeeded.
 7. No block belongs to two files or gets lost, and extents that can be joined are joined.
 8. A mount that succeeds after failed commands leaves all that I had synced as safe from the next crash as one that met no failure.
 9. Trouble with one file's data blocks never keeps me from my other files.
 10. Bytes that lay beyond a file's length after a crash never show, however a mount's commands fail, and whatever writes, syncs and crashes follow.
+11. Bytes that a successful punch or truncate dropped never come back, however the file grows, nor after a crash once a later sync has succeeded.
+12. A block that I give back never shows my bytes in another file, or another file's bytes in mine, whenever the power fails.
+13. A punch never makes my write wait for a request that shares no block with my write.
 
 ## Other rules
 - A device that silently changes what it has flushed is outside what the package promises. README.md says what that can cost.
@@ -20,11 +23,17 @@
 - Reads take their turn on a block as writes do. So a write waits for an earlier read of its blocks, and so does another read.
 - A read doesn't see an append that's still in flight. It stops at the length that the file has when it's submitted, and within that length it sees every write that was submitted before it.
 - A call that's refused changes nothing. A write that needs more blocks than are free is refused whole.
-- The blocks that a failed write reserved stay with its file, and so do those that a mount finds beyond a file's length.
+- The blocks that a failed write reserved stay with its file, and so do those that a mount finds beyond a file's length. A punch or a truncate gives them back like any others.
 - An empty write succeeds, and doesn't move the length. Nor does reserving.
 - A crash may keep any part of an unsynced write within the recovered length, and none beyond it.
 - A file with a request in progress can't be removed. A removed file's blocks are free only after a later sync succeeds.
-- The volume keeps no list of bad blocks. A damaged file's blocks are reused like any others once it's removed.
+- The volume keeps no list of bad blocks. A damaged file's blocks are reused like any others once it's removed, or gives them back.
+- A punch zeroes its range and gives back the blocks that are wholly in it. It takes its turn on each block as a write does, and a block that a later write or reservation covers by then is cleared but kept.
+- A truncate sets the length, zeroes the rest of the block that it cuts, gives back all later blocks, and ends a file's damage. It doesn't wait in line: it and a request that touches its blocks refuse each other with `file_busy`.
+- If the device fails a punch or a truncate, each byte that it was to zero in a partly covered block is as before or zero. A failed punch still clears its whole blocks, and a failed truncate leaves the length and the blocks.
+- Blocks that are given back are free only after a later sync succeeds. Until then, a crash may undo any part of a punch or a truncate.
+- A request is in progress until it ends, whether or not its outcome has been collected. A punch or a truncate that needs no command and waits for nothing ends within its own call.
+- An empty range touches no block, so it's never refused with `file_busy`.
 - A sync that fails loses nothing, and can be tried again.
 - A file ends by 2^56 bytes. Blocks have at least 64 bytes, and a volume holds the `max_files` that it was formatted with, 1024 by default.
 - Mounting writes to the device. A device whose size has changed since it was formatted isn't mounted.
