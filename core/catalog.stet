@@ -3,7 +3,7 @@
 
 part proofs/catalog
 
-import ./records { ExtentRecord, Malformed, Record }
+import ./records { ExtentRecord, HoleRecord, Malformed, Record }
 import ./runs { Run, RunMap, is_tidy }
 import ./space { Space }
 import ./span { Span }
@@ -57,9 +57,9 @@ pub type Catalog {
   max_files: Int,
   changes: Changes = Changes {},
 
-  // The device blocks of removed files. Until the removal is durable, a crash could bring a file
-  // back, and it would then show the bytes of whichever file had been given its blocks. The oldest
-  // come first.
+  // The device blocks that were given back, or whose files were removed. Until that's durable, a
+  // crash could return them to their file, which would then show the bytes of whichever file had
+  // been given them. The oldest come first.
   pub readonly retired: List<Span> = [],
 }
   claim is_unshared(@files, @space.whole)
@@ -213,7 +213,42 @@ pub fn Catalog.remove(edit self, id: FileId) fails Refusal {
   @changes.note(:removal(id), @files.size)
 }
 
-// Frees the first few retired spans, once their files' removal is durable.
+// Makes these blocks a hole, and retires the device blocks that they had.
+pub fn Catalog.give_back(edit self, id: FileId, blocks: Span) {
+  claim @has_given_back(old self, id, blocks.start, blocks.end) and @has_same_lengths(old self)
+
+  // None is free yet.
+  claim identical(@space, old @space) and (old @retired).is_prefix_of(@retired)
+
+  var rest = blocks
+  while not rest.is_empty() {
+    invariant blocks.start <= rest.start and rest.end == blocks.end
+    invariant rest.start == blocks.start or rest.start <= blocks.end
+    invariant is_unshared(@files, @space.whole) and is_accounted(@files, @space, @retired)
+    invariant @has_given_back(old self, id, blocks.start, rest.start)
+    invariant @has_same_lengths(old self) and (old @retired).is_prefix_of(@retired)
+
+    part = @open_file(id).extents.first_part(rest)
+    if part.value is some(placement) {
+      clear_extent(edit @files, edit @changes, id, part.span)
+      @retired.push(part.span.shifted(placement.shift))
+    }
+
+    rest = rest.after(part.span)
+  }
+}
+
+// The file's blocks from `start` up to `end` are a hole, and every other block is as it was.
+pub spec fn Catalog.has_given_back(self, was: Catalog, id: FileId, start: Int, end: Int) -> Bool {
+  every other: FileId {
+    every block: Int {
+      @placement(other, block)
+        == if other == id and start <= block < end { none } else { was.placement(other, block) }
+    }
+  }
+}
+
+// Frees the first few retired spans, once it's durable that their files no longer have them.
 pub fn Catalog.release(edit self, count: Int) {
   require 0 <= count <= @retired.size
 
@@ -299,16 +334,18 @@ pub fn Catalog.mark_written(edit self, id: FileId, blocks: Span, shift: Int) {
   }
 }
 
-// These blocks now have this placement, and every other block is as it was.
-pub spec fn is_set(was: Files, now: Files, id: FileId, blocks: Span, placement: Placement) -> Bool {
+// These blocks now have this placement, or none, and every other block is as it was.
+pub spec fn is_set(
+  was: Files,
+  now: Files,
+  id: FileId,
+  blocks: Span,
+  placement: Placement?,
+) -> Bool {
   every other: FileId {
     every block: Int {
       placed(now, other, block)
-        == if other == id and blocks.has(block) {
-          some(placement)
-        } else {
-          placed(was, other, block)
-        }
+        == if other == id and blocks.has(block) { placement } else { placed(was, other, block) }
     }
   }
 }
@@ -376,6 +413,9 @@ pub spec fn Catalog.agrees_with(self, record: Record) -> Bool {
         and placement.is_written == extent.is_written
     }
     :removal(id) => not @files.has(id)
+    :hole(hole) => every block in hole.file_block..hole.file_block + hole.count {
+      @placement(hole.file, block) is none
+    }
   }
 }
 
@@ -408,6 +448,8 @@ pub fn Catalog.replay(edit self, record: Record) fails Malformed {
       :file(_, _) => @has_same_blocks(old self)
       :extent(extent) => @has_replayed(old self, extent, extent.count)
       :removal(id) => not @files.has(id)
+      :hole(hole) =>
+        @has_given_back(old self, hole.file, hole.file_block, hole.file_block + hole.count)
     }
   }
 
@@ -422,6 +464,11 @@ pub fn Catalog.replay(edit self, record: Record) fails Malformed {
     :extent(extent) => @replay_extent(extent)
     :removal(id) => {
       @remove(id) catch _ { fail Malformed {} }
+      @release(@retired.size)
+    }
+    :hole(hole) => {
+      if not @files.has(hole.file) { fail Malformed {} }
+      @give_back(hole.file, Span { start: hole.file_block, end: hole.file_block + hole.count })
       @release(@retired.size)
     }
   }
@@ -535,6 +582,27 @@ fn set_extent(
   extents.set(blocks, placement)
   changes.extent_count += extents.run_count
   changes.note(extent_record(id, blocks, placement), files.size)
+}
+
+fn clear_extent(edit files: Files, edit changes: Changes, id: FileId, blocks: Span) {
+  claim is_set(old files, files, id, blocks, none)
+  claim every other: FileId { files.get(other)?.length == (old files).get(other)?.length }
+
+  // The log is told just what was done.
+  claim Changes.note called
+  claim before Changes.note(_, record, _) {
+    record is :hole(hole)
+      and hole.file == id
+      and hole.file_block == blocks.start
+      and hole.count == blocks.end - blocks.start
+  }
+
+  edit extents = (files.get(id) else panic("the caller found the file")).extents
+  changes.extent_count -= extents.run_count
+  extents.clear(blocks)
+  changes.extent_count += extents.run_count
+  hole = HoleRecord { file: id, file_block: blocks.start, count: blocks.count() }
+  changes.note(:hole(hole), files.size)
 }
 
 fn Changes.note(edit self, change: Record, file_count: Int) {

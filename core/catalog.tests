@@ -47,6 +47,20 @@ test "files that are filled side by side, in any order, have one extent each" (s
   for _, file in catalog.files { expect file.extents.list().size == 1 }
 }
 
+test "blocks that are given back become a hole, and are only free once they're released" {
+  var catalog = catalog_of(10, 1)
+  catalog.reserve(0, span(0, 4))
+  catalog.reserve(0, span(6, 10))
+  catalog.mark_written(0, span(0, 3), 100)
+  catalog.give_back(0, span(2, 7))
+  expect catalog.picture(0) == "ww uuu" and catalog.space.free_count == 2
+  expect catalog.retired == [span(102, 103), span(103, 104), span(106, 107)]
+
+  catalog.give_back(0, span(0, max_length))
+  catalog.release(catalog.retired.size)
+  expect catalog.picture(0) == "" and catalog.space.free_count == 10
+}
+
 test "the length never moves back" {
   var catalog = catalog_of(1, 1)
   catalog.lengthen(0, 900)
@@ -77,9 +91,21 @@ test "a log that would share, move or invent a block or a file is refused" {
     extent(2, 0, 108, 1),
     Record.file(2, 0),
     Record.removal(2),
+    Record.hole(HoleRecord { file: 2, file_block: 0, count: 1 }),
   )
 
   expect catalog.replay(record) fails Malformed {}
+}
+
+test "a replayed hole frees its blocks for the records that follow" {
+  var catalog = catalog_of(4, 2), replayed = catalog_of(4, 2)
+  _ = catalog.take_changes()
+  catalog.reserve(0, span(0, 4))
+  catalog.give_back(0, span(1, 3))
+  catalog.release(1)
+  catalog.reserve(1, span(7, 9))
+  for record in (catalog.take_changes() else panic("they're few")) { replayed.replay(record) }
+  expect replayed.snapshot() == catalog.snapshot() and replayed.picture(1) == "uu"
 }
 
 test "changes are kept until a snapshot would be shorter" {

@@ -120,8 +120,8 @@ pub fn Journal.complete(
   claim (old @commit) is some(commit)
     and @head == if reply is :done and commit.is_at_last_flush() { commit.head } else { old @head }
 
-  // A removed file's blocks are freed only once a commit's last flush has succeeded, and only if
-  // it was removed before that commit began.
+  // Blocks are freed only once a commit's last flush has succeeded, and only if they were retired
+  // before that commit began.
   claim before Catalog.release(_, count) {
     reply is :done
       and (old @commit) is some(commit)

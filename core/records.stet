@@ -15,8 +15,11 @@ pub data ExtentRecord {
   is_written: Bool,
 }
 
+// Blocks that a file has given back.
+pub data HoleRecord { file: u32, file_block: Size, count: Size }
+
 // `file` gives a file's length, and creates it if need be.
-pub type Record = file(u32, Size) | extent(ExtentRecord) | removal(u32)
+pub type Record = file(u32, Size) | extent(ExtentRecord) | removal(u32) | hole(HoleRecord)
 
 // How far one half of the log has been written or read.
 pub data Position { generation: u64, blocks_used: Int = 0, checksum: u64 = 0 }
@@ -94,6 +97,7 @@ fn encode(record: Record) -> [u8; record_size] {
   (kind, file, first, second, third) = match record {
     :file(file, length) => (1, file, length, 0, 0)
     :removal(file) => (4, file, 0, 0, 0)
+    :hole(hole) => (5, hole.file, hole.file_block, 0, hole.count)
     :extent(extent) => (
       if extent.is_written { 3 } else { 2 },
       extent.file,
@@ -127,6 +131,7 @@ fn decode(bytes: [u8]) -> Record? {
       is_written: kind == 3,
     })
     4 => :removal(file)
+    5 => :hole(HoleRecord { file, file_block: first, count: try Size.of(bytes.load_le64(24)) })
     else => none
   }
 }
