@@ -121,7 +121,13 @@ pub fn Volume.remove(edit self, file: FileId) fails Refusal {
 // They read as zeros, and the file's length doesn't change.
 pub fn Volume.reserve(edit self, file: FileId, offset: Int, size: Int) fails Refusal {
   claim if succeeds {
-    @transfers.has_no_holes(@catalog, Access { id: 0, file, start: offset, end: offset + size })
+    @transfers.has_no_holes(@catalog, Access {
+      id: 0,
+      kind: :write,
+      file,
+      start: offset,
+      end: offset + size,
+    })
   }
 
   check_range(offset, size)
@@ -137,8 +143,13 @@ pub fn Volume.reserve(edit self, file: FileId, offset: Int, size: Int) fails Ref
 pub fn Volume.write(edit self, file: FileId, offset: Int, take bytes: List<u8>) -> RequestId
     fails Refusal uses Device {
   claim before Transfers.write(_, access, given, _) {
-    access == Access { id: old @next_request, file, start: offset, end: offset + bytes.size }
-      and given == bytes
+    access == Access {
+      id: old @next_request,
+      kind: :write,
+      file,
+      start: offset,
+      end: offset + bytes.size,
+    } and given == bytes
   }
 
   claim if succeeds { Transfers.write called and result == old @next_request }
@@ -164,7 +175,7 @@ pub fn Volume.write(edit self, file: FileId, offset: Int, take bytes: List<u8>) 
 
   @reserve(file, offset, bytes.size)
   id = @new_request()
-  access = Access { id, file, start: offset, end: offset + bytes.size }
+  access = Access { id, kind: :write, file, start: offset, end: offset + bytes.size }
   @transfers.write(access, bytes, edit @catalog)
   id
 }
@@ -194,7 +205,7 @@ pub fn Volume.read(edit self, file: FileId, offset: Int, size: Int) -> RequestId
   result_size = min(size, max(0, @length(file) - offset))
   if result_size > max_read_size { fail :too_large }
   id = @new_request()
-  access = Access { id, file, start: offset, end: offset + result_size }
+  access = Access { id, kind: :read, file, start: offset, end: offset + result_size }
   @transfers.read(access, edit @catalog)
   id
 }

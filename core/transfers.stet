@@ -13,12 +13,13 @@ import ./outcome { Ending, Outcome, RequestId }
 import ./slab { Slab }
 import ./span { Span, covering }
 
+pub type Kind = read | write
+
 // A request for the bytes from `start` up to `end`.
-pub data Access { id: RequestId, file: FileId, start: Int, end: Int }
+pub data Access { id: RequestId, kind: Kind, file: FileId, start: Int, end: Int }
 
 type Request {
   access: Access,
-  is_write: Bool,
   pieces_left: Int = 0,
   has_failed: Bool = false,
 
@@ -33,7 +34,7 @@ type Request {
   // What the device has returned for a read.
   fetched: ProofOnly<List<Fetched>> = proof_only([]),
 }
-  claim @is_write or is_gathered(@bytes, @access, @fetched)
+  claim @access.kind is not :read or is_gathered(@bytes, @access, @fetched)
 
 // Some blocks' bytes, which start at the byte `low` of the file.
 data Fetched { low: Int, bytes: List<u8> }
@@ -54,9 +55,12 @@ spec fn fetched_byte(fetched: [Fetched], at: Int) -> u8 {
 type Piece {
   request: Int,
   blocks: Span,
-  shift: Int,
   commands_left: Int = 0,
   has_failed: Bool = false,
+
+  // Where its blocks are on the device, if it's going to store them. Any other piece looks that up
+  // when its turn comes.
+  shift: Int? = none,
 
   // A write's whole blocks, and how many bytes at each end of them aren't its own.
   bytes: List<u8> = [],
@@ -161,19 +165,19 @@ pub fn Transfers.new(block_size: Int) -> Transfers {
 // Submits a write, whose blocks have been reserved.
 pub fn Transfers.write(edit self, access: Access, take bytes: List<u8>, edit catalog: Catalog) {
   require bytes.size == access.end - access.start
-  proved require @has_no_holes(catalog, access)
+  proved require access.kind is :write, @has_no_holes(catalog, access)
   proved require @is_at_rest(catalog), @newest < access.id
 
   claim @is_at_rest(catalog) and @newest == access.id
   claim catalog.has_only_lengthened(old catalog)
 
   spec given = bytes
-  @submit(Request { access, is_write: true, bytes, given: proof_only(given) }, edit catalog)
+  @submit(Request { access, bytes, given: proof_only(given) }, edit catalog)
 }
 
 pub fn Transfers.read(edit self, access: Access, edit catalog: Catalog) {
   require access.start <= access.end
-  proved require @is_at_rest(catalog), @newest < access.id
+  proved require access.kind is :read, @is_at_rest(catalog), @newest < access.id
 
   // The whole result is held in memory, and its holes cost as much as its data.
   proved require access.end - access.start <= 1 << 30
@@ -181,7 +185,7 @@ pub fn Transfers.read(edit self, access: Access, edit catalog: Catalog) {
   claim @is_at_rest(catalog) and @newest == access.id
   claim catalog.has_only_lengthened(old catalog)
 
-  @submit(Request { access, is_write: false }, edit catalog)
+  @submit(Request { access }, edit catalog)
 }
 
 // Removes a file from the catalog, unless it has a request in progress.
@@ -212,7 +216,7 @@ pub fn Transfers.complete(edit self, tag: Int, take reply: Reply, edit catalog: 
   piece = @pieces.at(slot)
   proof back_in_flight(self, catalog, slot)
   if piece.commands_left > 0 { return }
-  if purpose is :fetch(_) and @requests.at(piece.request).is_write and not piece.has_failed {
+  if purpose is :fetch(_) and piece.shift is not none and not piece.has_failed {
     @start_store(slot, proof_only(catalog))
   } else {
     @finish_piece(slot, edit catalog)
@@ -244,7 +248,7 @@ fn Transfers.take_reply(edit self, tag: Int, take reply: Reply, edit catalog: Ca
   claim @is_sound(catalog, result.piece) and @sees_to_edges(catalog, result.piece)
   claim @has_no_idle_request(none)
   claim @pieces.get(result.piece) is some(piece)
-    and if @is_write(result.piece) { piece.is_sent == (result.purpose is :store) }
+    and if @is_storer(result.piece) { piece.is_sent == (result.purpose is :store) }
   claim (old self).marks_only_stored(old catalog, catalog, tag, reply)
   claim catalog.has_same_lengths(old catalog)
 
@@ -271,7 +275,7 @@ fn Transfers.take_reply(edit self, tag: Int, take reply: Reply, edit catalog: Ca
       and stored.size == (blocks.end - blocks.start) * old @block_size
   }
 
-  claim if reply is :bytes(_) and not @is_write(result.piece) { Request.gather called }
+  claim if reply is :bytes(_) and not @is_storer(result.piece) { Request.gather called }
 
   // A write's edge is only kept from the device's reply for that block.
   claim before Piece.keep_edges(_, block, stored, _) {
@@ -288,14 +292,14 @@ fn Transfers.take_reply(edit self, tag: Int, take reply: Reply, edit catalog: Ca
   match (command.purpose, take reply) {
     (_, :failed) => piece.has_failed = true
     (:fetch(blocks), :bytes(stored))
-      if stored.size == blocks.count() * @block_size => if request.is_write {
+      if stored.size == blocks.count() * @block_size => if piece.shift is not none {
         prove catalog.is_written(request.access.file, blocks.start)
         piece.keep_edges(blocks.start, stored, proof_only(request))
       } else {
         request.gather(blocks.start * @block_size, stored)
       }
     (:store, :done) => {
-      catalog.mark_written(request.access.file, piece.blocks, piece.shift)
+      catalog.mark_written(request.access.file, piece.blocks, piece.store_shift())
       request.stored = proof_only(request.stored + [piece.blocks])
     }
     else => panic("the device's reply doesn't suit its command")
@@ -308,7 +312,7 @@ fn Transfers.take_reply(edit self, tag: Int, take reply: Reply, edit catalog: Ca
 fn Transfers.submit(edit self, take request: Request, edit catalog: Catalog) {
   proved require @is_at_rest(catalog), @newest < request.access.id, request.pieces_left == 0
   proved require request.cut.size == 0
-  proved require if request.is_write {
+  proved require if request.access.kind is :write {
     request.has_its_bytes() and @has_no_holes(catalog, request.access)
   }
 
@@ -316,7 +320,6 @@ fn Transfers.submit(edit self, take request: Request, edit catalog: Catalog) {
   claim catalog.has_only_lengthened(old catalog)
 
   access = request.access
-  spec is_write = request.is_write
   @newest = proof_only(access.id)
   slot = @requests.add(request)
   if access.start < access.end {
@@ -325,8 +328,7 @@ fn Transfers.submit(edit self, take request: Request, edit catalog: Catalog) {
       invariant @is_lining_up(catalog, slot, access, rest.start)
       invariant every block in rest.start..rest.end { access.touches(block, @block_size) }
       invariant access.end <= rest.end * @block_size
-      invariant if is_write { @has_no_holes(catalog, access) }
-      invariant @requests.get(slot)?.is_write == is_write
+      invariant if access.kind is :write { @has_no_holes(catalog, access) }
 
       // Only a read meets holes. Every earlier write has reserved its blocks, so a hole is zeros.
       (blocks, maybe_shift) = catalog.open_file(access.file).first_stretch(rest)
@@ -338,7 +340,7 @@ fn Transfers.submit(edit self, take request: Request, edit catalog: Catalog) {
     }
   }
 
-  if @requests.at(slot).is_write { @requests.at(slot).bytes = [] }
+  if access.kind is :write { @requests.at(slot).bytes = [] }
   if @requests.at(slot).pieces_left == 0 { @finish_request(slot, edit catalog) }
   @start_ready(edit catalog)
 }
@@ -357,16 +359,14 @@ fn Transfers.line_up(
   proved require every block in blocks.start..blocks.end { access.touches(block, @block_size) }
 
   claim @is_lining_up(catalog, request_slot, access, blocks.end)
-  claim @requests.get(request_slot)?.is_write == (old @requests).get(request_slot)?.is_write
 
   var rest = blocks
   while not rest.is_empty() {
     invariant blocks.start <= rest.start <= rest.end == blocks.end
     invariant @is_lining_up(catalog, request_slot, access, rest.start)
-    invariant @requests.get(request_slot)?.is_write == (old @requests).get(request_slot)?.is_write
 
     edit request = @requests.at(request_slot)
-    slot = @pieces.add(Piece { request: request_slot, blocks: rest, shift })
+    slot = @pieces.add(Piece { request: request_slot, blocks: rest })
     edit piece = @pieces.at(slot)
     piece.blocks = @line.join(slot, Ticket {
       request: request.access.id,
@@ -376,7 +376,11 @@ fn Transfers.line_up(
 
     prove access.touches(piece.blocks.start, @block_size),
       access.touches(piece.blocks.end - 1, @block_size)
-    if request.is_write { request.share_bytes(edit piece, @block_size) }
+    if request.access.kind is :write {
+      piece.shift = shift
+      request.share_bytes(edit piece, @block_size)
+    }
+
     request.pieces_left += 1
     request.cut = proof_only(request.cut + [piece.blocks])
     rest = rest.after(piece.blocks)
@@ -394,7 +398,7 @@ fn Transfers.start_ready(edit self, edit catalog: Catalog) {
     invariant @is_sound(catalog, none) and @has_no_idle_request(none)
 
     request = @pieces.at(slot).request
-    if @requests.at(request).is_write {
+    if @requests.at(request).access.kind is :write {
       @fetch_edges(slot, catalog)
       if @pieces.at(slot).commands_left == 0 { @start_store(slot, proof_only(catalog)) }
     } else {
@@ -407,7 +411,7 @@ fn Transfers.start_ready(edit self, edit catalog: Catalog) {
 
 // An edge in an unwritten block keeps the zeros that it was padded with.
 fn Transfers.fetch_edges(edit self, slot: Int, catalog: Catalog) {
-  proved require @is_sound(catalog, slot), @is_write(slot), @is_unsent(slot)
+  proved require @is_sound(catalog, slot), @is_storer(slot), @is_unsent(slot)
 
   claim @is_sound(catalog, slot) and @has_same_job(old self, slot) and @sees_to_edges(catalog, slot)
 
@@ -416,21 +420,22 @@ fn Transfers.fetch_edges(edit self, slot: Int, catalog: Catalog) {
   (first, last) = (piece.blocks.start, piece.blocks.end - 1)
   keeps_front = piece.front > 0 and file.is_written(first)
   keeps_back = piece.back > 0 and file.is_written(last)
+  shift = piece.store_shift()
   if keeps_front {
-    @start_fetch(slot, Span { start: first, end: first + 1 }, proof_only(catalog))
+    @start_fetch(slot, Span { start: first, end: first + 1 }, shift, proof_only(catalog))
   }
 
   if keeps_back and not (keeps_front and first == last) {
-    @start_fetch(slot, Span { start: last, end: last + 1 }, proof_only(catalog))
+    @start_fetch(slot, Span { start: last, end: last + 1 }, shift, proof_only(catalog))
   }
 }
 
 fn Transfers.fetch_written(edit self, slot: Int, catalog: Catalog) {
   spec blocks = (old self).blocks_of(slot)
 
-  proved require @is_sound(catalog, slot), not @is_write(slot)
+  proved require @is_sound(catalog, slot), @is_read(slot)
 
-  claim @is_sound(catalog, slot) and not @is_write(slot)
+  claim @is_sound(catalog, slot) and @has_same_job(old self, slot)
 
   // A read misses no written block.
   claim every block in blocks.start..blocks.end {
@@ -452,7 +457,7 @@ fn Transfers.fetch_written(edit self, slot: Int, catalog: Catalog) {
     }
 
     if part.value is some(placement) and placement.is_written {
-      @start_fetch(slot, part.span, proof_only(catalog))
+      @start_fetch(slot, part.span, placement.shift, proof_only(catalog))
     }
 
     rest = rest.after(part.span)
@@ -460,8 +465,15 @@ fn Transfers.fetch_written(edit self, slot: Int, catalog: Catalog) {
 }
 
 // This is the only way that a file's blocks are read once a volume is mounted.
-fn Transfers.start_fetch(edit self, slot: Int, blocks: Span, catalog: ProofOnly<Catalog>) {
+fn Transfers.start_fetch(
+  edit self,
+  slot: Int,
+  blocks: Span,
+  shift: Int,
+  catalog: ProofOnly<Catalog>,
+) {
   proved require @is_sound(catalog, slot), @may_fetch(catalog, slot, blocks)
+  proved require catalog.has_blocks(@file_of(slot), blocks, shift)
 
   // It's this piece's turn, and the device only reads blocks that are written and are its file's.
   claim before Device.start_read(_, first, count) {
@@ -487,12 +499,12 @@ fn Transfers.start_fetch(edit self, slot: Int, blocks: Span, catalog: ProofOnly<
 
   tag = @new_tag(slot, :fetch(blocks))
   proof piece_changed(old self, self, catalog, catalog, slot, slot)
-  Device.start_read(tag, blocks.start + @pieces.at(slot).shift, blocks.count())
+  Device.start_read(tag, blocks.start + shift, blocks.count())
 }
 
 // This is the only way that a file's blocks are written once a volume is mounted.
 fn Transfers.start_store(edit self, slot: Int, catalog: ProofOnly<Catalog>) {
-  proved require @is_sound(catalog, slot), @is_write(slot), @sees_to_edges(catalog, slot)
+  proved require @is_sound(catalog, slot), @is_storer(slot), @sees_to_edges(catalog, slot)
   proved require @pieces.get(slot) is some(piece)
     and piece.commands_left == 0
     and not piece.is_sent
@@ -532,7 +544,7 @@ fn Transfers.start_store(edit self, slot: Int, catalog: ProofOnly<Catalog>) {
   tag = @new_tag(slot, :store)
   edit piece = @pieces.at(slot)
   piece.is_sent = proof_only(true)
-  Device.start_write(tag, piece.blocks.start + piece.shift, piece.bytes.take())
+  Device.start_write(tag, piece.blocks.start + piece.store_shift(), piece.bytes.take())
   proof piece_changed(old self, self, catalog, catalog, slot, slot)
 }
 
@@ -563,7 +575,7 @@ fn Transfers.finish_piece(edit self, slot: Int, edit catalog: Catalog) {
     @pieces.get(slot)?.commands_left == 0
   proved require @pieces.get(slot) is some(piece)
     and @requests.get(piece.request) is some(request)
-    and (not request.is_write or piece.has_failed or request.stored.has(piece.blocks))
+    and (piece.shift is none or piece.has_failed or request.stored.has(piece.blocks))
 
   claim @is_sound(catalog, none) and @has_no_idle_request(none)
   claim catalog.has_only_lengthened(old catalog)
@@ -605,7 +617,7 @@ fn Transfers.finish_request(edit self, slot: Int, edit catalog: Catalog) {
   access = request.access
   ending: Ending = if request.has_failed {
     :failed
-  } else if request.is_write {
+  } else if access.kind is :write {
     if access.start < access.end { catalog.lengthen(access.file, access.end) }
     :written
   } else {
@@ -630,8 +642,8 @@ spec fn Request.has_right_outcome(
   has_written = outcome.ending is :written and @access.start < @access.end
   outcome.request == @access.id
     and (outcome.ending is :failed) == @has_failed
-    and (outcome.ending is :written) == (@is_write and not @has_failed)
-    and (outcome.ending is :bytes(_)) == (not @is_write and not @has_failed)
+    and (outcome.ending is :written) == (@access.kind is not :read and not @has_failed)
+    and (outcome.ending is :bytes(_)) == (@access.kind is :read and not @has_failed)
     and (outcome.ending is not :bytes(bytes)
       or (bytes.size == @access.end - @access.start
         and every i, byte in bytes { byte == fetched_byte(@fetched, @access.start + i) }))
@@ -649,7 +661,10 @@ spec fn Request.has_right_outcome(
 
 // Gives a piece its share of a write's bytes. If that's all of them, they aren't copied.
 fn Request.share_bytes(edit self, edit piece: Piece, block_size: Int) {
-  proved require @is_write, @has_its_bytes(), block_size > 0, piece.blocks.start < piece.blocks.end
+  proved require @access.kind is :write,
+    @has_its_bytes(),
+    block_size > 0,
+    piece.blocks.start < piece.blocks.end
   proved require @access.start < @access.end, piece.read_first is none, piece.read_last is none
   proved require @access.touches(piece.blocks.start, block_size),
     @access.touches(piece.blocks.end - 1, block_size)
@@ -685,6 +700,8 @@ fn Request.gather(edit self, low: Int, take stored: List<u8>) {
   @bytes.grow_to(@access.end - @access.start, 0)
   @bytes[start - @access.start..end - @access.start].copy_from(stored[start - low..end - low])
 }
+
+fn Piece.store_shift(self) -> Int { @shift else panic("the piece stores its blocks") }
 
 fn Piece.keep_edges(edit self, block: Int, stored: [u8], request: ProofOnly<Request>) {
   claim @read_first == if block == @blocks.start { some(stored) } else { old @read_first }

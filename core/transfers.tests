@@ -13,18 +13,18 @@ fn Rig.new() -> Rig {
   Rig { disk, catalog, transfers: Transfers.new(4) }
 }
 
-fn Rig.access(edit self, start: Int, size: Int) -> Access {
+fn Rig.access(edit self, kind: Kind, start: Int, size: Int) -> Access {
   @next_id += 1
-  Access { id: @next_id, file: 0, start, end: start + size }
+  Access { id: @next_id, kind, file: 0, start, end: start + size }
 }
 
 fn Rig.write(edit self, start: Int, text: Str) {
-  access = @access(start, text.size)
+  access = @access(:write, start, text.size)
   with Device = edit @disk { @transfers.write(access, copy text.bytes, edit @catalog) }
 }
 
 fn Rig.read(edit self, start: Int, size: Int) {
-  access = @access(start, size)
+  access = @access(:read, start, size)
   with Device = edit @disk { @transfers.read(access, edit @catalog) }
 }
 

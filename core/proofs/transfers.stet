@@ -28,10 +28,12 @@ spec fn Transfers.is_piece_sound(self, catalog: Catalog, slot: Int) -> Bool {
   request = @requests.get(piece.request) else return false
   @line.ticket(slot)
       == Ticket { request: request.access.id, file: request.access.file, blocks: piece.blocks }
-    and catalog.has_blocks(request.access.file, piece.blocks, piece.shift)
+    and (piece.shift is not none) == (request.access.kind is :write)
+    and (piece.shift is not some(shift)
+      or catalog.has_blocks(request.access.file, piece.blocks, shift))
     and request.access.touches(piece.blocks.start, @block_size)
     and request.access.touches(piece.blocks.end - 1, @block_size)
-    and (not request.is_write or piece.is_sent or piece.is_filled(request, @block_size))
+    and (piece.shift is none or piece.is_sent or piece.is_filled(request, @block_size))
     and (piece.read_first is none or catalog.is_written(request.access.file, piece.blocks.start))
     and (piece.read_last is none or catalog.is_written(request.access.file, piece.blocks.end - 1))
     and (@line.has_turn(slot) or @is_unsent(slot))
@@ -72,8 +74,8 @@ spec fn Transfers.is_lining_up(
     and access.id == @newest
     and access.start < access.end
     and @requests.get(slot) is some(request)
-    and (not request.is_write or request.has_its_bytes() or access.end <= next * @block_size)
-    and (not request.is_write or every block: Int {
+    and (access.kind is not :write or request.has_its_bytes() or access.end <= next * @block_size)
+    and (access.kind is not :write or every block: Int {
       if block < next and access.touches(block, @block_size) {
         request.cut.any(span => span.has(block))
       }
@@ -88,7 +90,7 @@ spec fn Transfers.is_lining_up(
 spec fn Transfers.is_command_sound(self, catalog: Catalog, command: Command) -> Bool {
   match command.purpose {
     :fetch(blocks) => @may_fetch(catalog, command.piece, blocks)
-    :store => @is_write(command.piece) and @pieces.get(command.piece)?.is_sent == true
+    :store => @is_storer(command.piece) and @pieces.get(command.piece)?.is_sent == true
   }
 }
 
@@ -97,7 +99,8 @@ spec fn Transfers.may_fetch(self, catalog: Catalog, slot: Int, blocks: Span) -> 
   @pieces.get(slot) is some(piece)
     and blocks.start < blocks.end
     and blocks.is_within(piece.blocks)
-    and (not @is_write(slot) or (blocks.end == blocks.start + 1 and not piece.is_sent))
+    and (@is_read(slot)
+      or (@is_storer(slot) and blocks.end == blocks.start + 1 and not piece.is_sent))
     and every block in blocks.start..blocks.end { catalog.is_written(@file_of(slot), block) }
 }
 
@@ -118,10 +121,13 @@ pub spec fn Transfers.is_storing(self, tag: Int, id: FileId, block: Int) -> Bool
     and @blocks_of(command.piece).has(block)
 }
 
-spec fn Transfers.is_write(self, slot: Int) -> Bool {
-  @pieces.get(slot) is some(piece)
-    and @requests.get(piece.request) is some(request)
-    and request.is_write
+// The piece is going to store its blocks.
+spec fn Transfers.is_storer(self, slot: Int) -> Bool {
+  @pieces.get(slot) is some(piece) and piece.shift is not none
+}
+
+spec fn Transfers.is_read(self, slot: Int) -> Bool {
+  @access_of(slot) is some(access) and access.kind is :read
 }
 
 spec fn Transfers.file_of(self, slot: Int) -> FileId { @access_of(slot)?.file else 0 }
@@ -155,7 +161,7 @@ spec fn Request.has_its_bytes(self) -> Bool {
 // being read.
 spec fn Transfers.sees_to_edges(self, catalog: Catalog, slot: Int) -> Bool {
   piece = @pieces.get(slot) else return true
-  if not @is_write(slot) or piece.is_sent or piece.has_failed { return true }
+  if not @is_storer(slot) or piece.is_sent or piece.has_failed { return true }
 
   (first, last) = (piece.blocks.start, piece.blocks.end - 1)
   file = @file_of(slot)
@@ -313,7 +319,7 @@ proof fn piece_changed(
   }
 
   prove every other: Int {
-    now.is_write(other) == was.is_write(other) and now.file_of(other) == was.file_of(other)
+    now.is_storer(other) == was.is_storer(other) and now.file_of(other) == was.file_of(other)
   }
 
   prove every other: Int { now.is_piece_sound(catalog, other) } by {
@@ -342,7 +348,6 @@ spec fn is_same_request(now: Request?, was: Request?) -> Bool {
   a = now else return was is none
   b = was else return false
   a.access == b.access
-    and a.is_write == b.is_write
     and a.given == b.given
     and a.pieces_left == b.pieces_left
     and a.has_failed == b.has_failed
@@ -361,7 +366,9 @@ pub spec fn Transfers.has_no_holes(self, catalog: Catalog, access: Access) -> Bo
 // If this is a write, each of its blocks has been given to a piece.
 spec fn Request.is_wholly_cut(self, block_size: Int) -> Bool {
   every block: Int {
-    if @is_write and @access.start < @access.end and @access.touches(block, block_size) {
+    if @access.kind is :write
+        and @access.start < @access.end
+        and @access.touches(block, block_size) {
       @cut.any(span => span.has(block))
     }
   }
@@ -371,7 +378,9 @@ spec fn Request.is_wholly_cut(self, block_size: Int) -> Bool {
 spec fn is_no_piece_lost(requests: Slab<Request>, pieces: Slab<Piece>) -> Bool {
   opaque
   every slot: Int {
-    if requests.get(slot) is some(request) and request.is_write and not request.has_failed {
+    if requests.get(slot) is some(request)
+        and request.access.kind is :write
+        and not request.has_failed {
       every span in request.cut { request.stored.has(span) or is_pending(pieces, slot, span) }
     }
   }
@@ -388,7 +397,7 @@ proof fn none_is_left(transfers: Transfers, catalog: Catalog, slot: Int) {
 
   claim every piece in transfers.pieces.slots { piece?.request != slot }
   claim if transfers.requests.get(slot) is some(request)
-      and request.is_write
+      and request.access.kind is :write
       and not request.has_failed {
     every span in request.cut { request.stored.has(span) }
   }
