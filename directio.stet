@@ -1,7 +1,7 @@
 // Uncached file reads and writes, on a device that finishes its commands in any order.
 //
-// `write` and `read` submit a request and return its number at once. `poll` and `wait` pass the
-// device's completions to the volume, and return each request's outcome as it ends.
+// `write`, `read` and `punch` submit a request and return its number at once. `poll` and `wait`
+// pass the device's completions to the volume, and return each request's outcome as it ends.
 
 pub module
 
@@ -9,7 +9,6 @@ import ./core/catalog { Catalog }
 import ./core/journal { Journal }
 import ./core/outcome
 import ./core/startup { Started }
-import ./core/span { Span, covering }
 import ./core/transfers { Access, Transfers }
 import ./device { Completion, Device }
 
@@ -133,7 +132,7 @@ pub fn Volume.reserve(edit self, file: FileId, offset: Int, size: Int) fails Ref
   check_range(offset, size)
   _ = @catalog.file(file)
   if size > 0 {
-    @catalog.reserve(file, covering(offset, offset + size, @block_size))
+    @transfers.reserve(file, offset, offset + size, edit @catalog)
   }
 }
 
@@ -210,8 +209,25 @@ pub fn Volume.read(edit self, file: FileId, offset: Int, size: Int) -> RequestId
   id
 }
 
+// Submits a punch, which makes a range zeros and leaves the length alone. It takes its turn on each
+// block as a write does. The blocks that are wholly in the range are given back, unless a later
+// write or reservation covers them by then, and are free once a later sync succeeds. If it fails,
+// those are still cleared, and each of its other bytes is as before or zero.
+pub fn Volume.punch(edit self, file: FileId, offset: Int, size: Int) -> RequestId fails Refusal
+    uses Device {
+  check_range(offset, size)
+  _ = @catalog.file(file)
+  id = @new_request()
+  @transfers.punch(
+    Access { id, kind: :punch, file, start: offset, end: offset + size },
+    edit @catalog,
+  )
+  id
+}
+
 // Submits a sync. If it succeeds, all that had ended before this call will survive a crash: writes,
-// lengths, reservations and files. It doesn't wait for requests in progress, or they for it.
+// punches, lengths, reservations and files. It doesn't wait for requests in progress, or they for
+// it.
 pub fn Volume.sync(edit self) -> RequestId uses Device {
   id = @new_request()
   @journal.sync(id, edit @catalog)

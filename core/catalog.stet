@@ -474,34 +474,37 @@ pub fn Catalog.replay(edit self, record: Record) fails Malformed {
   }
 }
 
-// Marks a file's blocks as unwritten from this one on. They stay reserved.
-pub fn Catalog.unwrite_from(edit self, id: FileId, first: Int) {
-  claim @has_unwritten(old self, id, first, none) and @has_same_lengths(old self)
+// Marks any of these blocks that are written as unwritten. They stay reserved.
+pub fn Catalog.unwrite(edit self, id: FileId, blocks: Span) {
+  claim @has_unwritten(old self, id, blocks.start, blocks.end) and @has_same_lengths(old self)
 
-  var from = first
-  while @open_file(id).extents.at_or_after(from) is some(run) {
-    invariant first <= from
-      and @has_unwritten(old self, id, first, from)
-      and @has_same_lengths(old self)
+  var rest = blocks
+  while not rest.is_empty() {
+    invariant blocks.start <= rest.start and rest.end == blocks.end
+    invariant rest.start == blocks.start or rest.start <= blocks.end
+    invariant @has_unwritten(old self, id, blocks.start, rest.start) and @has_same_lengths(old self)
 
     spec before = @files
-    blocks = Span { ..run.span, start: max(from, run.span.start) }
-    prove every block in from..blocks.end {
-      placed(@files, id, block) == if block < blocks.start { none } else { some(run.value) }
+    part = @open_file(id).extents.first_part(rest)
+    prove every block in part.span.start..part.span.end { placed(@files, id, block) == part.value }
+    if part.value is some(placement) and placement.is_written {
+      set_extent(edit @files, edit @changes, id, part.span, Placement {
+        ..placement,
+        is_written: false,
+      })
+
+      proof nothing_moved(before, @files, @space, @retired)
     }
 
-    set_extent(edit @files, edit @changes, id, blocks, Placement { ..run.value, is_written: false })
-    proof nothing_moved(before, @files, @space, @retired)
-    from = blocks.end
+    rest = rest.after(part.span)
   }
 }
 
-// The file's blocks from `start` up to any `end` have become unwritten, and nothing else has
-// changed.
-pub spec fn Catalog.has_unwritten(self, was: Catalog, id: FileId, start: Int, end: Int?) -> Bool {
+// The file's blocks from `start` up to `end` have become unwritten, and nothing else has changed.
+pub spec fn Catalog.has_unwritten(self, was: Catalog, id: FileId, start: Int, end: Int) -> Bool {
   every other: FileId {
     every block: Int {
-      if other == id and start <= block and (end is not some(limit) or block < limit) {
+      if other == id and start <= block < end {
         @placement(id, block)?.shift == was.placement(id, block)?.shift
           and not @is_written(id, block)
       } else {

@@ -27,6 +27,16 @@ pub fn covering(start: Int, end: Int, block_size: Int) -> Span {
   Span { start: start / block_size, end: (end - 1) / block_size + 1 }
 }
 
+// The blocks that lie wholly beyond a length.
+pub fn beyond(length: Int, block_size: Int) -> Span {
+  require length >= 0, block_size > 0
+
+  claim every block: Int { (result.start <= block) == (length <= block * block_size) }
+  claim result.end == Int.max_value()
+
+  Span { start: length.ceil_div(block_size), end: Int.max_value() }
+}
+
 pub spec fn Span.has(self, block: Int) -> Bool { @start <= block < @end }
 
 pub spec fn Span.is_within(self, outer: Span) -> Bool {

@@ -7,7 +7,7 @@ import ./journal { Head, Journal }
 import ./layout { Layout }
 import ./outcome { Outcome }
 import ./records { Malformed, Position, Reader }
-import ./span { Span }
+import ./span { Span, beyond }
 
 // How many of the log's blocks go in one command.
 const batch = 256
@@ -83,7 +83,7 @@ pub fn mount() -> Started {
   for i, id in ids {
     invariant every done in ids[..i] { is_trimmed(catalog, done, layout) }
 
-    catalog.unwrite_from(id, catalog.open_file(id).length.ceil_div(layout.block_size))
+    catalog.unwrite(id, beyond(catalog.open_file(id).length, layout.block_size))
   }
 
   var started = start(layout, catalog, head)

@@ -1,7 +1,11 @@
-// The reads and writes that are in progress.
+// The reads, writes and punches that are in progress.
 //
 // A request is cut into pieces, each of which is consecutive on the device and waits in line for
 // its blocks by itself.
+//
+// A punch has two kinds of piece. One clears whole blocks in the catalog, with no command. The
+// other is a partly covered block, which it treats as a write of zeros if it's written when its
+// turn comes.
 
 part proofs/transfers
 
@@ -10,10 +14,11 @@ import ./catalog { Catalog, FileId, Refusal }
 import ./edges
 import ./line { Line, Ticket }
 import ./outcome { Ending, Outcome, RequestId }
+import ./outgoing { Outgoing }
 import ./slab { Slab }
 import ./span { Span, covering }
 
-pub type Kind = read | write
+pub type Kind = read | write | punch
 
 // A request for the bytes from `start` up to `end`.
 pub data Access { id: RequestId, kind: Kind, file: FileId, start: Int, end: Int }
@@ -25,7 +30,7 @@ type Request {
 
   // A write's bytes, until its pieces have them. For a read, what has been fetched so far.
   bytes: List<u8> = [],
-  given: ProofOnly<List<u8>> = proof_only([]),  // The bytes that a write was called with.
+  given: ProofOnly<List<u8>?> = proof_only(none),  // The bytes that a write was called with.
 
   // The blocks of each of its pieces, and of each whose store the device has reported as done.
   cut: ProofOnly<List<Span>> = proof_only([]),
@@ -84,6 +89,7 @@ pub type Transfers {
   pieces: Slab<Piece> = Slab.new(),
   commands: Slab<Command> = Slab.new(),  // A command's slot is its tag.
   line: Line = Line.new(),               // A piece has the same number there as here.
+  outgoing: Outgoing = Outgoing.new(),
 
   // The number of the last request that was submitted.
   pub readonly newest: ProofOnly<RequestId> = proof_only(-1),
@@ -162,6 +168,18 @@ pub fn Transfers.new(block_size: Int) -> Transfers {
   Transfers { block_size }
 }
 
+// Gives a file blocks for these bytes, and keeps any punch that's waiting from giving them back.
+pub fn Transfers.reserve(edit self, file: FileId, start: Int, end: Int, edit catalog: Catalog)
+    fails Refusal {
+  proved require @is_at_rest(catalog)
+
+  claim @is_at_rest(catalog)
+
+  blocks = covering(start, end, @block_size)
+  catalog.reserve(file, blocks)
+  @outgoing.remove(file, blocks)
+}
+
 // Submits a write, whose blocks have been reserved.
 pub fn Transfers.write(edit self, access: Access, take bytes: List<u8>, edit catalog: Catalog) {
   require bytes.size == access.end - access.start
@@ -172,7 +190,7 @@ pub fn Transfers.write(edit self, access: Access, take bytes: List<u8>, edit cat
   claim catalog.has_only_lengthened(old catalog)
 
   spec given = bytes
-  @submit(Request { access, bytes, given: proof_only(given) }, edit catalog)
+  @submit(Request { access, bytes, given: proof_only(some(given)) }, edit catalog)
 }
 
 pub fn Transfers.read(edit self, access: Access, edit catalog: Catalog) {
@@ -184,6 +202,14 @@ pub fn Transfers.read(edit self, access: Access, edit catalog: Catalog) {
 
   claim @is_at_rest(catalog) and @newest == access.id
   claim catalog.has_only_lengthened(old catalog)
+
+  @submit(Request { access }, edit catalog)
+}
+
+pub fn Transfers.punch(edit self, access: Access, edit catalog: Catalog) {
+  proved require access.kind is :punch, @is_at_rest(catalog), @newest < access.id
+
+  claim @is_at_rest(catalog) and @newest == access.id
 
   @submit(Request { access }, edit catalog)
 }
@@ -330,7 +356,7 @@ fn Transfers.submit(edit self, take request: Request, edit catalog: Catalog) {
       invariant access.end <= rest.end * @block_size
       invariant if access.kind is :write { @has_no_holes(catalog, access) }
 
-      // Only a read meets holes. Every earlier write has reserved its blocks, so a hole is zeros.
+      // A write meets no holes. Every earlier write has reserved its blocks, so a hole is zeros.
       (blocks, maybe_shift) = catalog.open_file(access.file).first_stretch(rest)
       if maybe_shift is some(shift) {
         @line_up(slot, blocks, shift, proof_only(access), proof_only(catalog))
@@ -371,7 +397,7 @@ fn Transfers.line_up(
     piece.blocks = @line.join(slot, Ticket {
       request: request.access.id,
       file: request.access.file,
-      blocks: rest,
+      blocks: request.access.first_part(rest, @block_size),
     })
 
     prove access.touches(piece.blocks.start, @block_size),
@@ -379,6 +405,8 @@ fn Transfers.line_up(
     if request.access.kind is :write {
       piece.shift = shift
       request.share_bytes(edit piece, @block_size)
+    } else if request.access.kind is :punch and request.access.covers(piece.blocks, @block_size) {
+      @outgoing.add(request.access.file, piece.blocks, request.access.id)
     }
 
     request.pieces_left += 1
@@ -397,15 +425,45 @@ fn Transfers.start_ready(edit self, edit catalog: Catalog) {
   while @line.next_turn() is some(slot) {
     invariant @is_sound(catalog, none) and @has_no_idle_request(none)
 
-    request = @pieces.at(slot).request
-    if @requests.at(request).access.kind is :write {
+    kind = @requests.at(@pieces.at(slot).request).access.kind
+    if kind is :write {
       @fetch_edges(slot, catalog)
       if @pieces.at(slot).commands_left == 0 { @start_store(slot, proof_only(catalog)) }
     } else {
-      @fetch_written(slot, catalog)
+      if kind is :read { @fetch_written(slot, catalog) } else { @start_zeroing(slot, edit catalog) }
       proof back_in_flight(self, catalog, slot)
       if @pieces.at(slot).commands_left == 0 { @finish_piece(slot, edit catalog) }
     }
+  }
+}
+
+// A partly covered block that isn't written reads as zeros already, so it needs nothing.
+fn Transfers.start_zeroing(edit self, slot: Int, edit catalog: Catalog) {
+  edit piece = @pieces.at(slot)
+  access = @requests.at(piece.request).access
+  if access.covers(piece.blocks, @block_size) {
+    clear_blocks(access, piece.blocks, edit @outgoing, edit catalog)
+  } else if catalog.open_file(access.file).placement(piece.blocks.start) is some(placement)
+      and placement.is_written {
+    piece.shift = placement.shift
+    piece.fill_with_zeros(access, @block_size)
+    @fetch_edges(slot, catalog)
+  }
+}
+
+// Gives back those of a punch's blocks that nothing later wants, and makes the rest unwritten.
+fn clear_blocks(punch: Access, blocks: Span, edit outgoing: Outgoing, edit catalog: Catalog) {
+  var rest = blocks
+  while not rest.is_empty() {
+    part = outgoing.first_part(punch.file, rest)
+    if part.value == punch.id {
+      catalog.give_back(punch.file, part.span)
+      outgoing.remove(punch.file, part.span)
+    } else {
+      catalog.unwrite(punch.file, part.span)
+    }
+
+    rest = rest.after(part.span)
   }
 }
 
@@ -556,7 +614,7 @@ spec fn Request.byte_to_store(
   catalog: Catalog,
 ) -> u8? {
   at = piece.blocks.start * block_size + i
-  if @access.start <= at < @access.end { return @given.get(at - @access.start) }
+  if @access.start <= at < @access.end { return byte_or_zero(@given, at - @access.start) }
 
   is_front = at < @access.start
   block = if is_front { piece.blocks.start } else { piece.blocks.end - 1 }
@@ -615,15 +673,18 @@ fn Transfers.finish_request(edit self, slot: Int, edit catalog: Catalog) {
   proof none_is_left(self, catalog, slot)
   var request = @requests.remove(slot)
   access = request.access
-  ending: Ending = if request.has_failed {
-    :failed
-  } else if access.kind is :write {
-    if access.start < access.end { catalog.lengthen(access.file, access.end) }
-    :written
-  } else {
-    proof unfold is_gathered(request.bytes, access, request.fetched)
-    request.bytes.grow_to(access.end - access.start, 0)
-    :bytes(take request.bytes)
+  ending: Ending = match access.kind {
+    _ if request.has_failed => :failed
+    :read => {
+      proof unfold is_gathered(request.bytes, access, request.fetched)
+      request.bytes.grow_to(access.end - access.start, 0)
+      :bytes(take request.bytes)
+    }
+    :write => {
+      if access.start < access.end { catalog.lengthen(access.file, access.end) }
+      :written
+    }
+    :punch => :written
   }
 
   @outcomes.push_back(Outcome { request: access.id, ending })
@@ -639,7 +700,7 @@ spec fn Request.has_right_outcome(
   now: Catalog,
   block_size: Int,
 ) -> Bool {
-  has_written = outcome.ending is :written and @access.start < @access.end
+  has_written = @access.kind is :write and not @has_failed and @access.start < @access.end
   outcome.request == @access.id
     and (outcome.ending is :failed) == @has_failed
     and (outcome.ending is :written) == (@access.kind is not :read and not @has_failed)
@@ -657,6 +718,21 @@ spec fn Request.has_right_outcome(
         now.length(id) == was.length(id)
       }
     }
+}
+
+// Whether these blocks are wholly in the range.
+fn Access.covers(self, blocks: Span, block_size: Int) -> Bool {
+  @start <= blocks.start * block_size and blocks.end * block_size <= @end
+}
+
+// Returns as much of the start of these blocks as can be one piece. A punch's partly covered blocks
+// are pieces by themselves, so that its whole blocks never wait for their commands.
+fn Access.first_part(self, blocks: Span, block_size: Int) -> Span {
+  if @kind is :read | :write { return blocks }
+
+  first = Span { ..blocks, end: blocks.start + 1 }
+  if not @covers(first, block_size) { return first }
+  Span { ..blocks, end: min(blocks.end, @end / block_size) }
 }
 
 // Gives a piece its share of a write's bytes. If that's all of them, they aren't copied.
@@ -699,6 +775,13 @@ fn Request.gather(edit self, low: Int, take stored: List<u8>) {
   (start, end) = (max(low, @access.start), min(high, @access.end))
   @bytes.grow_to(@access.end - @access.start, 0)
   @bytes[start - @access.start..end - @access.start].copy_from(stored[start - low..end - low])
+}
+
+// Makes a partly covered block's piece into a write of zeros.
+fn Piece.fill_with_zeros(edit self, access: Access, block_size: Int) {
+  @front = max(0, access.start - @blocks.start * block_size)
+  @back = max(0, @blocks.end * block_size - access.end)
+  @bytes = List.filled(block_size, 0)
 }
 
 fn Piece.store_shift(self) -> Int { @shift else panic("the piece stores its blocks") }

@@ -1,6 +1,21 @@
-// Requests that wait for their outcomes, for tests that make one at a time.
+// Helpers for tests that make their requests one at a time.
 
 import directio { Ending, FileId, Volume }
+import directio/device { Geometry }
+import directio/sim_disk { SimDisk }
+
+// Once it's formatted, it has 3407 free blocks.
+pub fn usual_disk() -> SimDisk {
+  SimDisk.new(Geometry { block_size: 512, block_count: 4000 }, '?', 1)
+}
+
+// File 1 has this many of "a", which aren't synced.
+pub fn volume_with(size: Int) -> Volume {
+  var volume = Volume.format()
+  volume.create(1)
+  expect write_now(edit volume, 1, 0, "a".repeat(size)) == :written
+  volume
+}
 
 pub fn write_now(edit volume: Volume, file: FileId, offset: Int, text: Str) -> Ending? {
   _ = volume.write(file, offset, copy text.bytes)
@@ -12,6 +27,11 @@ pub fn read_now(edit volume: Volume, file: FileId, offset: Int, size: Int) -> En
   volume.wait()?.ending
 }
 
+pub fn punch_now(edit volume: Volume, file: FileId, offset: Int, size: Int) -> Ending? {
+  _ = volume.punch(file, offset, size)
+  volume.wait()?.ending
+}
+
 pub fn sync_now(edit volume: Volume) -> Ending? {
   _ = volume.sync()
   volume.wait()?.ending
@@ -19,3 +39,23 @@ pub fn sync_now(edit volume: Volume) -> Ending? {
 
 // How a read that gives this text ends.
 pub fn bytes_of(text: Str) -> Ending { :bytes(copy text.bytes) }
+
+pub fn zeros(count: Int) -> Text { "\0".repeat(count) }
+
+// Waits for all the requests in progress, and returns how they ended.
+pub fn drain(edit volume: Volume) -> List<Ending> {
+  var endings = List<Ending>()
+  while volume.wait() is some(outcome) { endings.push(outcome.ending) }
+  endings
+}
+
+// A letter for each block up to a file's last: w if it's written, u if it isn't, and . for a hole.
+pub fn picture(volume: Volume, file: FileId) -> Text {
+  var letters = ""
+  for extent in volume.extents(file) {
+    letters.add(".".repeat(extent.file_block - letters.size))
+    letters.add((if extent.is_written { "w" } else { "u" }).repeat(extent.count))
+  }
+
+  letters
+}

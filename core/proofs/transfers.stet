@@ -154,7 +154,7 @@ spec fn Access.touches(self, block: Int, block_size: Int) -> Bool {
 }
 
 spec fn Request.has_its_bytes(self) -> Bool {
-  @bytes == @given and @given.size == @access.end - @access.start
+  @given is some(given) and @bytes == given and given.size == @access.end - @access.start
 }
 
 // If this piece is yet to be stored, each ragged edge in a written block has been read back, or is
@@ -198,7 +198,7 @@ spec fn are_in_place(
   bytes: [u8],
   front: Int,
   back: Int,
-  given: [u8],
+  given: List<u8>?,
   skipped: Int,
   first: List<u8>?,
   last: List<u8>?,
@@ -207,17 +207,17 @@ spec fn are_in_place(
   opaque
   every i, byte in bytes {
     if i < front {
-      edge_byte(first, i) == byte
+      byte_or_zero(first, i) == byte
     } else if i >= bytes.size - back {
-      edge_byte(last, i - (bytes.size - block_size)) == byte
+      byte_or_zero(last, i - (bytes.size - block_size)) == byte
     } else {
-      given.get(skipped + i) == byte
+      byte_or_zero(given, skipped + i) == byte
     }
   }
 }
 
-spec fn edge_byte(stored: List<u8>?, i: Int) -> u8? {
-  if stored is some(block) { block.get(i) } else { 0 }
+spec fn byte_or_zero(source: List<u8>?, i: Int) -> u8? {
+  if source is some(bytes) { bytes.get(i) } else { 0 }
 }
 
 proof fn ready_to_store(request: Request, piece: Piece, block_size: Int, catalog: Catalog) {
