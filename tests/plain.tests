@@ -17,6 +17,14 @@ pub fn PlainFile.apply(edit self, offset: Int, bytes: [u8], is_certain: Bool) {
   }
 }
 
+// Makes a range zeros. If that isn't certain, each byte may also be as before.
+pub fn PlainFile.zero(edit self, start: Int, end: Int, is_certain: Bool) {
+  for at in start..min(end, @choices.size) {
+    if is_certain { @choices[at].clear() }
+    @choices[at].push(0)
+  }
+}
+
 // Returns the first place where a read shows a byte that the file can't hold.
 pub fn PlainFile.find_wrong(self, offset: Int, bytes: [u8]) -> Int? {
   for i, byte in bytes {

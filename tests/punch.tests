@@ -112,6 +112,17 @@ test "a reservation that's refused keeps no block from a punch" {
   expect drain(edit volume) == [:written, :written] and volume.extents(1) == []
 }
 
+test "punched blocks aren't freed by an earlier sync, or by one that fails" {
+  var volume = volume_with(1024)
+  _ = volume.sync()
+  _ = volume.punch(1, 0, 1024)
+  expect drain(edit volume) == [:written, :synced] and volume.free_blocks() == 3405
+  _ = volume.sync()
+  Device.finish(0, is_ok: false)
+  expect drain(edit volume) == [:failed] and volume.free_blocks() == 3405
+  expect sync_now(edit volume) == :synced and volume.free_blocks() == 3407
+}
+
 test "a punch is refused as a write is, and an empty one succeeds" {
   var volume = volume_with(600)
   expect volume.punch(9, -1, 1) fails :out_of_range

@@ -23,7 +23,7 @@ table Shape | block_size: Int | block_count: Int | file_count: u32 | reach: Int 
 type Time = Int
 const forever_later: Time = 1 << 60
 
-type Action = write(List<u8>) | read
+type Action = write(List<u8>) | read | punch
 type Submitted { request: RequestId, offset: Int, action: Action, size: Int }
 type Ended { ending: Ending, at: Time }
 
@@ -34,7 +34,11 @@ type Life {
   created_at: Time = 0,
   removed_at: Time = forever_later,
   history: List<Submitted> = [],
-  reserved_at: Map<Int, Time> = Map(),  // When each block was first reserved or written to.
+  reserved_at: Map<Int, Time> = Map(),  // When the file got each block that it has.
+  given_back_at: Map<Int, Time> = Map(),
+
+  // The blocks that a punch covers, and that no later write or reservation does.
+  punched_by: Map<Int, RequestId> = Map(),
   is_damaged: Bool = false,
 }
 
@@ -113,24 +117,60 @@ fn World.missing_blocks(self, file: FileId, offset: Int, size: Int) -> List<Int>
 }
 
 // A call is refused exactly if it needs more blocks than are free, and otherwise takes just those.
-fn World.note_blocks(edit self, file: FileId, missing: [Int], were_free: Int, is_refused: Bool) {
+fn World.note_blocks(
+  edit self,
+  file: FileId,
+  offset: Int,
+  size: Int,
+  were_free: Int,
+  is_refused: Bool,
+) {
+  missing = @missing_blocks(file, offset, size)
   expect is_refused == (missing.size > were_free)
   expect @volume.free_blocks() == if is_refused { were_free } else { were_free - missing.size }
   if is_refused { return }
   now = @tick()
   for block in missing { @life(file).reserved_at[block] = now }
+  for at in offset..offset + size {
+    _ = @life(file).punched_by.swap_remove(at / @shape.block_size)
+  }
+}
+
+fn World.blocks_of(self, file: FileId) -> Set<Int> {
+  var blocks = Set<Int>()
+  for extent in @volume.extents(file) {
+    for i in 0..extent.count { blocks.add(extent.file_block + i) }
+  }
+
+  blocks
+}
+
+// A file only loses a block to a punch, and has lost it by the time that the punch ends.
+fn World.note_given_back(edit self, file: FileId) {
+  (blocks, now) = (@blocks_of(file), @tick())
+  edit life = @lives.last_where(each => each.file == file) else panic("the file was created")
+  for block in life.reserved_at.keys() {
+    if not blocks.has(block) {
+      expect life.punched_by.swap_remove(block) is not none
+      _ = life.reserved_at.swap_remove(block)
+      life.given_back_at[block] = now
+    }
+  }
+
+  expect blocks.size == life.reserved_at.size
+  expect life.punched_by.all((_, request) => not @endings.has(request))
 }
 
 fn World.reserve(edit self, file: FileId, offset: Int, size: Int) {
-  (missing, were_free) = (@missing_blocks(file, offset, size), @volume.free_blocks())
+  were_free = @volume.free_blocks()
   var is_refused = false
   @volume.reserve(file, offset, size) catch :no_space { is_refused = true }
-  @note_blocks(file, missing, were_free, is_refused)
+  @note_blocks(file, offset, size, were_free, is_refused)
 }
 
 fn World.write(edit self, file: FileId, offset: Int, size: Int) {
   bytes = List.filled_by(size, _ => u8(@rng.between(1, leftover - 1)))
-  (missing, were_free) = (@missing_blocks(file, offset, size), @volume.free_blocks())
+  were_free = @volume.free_blocks()
   if @life(file).is_damaged and size > 0 and offset + size > @life(file).first_bytes.size {
     with Device = edit @disk {
       expect @volume.write(file, offset, bytes) fails :damaged_file
@@ -141,11 +181,11 @@ fn World.write(edit self, file: FileId, offset: Int, size: Int) {
   }
 
   request = with Device = edit @disk { @volume.write(file, offset, bytes) } catch :no_space {
-    @note_blocks(file, missing, were_free, is_refused: true)
+    @note_blocks(file, offset, size, were_free, is_refused: true)
     return
   }
 
-  @note_blocks(file, missing, were_free, is_refused: false)
+  @note_blocks(file, offset, size, were_free, is_refused: false)
   @life(file).history.push(Submitted { request, offset, action: :write(bytes), size })
 }
 
@@ -153,6 +193,19 @@ fn World.read(edit self, file: FileId, offset: Int, wanted: Int) {
   size = max(0, min(wanted, @plain_length(@life(file), forever_later) - offset))
   request = with Device = edit @disk { @volume.read(file, offset, wanted) }
   @life(file).history.push(Submitted { request, offset, action: :read, size })
+}
+
+fn World.punch(edit self, file: FileId, offset: Int, size: Int) {
+  were_free = @volume.free_blocks()
+  request = with Device = edit @disk { @volume.punch(file, offset, size) }
+  expect @volume.free_blocks() == were_free
+  @life(file).history.push(Submitted { request, offset, action: :punch, size })
+  block_size = @shape.block_size
+  for block in @life(file).reserved_at.keys() {
+    if offset <= block * block_size and (block + 1) * block_size <= offset + size {
+      _ = @life(file).punched_by.get_or_insert(block, request)
+    }
+  }
 }
 
 fn World.sync(edit self) {
@@ -164,11 +217,13 @@ fn World.submit_any(edit self) {
   file = u32(@rng.below(@shape.file_count))
   @create_if_missing(file)
   (offset, size) = (@random_size(@shape.reach), @random_size(4))
-  match @rng.below(16) {
+  match @rng.below(19) {
     0 => @remove(file)
     1 => @reserve(file, offset, size)
     2..=3 => @sync()
     4..=8 => @read(file, offset, size)
+    9..=10 => @punch(file, offset, size)
+    11 => @punch(file, offset, if @rng.chance(0.2) { (1 << 56) - offset } else { 3 * size })
     else => @write(file, offset, size)
   }
 
@@ -197,6 +252,7 @@ fn World.collect(edit self) {
 
   for file in @volume.files() {
     expect @volume.length(file) == @plain_length(@life(file), forever_later)
+    @note_given_back(file)
   }
 
   expect @volume.damaged_files() == @volume.files().filter(file => @life(file).is_damaged)
@@ -216,7 +272,7 @@ fn World.was_written(self, request: RequestId, by_time: Time) -> Bool {
 fn World.plain_length(self, life: Life, time: Time) -> Int {
   var length = life.first_bytes.size
   for each in life.history {
-    if each.size > 0 and @was_written(each.request, time) {
+    if each.action is :write(_) and each.size > 0 and @was_written(each.request, time) {
       length = max(length, each.offset + each.size)
     }
   }
@@ -224,7 +280,8 @@ fn World.plain_length(self, life: Life, time: Time) -> Int {
   length
 }
 
-// Counts the files' blocks, and checks that none is shared and that no two extents could be joined.
+// Counts the files' blocks, and checks that none is shared, that no two extents could be joined,
+// and that the device has no command on a data block that isn't a file's.
 fn World.owned_blocks(self) -> Int {
   var owned = Set<Int>()
   for file in @volume.files() {
@@ -241,10 +298,16 @@ fn World.owned_blocks(self) -> Int {
     }
   }
 
+  for command in @disk.in_flight() {
+    for block in command.block..command.block + command.count {
+      expect block < @shape.block_count - @data_blocks or owned.has(block)
+    }
+  }
+
   owned.size
 }
 
-// Goes through a file's requests in submission order, and checks each read. Only the writes that
+// Goes through a file's requests in submission order, and checks each read. Only the requests that
 // had succeeded by `time` are sure to be in the file.
 fn World.replay(self, life: Life, time: Time) -> PlainFile {
   var file = PlainFile.new()
@@ -252,6 +315,14 @@ fn World.replay(self, life: Life, time: Time) -> PlainFile {
   for each in life.history {
     match each.action {
       :write(bytes) => file.apply(each.offset, bytes, is_certain: @was_written(each.request, time))
+      :punch => {
+        (end, block_size) = (each.offset + each.size, @shape.block_size)
+        file.zero(each.offset, end, is_certain: @was_written(each.request, time))
+
+        // Even one that fails clears its whole blocks.
+        has_ended = @endings.get(each.request) is some(ended) and ended.at < time
+        file.zero(each.offset.round_up(block_size), end - end % block_size, is_certain: has_ended)
+      }
       :read => if @endings.get(each.request)?.ending is some(:bytes(bytes)) {
         expect bytes.size == each.size and file.find_wrong(each.offset, bytes) is none
       }
@@ -312,18 +383,17 @@ fn World.expect_recovered(edit self) {
   var found = List<Life>()
   for file in @volume.files() {
     bytes = @contents(file)
-    var reserved_at = Map<Int, Time>()
-    for extent in @volume.extents(file) {
-      for i in 0..extent.count { reserved_at[extent.file_block + i] = 0 }
-    }
-
+    reserved_at = Map.of(@blocks_of(file).keys(), block => (block, 0))
     expect @lives.any(
       life => life.file == file
         and life.removed_at > synced_at
         and @plain_length(life, synced_at) <= bytes.size <= @plain_length(life, forever_later)
         and @replay(life, synced_at).find_wrong(0, bytes) is none
         and life.reserved_at.all((block, time) => time > synced_at or reserved_at.has(block))
-        and reserved_at.all((block, _) => life.reserved_at.has(block))
+        and reserved_at.all(
+          (block, _) => life.reserved_at.has(block)
+            or (life.given_back_at.get(block) else 0) > synced_at
+        )
     )
     is_damaged = @volume.damaged_files().has(file)
     found.push(Life { file, first_bytes: bytes, reserved_at, is_damaged })
