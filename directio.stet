@@ -59,10 +59,6 @@ pub unique type Volume {
   transfers: Transfers,
   journal: Journal,
   next_request: RequestId = 0,
-
-  // The files whose last blocks may hold bytes from before the mount, beyond their lengths. Those
-  // stay hidden because these files can't grow.
-  damaged: Set<FileId>,
 }
   claim @transfers.is_at_rest(@catalog)
   claim @transfers.newest < @next_request
@@ -83,7 +79,7 @@ pub unique type Volume {
     }
   }
   // Only a mount finds damage, and only removing a file ends it.
-  claim every method except [remove] { identical(@damaged, old @damaged) }
+  claim every method except [remove] { identical(@catalog.damaged, old @catalog.damaged) }
   // A file never gets shorter.
   claim every method except [remove] { @catalog.has_not_shrunk(old @catalog) }
 
@@ -98,7 +94,8 @@ pub fn Volume.format(max_files: u32 = 1024) -> Volume fails StartError | Interru
 // `damaged_files`.
 pub fn Volume.mount() -> Volume fails StartError | Interrupted uses Device {
   claim if succeeds {
-    last startup.mount returned started and identical(result.damaged, started.damaged)
+    last startup.mount returned started
+      and identical(result.catalog.damaged, started.catalog.damaged)
   }
 
   Volume.of(startup.mount())
@@ -109,11 +106,10 @@ pub fn Volume.create(edit self, file: FileId) fails Refusal { @catalog.create(fi
 // Removes a file that has no request in progress. Its blocks are free once a later sync succeeds.
 pub fn Volume.remove(edit self, file: FileId) fails Refusal {
   claim every other: FileId {
-    @damaged.has(other) == ((old @damaged).has(other) and (fails or other != file))
+    @catalog.damaged.has(other) == ((old @catalog.damaged).has(other) and (fails or other != file))
   }
 
   @transfers.remove_file(file, edit @catalog)
-  _ = @damaged.swap_remove(file)
 }
 
 // Sets blocks aside for a range of bytes, so that writes there can't be refused for lack of space.
@@ -155,20 +151,20 @@ pub fn Volume.write(edit self, file: FileId, offset: Int, take bytes: List<u8>) 
 
   // No write that could lengthen a damaged file is ever submitted.
   claim before Transfers.write(_, access, _, _) {
-    not (old @damaged).has(access.file)
+    not (old @catalog.damaged).has(access.file)
       or access.start == access.end
       or ((old @catalog).length(access.file) is some(length) and access.end <= length)
   }
 
   claim (fails :damaged_file)
-    == ((old @damaged).has(file)
+    == ((old @catalog.damaged).has(file)
       and offset >= 0
       and bytes.size > 0
       and (old @catalog).length(file) is some(length)
       and length < offset + bytes.size <= 1 << 56)
 
   check_range(offset, bytes.size)
-  if @damaged.has(file) and not bytes.is_empty() and offset + bytes.size > @length(file) {
+  if @catalog.damaged.has(file) and not bytes.is_empty() and offset + bytes.size > @length(file) {
     fail :damaged_file
   }
 
@@ -258,9 +254,9 @@ pub fn Volume.files(self) -> List<FileId> { @catalog.files.keys().sorted() }
 // Lists the files whose last block the mount had to read or write, and couldn't, in ascending
 // order.
 pub fn Volume.damaged_files(self) -> List<FileId> {
-  claim every file: FileId { result.has(file) == @damaged.has(file) }
+  claim every file: FileId { result.has(file) == @catalog.damaged.has(file) }
 
-  @damaged.keys().sorted()
+  @catalog.damaged.keys().sorted()
 }
 
 pub fn Volume.length(self, file: FileId) -> Int fails Refusal { @catalog.file(file).length }
@@ -280,15 +276,14 @@ pub fn Volume.free_blocks(self) -> Int { @catalog.space.free_count }
 fn Volume.of(take started: Started) -> Volume {
   proved require started.is_consistent()
 
-  claim identical(result.damaged, started.damaged)
+  claim identical(result.catalog.damaged, started.catalog.damaged)
 
-  Started { layout, catalog, journal, damaged } = take started
+  Started { layout, catalog, journal } = take started
   Volume {
     block_size: layout.block_size,
     catalog,
     transfers: Transfers.new(layout.block_size),
     journal,
-    damaged,
   }
 }
 

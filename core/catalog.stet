@@ -61,6 +61,10 @@ pub type Catalog {
   // crash could return them to their file, which would then show the bytes of whichever file had
   // been given them. The oldest come first.
   pub readonly retired: List<Span> = [],
+
+  // The files whose last blocks may hold bytes from before the mount, beyond their lengths. Those
+  // stay hidden because these files can't grow. The log isn't told of them.
+  pub readonly damaged: Set<FileId> = Set(),
 }
   claim is_unshared(@files, @space.whole)
   claim is_accounted(@files, @space, @retired)
@@ -185,6 +189,10 @@ pub fn Catalog.create(edit self, id: FileId) fails Refusal {
 pub fn Catalog.remove(edit self, id: FileId) fails Refusal {
   claim identical(@space, old @space)
   claim succeeds == (old @files).has(id)
+  claim every other: FileId {
+    @damaged.has(other) == ((old @damaged).has(other) and (fails or other != id))
+  }
+
   claim if fails { identical(self, old self) }
   claim every other: FileId {
     @length(other) == if other == id { none } else { (old self).length(other) }
@@ -211,7 +219,10 @@ pub fn Catalog.remove(edit self, id: FileId) fails Refusal {
   prove identical(@retired, kept + @retired[kept.size..])
   @changes.extent_count -= file.extents.run_count
   @changes.note(:removal(id), @files.size)
+  _ = @damaged.swap_remove(id)
 }
+
+pub fn Catalog.set_damaged(edit self, take damaged: Set<FileId>) { @damaged = damaged }
 
 // Makes these blocks a hole, and retires the device blocks that they had.
 pub fn Catalog.give_back(edit self, id: FileId, blocks: Span) {

@@ -25,12 +25,7 @@ StartError is Shown {
   fn text(self) -> Text { @message }
 }
 
-pub data Started {
-  layout: Layout,
-  catalog: Catalog,
-  journal: Journal,
-  damaged: Set<FileId> = Set(),
-}
+pub data Started { layout: Layout, catalog: Catalog, journal: Journal }
 
 pub spec fn Started.is_consistent(self) -> Bool {
   @journal.layout == @layout and @catalog.space.whole == @layout.data_blocks()
@@ -63,7 +58,7 @@ pub fn mount() -> Started {
 
   // It reports all of the damage that it found.
   claim if succeeds {
-    last zero_tails returned damaged and identical(result.damaged, damaged)
+    last zero_tails returned damaged and identical(result.catalog.damaged, damaged)
   }
 
   // No block that lies wholly beyond its file's length is left written.
@@ -87,7 +82,8 @@ pub fn mount() -> Started {
   }
 
   var started = start(layout, catalog, head)
-  started.damaged = zero_tails(started.catalog, layout)
+  damaged = zero_tails(started.catalog, layout)
+  started.catalog.set_damaged(damaged)
   started
 }
 
