@@ -1,7 +1,8 @@
 // Uncached file reads and writes, on a device that finishes its commands in any order.
 //
-// `write`, `read` and `punch` submit a request and return its number at once. `poll` and `wait`
-// pass the device's completions to the volume, and return each request's outcome as it ends.
+// `write`, `read`, `punch` and `truncate` submit a request and return its number at once. `poll`
+// and `wait` pass the device's completions to the volume, and return each request's outcome as it
+// ends.
 
 pub module
 
@@ -125,8 +126,7 @@ pub fn Volume.reserve(edit self, file: FileId, offset: Int, size: Int) fails Ref
     })
   }
 
-  check_range(offset, size)
-  _ = @catalog.file(file)
+  @check_access(file, offset, size)
   if size > 0 {
     @transfers.reserve(file, offset, offset + size, edit @catalog)
   }
@@ -163,7 +163,7 @@ pub fn Volume.write(edit self, file: FileId, offset: Int, take bytes: List<u8>) 
       and (old @catalog).length(file) is some(length)
       and length < offset + bytes.size <= 1 << 56)
 
-  check_range(offset, bytes.size)
+  @check_access(file, offset, bytes.size)
   if @catalog.damaged.has(file) and not bytes.is_empty() and offset + bytes.size > @length(file) {
     fail :damaged_file
   }
@@ -198,6 +198,7 @@ pub fn Volume.read(edit self, file: FileId, offset: Int, size: Int) -> RequestId
 
   if offset < 0 or size < 0 { fail :out_of_range }
   result_size = min(size, max(0, @length(file) - offset))
+  if @transfers.meets_truncate(file, offset, offset + result_size) { fail :file_busy }
   if result_size > max_read_size { fail :too_large }
   id = @new_request()
   access = Access { id, kind: :read, file, start: offset, end: offset + result_size }
@@ -211,19 +212,37 @@ pub fn Volume.read(edit self, file: FileId, offset: Int, size: Int) -> RequestId
 // those are still cleared, and each of its other bytes is as before or zero.
 pub fn Volume.punch(edit self, file: FileId, offset: Int, size: Int) -> RequestId fails Refusal
     uses Device {
-  check_range(offset, size)
-  _ = @catalog.file(file)
+  @check_access(file, offset, size)
   id = @new_request()
-  @transfers.punch(
+  @transfers.zero(
     Access { id, kind: :punch, file, start: offset, end: offset + size },
     edit @catalog,
   )
   id
 }
 
+// Submits a truncate. If it succeeds, the file has this length and isn't damaged, and the blocks
+// wholly beyond that are given back. If it fails, the length and the blocks stay, and each byte in
+// the rest of the block that it cuts is as before or zero.
+//
+// Its blocks are the one that byte number `length` falls in, and all later ones. It's refused with
+// `file_busy` while another request's range touches one, and such requests are refused until it
+// ends.
+pub fn Volume.truncate(edit self, file: FileId, length: Int) -> RequestId fails Refusal
+    uses Device {
+  check_range(length, 0)
+  is_past_end = length > @length(file)
+  if @transfers.bars_truncate(file, length) { fail :file_busy }
+  if is_past_end { fail :past_end }
+  id = @new_request()
+  access = Access { id, kind: :truncate, file, start: length, end: length.round_up(@block_size) }
+  @transfers.zero(access, edit @catalog)
+  id
+}
+
 // Submits a sync. If it succeeds, all that had ended before this call will survive a crash: writes,
-// punches, lengths, reservations and files. It doesn't wait for requests in progress, or they for
-// it.
+// punches, truncates, lengths, reservations and files. It doesn't wait for requests in progress, or
+// they for it.
 pub fn Volume.sync(edit self) -> RequestId uses Device {
   id = @new_request()
   @journal.sync(id, edit @catalog)
@@ -252,7 +271,7 @@ pub fn Volume.wait(edit self) -> Outcome? fails Interrupted uses Device {
 pub fn Volume.files(self) -> List<FileId> { @catalog.files.keys().sorted() }
 
 // Lists the files whose last block the mount had to read or write, and couldn't, in ascending
-// order.
+// order. A file leaves the list when it's truncated or removed.
 pub fn Volume.damaged_files(self) -> List<FileId> {
   claim every file: FileId { result.has(file) == @catalog.damaged.has(file) }
 
@@ -313,6 +332,13 @@ fn Volume.complete(edit self, take completion: Completion) {
   } else {
     @transfers.complete(completion.tag, take completion.reply, edit @catalog)
   }
+}
+
+// Makes the checks that a write, a reservation and a punch all start with.
+fn Volume.check_access(self, file: FileId, offset: Int, size: Int) fails Refusal {
+  check_range(offset, size)
+  _ = @catalog.file(file)
+  if @transfers.meets_truncate(file, offset, offset + size) { fail :file_busy }
 }
 
 fn check_range(offset: Int, size: Int) fails Refusal {

@@ -6,7 +6,7 @@ part proofs/catalog
 import ./records { ExtentRecord, HoleRecord, Malformed, Record }
 import ./runs { Run, RunMap, is_tidy }
 import ./space { Space }
-import ./span { Span }
+import ./span { Span, beyond }
 
 pub type FileId = u32
 
@@ -32,6 +32,7 @@ pub table Refusal | message: Str {
   out_of_range    | "offsets and sizes can't be negative, and a file ends by 2^56 bytes"
   damaged_file    | "the mount couldn't check or clear the file's last block, so the file can't grow"
   too_large       | "a read can't give more than 2^30 bytes"
+  past_end        | "a truncate can't make a file longer"
 }
 
 Refusal is Shown {
@@ -367,11 +368,26 @@ pub fn Catalog.lengthen(edit self, id: FileId, end: Int) {
   claim every other: FileId { other == id or @length(other) == (old self).length(other) }
   claim @has_same_blocks(old self)
 
+  if end > @open_file(id).length { @set_length(id, end) }
+}
+
+// Ends a truncate, once the rest of the block that it cuts is known to read as zeros.
+pub fn Catalog.truncate(edit self, id: FileId, length: Int, block_size: Int) {
+  @give_back(id, beyond(length, block_size))
+  @set_length(id, length)
+  _ = @damaged.swap_remove(id)
+}
+
+fn Catalog.set_length(edit self, id: FileId, length: Int) {
+  claim @length(id) == length
+  claim every other: FileId { other == id or @length(other) == (old self).length(other) }
+  claim @has_same_blocks(old self)
+
   edit file = @files.get(id) else panic("a file outlives its requests")
-  if end <= file.length { return }
-  file.length = end
+  if length == file.length { return }
+  file.length = length
   proof nothing_moved(old @files, @files, @space, @retired)
-  @changes.note(:file(id, end), @files.size)
+  @changes.note(:file(id, length), @files.size)
 }
 
 // Returns the changes since the last call, or none if only a snapshot can describe them.
@@ -456,7 +472,7 @@ spec fn is_record_of(record: Record, id: FileId, blocks: Span, placement: Placem
 pub fn Catalog.replay(edit self, record: Record) fails Malformed {
   claim if succeeds {
     match record {
-      :file(_, _) => @has_same_blocks(old self)
+      :file(id, length) => @length(id) == length and @has_same_blocks(old self)
       :extent(extent) => @has_replayed(old self, extent, extent.count)
       :removal(id) => not @files.has(id)
       :hole(hole) =>
@@ -470,7 +486,7 @@ pub fn Catalog.replay(edit self, record: Record) fails Malformed {
         @create(id) catch _ { fail Malformed {} }
       }
 
-      @lengthen(id, length)
+      @set_length(id, length)
     }
     :extent(extent) => @replay_extent(extent)
     :removal(id) => {

@@ -1,4 +1,4 @@
-// The reads, writes and punches that are in progress.
+// The reads, writes, punches and truncates that are in progress.
 //
 // A request is cut into pieces, each of which is consecutive on the device and waits in line for
 // its blocks by itself.
@@ -6,6 +6,9 @@
 // A punch has two kinds of piece. One clears whole blocks in the catalog, with no command. The
 // other is a partly covered block, which it treats as a write of zeros if it's written when its
 // turn comes.
+//
+// A truncate starts as a punch of the rest of the block that it cuts. No other request can touch
+// that block or a later one meanwhile, so if that succeeds, it gives the later ones back at once.
 
 part proofs/transfers
 
@@ -18,9 +21,9 @@ import ./outgoing { Outgoing }
 import ./slab { Slab }
 import ./span { Span, covering }
 
-pub type Kind = read | write | punch
+pub type Kind = read | write | punch | truncate
 
-// A request for the bytes from `start` up to `end`.
+// A request for the bytes from `start` up to `end`. For a truncate, those are the ones to zero.
 pub data Access { id: RequestId, kind: Kind, file: FileId, start: Int, end: Int }
 
 type Request {
@@ -90,6 +93,7 @@ pub type Transfers {
   commands: Slab<Command> = Slab.new(),  // A command's slot is its tag.
   line: Line = Line.new(),               // A piece has the same number there as here.
   outgoing: Outgoing = Outgoing.new(),
+  truncates: Map<FileId, Int> = Map(),  // The slot of each file's truncate in progress.
 
   // The number of the last request that was submitted.
   pub readonly newest: ProofOnly<RequestId> = proof_only(-1),
@@ -206,12 +210,36 @@ pub fn Transfers.read(edit self, access: Access, edit catalog: Catalog) {
   @submit(Request { access }, edit catalog)
 }
 
-pub fn Transfers.punch(edit self, access: Access, edit catalog: Catalog) {
-  proved require access.kind is :punch, @is_at_rest(catalog), @newest < access.id
+// Submits a punch or a truncate.
+pub fn Transfers.zero(edit self, access: Access, edit catalog: Catalog) {
+  proved require access.kind is :punch | :truncate, @is_at_rest(catalog), @newest < access.id
 
   claim @is_at_rest(catalog) and @newest == access.id
 
   @submit(Request { access }, edit catalog)
+}
+
+// Whether any of these bytes is in a block of a truncate that's in progress.
+pub fn Transfers.meets_truncate(self, file: FileId, start: Int, end: Int) -> Bool {
+  slot = @truncates.get(file) else return false
+  reaches(start, end, @requests.at(slot).access.start, @block_size)
+}
+
+// Whether a request in progress keeps a file from being truncated to this length. The line can't
+// say, since it has no pieces for a request's holes, or for the parts of it that have ended.
+pub fn Transfers.bars_truncate(self, file: FileId, length: Int) -> Bool {
+  if not @line.is_busy(file) { return false }
+  @truncates.has(file)
+    or @requests.slots.any(
+      each => each is some(request)
+        and request.access.file == file
+        and reaches(request.access.start, request.access.end, length, @block_size)
+    )
+}
+
+// Whether any of these bytes is in the block that byte number `length` falls in, or a later one.
+fn reaches(start: Int, end: Int, length: Int, block_size: Int) -> Bool {
+  start < end and length / block_size * block_size < end
 }
 
 // Removes a file from the catalog, unless it has a request in progress.
@@ -348,6 +376,7 @@ fn Transfers.submit(edit self, take request: Request, edit catalog: Catalog) {
   access = request.access
   @newest = proof_only(access.id)
   slot = @requests.add(request)
+  if access.kind is :truncate { @truncates[access.file] = slot }
   if access.start < access.end {
     var rest = covering(access.start, access.end, @block_size)
     while not rest.is_empty() {
@@ -673,6 +702,7 @@ fn Transfers.finish_request(edit self, slot: Int, edit catalog: Catalog) {
   proof none_is_left(self, catalog, slot)
   var request = @requests.remove(slot)
   access = request.access
+  if access.kind is :truncate { _ = @truncates.swap_remove(access.file) }
   ending: Ending = match access.kind {
     _ if request.has_failed => :failed
     :read => {
@@ -685,6 +715,10 @@ fn Transfers.finish_request(edit self, slot: Int, edit catalog: Catalog) {
       :written
     }
     :punch => :written
+    :truncate => {
+      catalog.truncate(access.file, access.start, @block_size)
+      :written
+    }
   }
 
   @outcomes.push_back(Outcome { request: access.id, ending })

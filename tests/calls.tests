@@ -32,6 +32,11 @@ pub fn punch_now(edit volume: Volume, file: FileId, offset: Int, size: Int) -> E
   volume.wait()?.ending
 }
 
+pub fn truncate_now(edit volume: Volume, file: FileId, length: Int) -> Ending? {
+  _ = volume.truncate(file, length)
+  volume.wait()?.ending
+}
+
 pub fn sync_now(edit volume: Volume) -> Ending? {
   _ = volume.sync()
   volume.wait()?.ending

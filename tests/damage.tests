@@ -3,7 +3,7 @@
 import directio { FileId, Volume }
 import random
 import directio/device { Device }
-import ./calls { bytes_of, read_now, sync_now, write_now }
+import ./calls { bytes_of, punch_now, read_now, sync_now, truncate_now, write_now, zeros }
 import ./faulty { FaultyDisk }
 
 fn device_block(volume: Volume, file: FileId, block: Int) -> Int {
@@ -76,6 +76,28 @@ test "a file stays damaged when its block comes right, or its removal is refused
   expect volume.remove(1) fails :file_busy
   expect volume.wait()?.ending == :written and sync_now(edit volume) == :synced
   expect volume.damaged_files() == [1] and write_now(edit volume, 1, 600, "x") fails :damaged_file
+}
+
+test "a truncate ends a file's damage only if it succeeds" with Device = disk_with_bad_block() {
+  var volume = Volume.mount()
+  expect truncate_now(edit volume, 1, 550) == :failed and volume.damaged_files() == [1]
+  expect truncate_now(edit volume, 1, 512) == :written and volume.damaged_files() == []
+  expect write_now(edit volume, 1, 520, "x") == :written
+  expect read_now(edit volume, 1, 511, 10) == bytes_of("a" + zeros(8) + "x")
+}
+
+test "a damaged file can be punched, and stays damaged" with Device = disk_with_bad_block() {
+  var volume = Volume.mount()
+  expect punch_now(edit volume, 1, 2, 1022) == :written and volume.damaged_files() == [1]
+  expect read_now(edit volume, 1, 0, 999) == bytes_of("aa" + zeros(598))
+  expect write_now(edit volume, 1, 600, "x") fails :damaged_file
+  expect truncate_now(edit volume, 1, 600) == :written and volume.damaged_files() == []
+}
+
+test "file_busy comes before damaged_file" with Device = disk_with_bad_block() {
+  var volume = Volume.mount()
+  _ = volume.truncate(1, 550)
+  expect write_now(edit volume, 1, 600, "x") fails :file_busy
 }
 
 test "a last block that can't be zeroed hides its tail until a later mount can"
