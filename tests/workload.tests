@@ -23,7 +23,9 @@ table Shape | block_size: Int | block_count: Int | file_count: u32 | reach: Int 
 type Time = Int
 const forever_later: Time = 1 << 60
 
-type Action = write(List<u8>) | read | punch
+type Action = write(List<u8>) | read | punch | truncate
+
+// A truncate's range goes from its length to the end of the longest file.
 type Submitted { request: RequestId, offset: Int, action: Action, size: Int }
 type Ended { ending: Ending, at: Time }
 
@@ -37,8 +39,8 @@ type Life {
   reserved_at: Map<Int, Time> = Map(),  // When the file got each block that it has.
   given_back_at: Map<Int, Time> = Map(),
 
-  // The blocks that a punch covers, and that no later write or reservation does.
-  punched_by: Map<Int, RequestId> = Map(),
+  // The blocks that a punch or a truncate is to give back.
+  dropped_by: Map<Int, RequestId> = Map(),
   is_damaged: Bool = false,
 }
 
@@ -132,7 +134,7 @@ fn World.note_blocks(
   now = @tick()
   for block in missing { @life(file).reserved_at[block] = now }
   for at in offset..offset + size {
-    _ = @life(file).punched_by.swap_remove(at / @shape.block_size)
+    _ = @life(file).dropped_by.swap_remove(at / @shape.block_size)
   }
 }
 
@@ -145,23 +147,44 @@ fn World.blocks_of(self, file: FileId) -> Set<Int> {
   blocks
 }
 
-// A file only loses a block to a punch, and has lost it by the time that the punch ends.
+// A file only loses a block to a punch or a truncate, and has lost it by the time that ends.
 fn World.note_given_back(edit self, file: FileId) {
   (blocks, now) = (@blocks_of(file), @tick())
   edit life = @lives.last_where(each => each.file == file) else panic("the file was created")
   for block in life.reserved_at.keys() {
     if not blocks.has(block) {
-      expect life.punched_by.swap_remove(block) is not none
+      expect life.dropped_by.swap_remove(block) is not none
       _ = life.reserved_at.swap_remove(block)
       life.given_back_at[block] = now
     }
   }
 
   expect blocks.size == life.reserved_at.size
-  expect life.punched_by.all((_, request) => not @endings.has(request))
+  expect life.dropped_by.all((_, request) => not @endings.has(request))
+}
+
+// The requests in progress whose ranges share a block with this one.
+fn World.touching(self, file: FileId, offset: Int, size: Int) -> List<Submitted> {
+  block_size = @shape.block_size
+  @life(file).history.filter(
+    each => not @endings.has(each.request)
+      and size > 0
+      and each.size > 0
+      and each.offset / block_size <= (offset + size - 1) / block_size
+      and offset / block_size <= (each.offset + each.size - 1) / block_size
+  )
+}
+
+fn World.meets_truncate(self, file: FileId, offset: Int, size: Int) -> Bool {
+  @touching(file, offset, size).any(each => each.action is :truncate)
 }
 
 fn World.reserve(edit self, file: FileId, offset: Int, size: Int) {
+  if @meets_truncate(file, offset, size) {
+    expect @volume.reserve(file, offset, size) fails :file_busy
+    return
+  }
+
   were_free = @volume.free_blocks()
   var is_refused = false
   @volume.reserve(file, offset, size) catch :no_space { is_refused = true }
@@ -170,6 +193,11 @@ fn World.reserve(edit self, file: FileId, offset: Int, size: Int) {
 
 fn World.write(edit self, file: FileId, offset: Int, size: Int) {
   bytes = List.filled_by(size, _ => u8(@rng.between(1, leftover - 1)))
+  if @meets_truncate(file, offset, size) {
+    with Device = edit @disk { expect @volume.write(file, offset, bytes) fails :file_busy }
+    return
+  }
+
   were_free = @volume.free_blocks()
   if @life(file).is_damaged and size > 0 and offset + size > @life(file).first_bytes.size {
     with Device = edit @disk {
@@ -191,19 +219,64 @@ fn World.write(edit self, file: FileId, offset: Int, size: Int) {
 
 fn World.read(edit self, file: FileId, offset: Int, wanted: Int) {
   size = max(0, min(wanted, @plain_length(@life(file), forever_later) - offset))
+  if @meets_truncate(file, offset, size) {
+    with Device = edit @disk { expect @volume.read(file, offset, wanted) fails :file_busy }
+    return
+  }
+
   request = with Device = edit @disk { @volume.read(file, offset, wanted) }
   @life(file).history.push(Submitted { request, offset, action: :read, size })
 }
 
 fn World.punch(edit self, file: FileId, offset: Int, size: Int) {
+  if @meets_truncate(file, offset, size) {
+    with Device = edit @disk { expect @volume.punch(file, offset, size) fails :file_busy }
+    return
+  }
+
   were_free = @volume.free_blocks()
   request = with Device = edit @disk { @volume.punch(file, offset, size) }
   expect @volume.free_blocks() == were_free
-  @life(file).history.push(Submitted { request, offset, action: :punch, size })
+  punch = Submitted { request, offset, action: :punch, size }
+  @life(file).history.push(punch)
   block_size = @shape.block_size
-  for block in @life(file).reserved_at.keys() {
-    if offset <= block * block_size and (block + 1) * block_size <= offset + size {
-      _ = @life(file).punched_by.get_or_insert(block, request)
+  @life(file).note_dropped(punch, block_size)
+}
+
+fn Life.note_dropped(edit self, by: Submitted, block_size: Int) {
+  for block in @reserved_at.keys() {
+    if by.offset <= block * block_size and (block + 1) * block_size <= by.offset + by.size {
+      _ = @dropped_by.get_or_insert(block, by.request)
+    }
+  }
+}
+
+fn World.truncate(edit self, file: FileId, length: Int) {
+  size = (1 << 56) - length
+  is_busy = not @touching(file, length, size).is_empty()
+  is_past_end = length > @plain_length(@life(file), forever_later)
+  were_free = @volume.free_blocks()
+  with Device = edit @disk {
+    if is_busy {
+      expect @volume.truncate(file, length) fails :file_busy
+    } else if is_past_end {
+      expect @volume.truncate(file, length) fails :past_end
+    } else {
+      request = @volume.truncate(file, length)
+      @life(file).history.push(Submitted { request, offset: length, action: :truncate, size })
+    }
+  }
+
+  expect @volume.free_blocks() == were_free
+}
+
+// A truncate does nothing to its file's blocks or damage unless it succeeds.
+fn World.note_written(edit self, request: RequestId) {
+  for edit life in @lives {
+    truncate = life.history.last_where(each => each.action is :truncate) else continue
+    if truncate.request == request {
+      life.note_dropped(truncate, @shape.block_size)
+      life.is_damaged = false
     }
   }
 }
@@ -217,13 +290,15 @@ fn World.submit_any(edit self) {
   file = u32(@rng.below(@shape.file_count))
   @create_if_missing(file)
   (offset, size) = (@random_size(@shape.reach), @random_size(4))
-  match @rng.below(19) {
+  match @rng.below(21) {
     0 => @remove(file)
     1 => @reserve(file, offset, size)
     2..=3 => @sync()
     4..=8 => @read(file, offset, size)
     9..=10 => @punch(file, offset, size)
     11 => @punch(file, offset, if @rng.chance(0.2) { (1 << 56) - offset } else { 3 * size })
+    12 => @truncate(file, offset)
+    13 => @truncate(file, max(0, @volume.length(file) - size))
     else => @write(file, offset, size)
   }
 
@@ -248,6 +323,7 @@ fn World.collect(edit self) {
     at = @tick()
     expect @endings.put(outcome.request, Ended { ending: outcome.ending, at }) is none
     expect outcome.ending != :failed or @failure_rate > 0.0
+    if outcome.ending == :written { @note_written(outcome.request) }
   }
 
   for file in @volume.files() {
@@ -272,12 +348,18 @@ fn World.was_written(self, request: RequestId, by_time: Time) -> Bool {
 fn World.plain_length(self, life: Life, time: Time) -> Int {
   var length = life.first_bytes.size
   for each in life.history {
-    if each.action is :write(_) and each.size > 0 and @was_written(each.request, time) {
-      length = max(length, each.offset + each.size)
-    }
+    if not @was_written(each.request, time) { continue }
+    if each.action is :write(_) and each.size > 0 { length = max(length, each.offset + each.size) }
+    if each.action is :truncate { length = each.offset }
   }
 
   length
+}
+
+// Whether a file has had this length at any time from `since` on.
+fn World.has_had_length(self, life: Life, length: Int, since: Time) -> Bool {
+  @plain_length(life, since) == length
+    or @endings.any((_, ended) => ended.at >= since and @plain_length(life, ended.at + 1) == length)
 }
 
 // Counts the files' blocks, and checks that none is shared, that no two extents could be joined,
@@ -322,6 +404,16 @@ fn World.replay(self, life: Life, time: Time) -> PlainFile {
         // Even one that fails clears its whole blocks.
         has_ended = @endings.get(each.request) is some(ended) and ended.at < time
         file.zero(each.offset.round_up(block_size), end - end % block_size, is_certain: has_ended)
+      }
+      :truncate => {
+        has_succeeded = @was_written(each.request, forever_later)
+        end = if has_succeeded {
+          each.offset + each.size
+        } else {
+          each.offset.round_up(@shape.block_size)
+        }
+
+        file.zero(each.offset, end, is_certain: @was_written(each.request, time))
       }
       :read => if @endings.get(each.request)?.ending is some(:bytes(bytes)) {
         expect bytes.size == each.size and file.find_wrong(each.offset, bytes) is none
@@ -387,7 +479,7 @@ fn World.expect_recovered(edit self) {
     expect @lives.any(
       life => life.file == file
         and life.removed_at > synced_at
-        and @plain_length(life, synced_at) <= bytes.size <= @plain_length(life, forever_later)
+        and @has_had_length(life, bytes.size, since: synced_at)
         and @replay(life, synced_at).find_wrong(0, bytes) is none
         and life.reserved_at.all((block, time) => time > synced_at or reserved_at.has(block))
         and reserved_at.all(
