@@ -127,9 +127,7 @@ pub fn Volume.reserve(edit self, file: FileId, offset: Int, size: Int) fails Ref
   }
 
   @check_access(file, offset, size)
-  if size > 0 {
-    @transfers.reserve(file, offset, offset + size, edit @catalog)
-  }
+  @transfers.reserve(file, offset, offset + size, edit @catalog)
 }
 
 // Submits a write, of any size at any offset. If it succeeds, the file's length moves forward to
@@ -168,7 +166,7 @@ pub fn Volume.write(edit self, file: FileId, offset: Int, take bytes: List<u8>) 
     fail :damaged_file
   }
 
-  @reserve(file, offset, bytes.size)
+  @transfers.reserve(file, offset, offset + bytes.size, edit @catalog)
   id = @new_request()
   access = Access { id, kind: :write, file, start: offset, end: offset + bytes.size }
   @transfers.write(access, bytes, edit @catalog)

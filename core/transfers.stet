@@ -179,6 +179,7 @@ pub fn Transfers.reserve(edit self, file: FileId, start: Int, end: Int, edit cat
 
   claim @is_at_rest(catalog)
 
+  if start == end { return }
   blocks = covering(start, end, @block_size)
   catalog.reserve(file, blocks)
   @outgoing.remove(file, blocks)
@@ -503,6 +504,7 @@ fn Transfers.fetch_edges(edit self, slot: Int, catalog: Catalog) {
   claim @is_sound(catalog, slot) and @has_same_job(old self, slot) and @sees_to_edges(catalog, slot)
 
   piece = @pieces.at(slot)
+  if piece.front == 0 and piece.back == 0 { return }
   file = catalog.open_file(@requests.at(piece.request).access.file)
   (first, last) = (piece.blocks.start, piece.blocks.end - 1)
   keeps_front = piece.front > 0 and file.is_written(first)
