@@ -6,11 +6,12 @@
 
 pub module
 
+import ./core/access { Access }
 import ./core/catalog { Catalog }
 import ./core/journal { Journal }
 import ./core/outcome
 import ./core/startup { Started }
-import ./core/transfers { Access, Transfers }
+import ./core/transfers { Transfers }
 import ./device { Completion, Device }
 
 // Whatever is added later, the device is only reached by way of the functions that have claims

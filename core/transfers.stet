@@ -13,6 +13,7 @@
 part proofs/transfers
 
 import ../device { Device, Reply }
+import ./access { Access, reaches }
 import ./catalog { Catalog, FileId, Refusal }
 import ./edges
 import ./line { Line, Ticket }
@@ -20,11 +21,6 @@ import ./outcome { Ending, Outcome, RequestId }
 import ./outgoing { Outgoing }
 import ./slab { Slab }
 import ./span { Span, covering }
-
-pub type Kind = read | write | punch | truncate
-
-// A request for the bytes from `start` up to `end`. For a truncate, those are the ones to zero.
-pub data Access { id: RequestId, kind: Kind, file: FileId, start: Int, end: Int }
 
 type Request {
   access: Access,
@@ -236,11 +232,6 @@ pub fn Transfers.bars_truncate(self, file: FileId, length: Int) -> Bool {
         and request.access.file == file
         and reaches(request.access.start, request.access.end, length, @block_size)
     )
-}
-
-// Whether any of these bytes is in the block that byte number `length` falls in, or a later one.
-fn reaches(start: Int, end: Int, length: Int, block_size: Int) -> Bool {
-  start < end and length / block_size * block_size < end
 }
 
 // Removes a file from the catalog, unless it has a request in progress.
@@ -754,21 +745,6 @@ spec fn Request.has_right_outcome(
         now.length(id) == was.length(id)
       }
     }
-}
-
-// Whether these blocks are wholly in the range.
-fn Access.covers(self, blocks: Span, block_size: Int) -> Bool {
-  @start <= blocks.start * block_size and blocks.end * block_size <= @end
-}
-
-// Returns as much of the start of these blocks as can be one piece. A punch's partly covered blocks
-// are pieces by themselves, so that its whole blocks never wait for their commands.
-fn Access.first_part(self, blocks: Span, block_size: Int) -> Span {
-  if @kind is :read | :write { return blocks }
-
-  first = Span { ..blocks, end: blocks.start + 1 }
-  if not @covers(first, block_size) { return first }
-  Span { ..blocks, end: min(blocks.end, @end / block_size) }
 }
 
 // Gives a piece its share of a write's bytes. If that's all of them, they aren't copied.

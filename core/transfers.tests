@@ -1,5 +1,6 @@
 import ../device { Geometry }
 import ../sim_disk { SimDisk }
+import ./access { Kind }
 
 // Blocks are 4 bytes, and the disk starts full of question marks. The one file has a block for each
 // of the disk's, under the same number.

@@ -148,11 +148,6 @@ spec fn Transfers.is_unsent(self, slot: Int) -> Bool {
   @pieces.get(slot) is some(piece) and not piece.is_sent and not piece.has_failed
 }
 
-// Some of the bytes are in this block.
-spec fn Access.touches(self, block: Int, block_size: Int) -> Bool {
-  block * block_size < @end and @start < (block + 1) * block_size
-}
-
 spec fn Request.has_its_bytes(self) -> Bool {
   @given is some(given) and @bytes == given and given.size == @access.end - @access.start
 }
