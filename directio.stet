@@ -6,7 +6,7 @@
 
 pub module
 
-import ./core/access { Access }
+import ./core/access { Access, keeps_lengths, may_change }
 import ./core/catalog { Catalog }
 import ./core/journal { Journal }
 import ./core/outcome
@@ -37,7 +37,14 @@ claim never uses transfers.Piece.keep_edges except [Transfers.take_reply]
 claim never uses Catalog.release except [Journal.complete, startup.mount]
 
 // A length only moves when a request ends, or a mount replays it.
-claim never uses Catalog.lengthen except [Transfers.finish_request, startup.mount]
+claim never uses Catalog.set_length except [Transfers.finish_request, startup.mount]
+
+// Blocks are only given back at a punch's turn or a truncate's end, or as a mount replays that.
+claim never uses Catalog.give_back except [
+  transfers.clear_blocks,
+  Transfers.finish_request,
+  startup.mount,
+]
 
 const max_read_size = 1 << 30
 
@@ -80,10 +87,13 @@ pub unique type Volume {
       }
     }
   }
-  // Only a mount finds damage, and only removing a file ends it.
-  claim every method except [remove] { identical(@catalog.damaged, old @catalog.damaged) }
-  // A file never gets shorter.
-  claim every method except [remove] { @catalog.has_not_shrunk(old @catalog) }
+  // Only a mount finds damage. Only a removal or a truncate ends it, or makes a file shorter.
+  claim every method except [remove, truncate, poll, wait, complete] {
+    @catalog.has_not_shrunk(old @catalog) and @catalog.has_same_damage(old @catalog)
+  }
+  claim every method except [remove, truncate] {
+    keeps_lengths((old @transfers).accesses(), old @catalog, @catalog)
+  }
 
 // Makes an empty volume that covers the device, and waits until it's durable. It doesn't erase the
 // data blocks, and doesn't need to.
@@ -118,14 +128,10 @@ pub fn Volume.remove(edit self, file: FileId) fails Refusal {
 // They read as zeros, and the file's length doesn't change.
 pub fn Volume.reserve(edit self, file: FileId, offset: Int, size: Int) fails Refusal {
   claim if succeeds {
-    @transfers.has_no_holes(@catalog, Access {
-      id: 0,
-      kind: :write,
-      file,
-      start: offset,
-      end: offset + size,
-    })
+    @transfers.has_reserved(@catalog, file, offset, offset + size)
   }
+
+  claim (fails :file_busy) == (old self).is_busy(file, offset, size)
 
   @check_access(file, offset, size)
   @transfers.reserve(file, offset, offset + size, edit @catalog)
@@ -155,10 +161,12 @@ pub fn Volume.write(edit self, file: FileId, offset: Int, take bytes: List<u8>) 
       or ((old @catalog).length(access.file) is some(length) and access.end <= length)
   }
 
+  claim (fails :file_busy) == (old self).is_busy(file, offset, bytes.size)
   claim (fails :damaged_file)
     == ((old @catalog.damaged).has(file)
       and offset >= 0
       and bytes.size > 0
+      and not (old self).is_busy(file, offset, bytes.size)
       and (old @catalog).length(file) is some(length)
       and length < offset + bytes.size <= 1 << 56)
 
@@ -180,7 +188,13 @@ pub fn Volume.write(edit self, file: FileId, offset: Int, take bytes: List<u8>) 
 pub fn Volume.read(edit self, file: FileId, offset: Int, size: Int) -> RequestId fails Refusal
     uses Device {
   claim if offset >= 0 and size >= 0 and (old @catalog).length(file) is some(length) {
-    if min(offset + size, length) - offset <= 1 << 30 { succeeds } else { fails :too_large }
+    if (old @transfers).is_truncating(file, offset, max(offset, min(offset + size, length))) {
+      fails :file_busy
+    } else if min(offset + size, length) - offset <= 1 << 30 {
+      succeeds
+    } else {
+      fails :too_large
+    }
   } else {
     fails :out_of_range or fails :no_such_file
   }
@@ -197,7 +211,10 @@ pub fn Volume.read(edit self, file: FileId, offset: Int, size: Int) -> RequestId
 
   if offset < 0 or size < 0 { fail :out_of_range }
   result_size = min(size, max(0, @length(file) - offset))
-  if @transfers.meets_truncate(file, offset, offset + result_size) { fail :file_busy }
+  if @transfers.meets_truncate(file, offset, offset + result_size, proof_only(@catalog)) {
+    fail :file_busy
+  }
+
   if result_size > max_read_size { fail :too_large }
   id = @new_request()
   access = Access { id, kind: :read, file, start: offset, end: offset + result_size }
@@ -211,12 +228,25 @@ pub fn Volume.read(edit self, file: FileId, offset: Int, size: Int) -> RequestId
 // those are still cleared, and each of its other bytes is as before or zero.
 pub fn Volume.punch(edit self, file: FileId, offset: Int, size: Int) -> RequestId fails Refusal
     uses Device {
+  claim if offset < 0 or size < 0 or offset + size > 1 << 56 {
+    fails :out_of_range
+  } else if (old @catalog).length(file) is none {
+    fails :no_such_file
+  } else if (old @transfers).is_truncating(file, offset, offset + size) {
+    fails :file_busy
+  } else {
+    succeeds and result == old @next_request and Transfers.zero called
+  }
+
+  claim before Transfers.zero(_, access, _) {
+    access
+      == Access { id: old @next_request, kind: :punch, file, start: offset, end: offset + size }
+  }
+
   @check_access(file, offset, size)
   id = @new_request()
-  @transfers.zero(
-    Access { id, kind: :punch, file, start: offset, end: offset + size },
-    edit @catalog,
-  )
+  access = Access { id, kind: :punch, file, start: offset, end: offset + size }
+  @transfers.zero(access, edit @catalog)
   id
 }
 
@@ -229,9 +259,36 @@ pub fn Volume.punch(edit self, file: FileId, offset: Int, size: Int) -> RequestI
 // ends.
 pub fn Volume.truncate(edit self, file: FileId, length: Int) -> RequestId fails Refusal
     uses Device {
+  claim if length < 0 or length > 1 << 56 {
+    fails :out_of_range
+  } else if (old @catalog).length(file) is not some(present) {
+    fails :no_such_file
+  } else if (old @transfers).is_busy_from(file, length) {
+    fails :file_busy
+  } else if length > present {
+    fails :past_end
+  } else {
+    succeeds and result == old @next_request and Transfers.zero called
+  }
+
+  // What it zeroes is the rest of the block that it cuts, if it cuts one.
+  claim before Transfers.zero(_, access, _) {
+    access.id == old @next_request
+      and access.truncates(file)
+      and access.start == length
+      and length <= access.end < length + old @block_size
+      and access.end % old @block_size == 0
+  }
+
+  claim keeps_lengths(
+    [Access { id: 0, kind: :truncate, file, start: length, end: length }],
+    old @catalog,
+    @catalog,
+  )
+
   check_range(length, 0)
   is_past_end = length > @length(file)
-  if @transfers.bars_truncate(file, length) { fail :file_busy }
+  if @transfers.bars_truncate(file, length, proof_only(@catalog)) { fail :file_busy }
   if is_past_end { fail :past_end }
   id = @new_request()
   access = Access { id, kind: :truncate, file, start: length, end: length.round_up(@block_size) }
@@ -251,7 +308,14 @@ pub fn Volume.sync(edit self) -> RequestId uses Device {
 // Deals with all the completions that the device has ready, and returns the outcome of a request
 // that has ended, if there is one. It never waits.
 pub fn Volume.poll(edit self) -> Outcome? uses Device {
-  while Device.poll() is some(completion) { @complete(completion) }
+  claim @transfers.has_no_more_than(old @transfers)
+
+  while Device.poll() is some(completion) {
+    invariant @transfers.has_no_more_than(old @transfers)
+    invariant keeps_lengths((old @transfers).accesses(), old @catalog, @catalog)
+
+    @complete(completion)
+  }
 
   @transfers.outcomes.pop_front()
 }
@@ -260,6 +324,9 @@ pub fn Volume.poll(edit self) -> Outcome? uses Device {
 // If it's interrupted, nothing is lost, and it can be called again.
 pub fn Volume.wait(edit self) -> Outcome? fails Interrupted uses Device {
   loop {
+    invariant @transfers.has_no_more_than(old @transfers)
+    invariant keeps_lengths((old @transfers).accesses(), old @catalog, @catalog)
+
     if @poll() is some(ended) { return ended }
     if Device.outstanding() == 0 { return none }
     @complete(device.next_completion())
@@ -326,6 +393,8 @@ fn Volume.complete(edit self, take completion: Completion) {
     Transfers.complete called
   }
 
+  claim @transfers.has_no_more_than(old @transfers)
+
   if completion.tag == journal.tag {
     @journal.complete(completion.reply, edit @catalog, edit @transfers.outcomes)
   } else {
@@ -333,11 +402,22 @@ fn Volume.complete(edit self, take completion: Completion) {
   }
 }
 
+// A write, a reservation or a punch is in range, and touches the blocks of a truncate in progress.
+spec fn Volume.is_busy(self, file: FileId, offset: Int, size: Int) -> Bool {
+  offset >= 0
+    and size >= 0
+    and offset + size <= 1 << 56
+    and @catalog.length(file) is not none
+    and @transfers.is_truncating(file, offset, offset + size)
+}
+
 // Makes the checks that a write, a reservation and a punch all start with.
 fn Volume.check_access(self, file: FileId, offset: Int, size: Int) fails Refusal {
   check_range(offset, size)
   _ = @catalog.file(file)
-  if @transfers.meets_truncate(file, offset, offset + size) { fail :file_busy }
+  if @transfers.meets_truncate(file, offset, offset + size, proof_only(@catalog)) {
+    fail :file_busy
+  }
 }
 
 fn check_range(offset: Int, size: Int) fails Refusal {

@@ -4,7 +4,7 @@
 part proofs/catalog
 
 import ./records { ExtentRecord, HoleRecord, Malformed, Record }
-import ./runs { Run, RunMap, is_tidy }
+import ./runs { Run, RunMap, is_tidy, last_number_is_unused }
 import ./space { Space }
 import ./span { Span, beyond }
 
@@ -145,6 +145,10 @@ pub spec fn Catalog.has_same_lengths(self, was: Catalog) -> Bool {
   every id: FileId { @length(id) == was.length(id) }
 }
 
+pub spec fn Catalog.has_same_damage(self, was: Catalog) -> Bool {
+  every id: FileId { @damaged.has(id) == was.damaged.has(id) }
+}
+
 // Every file is still there, and is at least as long.
 pub spec fn Catalog.has_not_shrunk(self, was: Catalog) -> Bool {
   every id: FileId {
@@ -154,6 +158,13 @@ pub spec fn Catalog.has_not_shrunk(self, was: Catalog) -> Bool {
 
 pub spec fn Catalog.has_only_lengthened(self, was: Catalog) -> Bool {
   @has_same_blocks(was) and @has_not_shrunk(was)
+}
+
+// So a span that ends at the largest number has all of a file's later blocks.
+pub proof fn last_block_is_a_hole(catalog: Catalog, id: FileId) {
+  claim catalog.placement(id, Int.max_value()) is none
+
+  if catalog.files.get(id) is some(file) { last_number_is_unused(file.extents) }
 }
 
 pub fn Catalog.new(data_blocks: Span, max_files: Int) -> Catalog {
@@ -240,10 +251,16 @@ pub fn Catalog.give_back(edit self, id: FileId, blocks: Span) {
     invariant @has_given_back(old self, id, blocks.start, rest.start)
     invariant @has_same_lengths(old self) and (old @retired).is_prefix_of(@retired)
 
+    spec before = self
     part = @open_file(id).extents.first_part(rest)
+    prove every block in part.span.start..part.span.end { placed(@files, id, block) == part.value }
     if part.value is some(placement) {
       clear_extent(edit @files, edit @changes, id, part.span)
-      @retired.push(part.span.shifted(placement.shift))
+      place = part.span.shifted(placement.shift)
+      @retired.push(place)
+      proof extent_retired(
+        before.files, @files, @space, before.retired, id, part.span, place, placement,
+      )
     }
 
     rest = rest.after(part.span)
@@ -373,9 +390,35 @@ pub fn Catalog.lengthen(edit self, id: FileId, end: Int) {
 
 // Ends a truncate, once the rest of the block that it cuts is known to read as zeros.
 pub fn Catalog.truncate(edit self, id: FileId, length: Int, block_size: Int) {
+  claim @has_truncated(old self, id, length, block_size) and identical(@space, old @space)
+
+  proof last_block_is_a_hole(self, id)
   @give_back(id, beyond(length, block_size))
   @set_length(id, length)
   _ = @damaged.swap_remove(id)
+}
+
+// The file has this length, no damage and no block that's wholly beyond it. Nothing else has
+// changed.
+pub spec fn Catalog.has_truncated(
+  self,
+  was: Catalog,
+  id: FileId,
+  length: Int,
+  block_size: Int,
+) -> Bool {
+  every other: FileId {
+    @length(other) == (if other == id { some(length) } else { was.length(other) })
+      and @damaged.has(other) == (other != id and was.damaged.has(other))
+      and every block: Int {
+        @placement(other, block)
+          == if other == id and length <= block * block_size {
+            none
+          } else {
+            was.placement(other, block)
+          }
+      }
+  }
 }
 
 fn Catalog.set_length(edit self, id: FileId, length: Int) {

@@ -37,6 +37,13 @@ pub spec fn Line.has_turn(self, piece: Int) -> Bool {
   @is_first(piece) and not @ready.items().has(piece)
 }
 
+// Whether this piece's turn has come, and `next_turn` is yet to return it.
+pub spec fn Line.is_due(self, piece: Int) -> Bool { @ready.items().has(piece) }
+
+pub spec fn Line.is_behind(self, piece: Int, other: Int) -> Bool {
+  @ticket(piece) is some(a) and @ticket(other) is some(b) and b.request < a.request
+}
+
 pub spec fn Line.has_given_all_turns(self) -> Bool { @ready.size == 0 }
 
 pub spec fn Ticket.shares_a_block(self, other: Ticket) -> Bool {
@@ -155,6 +162,7 @@ pub fn Line.join(edit self, piece: Size, wanted: Ticket) -> Span {
   claim result.start == wanted.blocks.start < result.end <= wanted.blocks.end
   claim @ticket(piece) == Ticket { ..wanted, blocks: result } and not @has_turn(piece)
   claim @has_same_others(old self, piece)
+  claim every other: Int { other == piece or @is_due(other) == (old self).is_due(other) }
 
   edit last = @last.get_or_insert_by(wanted.file, () => RunMap.new())
   part = last.first_part(wanted.blocks)
@@ -189,6 +197,10 @@ pub fn Line.next_turn(edit self) -> Int? {
     @has_given_all_turns() and @has_same_others(old self, -1)
   }
 
+  claim every piece: Int {
+    (old self).is_due(piece) == (@is_due(piece) or result == piece)
+  }
+
   @ready.pop_front()
 }
 
@@ -198,6 +210,13 @@ pub fn Line.leave(edit self, piece: Int) {
 
   claim @ticket(piece) is none and not @has_turn(piece)
   claim @has_same_others(old self, piece)
+
+  // Only pieces of later requests become due.
+  claim every other: Int {
+    if @is_due(other) {
+      (old self).is_due(other) or (old self).is_behind(other, piece)
+    }
+  }
 
   Place { ticket, waiters } = @places[piece].take() else panic("the piece is in line")
   prove is_removed(old @places, @places, piece),

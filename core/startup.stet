@@ -2,7 +2,7 @@
 // and tries it again if it fails.
 
 import ../device { Device, Interrupted, Reply }
-import ./catalog { Catalog, File, FileId }
+import ./catalog { Catalog, File, FileId, last_block_is_a_hole }
 import ./journal { Head, Journal }
 import ./layout { Layout }
 import ./outcome { Outcome }
@@ -78,6 +78,7 @@ pub fn mount() -> Started {
   for i, id in ids {
     invariant every done in ids[..i] { is_trimmed(catalog, done, layout) }
 
+    proof last_block_is_a_hole(catalog, id)
     catalog.unwrite(id, beyond(catalog.open_file(id).length, layout.block_size))
   }
 

@@ -13,7 +13,10 @@
 part proofs/transfers
 
 import ../device { Device, Reply }
-import ./access { Access, reaches }
+import ./access {
+  Access, changes_add_up, has_byte_from, is_cleared, keeps_lengths, last_byte_decides, may_change,
+  reaches,
+}
 import ./catalog { Catalog, FileId, Refusal }
 import ./edges
 import ./line { Line, Ticket }
@@ -39,6 +42,7 @@ type Request {
   fetched: ProofOnly<List<Fetched>> = proof_only([]),
 }
   claim @access.kind is not :read or is_gathered(@bytes, @access, @fetched)
+  claim (@given is not none) == (@access.kind is :write)
 
 // Some blocks' bytes, which start at the byte `low` of the file.
 data Fetched { low: Int, bytes: List<u8> }
@@ -143,6 +147,49 @@ pub proof fn none_holds_back_by_way_of_another(
   line.later_lies_within(transfers.line, first, second)
 }
 
+// The requests in progress.
+pub spec fn Transfers.accesses(self) -> [Access] {
+  opaque
+
+  claim every slot: Int {
+    access_in(@requests, slot) is not some(access) or result.has(access)
+  }
+
+  claim every access in result {
+    any slot: Int { access_in(@requests, slot) == access }
+  }
+
+  @requests.slots.filter_map(request => request?.access)
+}
+
+pub spec fn Transfers.has_no_more_than(self, was: Transfers) -> Bool {
+  every access in @accesses() { was.accesses().has(access) }
+}
+
+// Some of these bytes are in the blocks of a truncate of this file that's in progress.
+pub spec fn Transfers.is_truncating(self, file: FileId, start: Int, end: Int) -> Bool {
+  @accesses()
+    .any(other => other.truncates(file) and has_byte_from(start, end, other.start, @block_size))
+}
+
+// A request in progress has bytes in the blocks of a truncate to this length, or is a truncate too.
+pub spec fn Transfers.is_busy_from(self, file: FileId, length: Int) -> Bool {
+  @accesses().any(
+    other => other.file == file
+      and (other.kind is :truncate or has_byte_from(other.start, other.end, length, @block_size))
+  )
+}
+
+// This request can be submitted next.
+pub spec fn Transfers.admits(self, access: Access) -> Bool {
+  @newest < access.id
+    and if access.kind is :truncate {
+      not @is_busy_from(access.file, access.start)
+    } else {
+      not @is_truncating(access.file, access.start, access.end)
+    }
+}
+
 spec fn Transfers.is_in_flight(self, slot: Int) -> Bool {
   @commands.slots.any(command => command?.piece == slot)
 }
@@ -173,7 +220,12 @@ pub fn Transfers.reserve(edit self, file: FileId, start: Int, end: Int, edit cat
     fails Refusal {
   proved require @is_at_rest(catalog)
 
-  claim @is_at_rest(catalog)
+  claim @is_at_rest(catalog) and identical(@accesses(), (old self).accesses())
+  claim if succeeds {
+    @has_reserved(catalog, file, start, end)
+  } else {
+    identical(self, old self) and identical(catalog, old catalog)
+  }
 
   if start == end { return }
   blocks = covering(start, end, @block_size)
@@ -184,11 +236,12 @@ pub fn Transfers.reserve(edit self, file: FileId, start: Int, end: Int, edit cat
 // Submits a write, whose blocks have been reserved.
 pub fn Transfers.write(edit self, access: Access, take bytes: List<u8>, edit catalog: Catalog) {
   require bytes.size == access.end - access.start
-  proved require access.kind is :write, @has_no_holes(catalog, access)
-  proved require @is_at_rest(catalog), @newest < access.id
+  proved require access.kind is :write,
+    @has_reserved(catalog, access.file, access.start, access.end)
+  proved require @is_at_rest(catalog), @admits(access)
 
   claim @is_at_rest(catalog) and @newest == access.id
-  claim catalog.has_only_lengthened(old catalog)
+  claim catalog.has_only_lengthened(old catalog) and catalog.has_same_damage(old catalog)
 
   spec given = bytes
   @submit(Request { access, bytes, given: proof_only(some(given)) }, edit catalog)
@@ -196,35 +249,58 @@ pub fn Transfers.write(edit self, access: Access, take bytes: List<u8>, edit cat
 
 pub fn Transfers.read(edit self, access: Access, edit catalog: Catalog) {
   require access.start <= access.end
-  proved require access.kind is :read, @is_at_rest(catalog), @newest < access.id
+  proved require access.kind is :read, @is_at_rest(catalog), @admits(access)
 
   // The whole result is held in memory, and its holes cost as much as its data.
   proved require access.end - access.start <= 1 << 30
 
   claim @is_at_rest(catalog) and @newest == access.id
-  claim catalog.has_only_lengthened(old catalog)
+  claim catalog.has_only_lengthened(old catalog) and catalog.has_same_damage(old catalog)
 
   @submit(Request { access }, edit catalog)
 }
 
 // Submits a punch or a truncate.
 pub fn Transfers.zero(edit self, access: Access, edit catalog: Catalog) {
-  proved require access.kind is :punch | :truncate, @is_at_rest(catalog), @newest < access.id
+  proved require access.kind is :punch | :truncate, @is_at_rest(catalog), @admits(access)
 
   claim @is_at_rest(catalog) and @newest == access.id
+  claim may_change([access], old catalog, catalog, @block_size)
 
   @submit(Request { access }, edit catalog)
 }
 
 // Whether any of these bytes is in a block of a truncate that's in progress.
-pub fn Transfers.meets_truncate(self, file: FileId, start: Int, end: Int) -> Bool {
+pub fn Transfers.meets_truncate(
+  self,
+  file: FileId,
+  start: Int,
+  end: Int,
+  catalog: ProofOnly<Catalog>,
+) -> Bool {
+  proved require @is_at_rest(catalog)
+
+  claim result == @is_truncating(file, start, end)
+
+  proof truncates_are_listed(self, catalog)
   slot = @truncates.get(file) else return false
   reaches(start, end, @requests.at(slot).access.start, @block_size)
 }
 
 // Whether a request in progress keeps a file from being truncated to this length. The line can't
 // say, since it has no pieces for a request's holes, or for the parts of it that have ended.
-pub fn Transfers.bars_truncate(self, file: FileId, length: Int) -> Bool {
+pub fn Transfers.bars_truncate(
+  self,
+  file: FileId,
+  length: Int,
+  catalog: ProofOnly<Catalog>,
+) -> Bool {
+  proved require @is_at_rest(catalog)
+
+  claim result == @is_busy_from(file, length)
+
+  proof truncates_are_listed(self, catalog)
+  proof requests_are_in_line(self, catalog)
   if not @line.is_busy(file) { return false }
   @truncates.has(file)
     or @requests.slots.any(
@@ -255,24 +331,35 @@ pub fn Transfers.complete(edit self, tag: Int, take reply: Reply, edit catalog: 
   proved require @is_at_rest(catalog)
 
   claim @is_at_rest(catalog)
-  claim (old self).marks_only_stored(old catalog, catalog, tag, reply)
-  claim catalog.has_not_shrunk(old catalog)
+  claim (old self).marks_only_stored((old self).accesses(), old catalog, catalog, tag, reply)
+  claim keeps_lengths((old self).accesses(), old catalog, catalog)
+  claim @has_no_more_than(old self)
 
+  spec by = @accesses()
   Command { piece: slot, purpose } = @take_reply(tag, reply, edit catalog)
+  spec replied = catalog
   piece = @pieces.at(slot)
   proof back_in_flight(self, catalog, slot)
   if piece.commands_left > 0 { return }
   if purpose is :fetch(_) and piece.shift is not none and not piece.has_failed {
     @start_store(slot, proof_only(catalog))
   } else {
+    spec access = @request_of(slot)
     @finish_piece(slot, edit catalog)
-    @start_ready(edit catalog)
+    spec finished = catalog
+    @start_ready(proof_only(by), proof_only(Int.min_value()), edit catalog)
+    proof {
+      changes_add_up(by, [access], replied, replied, finished, @block_size)
+      changes_add_up(by, by, replied, finished, catalog, @block_size)
+    }
   }
 }
 
 // No block moves, and one becomes written exactly if the device reports that its store succeeded.
+// But a block that one of these requests drops may have been cleared instead.
 pub spec fn Transfers.marks_only_stored(
   self,
+  by: [Access],
   was: Catalog,
   now: Catalog,
   tag: Int,
@@ -280,9 +367,11 @@ pub spec fn Transfers.marks_only_stored(
 ) -> Bool {
   every id: FileId {
     every block: Int {
-      now.placement(id, block)?.shift == was.placement(id, block)?.shift
-        and now.is_written(id, block)
-          == (was.is_written(id, block) or (reply is :done and @is_storing(tag, id, block)))
+      (now.placement(id, block)?.shift == was.placement(id, block)?.shift
+          and now.is_written(id, block)
+            == (was.is_written(id, block) or (reply is :done and @is_storing(tag, id, block))))
+        or (is_cleared(was, now, id, block)
+          and by.any(access => access.drops(id, block, @block_size)))
     }
   }
 }
@@ -295,8 +384,8 @@ fn Transfers.take_reply(edit self, tag: Int, take reply: Reply, edit catalog: Ca
   claim @has_no_idle_request(none)
   claim @pieces.get(result.piece) is some(piece)
     and if @is_storer(result.piece) { piece.is_sent == (result.purpose is :store) }
-  claim (old self).marks_only_stored(old catalog, catalog, tag, reply)
-  claim catalog.has_same_lengths(old catalog)
+  claim (old self).marks_only_stored([], old catalog, catalog, tag, reply)
+  claim catalog.has_same_lengths(old catalog) and has_same_accesses(@requests, old @requests)
 
   // A piece fails exactly if one of its commands does, and only a store that's done counts as
   // stored.
@@ -356,26 +445,32 @@ fn Transfers.take_reply(edit self, tag: Int, take reply: Reply, edit catalog: Ca
 }
 
 fn Transfers.submit(edit self, take request: Request, edit catalog: Catalog) {
-  proved require @is_at_rest(catalog), @newest < request.access.id, request.pieces_left == 0
+  proved require @is_at_rest(catalog), @admits(request.access), request.pieces_left == 0
   proved require request.cut.size == 0
   proved require if request.access.kind is :write {
-    request.has_its_bytes() and @has_no_holes(catalog, request.access)
+    request.has_its_bytes()
+      and @has_reserved(catalog, request.access.file, request.access.start, request.access.end)
   }
 
   claim @is_at_rest(catalog) and @newest == request.access.id
-  claim catalog.has_only_lengthened(old catalog)
+  claim may_change([request.access], old catalog, catalog, @block_size)
 
   access = request.access
   @newest = proof_only(access.id)
   slot = @requests.add(request)
   if access.kind is :truncate { @truncates[access.file] = slot }
+  proof request_added(old self, self, catalog, slot, access)
   if access.start < access.end {
     var rest = covering(access.start, access.end, @block_size)
     while not rest.is_empty() {
       invariant @is_lining_up(catalog, slot, access, rest.start)
       invariant every block in rest.start..rest.end { access.touches(block, @block_size) }
       invariant access.end <= rest.end * @block_size
-      invariant if access.kind is :write { @has_no_holes(catalog, access) }
+      invariant if access.kind is :write {
+        @has_reserved(catalog, access.file, access.start, access.end)
+      }
+
+      invariant @is_only_newest_due(access)
 
       // A write meets no holes. Every earlier write has reserved its blocks, so a hole is zeros.
       (blocks, maybe_shift) = catalog.open_file(access.file).first_stretch(rest)
@@ -389,7 +484,9 @@ fn Transfers.submit(edit self, take request: Request, edit catalog: Catalog) {
 
   if access.kind is :write { @requests.at(slot).bytes = [] }
   if @requests.at(slot).pieces_left == 0 { @finish_request(slot, edit catalog) }
-  @start_ready(edit catalog)
+  spec finished = catalog
+  @start_ready(proof_only([access]), proof_only(access.id), edit catalog)
+  proof changes_add_up([access], [access], old catalog, finished, catalog, @block_size)
 }
 
 // Makes a piece for each part of these blocks that has a different piece last in line, or none.
@@ -404,13 +501,21 @@ fn Transfers.line_up(
   proved require @is_lining_up(catalog, request_slot, access, blocks.start)
   proved require blocks.start < blocks.end, catalog.has_blocks(access.file, blocks, shift)
   proved require every block in blocks.start..blocks.end { access.touches(block, @block_size) }
+  proved require if access.kind is :write {
+    @has_reserved(catalog, access.file, access.start, access.end)
+  }
 
-  claim @is_lining_up(catalog, request_slot, access, blocks.end)
+  proved require @is_only_newest_due(access)
+
+  claim @is_lining_up(catalog, request_slot, access, blocks.end) and @is_only_newest_due(access)
+  claim access.kind is :punch or identical(@outgoing, old @outgoing)
 
   var rest = blocks
   while not rest.is_empty() {
     invariant blocks.start <= rest.start <= rest.end == blocks.end
     invariant @is_lining_up(catalog, request_slot, access, rest.start)
+      and @is_only_newest_due(access)
+    invariant access.kind is :punch or identical(@outgoing, old @outgoing)
 
     edit request = @requests.at(request_slot)
     slot = @pieces.add(Piece { request: request_slot, blocks: rest })
@@ -437,15 +542,29 @@ fn Transfers.line_up(
 }
 
 // Only now are the pieces' blocks known to be written or not, since that depends on how the pieces
-// ahead of them ended.
-fn Transfers.start_ready(edit self, edit catalog: Catalog) {
+// ahead of them ended. `by` has the requests that can get turns, which are those from `first` on.
+fn Transfers.start_ready(
+  edit self,
+  by: ProofOnly<List<Access>>,
+  first: ProofOnly<RequestId>,
+  edit catalog: Catalog,
+) {
   proved require @is_sound(catalog, none), @has_no_idle_request(none)
+  proved require is_due_from(@line, first), are_listed_from(@requests, first, by)
 
-  claim @is_at_rest(catalog) and catalog.has_only_lengthened(old catalog)
+  claim @is_at_rest(catalog) and may_change(by, old catalog, catalog, @block_size)
+  claim has_no_new_access(@requests, old @requests)
 
   while @line.next_turn() is some(slot) {
     invariant @is_sound(catalog, none) and @has_no_idle_request(none)
+    invariant is_due_from(@line, first) and has_no_new_access(@requests, old @requests)
+    invariant may_change(by, old catalog, catalog, @block_size)
 
+    spec access = @request_of(slot)
+    spec before = catalog
+    prove @is_sound(catalog, slot), @pieces.get(slot)?.commands_left == 0, @is_unsent(slot)
+    proof current_has_turn(self, catalog, slot)
+    prove by.has(access)
     kind = @requests.at(@pieces.at(slot).request).access.kind
     if kind is :write {
       @fetch_edges(slot, catalog)
@@ -453,29 +572,89 @@ fn Transfers.start_ready(edit self, edit catalog: Catalog) {
     } else {
       if kind is :read { @fetch_written(slot, catalog) } else { @start_zeroing(slot, edit catalog) }
       proof back_in_flight(self, catalog, slot)
-      if @pieces.at(slot).commands_left == 0 { @finish_piece(slot, edit catalog) }
+      spec started = catalog
+      proof changes_add_up(by, [access], old catalog, before, started, @block_size)
+      if @pieces.at(slot).commands_left == 0 {
+        @finish_piece(slot, edit catalog)
+        proof changes_add_up(by, [access], old catalog, started, catalog, @block_size)
+      }
     }
   }
 }
 
 // A partly covered block that isn't written reads as zeros already, so it needs nothing.
 fn Transfers.start_zeroing(edit self, slot: Int, edit catalog: Catalog) {
+  spec zeroing = (old self).request_of(slot)
+  spec blocks = (old self).blocks_of(slot)
+
+  proved require @is_sound(catalog, slot), zeroing.kind is :punch | :truncate
+  proved require @pieces.get(slot) is some(piece)
+    and piece.commands_left == 0
+    and piece.shift is none
+    and @is_unsent(slot)
+
+  claim @is_sound(catalog, slot) and @sees_to_edges(catalog, slot)
+  claim identical(@requests, old @requests) and @request_of(slot) == zeroing
+  claim may_change([zeroing], old catalog, catalog, @block_size)
+
+  // Either its blocks now read as zeros, or it's going to store its one, and is reading that back.
+  claim @pieces.get(slot) is some(piece)
+    and if piece.shift is none {
+      every block in blocks.start..blocks.end { not catalog.is_written(zeroing.file, block) }
+    } else {
+      piece.commands_left > 0
+    }
+
+  proof current_has_turn(self, catalog, slot)
   edit piece = @pieces.at(slot)
   access = @requests.at(piece.request).access
+  prove access == zeroing, piece.blocks == blocks
+  prove access.has_whole(blocks, @block_size) or blocks.end == blocks.start + 1
+  prove catalog.placement(access.file, blocks.start)
+    == catalog.files.get(access.file)?.extents.get(blocks.start)
   if access.covers(piece.blocks, @block_size) {
     clear_blocks(access, piece.blocks, edit @outgoing, edit catalog)
+    proof blocks_cleared(old self, self, old catalog, catalog, slot)
+    prove every block in blocks.start..blocks.end { access.drops(access.file, block, @block_size) }
   } else if catalog.open_file(access.file).placement(piece.blocks.start) is some(placement)
       and placement.is_written {
     piece.shift = placement.shift
-    piece.fill_with_zeros(access, @block_size)
+    piece.fill_with_zeros(@requests.at(piece.request), @block_size)
+    prove piece.front > 0 or piece.back > 0, catalog.is_written(access.file, blocks.start)
+    proof piece_changed(old self, self, catalog, catalog, slot, slot)
     @fetch_edges(slot, catalog)
+    prove @file_of(slot) == access.file,
+      @blocks_of(slot) == blocks,
+      @is_storer(slot),
+      @is_unsent(slot)
+    prove @pieces.get(slot) is some(filled)
+      and filled.read_first is none
+      and filled.read_last is none
+      and (filled.front > 0 or filled.back > 0)
+    proof edge_is_in_flight(self, catalog, slot)
   }
 }
 
 // Gives back those of a punch's blocks that nothing later wants, and makes the rest unwritten.
 fn clear_blocks(punch: Access, blocks: Span, edit outgoing: Outgoing, edit catalog: Catalog) {
+  proved require blocks.start <= blocks.end
+
+  claim has_cleared(punch, blocks, old outgoing, outgoing, old catalog, catalog)
+  claim catalog.has_same_lengths(old catalog) and identical(catalog.space, old catalog.space)
+
   var rest = blocks
   while not rest.is_empty() {
+    invariant blocks.start <= rest.start <= rest.end == blocks.end
+    invariant has_cleared(
+      punch,
+      Span { ..blocks, end: rest.start },
+      old outgoing,
+      outgoing,
+      old catalog,
+      catalog,
+    )
+    invariant catalog.has_same_lengths(old catalog) and identical(catalog.space, old catalog.space)
+
     part = outgoing.first_part(punch.file, rest)
     if part.value == punch.id {
       catalog.give_back(punch.file, part.span)
@@ -485,6 +664,32 @@ fn clear_blocks(punch: Access, blocks: Span, edit outgoing: Outgoing, edit catal
     }
 
     rest = rest.after(part.span)
+  }
+}
+
+// Each of these blocks is now a hole if this punch was to give it back, and is otherwise unwritten
+// where it was. No other block has changed.
+spec fn has_cleared(
+  punch: Access,
+  blocks: Span,
+  old_outgoing: Outgoing,
+  outgoing: Outgoing,
+  was: Catalog,
+  now: Catalog,
+) -> Bool {
+  every id: FileId {
+    every block: Int {
+      if id == punch.file and blocks.has(block) and old_outgoing.punch(id, block) == punch.id {
+        now.placement(id, block) is none and outgoing.punch(id, block) is none
+      } else if id == punch.file and blocks.has(block) {
+        now.placement(id, block)?.shift == was.placement(id, block)?.shift
+          and not now.is_written(id, block)
+          and outgoing.punch(id, block) == old_outgoing.punch(id, block)
+      } else {
+        now.placement(id, block) == was.placement(id, block)
+          and outgoing.punch(id, block) == old_outgoing.punch(id, block)
+      }
+    }
   }
 }
 
@@ -598,8 +803,8 @@ fn Transfers.start_store(edit self, slot: Int, catalog: ProofOnly<Catalog>) {
       and bytes.size == (piece.blocks.end - piece.blocks.start) * old @block_size
   }
 
-  // Each byte is the caller's if the write covers it. If not, it's zero in an unwritten block, and
-  // what was read from the device in a written one.
+  // Each byte in the request's range is the caller's for a write, and otherwise zero. Outside it,
+  // it's zero in an unwritten block, and what was read from the device in a written one.
   claim before Device.start_write(_, _, bytes) {
     (old @pieces).get(slot) is some(piece)
       and (old @requests).get(piece.request) is some(request)
@@ -658,7 +863,14 @@ fn Transfers.finish_piece(edit self, slot: Int, edit catalog: Catalog) {
     and (piece.shift is none or piece.has_failed or request.stored.has(piece.blocks))
 
   claim @is_sound(catalog, none) and @has_no_idle_request(none)
-  claim catalog.has_only_lengthened(old catalog)
+  claim may_change([(old self).request_of(slot)], old catalog, catalog, @block_size)
+  claim has_no_new_access(@requests, old @requests)
+  claim every other: Int {
+    if @line.is_due(other) {
+      @line.ticket(other) == (old @line).ticket(other)
+        and ((old @line).is_due(other) or (old @line).is_behind(other, slot))
+    }
+  }
 
   // Its request fails if it has failed, and for no other new reason.
   claim (old @pieces).get(slot) is some(piece)
@@ -685,7 +897,9 @@ fn Transfers.finish_request(edit self, slot: Int, edit catalog: Catalog) {
   proved require @requests.get(slot) is some(request) and request.is_wholly_cut(@block_size)
 
   claim @is_sound(catalog, none) and @has_no_idle_request(none)
-  claim catalog.has_only_lengthened(old catalog)
+  claim has_no_new_access(@requests, old @requests)
+  claim access_in(old @requests, slot) is some(access)
+    and may_change([access], old catalog, catalog, @block_size)
 
   claim (old @requests).get(slot) is some(request)
     and @outcomes.items().last() is some(outcome)
@@ -715,11 +929,13 @@ fn Transfers.finish_request(edit self, slot: Int, edit catalog: Catalog) {
   }
 
   @outcomes.push_back(Outcome { request: access.id, ending })
+  proof request_removed(old self, self, old catalog, catalog, slot, access)
 }
 
 // A request fails just if a piece did. A write only succeeds if the device has stored all of its
-// blocks, and that alone moves a length: forward, to where the write ends. A read gives what was
-// fetched for it, and zeros elsewhere.
+// blocks, and then moves the length forward to where it ends. A truncate that succeeds sets the
+// length, and gives back every block beyond it. Nothing else changes a length or a block here. A
+// read gives what was fetched for it, and zeros elsewhere.
 spec fn Request.has_right_outcome(
   self,
   outcome: Outcome,
@@ -738,11 +954,15 @@ spec fn Request.has_right_outcome(
     and (every block: Int {
       if has_written and @access.touches(block, block_size) { @stored.any(span => span.has(block)) }
     })
-    and every id: FileId {
-      if has_written and id == @access.file {
-        was.length(id) is some(length) and now.length(id) == max(length, @access.end)
-      } else {
-        now.length(id) == was.length(id)
+    and if @access.kind is :truncate and not @has_failed {
+      now.has_truncated(was, @access.file, @access.start, block_size)
+    } else {
+      now.has_same_blocks(was) and now.has_same_damage(was) and every id: FileId {
+        if has_written and id == @access.file {
+          was.length(id) is some(length) and now.length(id) == max(length, @access.end)
+        } else {
+          now.length(id) == was.length(id)
+        }
       }
     }
 }
@@ -790,9 +1010,16 @@ fn Request.gather(edit self, low: Int, take stored: List<u8>) {
 }
 
 // Makes a partly covered block's piece into a write of zeros.
-fn Piece.fill_with_zeros(edit self, access: Access, block_size: Int) {
-  @front = max(0, access.start - @blocks.start * block_size)
-  @back = max(0, @blocks.end * block_size - access.end)
+fn Piece.fill_with_zeros(edit self, request: Request, block_size: Int) {
+  proved require request.given is none, @read_first is none, @read_last is none
+  proved require block_size > 0, @blocks.end == @blocks.start + 1
+  proved require request.access.start < request.access.end,
+    request.access.touches(@blocks.start, block_size)
+
+  claim @is_filled(request, block_size)
+
+  @front = max(0, request.access.start - @blocks.start * block_size)
+  @back = max(0, @blocks.end * block_size - request.access.end)
   @bytes = List.filled(block_size, 0)
 }
 

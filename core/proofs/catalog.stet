@@ -51,6 +51,36 @@ proof fn hole_filled(
   }
 }
 
+// No other place had these device blocks, so once they leave the file they're retired just once.
+proof fn extent_retired(
+  was: Files,
+  now: Files,
+  space: Space,
+  retired: [Span],
+  id: FileId,
+  blocks: Span,
+  place: Span,
+  placement: Placement,
+) {
+  require is_unshared(was, space.whole), is_accounted(was, space, retired)
+  require blocks.start < blocks.end, is_set(was, now, id, blocks, none)
+  require place.start == blocks.start + placement.shift, place.end == blocks.end + placement.shift
+  require every block in blocks.start..blocks.end { placed(was, id, block) == placement }
+
+  claim is_unshared(now, space.whole), is_accounted(now, space, retired + [place])
+
+  unfold is_unshared(was, space.whole)
+  prove every block in place.start..place.end {
+    is_owned(was, block) and not is_owned(now, block)
+  } by {
+    prove is_at(was, id, block - placement.shift, block)
+  }
+
+  prove every block: Int {
+    place.has(block) or is_owned(now, block) == is_owned(was, block)
+  }
+}
+
 proof fn retired_is_held(files: Files, space: Space, retired: [Span]) {
   require retired.size > 0, is_accounted(files, space, retired)
 

@@ -8,6 +8,7 @@ spec fn Transfers.is_sound(self, catalog: Catalog, current: Int?) -> Bool {
   are_commands_counted(@pieces, @commands)
     and are_pieces_counted(@requests, @pieces)
     and is_no_piece_lost(@requests, @pieces)
+    and are_truncates_alone(@requests, @truncates, @block_size)
     and (every slot: Int {
       @requests.get(slot) is not some(request) or request.access.id <= @newest
     })
@@ -28,7 +29,8 @@ spec fn Transfers.is_piece_sound(self, catalog: Catalog, slot: Int) -> Bool {
   request = @requests.get(piece.request) else return false
   @line.ticket(slot)
       == Ticket { request: request.access.id, file: request.access.file, blocks: piece.blocks }
-    and (piece.shift is not none) == (request.access.kind is :write)
+    and request.access.start < request.access.end
+    and @suits_its_kind(slot, piece, request.access)
     and (piece.shift is not some(shift)
       or catalog.has_blocks(request.access.file, piece.blocks, shift))
     and request.access.touches(piece.blocks.start, @block_size)
@@ -36,7 +38,79 @@ spec fn Transfers.is_piece_sound(self, catalog: Catalog, slot: Int) -> Bool {
     and (piece.shift is none or piece.is_sent or piece.is_filled(request, @block_size))
     and (piece.read_first is none or catalog.is_written(request.access.file, piece.blocks.start))
     and (piece.read_last is none or catalog.is_written(request.access.file, piece.blocks.end - 1))
-    and (@line.has_turn(slot) or @is_unsent(slot))
+    and (@line.has_turn(slot)
+      or (@is_unsent(slot) and piece.read_first is none and piece.read_last is none))
+    and (piece.shift is not none
+      or (not piece.is_sent and piece.read_first is none and piece.read_last is none))
+}
+
+// No earlier punch is to give back a write's blocks. A piece that zeroes only learns where its
+// block is once it has its turn.
+spec fn Transfers.suits_its_kind(self, slot: Int, piece: Piece, access: Access) -> Bool {
+  match access.kind {
+    :read => piece.shift is none
+    :write => piece.shift is not none and is_kept(@outgoing, access, piece.blocks)
+    :punch | :truncate => (piece.shift is none or @line.has_turn(slot))
+      and (piece.blocks.end == piece.blocks.start + 1
+        or access.has_whole(piece.blocks, @block_size))
+  }
+}
+
+spec fn is_kept(outgoing: Outgoing, write: Access, blocks: Span) -> Bool {
+  every block in blocks.start..blocks.end {
+    outgoing.punch(write.file, block) is not some(punch) or punch >= write.id
+  }
+}
+
+spec fn access_in(requests: Slab<Request>, slot: Int) -> Access? { requests.get(slot)?.access }
+
+spec fn has_same_accesses(now: Slab<Request>, was: Slab<Request>) -> Bool {
+  every slot: Int { access_in(now, slot) == access_in(was, slot) }
+}
+
+spec fn has_no_new_access(now: Slab<Request>, was: Slab<Request>) -> Bool {
+  every slot: Int {
+    access_in(now, slot) is none or access_in(now, slot) == access_in(was, slot)
+  }
+}
+
+// The map has just the truncates in progress, and no other request touches their blocks.
+spec fn are_truncates_alone(
+  requests: Slab<Request>,
+  truncates: Map<FileId, Int>,
+  block_size: Int,
+) -> Bool {
+  opaque
+  (every file: FileId {
+    truncates.get(file) is not some(slot)
+      or (access_in(requests, slot) is some(access) and access.truncates(file))
+  })
+    and every slot: Int {
+      if access_in(requests, slot) is some(access) and truncates.get(access.file) != slot {
+        access.kind is not :truncate
+          and if truncates.get(access.file) is some(other)
+              and access_in(requests, other) is some(truncate) {
+                not has_byte_from(access.start, access.end, truncate.start, block_size)
+              }
+      }
+    }
+}
+
+spec fn is_due_from(line: Line, first: RequestId) -> Bool {
+  every slot: Int {
+    if line.is_due(slot) and line.ticket(slot) is some(ticket) { ticket.request >= first }
+  }
+}
+
+spec fn are_listed_from(requests: Slab<Request>, first: RequestId, by: [Access]) -> Bool {
+  every slot: Int {
+    if access_in(requests, slot) is some(access) and access.id >= first { by.has(access) }
+  }
+}
+
+// Submitting a request gives no turn to a piece of any other.
+spec fn Transfers.is_only_newest_due(self, access: Access) -> Bool {
+  is_due_from(@line, access.id) and are_listed_from(@requests, access.id, [access])
 }
 
 spec fn are_commands_counted(pieces: Slab<Piece>, commands: Slab<Command>) -> Bool {
@@ -128,6 +202,10 @@ spec fn Transfers.is_storer(self, slot: Int) -> Bool {
 
 spec fn Transfers.is_read(self, slot: Int) -> Bool {
   @access_of(slot) is some(access) and access.kind is :read
+}
+
+spec fn Transfers.request_of(self, slot: Int) -> Access {
+  @access_of(slot) else Access { id: 0, kind: :read, file: 0, start: 0, end: 0 }
 }
 
 spec fn Transfers.file_of(self, slot: Int) -> FileId { @access_of(slot)?.file else 0 }
@@ -244,6 +322,15 @@ proof fn current_has_turn(transfers: Transfers, catalog: Catalog, slot: Int) {
   claim are_commands_counted(transfers.pieces, transfers.commands)
 }
 
+proof fn edge_is_in_flight(transfers: Transfers, catalog: Catalog, slot: Int) {
+  require transfers.is_sound(catalog, slot)
+  require transfers.is_fetching(slot, transfers.blocks_of(slot).start)
+
+  claim transfers.pieces.get(slot) is some(piece) and piece.commands_left > 0
+
+  current_has_turn(transfers, catalog, slot)
+}
+
 proof fn back_in_flight(transfers: Transfers, catalog: Catalog, slot: Int) {
   require transfers.is_sound(catalog, slot), transfers.sees_to_edges(catalog, slot)
 
@@ -266,6 +353,7 @@ proof fn piece_changed(
   require was.is_sound(old_catalog, current),
     was.line.has_turn(slot),
     current is none or current == slot
+  require identical(now.outgoing, was.outgoing), identical(now.truncates, was.truncates)
   require identical(now.line, was.line), now.newest == was.newest, now.block_size == was.block_size
   require was.pieces.get(slot) is some(earlier)
     and now.pieces.get(slot) is some(piece)
@@ -286,6 +374,7 @@ proof fn piece_changed(
     if command is some(each) and each.piece == slot {
       now.is_command_sound(catalog, each)
         or (was.commands.slots.has(command)
+          and now.is_storer(slot) == was.is_storer(slot)
           and now.pieces.get(slot)?.is_sent == was.pieces.get(slot)?.is_sent)
     }
   }
@@ -304,6 +393,7 @@ proof fn piece_changed(
 
   unfold was.is_sound(old_catalog, current)
   prove are_pieces_counted(now.requests, now.pieces)
+  accesses_kept(was.requests, now.requests, now.truncates, now.block_size)
   prove is_no_piece_lost(now.requests, now.pieces) by {
     unfold is_no_piece_lost(was.requests, was.pieces)
     prove every other: Int {
@@ -314,7 +404,8 @@ proof fn piece_changed(
   }
 
   prove every other: Int {
-    now.is_storer(other) == was.is_storer(other) and now.file_of(other) == was.file_of(other)
+    (other == slot or now.is_storer(other) == was.is_storer(other))
+      and now.access_of(other) == was.access_of(other)
   }
 
   prove every other: Int { now.is_piece_sound(catalog, other) } by {
@@ -335,6 +426,13 @@ proof fn piece_changed(
 
   prove every command in now.commands.slots {
     command is not some(each) or now.is_command_sound(catalog, each)
+  } by {
+    if command is some(each) {
+      prove now.is_read(each.piece) == was.is_read(each.piece),
+        now.file_of(each.piece) == was.file_of(each.piece)
+      if was.commands.slots.has(command) { prove was.is_command_sound(old_catalog, each) }
+      cases each.piece == slot
+    }
   }
 }
 
@@ -350,10 +448,17 @@ spec fn is_same_request(now: Request?, was: Request?) -> Bool {
     and (every span in b.stored { a.stored.has(span) })
 }
 
-pub spec fn Transfers.has_no_holes(self, catalog: Catalog, access: Access) -> Bool {
+// The file has a block for each of these bytes, and no punch that's waiting will give one back.
+pub spec fn Transfers.has_reserved(
+  self,
+  catalog: Catalog,
+  file: FileId,
+  start: Int,
+  end: Int,
+) -> Bool {
   every block: Int {
-    if access.start < access.end and access.touches(block, @block_size) {
-      catalog.placement(access.file, block) is not none
+    if start < end and block * @block_size < end and start < (block + 1) * @block_size {
+      catalog.placement(file, block) is not none and @outgoing.punch(file, block) is none
     }
   }
 }
@@ -395,5 +500,192 @@ proof fn none_is_left(transfers: Transfers, catalog: Catalog, slot: Int) {
       and request.access.kind is :write
       and not request.has_failed {
     every span in request.cut { request.stored.has(span) }
+  }
+}
+
+proof fn accesses_kept(
+  was: Slab<Request>,
+  now: Slab<Request>,
+  truncates: Map<FileId, Int>,
+  block_size: Int,
+) {
+  require are_truncates_alone(was, truncates, block_size), has_same_accesses(now, was)
+
+  claim are_truncates_alone(now, truncates, block_size)
+}
+
+proof fn truncates_are_listed(transfers: Transfers, catalog: Catalog) {
+  require transfers.is_sound(catalog, none)
+
+  claim every file: FileId {
+    transfers.truncates.get(file) is not some(slot)
+      or (access_in(transfers.requests, slot) is some(access) and access.truncates(file))
+  }
+
+  claim every slot: Int {
+    if access_in(transfers.requests, slot) is some(access) and access.kind is :truncate {
+      transfers.truncates.get(access.file) == slot
+    }
+  }
+}
+
+proof fn requests_are_in_line(transfers: Transfers, catalog: Catalog) {
+  require transfers.is_at_rest(catalog)
+
+  claim every slot: Int {
+    if access_in(transfers.requests, slot) is some(access) {
+      any piece: Int { transfers.line.ticket(piece)?.file == access.file }
+    }
+  }
+}
+
+proof fn request_added(
+  was: Transfers,
+  now: Transfers,
+  catalog: Catalog,
+  slot: Int,
+  access: Access,
+) {
+  require was.is_sound(catalog, none), was.admits(access), now.block_size == was.block_size
+  require access_in(was.requests, slot) is none
+  require every other: Int {
+    access_in(now.requests, other)
+      == if other == slot { some(access) } else { access_in(was.requests, other) }
+  }
+
+  require every file: FileId {
+    now.truncates.get(file)
+      == if access.truncates(file) { some(slot) } else { was.truncates.get(file) }
+  }
+
+  claim are_truncates_alone(now.requests, now.truncates, now.block_size)
+
+  prove are_truncates_alone(was.requests, was.truncates, was.block_size)
+
+  unfold are_truncates_alone(was.requests, was.truncates, was.block_size)
+}
+
+// A truncate's blocks have no other request's pieces, so it can give them back.
+proof fn request_removed(
+  was: Transfers,
+  now: Transfers,
+  old_catalog: Catalog,
+  catalog: Catalog,
+  slot: Int,
+  access: Access,
+) {
+  require was.is_sound(old_catalog, none), was.requests.get(slot)?.pieces_left == 0
+  require access_in(was.requests, slot) == access
+  require identical(now, Transfers {
+    ..was,
+    requests: now.requests,
+    truncates: now.truncates,
+    outcomes: now.outcomes,
+  })
+
+  require every other: Int {
+    identical(now.requests.get(other), if other == slot { none } else { was.requests.get(other) })
+  }
+
+  require every file: FileId {
+    now.truncates.get(file) == if access.truncates(file) { none } else { was.truncates.get(file) }
+  }
+
+  require every id: FileId {
+    every block: Int {
+      catalog.placement(id, block) == old_catalog.placement(id, block)
+        or (access.truncates(id) and access.start <= block * was.block_size)
+    }
+  }
+
+  claim now.is_sound(catalog, none)
+
+  none_is_left(was, old_catalog, slot)
+  unfold was.is_sound(old_catalog, none)
+  unfold are_truncates_alone(was.requests, was.truncates, was.block_size)
+  prove are_truncates_alone(now.requests, now.truncates, now.block_size)
+  prove is_no_piece_lost(now.requests, now.pieces)
+  prove every other: Int { was.keeps_blocks_of(other, old_catalog, catalog) } by {
+    prove was.is_piece_sound(old_catalog, other)
+    last_byte_decides(
+      was.request_of(other).start,
+      was.request_of(other).end,
+      access.start,
+      was.block_size,
+    )
+  }
+
+  prove every other: Int { now.access_of(other) == was.access_of(other) }
+  prove every other: Int { now.is_piece_sound(catalog, other) } by {
+    prove was.is_piece_sound(old_catalog, other), was.keeps_blocks_of(other, old_catalog, catalog)
+  }
+
+  prove every other: Int {
+    not now.line.has_turn(other) or now.sees_to_edges(catalog, other)
+  } by {
+    prove was.is_piece_sound(old_catalog, other), was.keeps_blocks_of(other, old_catalog, catalog)
+  }
+
+  prove every command in now.commands.slots {
+    command is not some(each) or now.is_command_sound(catalog, each)
+  }
+}
+
+spec fn Transfers.keeps_blocks_of(self, slot: Int, was: Catalog, now: Catalog) -> Bool {
+  every block in @blocks_of(slot).start..@blocks_of(slot).end {
+    now.placement(@file_of(slot), block) == was.placement(@file_of(slot), block)
+  }
+}
+
+// Any other piece on a punch's blocks is behind it. If that's a write, its blocks are kept.
+proof fn blocks_cleared(
+  was: Transfers,
+  now: Transfers,
+  old_catalog: Catalog,
+  catalog: Catalog,
+  slot: Int,
+) {
+  require was.is_sound(old_catalog, slot),
+    identical(now, Transfers { ..was, outgoing: now.outgoing })
+  require was.pieces.get(slot) is some(piece) and piece.commands_left == 0 and piece.shift is none
+  require has_cleared(
+    was.request_of(slot),
+    was.blocks_of(slot),
+    was.outgoing,
+    now.outgoing,
+    old_catalog,
+    catalog,
+  )
+
+  claim now.is_sound(catalog, slot)
+
+  unfold was.is_sound(old_catalog, slot)
+  prove was.is_piece_sound(old_catalog, slot)
+  prove every other: Int {
+    other == slot
+      or not was.line.has_turn(other)
+      or was.keeps_blocks_of(other, old_catalog, catalog)
+  } by {
+    line.turns_are_in_order(was.line, slot, other)
+    prove was.is_piece_sound(old_catalog, other)
+  }
+
+  prove every other: Int { now.is_piece_sound(catalog, other) } by {
+    prove was.is_piece_sound(old_catalog, other)
+    if other != slot { line.turns_are_in_order(was.line, slot, other) }
+  }
+
+  prove every other: Int {
+    other == slot or not now.line.has_turn(other) or now.sees_to_edges(catalog, other)
+  } by {
+    prove was.is_piece_sound(old_catalog, other)
+  }
+
+  prove every command in now.commands.slots {
+    command is not some(each) or (each.piece != slot and was.line.has_turn(each.piece))
+  }
+
+  prove every command in now.commands.slots {
+    command is not some(each) or now.is_command_sound(catalog, each)
   }
 }
