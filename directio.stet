@@ -6,7 +6,7 @@
 
 pub module
 
-import ./core/access { Access, keeps_lengths, may_change }
+import ./core/access { Access, keeps_lengths }
 import ./core/catalog { Catalog }
 import ./core/journal { Journal }
 import ./core/outcome

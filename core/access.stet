@@ -46,7 +46,6 @@ pub fn reaches(start: Int, end: Int, length: Int, block_size: Int) -> Bool {
 
   claim result == has_byte_from(start, end, length, block_size)
 
-  proof last_byte_decides(start, end, length, block_size)
   start < end and (end - 1) / block_size >= length / block_size
 }
 

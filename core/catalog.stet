@@ -4,7 +4,7 @@
 part proofs/catalog
 
 import ./records { ExtentRecord, HoleRecord, Malformed, Record }
-import ./runs { Run, RunMap, is_tidy, last_number_is_unused }
+import ./runs { Run, RunMap, is_tidy }
 import ./space { Space }
 import ./span { Span, beyond }
 
@@ -163,8 +163,6 @@ pub spec fn Catalog.has_only_lengthened(self, was: Catalog) -> Bool {
 // So a span that ends at the largest number has all of a file's later blocks.
 pub proof fn last_block_is_a_hole(catalog: Catalog, id: FileId) {
   claim catalog.placement(id, Int.max_value()) is none
-
-  if catalog.files.get(id) is some(file) { last_number_is_unused(file.extents) }
 }
 
 pub fn Catalog.new(data_blocks: Span, max_files: Int) -> Catalog {
@@ -246,10 +244,9 @@ pub fn Catalog.give_back(edit self, id: FileId, blocks: Span) {
   var rest = blocks
   while not rest.is_empty() {
     invariant blocks.start <= rest.start and rest.end == blocks.end
-    invariant rest.start == blocks.start or rest.start <= blocks.end
-    invariant is_unshared(@files, @space.whole) and is_accounted(@files, @space, @retired)
+
+    // The blocks before `rest` are done.
     invariant @has_given_back(old self, id, blocks.start, rest.start)
-    invariant @has_same_lengths(old self) and (old @retired).is_prefix_of(@retired)
 
     spec before = self
     part = @open_file(id).extents.first_part(rest)
@@ -551,8 +548,9 @@ pub fn Catalog.unwrite(edit self, id: FileId, blocks: Span) {
   var rest = blocks
   while not rest.is_empty() {
     invariant blocks.start <= rest.start and rest.end == blocks.end
-    invariant rest.start == blocks.start or rest.start <= blocks.end
-    invariant @has_unwritten(old self, id, blocks.start, rest.start) and @has_same_lengths(old self)
+
+    // The blocks before `rest` are done.
+    invariant @has_unwritten(old self, id, blocks.start, rest.start)
 
     spec before = @files
     part = @open_file(id).extents.first_part(rest)

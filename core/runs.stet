@@ -38,11 +38,6 @@ pub spec fn RunMap.has_run(self, run: Run<V>) -> Bool {
     and @get(run.span.end) != run.value
 }
 
-// A span stops short of its end, so no run has the largest number.
-pub proof fn last_number_is_unused<V: Plain + Equal>(map: RunMap<V>) {
-  claim map.get(Int.max_value()) is none
-}
-
 // The runs are in order, none is empty, and two that touch never have the same value.
 pub spec fn is_tidy<V: Plain + Equal>(runs: [Run<V>]) -> Bool {
   opaque

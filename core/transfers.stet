@@ -558,13 +558,14 @@ fn Transfers.start_ready(
   while @line.next_turn() is some(slot) {
     invariant @is_sound(catalog, none) and @has_no_idle_request(none)
     invariant is_due_from(@line, first) and has_no_new_access(@requests, old @requests)
+
+    // Each piece that gets a turn is of a request in `by`, so what it changes is allowed.
     invariant may_change(by, old catalog, catalog, @block_size)
 
     spec access = @request_of(slot)
     spec before = catalog
     prove @is_sound(catalog, slot), @pieces.get(slot)?.commands_left == 0, @is_unsent(slot)
     proof current_has_turn(self, catalog, slot)
-    prove by.has(access)
     kind = @requests.at(@pieces.at(slot).request).access.kind
     if kind is :write {
       @fetch_edges(slot, catalog)
@@ -620,17 +621,8 @@ fn Transfers.start_zeroing(edit self, slot: Int, edit catalog: Catalog) {
       and placement.is_written {
     piece.shift = placement.shift
     piece.fill_with_zeros(@requests.at(piece.request), @block_size)
-    prove piece.front > 0 or piece.back > 0, catalog.is_written(access.file, blocks.start)
     proof piece_changed(old self, self, catalog, catalog, slot, slot)
     @fetch_edges(slot, catalog)
-    prove @file_of(slot) == access.file,
-      @blocks_of(slot) == blocks,
-      @is_storer(slot),
-      @is_unsent(slot)
-    prove @pieces.get(slot) is some(filled)
-      and filled.read_first is none
-      and filled.read_last is none
-      and (filled.front > 0 or filled.back > 0)
     proof edge_is_in_flight(self, catalog, slot)
   }
 }
@@ -653,7 +645,6 @@ fn clear_blocks(punch: Access, blocks: Span, edit outgoing: Outgoing, edit catal
       old catalog,
       catalog,
     )
-    invariant catalog.has_same_lengths(old catalog) and identical(catalog.space, old catalog.space)
 
     part = outgoing.first_part(punch.file, rest)
     if part.value == punch.id {

@@ -327,8 +327,6 @@ proof fn edge_is_in_flight(transfers: Transfers, catalog: Catalog, slot: Int) {
   require transfers.is_fetching(slot, transfers.blocks_of(slot).start)
 
   claim transfers.pieces.get(slot) is some(piece) and piece.commands_left > 0
-
-  current_has_turn(transfers, catalog, slot)
 }
 
 proof fn back_in_flight(transfers: Transfers, catalog: Catalog, slot: Int) {
@@ -336,8 +334,6 @@ proof fn back_in_flight(transfers: Transfers, catalog: Catalog, slot: Int) {
 
   claim transfers.pieces.get(slot) is some(piece)
     and (piece.commands_left == 0 or transfers.is_sound(catalog, none))
-
-  unfold transfers.is_sound(catalog, slot)
 }
 
 // A piece that has its turn can change itself, its commands and its blocks without upsetting
@@ -559,10 +555,6 @@ proof fn request_added(
   }
 
   claim are_truncates_alone(now.requests, now.truncates, now.block_size)
-
-  prove are_truncates_alone(was.requests, was.truncates, was.block_size)
-
-  unfold are_truncates_alone(was.requests, was.truncates, was.block_size)
 }
 
 // A truncate's blocks have no other request's pieces, so it can give them back.
