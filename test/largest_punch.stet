@@ -1,0 +1,40 @@
+// Punches and truncates the whole of the longest file, when it has 200,000 extents.
+
+import directio { Volume }
+import directio/device { Device, Geometry }
+import directio/sim_disk { SimDisk }
+
+const count = 200_000
+
+fn finish_all(edit volume: Volume) {
+  while volume.wait() is some(outcome) {
+    if outcome.ending is :failed { panic("request {outcome.request} failed") }
+  }
+}
+
+fn sync(edit volume: Volume) {
+  _ = volume.sync()
+  finish_all(edit volume)
+}
+
+fn main() {
+  var disk = SimDisk.new(Geometry { block_size: 128, block_count: 2 * count }, '?', 1)
+  with Device = edit disk {
+    var volume = Volume.format()
+    volume.create(1)
+    all = volume.free_blocks()
+    for is_punch in [true, false] {
+      for i in 0..count { _ = volume.write(1, (1 << 56) - 1 - (i << 38), ['x']) }
+      finish_all(edit volume)
+      sync(edit volume)
+      if volume.extents(1).size != count { panic("the file hasn't an extent for each write") }
+
+      _ = if is_punch { volume.punch(1, 0, 1 << 56) } else { volume.truncate(1, 0) }
+      if Device.outstanding() > 0 { panic("giving whole blocks back took a command") }
+      sync(edit volume)
+      volume = Volume.mount()
+      if volume.free_blocks() != all { panic("some blocks weren't freed") }
+      if volume.length(1) != (if is_punch { 1 << 56 } else { 0 }) { panic("the length is wrong") }
+    }
+  }
+}
