@@ -129,6 +129,16 @@ pub fn Line.is_busy(self, file: FileId) -> Bool {
   @last.get(file) is some(blocks) and not blocks.is_empty()
 }
 
+// Whether a piece is in line for this block of a file, or for a later one.
+pub fn Line.is_busy_from(self, file: FileId, block: Int) -> Bool {
+  claim result == any piece: Int {
+    @ticket(piece) is some(ticket) and ticket.file == file and block < ticket.blocks.end
+  }
+
+  proof last_blocks_are_held(@places, @last, file)
+  @last.get(file) is some(blocks) and blocks.at_or_after(block) is not none
+}
+
 pub fn Line.forget(edit self, file: FileId) {
   require not @is_busy(file)
 

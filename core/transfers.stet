@@ -95,6 +95,10 @@ pub type Transfers {
   outgoing: Outgoing = Outgoing.new(),
   truncates: Map<FileId, Int> = Map(),  // The slot of each file's truncate in progress.
 
+  // The slots of the requests that have had a piece that stops short of their end. Every other
+  // request has its last block in line for as long as it's in progress.
+  split: Set<Int> = Set(),
+
   // The number of the last request that was submitted.
   pub readonly newest: ProofOnly<RequestId> = proof_only(-1),
 
@@ -287,27 +291,26 @@ pub fn Transfers.meets_truncate(
   reaches(start, end, @requests.at(slot).access.start, @block_size)
 }
 
-// Whether a request in progress keeps a file from being truncated to this length. The line can't
-// say, since it has no pieces for a request's holes, or for the parts of it that have ended.
+// Whether a request in progress keeps a file from being truncated to this length. The line alone
+// can't say, since it has no pieces for a request's holes, or for the parts of it that have ended.
 pub fn Transfers.bars_truncate(
   self,
   file: FileId,
   length: Int,
   catalog: ProofOnly<Catalog>,
 ) -> Bool {
-  proved require @is_at_rest(catalog)
+  proved require @is_at_rest(catalog), length >= 0
 
   claim result == @is_busy_from(file, length)
 
   proof truncates_are_listed(self, catalog)
-  proof requests_are_in_line(self, catalog)
+  proof requests_are_in_line(self, catalog, file, length)
   if not @line.is_busy(file) { return false }
-  @truncates.has(file)
-    or @requests.slots.any(
-      each => each is some(request)
-        and request.access.file == file
-        and reaches(request.access.start, request.access.end, length, @block_size)
-    )
+  if @truncates.has(file) or @line.is_busy_from(file, length / @block_size) { return true }
+  @split.any(slot => {
+    access = @requests.at(slot).access
+    access.file == file and reaches(access.start, access.end, length, @block_size)
+  })
 }
 
 // Removes a file from the catalog, unless it has a request in progress.
@@ -535,6 +538,7 @@ fn Transfers.line_up(
       @outgoing.add(request.access.file, piece.blocks, request.access.id)
     }
 
+    if piece.blocks.end * @block_size < request.access.end { @split.add(request_slot) }
     request.pieces_left += 1
     request.cut = proof_only(request.cut + [piece.blocks])
     rest = rest.after(piece.blocks)
@@ -900,6 +904,7 @@ fn Transfers.finish_request(edit self, slot: Int, edit catalog: Catalog) {
   proof none_is_left(self, catalog, slot)
   var request = @requests.remove(slot)
   access = request.access
+  _ = @split.swap_remove(slot)
   if access.kind is :truncate { _ = @truncates.swap_remove(access.file) }
   ending: Ending = match access.kind {
     _ if request.has_failed => :failed

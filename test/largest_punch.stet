@@ -25,6 +25,12 @@ fn main() {
     all = volume.free_blocks()
     for is_punch in [true, false] {
       for i in 0..count { _ = volume.write(1, (1 << 56) - 1 - (i << 38), ['x']) }
+
+      // This would take many minutes if each one looked at the writes on earlier blocks.
+      if not is_punch {
+        for _ in 0..count { _ = volume.truncate(1, 1 << 56) }
+      }
+
       finish_all(edit volume)
       sync(edit volume)
       if volume.extents(1).size != count { panic("the file hasn't an extent for each write") }

@@ -114,6 +114,30 @@ proof fn busy_if_last(places: [Place?], last: Map<FileId, RunMap<Int>>, file: Fi
   }
 }
 
+proof fn last_blocks_are_held(places: [Place?], last: Map<FileId, RunMap<Int>>, file: FileId) {
+  require is_nested(places), knows_the_last(places, last)
+
+  claim every piece: Int {
+    if ticket_in(places, piece) is some(ticket) and ticket.file == file {
+      last.get(file) is some(blocks) and blocks.get(ticket.blocks.end - 1) is not none
+    }
+  }
+
+  claim if last.get(file) is some(blocks) {
+    every block: Int {
+      blocks.get(block) is not some(piece) or holds(places, piece, file, block)
+    }
+  }
+
+  prove every piece: Int {
+    if ticket_in(places, piece) is some(ticket) {
+      holds(places, piece, ticket.file, ticket.blocks.end - 1)
+    }
+  }
+
+  prove every block: Int { last_on(last, file, block) == last.get(file)?.get(block) }
+}
+
 // All that shares a block with a new piece is the one that it waits for, or is ahead of that one.
 proof fn joined(
   was: [Place?],

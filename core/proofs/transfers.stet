@@ -29,7 +29,8 @@ spec fn Transfers.is_piece_sound(self, catalog: Catalog, slot: Int) -> Bool {
   request = @requests.get(piece.request) else return false
   @line.ticket(slot)
       == Ticket { request: request.access.id, file: request.access.file, blocks: piece.blocks }
-    and request.access.start < request.access.end
+    and 0 <= request.access.start < request.access.end
+    and (request.access.end <= piece.blocks.end * @block_size or @split.has(piece.request))
     and @suits_its_kind(slot, piece, request.access)
     and (piece.shift is not some(shift)
       or catalog.has_blocks(request.access.file, piece.blocks, shift))
@@ -146,7 +147,7 @@ spec fn Transfers.is_lining_up(
     and @has_no_idle_request(slot)
     and @requests.get(slot)?.access == access
     and access.id == @newest
-    and access.start < access.end
+    and 0 <= access.start < access.end
     and @requests.get(slot) is some(request)
     and (access.kind is not :write or request.has_its_bytes() or access.end <= next * @block_size)
     and (access.kind is not :write or every block: Int {
@@ -349,7 +350,9 @@ proof fn piece_changed(
   require was.is_sound(old_catalog, current),
     was.line.has_turn(slot),
     current is none or current == slot
-  require identical(now.outgoing, was.outgoing), identical(now.truncates, was.truncates)
+  require identical(now.outgoing, was.outgoing),
+    identical(now.truncates, was.truncates),
+    identical(now.split, was.split)
   require identical(now.line, was.line), now.newest == was.newest, now.block_size == was.block_size
   require was.pieces.get(slot) is some(earlier)
     and now.pieces.get(slot) is some(piece)
@@ -525,13 +528,49 @@ proof fn truncates_are_listed(transfers: Transfers, catalog: Catalog) {
   }
 }
 
-proof fn requests_are_in_line(transfers: Transfers, catalog: Catalog) {
-  require transfers.is_at_rest(catalog)
+// A request in progress has a piece in line. Unless it's split, that piece ends where it does.
+proof fn requests_are_in_line(transfers: Transfers, catalog: Catalog, file: FileId, length: Int) {
+  spec block_size = transfers.block_size
+
+  require transfers.is_at_rest(catalog), length >= 0
 
   claim every slot: Int {
-    if access_in(transfers.requests, slot) is some(access) {
-      any piece: Int { transfers.line.ticket(piece)?.file == access.file }
+    if access_in(transfers.requests, slot) is some(access) and access.file == file {
+      any piece: Int {
+        transfers.line.ticket(piece) is some(ticket)
+          and ticket.file == file
+          and (transfers.split.has(slot)
+            or not has_byte_from(access.start, access.end, length, block_size)
+            or length / block_size < ticket.blocks.end)
+      }
     }
+  } by {
+    if access_in(transfers.requests, slot) is some(access) {
+      last_byte_decides(access.start, access.end, length, block_size)
+      prove are_pieces_counted(transfers.requests, transfers.pieces)
+      prove transfers.pieces.slots.any(piece => piece?.request == slot)
+      if transfers.pieces.slots.find_where(piece => piece?.request == slot) is some(piece) {
+        prove transfers.is_piece_sound(catalog, piece)
+        prove transfers.split.has(slot)
+          or (access.end - 1) / block_size < transfers.blocks_of(piece).end
+      }
+    }
+  }
+
+  claim every piece: Int {
+    if transfers.line.ticket(piece) is some(ticket)
+        and ticket.file == file
+        and length / block_size < ticket.blocks.end {
+      transfers.is_busy_from(file, length)
+    }
+  } by {
+    prove transfers.is_piece_sound(catalog, piece)
+    last_byte_decides(
+      transfers.request_of(piece).start,
+      transfers.request_of(piece).end,
+      length,
+      block_size,
+    )
   }
 }
 
@@ -572,11 +611,16 @@ proof fn request_removed(
     ..was,
     requests: now.requests,
     truncates: now.truncates,
+    split: now.split,
     outcomes: now.outcomes,
   })
 
   require every other: Int {
     identical(now.requests.get(other), if other == slot { none } else { was.requests.get(other) })
+  }
+
+  require every other: Int {
+    other == slot or now.split.has(other) == was.split.has(other)
   }
 
   require every file: FileId {
