@@ -28,12 +28,9 @@
 - A crash may keep any part of an unsynced write within the recovered length, and none beyond it.
 - A file with a request in progress can't be removed. A removed file's blocks are free only after a later sync succeeds.
 - The volume keeps no list of bad blocks. A damaged file's blocks are reused like any others once it's removed, or gives them back.
-- A punch zeroes its range and gives back the blocks that are wholly in it. It takes its turn on each block as a write does, and a block that a later write or reservation covers by then is cleared but kept.
-- A truncate sets the length, zeroes the rest of the block that it cuts, gives back all later blocks, and ends a file's damage. It doesn't wait in line: it and a request that touches its blocks refuse each other with `file_busy`.
-- If the device fails a punch or a truncate, each byte that it was to zero in a partly covered block is as before or zero. A failed punch still clears its whole blocks, and a failed truncate leaves the length and the blocks.
-- Blocks that are given back are free only after a later sync succeeds. Until then, a crash may undo any part of a punch or a truncate.
 - A request is in progress until it ends, whether or not its outcome has been collected. A punch or a truncate that needs no command and waits for nothing ends within its own call.
-- An empty range touches no block, so it's never refused with `file_busy`.
+- An empty punch succeeds. An empty range touches no block, so it's never refused with `file_busy`.
+- A write or a reservation that's refused keeps no block from a punch.
 - A sync that fails loses nothing, and can be tried again.
 - A file ends by 2^56 bytes. Blocks have at least 64 bytes, and a volume holds the `max_files` that it was formatted with, 1024 by default.
 - Mounting writes to the device. A device whose size has changed since it was formatted isn't mounted.

@@ -45,73 +45,120 @@ For a longer tour, which draws the extents as they split and merge, run `stet ru
 | `reserve(file, offset, size)` | Sets aside unwritten blocks, which read as zeros. |
 | `write(file, offset, bytes)` | Submits a write, at any offset and of any size. The length moves when all of it has succeeded. |
 | `read(file, offset, size)` | Submits a read, which stops at the length that the file has now. Its whole result is held in memory, holes included. If that would be more than 2^30 bytes, it's refused with `too_large`, after any other refusal. The limit is for each read, so several need that much memory each. |
+| `punch(file, offset, size)` | Submits a punch, which makes a range zeros and gives its whole blocks back. The length stays. |
+| `truncate(file, length)` | Submits a truncate, which shortens a file and gives back the blocks beyond that length. |
 | `sync()` | Submits a sync, which makes durable all that has already ended. |
 | `poll()`, `wait()` | Pass on the device's completions, and return a request's outcome. `poll` never waits. Held requests only move on during these calls. |
 | `files()`, `damaged_files()`, `length(file)`, `extents(file)`, `free_blocks()` | Say how things stand. |
 
 `SimDisk` reorders commands, fails them at its `failure_rate`, tears writes and loses power. With `in_flight` and `finish`, you choose the order yourself. For another device, provide the port in device.stet, whose comment says what the volume relies on. A device that silently changes what it has flushed is outside what the package promises: a changed log can lose synced changes without warning, and show one file's bytes in another.
 
+## Giving blocks back
+A punch or a truncate ends as `written` or `failed`, and needs no free block. The blocks that it gives back take no command, and are free once a later sync succeeds. That sync also makes it durable, and until then a crash may undo any part of it.
+
+A recorder keeps only its newest data by punching the rest now and then. Its offsets keep growing, and what it dropped reads as zeros:
+
+```stet
+import vendor/directio { FileId, Volume }
+
+data DeviceFailed {}
+
+fn finish_all(edit volume: Volume) {
+  while volume.wait() is some(outcome) {
+    if outcome.ending is :failed { fail DeviceFailed {} }
+  }
+}
+
+fn keep_newest(edit volume: Volume, file: FileId, size: Int) {
+  finish_all(edit volume)  // The length only counts the writes that have ended.
+  _ = volume.punch(file, 0, max(0, volume.length(file) - size))
+  finish_all(edit volume)  // A sync only covers a punch that has ended.
+  _ = volume.sync()
+  finish_all(edit volume)
+}
+```
+
+**A punch** can reach beyond the length, and is refused with `out_of_range` and `no_such_file` as a write is.
+- Each block that's wholly in its range becomes a hole, whether it was written or only reserved. A partly covered block stays, and that part of it is zeroed.
+- On each block, it takes its turn as a write does, and the block stays the file's until then. If a later write or reservation covers the block by that turn, it's cleared but kept.
+- If the device fails on a partly covered block, the punch fails, and each of those bytes is as before or zero. Its whole blocks are still cleared.
+
+**A truncate** is the only way that a length moves back. To return an unused reservation, truncate a file to the length that it has.
+- If it cuts through a written block, it zeroes the rest of that block. If the device fails there, the truncate fails, the length and the blocks stay, and each of those bytes is as before or zero.
+- Its blocks are the one that byte number `length` falls in, and all later ones. It's refused with `file_busy` if the range of a request in progress touches one, or if the file has another truncate in progress.
+- While it's in progress, a read, write, punch or reservation that touches one of its blocks is refused with `file_busy`, and so is removing the file. A read's range is first cut at the file's length. Requests on earlier blocks carry on.
+- Its refusals, in order, are `out_of_range`, `no_such_file`, `file_busy`, and `past_end` for a length greater than the file's. In the other calls too, `file_busy` comes straight after the first two.
+
 ## When commands fail
-A mount or a format tries a failed command again, up to five tries in all. If all five fail, it fails with `device_failed`, unless the command was for a file's block. Reads, writes and syncs don't retry: they end as `failed`, and you can submit them again.
+A mount or a format tries a failed command again, up to five tries in all. If all five fail, it fails with `device_failed`, unless the command was for a file's block. Reads, writes, punches, truncates and syncs don't retry: they end as `failed`, and you can submit them again.
 
 A crash can leave bytes beyond a file's length, so a mount reads each file's last block if that's partly used, and zeroes the rest of it if need be. If it can't do so in five tries, the mount still succeeds, and that file is *damaged*:
 - `damaged_files()` lists those files, in ascending order.
-- A damaged file keeps its length and blocks. It can be read, reserved, removed, and written within its length, and each request ends as the device allows.
-- A write that would move its length is refused with `damaged_file`, which comes after `out_of_range` and before `no_space`. An empty write still succeeds.
-- It stays damaged until it's removed, or until the next mount, which judges every file afresh.
+- A damaged file keeps its length and blocks. It can be read, reserved, punched, truncated, removed, and written within its length, and each request ends as the device allows.
+- A write that would move its length is refused with `damaged_file`, which comes after `out_of_range` and `file_busy`, and before `no_space`. An empty write still succeeds.
+- It stays damaged until a truncate of it succeeds, it's removed, or the next mount comes, which judges every file afresh.
 
 ## How it works
 - **Extents** (core/catalog.stet). A write first reserves unwritten blocks, in line with its file's other extents if it could join one of them. They're converted only when the device reports success, and are never read before that.
 - **Placement** (core/space.stet). A new extent is given room to grow: half of the largest free run, or with more than four files, eight times what comes before it in its file. A file then ends with a handful of extents, or a few dozen on a device that's nearly full. But if hundreds of files have grown, stopped and left their room unused, a later one may have to fill those gaps, with an extent for each. So `reserve` a file whose size you know.
 - **Order** (core/line.stet and core/transfers.stet). A request is cut into pieces, and only those on a busy block wait. So a stalled write delays nothing that doesn't touch its own blocks.
 - **Edges** (core/edges.stet). The rest of a partly covered block is zeroed if it's unwritten, and read back first if it's written.
+- **Punches and truncates** (core/transfers.stet and core/outgoing.stet). A punch's whole blocks stand in line apart from its partly covered ones, which are writes of zeros. A truncate punches the rest of the block that it cuts, and then drops the later ones.
 - **Crashes** (core/journal.stet). A sync flushes the data, logs the extents and lengths, and flushes again. The log takes 1.6% of a device with 4096-byte blocks, and 12% with 512-byte ones.
 
 ## Speed
 `stet build bench/main.stet -o tmp/bench` builds a benchmark. With a million 4 KiB writes, 256 in flight, and a device that costs almost nothing, a write took about 0.5 µs in order, 1.4 µs as a ragged append and 4 µs shuffled. Mounting 250,000 extents took 0.2 s. The bytes of an aligned write that's in one piece are never copied. Now and then a sync writes out every extent, which takes time in proportion to their number. A mount's time and memory also grow with the number of syncs, until the log is full.
 
+A punch's or a truncate's time and memory grow with the extents and requests in its range, and not with its size. With 250,000 extents, a punch took 0.6 s and a truncate 0.05 s. If its file has requests in progress, a truncate also looks once at each of the volume's requests in progress that was cut into pieces.
+
 ## What's proved
 These hold for every call that returns, in any order of completions and failures. The proofs are about what the volume keeps and what it asks of the device. They have no model of the device's contents, so the last step, from these to what a user reads back, is only tested.
 
 **Old contents stay hidden**
-- A block is unwritten when a write or a reservation gives it to a file. While a volume is mounted, a block becomes written exactly when the device reports success for a write of that whole block.
-- Reads and writes only read blocks from the device that are written and are their own file's.
+- A block is unwritten when a write or a reservation gives it to a file. While a volume is mounted, a block only becomes written when the device reports success for a write of that whole block. It then always does, unless a punch or a truncate drops it.
+- Requests only read blocks from the device that are written and are their own file's.
 - Each byte that a write sends is the caller's, if the write covers it. Otherwise it's zero in an unwritten block, and in a written one it's what the device returned for that place.
-- A read of an existing file, with no negative offset or size, is accepted exactly if its result would be at most 2^30 bytes.
+- A read of an existing file, with no negative offset or size, is accepted exactly if it touches no block of a truncate in progress, and its result would be at most 2^30 bytes.
 - A read's result has the size that was asked for, up to the file's length. Each byte is one that the device returned for that place, or else zero. That a read's pieces cover all of its range, so that it gives no zeros in place of data, is only tested.
 
-**Order**
+**Order,** for punches as well as reads and writes
 - A piece of a request only has a command in flight once every earlier request's pieces on its blocks have ended, and no later piece on those blocks has one then.
 - Between calls, every piece has a command in flight unless an earlier piece shares a block with it. Whatever holds that one back shares a block with it too. A piece only has blocks that its request's bytes are in.
 
 **Lengths**
-- While a volume is mounted, a file's length only moves forward, and only to the end of a write for which the device has reported every block as stored. A read or a write fails if one of its commands does.
+- While a volume is mounted, a file's length only moves forward to the end of a write for which the device has reported every block as stored. It only moves back when a truncate of that file succeeds. A request fails if one of its commands does.
+
+**Punches and truncates**
+- While a volume is mounted, a file that isn't removed only loses a block, or has one become unwritten, if a punch in progress covers all of it, or it's wholly beyond the length of a truncate in progress. No block is given back while a write is in line for it.
+- At its turn, a piece of a punch leaves each whole block a hole or unwritten. For a partly covered block that's written, a punch or a truncate sends zeros in its range, and elsewhere what the device returned. That the pieces cover all of the range, and that a block is kept just if a later write or reservation covers it, is only tested.
+- A truncate that succeeds leaves its file with that length, no damage, and no block wholly beyond it. When one ends as failed, that changes no length or block.
+- A punch and a truncate are refused exactly as described above, and so is a read, a write or a reservation with `file_busy`.
 
 **Blocks**
-- Each data block is just one of these: at one place in one file, free, or waiting for a removal to be synced. That holds after replaying any log, too.
+- Each data block is just one of these: at one place in one file, free, or removed or given back and waiting for a sync. That holds after replaying any log, too.
 - The extent map acts as a value for each block would, and keeps no two extents that could be joined. The count of free blocks is right.
 - A call that's refused changes nothing. A range passes its check exactly if it lies between 0 and 2^56. That `no_space` is given exactly when the blocks don't fit is only tested.
 
 **The log**
 - A commit writes to the log only after its first flush has succeeded. That write touches no data block, and nothing that's been committed to the newest half of the log.
-- A sync succeeds, and blocks are freed, only once a commit's last flush has succeeded. A commit covers just the syncs and removals that came before it began.
-- A snapshot describes every file and block, and calls a block written only if it is. Replaying an extent's record sets just the blocks that it names.
+- A sync succeeds, and blocks are freed, only once a commit's last flush has succeeded. A commit covers just the syncs, removals and given-back blocks that came before it began.
+- A snapshot describes every file and block, and calls a block written only if it is. Replaying an extent's or a hole's record sets just the blocks that it names.
 - A mount reads each half of the log until it ends or a block is rejected. Which blocks it rejects is only tested. It leaves no block written that's wholly beyond its file's length.
 - Each half of the log has room for a record for every file and every data block, and each record decodes to what was encoded.
 
 **Retries and damage**
 - A mount's or a format's wait for a command only gives up after five tries, makes no more, and only succeeds if the last try did. That every command is waited for in this way, and that each try is the same command, is only tested.
 - Once a mount has turned to the files' blocks, no failed command makes it fail. It finds a file damaged only if the device failed on that file's last block. For each other file whose last block is written, the device has shown or stored zeros beyond the length.
-- A write is refused with `damaged_file` exactly if it's in range, isn't empty, and ends beyond the length of a damaged file. A file stays damaged until it's removed, and no file becomes damaged while the volume is mounted.
+- A write is refused with `damaged_file` exactly if it's in range, isn't empty or refused with `file_busy`, and ends beyond the length of a damaged file. A file stays damaged until it's truncated or removed, and no file becomes damaged while the volume is mounted.
 
 The claims are beside the code, and their lemmas are in core/proofs/. `stet prove --list-claims` lists them.
 
 ## What's only tested
-- **What survives a crash.** The steps above are proved, but not that they add up to it. Nor is it proved that the log is told of every change, that a commit reads back whole or not at all, that a mount picks the right half, that the zeros at the end of a file's last block are durable before the file grows, or that formatting is safe.
+- **What survives a crash.** The steps above are proved, but not that they add up to it. That includes that dropped bytes never come back, and that a block that's given back never shows one file's bytes in another. Nor is it proved that the log is told of every change, that a commit reads back whole or not at all, that a mount picks the right half, that the zeros at the end of a file's last block are durable before the file grows, or that formatting is safe.
 - **That every request ends,** and that `poll` and `wait` pass on each completion and outcome. No loop is proved to end, and no call is proved not to panic.
 - **Where extents are placed,** and so how few a file ends up with.
 
-tests/workload.tests runs random reads, writes, reservations, removals and syncs on disks of eight shapes, with blocks of 64 to 4096 bytes. Commands finish in any order, fail and tear into any mix of old and new bytes, and the power fails at any point, including during a mount or a format. It checks every byte that's read, every length and every `no_space` against a plain file. It also stalls one write, and checks that every request that shares no block with it still ends. tests/long_log.tests mounts and wipes logs of up to 601 blocks, which take several commands. tests/retries.tests fails each command of a mount or a format up to five times, and compares it with one that met no failure. tests/damage.tests makes any of the files' blocks stay bad, through several crashes, and checks just which files are damaged and what each one shows. tests/few_extents.tests fills large files in any order, alone or among hundreds of small ones, and counts their extents. test/largest_read.stet makes a read of 2^30 bytes.
+tests/workload.tests runs random reads, writes, reservations, punches, truncates, removals and syncs on disks of eight shapes, with blocks of 64 to 4096 bytes. Commands finish in any order, fail and tear into any mix of old and new bytes, and the power fails at any point, including during a mount or a format. It checks every byte that's read, every length, which blocks each file has, and every `no_space`, `file_busy` and `past_end` against a plain file. It also stalls one write, and checks that every request that shares no block with it still ends. tests/long_log.tests mounts and wipes logs of up to 601 blocks, which take several commands. tests/retries.tests fails each command of a mount or a format up to five times, and compares it with one that met no failure. tests/damage.tests makes any of the files' blocks stay bad, through several crashes, and checks just which files are damaged and what each one shows. tests/few_extents.tests fills large files in any order, alone or among hundreds of small ones, and counts their extents. tests/old_volume.tests mounts a volume that was written before blocks could be given back. test/largest_read.stet makes a read of 2^30 bytes, and test/largest_punch.stet punches and truncates 2^56 bytes with 200,000 extents.
 
 ## What's checked at run time
 Indexes and sums panic if they're out of range. So does a reply to a read or a write that's of the wrong kind or size, or that has an unknown tag, and a commit that wouldn't fit in its half of the log. A sync, a format or a mount takes a reply of the wrong kind as a failure, and a mount panics at a read of the wrong size.
