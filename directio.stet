@@ -46,6 +46,10 @@ claim never uses Catalog.give_back except [
   startup.mount,
 ]
 
+// A block only becomes unwritten at a punch's turn, or in a mount.
+claim never uses Catalog.unwrite except [transfers.clear_blocks, startup.mount]
+claim never uses transfers.clear_blocks except [Transfers.start_zeroing]
+
 const max_read_size = 1 << 30
 
 // A file is named by a number that its creator chooses.
