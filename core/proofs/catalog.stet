@@ -117,7 +117,6 @@ proof fn file_retired(
 
   claim is_unshared(now, space.whole), is_accounted(now, space, retired + spans)
 
-  unfold is_unshared(was, space.whole)
   prove every i, span in spans {
     every block in span.start..span.end { is_at(was, id, block - extents[i].value.shift, block) }
   }

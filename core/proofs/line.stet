@@ -134,8 +134,6 @@ proof fn last_blocks_are_held(places: [Place?], last: Map<FileId, RunMap<Int>>, 
       holds(places, piece, ticket.file, ticket.blocks.end - 1)
     }
   }
-
-  prove every block: Int { last_on(last, file, block) == last.get(file)?.get(block) }
 }
 
 // All that shares a block with a new piece is the one that it waits for, or is ahead of that one.

@@ -546,13 +546,10 @@ proof fn requests_are_in_line(transfers: Transfers, catalog: Catalog, file: File
     }
   } by {
     if access_in(transfers.requests, slot) is some(access) {
-      last_byte_decides(access.start, access.end, length, block_size)
       prove are_pieces_counted(transfers.requests, transfers.pieces)
       prove transfers.pieces.slots.any(piece => piece?.request == slot)
       if transfers.pieces.slots.find_where(piece => piece?.request == slot) is some(piece) {
         prove transfers.is_piece_sound(catalog, piece)
-        prove transfers.split.has(slot)
-          or (access.end - 1) / block_size < transfers.blocks_of(piece).end
       }
     }
   }
@@ -564,7 +561,6 @@ proof fn requests_are_in_line(transfers: Transfers, catalog: Catalog, file: File
       transfers.is_busy_from(file, length)
     }
   } by {
-    prove transfers.is_piece_sound(catalog, piece)
     last_byte_decides(
       transfers.request_of(piece).start,
       transfers.request_of(piece).end,
