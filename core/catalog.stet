@@ -22,6 +22,10 @@ const few_files = 4
 // Among more files than that, a new extent gets room for its file to grow by this many times.
 const growth = 8
 
+// A recorder has stopped getting larger, so its new extent only needs room for one part in this
+// many of what it keeps. That leaves the larger runs for the recorders that keep more.
+const recorder_parts = 16
+
 // Why a call was turned down. A call that's refused changes nothing.
 pub table Refusal | message: Str {
   no_such_file    | "there's no such file"
@@ -541,6 +545,24 @@ pub fn Catalog.replay(edit self, record: Record) fails Malformed {
   }
 }
 
+// Works out which free runs are room for a file to grow into, since the log doesn't say. They're
+// the ones that follow an extent which has a hole after it.
+pub fn Catalog.find_rooms(edit self) {
+  claim identical(@files, old @files) and @space.whole == old @space.whole
+
+  var starts = Set<Int>()
+  for _, file in @files {
+    extents = file.extents.list()
+    for i, run in extents {
+      if extents.get(i + 1)?.span.start != run.span.end {
+        starts.add(run.span.end + run.value.shift)
+      }
+    }
+  }
+
+  @space.set_rooms(starts)
+}
+
 // Marks any of these blocks that are written as unwritten. They stay reserved.
 pub fn Catalog.unwrite(edit self, id: FileId, blocks: Span) {
   claim @has_unwritten(old self, id, blocks.start, blocks.end) and @has_same_lengths(old self)
@@ -735,8 +757,8 @@ fn File.hole_count(self, blocks: Span) -> Int {
 fn File.place(self, hole: Span, edit space: Space, file_count: Int) -> Span {
   claim space.has_given(old space, result) and result.end - result.start <= hole.end - hole.start
 
-  left = @extents.before(hole.start)
-  for maybe in [left, @extents.at_or_after(hole.end)] {
+  (left, right) = (@extents.before(hole.start), @extents.at_or_after(hole.end))
+  for maybe in [left, right] {
     invariant identical(space, old space)
 
     neighbor = maybe else continue
@@ -753,10 +775,19 @@ fn File.place(self, hole: Span, edit space: Space, file_count: Int) -> Span {
     }
   }
 
+  room = if file_count <= few_files { Int.max_value() } else { growth * hole.start }
+  if left?.span.end == hole.start and right is none {
+    // This is an append. The file is taken for a recorder if it has dropped more than it keeps.
+    dropped = (@extents.at_or_after(0) else panic("there's one on the left")).span.start
+    kept = hole.start - dropped
+    needed = if dropped > kept { kept / recorder_parts } else { room }
+    if space.take_idle(hole.count(), needed) is some(taken) { return taken }
+  }
+
   space.take_anywhere(
     hole.count(),
     lead: hole.start - (left?.span.end else 0),
-    room: if file_count <= few_files { Int.max_value() } else { growth * hole.start },
+    room,
     is_backward: left is none and not @extents.is_empty(),
   )
 }

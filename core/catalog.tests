@@ -61,6 +61,20 @@ test "blocks that are given back become a hole, and are only free once they're r
   expect catalog.picture(0) == "" and catalog.space.free_count == 10
 }
 
+test "after a replay, an append takes an idle run, and keeps out of the other files' room" {
+  var catalog = catalog_of(100, 3)
+  catalog.replay(extent(0, 0, 100, 1))
+  catalog.replay(extent(1, 0, 101, 1))
+  catalog.replay(extent(1, 30, 131, 1))
+  catalog.replay(extent(1, 31, 165, 1))
+  catalog.replay(extent(2, 0, 199, 1))
+  catalog.find_rooms()
+
+  // File 1 may grow into the runs from 102 and 166, but not into the one from 132.
+  catalog.reserve(0, span(1, 2))
+  expect catalog.file(0).placement(1)?.shift == 132 - 1
+}
+
 test "the length never moves back" {
   var catalog = catalog_of(1, 1)
   catalog.lengthen(0, 900)

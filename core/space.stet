@@ -7,7 +7,12 @@ import ./span { Span }
 pub type Space {
   pub readonly whole: Span,
   free: RunMap<()>,
-  by_size: SortedSet<(Int, Int)>,  // Each free run's count and start.
+
+  // Each free run's count and start is in one of these. A run is idle from when its first block is
+  // released until any of it is taken. Otherwise it's room that an extent beside it may grow into.
+  idle: SortedSet<(Int, Int)> = SortedSet.new(),
+  rooms: SortedSet<(Int, Int)> = SortedSet.new(),
+
   pub readonly free_count: Int,
 }
   claim every block: Int { @whole.has(block) or @free.get(block) is none }
@@ -27,7 +32,7 @@ pub fn Space.new(whole: Span) -> Space {
   claim result.whole == whole
   claim every block: Int { result.is_free(block) == whole.has(block) }
 
-  var space = Space { whole, free: RunMap.new(), by_size: SortedSet.new(), free_count: 0 }
+  var space = Space { whole, free: RunMap.new(), free_count: 0 }
   if not whole.is_empty() { space.release(whole) }
   space
 }
@@ -72,10 +77,32 @@ pub fn Space.take_from(edit self, wanted: Span) -> Span? {
   @free_count -= taken.count()
   prove @whole.has(taken.start) and @whole.has(taken.end - 1)
   proof span_counted(@free, old @free, taken, @whole, @whole.end)
-  @forget_size(run)
-  @note_size(Span { ..run, end: taken.start })
-  @note_size(run.after(taken))
+  _ = @forget(run)
+  @note(Span { ..run, end: taken.start }, is_idle: false)
+  @note(run.after(taken), is_idle: false)
   taken
+}
+
+// Takes up to `count` blocks from the start of the smallest idle run that also has `room` after
+// them, or returns none if there's no such run. No run is split, so free space that's used over and
+// over isn't cut finer each time. The runs that are passed over grow as their neighbors are
+// released.
+pub fn Space.take_idle(edit self, count: Int, room: Int) -> Span? {
+  require count > 0, room >= 0, @free_count > 0
+
+  claim if result is some(taken) {
+    @has_given(old self, taken) and taken.end - taken.start <= count
+  } else {
+    identical(self, old self)
+  }
+
+  // It asks for no more than `take_anywhere` would find. Nor does it settle for a tiny part of
+  // that, since a file may have only begun to grow.
+  (largest, _) = @largest_run()
+  spare = max(0, largest - count)
+  wanted = min(count, largest) + room.clamp(spare / 16, spare / 2)
+  (_, start) = try @idle.iter().at_least((wanted, @whole.start)).next()
+  @take_from(Span { start, end: start + count }) else panic("the run is free")
 }
 
 // Takes up to `count` blocks from the largest free run. If it can, it leaves `lead` free blocks in
@@ -92,7 +119,7 @@ pub fn Space.take_anywhere(
 
   claim @has_given(old self, result) and result.end - result.start <= count
 
-  (size, start) = @by_size.last() else panic("free blocks are in some run")
+  (size, start) = @largest_run()
   front = if lead <= size - count { lead } else { 0 }
   spare = max(0, size - count - front)
 
@@ -113,29 +140,48 @@ pub fn Space.release(edit self, span: Span) {
     @is_free(block) == ((old self).is_free(block) or span.has(block))
   }
 
-  var joined = span
+  var joined = span, is_idle = true
   if @free.before(span.start) is some(left) and left.span.end == span.start {
-    @forget_size(left.span)
+    is_idle = @forget(left.span)
     joined.start = left.span.start
   }
 
   if @free.at_or_after(span.start) is some(right) and right.span.start <= span.end {
     if right.span.start < span.end { panic("a block was released twice") }
-    @forget_size(right.span)
+    _ = @forget(right.span)
     joined.end = right.span.end
   }
 
   @free.set(span, ())
   @free_count += span.count()
   proof span_counted(old @free, @free, span, @whole, @whole.end)
-  @note_size(joined)
+  @note(joined, is_idle)
 }
 
-fn Space.note_size(edit self, run: Span) {
-  if not run.is_empty() { _ = @by_size.add((run.count(), run.start)) }
+// Makes each free run idle, apart from those that start at one of these blocks.
+pub fn Space.set_rooms(edit self, starts: Set<Int>) {
+  @idle.clear()
+  @rooms.clear()
+  for run in @free.list() { @note(run.span, is_idle: not starts.has(run.span.start)) }
 }
 
-fn Space.forget_size(edit self, run: Span) { _ = @by_size.remove((run.count(), run.start)) }
+// Returns its count and start.
+fn Space.largest_run(self) -> (Int, Int) {
+  room = @rooms.last() else return @idle.last() else panic("free blocks are in some run")
+  max(room, @idle.last() else room)
+}
+
+fn Space.note(edit self, run: Span, is_idle: Bool) {
+  if run.is_empty() { return }
+  edit runs = if is_idle { @idle } else { @rooms }
+  _ = runs.add((run.count(), run.start))
+}
+
+// Returns whether the run was idle.
+fn Space.forget(edit self, run: Span) -> Bool {
+  key = (run.count(), run.start)
+  not @rooms.remove(key) and @idle.remove(key)
+}
 
 proof fn span_counted(fewer: RunMap<()>, more: RunMap<()>, span: Span, whole: Span, end: Int) {
   require span.start < span.end, span.is_within(whole), end <= whole.end

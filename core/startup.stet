@@ -108,6 +108,7 @@ fn recover(layout: Layout) -> (Catalog, Head) {
   newest = if is_second_half { second } else { first }
   var catalog = Catalog.new(layout.data_blocks(), layout.max_files)
   for record in (newest.committed_records() else fail Malformed {}) { catalog.replay(record) }
+  catalog.find_rooms()
   (catalog, Head { is_second_half, position: newest.position })
 }
 
