@@ -7,8 +7,15 @@ import directio/sim_disk { SimDisk }
 // README.md's limit on a recorder's extents.
 pub const limit = 100
 
-// From its first round on, a recorder gets one append in each round.
-pub data Recorder { file: FileId, append_size: Int, kept_rounds: Int, first_round: Int = 0 }
+// From its first round on, a recorder gets one append in each round. Its first `header_size` bytes
+// are never punched.
+pub data Recorder {
+  file: FileId,
+  append_size: Int,
+  kept_rounds: Int,
+  first_round: Int = 0,
+  header_size: Int = 0,
+}
 
 // A mount follows a trim and a crash, and there's none if `mount_every` is none.
 pub data Plan { recorders: List<Recorder>, trim_every: Int, mount_every: Int? = none }
@@ -37,7 +44,8 @@ pub fn Recording.run(edit self, plan: Plan, rounds: Int) -> Int {
     if @round % plan.trim_every != 0 { continue }
     for recorder in plan.recorders {
       if @round <= recorder.first_round { continue }
-      @punch(recorder.file, 0, @first_kept(recorder) * recorder.append_size)
+      end = max(recorder.header_size, @first_kept(recorder) * recorder.append_size)
+      @punch(recorder.file, recorder.header_size, end - recorder.header_size)
       most = max(most, @volume.extents(recorder.file).size)
     }
 
