@@ -83,10 +83,10 @@ pub fn Space.take_from(edit self, wanted: Span) -> Span? {
   taken
 }
 
-// Takes up to `count` blocks from the start of the smallest idle run that also has `room` after
-// them, or returns none if there's no such run. No run is split, so free space that's used over and
-// over isn't cut finer each time. The runs that are passed over grow as their neighbors are
-// released.
+// Takes up to `count` blocks from the start of an idle run: the smallest that has `room` after
+// them, or else the largest. It returns none if `take_anywhere` would give more room than that one.
+// No run is split, so space that's used over and over isn't cut finer each time, and the runs that
+// are passed over grow as their neighbors are released.
 pub fn Space.take_idle(edit self, count: Int, room: Int) -> Span? {
   require count > 0, room >= 0, @free_count > 0
 
@@ -96,12 +96,14 @@ pub fn Space.take_idle(edit self, count: Int, room: Int) -> Span? {
     identical(self, old self)
   }
 
-  // It asks for no more than `take_anywhere` would find. Nor does it settle for a tiny part of
-  // that, since a file may have only begun to grow.
   (largest, _) = @largest_run()
   spare = max(0, largest - count)
-  wanted = min(count, largest) + room.clamp(spare / 16, spare / 2)
-  (_, start) = try @idle.iter().at_least((wanted, @whole.start)).next()
+
+  // It doesn't settle for a tiny part of the room that there is, since a file may have only begun
+  // to grow.
+  wanted = count + room.clamp(spare / 16, spare)
+  (size, start) = @idle.iter().at_least((wanted, @whole.start)).next() else try @idle.last()
+  if size < min(wanted, largest - spare / 2) { return none }
   @take_from(Span { start, end: start + count }) else panic("the run is free")
 }
 

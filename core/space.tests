@@ -36,10 +36,16 @@ test "the smallest idle run that has enough room is taken from its start" {
   var space = space_with([span(0, 3), span(10, 20), span(30, 50), span(100, 260), span(300, 400)])
   expect space.take_idle(1, room: 10) == span(30, 31)
 
-  // It asks for at least a sixteenth of the largest run, and at most half.
+  // It asks for at least a sixteenth of the largest run.
   expect space.take_idle(1, room: 0) == span(10, 11)
-  expect space.take_idle(1, room: 999) == span(300, 301)
-  expect space.take_idle(999, room: 999) == span(100, 260)
+}
+
+test "if no idle run has enough room, the largest is taken, unless it's under half of another" {
+  var space = space_with([span(0, 40), span(100, 160), span(200, 270), span(300, 401)])
+  _ = space.take_from(span(300, 301))
+  expect space.take_idle(1, room: 999) == span(200, 201)
+  expect space.take_idle(1, room: 999) == span(100, 101)
+  expect space.take_idle(1, room: 999) is none
 }
 
 test "an extent's room is never idle, until the blocks in front of it are released" {
