@@ -137,7 +137,8 @@ These hold for every call that returns, in any order of completions and failures
 **Blocks**
 - Each data block is just one of these: at one place in one file, free, or removed or given back and waiting for a sync. That holds after replaying any log, too.
 - The extent map acts as a value for each block would, and keeps no two extents that could be joined. The count of free blocks is right.
-- A call that's refused changes nothing. A range passes its check exactly if it lies between 0 and 2^56. That `no_space` is given exactly when the blocks don't fit is only tested.
+- A call that's refused changes nothing. A range passes its check exactly if it lies between 0 and 2^56.
+- A write or a reservation is only refused with `no_space` if it needs more new blocks than `free_blocks()` counts. That it's always refused then, and that otherwise the free blocks are always found, is only tested.
 
 **The log**
 - A commit writes to the log only after its first flush has succeeded. That write touches no data block, and nothing that's been committed to the newest half of the log.

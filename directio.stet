@@ -10,6 +10,7 @@ import ./core/access { Access, keeps_lengths }
 import ./core/catalog { Catalog }
 import ./core/journal { Journal }
 import ./core/outcome
+import ./core/span { covering }
 import ./core/startup { Started }
 import ./core/transfers { Transfers }
 import ./device { Completion, Device }
@@ -136,6 +137,7 @@ pub fn Volume.reserve(edit self, file: FileId, offset: Int, size: Int) fails Ref
   }
 
   claim (fails :file_busy) == (old self).is_busy(file, offset, size)
+  claim if fails :no_space { (old self).lacks_space(file, offset, size) }
 
   @check_access(file, offset, size)
   @transfers.reserve(file, offset, offset + size, edit @catalog)
@@ -166,6 +168,7 @@ pub fn Volume.write(edit self, file: FileId, offset: Int, take bytes: List<u8>) 
   }
 
   claim (fails :file_busy) == (old self).is_busy(file, offset, bytes.size)
+  claim if fails :no_space { (old self).lacks_space(file, offset, bytes.size) }
   claim (fails :damaged_file)
     == ((old @catalog.damaged).has(file)
       and offset >= 0
@@ -413,6 +416,13 @@ spec fn Volume.is_busy(self, file: FileId, offset: Int, size: Int) -> Bool {
     and offset + size <= 1 << 56
     and @catalog.length(file) is not none
     and @transfers.is_truncating(file, offset, offset + size)
+}
+
+// A range needs more new blocks than `free_blocks` counts.
+spec fn Volume.lacks_space(self, file: FileId, offset: Int, size: Int) -> Bool {
+  offset >= 0
+    and size > 0
+    and @catalog.lacks_space(file, covering(offset, offset + size, @block_size))
 }
 
 // Makes the checks that a write, a reservation and a punch all start with.

@@ -4,7 +4,7 @@
 part proofs/catalog
 
 import ./records { ExtentRecord, HoleRecord, Malformed, Record }
-import ./runs { Run, RunMap, is_tidy }
+import ./runs { Part, Run, RunMap, is_tidy }
 import ./space { Space }
 import ./span { Span, beyond }
 
@@ -298,6 +298,7 @@ pub fn Catalog.release(edit self, count: Int) {
 pub fn Catalog.reserve(edit self, id: FileId, blocks: Span) fails Refusal {
   claim if @files.has(id) and blocks.end - blocks.start <= old @space.free_count { succeeds }
   claim succeeds or fails :no_such_file or fails :no_space
+  claim if fails :no_space { (old self).lacks_space(id, blocks) }
   claim if fails { identical(self, old self) }
   claim if succeeds {
     every block in blocks.start..blocks.end { @placement(id, block) is not none }
@@ -334,6 +335,18 @@ pub fn Catalog.reserve(edit self, id: FileId, blocks: Span) fails Refusal {
     )
     rest = rest.after(filled)
   }
+}
+
+// More of these blocks are holes than there are free blocks.
+pub spec fn Catalog.lacks_space(self, id: FileId, blocks: Span) -> Bool {
+  @files.get(id) is some(file) and file.holes_in(blocks.start, blocks.end) > @space.free_count
+}
+
+pub spec fn File.holes_in(self, start: Int, end: Int) -> Int {
+  decreases end - start
+
+  if end <= start { return 0 }
+  @holes_in(start, end - 1) + one_if(@extents.get(end - 1) is none)
 }
 
 // No block has changed, apart from holes among these that have become unwritten blocks.
@@ -741,9 +754,15 @@ pub fn File.first_stretch(self, blocks: Span) -> (Span, Int?) {
 }
 
 fn File.hole_count(self, blocks: Span) -> Int {
+  claim result == @holes_in(blocks.start, blocks.end)
+
   var count = 0, rest = blocks
   while not rest.is_empty() {
+    invariant blocks.start <= rest.start <= max(blocks.start, blocks.end) and rest.end == blocks.end
+    invariant count == @holes_in(blocks.start, rest.start)
+
     part = @extents.first_part(rest)
+    proof part_counted(self, blocks.start, part, part.span.end)
     if part.value is none { count += part.span.count() }
     rest = rest.after(part.span)
   }

@@ -231,6 +231,10 @@ pub fn Transfers.reserve(edit self, file: FileId, start: Int, end: Int, edit cat
     identical(self, old self) and identical(catalog, old catalog)
   }
 
+  claim if fails :no_space {
+    (old catalog).lacks_space(file, covering(start, end, @block_size))
+  }
+
   if start == end { return }
   blocks = covering(start, end, @block_size)
   catalog.reserve(file, blocks)
