@@ -1,5 +1,8 @@
 # Notes
 
+## Open questions
+- Should the recorders' limit of 100 extents also hold beside dozens of files that have stopped growing? I took it that it needn't, as for other files, since the gaps between those files can't be joined without moving data. README.md says what they cost.
+
 ## Rules that must always hold
 1. No read ever shows me bytes that a block's previous owner left there, even after a failed write or a crash. Where I wrote nothing, I read zeros.
 2. Writes that overlap take effect in the order that I submitted them, in whatever order the device finishes them.
@@ -14,10 +17,13 @@
 11. Bytes that a successful punch or truncate dropped never come back, however the file grows, nor after a crash once a later sync has succeeded.
 12. A block that I give back never shows my bytes in another file, or another file's bytes in mine, whenever the power fails.
 13. A punch never makes my write wait for a request that shares no block with my write.
+14. However long my recorders run, their extent lists stay within README.md's limit.
+15. I can use every block that `free_blocks()` counts. A write or a reservation is refused with `no_space` only if its blocks don't fit.
 
 ## Other rules
 - A device that silently changes what it has flushed is outside what the package promises. README.md says what that can cost.
 - "A few" extents means what README.md says under Placement, including its limit about files that have stopped growing.
+- No call moves data that's already written, or sends a command for the sake of placement.
 - A finished write isn't durable until a later `sync` succeeds.
 - A failed write may leave any of its own bytes, at the places that it aimed them at. It never moves the file's length, but until the next mount, what it left beyond the length may show once a later write moves the length past it.
 - Reads take their turn on a block as writes do. So a write waits for an earlier read of its blocks, and so does another read.

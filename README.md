@@ -56,6 +56,8 @@ For a longer tour, which draws the extents as they split and merge, run `stet ru
 ## Giving blocks back
 A punch or a truncate ends as `written` or `failed`, and needs no free block. The blocks that it gives back take no command, and are free once a later sync succeeds. That sync also makes it durable, and until then a crash may undo any part of it.
 
+**A volume that has been punched or truncated isn't safe to mount with an older version** of this package, from before those calls. That may call the log corrupt, or miss a shorter length.
+
 A recorder keeps only its newest data by punching the rest now and then. Its offsets keep growing, and what it dropped reads as zeros:
 
 ```stet
@@ -77,6 +79,12 @@ fn keep_newest(edit volume: Volume, file: FileId, size: Int) {
   finish_all(edit volume)
 }
 ```
+
+**Up to sixteen recorders keep at most 100 extents each, however long they run,** if their rates are up to four times apart and the volume is never more than 90% full. That needs no reserving, and holds across mounts. It counts the extents of writes that have succeeded, and is tested and not proved. Recorders that keep the same length of time usually have under 20. Beyond that limit, every call still works and every free block can be used, but a playback may take more commands:
+- **A fuller volume** settles at more extents. In trials, recorders had about 30 at 95% full, 90 at 98% and 200 at 99%.
+- **More recorders, or rates further apart,** made little difference in trials with 256 files, and with rates 100 times apart.
+- **Files that have stopped growing** cut up the space around them. Each can cost a recorder up to three or four extents, so a few dozen can take it past 100.
+- **A volume that's already worn,** by an older version or by being too full, recovers as it's recorded over. At 90% full, that took about seven times as long as the recorders keep their data.
 
 **A punch** can reach beyond the length, and is refused with `out_of_range` and `no_such_file` as a write is.
 - Each block that's wholly in its range becomes a hole, whether it was written or only reserved. A partly covered block stays, and that part of it is zeroed.
@@ -100,7 +108,7 @@ A crash can leave bytes beyond a file's length, so a mount reads each file's las
 
 ## How it works
 - **Extents** (core/catalog.stet). A write first reserves unwritten blocks, in line with its file's other extents if it could join one of them. They're converted only when the device reports success, and are never read before that.
-- **Placement** (core/space.stet). A new extent is given room to grow: half of the largest free run, or with more than four files, eight times what comes before it in its file. A file then ends with a handful of extents, or a few dozen on a device that's nearly full. But if hundreds of files have grown, stopped and left their room unused, a later one may have to fill those gaps, with an extent for each. So `reserve` a file whose size you know.
+- **Placement** (core/space.stet). A new extent is given room to grow: half of the largest free run, or with more than four files, eight times what comes before it in its file. A file that's filled once then ends with a handful of extents, or a few dozen on a device that's nearly full. But if hundreds of files have grown, stopped and left their room unused, a later one may have to fill those gaps, with an extent for each. So `reserve` a file whose size you know. An append first looks for an *idle* run, which was given back and which no file is growing into, and takes it from its start. So recorders reuse runs whole, and don't cut them finer each time round.
 - **Order** (core/line.stet and core/transfers.stet). A request is cut into pieces, and only those on a busy block wait. So a stalled write delays nothing that doesn't touch its own blocks.
 - **Edges** (core/edges.stet). The rest of a partly covered block is zeroed if it's unwritten, and read back first if it's written.
 - **Punches and truncates** (core/transfers.stet and core/outgoing.stet). A punch's whole blocks stand in line apart from its partly covered ones, which are writes of zeros. A truncate punches the rest of the block that it cuts, and then drops the later ones.
@@ -157,9 +165,9 @@ The claims are beside the code, and their lemmas are in core/proofs/. `stet prov
 ## What's only tested
 - **What survives a crash.** The steps above are proved, but not that they add up to it. That includes that dropped bytes never come back, and that a block that's given back never shows one file's bytes in another. Nor is it proved that the log is told of every change, that a commit reads back whole or not at all, that a mount picks the right half, that the zeros at the end of a file's last block are durable before the file grows, or that formatting is safe.
 - **That every request ends,** and that `poll` and `wait` pass on each completion and outcome. No loop is proved to end, and no call is proved not to panic.
-- **Where extents are placed,** and so how few a file ends up with.
+- **Where extents are placed,** and so how few a file or a recorder has.
 
-tests/workload.tests runs random reads, writes, reservations, punches, truncates, removals and syncs on disks of eight shapes, with blocks of 64 to 4096 bytes. Commands finish in any order, fail and tear into any mix of old and new bytes, and the power fails at any point, including during a mount or a format. It checks every byte that's read, every length, which blocks each file has, and every `no_space`, `file_busy` and `past_end` against a plain file. It also stalls one write, and checks that every request that shares no block with it still ends. tests/long_log.tests mounts and wipes logs of up to 601 blocks, which take several commands. tests/retries.tests fails each command of a mount or a format up to five times, and compares it with one that met no failure. tests/damage.tests makes any of the files' blocks stay bad, through several crashes, and checks just which files are damaged and what each one shows. tests/few_extents.tests fills large files in any order, alone or among hundreds of small ones, and counts their extents. tests/old_volume.tests mounts a volume that was written before blocks could be given back. test/largest_read.stet makes a read of 2^30 bytes, and test/largest_punch.stet punches and truncates 2^56 bytes with 200,000 extents.
+tests/workload.tests runs random reads, writes, reservations, punches, truncates, removals and syncs on disks of eight shapes, with blocks of 64 to 4096 bytes. Commands finish in any order, fail and tear into any mix of old and new bytes, and the power fails at any point, including during a mount or a format. It checks every byte that's read, every length, which blocks each file has, and every `no_space`, `file_busy` and `past_end` against a plain file. It also stalls one write, and checks that every request that shares no block with it still ends. tests/long_log.tests mounts and wipes logs of up to 601 blocks, which take several commands. tests/retries.tests fails each command of a mount or a format up to five times, and compares it with one that met no failure. tests/damage.tests makes any of the files' blocks stay bad, through several crashes, and checks just which files are damaged and what each one shows. tests/few_extents.tests fills large files in any order, alone or among hundreds of small ones, and counts their extents. test/long_recordings.stet counts those of recorders for up to 500,000 rounds. test/random_recordings.stet draws recorders of every kind within the limit, and takes each set 30 times round the device. test/mixed_recordings.stet runs them beside other files, with headers and on a worn volume. tests/old_volume.tests mounts a volume that was written before blocks could be given back. test/largest_read.stet makes a read of 2^30 bytes, and test/largest_punch.stet punches and truncates 2^56 bytes with 200,000 extents.
 
 ## What's checked at run time
 Indexes and sums panic if they're out of range. So does a reply to a read or a write that's of the wrong kind or size, or that has an unknown tag, and a commit that wouldn't fit in its half of the log. A sync, a format or a mount takes a reply of the wrong kind as a failure, and a mount panics at a read of the wrong size.
