@@ -4,7 +4,7 @@
 part proofs/catalog
 
 import ./records { ExtentRecord, HoleRecord, Malformed, Record }
-import ./runs { Part, Run, RunMap, is_tidy }
+import ./runs { Run, RunMap, is_tidy }
 import ./space { Space }
 import ./span { Span, beyond }
 
@@ -759,10 +759,11 @@ fn File.hole_count(self, blocks: Span) -> Int {
   var count = 0, rest = blocks
   while not rest.is_empty() {
     invariant blocks.start <= rest.start <= max(blocks.start, blocks.end) and rest.end == blocks.end
+
+    // The blocks before `rest` have been counted.
     invariant count == @holes_in(blocks.start, rest.start)
 
     part = @extents.first_part(rest)
-    proof part_counted(self, blocks.start, part, part.span.end)
     if part.value is none { count += part.span.count() }
     rest = rest.after(part.span)
   }

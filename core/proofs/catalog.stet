@@ -138,16 +138,3 @@ proof fn at_most_once(spans: [Span], block: Int) {
 
   claim times_in(spans, block) <= 1
 }
-
-proof fn part_counted(file: File, start: Int, part: Part<Placement>, end: Int) {
-  require start <= part.span.start <= end <= part.span.end
-  require every block in part.span.start..part.span.end { file.extents.get(block) == part.value }
-
-  decreases end - part.span.start
-
-  claim file.holes_in(start, end)
-    == file.holes_in(start, part.span.start)
-      + if part.value is none { end - part.span.start } else { 0 }
-
-  if end > part.span.start { part_counted(file, start, part, end - 1) }
-}
