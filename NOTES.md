@@ -1,14 +1,14 @@
 # Notes
 
 ## Open questions
-- Should the recorders' limit of 100 extents also hold beside dozens of files that have stopped growing? I took it that it needn't, as for other files, since the gaps between those files can't be joined without moving data. README.md says what they cost.
+- May an extend lengthen a damaged file? The ticket for `extend` lists no such refusal, but that file's last block may hold bytes that a crash left beyond its length, and an extend sends no command that could clear them. I kept rule 10, so it's refused with `damaged_file`, just where a write that ended there would be. That includes a file whose bad block has since been punched, since it still counts as damaged. A truncate to the present length ends the damage, if it succeeds.
 
 ## Rules that must always hold
 1. No read ever shows me bytes that a block's previous owner left there, even after a failed write or a crash. Where I wrote nothing, I read zeros.
 2. Writes that overlap take effect in the order that I submitted them, in whatever order the device finishes them.
 3. My write is never held back by a write that it shares no block with, not even by way of a third one.
 4. A write never changes a byte outside its own range, even if it covers only part of a block.
-5. A file's length moves forward only to the end of a write that has wholly succeeded, and back only by a truncate that has succeeded.
+5. A file's length moves forward only to the end of a write that has wholly succeeded, or to the length that I gave an extend that succeeded. It moves back only by a truncate that has succeeded.
 6. What had finished when I asked for a sync is still there after a crash, if that sync succeeded.
 7. No block belongs to two files or gets lost, and extents that can be joined are joined.
 8. A mount that succeeds after failed commands leaves all that I had synced as safe from the next crash as one that met no failure.
@@ -19,15 +19,16 @@
 13. A punch never makes my write wait for a request that shares no block with my write.
 14. However long my recorders run, their extent lists stay within README.md's limit.
 15. I can use every block that `free_blocks()` counts. A write or a reservation is refused with `no_space` only if its blocks don't fit.
+16. An extend never changes a byte that I wrote, or holds back a request.
 
 ## Other rules
 - A device that silently changes what it has flushed is outside what the package promises. README.md says what that can cost.
-- "A few" extents means what README.md says under Placement, including its limit about files that have stopped growing.
+- "A few" extents means what README.md says under Placement, including its limit about files that have stopped growing. The recorders' limit needn't hold beside dozens of those either.
 - No call moves data that's already written, or sends a command for the sake of placement.
-- A finished write isn't durable until a later `sync` succeeds.
-- A failed write may leave any of its own bytes, at the places that it aimed them at. It never moves the file's length, but until the next mount, what it left beyond the length may show once a later write moves the length past it.
+- A finished write or an extend isn't durable until a later `sync` succeeds.
+- A failed write may leave any of its own bytes, at the places that it aimed them at. It never moves the file's length, but until the next mount, what it left beyond the length may show once a later write or an extend moves the length past it.
 - Reads take their turn on a block as writes do. So a write waits for an earlier read of its blocks, and so does another read.
-- A read doesn't see an append that's still in flight. It stops at the length that the file has when it's submitted, and within that length it sees every write that was submitted before it.
+- A read stops at the length that the file has when it's submitted, and within that length it sees every write that was submitted before it. So it doesn't see an append that's still in flight, unless the length already covers that.
 - A call that's refused changes nothing. A write that needs more blocks than are free is refused whole.
 - The blocks that a failed write reserved stay with its file, and so do those that a mount finds beyond a file's length. A punch or a truncate gives them back like any others.
 - An empty write succeeds, and doesn't move the length. Nor does reserving.
