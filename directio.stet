@@ -37,8 +37,8 @@ claim never uses transfers.Piece.keep_edges except [Transfers.take_reply]
 // Blocks are only freed by a commit, or as a mount replays one.
 claim never uses Catalog.release except [Journal.complete, startup.mount]
 
-// A length only moves when a request ends, or a mount replays it.
-claim never uses Catalog.set_length except [Transfers.finish_request, startup.mount]
+// A length only moves when a request ends, a file is extended, or a mount replays it.
+claim never uses Catalog.set_length except [Transfers.finish_request, Volume.extend, startup.mount]
 
 // Blocks are only given back at a punch's turn or a truncate's end, or as a mount replays that.
 claim never uses Catalog.give_back except [
@@ -141,6 +141,19 @@ pub fn Volume.reserve(edit self, file: FileId, offset: Int, size: Int) fails Ref
 
   @check_access(file, offset, size)
   @transfers.reserve(file, offset, offset + size, edit @catalog)
+}
+
+// Moves a file's length forward to `length`, unless it's already there. It takes no block, and the
+// added part reads as zeros wherever nothing was written. It's refused while the file has a
+// truncate in progress, and if it would lengthen a damaged file.
+pub fn Volume.extend(edit self, file: FileId, length: Int) fails Refusal uses nothing {
+  check_range(length, 0)
+  is_longer = length > @length(file)
+  if @transfers.has_truncate(file) { fail :file_busy }
+
+  // Only the length hides what a crash may have left in the rest of a damaged file's last block.
+  if is_longer and @catalog.damaged.has(file) { fail :damaged_file }
+  @catalog.lengthen(file, length)
 }
 
 // Submits a write, of any size at any offset. If it succeeds, the file's length moves forward to

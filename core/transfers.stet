@@ -278,6 +278,8 @@ pub fn Transfers.zero(edit self, access: Access, edit catalog: Catalog) {
   @submit(Request { access }, edit catalog)
 }
 
+pub fn Transfers.has_truncate(self, file: FileId) -> Bool { @truncates.has(file) }
+
 // Whether any of these bytes is in a block of a truncate that's in progress.
 pub fn Transfers.meets_truncate(
   self,

@@ -98,6 +98,22 @@ test "file_busy comes before damaged_file" with Device = disk_with_bad_block() {
   var volume = Volume.mount()
   _ = volume.truncate(1, 550)
   expect write_now(edit volume, 1, 600, "x") fails :file_busy
+  expect volume.extend(1, 601) fails :file_busy
+}
+
+test "an extend can't lengthen a damaged file until it's truncated"
+    with Device = disk_with_bad_block() {
+  var volume = Volume.mount()
+  expect volume.extend(1, each(601, 1024, 1 << 56)) fails :damaged_file
+  expect volume.extend(1, (1 << 56) + 1) fails :out_of_range
+  volume.extend(1, each(0, 600))
+  volume.extend(2, 601)
+  expect volume.length(1) == 600 and volume.length(2) == 601 and volume.damaged_files() == [1]
+
+  Device.unreadable.clear()
+  expect truncate_now(edit volume, 1, 600) == :written
+  volume.extend(1, 1024)
+  expect read_now(edit volume, 1, 0, 9999) == bytes_of("a".repeat(600) + zeros(424))
 }
 
 test "a last block that can't be zeroed hides its tail until a later mount can"
