@@ -3,7 +3,7 @@
 import directio { FileId, Volume }
 import random
 import directio/device { Device }
-import ./calls { bytes_of, punch_now, read_now, sync_now, truncate_now, write_now, zeros }
+import ./calls { bytes_of, picture, punch_now, read_now, sync_now, truncate_now, write_now, zeros }
 import ./faulty { FaultyDisk }
 
 fn device_block(volume: Volume, file: FileId, block: Int) -> Int {
@@ -162,6 +162,12 @@ fn spoil_blocks(edit device: FaultyDisk, volume: Volume, edit rng: random.Rng) -
   healthy
 }
 
+fn is_owned(volume: Volume, block: Int) -> Bool {
+  volume.files()
+    .flat_map(file => volume.extents(file))
+    .any(extent => extent.device_block <= block < extent.device_block + extent.count)
+}
+
 // A mount has to read a last block that's partly used, and to write it unless the rest is zeros.
 fn is_damaged(device: FaultyDisk, volume: Volume, file: FileId, length: Int) -> Bool {
   if length % small_block == 0 { return false }
@@ -170,9 +176,16 @@ fn is_damaged(device: FaultyDisk, volume: Volume, file: FileId, length: Int) -> 
   device.unreadable.has(block) or (device.unwritable.has(block) and tail.any(byte => byte != 0))
 }
 
-// Writes a little way past a file's end, and brings its plain copy up to date.
+// Extends a file a little or writes a little way past its end, and brings its plain copy up to
+// date.
 fn grow(edit volume: Volume, file: FileId, edit plain: List<u8>, edit rng: random.Rng) {
   gap = if rng.chance(0.2) { small_block - 1 - plain.size % small_block } else { rng.below(100) }
+  if rng.chance(0.3) {
+    volume.extend(file, plain.size + gap + 1)
+    plain.grow_by(gap + 1, 0)
+    return
+  }
+
   ending = write_now(edit volume, file, plain.size + gap, "a")
   expect ending == :written
   plain.grow_by(gap, 0)
@@ -187,6 +200,8 @@ test "whichever data blocks go bad, the other files work, and no unsynced tail s
   for file in reverse 0..4 { volume.create(u32(file)) }
 
   for _ in 0..6 {
+    // The files whose last blocks are written as of the sync. An extend may leave a hole there.
+    var ending_in_data = List<FileId>()
     with Device = edit device {
       for file in volume.files() {
         if damaged.has(file) {
@@ -199,6 +214,8 @@ test "whichever data blocks go bad, the other files work, and no unsynced tail s
       }
 
       expect sync_now(edit volume) == :synced
+      ending_in_data = volume.files()
+        .filter(file => picture(volume, file).get(plain[file].size / small_block) == 'w')
       for file in volume.files().filter(file => not damaged.has(file)) {
         tail = "z".repeat(rng.below(100))
         expect write_now(edit volume, file, plain[file].size, tail) == :written
@@ -207,11 +224,15 @@ test "whichever data blocks go bad, the other files work, and no unsynced tail s
 
     if rng.chance(0.7) { device.disk.crash() }
     healthy = spoil_blocks(edit device, volume, edit rng)
-    damaged = volume.files().filter(file => is_damaged(device, volume, file, plain[file].size))
+    damaged = ending_in_data.filter(file => is_damaged(device, volume, file, plain[file].size))
     with Device = edit device {
       volume = Volume.mount()
       expect volume.damaged_files() == damaged
       expect volume.files().map(file => volume.length(file)) == plain.map(bytes => bytes.size)
+
+      // The crash freed the unsynced tails' blocks, and a healthy file may be given one of them.
+      Device.unreadable.retain(block => is_owned(volume, block))
+      Device.unwritable.retain(block => is_owned(volume, block))
       for file in healthy {
         grow(edit volume, file, edit plain[file], edit rng)
         expect read_now(edit volume, file, 0, 9999) == :bytes(plain[file])

@@ -28,6 +28,7 @@ type Action = write(List<u8>) | read | punch | truncate
 // A truncate's range goes from its length to the end of the longest file.
 type Submitted { request: RequestId, offset: Int, action: Action, size: Int }
 type Ended { ending: Ending, at: Time }
+type Extended { length: Int, at: Time }
 
 // One file, from its creation or the last mount until its removal.
 type Life {
@@ -36,6 +37,7 @@ type Life {
   created_at: Time = 0,
   removed_at: Time = forever_later,
   history: List<Submitted> = [],
+  extends: List<Extended> = [],
   reserved_at: Map<Int, Time> = Map(),  // When the file got each block that it has.
   given_back_at: Map<Int, Time> = Map(),
 
@@ -270,6 +272,21 @@ fn World.truncate(edit self, file: FileId, length: Int) {
   expect @volume.free_blocks() == were_free
 }
 
+fn World.extend(edit self, file: FileId, length: Int) {
+  (were_free, extents) = (@volume.free_blocks(), @volume.extents(file))
+  if @meets_truncate(file, 0, 1 << 56) {
+    expect @volume.extend(file, length) fails :file_busy
+  } else if @life(file).is_damaged and length > @life(file).first_bytes.size {
+    expect @volume.extend(file, length) fails :damaged_file
+  } else {
+    @volume.extend(file, length)
+    at = @tick()
+    @life(file).extends.push(Extended { length, at })
+  }
+
+  expect @volume.free_blocks() == were_free and @volume.extents(file) == extents
+}
+
 // A truncate does nothing to its file's blocks or damage unless it succeeds.
 fn World.note_written(edit self, request: RequestId) {
   for edit life in @lives {
@@ -290,7 +307,7 @@ fn World.submit_any(edit self) {
   file = u32(@rng.below(@shape.file_count))
   @create_if_missing(file)
   (offset, size) = (@random_size(@shape.reach), @random_size(4))
-  match @rng.below(21) {
+  match @rng.below(23) {
     0 => @remove(file)
     1 => @reserve(file, offset, size)
     2..=3 => @sync()
@@ -299,6 +316,8 @@ fn World.submit_any(edit self) {
     11 => @punch(file, offset, if @rng.chance(0.2) { (1 << 56) - offset } else { 3 * size })
     12 => @truncate(file, offset)
     13 => @truncate(file, max(0, @volume.length(file) - size))
+    14 => @extend(file, offset)
+    15 => @extend(file, @volume.length(file) + size)
     else => @write(file, offset, size)
   }
 
@@ -346,11 +365,18 @@ fn World.was_written(self, request: RequestId, by_time: Time) -> Bool {
 }
 
 fn World.plain_length(self, life: Life, time: Time) -> Int {
-  var length = life.first_bytes.size
+  var length = life.first_bytes.size, truncated_at: Time = 0
   for each in life.history {
     if not @was_written(each.request, time) { continue }
     if each.action is :write(_) and each.size > 0 { length = max(length, each.offset + each.size) }
-    if each.action is :truncate { length = each.offset }
+    if each.action is :truncate {
+      length = each.offset
+      truncated_at = (@endings.get(each.request) else panic("it has succeeded")).at
+    }
+  }
+
+  for each in life.extends {
+    if truncated_at < each.at < time { length = max(length, each.length) }
   }
 
   length
@@ -360,6 +386,7 @@ fn World.plain_length(self, life: Life, time: Time) -> Int {
 fn World.has_had_length(self, life: Life, length: Int, since: Time) -> Bool {
   @plain_length(life, since) == length
     or @endings.any((_, ended) => ended.at >= since and @plain_length(life, ended.at + 1) == length)
+    or life.extends.any(each => each.at >= since and @plain_length(life, each.at + 1) == length)
 }
 
 // Counts the files' blocks, and checks that none is shared, that no two extents could be joined,
