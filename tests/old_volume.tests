@@ -25,3 +25,18 @@ test "an older volume mounts, and can give blocks back"
   expect read_now(edit volume, 1, 0, 999) == bytes_of(zeros(199) + "ab")
     and picture(volume, 1) == ".w"
 }
+
+test "an older volume's files can be extended"
+    with Device = SimDisk.new(Geometry { block_size: 128, block_count: 40 }, '?', 1) {
+  Device.start_write(0, 0, copy image)
+  _ = Device.wait()
+  var volume = Volume.mount()
+  for file in volume.files() { volume.extend(file, 999) }
+  expect sync_now(edit volume) == :synced
+
+  Device.crash()
+  volume = Volume.mount()
+  expect read_now(edit volume, 1, 299, 9999) == bytes_of("b" + zeros(699))
+  expect read_now(edit volume, 2, 0, 9999) == bytes_of("hi" + zeros(997))
+  expect picture(volume, 1) == "wwwuu"
+}
