@@ -147,9 +147,36 @@ pub fn Volume.reserve(edit self, file: FileId, offset: Int, size: Int) fails Ref
 // added part reads as zeros wherever nothing was written. It's refused while the file has a
 // truncate in progress, and if it would lengthen a damaged file.
 pub fn Volume.extend(edit self, file: FileId, length: Int) fails Refusal uses nothing {
+  claim if length < 0 or length > 1 << 56 {
+    fails :out_of_range
+  } else if (old @catalog).length(file) is not some(present) {
+    fails :no_such_file
+  } else if (old @transfers).accesses().any(access => access.truncates(file)) {
+    fails :file_busy
+  } else if length > present and (old @catalog.damaged).has(file) {
+    fails :damaged_file
+  } else {
+    succeeds and @catalog.length(file) == max(present, length)
+  }
+
+  claim every other: FileId {
+    other == file or @catalog.length(other) == (old @catalog).length(other)
+  }
+
+  // It never uncovers the end of a damaged file's last block.
+  claim every id in old @catalog.damaged { @catalog.length(id) == (old @catalog).length(id) }
+
+  // It changes no block, and no request or sync in progress.
+  claim @catalog.has_same_blocks(old @catalog)
+    and identical(@catalog.space, old @catalog.space)
+    and @catalog.retired == old @catalog.retired
+  claim identical(@transfers, old @transfers)
+    and identical(@journal, old @journal)
+    and @next_request == old @next_request
+
   check_range(length, 0)
   is_longer = length > @length(file)
-  if @transfers.has_truncate(file) { fail :file_busy }
+  if @transfers.has_truncate(file, proof_only(@catalog)) { fail :file_busy }
 
   // Only the length hides what a crash may have left in the rest of a damaged file's last block.
   if is_longer and @catalog.damaged.has(file) { fail :damaged_file }

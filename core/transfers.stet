@@ -278,7 +278,15 @@ pub fn Transfers.zero(edit self, access: Access, edit catalog: Catalog) {
   @submit(Request { access }, edit catalog)
 }
 
-pub fn Transfers.has_truncate(self, file: FileId) -> Bool { @truncates.has(file) }
+// Whether a file has a truncate in progress.
+pub fn Transfers.has_truncate(self, file: FileId, catalog: ProofOnly<Catalog>) -> Bool {
+  proved require @is_at_rest(catalog)
+
+  claim result == @accesses().any(access => access.truncates(file))
+
+  proof truncates_are_listed(self, catalog)
+  @truncates.has(file)
+}
 
 // Whether any of these bytes is in a block of a truncate that's in progress.
 pub fn Transfers.meets_truncate(
