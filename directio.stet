@@ -99,6 +99,8 @@ pub unique type Volume {
   claim every method except [remove, truncate] {
     keeps_lengths((old @transfers).accesses(), old @catalog, @catalog)
   }
+  // A file is only extended when the caller asks for that.
+  claim every method except [extend] { Volume.extend never called }
 
 // Makes an empty volume that covers the device, and waits until it's durable. It doesn't erase the
 // data blocks, and doesn't need to.
