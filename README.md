@@ -42,7 +42,8 @@ For a longer tour, which draws the extents as they split and merge, run `stet ru
 |-|-|
 | `Volume.format(max_files)`, `Volume.mount()` | Make or recover a volume. They wait for the device. |
 | `create(file)`, `remove(file)` | A file is named by a u32 that you choose. |
-| `reserve(file, offset, size)` | Sets aside unwritten blocks, which read as zeros. |
+| `reserve(file, offset, size)` | Sets aside unwritten blocks, which read as zeros. The length stays. |
+| `extend(file, length)` | Moves a file's length forward, without writing or taking a block. |
 | `write(file, offset, bytes)` | Submits a write, at any offset and of any size. The length moves when all of it has succeeded. |
 | `read(file, offset, size)` | Submits a read, which stops at the length that the file has now. Its whole result is held in memory, holes included. If that would be more than 2^30 bytes, it's refused with `too_large`, after any other refusal. The limit is for each read, so several need that much memory each. |
 | `punch(file, offset, size)` | Submits a punch, which makes a range zeros and gives its whole blocks back. The length stays. |
@@ -52,6 +53,14 @@ For a longer tour, which draws the extents as they split and merge, run `stet ru
 | `files()`, `damaged_files()`, `length(file)`, `extents(file)`, `free_blocks()` | Say how things stand. |
 
 `SimDisk` reorders commands, fails them at its `failure_rate`, tears writes and loses power. With `in_flight` and `finish`, you choose the order yourself. For another device, provide the port in device.stet, whose comment says what the volume relies on. A device that silently changes what it has flushed is outside what the package promises: a changed log can lose synced changes without warning, and show one file's bytes in another.
+
+## Lengthening a file
+`extend(file, length)` gives a file that length if it's shorter, and otherwise succeeds and changes nothing. Like `reserve`, it's done when it returns, and has no request number or outcome. To fill a file's pages in any order and read any of them meanwhile, call `reserve(file, 0, size)` and then `extend(file, size)`. For a sparse file, leave out the first.
+- It sends no command and takes no block, so it works on a full volume. Holes stay holes, and reserved blocks stay reserved.
+- The added part reads as if a write further on had moved the length: zeros, wherever you wrote nothing. So it may show bytes that a failed write has left there since the mount.
+- Requests in progress carry on. A later read stops at the new length, and sees every write that was submitted before it. A write that ends later moves the length only if it reaches further.
+- The new length is durable once a later sync succeeds. Until then, a crash may undo it.
+- Its refusals, in order, are `out_of_range` for a length below 0 or above 2^56, `no_such_file`, `file_busy` while the file has a truncate in progress, whatever the length, and `damaged_file` if it would lengthen a [damaged file](#when-commands-fail).
 
 ## Giving blocks back
 A punch or a truncate ends as `written` or `failed`, and needs no free block. The blocks that it gives back take no command, and are free once a later sync succeeds. That sync also makes it durable, and until then a crash may undo any part of it.
@@ -94,7 +103,7 @@ fn keep_newest(edit volume: Volume, file: FileId, size: Int) {
 **A truncate** is the only way that a length moves back. To return an unused reservation, truncate a file to the length that it has.
 - If it cuts through a written block, it zeroes the rest of that block. If the device fails there, the truncate fails, the length and the blocks stay, and each of those bytes is as before or zero.
 - Its blocks are the one that byte number `length` falls in, and all later ones. It's refused with `file_busy` if the range of a request in progress touches one, or if the file has another truncate in progress.
-- While it's in progress, a read, write, punch or reservation that touches one of its blocks is refused with `file_busy`, and so is removing the file. A read's range is first cut at the file's length. Requests on earlier blocks carry on.
+- While it's in progress, a read, write, punch or reservation that touches one of its blocks is refused with `file_busy`, and so is extending or removing the file. A read's range is first cut at the file's length. Requests on earlier blocks carry on.
 - Its refusals, in order, are `out_of_range`, `no_such_file`, `file_busy`, and `past_end` for a length greater than the file's. In the other calls too, `file_busy` comes straight after the first two.
 
 ## When commands fail
@@ -104,6 +113,7 @@ A crash can leave bytes beyond a file's length, so a mount reads each file's las
 - `damaged_files()` lists those files, in ascending order.
 - A damaged file keeps its length and blocks. It can be read, reserved, punched, truncated, removed, and written within its length, and each request ends as the device allows.
 - A write that would move its length is refused with `damaged_file`, which comes after `out_of_range` and `file_busy`, and before `no_space`. An empty write still succeeds.
+- So is an extend that would move its length, since that could show what the crash left. One that wouldn't still succeeds.
 - It stays damaged until a truncate of it succeeds, it's removed, or the next mount comes, which judges every file afresh.
 
 ## How it works
@@ -117,7 +127,7 @@ A crash can leave bytes beyond a file's length, so a mount reads each file's las
 ## Speed
 `stet build bench/main.stet -o tmp/bench` builds a benchmark. With a million 4 KiB writes, 256 in flight, and a device that costs almost nothing, a write took about 0.5 µs in order, 1.4 µs as a ragged append and 4 µs shuffled. Mounting 250,000 extents took 0.2 s. The bytes of an aligned write that's in one piece are never copied. Now and then a sync writes out every extent, which takes time in proportion to their number. A mount's time and memory also grow with the number of syncs, until the log is full.
 
-A punch's or a truncate's time and memory grow with the extents and requests in its range, and not with its size. With 250,000 extents, a punch took 0.6 s and a truncate 0.05 s. If its file has requests in progress, a truncate also looks once at each of the volume's requests in progress that was cut into pieces.
+An extend's time doesn't depend on the length, the extents or the requests in progress. A punch's or a truncate's time and memory grow with the extents and requests in its range, and not with its size. With 250,000 extents, a punch took 0.6 s and a truncate 0.05 s. If its file has requests in progress, a truncate also looks once at each of the volume's requests in progress that was cut into pieces.
 
 ## What's proved
 These hold for every call that returns, in any order of completions and failures. The proofs are about what the volume keeps and what it asks of the device. They have no model of the device's contents, so the last step, from these to what a user reads back, is only tested.
@@ -134,7 +144,8 @@ These hold for every call that returns, in any order of completions and failures
 - Between calls, every piece has a command in flight unless an earlier piece shares a block with it. Whatever holds that one back shares a block with it too. A piece only has blocks that its request's bytes are in.
 
 **Lengths**
-- While a volume is mounted, a file's length only moves forward to the end of a write for which the device has reported every block as stored. It only moves back when a truncate of that file succeeds. A request fails if one of its commands does.
+- While a volume is mounted, a file's length only moves forward to the end of a write for which the device has reported every block as stored, or to the length of an extend that succeeds. It only moves back when a truncate of that file succeeds. A request fails if one of its commands does.
+- An extend is refused exactly as described above, and otherwise leaves its file with the greater of the two lengths. It sends no command, and changes no block, no other file's length, no damaged file's length and no request or sync in progress. That the added part reads as zeros, and that the length survives a crash after a sync, is only tested.
 
 **Punches and truncates**
 - While a volume is mounted, a file that isn't removed only loses a block, or has one become unwritten, if a punch in progress covers all of it, or it's wholly beyond the length of a truncate in progress. No block is given back while a write is in line for it.
@@ -167,7 +178,7 @@ The claims are beside the code, and their lemmas are in core/proofs/. `stet prov
 - **That every request ends,** and that `poll` and `wait` pass on each completion and outcome. No loop is proved to end, and no call is proved not to panic.
 - **Where extents are placed,** and so how few a file or a recorder has.
 
-tests/workload.tests runs random reads, writes, reservations, punches, truncates, removals and syncs on disks of eight shapes, with blocks of 64 to 4096 bytes. Commands finish in any order, fail and tear into any mix of old and new bytes, and the power fails at any point, including during a mount or a format. It checks every byte that's read, every length, which blocks each file has, and every `no_space`, `file_busy` and `past_end` against a plain file. It also stalls one write, and checks that every request that shares no block with it still ends. tests/long_log.tests mounts and wipes logs of up to 601 blocks, which take several commands. tests/retries.tests fails each command of a mount or a format up to five times, and compares it with one that met no failure. tests/damage.tests makes any of the files' blocks stay bad, through several crashes, and checks just which files are damaged and what each one shows. tests/few_extents.tests fills large files in any order, alone or among hundreds of small ones, and counts their extents. test/long_recordings.stet counts those of recorders for up to 500,000 rounds. test/random_recordings.stet draws recorders of every kind within the limit, and takes each set 30 times round the device. test/mixed_recordings.stet runs them beside other files, with headers and on a worn volume. tests/old_volume.tests mounts a volume that was written before blocks could be given back. test/largest_read.stet makes a read of 2^30 bytes, and test/largest_punch.stet punches and truncates 2^56 bytes with 200,000 extents.
+tests/workload.tests runs random reads, writes, reservations, extends, punches, truncates, removals and syncs on disks of eight shapes, with blocks of 64 to 4096 bytes. Commands finish in any order, fail and tear into any mix of old and new bytes, and the power fails at any point, including during a mount or a format. It checks every byte that's read, every length, which blocks each file has, and every `no_space`, `file_busy` and `past_end` against a plain file. It also stalls one write, and checks that every request that shares no block with it still ends. tests/long_log.tests mounts and wipes logs of up to 601 blocks, which take several commands. tests/retries.tests fails each command of a mount or a format up to five times, and compares it with one that met no failure. tests/damage.tests makes any of the files' blocks stay bad, through several crashes, and checks just which files are damaged and what each one shows. tests/few_extents.tests fills large files in any order, alone or among hundreds of small ones, and counts their extents. test/long_recordings.stet counts those of recorders for up to 500,000 rounds. test/random_recordings.stet draws recorders of every kind within the limit, and takes each set 30 times round the device. test/mixed_recordings.stet runs them beside other files, with headers and on a worn volume. tests/old_volume.tests mounts a volume that was written before blocks could be given back. test/largest_read.stet makes a read of 2^30 bytes, test/largest_punch.stet punches and truncates 2^56 bytes with 200,000 extents, and test/largest_extend.stet extends a file to 2^56 bytes with 200,000 writes in flight.
 
 ## What's checked at run time
 Indexes and sums panic if they're out of range. So does a reply to a read or a write that's of the wrong kind or size, or that has an unknown tag, and a commit that wouldn't fit in its half of the log. A sync, a format or a mount takes a reply of the wrong kind as a failure, and a mount panics at a read of the wrong size.

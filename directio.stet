@@ -304,8 +304,8 @@ pub fn Volume.punch(edit self, file: FileId, offset: Int, size: Int) -> RequestI
 // the rest of the block that it cuts is as before or zero.
 //
 // Its blocks are the one that byte number `length` falls in, and all later ones. It's refused with
-// `file_busy` while another request's range touches one, and such requests are refused until it
-// ends.
+// `file_busy` while another request's range touches one. Until it ends, such requests are refused,
+// and so is every extend of the file.
 pub fn Volume.truncate(edit self, file: FileId, length: Int) -> RequestId fails Refusal
     uses Device {
   claim if length < 0 or length > 1 << 56 {
