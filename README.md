@@ -130,18 +130,20 @@ A crash can leave bytes beyond a file's length, so a mount reads each file's las
 An extend's time doesn't depend on the length, the extents or the requests in progress. A punch's or a truncate's time and memory grow with the extents and requests in its range, and not with its size. With 250,000 extents, a punch took 0.6 s and a truncate 0.05 s. If its file has requests in progress, a truncate also looks once at each of the volume's requests in progress that was cut into pieces.
 
 ## What's proved
-These hold for every call that returns, in any order of completions and failures. The proofs are about what the volume keeps and what it asks of the device. They have no model of the device's contents, so the last step, from these to what a user reads back, is only tested.
+These hold for every call that returns, in any order of completions and failures. The proofs are about what the volume keeps and what it asks of the device. They have no model of the device's contents, so the last step, from these to what a user reads back, is only tested. What `extents` and `free_blocks` return is only tested too.
+
+A *piece* is a part of a request that waits for its blocks by itself. That a read's, a punch's or a truncate's pieces cover all of its range is only tested. A gap there would give zeros in place of data, or leave bytes that should have gone.
 
 **Old contents stay hidden**
 - A block is unwritten when a write or a reservation gives it to a file. While a volume is mounted, a block only becomes written when the device reports success for a write of that whole block. It then always does, unless a punch or a truncate drops it.
 - Requests only read blocks from the device that are written and are their own file's.
 - Each byte that a write sends is the caller's, if the write covers it. Otherwise it's zero in an unwritten block, and in a written one it's what the device returned for that place.
 - A read of an existing file, with no negative offset or size, is accepted exactly if it touches no block of a truncate in progress, and its result would be at most 2^30 bytes.
-- A read's result has the size that was asked for, up to the file's length. Each byte is one that the device returned for that place, or else zero. That a read's pieces cover all of its range, so that it gives no zeros in place of data, is only tested.
+- A read's result has the size that was asked for, up to the file's length. Each byte is one that the device returned for that place, or else zero.
 
 **Order,** for punches as well as reads and writes
-- A piece of a request only has a command in flight once every earlier request's pieces on its blocks have ended, and no later piece on those blocks has one then.
-- Between calls, every piece has a command in flight unless an earlier piece shares a block with it. Whatever holds that one back shares a block with it too. A piece only has blocks that its request's bytes are in.
+- Pieces that share a block go to the device one at a time, in the order that their requests were submitted.
+- A piece only waits for earlier pieces that share a block with it, and never for others by way of those. It only has blocks that its request's bytes are in.
 
 **Lengths**
 - While a volume is mounted, a file's length only moves forward to the end of a write for which the device has reported every block as stored, or to the length of an extend that succeeds. It only moves back when a truncate of that file succeeds. A request fails if one of its commands does.
@@ -149,17 +151,17 @@ These hold for every call that returns, in any order of completions and failures
 
 **Punches and truncates**
 - While a volume is mounted, a file that isn't removed only loses a block, or has one become unwritten, if a punch in progress covers all of it, or it's wholly beyond the length of a truncate in progress. No block is given back while a write is in line for it.
-- At its turn, a piece of a punch leaves each whole block a hole or unwritten. For a partly covered block that's written, a punch or a truncate sends zeros in its range, and elsewhere what the device returned. That the pieces cover all of the range, and that a block is kept just if a later write or reservation covers it, is only tested.
-- A truncate that succeeds leaves its file with that length, no damage, and no block wholly beyond it. When one ends as failed, that changes no length or block.
-- A punch and a truncate are refused exactly as described above, and so is a read, a write or a reservation with `file_busy`.
+- At its turn, a piece of a punch leaves each whole block a hole or unwritten. For a partly covered block that's written, a punch or a truncate sends zeros in its range, and elsewhere what the device returned. That a punch gives each whole block back, unless a later write or reservation covers it, is only tested.
+- A truncate that succeeds leaves its file with that length, no damage, and no block wholly beyond it. One that fails leaves the length and the extents as they were, though it may have zeroed bytes in the block that it cuts.
+- A punch and a truncate are refused exactly as described above. A read, a write or a reservation gets `file_busy` exactly as described there.
 
 **Blocks**
 - Each data block is just one of these: at one place in one file, free, or removed or given back and waiting for a sync. That holds after replaying any log, too.
-- The extent map acts as a value for each block would, and keeps no two extents that could be joined. The count of free blocks is right.
-- A call that's refused changes nothing. A range passes its check exactly if it lies between 0 and 2^56.
-- A write or a reservation is only refused with `no_space` if it needs more new blocks than `free_blocks()` counts. That it's always refused then, and that otherwise the free blocks are always found, is only tested.
+- Splitting or joining extents changes no other block, and a file never has two extents that could be joined. The volume's count of free blocks is right.
+- A call that's refused changes nothing.
+- A write or a reservation is only refused with `no_space` if it needs more new blocks than are free. The rest is only tested: that it's always refused then, when it gets `out_of_range` or `no_such_file`, and that a valid one that fits is accepted.
 
-**The log**
+**The log.** A *commit* is the work of one or more syncs: a flush, a write to the log, and another flush. It writes the latest changes, or a *snapshot* of all the files to the log's other half.
 - A commit writes to the log only after its first flush has succeeded. That write touches no data block, and nothing that's been committed to the newest half of the log.
 - A sync succeeds, and blocks are freed, only once a commit's last flush has succeeded. A commit covers just the syncs, removals and given-back blocks that came before it began.
 - A snapshot describes every file and block, and calls a block written only if it is. Replaying an extent's or a hole's record sets just the blocks that it names.
@@ -167,14 +169,14 @@ These hold for every call that returns, in any order of completions and failures
 - Each half of the log has room for a record for every file and every data block, and each record decodes to what was encoded.
 
 **Retries and damage**
-- A mount's or a format's wait for a command only gives up after five tries, makes no more, and only succeeds if the last try did. That every command is waited for in this way, and that each try is the same command, is only tested.
-- Once a mount has turned to the files' blocks, no failed command makes it fail. It finds a file damaged only if the device failed on that file's last block. For each other file whose last block is written, the device has shown or stored zeros beyond the length.
+- When a mount or a format waits for a command, it makes at most five tries, only gives up after the fifth, and only succeeds if the last try did. That every command is waited for in this way, and that each try sends the device the right blocks and bytes, is only tested.
+- Once a mount has turned to the files' blocks, no failed command makes it fail. It finds a file damaged only if the device failed on that file's last block. For each other file whose last block is written, it has read zeros beyond the length, or has asked for zeros to be written there and been told that they were.
 - A write is refused with `damaged_file` exactly if it's in range, isn't empty or refused with `file_busy`, and ends beyond the length of a damaged file. A file stays damaged until it's truncated or removed, and no file becomes damaged while the volume is mounted.
 
 The claims are beside the code, and their lemmas are in core/proofs/. `stet prove --list-claims` lists them.
 
 ## What's only tested
-- **What survives a crash.** The steps above are proved, but not that they add up to it. That includes that dropped bytes never come back, and that a block that's given back never shows one file's bytes in another. Nor is it proved that the log is told of every change, that a commit reads back whole or not at all, that a mount picks the right half, that the zeros at the end of a file's last block are durable before the file grows, or that formatting is safe.
+- **What survives a crash.** The steps above are proved, but not that they add up to it. That includes that dropped bytes never come back, and that a block that's given back never shows one file's bytes in another. Nor is it proved that a sync writes every change to the log, that a commit reads back whole or not at all, that a mount picks the right half, that the zeros at the end of a file's last block are durable before the file grows, or that formatting is safe.
 - **That every request ends,** and that `poll` and `wait` pass on each completion and outcome. No loop is proved to end, and no call is proved not to panic.
 - **Where extents are placed,** and so how few a file or a recorder has.
 
