@@ -120,6 +120,11 @@ pub fn Volume.mount() -> Volume fails StartError | Interrupted uses Device {
   Volume.of(startup.mount())
 }
 
+// So far, this is just a mount.
+pub fn Volume.mount_read_only() -> Volume fails StartError | Interrupted uses Device {
+  Volume.mount()
+}
+
 pub fn Volume.create(edit self, file: FileId) fails Refusal { @catalog.create(file) }
 
 // Removes a file that has no request in progress. Its blocks are free once a later sync succeeds.

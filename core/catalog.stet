@@ -37,6 +37,7 @@ pub table Refusal | message: Str {
   damaged_file    | "the mount couldn't check or clear the file's last block, so the file can't grow"
   too_large       | "a read can't give more than 2^30 bytes"
   past_end        | "a truncate can't make a file longer"
+  read_only       | "the volume was mounted read-only"
 }
 
 Refusal is Shown {

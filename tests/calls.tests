@@ -17,6 +17,20 @@ pub fn volume_with(size: Int) -> Volume {
   volume
 }
 
+// File 1 has "hello", which is synced. On the usual disk, that takes blocks 1 and 2 of the log.
+pub fn hello_volume() -> Volume {
+  var volume = Volume.format()
+  volume.create(1)
+  expect write_now(edit volume, 1, 0, "hello") == :written and sync_now(edit volume) == :synced
+  volume
+}
+
+// Appends an "x" to file 1, and syncs it.
+pub fn append_and_sync(edit volume: Volume) -> Ending? {
+  expect write_now(edit volume, 1, volume.length(1), "x") == :written
+  sync_now(edit volume)
+}
+
 pub fn write_now(edit volume: Volume, file: FileId, offset: Int, text: Str) -> Ending? {
   _ = volume.write(file, offset, copy text.bytes)
   volume.wait()?.ending

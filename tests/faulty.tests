@@ -14,6 +14,9 @@ pub data FaultyDisk {
   unreadable: Set<Int> = Set(),
   unwritable: Set<Int> = Set(),
 
+  // Every write and flush fails, and stores nothing.
+  is_worn_out: Bool = false,
+
   // Every try that has finished.
   tries: List<Command> = [],
 }
@@ -48,7 +51,7 @@ pub FaultyDisk is Device {
 
   fn start_write(edit self, tag: Int, block: Int, take bytes: List<u8>) {
     count = bytes.size / @shape.block_size
-    given = if touches(@unwritable, block, count) {
+    given = if @is_worn_out or touches(@unwritable, block, count) {
       copy @disk.contents[block * @shape.block_size..][..bytes.size]
     } else {
       bytes
@@ -69,8 +72,8 @@ pub FaultyDisk is Device {
     command = @disk.in_flight()[0]
     is_bad = match command.kind {
       :reading => touches(@unreadable, command.block, command.count)
-      :writing => touches(@unwritable, command.block, command.count)
-      :flushing => false
+      :writing => @is_worn_out or touches(@unwritable, command.block, command.count)
+      :flushing => @is_worn_out
     }
 
     @tries.push(command)

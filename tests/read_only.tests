@@ -1,0 +1,42 @@
+// Getting at the files on a device that has stopped taking writes.
+
+import directio { Ending, StartError, Volume }
+import directio/device { Device }
+import ./calls { append_and_sync, bytes_of, hello_volume, read_now, sync_now }
+import ./faulty { FaultyDisk }
+
+with Device = FaultyDisk.new()
+
+test "a device that fails every write and flush can be mounted read-only" {
+  _ = hello_volume()
+  Device.disk.crash()
+  Device.is_worn_out = true
+  expect Volume.mount() fails StartError.device_failed
+
+  Device.plan([])
+  var volume = Volume.mount_read_only()
+  expect volume.files() == [1] and volume.damaged_files() == [] and volume.free_blocks() == 3406
+  expect read_now(edit volume, 1, 0, 99) == bytes_of("hello")
+  expect volume.write(1, 0, ['x']) fails :read_only
+  expect volume.extend(1, 1) fails :read_only
+  expect volume.create(1) fails :read_only
+  expect volume.remove(1) fails :read_only
+  expect volume.truncate(9, -1) fails :read_only
+  expect volume.reserve(9, -1, 1) fails :read_only
+  expect volume.punch(9, -1, 1) fails :read_only
+  expect sync_now(edit volume) == :failed
+  expect Device.outstanding() == 0 and Device.tries.all(command => command.kind is :reading)
+}
+
+test "a volume whose log has an unwritable block can be mounted read-only" {
+  var volume = hello_volume()
+  Device.unwritable.add(297)
+  for count in 1..=1000 {
+    expect append_and_sync(edit volume) == if count <= 294 { Ending.synced } else { :failed }
+  }
+
+  Device.disk.crash()
+  expect Volume.mount() fails StartError.device_failed
+  volume = Volume.mount_read_only()
+  expect read_now(edit volume, 1, 0, 2000) == bytes_of("hello" + "x".repeat(294))
+}
