@@ -122,6 +122,8 @@ pub fn Volume.mount() -> Volume fails StartError | Interrupted uses Device {
 
 // So far, this is just a mount.
 pub fn Volume.mount_read_only() -> Volume fails StartError | Interrupted uses Device {
+  claim Device.start_write never called, Device.start_flush never called
+
   Volume.mount()
 }
 

@@ -4,6 +4,7 @@ import directio { Ending, FileId, Outcome, RequestId, StartError, Volume }
 import random
 import directio/device { Device, Geometry }
 import directio/sim_disk { SimDisk }
+import ./faulty { FaultyDisk }
 import ./plain { PlainFile, leftover }
 
 // Requests start within a file's first `reach` blocks. `ballast` is how many extents one more file
@@ -566,6 +567,55 @@ test "crashes are survived on a disk of every shape" (seed: Int) {
     World.new(seed, failure_rate: 0.05, shape: each(Shape.all)),
     crash_count: 4,
   )
+}
+
+// A copy of the disk, as a device that can be given lasting faults.
+fn World.faulty_copy(self) -> FaultyDisk {
+  geometry = Geometry { block_size: @shape.block_size, block_count: @shape.block_count }
+  FaultyDisk { disk: copy @disk, shape: geometry }
+}
+
+// Checks that a volume on the present device has just the files, blocks and bytes of this one.
+fn World.expect_same_files(edit self, edit other: Volume) {
+  expect other.files() == @volume.files() and other.free_blocks() == @volume.free_blocks()
+  for file in other.files() {
+    expect other.extents(file) == @volume.extents(file)
+    _ = other.read(file, 0, Int.max_value())
+    expect other.wait()?.ending == :bytes(@contents(file))
+  }
+}
+
+test "a read-only mount recovers what a mount does, and only ever reads" (seed: Int) {
+  set_time_limit(120s)
+  var world = World.new(seed, failure_rate: 0.05, shape: each(Shape.all))
+  world.run(100)
+  world.disk.crash()
+  var device = world.faulty_copy()
+  device.is_worn_out = true
+  world.crash_and_mount()
+  world.expect_recovered()
+
+  with Device = edit device {
+    var volume = Volume.mount_read_only()
+    for _ in 0..20 {
+      file = u32(world.rng.below(world.shape.file_count + 1))
+      (offset, size) = (world.random_size(world.shape.reach) - 1, world.random_size(4))
+      expect volume.create(file) fails :read_only
+      expect volume.remove(file) fails :read_only
+      expect volume.reserve(file, offset, size) fails :read_only
+      expect volume.extend(file, offset) fails :read_only
+      expect volume.write(file, offset, List.filled(size, 1)) fails :read_only
+      expect volume.punch(file, offset, size) fails :read_only
+      expect volume.truncate(file, offset) fails :read_only
+      request = volume.sync()
+      expect volume.poll() == Outcome { request, ending: :failed }
+    }
+
+    expect volume.damaged_files() == []
+    world.expect_same_files(edit volume)
+  }
+
+  expect device.tries.all(command => command.kind is :reading)
 }
 
 test "while one write is stalled, every request that shares no block with it ends" (seed: Int) {
