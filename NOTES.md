@@ -20,6 +20,7 @@
 14. However long my recorders run, their extent lists stay within README.md's limit.
 15. I can use every block that `free_blocks()` counts. A write or a reservation is refused with `no_space` only if its blocks don't fit.
 16. An extend never changes a byte that I wrote, or holds back a request.
+17. A read-only mount never changes the device.
 
 ## Other rules
 - A device that silently changes what it has flushed is outside what the package promises. README.md says what that can cost.
@@ -40,6 +41,6 @@
 - A write or a reservation that's refused keeps no block from a punch.
 - A sync that fails loses nothing, and can be tried again.
 - A file ends by 2^56 bytes. Blocks have at least 64 bytes, and a volume holds the `max_files` that it was formatted with, 1024 by default.
-- Mounting writes to the device. A device whose size has changed since it was formatted isn't mounted.
+- `mount` writes to the device. A device whose size has changed since it was formatted isn't mounted.
 - A device that answers a read with the wrong number of bytes breaks the port's rules, and causes a panic, even if a mount was reading a file's last block. Its bytes are never used.
 - Request numbers start at 0 for each mount, and outcomes come in the order that requests end.

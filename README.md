@@ -41,6 +41,7 @@ For a longer tour, which draws the extents as they split and merge, run `stet ru
 | Call | What it does |
 |-|-|
 | `Volume.format(max_files)`, `Volume.mount()` | Make or recover a volume. They wait for the device. |
+| `Volume.mount_read_only()` | Recovers a volume [without writing to the device](#mounting-read-only). |
 | `create(file)`, `remove(file)` | A file is named by a u32 that you choose. |
 | `reserve(file, offset, size)` | Sets aside unwritten blocks, which read as zeros. The length stays. |
 | `extend(file, length)` | Moves a file's length forward, without writing or taking a block. |
@@ -116,6 +117,12 @@ A crash can leave bytes beyond a file's length, so a mount reads each file's las
 - So is an extend that would move its length, since that could show what the crash left. One that wouldn't still succeeds.
 - It stays damaged until a truncate of it succeeds, it's removed, or the next mount comes, which judges every file afresh.
 
+## Mounting read-only
+`mount` writes to the log, so it fails with `device_failed` if the device has stopped taking writes, or even if one log block has. To copy your files off, use `Volume.mount_read_only()`. It recovers what `mount` would, with the same retries and errors, but sends no write or flush, then or later.
+- Reads, and the calls that say how things stand, work as usual. No file is damaged.
+- `create`, `remove`, `reserve`, `extend`, `write`, `punch` and `truncate` are refused with `read_only`, which comes before every other refusal on this page.
+- A sync ends as `failed`.
+
 ## How it works
 - **Extents** (core/catalog.stet). A write first reserves unwritten blocks, in line with its file's other extents if it could join one of them. They're converted only when the device reports success, and are never read before that.
 - **Placement** (core/space.stet). A new extent is given room to grow: half of the largest free run, or with more than four files, eight times what comes before it in its file. A file that's filled once then ends with a handful of extents, or a few dozen on a device that's nearly full. But if hundreds of files have grown, stopped and left their room unused, a later one may have to fill those gaps, with an extent for each. So `reserve` a file whose size you know. An append first looks for an *idle* run, which was given back and which no file is growing into, and takes it from its start. So recorders reuse runs whole, and don't cut them finer each time round.
@@ -171,7 +178,11 @@ A *piece* is a part of a request that waits for its blocks by itself. That a rea
 **Retries and damage**
 - When a mount or a format waits for a command, it makes at most five tries, only gives up after the fifth, and only succeeds if the last try did. That every command is waited for in this way, and that each try sends the device the right blocks and bytes, is only tested.
 - Once a mount has turned to the files' blocks, no failed command makes it fail. It finds a file damaged only if the device failed on that file's last block. For each other file whose last block is written, it has read zeros beyond the length, or has asked for zeros to be written there and been told that they were.
-- A write is refused with `damaged_file` exactly if it's in range, isn't empty or refused with `file_busy`, and ends beyond the length of a damaged file. A file stays damaged until it's truncated or removed, and no file becomes damaged while the volume is mounted.
+- A write is refused with `damaged_file` exactly if it's in range, isn't empty or refused with `read_only` or `file_busy`, and ends beyond the length of a damaged file. A file stays damaged until it's truncated or removed, and no file becomes damaged while the volume is mounted.
+
+**Read-only mounts**
+- A read-only mount sends no write or flush, and nor does any later call on its volume. It finds no file damaged.
+- A call that would change a file is refused with `read_only` exactly if the volume was mounted read-only. That it recovers what `mount` would, and that its syncs fail, is only tested.
 
 The claims are beside the code, and their lemmas are in core/proofs/. `stet prove --list-claims` lists them.
 
@@ -180,7 +191,7 @@ The claims are beside the code, and their lemmas are in core/proofs/. `stet prov
 - **That every request ends,** and that `poll` and `wait` pass on each completion and outcome. No loop is proved to end, and no call is proved not to panic.
 - **Where extents are placed,** and so how few a file or a recorder has.
 
-tests/workload.tests runs random reads, writes, reservations, extends, punches, truncates, removals and syncs on disks of eight shapes, with blocks of 64 to 4096 bytes. Commands finish in any order, fail and tear into any mix of old and new bytes, and the power fails at any point, including during a mount or a format. It checks every byte that's read, every length, which blocks each file has, and every `no_space`, `file_busy` and `past_end` against a plain file. It also stalls one write, and checks that every request that shares no block with it still ends. tests/long_log.tests mounts and wipes logs of up to 601 blocks, which take several commands. tests/retries.tests fails each command of a mount or a format up to five times, and compares it with one that met no failure. tests/damage.tests makes any of the files' blocks stay bad, through several crashes, and checks just which files are damaged and what each one shows. tests/few_extents.tests fills large files in any order, alone or among hundreds of small ones, and counts their extents. test/long_recordings.stet counts those of recorders for up to 500,000 rounds. test/random_recordings.stet draws recorders of every kind within the limit, and takes each set 30 times round the device. test/mixed_recordings.stet runs them beside other files, with headers and on a worn volume. tests/old_volume.tests mounts a volume that was written before blocks could be given back. test/largest_read.stet makes a read of 2^30 bytes, test/largest_punch.stet punches and truncates 2^56 bytes with 200,000 extents, and test/largest_extend.stet extends a file to 2^56 bytes with 200,000 writes in flight.
+tests/workload.tests runs random reads, writes, reservations, extends, punches, truncates, removals and syncs on disks of eight shapes, with blocks of 64 to 4096 bytes. Commands finish in any order, fail and tear into any mix of old and new bytes, and the power fails at any point, including during a mount or a format. It checks every byte that's read, every length, which blocks each file has, and every `no_space`, `file_busy` and `past_end` against a plain file. It also stalls one write, and checks that every request that shares no block with it still ends, and compares a read-only mount with an ordinary one. tests/long_log.tests mounts and wipes logs of up to 601 blocks, which take several commands. tests/retries.tests fails each command of a mount or a format up to five times, and compares it with one that met no failure. tests/damage.tests makes any of the files' blocks stay bad, through several crashes, and checks just which files are damaged and what each one shows. tests/few_extents.tests fills large files in any order, alone or among hundreds of small ones, and counts their extents. test/long_recordings.stet counts those of recorders for up to 500,000 rounds. test/random_recordings.stet draws recorders of every kind within the limit, and takes each set 30 times round the device. test/mixed_recordings.stet runs them beside other files, with headers and on a worn volume. tests/old_volume.tests mounts a volume that was written before blocks could be given back. test/largest_read.stet makes a read of 2^30 bytes, test/largest_punch.stet punches and truncates 2^56 bytes with 200,000 extents, and test/largest_extend.stet extends a file to 2^56 bytes with 200,000 writes in flight.
 
 ## What's checked at run time
 Indexes and sums panic if they're out of range. So does a reply to a read or a write that's of the wrong kind or size, or that has an unknown tag, and a commit that wouldn't fit in its half of the log. A sync, a format or a mount takes a reply of the wrong kind as a failure, and a mount panics at a read of the wrong size.

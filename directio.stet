@@ -17,7 +17,11 @@ import ./device { Completion, Device }
 
 // Whatever is added later, the device is only reached by way of the functions that have claims
 // about it, and only a reply from the device makes a block written, apart from a mount's replay.
-claim never uses Device.start_read except [Transfers.start_fetch, startup.mount]
+claim never uses Device.start_read except [
+  Transfers.start_fetch,
+  startup.recover,
+  startup.zero_tail,
+]
 
 claim never uses Device.start_write except [
   Transfers.start_store,
@@ -35,20 +39,24 @@ claim never uses transfers.Request.gather except [Transfers.take_reply]
 claim never uses transfers.Piece.keep_edges except [Transfers.take_reply]
 
 // Blocks are only freed by a commit, or as a mount replays one.
-claim never uses Catalog.release except [Journal.complete, startup.mount]
+claim never uses Catalog.release except [Journal.complete, startup.recover]
 
 // A length only moves when a request ends, a file is extended, or a mount replays it.
-claim never uses Catalog.set_length except [Transfers.finish_request, Volume.extend, startup.mount]
+claim never uses Catalog.set_length except [
+  Transfers.finish_request,
+  Volume.extend,
+  startup.recover,
+]
 
 // Blocks are only given back at a punch's turn or a truncate's end, or as a mount replays that.
 claim never uses Catalog.give_back except [
   transfers.clear_blocks,
   Transfers.finish_request,
-  startup.mount,
+  startup.recover,
 ]
 
 // A block only becomes unwritten at a punch's turn, or in a mount.
-claim never uses Catalog.unwrite except [transfers.clear_blocks, startup.mount]
+claim never uses Catalog.unwrite except [transfers.clear_blocks, startup.recover]
 claim never uses transfers.clear_blocks except [Transfers.start_zeroing]
 
 const max_read_size = 1 << 30
@@ -71,15 +79,24 @@ pub unique type Volume {
   pub readonly block_size: Int,
   catalog: Catalog,
   transfers: Transfers,
-  journal: Journal,
+  journal: Journal?,  // A read-only volume has none.
   next_request: RequestId = 0,
 }
   claim @transfers.is_at_rest(@catalog)
   claim @transfers.newest < @next_request
   claim @transfers.block_size == @block_size
   // The files' blocks are the ones that the log keeps clear of.
-  claim @catalog.space.whole == @journal.layout.data_blocks()
-    and @block_size == @journal.layout.block_size
+  claim if @journal is some(log) {
+    @catalog.space.whole == log.layout.data_blocks() and @block_size == log.layout.block_size
+  }
+  // A read-only volume stays so, and never sends a write or a flush.
+  claim if @is_read_only() { @transfers.has_only_reads() }
+  claim every method { @is_read_only() == (old self).is_read_only() }
+  claim every method {
+    if (old self).is_read_only() {
+      Device.start_write never called and Device.start_flush never called
+    }
+  }
   // A call that's refused changes nothing.
   claim every pub method except [wait] {
     if fails { identical(self, old self) }
@@ -105,6 +122,8 @@ pub unique type Volume {
 // Makes an empty volume that covers the device, and waits until it's durable. It doesn't erase the
 // data blocks, and doesn't need to.
 pub fn Volume.format(max_files: u32 = 1024) -> Volume fails StartError | Interrupted uses Device {
+  claim if succeeds { not result.is_read_only() }
+
   Volume.of(startup.format(max_files))
 }
 
@@ -117,24 +136,35 @@ pub fn Volume.mount() -> Volume fails StartError | Interrupted uses Device {
       and identical(result.catalog.damaged, started.catalog.damaged)
   }
 
+  claim if succeeds { not result.is_read_only() }
+
   Volume.of(startup.mount())
 }
 
-// So far, this is just a mount.
+// Opens the volume as `mount` would, but sends the device no write or flush, then or later. No file
+// is damaged. Each call that would change a file is refused with `read_only`, and a sync fails.
 pub fn Volume.mount_read_only() -> Volume fails StartError | Interrupted uses Device {
   claim Device.start_write never called, Device.start_flush never called
+  claim if succeeds { result.is_read_only() and result.catalog.damaged.is_empty() }
 
-  Volume.mount()
+  Volume.of(startup.mount_read_only())
 }
 
-pub fn Volume.create(edit self, file: FileId) fails Refusal { @catalog.create(file) }
+pub fn Volume.create(edit self, file: FileId) fails Refusal {
+  claim (fails :read_only) == (old self).is_read_only()
+
+  @check_writable()
+  @catalog.create(file)
+}
 
 // Removes a file that has no request in progress. Its blocks are free once a later sync succeeds.
 pub fn Volume.remove(edit self, file: FileId) fails Refusal {
+  claim (fails :read_only) == (old self).is_read_only()
   claim every other: FileId {
     @catalog.damaged.has(other) == ((old @catalog.damaged).has(other) and (fails or other != file))
   }
 
+  @check_writable()
   @transfers.remove_file(file, edit @catalog)
 }
 
@@ -145,6 +175,7 @@ pub fn Volume.reserve(edit self, file: FileId, offset: Int, size: Int) fails Ref
     @transfers.has_reserved(@catalog, file, offset, offset + size)
   }
 
+  claim (fails :read_only) == (old self).is_read_only()
   claim (fails :file_busy) == (old self).is_busy(file, offset, size)
   claim if fails :no_space { (old self).lacks_space(file, offset, size) }
 
@@ -156,7 +187,9 @@ pub fn Volume.reserve(edit self, file: FileId, offset: Int, size: Int) fails Ref
 // added part reads as zeros wherever nothing was written. It's refused while the file has a
 // truncate in progress, and if it would lengthen a damaged file.
 pub fn Volume.extend(edit self, file: FileId, length: Int) fails Refusal uses nothing {
-  claim if length < 0 or length > 1 << 56 {
+  claim if (old self).is_read_only() {
+    fails :read_only
+  } else if length < 0 or length > 1 << 56 {
     fails :out_of_range
   } else if (old @catalog).length(file) is not some(present) {
     fails :no_such_file
@@ -183,6 +216,7 @@ pub fn Volume.extend(edit self, file: FileId, length: Int) fails Refusal uses no
     and identical(@journal, old @journal)
     and @next_request == old @next_request
 
+  @check_writable()
   check_range(length, 0)
   is_longer = length > @length(file)
   if @transfers.has_truncate(file, proof_only(@catalog)) { fail :file_busy }
@@ -216,10 +250,12 @@ pub fn Volume.write(edit self, file: FileId, offset: Int, take bytes: List<u8>) 
       or ((old @catalog).length(access.file) is some(length) and access.end <= length)
   }
 
+  claim (fails :read_only) == (old self).is_read_only()
   claim (fails :file_busy) == (old self).is_busy(file, offset, bytes.size)
   claim if fails :no_space { (old self).lacks_space(file, offset, bytes.size) }
   claim (fails :damaged_file)
     == ((old @catalog.damaged).has(file)
+      and not (old self).is_read_only()
       and offset >= 0
       and bytes.size > 0
       and not (old self).is_busy(file, offset, bytes.size)
@@ -284,7 +320,9 @@ pub fn Volume.read(edit self, file: FileId, offset: Int, size: Int) -> RequestId
 // those are still cleared, and each of its other bytes is as before or zero.
 pub fn Volume.punch(edit self, file: FileId, offset: Int, size: Int) -> RequestId fails Refusal
     uses Device {
-  claim if offset < 0 or size < 0 or offset + size > 1 << 56 {
+  claim if (old self).is_read_only() {
+    fails :read_only
+  } else if offset < 0 or size < 0 or offset + size > 1 << 56 {
     fails :out_of_range
   } else if (old @catalog).length(file) is none {
     fails :no_such_file
@@ -315,7 +353,9 @@ pub fn Volume.punch(edit self, file: FileId, offset: Int, size: Int) -> RequestI
 // and so is every extend of the file.
 pub fn Volume.truncate(edit self, file: FileId, length: Int) -> RequestId fails Refusal
     uses Device {
-  claim if length < 0 or length > 1 << 56 {
+  claim if (old self).is_read_only() {
+    fails :read_only
+  } else if length < 0 or length > 1 << 56 {
     fails :out_of_range
   } else if (old @catalog).length(file) is not some(present) {
     fails :no_such_file
@@ -342,6 +382,7 @@ pub fn Volume.truncate(edit self, file: FileId, length: Int) -> RequestId fails 
     @catalog,
   )
 
+  @check_writable()
   check_range(length, 0)
   is_past_end = length > @length(file)
   if @transfers.bars_truncate(file, length, proof_only(@catalog)) { fail :file_busy }
@@ -354,10 +395,15 @@ pub fn Volume.truncate(edit self, file: FileId, length: Int) -> RequestId fails 
 
 // Submits a sync. If it succeeds, all that had ended before this call will survive a crash: writes,
 // punches, truncates, lengths, reservations and files. It doesn't wait for requests in progress, or
-// they for it.
+// they for it. On a read-only volume, it fails.
 pub fn Volume.sync(edit self) -> RequestId uses Device {
   id = @new_request()
-  @journal.sync(id, edit @catalog)
+  if edit @journal is some(log) {
+    log.sync(id, edit @catalog)
+  } else {
+    @transfers.outcomes.push_back(Outcome { request: id, ending: :failed })
+  }
+
   id
 }
 
@@ -418,6 +464,7 @@ fn Volume.of(take started: Started) -> Volume {
   proved require started.is_consistent()
 
   claim identical(result.catalog.damaged, started.catalog.damaged)
+  claim result.is_read_only() == (started.journal is none)
 
   Started { layout, catalog, journal } = take started
   Volume {
@@ -452,15 +499,19 @@ fn Volume.complete(edit self, take completion: Completion) {
   claim @transfers.has_no_more_than(old @transfers)
 
   if completion.tag == journal.tag {
-    @journal.complete(completion.reply, edit @catalog, edit @transfers.outcomes)
+    edit log = @journal else panic("a read-only volume starts no commit")
+    log.complete(completion.reply, edit @catalog, edit @transfers.outcomes)
   } else {
     @transfers.complete(completion.tag, take completion.reply, edit @catalog)
   }
 }
 
+spec fn Volume.is_read_only(self) -> Bool { @journal is none }
+
 // A write, a reservation or a punch is in range, and touches the blocks of a truncate in progress.
 spec fn Volume.is_busy(self, file: FileId, offset: Int, size: Int) -> Bool {
-  offset >= 0
+  not @is_read_only()
+    and offset >= 0
     and size >= 0
     and offset + size <= 1 << 56
     and @catalog.length(file) is not none
@@ -476,11 +527,16 @@ spec fn Volume.lacks_space(self, file: FileId, offset: Int, size: Int) -> Bool {
 
 // Makes the checks that a write, a reservation and a punch all start with.
 fn Volume.check_access(self, file: FileId, offset: Int, size: Int) fails Refusal {
+  @check_writable()
   check_range(offset, size)
   _ = @catalog.file(file)
   if @transfers.meets_truncate(file, offset, offset + size, proof_only(@catalog)) {
     fail :file_busy
   }
+}
+
+fn Volume.check_writable(self) fails Refusal {
+  if @journal is none { fail :read_only }
 }
 
 fn check_range(offset: Int, size: Int) fails Refusal {

@@ -25,16 +25,18 @@ StartError is Shown {
   fn text(self) -> Text { @message }
 }
 
-pub data Started { layout: Layout, catalog: Catalog, journal: Journal }
+// Only a read-only volume has no journal.
+pub data Started { layout: Layout, catalog: Catalog, journal: Journal? }
 
 pub spec fn Started.is_consistent(self) -> Bool {
-  @journal.layout == @layout and @catalog.space.whole == @layout.data_blocks()
+  (@journal is not some(journal) or journal.layout == @layout)
+    and @catalog.space.whole == @layout.data_blocks()
 }
 
 // The first block is wiped first and written last, so a crash leaves the old volume, the new one
 // or none. The log is wiped too, or an old volume's records could pass for this one's.
 pub fn format(max_files: u32) -> Started {
-  claim if succeeds { result.is_consistent() }
+  claim if succeeds { result.is_consistent() and result.journal is not none }
 
   layout = Layout.plan(Device.geometry(), max_files) else fail StartError.too_small
   discard_completions()
@@ -51,7 +53,7 @@ pub fn format(max_files: u32) -> Started {
 
 // Recovers the last commit that's whole. A mount that fails or crashes can just be tried again.
 pub fn mount() -> Started {
-  claim if succeeds { result.is_consistent() }
+  claim if succeeds { result.is_consistent() and result.journal is not none }
 
   // Once it turns to the files' blocks, only an interruption can stop it.
   claim if fails StartError(_) { zero_tail never called }
@@ -61,31 +63,30 @@ pub fn mount() -> Started {
     last zero_tails returned damaged and identical(result.catalog.damaged, damaged)
   }
 
-  // No block that lies wholly beyond its file's length is left written.
-  claim if succeeds {
-    every id, _ in result.catalog.files { is_trimmed(result.catalog, id, result.layout) }
-  }
+  claim if succeeds { is_all_trimmed(result.catalog, result.layout) }
 
-  geometry = Device.geometry()
-  if Layout.plan(geometry, 0) is none { fail StartError.not_a_volume }
-  discard_completions()
-  layout = Layout.from_first_block(read_blocks(0, 1, geometry.block_size), geometry)
-    else fail StartError.not_a_volume
-  (recovered, head) = recover(layout) catch Malformed(_) { fail StartError.corrupt }
-
-  var catalog = recovered
-  ids = catalog.files.keys()
-  for i, id in ids {
-    invariant every done in ids[..i] { is_trimmed(catalog, done, layout) }
-
-    proof last_block_is_a_hole(catalog, id)
-    catalog.unwrite(id, beyond(catalog.open_file(id).length, layout.block_size))
-  }
-
+  (layout, catalog, head) = recover()
   var started = start(layout, catalog, head)
   damaged = zero_tails(started.catalog, layout)
   started.catalog.set_damaged(damaged)
   started
+}
+
+// No file can grow, so whatever a crash left beyond a length stays hidden without being zeroed.
+pub fn mount_read_only() -> Started {
+  claim if succeeds {
+    result.is_consistent() and result.journal is none and result.catalog.damaged.is_empty()
+  }
+
+  claim if succeeds { is_all_trimmed(result.catalog, result.layout) }
+
+  (layout, catalog, _) = recover()
+  Started { layout, catalog, journal: none }
+}
+
+// No block that lies wholly beyond its file's length is written.
+pub spec fn is_all_trimmed(catalog: Catalog, layout: Layout) -> Bool {
+  every id, _ in catalog.files { is_trimmed(catalog, id, layout) }
 }
 
 pub spec fn is_trimmed(catalog: Catalog, id: FileId, layout: Layout) -> Bool {
@@ -96,8 +97,39 @@ pub spec fn is_trimmed(catalog: Catalog, id: FileId, layout: Layout) -> Bool {
   }
 }
 
-fn recover(layout: Layout) -> (Catalog, Head) {
-  claim if succeeds { result.0.space.whole == layout.data_blocks() }
+// Reads the volume as its last whole commit left it. Both kinds of mount start with this.
+fn recover() -> (Layout, Catalog, Head) {
+  claim if succeeds { result.1.space.whole == result.0.data_blocks() }
+  claim if succeeds {
+    is_all_trimmed(result.1, result.0) and result.1.damaged.is_empty()
+  }
+
+  claim if succeeds { 0 <= result.2.position.blocks_used <= result.0.half_size }
+
+  geometry = Device.geometry()
+  if Layout.plan(geometry, 0) is none { fail StartError.not_a_volume }
+  discard_completions()
+  layout = Layout.from_first_block(read_blocks(0, 1, geometry.block_size), geometry)
+    else fail StartError.not_a_volume
+  (replayed, head) = replay_log(layout) catch Malformed(_) { fail StartError.corrupt }
+
+  var catalog = replayed
+  ids = catalog.files.keys()
+  for i, id in ids {
+    invariant every done in ids[..i] { is_trimmed(catalog, done, layout) }
+
+    proof last_block_is_a_hole(catalog, id)
+    catalog.unwrite(id, beyond(catalog.open_file(id).length, layout.block_size))
+  }
+
+  (layout, catalog, head)
+}
+
+fn replay_log(layout: Layout) -> (Catalog, Head) {
+  claim if succeeds {
+    result.0.space.whole == layout.data_blocks() and result.0.damaged.is_empty()
+  }
+
   claim if succeeds { 0 <= result.1.position.blocks_used <= layout.half_size }
 
   (first, second) = (read_log(layout.half(false), layout), read_log(layout.half(true), layout))
@@ -206,6 +238,7 @@ fn start(layout: Layout, take catalog: Catalog, head: Head) -> Started {
 
   claim if succeeds {
     result.is_consistent()
+      and result.journal is not none
       and result.layout == layout
       and identical(result.catalog.files, catalog.files)
   }

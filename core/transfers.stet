@@ -170,6 +170,10 @@ pub spec fn Transfers.has_no_more_than(self, was: Transfers) -> Bool {
   every access in @accesses() { was.accesses().has(access) }
 }
 
+pub spec fn Transfers.has_only_reads(self) -> Bool {
+  every access in @accesses() { access.kind is :read }
+}
+
 // Some of these bytes are in the blocks of a truncate of this file that's in progress.
 pub spec fn Transfers.is_truncating(self, file: FileId, start: Int, end: Int) -> Bool {
   @accesses()
@@ -264,6 +268,8 @@ pub fn Transfers.read(edit self, access: Access, edit catalog: Catalog) {
 
   claim @is_at_rest(catalog) and @newest == access.id
   claim catalog.has_only_lengthened(old catalog) and catalog.has_same_damage(old catalog)
+  claim Device.start_write never called
+  claim if (old self).has_only_reads() { @has_only_reads() }
 
   @submit(Request { access }, edit catalog)
 }
@@ -351,6 +357,7 @@ pub fn Transfers.complete(edit self, tag: Int, take reply: Reply, edit catalog: 
   claim (old self).marks_only_stored((old self).accesses(), old catalog, catalog, tag, reply)
   claim keeps_lengths((old self).accesses(), old catalog, catalog)
   claim @has_no_more_than(old self)
+  claim if (old self).has_only_reads() { Device.start_write never called }
 
   spec by = @accesses()
   Command { piece: slot, purpose } = @take_reply(tag, reply, edit catalog)
@@ -471,6 +478,8 @@ fn Transfers.submit(edit self, take request: Request, edit catalog: Catalog) {
 
   claim @is_at_rest(catalog) and @newest == request.access.id
   claim may_change([request.access], old catalog, catalog, @block_size)
+  claim if request.access.kind is :read { Device.start_write never called }
+  claim has_only_added(@requests, old @requests, request.access)
 
   access = request.access
   @newest = proof_only(access.id)
@@ -487,7 +496,7 @@ fn Transfers.submit(edit self, take request: Request, edit catalog: Catalog) {
         @has_reserved(catalog, access.file, access.start, access.end)
       }
 
-      invariant @is_only_newest_due(access)
+      invariant @is_only_newest_due(access) and has_only_added(@requests, old @requests, access)
 
       // A write meets no holes. Every earlier write has reserved its blocks, so a hole is zeros.
       (blocks, maybe_shift) = catalog.open_file(access.file).first_stretch(rest)
@@ -500,6 +509,8 @@ fn Transfers.submit(edit self, take request: Request, edit catalog: Catalog) {
   }
 
   if access.kind is :write { @requests.at(slot).bytes = [] }
+  prove @has_no_idle_request(slot)
+  prove @requests.get(slot) is some(whole) and whole.is_wholly_cut(@block_size)
   if @requests.at(slot).pieces_left == 0 { @finish_request(slot, edit catalog) }
   spec finished = catalog
   @start_ready(proof_only([access]), proof_only(access.id), edit catalog)
@@ -526,6 +537,7 @@ fn Transfers.line_up(
 
   claim @is_lining_up(catalog, request_slot, access, blocks.end) and @is_only_newest_due(access)
   claim access.kind is :punch or identical(@outgoing, old @outgoing)
+  claim has_same_accesses(@requests, old @requests)
 
   var rest = blocks
   while not rest.is_empty() {
@@ -533,6 +545,7 @@ fn Transfers.line_up(
     invariant @is_lining_up(catalog, request_slot, access, rest.start)
       and @is_only_newest_due(access)
     invariant access.kind is :punch or identical(@outgoing, old @outgoing)
+    invariant has_same_accesses(@requests, old @requests)
 
     edit request = @requests.at(request_slot)
     slot = @pieces.add(Piece { request: request_slot, blocks: rest })
@@ -572,6 +585,7 @@ fn Transfers.start_ready(
 
   claim @is_at_rest(catalog) and may_change(by, old catalog, catalog, @block_size)
   claim has_no_new_access(@requests, old @requests)
+  claim if by.all(access => access.kind is :read) { Device.start_write never called }
 
   while @line.next_turn() is some(slot) {
     invariant @is_sound(catalog, none) and @has_no_idle_request(none)
