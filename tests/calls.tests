@@ -9,6 +9,15 @@ pub fn usual_disk() -> SimDisk {
   SimDisk.new(Geometry { block_size: 512, block_count: 4000 }, '?', 1)
 }
 
+pub type Mount = writable | read_only
+
+pub fn Mount.run(self) -> Volume {
+  match self {
+    :writable => Volume.mount()
+    :read_only => Volume.mount_read_only()
+  }
+}
+
 // File 1 has this many of "a", which aren't synced.
 pub fn volume_with(size: Int) -> Volume {
   var volume = Volume.format()
