@@ -1,8 +1,10 @@
 // Mounting when some of the log's blocks can't be read.
 
 import directio { StartError, Volume }
+import random
 import directio/device { Device }
-import ./calls { Mount, append_and_sync, bytes_of, hello_volume, read_now }
+import directio/sim_disk { Command }
+import ./calls { Mount, append_and_sync, bytes_of, hello_volume, read_now, sync_now, write_now }
 import ./faulty { FaultyDisk }
 
 // Appends to the hello volume, with a sync each time, and then crashes.
@@ -43,4 +45,82 @@ test "a mount doesn't need the older half of the log, beyond its first block" {
   }
 
   for block in [1, 350, 403] { expect text_without([block], device, mount) is none }
+}
+
+// What a test knows of the log, just from watching the writes that the device is sent.
+type Watched { device: FaultyDisk, half_size: Int, text: Text = "" }
+
+fn Watched.log_writes(self, device: FaultyDisk) -> List<Command> {
+  device.tries.filter(each => each.kind is :writing and 1 <= each.block <= 2 * @half_size)
+}
+
+// Syncs appends and reservations, with a mount now and then. A record takes a whole block here, so
+// commits have many blocks, and one disk in three has halves that take two commands to read.
+fn draw_history(edit rng: random.Rng) -> Watched {
+  var device = FaultyDisk.new(block_size: 64, block_count: [40, 90, 900][rng.below(3)])
+  var volume = with Device = edit device { Volume.format(max_files: 4) }
+  half_size = (device.shape.block_count - 1 - volume.free_blocks()) / 2
+  var text = ""
+  with Device = edit device {
+    volume.create(1)
+    expect sync_now(edit volume) == :synced
+    for i in 0..rng.below(half_size) {
+      if rng.below(half_size) == 0 { volume = Volume.mount() }
+      if i < half_size / 2 and rng.chance(0.5) { volume.reserve(1, (i + 1) << 30, 1) }
+      more = "{i % 10}"
+      expect write_now(edit volume, 1, text.size, more) == :written
+      expect sync_now(edit volume) == :synced
+      text.add(more)
+    }
+  }
+
+  Watched { device, half_size, text }
+}
+
+// Leaves just the first blocks of a mount's snapshot, as a crash could, and returns how many.
+fn Watched.tear_snapshot(edit self, edit rng: random.Rng) -> Int {
+  var mounted = copy @device
+  _ = with Device = edit mounted { Volume.mount() }
+  snapshot = @log_writes(mounted).last() else panic("a mount writes a snapshot")
+  count = rng.below(snapshot.count)
+  if count > 0 {
+    with Device = edit @device.disk {
+      Device.start_write(
+        0,
+        snapshot.block,
+        copy mounted.disk.contents[64 * snapshot.block..][..64 * count],
+      )
+      _ = Device.wait()
+    }
+  }
+
+  count
+}
+
+test "a mount fails just if an unreadable block could hold a part of the last sync" (seed: Int) {
+  set_time_limit(120s)
+  var rng = random.new(seed)
+  var watched = draw_history(edit rng)
+  half_size = watched.half_size
+  last = watched.log_writes(watched.device).last() else panic("a format writes a snapshot")
+  (newest, other) = if last.block <= half_size { (1, 1 + half_size) } else { (1 + half_size, 1) }
+  torn_count = if rng.chance(0.5) { watched.tear_snapshot(edit rng) } else { 0 }
+
+  // The block after the last commit could hold another, and the other half could hold a snapshot.
+  needed_end = min(last.block + last.count + 1, newest + half_size)
+  near = [newest, needed_end - 1, needed_end, other, other + torn_count, other + torn_count + 1]
+  for _ in 0..6 {
+    blocks = List.filled_by(rng.between(1, 3), _ => {
+      if rng.chance(0.4) {
+        min(near[rng.below(6)], 2 * half_size)
+      } else {
+        rng.between(1, 2 * half_size)
+      }
+    })
+
+    is_needed =
+      blocks.any(block => newest <= block < needed_end or other <= block <= other + torn_count)
+    expect text_without(blocks, watched.device, Mount.all[rng.below(2)])
+      == if is_needed { none } else { some(watched.text) }
+  }
 }

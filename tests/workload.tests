@@ -4,6 +4,7 @@ import directio { Ending, FileId, Outcome, RequestId, StartError, Volume }
 import random
 import directio/device { Device, Geometry }
 import directio/sim_disk { SimDisk }
+import ./calls { Mount }
 import ./faulty { FaultyDisk }
 import ./plain { PlainFile, leftover }
 
@@ -616,6 +617,28 @@ test "a read-only mount recovers what a mount does, and only ever reads" (seed: 
   }
 
   expect device.tries.all(command => command.kind is :reading)
+}
+
+test "a mount that succeeds gives all that was synced, whichever log blocks it can't read" (
+  seed: Int,
+) {
+  set_time_limit(120s)
+  var world = World.new(seed, failure_rate: 0.1, shape: each(Shape.all))
+  world.run(150)
+  world.disk.crash()
+  crashed = world.faulty_copy()
+  world.crash_and_mount()
+  world.expect_recovered()
+
+  log_size = world.shape.block_count - world.data_blocks - 1
+  for _ in 0..8 {
+    unreadable =
+      Set.of(List.filled_by(world.rng.between(1, 3), _ => world.rng.between(1, log_size)))
+    with Device = FaultyDisk { ..crashed, unreadable } {
+      var volume = Mount.all[world.rng.below(2)].run() catch StartError(:device_failed) { continue }
+      world.expect_same_files(edit volume)
+    }
+  }
 }
 
 test "while one write is stalled, every request that shares no block with it ends" (seed: Int) {
