@@ -21,6 +21,7 @@
 15. I can use every block that `free_blocks()` counts. A write or a reservation is refused with `no_space` only if its blocks don't fit.
 16. An extend never changes a byte that I wrote, or holds back a request.
 17. A read-only mount never changes the device.
+18. A mount that succeeds gives me all that I had synced, whichever log blocks can't be read.
 
 ## Other rules
 - A device that silently changes what it has flushed is outside what the package promises. README.md says what that can cost.

@@ -108,7 +108,13 @@ fn keep_newest(edit volume: Volume, file: FileId, size: Int) {
 - Its refusals, in order, are `out_of_range`, `no_such_file`, `file_busy`, and `past_end` for a length greater than the file's. In the other calls too, `file_busy` comes straight after the first two.
 
 ## When commands fail
-A mount or a format tries a failed command again, up to five tries in all. If all five fail, it fails with `device_failed`, unless the command was for a file's block. Reads, writes, punches, truncates and syncs don't retry: they end as `failed`, and you can submit them again.
+A mount or a format tries a failed command again, up to five tries in all. If all five fail, it fails with `device_failed`, unless the command was for a file's block, or was a read of the log that it can do without. Reads, writes, punches, truncates and syncs don't retry: they end as `failed`, and you can submit them again.
+
+**An unreadable log block** only stops either mount if it can't otherwise tell what you last synced. A read of several log blocks that has failed five times is followed by reads of one block, with five tries each. The log has two halves, which take turns, and a mount fails with `device_failed` if it can't read one of these:
+- The first block of either half, which says how old that half is.
+- A block that the newest half has used, or the one after those, which could hold another sync. The same goes for a newer half that a crash or a failure left unfinished.
+
+The log doesn't steer round a block that a mount did without, and `mount` itself writes to the other half. So the next mount may need that block, and fail. On a device that's going bad, [mount read-only](#mounting-read-only) first, and copy your files off.
 
 A crash can leave bytes beyond a file's length, so a mount reads each file's last block if that's partly used, and zeroes the rest of it if need be. If it can't do so in five tries, the mount still succeeds, and that file is *damaged*:
 - `damaged_files()` lists those files, in ascending order.
@@ -172,7 +178,7 @@ A *piece* is a part of a request that waits for its blocks by itself. That a rea
 - A commit writes to the log only after its first flush has succeeded. That write touches no data block, and nothing that's been committed to the newest half of the log.
 - A sync succeeds, and blocks are freed, only once a commit's last flush has succeeded. A commit covers just the syncs, removals and given-back blocks that came before it began.
 - A snapshot describes every file and block, and calls a block written only if it is. Replaying an extent's or a hole's record sets just the blocks that it names.
-- A mount reads each half of the log until it ends or a block is rejected. Which blocks it rejects is only tested. It leaves no block written that's wholly beyond its file's length.
+- A mount reads each half of the log until it ends, a block is rejected, or a read of one block fails. If one failed, it only succeeds if that half's earlier blocks show it to be older than the half that it replays. Which blocks it rejects is only tested, and so is that no other unreadable block stops it. It leaves no block written that's wholly beyond its file's length.
 - Each half of the log has room for a record for every file and every data block, and each record decodes to what was encoded.
 
 **Retries and damage**
@@ -191,7 +197,7 @@ The claims are beside the code, and their lemmas are in core/proofs/. `stet prov
 - **That every request ends,** and that `poll` and `wait` pass on each completion and outcome. No loop is proved to end, and no call is proved not to panic.
 - **Where extents are placed,** and so how few a file or a recorder has.
 
-tests/workload.tests runs random reads, writes, reservations, extends, punches, truncates, removals and syncs on disks of eight shapes, with blocks of 64 to 4096 bytes. Commands finish in any order, fail and tear into any mix of old and new bytes, and the power fails at any point, including during a mount or a format. It checks every byte that's read, every length, which blocks each file has, and every `no_space`, `file_busy` and `past_end` against a plain file. It also stalls one write, and checks that every request that shares no block with it still ends, and compares a read-only mount with an ordinary one. tests/long_log.tests mounts and wipes logs of up to 601 blocks, which take several commands. tests/retries.tests fails each command of a mount or a format up to five times, and compares it with one that met no failure. tests/damage.tests makes any of the files' blocks stay bad, through several crashes, and checks just which files are damaged and what each one shows. tests/few_extents.tests fills large files in any order, alone or among hundreds of small ones, and counts their extents. test/long_recordings.stet counts those of recorders for up to 500,000 rounds. test/random_recordings.stet draws recorders of every kind within the limit, and takes each set 30 times round the device. test/mixed_recordings.stet runs them beside other files, with headers and on a worn volume. tests/old_volume.tests mounts a volume that was written before blocks could be given back. test/largest_read.stet makes a read of 2^30 bytes, test/largest_punch.stet punches and truncates 2^56 bytes with 200,000 extents, and test/largest_extend.stet extends a file to 2^56 bytes with 200,000 writes in flight.
+tests/workload.tests runs random reads, writes, reservations, extends, punches, truncates, removals and syncs on disks of eight shapes, with blocks of 64 to 4096 bytes. Commands finish in any order, fail and tear into any mix of old and new bytes, and the power fails at any point, including during a mount or a format. It checks every byte that's read, every length, which blocks each file has, and every `no_space`, `file_busy` and `past_end` against a plain file. It also stalls one write, and checks that every request that shares no block with it still ends, and compares a read-only mount with an ordinary one. tests/long_log.tests mounts and wipes logs of up to 601 blocks, which take several commands. tests/retries.tests fails each command of a mount or a format up to five times, and compares it with one that met no failure. tests/unreadable_log.tests makes any of the log's blocks unreadable, and checks just when a mount fails. tests/damage.tests makes any of the files' blocks stay bad, through several crashes, and checks just which files are damaged and what each one shows. tests/few_extents.tests fills large files in any order, alone or among hundreds of small ones, and counts their extents. test/long_recordings.stet counts those of recorders for up to 500,000 rounds. test/random_recordings.stet draws recorders of every kind within the limit, and takes each set 30 times round the device. test/mixed_recordings.stet runs them beside other files, with headers and on a worn volume. tests/old_volume.tests mounts a volume that was written before blocks could be given back. test/largest_read.stet makes a read of 2^30 bytes, test/largest_punch.stet punches and truncates 2^56 bytes with 200,000 extents, and test/largest_extend.stet extends a file to 2^56 bytes with 200,000 writes in flight.
 
 ## What's checked at run time
 Indexes and sums panic if they're out of range. So does a reply to a read or a write that's of the wrong kind or size, or that has an unknown tag, and a commit that wouldn't fit in its half of the log. A sync, a format or a mount takes a reply of the wrong kind as a failure, and a mount panics at a read of the wrong size.

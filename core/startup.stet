@@ -132,39 +132,92 @@ fn replay_log(layout: Layout) -> (Catalog, Head) {
 
   claim if succeeds { 0 <= result.1.position.blocks_used <= layout.half_size }
 
-  (first, second) = (read_log(layout.half(false), layout), read_log(layout.half(true), layout))
-  is_second_half = second.committed_records() is not none
-    and (first.committed_records() is none
-      or second.position.generation > first.position.generation)
-
-  newest = if is_second_half { second } else { first }
-  var catalog = Catalog.new(layout.data_blocks(), layout.max_files)
-  for record in (newest.committed_records() else fail Malformed {}) { catalog.replay(record) }
-  catalog.find_rooms()
-  (catalog, Head { is_second_half, position: newest.position })
-}
-
-fn read_log(half: Span, layout: Layout) -> Reader {
-  require half.start <= half.end
-
-  // It only stops at the end of the half, or at a block that isn't part of the log.
+  // It only succeeds if it has tried both halves, and what it couldn't read of them is all from
+  // before the one that it replays.
   claim if succeeds {
-    0 <= result.position.blocks_used <= half.end - half.start
-      and (result.position.blocks_used == half.end - half.start or Reader.push returned false)
+    read_log(layout.half(false)) returned _ and read_log(layout.half(true)) returned _
   }
 
-  var reader = Reader.new()
-  for at in half.start..half.end by batch {
-    count = min(batch, half.end - at)
-    blocks = read_blocks(at, count, layout.block_size)
-    for i in 0..count {
-      invariant reader.position.blocks_used == at - half.start + i
-
-      if not reader.push(blocks.chunk(i, layout.block_size)) { return reader }
+  claim if succeeds {
+    every read_log(_, _) returned half {
+      not half.is_cut_short
+        or (half.reader.position.blocks_used > 0
+          and half.reader.position.generation < result.1.position.generation)
     }
   }
 
-  reader
+  (first, second) = (read_log(layout.half(false), layout), read_log(layout.half(true), layout))
+  is_second_half = second.has_commit()
+    and (not first.has_commit() or first.is_before(second.reader.position.generation))
+
+  newest = if is_second_half { second } else { first }
+  position = newest.reader.position
+  if first.may_hide_a_sync(newest) or second.may_hide_a_sync(newest) {
+    fail StartError.device_failed
+  }
+
+  var catalog = Catalog.new(layout.data_blocks(), layout.max_files)
+  for record in (newest.reader.committed_records() else fail Malformed {}) {
+    catalog.replay(record)
+  }
+
+  catalog.find_rooms()
+  (catalog, Head { is_second_half, position })
+}
+
+// As much of a half of the log as could be read. It's cut short if it stops at an unreadable block.
+type Half { reader: Reader, is_cut_short: Bool }
+
+fn Half.has_commit(self) -> Bool { @reader.committed_records() is not none }
+
+// Only a half's first block can say how old it is, since each later one's checksum depends on that.
+fn Half.is_before(self, generation: u64) -> Bool {
+  @reader.position.blocks_used > 0 and @reader.position.generation < generation
+}
+
+// A half's snapshot replaces all earlier generations, but only once it's whole.
+fn Half.may_hide_a_sync(self, newest: Half) -> Bool {
+  @is_cut_short and not (newest.has_commit() and @is_before(newest.reader.position.generation))
+}
+
+// A batch that fails is read again a block at a time, since the log may end before its bad block.
+fn read_log(half: Span, layout: Layout) -> Half {
+  require half.start <= half.end
+
+  claim if succeeds {
+    0 <= result.reader.position.blocks_used <= half.end - half.start
+  }
+
+  // It only stops at the end of the half, at a block that isn't part of the log, or at one that
+  // can't be read by itself.
+  claim if succeeds {
+    if result.is_cut_short {
+      read_blocks(half.start + result.reader.position.blocks_used, 1) failed _
+    } else {
+      result.reader.position.blocks_used == half.end - half.start or Reader.push returned false
+    }
+  }
+
+  var reader = Reader.new(), failed_end = half.start
+  while reader.position.blocks_used < half.count() {
+    at = half.start + reader.position.blocks_used
+    count = if at < failed_end { 1 } else { min(batch, half.end - at) }
+    blocks = read_blocks(at, count, layout.block_size) catch StartError(_) {
+      if count == 1 { return Half { reader, is_cut_short: true } }
+      failed_end = at + count
+      continue
+    }
+
+    for i in 0..count {
+      invariant reader.position.blocks_used == at - half.start + i
+
+      if not reader.push(blocks.chunk(i, layout.block_size)) {
+        return Half { reader, is_cut_short: false }
+      }
+    }
+  }
+
+  Half { reader, is_cut_short: false }
 }
 
 // Returns the damaged files, whose last blocks may still hold bytes beyond their lengths. The log

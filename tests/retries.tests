@@ -136,7 +136,9 @@ test "up to four failures of each command change nothing but the number of tries
   expect_after_crash(edit flaky, if startup is :mount { texts } else { [] })
 }
 
-test "five failures of a flush or of a command on the log end it there" (seed: Int) {
+test "five failures of a flush or of a command on the log end it, unless smaller reads can follow" (
+  seed: Int,
+) {
   startup = each(Startup.all)
   (crashed, texts) = crashed_disk(seed)
   var healthy = copy crashed, flaky = copy crashed, rng = random.new(seed)
@@ -147,7 +149,16 @@ test "five failures of a flush or of a command on the log end it there" (seed: I
     else panic("both end their commit with a flush")
   failures = List.filled_by(rng.below(last_flush + 1), _ => rng.below(5))
   flaky.plan(failures + [5])
-  with Device = edit flaky { expect startup.run() fails StartError.device_failed }
-  expect flaky.tries == repeated(healthy.tries, failures.map(count => count + 1) + [5])
+  tries = repeated(healthy.tries, failures.map(count => count + 1) + [5])
+  failed = healthy.tries[failures.size]
+  if failed.kind is :reading and failed.count > 1 {
+    with Device = edit flaky { expect startup.run().damaged_files() == [] }
+    expect flaky.tries[..=tries.size] == tries + [Command { ..failed, count: 1 }]
+    expect flaky.disk.contents == healthy.disk.contents
+  } else {
+    with Device = edit flaky { expect startup.run() fails StartError.device_failed }
+    expect flaky.tries == tries
+  }
+
   if startup is :mount { expect_after_crash(edit flaky, texts) }
 }
