@@ -19,6 +19,7 @@ pub table StartError | message: Str {
   not_a_volume       | "the device wasn't formatted, or has changed its size since"
   corrupt            | "the volume's log is damaged"
   device_failed      | "the device failed every try of a command"
+  wrong_size         | "the volume was formatted for another number or size of blocks"
 }
 
 StartError is Shown {

@@ -1,0 +1,41 @@
+// Mounting a device that has changed its number or size of blocks since it was formatted.
+
+import directio { StartError, Volume }
+import directio/device { Device, Geometry }
+import directio/sim_disk { SimDisk }
+import ./calls { Mount, bytes_of, hello_volume, read_now, usual_disk }
+import ./faulty { FaultyDisk }
+
+// A device of this shape, which starts with as many of these bytes as fit.
+fn device_with(contents: [u8], block_size: Int, block_count: Int) -> FaultyDisk {
+  var device = FaultyDisk.new(block_size, block_count), bytes = copy contents
+  bytes.grow_to(block_size * block_count, '?')
+  bytes.truncate(block_size * block_count)
+  with Device = edit device {
+    Device.start_write(0, 0, bytes)
+    _ = Device.wait()
+  }
+
+  device.plan([])
+  device
+}
+
+test "a device that has grown, shrunk or changed its block size doesn't look blank" {
+  var disk = usual_disk()
+  _ = with Device = edit disk { hello_volume() }
+  mount = each(Mount.all)
+  (block_size, block_count) = each((512, 4001), (512, 3999), (1024, 2000))
+  var resized = device_with(disk.contents, block_size, block_count)
+  before = copy resized.disk.contents
+  with Device = edit resized { expect mount.run() fails StartError.wrong_size }
+  expect resized.disk.contents == before
+
+  with Device = device_with(resized.disk.contents, 512, 4000) {
+    var volume = mount.run()
+    expect read_now(edit volume, 1, 0, 99) == bytes_of("hello")
+  }
+}
+
+test "a device that was never formatted isn't a volume" with Device = usual_disk() {
+  expect each(Mount.all).run() fails StartError.not_a_volume
+}
