@@ -1,6 +1,7 @@
 // Mounting a device that has changed its number or size of blocks since it was formatted.
 
 import directio { StartError, Volume }
+import random
 import directio/device { Device, Geometry }
 import directio/sim_disk { SimDisk }
 import ./calls { Mount, bytes_of, hello_volume, read_now, usual_disk }
@@ -38,4 +39,37 @@ test "a device that has grown, shrunk or changed its block size doesn't look bla
 
 test "a device that was never formatted isn't a volume" with Device = usual_disk() {
   expect each(Mount.all).run() fails StartError.not_a_volume
+}
+
+// Some are too small for any volume, and more are too small for the one that was formatted.
+fn draw_geometry(edit rng: random.Rng) -> Geometry {
+  Geometry {
+    block_size: [40, 63, 64, 65, 101, 128, 512, 4096][rng.below(8)],
+    block_count: rng.below(if rng.chance(0.3) { 8 } else { 60 }),
+  }
+}
+
+test "a volume is only taken for a blank device if no volume could fit there" (seed: Int) {
+  var rng = random.new(seed)
+  formatted = draw_geometry(edit rng)
+  var disk = SimDisk.new(formatted, '?', 1)
+  _ = with Device = edit disk { Volume.format(u32(rng.below(20))) } catch StartError(:too_small) {
+    return
+  }
+
+  drawn = draw_geometry(edit rng)
+  now = each(
+    drawn,
+    Geometry { ..drawn, block_size: formatted.block_size },
+    Geometry { ..drawn, block_count: formatted.block_count },
+  )
+  if now == formatted or now.block_count == 0 { return }
+  var resized = device_with(disk.contents, now.block_size, now.block_count), blank = copy resized
+  var expected = StartError.wrong_size
+  _ = with Device = edit blank { Volume.format(max_files: 0) } catch StartError(:too_small) {
+    expected = :not_a_volume
+  }
+
+  with Device = edit resized { expect each(Mount.all).run() fails StartError(expected) }
+  expect resized.tries.all(command => command.kind is :reading)
 }
