@@ -42,6 +42,5 @@
 - A write or a reservation that's refused keeps no block from a punch.
 - A sync that fails loses nothing, and can be tried again.
 - A file ends by 2^56 bytes. Blocks have at least 64 bytes, and a volume holds the `max_files` that it was formatted with, 1024 by default.
-- `mount` writes to the device. A device whose size has changed since it was formatted isn't mounted.
 - A device that answers a read with the wrong number of bytes breaks the port's rules, and causes a panic, even if a mount was reading a file's last block. Its bytes are never used.
 - Request numbers start at 0 for each mount, and outcomes come in the order that requests end.

@@ -62,3 +62,17 @@ pub fn Layout.from_first_block(block: [u8], geometry: Geometry) -> Layout? {
   layout = try Layout.plan(geometry, try block.le32(24))
   if layout.first_block() == block { layout } else { none }
 }
+
+// Returns the shape that a volume was made for, or none if this isn't the start of a volume. The
+// description fits in the smallest block, so it's found whatever size the blocks are now.
+pub fn formatted_geometry(block: [u8]) -> Geometry? {
+  checksum = try block.le64(description_size)
+  if not block.starts_with(magic) or checksum != xxh.xxh64(block[..description_size]) {
+    return none
+  }
+
+  Geometry {
+    block_size: try Size.of(block.load_le64(8)),
+    block_count: try Size.of(block.load_le64(16)),
+  }
+}

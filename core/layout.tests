@@ -21,3 +21,11 @@ test "the first block reads back, unless it's damaged or the device has changed"
   block[each(0..41)] ^= 1
   expect Layout.from_first_block(block, gibibyte) is none
 }
+
+test "the first block says what shape it was made for, unless its description is damaged" {
+  var block = (Layout.plan(gibibyte, 1024) else panic("it fits")).first_block()
+  expect formatted_geometry(block[..64]) == gibibyte
+
+  block[each(0..40)] ^= 1
+  expect formatted_geometry(block) is none
+}

@@ -4,7 +4,7 @@
 import ../device { Device, Interrupted, Reply }
 import ./catalog { Catalog, File, FileId, last_block_is_a_hole }
 import ./journal { Head, Journal }
-import ./layout { Layout }
+import ./layout { Layout, formatted_geometry }
 import ./outcome { Outcome }
 import ./records { Malformed, Position, Reader }
 import ./span { Span, beyond }
@@ -16,7 +16,7 @@ const max_tries = 5
 
 pub table StartError | message: Str {
   too_small          | "blocks are under 64 bytes, or the log for max_files leaves none for data"
-  not_a_volume       | "the device wasn't formatted, or has changed its size since"
+  not_a_volume       | "the device wasn't formatted, or is too small for any volume"
   corrupt            | "the volume's log is damaged"
   device_failed      | "the device failed every try of a command"
   wrong_size         | "the volume was formatted for another number or size of blocks"
@@ -110,8 +110,12 @@ fn recover() -> (Layout, Catalog, Head) {
   geometry = Device.geometry()
   if Layout.plan(geometry, 0) is none { fail StartError.not_a_volume }
   discard_completions()
-  layout = Layout.from_first_block(read_blocks(0, 1, geometry.block_size), geometry)
-    else fail StartError.not_a_volume
+  first_block = read_blocks(0, 1, geometry.block_size)
+  if formatted_geometry(first_block) is some(formatted) and formatted != geometry {
+    fail StartError.wrong_size
+  }
+
+  layout = Layout.from_first_block(first_block, geometry) else fail StartError.not_a_volume
   (replayed, head) = replay_log(layout) catch Malformed(_) { fail StartError.corrupt }
 
   var catalog = replayed
