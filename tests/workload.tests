@@ -32,6 +32,9 @@ type Submitted { request: RequestId, offset: Int, action: Action, size: Int }
 type Ended { ending: Ending, at: Time }
 type Extended { length: Int, at: Time }
 
+// A block that a file no longer has, and that isn't free yet. It's covered once a sync has begun.
+type Retired { device_block: Int, is_covered: Bool = false }
+
 // One file, from its creation or the last mount until its removal.
 type Life {
   file: FileId,
@@ -42,6 +45,8 @@ type Life {
   extends: List<Extended> = [],
   reserved_at: Map<Int, Time> = Map(),  // When the file got each block that it has.
   given_back_at: Map<Int, Time> = Map(),
+  places: Map<Int, Int> = Map(),  // Where each block that it has is on the device.
+  retired: Map<Int, Retired> = Map(),
 
   // The blocks that a punch or a truncate is to give back.
   dropped_by: Map<Int, RequestId> = Map(),
@@ -108,7 +113,9 @@ fn World.remove(edit self, file: FileId) {
 
   @volume.remove(file)
   now = @tick()
-  @life(file).removed_at = now
+  edit life = @life(file)
+  life.removed_at = now
+  for block, device_block in life.places { life.retired[block] = Retired { device_block } }
 }
 
 // The blocks that these bytes need, and that the file hasn't been given yet.
@@ -122,7 +129,8 @@ fn World.missing_blocks(self, file: FileId, offset: Int, size: Int) -> List<Int>
   missing
 }
 
-// A call is refused exactly if it needs more blocks than are free, and otherwise takes just those.
+// A call takes again each block that the file has given back there, if no sync has freed it. It's
+// refused exactly if it needs more other blocks than are free, and otherwise takes just those.
 fn World.note_blocks(
   edit self,
   file: FileId,
@@ -132,38 +140,48 @@ fn World.note_blocks(
   is_refused: Bool,
 ) {
   missing = @missing_blocks(file, offset, size)
-  expect is_refused == (missing.size > were_free)
-  expect @volume.free_blocks() == if is_refused { were_free } else { were_free - missing.size }
+  needed = missing.count(block => not @life(file).retired.has(block))
+  expect is_refused == (needed > were_free)
+  expect @volume.free_blocks() == if is_refused { were_free } else { were_free - needed }
   if is_refused { return }
-  now = @tick()
-  for block in missing { @life(file).reserved_at[block] = now }
+  (now, places) = (@tick(), @places_of(file))
+  for block in missing {
+    @life(file).reserved_at[block] = now
+    if @life(file).retired.swap_remove(block) is some(retired) {
+      expect places.get(block) == retired.device_block
+    }
+  }
+
+  @life(file).places = places
   for at in offset..offset + size {
     _ = @life(file).dropped_by.swap_remove(at / @shape.block_size)
   }
 }
 
-fn World.blocks_of(self, file: FileId) -> Set<Int> {
-  var blocks = Set<Int>()
+fn World.places_of(self, file: FileId) -> Map<Int, Int> {
+  var places = Map<Int, Int>()
   for extent in @volume.extents(file) {
-    for i in 0..extent.count { blocks.add(extent.file_block + i) }
+    for i in 0..extent.count { places[extent.file_block + i] = extent.device_block + i }
   }
 
-  blocks
+  places
 }
 
 // A file only loses a block to a punch or a truncate, and has lost it by the time that ends.
 fn World.note_given_back(edit self, file: FileId) {
-  (blocks, now) = (@blocks_of(file), @tick())
+  (blocks, now) = (@places_of(file), @tick())
   edit life = @lives.last_where(each => each.file == file) else panic("the file was created")
   for block in life.reserved_at.keys() {
     if not blocks.has(block) {
       expect life.dropped_by.swap_remove(block) is not none
       _ = life.reserved_at.swap_remove(block)
       life.given_back_at[block] = now
+      device_block = life.places.swap_remove(block) else panic("the file had the block")
+      life.retired[block] = Retired { device_block }
     }
   }
 
-  expect blocks.size == life.reserved_at.size
+  expect blocks.size == life.reserved_at.size and blocks == life.places
   expect life.dropped_by.all((_, request) => not @endings.has(request))
 }
 
@@ -300,7 +318,25 @@ fn World.note_written(edit self, request: RequestId) {
   }
 }
 
+fn World.is_syncing(self) -> Bool { @syncs.any((request, _) => not @endings.has(request)) }
+
+fn World.cover_retired(edit self) {
+  for edit life in @lives {
+    for _, edit retired in life.retired { retired.is_covered = true }
+  }
+}
+
+// Syncs that came during another begin when that one ends.
+fn World.note_syncs_ended(edit self, ending: Ending) {
+  if ending == :synced {
+    for edit life in @lives { life.retired.retain((_, retired) => not retired.is_covered) }
+  }
+
+  if @is_syncing() { @cover_retired() }
+}
+
 fn World.sync(edit self) {
+  if not @is_syncing() { @cover_retired() }
   request = with Device = edit @disk { @volume.sync() }
   @syncs[request] = @tick()
 }
@@ -340,12 +376,16 @@ fn World.poll(edit self) -> Outcome? {
 }
 
 fn World.collect(edit self) {
+  var sync_ending: Ending? = none
   while @poll() is some(outcome) {
     at = @tick()
     expect @endings.put(outcome.request, Ended { ending: outcome.ending, at }) is none
     expect outcome.ending != :failed or @failure_rate > 0.0
     if outcome.ending == :written { @note_written(outcome.request) }
+    if @syncs.has(outcome.request) { sync_ending = outcome.ending }
   }
+
+  if sync_ending is some(ending) { @note_syncs_ended(ending) }
 
   for file in @volume.files() {
     expect @volume.length(file) == @plain_length(@life(file), forever_later)
@@ -353,7 +393,8 @@ fn World.collect(edit self) {
   }
 
   expect @volume.damaged_files() == @volume.files().filter(file => @life(file).is_damaged)
-  expect @owned_blocks() + @volume.free_blocks() <= @data_blocks
+  expect @owned_blocks() + @volume.free_blocks() + @lives.sum(life => life.retired.size)
+    == @data_blocks
 }
 
 fn World.settle(edit self) {
@@ -391,8 +432,8 @@ fn World.has_had_length(self, life: Life, length: Int, since: Time) -> Bool {
     or life.extends.any(each => each.at >= since and @plain_length(life, each.at + 1) == length)
 }
 
-// Counts the files' blocks, and checks that none is shared, that no two extents could be joined,
-// and that the device has no command on a data block that isn't a file's.
+// Counts the files' blocks, and checks that none is shared or retired, that no two extents could be
+// joined, and that the device has no command on a data block that isn't a file's.
 fn World.owned_blocks(self) -> Int {
   var owned = Set<Int>()
   for file in @volume.files() {
@@ -409,6 +450,7 @@ fn World.owned_blocks(self) -> Int {
     }
   }
 
+  expect @lives.all(life => life.retired.all((_, retired) => not owned.has(retired.device_block)))
   for command in @disk.in_flight() {
     for block in command.block..command.block + command.count {
       expect block < @shape.block_count - @data_blocks or owned.has(block)
@@ -504,7 +546,8 @@ fn World.expect_recovered(edit self) {
   var found = List<Life>()
   for file in @volume.files() {
     bytes = @contents(file)
-    reserved_at = Map.of(@blocks_of(file).keys(), block => (block, 0))
+    places = @places_of(file)
+    reserved_at = Map.of(places.keys(), block => (block, 0))
     expect @lives.any(
       life => life.file == file
         and life.removed_at > synced_at
@@ -517,11 +560,11 @@ fn World.expect_recovered(edit self) {
         )
     )
     is_damaged = @volume.damaged_files().has(file)
-    found.push(Life { file, first_bytes: bytes, reserved_at, is_damaged })
+    found.push(Life { file, first_bytes: bytes, reserved_at, places, is_damaged })
   }
 
-  expect @owned_blocks() + @volume.free_blocks() == @data_blocks
   @lives = found
+  expect @owned_blocks() + @volume.free_blocks() == @data_blocks
   @syncs.clear()
   @endings.clear()
 }
