@@ -22,6 +22,7 @@
 16. An extend never changes a byte that I wrote, or holds back a request.
 17. A read-only mount never changes the device.
 18. A mount that succeeds gives me all that I had synced, whichever log blocks can't be read.
+19. Taking a block again never brings back bytes that I dropped, or shows one file's bytes in another, whenever the power fails.
 
 ## Other rules
 - A device that silently changes what it has flushed is outside what the package promises. README.md says what that can cost.

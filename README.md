@@ -66,6 +66,10 @@ For a longer tour, which draws the extents as they split and merge, run `stet ru
 ## Giving blocks back
 A punch or a truncate ends as `written` or `failed`, and needs no free block. The blocks that it gives back take no command, and are free once a later sync succeeds. That sync also makes it durable, and until then a crash may undo any part of it.
 
+**Until a sync has freed a block, a write or a reservation at the same place in that file takes it again.** So a file that reuses its pages, or truncates and then appends, keeps its extents. The block is unwritten, like any new one, but needs no free block, and doesn't lower `free_blocks()`. A file that's created with a removed file's number is another file, and can't take that one's blocks.
+- The write goes to the same place on the device. So if a crash undoes the punch or the truncate, each byte of that block may be as before, zero, or the write's. Sync in between if that matters.
+- A bad block is taken again like any other.
+
 **A volume that has been punched or truncated isn't safe to mount with an older version** of this package, from before those calls. That may call the log corrupt, or miss a shorter length.
 
 A recorder keeps only its newest data by punching the rest now and then. Its offsets keep growing, and what it dropped reads as zeros:
@@ -137,13 +141,13 @@ If the device holds a volume that was formatted for another number or size of bl
 - **Placement** (core/space.stet). A new extent is given room to grow: half of the largest free run, or with more than four files, eight times what comes before it in its file. A file that's filled once then ends with a handful of extents, or a few dozen on a device that's nearly full. But if hundreds of files have grown, stopped and left their room unused, a later one may have to fill those gaps, with an extent for each. So `reserve` a file whose size you know. An append first looks for an *idle* run, which was given back and which no file is growing into, and takes it from its start. So recorders reuse runs whole, and don't cut them finer each time round.
 - **Order** (core/line.stet and core/transfers.stet). A request is cut into pieces, and only those on a busy block wait. So a stalled write delays nothing that doesn't touch its own blocks.
 - **Edges** (core/edges.stet). The rest of a partly covered block is zeroed if it's unwritten, and read back first if it's written.
-- **Punches and truncates** (core/transfers.stet and core/outgoing.stet). A punch's whole blocks stand in line apart from its partly covered ones, which are writes of zeros. A truncate punches the rest of the block that it cuts, and then drops the later ones.
+- **Punches and truncates** (core/transfers.stet, core/outgoing.stet and core/retired.stet). A punch's whole blocks stand in line apart from its partly covered ones, which are writes of zeros. A truncate punches the rest of the block that it cuts, and then drops the later ones. A block that's given back is remembered with its place, until a sync frees it.
 - **Crashes** (core/journal.stet). A sync flushes the data, logs the extents and lengths, and flushes again. The log takes 1.6% of a device with 4096-byte blocks, and 12% with 512-byte ones.
 
 ## Speed
 `stet build bench/main.stet -o tmp/bench` builds a benchmark. With a million 4 KiB writes, 256 in flight, and a device that costs almost nothing, a write took about 0.5 µs in order, 1.4 µs as a ragged append and 4 µs shuffled. Mounting 250,000 extents took 0.2 s. The bytes of an aligned write that's in one piece are never copied. Now and then a sync writes out every extent, which takes time in proportion to their number. A mount's time and memory also grow with the number of syncs, until the log is full.
 
-An extend's time doesn't depend on the length, the extents or the requests in progress. A punch's or a truncate's time and memory grow with the extents and requests in its range, and not with its size. With 250,000 extents, a punch took 0.6 s and a truncate 0.05 s. If its file has requests in progress, a truncate also looks once at each of the volume's requests in progress that was cut into pieces.
+An extend's time doesn't depend on the length, the extents or the requests in progress. A punch's or a truncate's time and memory grow with the extents and requests in its range, and not with its size. With 250,000 extents, a punch took 0.4 s and a truncate 0.1 s, and the sync that freed their blocks 0.1 s. If its file has requests in progress, a truncate also looks once at each of the volume's requests in progress that was cut into pieces.
 
 ## What's proved
 These hold for every call that returns, in any order of completions and failures. The proofs are about what the volume keeps and what it asks of the device. They have no model of the device's contents, so the last step, from these to what a user reads back, is only tested. What `extents` and `free_blocks` return is only tested too.
@@ -173,9 +177,10 @@ A *piece* is a part of a request that waits for its blocks by itself. That a rea
 
 **Blocks**
 - Each data block is just one of these: at one place in one file, free, or removed or given back and waiting for a sync. That holds after replaying any log, too.
+- A write or a reservation fills each hole with the block that the file gave back there, if no sync has freed it, and otherwise with a free one. So it never gets one that's waiting for a sync and came from another place or file. A removal leaves nothing to take again.
 - Splitting or joining extents changes no other block, and a file never has two extents that could be joined. The volume's count of free blocks is right.
 - A call that's refused changes nothing.
-- A write or a reservation is only refused with `no_space` if it needs more new blocks than are free. The rest is only tested: that it's always refused then, when it gets `out_of_range` or `no_such_file`, and that a valid one that fits is accepted.
+- A write or a reservation is only refused with `no_space` if it needs more new blocks than are free, not counting those that it can take again. The rest is only tested: that it's always refused then, when it gets `out_of_range` or `no_such_file`, and that a valid one that fits is accepted.
 
 **The log.** A *commit* is the work of one or more syncs: a flush, a write to the log, and another flush. It writes the latest changes, or a *snapshot* of all the files to the log's other half.
 - A commit writes to the log only after its first flush has succeeded. That write touches no data block, and nothing that's been committed to the newest half of the log.
@@ -196,11 +201,11 @@ A *piece* is a part of a request that waits for its blocks by itself. That a rea
 The claims are beside the code, and their lemmas are in core/proofs/. `stet prove --list-claims` lists them.
 
 ## What's only tested
-- **What survives a crash.** The steps above are proved, but not that they add up to it. That includes that dropped bytes never come back, and that a block that's given back never shows one file's bytes in another. Nor is it proved that a sync writes every change to the log, that a commit reads back whole or not at all, that a mount picks the right half, that the zeros at the end of a file's last block are durable before the file grows, or that formatting is safe.
+- **What survives a crash.** The steps above are proved, but not that they add up to it. That includes that dropped bytes never come back, and that a block that's given back or taken again never shows one file's bytes in another. Nor is it proved that a sync writes every change to the log, that a commit reads back whole or not at all, that a mount picks the right half, that the zeros at the end of a file's last block are durable before the file grows, or that formatting is safe.
 - **That every request ends,** and that `poll` and `wait` pass on each completion and outcome. No loop is proved to end, and no call is proved not to panic.
 - **Where extents are placed,** and so how few a file or a recorder has.
 
-tests/workload.tests runs random reads, writes, reservations, extends, punches, truncates, removals and syncs on disks of eight shapes, with blocks of 64 to 4096 bytes. Commands finish in any order, fail and tear into any mix of old and new bytes, and the power fails at any point, including during a mount or a format. It checks every byte that's read, every length, which blocks each file has, and every `no_space`, `file_busy` and `past_end` against a plain file. It also stalls one write, and checks that every request that shares no block with it still ends, and compares a read-only mount with an ordinary one. tests/long_log.tests mounts and wipes logs of up to 601 blocks, which take several commands. tests/retries.tests fails each command of a mount or a format up to five times, and compares it with one that met no failure. tests/unreadable_log.tests makes any of the log's blocks unreadable, and checks just when a mount fails. tests/resized.tests mounts volumes on devices of other shapes. tests/damage.tests makes any of the files' blocks stay bad, through several crashes, and checks just which files are damaged and what each one shows. tests/few_extents.tests fills large files in any order, alone or among hundreds of small ones, and counts their extents. test/long_recordings.stet counts those of recorders for up to 500,000 rounds. test/random_recordings.stet draws recorders of every kind within the limit, and takes each set 30 times round the device. test/mixed_recordings.stet runs them beside other files, with headers and on a worn volume. tests/old_volume.tests mounts a volume that was written before blocks could be given back. test/largest_read.stet makes a read of 2^30 bytes, test/largest_punch.stet punches and truncates 2^56 bytes with 200,000 extents, and test/largest_extend.stet extends a file to 2^56 bytes with 200,000 writes in flight.
+tests/workload.tests runs random reads, writes, reservations, extends, punches, truncates, removals and syncs on disks of eight shapes, with blocks of 64 to 4096 bytes. Commands finish in any order, fail and tear into any mix of old and new bytes, and the power fails at any point, including during a mount or a format. It checks every byte that's read, every length, which blocks each file has or takes again, how many are free, and every `no_space`, `file_busy` and `past_end` against a plain file. It also stalls one write, and checks that every request that shares no block with it still ends, and compares a read-only mount with an ordinary one. tests/long_log.tests mounts and wipes logs of up to 601 blocks, which take several commands. tests/retries.tests fails each command of a mount or a format up to five times, and compares it with one that met no failure. tests/unreadable_log.tests makes any of the log's blocks unreadable, and checks just when a mount fails. tests/resized.tests mounts volumes on devices of other shapes. tests/damage.tests makes any of the files' blocks stay bad, through several crashes, and checks just which files are damaged and what each one shows. tests/few_extents.tests fills large files in any order, alone or among hundreds of small ones, and counts their extents. test/long_recordings.stet counts those of recorders for up to 500,000 rounds. test/random_recordings.stet draws recorders of every kind within the limit, and takes each set 30 times round the device. test/mixed_recordings.stet runs them beside other files, with headers and on a worn volume. tests/old_volume.tests mounts a volume that was written before blocks could be given back. test/largest_read.stet makes a read of 2^30 bytes, test/largest_punch.stet punches, rewrites and truncates 2^56 bytes with 200,000 extents, and test/largest_extend.stet extends a file to 2^56 bytes with 200,000 writes in flight.
 
 ## What's checked at run time
 Indexes and sums panic if they're out of range. So does a reply to a read or a write that's of the wrong kind or size, or that has an unknown tag, and a commit that wouldn't fit in its half of the log. A sync, a format or a mount takes a reply of the wrong kind as a failure, and a mount panics at a read of the wrong size.

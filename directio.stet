@@ -211,7 +211,7 @@ pub fn Volume.extend(edit self, file: FileId, length: Int) fails Refusal uses no
   // It changes no block, and no request or sync in progress.
   claim @catalog.has_same_blocks(old @catalog)
     and identical(@catalog.space, old @catalog.space)
-    and @catalog.retired == old @catalog.retired
+    and identical(@catalog.retired, old @catalog.retired)
   claim identical(@transfers, old @transfers)
     and identical(@journal, old @journal)
     and @next_request == old @next_request

@@ -4,6 +4,7 @@
 part proofs/catalog
 
 import ./records { ExtentRecord, HoleRecord, Malformed, Record }
+import ./retired { GivenBack, Retired }
 import ./runs { Run, RunMap, is_tidy }
 import ./space { Space }
 import ./span { Span, beyond }
@@ -62,11 +63,7 @@ pub type Catalog {
   pub readonly space: Space,
   max_files: Int,
   changes: Changes = Changes {},
-
-  // The device blocks that were given back, or whose files were removed. Until that's durable, a
-  // crash could return them to their file, which would then show the bytes of whichever file had
-  // been given them. The oldest come first.
-  pub readonly retired: List<Span> = [],
+  pub readonly retired: Retired = Retired.new(),
 
   // The files whose last blocks may hold bytes from before the mount, beyond their lengths. Those
   // stay hidden because these files can't grow. The log isn't told of them.
@@ -93,13 +90,21 @@ spec fn is_unshared(files: Files, whole: Span) -> Bool {
   }
 }
 
-// Each data block is just one of these: a file's, free or retired. So none is ever lost.
-spec fn is_accounted(files: Files, space: Space, retired: [Span]) -> Bool {
+// Each data block is just one of these: a file's, free or retired. So none is ever lost. A file has
+// no other block where it may take one again.
+spec fn is_accounted(files: Files, space: Space, retired: Retired) -> Bool {
   opaque
-  (every span in retired { span.start < span.end }) and every block: Int {
-    one_if(is_owned(files, block)) + one_if(space.is_free(block)) + times_in(retired, block)
+  (every block: Int {
+    one_if(is_owned(files, block))
+        + one_if(space.is_free(block))
+        + one_if(retired.batch(block) is not none)
       == one_if(space.whole.has(block))
-  }
+  })
+    and every id: FileId {
+      every block: Int {
+        retired.given(id, block) is none or placed(files, id, block) is none
+      }
+    }
 }
 
 spec fn placed(files: Files, id: FileId, block: Int) -> Placement? {
@@ -117,8 +122,6 @@ spec fn is_owned(files: Files, device_block: Int) -> Bool {
     any block: Int { is_at(files, id, block, device_block) }
   }
 }
-
-spec fn times_in(spans: [Span], block: Int) -> Int { spans.count(span => span.has(block)) }
 
 spec fn one_if(is_so: Bool) -> Int {
   if is_so { 1 } else { 0 }
@@ -171,7 +174,7 @@ pub proof fn last_block_is_a_hole(catalog: Catalog, id: FileId) {
 }
 
 pub fn Catalog.new(data_blocks: Span, max_files: Int) -> Catalog {
-  claim result.files.is_empty() and result.space.whole == data_blocks
+  claim result.files.is_empty() and result.space.whole == data_blocks and result.retired.is_empty()
 
   space = Space.new(data_blocks)
   Catalog { space, max_files }
@@ -220,18 +223,22 @@ pub fn Catalog.remove(edit self, id: FileId) fails Refusal {
     }
   }
 
-  file = @files.swap_remove(id) else fail :no_such_file
-  extents = file.extents.list()
-  spec kept = @retired
-  for i, run in extents {
-    invariant kept.is_prefix_of(@retired) and are_places(@retired[kept.size..], extents[..i])
+  // A later file with this number has nothing to take again.
+  claim if succeeds { @retired.has_forgotten(old @retired, id) }
 
-    @retired.push(run.span.shifted(run.value.shift))
+  file = @files.swap_remove(id) else fail :no_such_file
+  @retired.forget(id)
+  extents = file.extents.list()
+  prove every block: Int { placed(old @files, id, block) == file.extents.get(block) }
+  for i, run in extents {
+    invariant @retired.has_forgotten(old @retired, id)
+    invariant has_retired_extents(old @retired, @retired, extents[..i])
+
+    proof next_extent_is_held(old @files, @space, old @retired, @retired, id, extents, i)
+    @retired.add(run.span.shifted(run.value.shift))
   }
 
-  prove every block: Int { placed(old @files, id, block) == file.extents.get(block) }
-  proof file_retired(old @files, @files, @space, kept, id, extents, @retired[kept.size..])
-  prove identical(@retired, kept + @retired[kept.size..])
+  proof file_retired(old @files, @files, @space, old @retired, @retired, id, extents)
   @changes.extent_count -= file.extents.run_count
   @changes.note(:removal(id), @files.size)
   _ = @damaged.swap_remove(id)
@@ -243,8 +250,8 @@ pub fn Catalog.set_damaged(edit self, take damaged: Set<FileId>) { @damaged = da
 pub fn Catalog.give_back(edit self, id: FileId, blocks: Span) {
   claim @has_given_back(old self, id, blocks.start, blocks.end) and @has_same_lengths(old self)
 
-  // None is free yet.
-  claim identical(@space, old @space) and (old @retired).is_prefix_of(@retired)
+  // None is free yet, and the file may take each one again.
+  claim identical(@space, old @space) and @has_retired(old self, id, blocks.start, blocks.end)
 
   var rest = blocks
   while not rest.is_empty() {
@@ -252,16 +259,17 @@ pub fn Catalog.give_back(edit self, id: FileId, blocks: Span) {
 
     // The blocks before `rest` are done.
     invariant @has_given_back(old self, id, blocks.start, rest.start)
+    invariant @has_retired(old self, id, blocks.start, rest.start)
 
     spec before = self
     part = @open_file(id).extents.first_part(rest)
     prove every block in part.span.start..part.span.end { placed(@files, id, block) == part.value }
     if part.value is some(placement) {
       clear_extent(edit @files, edit @changes, id, part.span)
-      place = part.span.shifted(placement.shift)
-      @retired.push(place)
+      proof extent_is_held(before.files, @space, @retired, id, part.span, placement)
+      @retired.give_back(id, part.span, placement.shift)
       proof extent_retired(
-        before.files, @files, @space, before.retired, id, part.span, place, placement,
+        before.files, @files, @space, before.retired, @retired, id, part.span, placement,
       )
     }
 
@@ -279,23 +287,38 @@ pub spec fn Catalog.has_given_back(self, was: Catalog, id: FileId, start: Int, e
   }
 }
 
-// Frees the first few retired spans, once it's durable that their files no longer have them.
-pub fn Catalog.release(edit self, count: Int) {
-  require 0 <= count <= @retired.size
-
-  claim identical(@files, old @files) and @retired == (old @retired)[count..]
-
-  for i in 0..count {
-    invariant @space.whole == old @space.whole and is_accounted(@files, @space, @retired[i..])
-
-    proof retired_is_held(@files, @space, @retired[i..])
-    @space.release(@retired[i])
+// The file may now take again the blocks that it had from `start` up to `end`, until the open batch
+// is freed. What any file may take again elsewhere is as it was.
+pub spec fn Catalog.has_retired(self, was: Catalog, id: FileId, start: Int, end: Int) -> Bool {
+  @retired.open_batch == was.retired.open_batch and every other: FileId {
+    every block: Int {
+      if other == id and start <= block < end and was.placement(id, block) is some(placement) {
+        @retired.given(id, block)
+          == GivenBack { shift: placement.shift, batch: @retired.open_batch }
+      } else {
+        @retired.given(other, block) == was.retired.given(other, block)
+      }
+    }
   }
-
-  @retired.remove_range(0, count)
 }
 
-// Gives each of these blocks that has no place on the device an unwritten one.
+// Returns a number for the blocks that have been retired so far. Later ones get a greater one.
+pub fn Catalog.close_batch(edit self) -> Int {
+  claim result == old @retired.open_batch and @retired.open_batch == result + 1
+
+  @retired.close_batch()
+}
+
+// Frees the blocks that were retired up to this batch, once it's durable that their files no longer
+// have them.
+pub fn Catalog.release(edit self, last_batch: Int) {
+  claim identical(@files, old @files) and @retired.has_released(old @retired, last_batch)
+
+  @retired.release(last_batch, edit @space)
+}
+
+// Gives each of these blocks that has no place on the device an unwritten one. The blocks that the
+// file gave back there come first, so that new ones can be placed in line with them.
 pub fn Catalog.reserve(edit self, id: FileId, blocks: Span) fails Refusal {
   claim if @files.has(id) and blocks.end - blocks.start <= old @space.free_count { succeeds }
   claim succeeds or fails :no_such_file or fails :no_space
@@ -307,16 +330,35 @@ pub fn Catalog.reserve(edit self, id: FileId, blocks: Span) fails Refusal {
 
   claim @has_only_reserved(old self, id, blocks) and @has_same_lengths(old self)
 
-  if blocks.count() > @space.free_count and @file(id).hole_count(blocks) > @space.free_count {
+  claim if succeeds {
+    every block in blocks.start..blocks.end { @has_right_source(old self, id, block) }
+  }
+
+  // What any file may take again elsewhere is as it was.
+  claim if succeeds { @retired.has_set_given(old @retired, id, blocks, none) }
+
+  if blocks.count() > @space.free_count and @count_needed(id, blocks) > @space.free_count {
     fail :no_space
   }
 
+  proof given_back_is_a_hole(@files, @space, @retired)
+  @take_again(id, blocks)
+  spec retaken = self
   var rest = blocks
   while not rest.is_empty() {
     invariant blocks.start <= rest.start and rest.end == blocks.end
     invariant is_unshared(@files, @space.whole) and is_accounted(@files, @space, @retired)
     invariant @files.has(id) or identical(self, old self)
     invariant every block in blocks.start..rest.start { @placement(id, block) is not none }
+    invariant @has_only_reserved(retaken, id, blocks) and identical(@retired, retaken.retired)
+
+    // The blocks that it has taken since were free.
+    invariant every block: Int { retaken.space.is_free(block) or not @space.is_free(block) }
+    invariant every block: Int {
+      if retaken.placement(id, block) is none and @placement(id, block) is some(placement) {
+        retaken.space.is_free(block + placement.shift)
+      }
+    }
 
     spec before = self
     file = @files.get(id) else fail :no_such_file
@@ -338,16 +380,97 @@ pub fn Catalog.reserve(edit self, id: FileId, blocks: Span) fails Refusal {
   }
 }
 
-// More of these blocks are holes than there are free blocks.
-pub spec fn Catalog.lacks_space(self, id: FileId, blocks: Span) -> Bool {
-  @files.get(id) is some(file) and file.holes_in(blocks.start, blocks.end) > @space.free_count
+// A place that was a hole has the block that the file gave back there, if that was still retired.
+// Otherwise it has one that was free. So it never has one that another file or place gave back.
+pub spec fn Catalog.has_right_source(self, was: Catalog, id: FileId, block: Int) -> Bool {
+  was.placement(id, block) is not none
+    or (@placement(id, block) is some(placement)
+      and if was.retired.given(id, block) is some(given) {
+        placement.shift == given.shift
+      } else {
+        was.space.is_free(block + placement.shift)
+      })
 }
 
-pub spec fn File.holes_in(self, start: Int, end: Int) -> Int {
+fn Catalog.take_again(edit self, id: FileId, blocks: Span) {
+  claim @has_taken_again(old self, id, blocks.start, blocks.end) and @has_same_lengths(old self)
+  claim identical(@space, old @space) and (@files.has(id) or identical(self, old self))
+
+  var rest = blocks
+  while not rest.is_empty() {
+    invariant blocks.start <= rest.start and rest.end == blocks.end
+    invariant @files.has(id) or identical(self, old self)
+
+    // The blocks before `rest` are done.
+    invariant @has_taken_again(old self, id, blocks.start, rest.start)
+
+    spec before = self
+    part = @retired.first_part(id, rest)
+    if part.value is some(given) {
+      @retired.take_again(id, part.span, given.shift)
+      placement = Placement { shift: given.shift, is_written: false }
+      set_extent(edit @files, edit @changes, id, part.span, placement)
+      proof extent_taken_again(
+        before.files, @files, @space, before.retired, @retired, id, part.span, placement,
+      )
+    }
+
+    rest = rest.after(part.span)
+  }
+}
+
+// What the file had given back from `start` up to `end` is its own again, and unwritten. Every
+// other place is as it was.
+spec fn Catalog.has_taken_again(self, was: Catalog, id: FileId, start: Int, end: Int) -> Bool {
+  every other: FileId {
+    every block: Int {
+      if other == id and start <= block < end and was.retired.given(id, block) is some(given) {
+        @placement(id, block) == Placement { shift: given.shift, is_written: false }
+          and @retired.given(id, block) is none
+      } else {
+        @placement(other, block) == was.placement(other, block)
+          and @retired.given(other, block) == was.retired.given(other, block)
+      }
+    }
+  }
+}
+
+// More of these blocks need a free one than there are.
+pub spec fn Catalog.lacks_space(self, id: FileId, blocks: Span) -> Bool {
+  @files.has(id) and @needed_in(id, blocks.start, blocks.end) > @space.free_count
+}
+
+// How many of these blocks are holes where the file has nothing to take again.
+pub spec fn Catalog.needed_in(self, id: FileId, start: Int, end: Int) -> Int {
   decreases end - start
 
   if end <= start { return 0 }
-  @holes_in(start, end - 1) + one_if(@extents.get(end - 1) is none)
+  @needed_in(id, start, end - 1)
+    + one_if(@placement(id, end - 1) is none and @retired.given(id, end - 1) is none)
+}
+
+fn Catalog.count_needed(self, id: FileId, blocks: Span) -> Int fails Refusal {
+  claim if @files.has(id) {
+    succeeds and result == @needed_in(id, blocks.start, blocks.end)
+  } else {
+    fails :no_such_file
+  }
+
+  file = @file(id)
+  var count = 0, rest = blocks
+  while not rest.is_empty() {
+    invariant blocks.start <= rest.start <= max(blocks.start, blocks.end) and rest.end == blocks.end
+
+    // The blocks before `rest` have been counted.
+    invariant count == @needed_in(id, blocks.start, rest.start)
+
+    given = @retired.first_part(id, rest)
+    part = file.extents.first_part(given.span)
+    if given.value is none and part.value is none { count += part.span.count() }
+    rest = rest.after(part.span)
+  }
+
+  count
 }
 
 // No block has changed, apart from holes among these that have become unwritten blocks.
@@ -528,6 +651,9 @@ spec fn is_record_of(record: Record, id: FileId, blocks: Span, placement: Placem
 
 // Applies a record from the log. It fails rather than give a block to two places.
 pub fn Catalog.replay(edit self, record: Record) fails Malformed {
+  proved require @retired.is_empty()
+
+  claim @retired.is_empty()
   claim if succeeds {
     match record {
       :file(id, length) => @length(id) == length and @has_same_blocks(old self)
@@ -549,12 +675,12 @@ pub fn Catalog.replay(edit self, record: Record) fails Malformed {
     :extent(extent) => @replay_extent(extent)
     :removal(id) => {
       @remove(id) catch _ { fail Malformed {} }
-      @release(@retired.size)
+      @release(@retired.open_batch)
     }
     :hole(hole) => {
       if not @files.has(hole.file) { fail Malformed {} }
       @give_back(hole.file, Span { start: hole.file_block, end: hole.file_block + hole.count })
-      @release(@retired.size)
+      @release(@retired.open_batch)
     }
   }
 }
@@ -619,6 +745,8 @@ pub spec fn Catalog.has_unwritten(self, was: Catalog, id: FileId, start: Int, en
 }
 
 fn Catalog.replay_extent(edit self, extent: ExtentRecord) fails Malformed {
+  proved require @retired.is_empty()
+
   claim if succeeds { @has_replayed(old self, extent, extent.count) }
   claim @has_same_lengths(old self)
 
@@ -634,6 +762,7 @@ fn Catalog.replay_extent(edit self, extent: ExtentRecord) fails Malformed {
   var rest = blocks
   while not rest.is_empty() {
     invariant @has_replayed(old self, extent, rest.start - blocks.start)
+    invariant every block: Int { @retired.given(id, block) is none }
 
     spec before = self
     part = @open_file(id).extents.first_part(rest)
@@ -752,24 +881,6 @@ pub fn File.first_stretch(self, blocks: Span) -> (Span, Int?) {
   }
 
   (stretch, shift)
-}
-
-fn File.hole_count(self, blocks: Span) -> Int {
-  claim result == @holes_in(blocks.start, blocks.end)
-
-  var count = 0, rest = blocks
-  while not rest.is_empty() {
-    invariant blocks.start <= rest.start <= max(blocks.start, blocks.end) and rest.end == blocks.end
-
-    // The blocks before `rest` have been counted.
-    invariant count == @holes_in(blocks.start, rest.start)
-
-    part = @extents.first_part(rest)
-    if part.value is none { count += part.span.count() }
-    rest = rest.after(part.span)
-  }
-
-  count
 }
 
 // Takes device blocks for a first part of a hole. It prefers those in line with a neighboring

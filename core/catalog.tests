@@ -54,10 +54,11 @@ test "blocks that are given back become a hole, and are only free once they're r
   catalog.mark_written(0, span(0, 3), 100)
   catalog.give_back(0, span(2, 7))
   expect catalog.picture(0) == "ww uuu" and catalog.space.free_count == 2
-  expect catalog.retired == [span(102, 103), span(103, 104), span(106, 107)]
+  catalog.release(catalog.close_batch())
+  expect catalog.space.is_all_free(span(102, 107)) and catalog.space.free_count == 5
 
   catalog.give_back(0, span(0, max_length))
-  catalog.release(catalog.retired.size)
+  catalog.release(catalog.close_batch())
   expect catalog.picture(0) == "" and catalog.space.free_count == 10
 }
 
@@ -116,7 +117,7 @@ test "a replayed hole frees its blocks for the records that follow" {
   _ = catalog.take_changes()
   catalog.reserve(0, span(0, 4))
   catalog.give_back(0, span(1, 3))
-  catalog.release(1)
+  catalog.release(catalog.close_batch())
   catalog.reserve(1, span(7, 9))
   for record in (catalog.take_changes() else panic("they're few")) { replayed.replay(record) }
   expect replayed.snapshot() == catalog.snapshot() and replayed.picture(1) == "uu"

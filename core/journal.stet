@@ -25,7 +25,7 @@ type Commit {
   block: Int = 0,
   bytes: List<u8> = [],  // It's empty if there's nothing to log.
   head: Head,            // What the head becomes if this succeeds.
-  retired_count: Size,   // How many of the catalog's retired spans it frees if it succeeds.
+  batch: Int,            // The last batch of retired blocks that it frees if it succeeds.
 }
 
 pub type Journal {
@@ -122,10 +122,10 @@ pub fn Journal.complete(
 
   // Blocks are freed only once a commit's last flush has succeeded, and only if they were retired
   // before that commit began.
-  claim before Catalog.release(_, count) {
+  claim before Catalog.release(_, batch) {
     reply is :done
       and (old @commit) is some(commit)
-      and count == commit.retired_count
+      and batch == commit.batch
       and commit.is_at_last_flush()
   }
 
@@ -133,7 +133,7 @@ pub fn Journal.complete(
   claim if @commit is some(commit) and commit.stage is not :flushing_data {
     (old @commit) is some(earlier)
       and commit.syncs == earlier.syncs
-      and commit.retired_count == earlier.retired_count
+      and commit.batch == earlier.batch
       and commit.head == earlier.head
   }
 
@@ -190,13 +190,13 @@ fn Journal.begin(edit self, edit catalog: Catalog) {
   // It covers the syncs and the removals that have come so far.
   claim @commit is some(commit)
     and commit.syncs == old @waiting
-    and commit.retired_count == old catalog.retired.size
+    and commit.batch == old catalog.retired.open_batch < catalog.retired.open_batch
   claim @waiting.is_empty()
 
   // If it has nothing to log, it won't move the head.
   claim @commit is some(commit) and (not commit.bytes.is_empty() or commit.head == @head)
 
-  var commit = Commit { syncs: @waiting.take(), head: @head, retired_count: catalog.retired.size }
+  var commit = Commit { syncs: @waiting.take(), head: @head, batch: catalog.close_batch() }
   room = @layout.half_size - @head.position.blocks_used
   if catalog.take_changes() is some(changes)
       and @can_append
@@ -234,7 +234,7 @@ fn Journal.end(edit self, ending: Ending, edit catalog: Catalog, edit outcomes: 
   @can_append = ending is :synced
   if ending is :synced {
     @head = commit.head
-    catalog.release(commit.retired_count)
+    catalog.release(commit.batch)
   }
 
   for request in commit.syncs { outcomes.push_back(Outcome { request, ending }) }

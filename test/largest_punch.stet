@@ -1,4 +1,5 @@
-// Punches and truncates the whole of the longest file, when it has 200,000 extents.
+// Punches and truncates the whole of the longest file, when it has 200,000 extents, and takes
+// its blocks again.
 
 import directio { Volume }
 import directio/device { Device, Geometry }
@@ -34,6 +35,15 @@ fn main() {
       finish_all(edit volume)
       sync(edit volume)
       if volume.extents(1).size != count { panic("the file hasn't an extent for each write") }
+
+      // This would take many minutes if each write searched all that was given back.
+      (extents, free) = (volume.extents(1), volume.free_blocks())
+      _ = volume.punch(1, 0, 1 << 56)
+      for i in 0..count { _ = volume.write(1, (1 << 56) - 1 - (i << 38), ['y']) }
+      finish_all(edit volume)
+      if volume.extents(1) != extents or volume.free_blocks() != free {
+        panic("the file didn't take its blocks again")
+      }
 
       _ = if is_punch { volume.punch(1, 0, 1 << 56) } else { volume.truncate(1, 0) }
       if Device.outstanding() > 0 { panic("giving whole blocks back took a command") }

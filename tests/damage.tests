@@ -83,6 +83,10 @@ test "a truncate ends a file's damage only if it succeeds" with Device = disk_wi
   expect truncate_now(edit volume, 1, 550) == :failed and volume.damaged_files() == [1]
   expect truncate_now(edit volume, 1, 512) == :written and volume.damaged_files() == []
   expect write_now(edit volume, 1, 520, "x") == :written
+
+  // The file has taken its bad block again.
+  expect read_now(edit volume, 1, 511, 10) == :failed
+  Device.unreadable.clear()
   expect read_now(edit volume, 1, 511, 10) == bytes_of("a" + zeros(8) + "x")
 }
 

@@ -4,7 +4,8 @@ import directio { Volume }
 import directio/device { Device, Geometry }
 import directio/sim_disk { SimDisk }
 import ./calls {
-  bytes_of, punch_now, read_now, sync_now, truncate_now, usual_disk, volume_with, write_now, zeros,
+  bytes_of, drain, picture, punch_now, read_now, sync_now, truncate_now, usual_disk, volume_with,
+  write_now, zeros,
 }
 
 with Device = usual_disk()
@@ -70,4 +71,29 @@ test "on a full volume, only the file that gave a block back can take it again" 
   volume.remove(1)
   volume.create(1)
   expect volume.write(1, 0, ['x']) fails :no_space
+}
+
+test "a block that's taken again is unwritten, and a sync in progress doesn't free it" {
+  var volume = volume_with(1536)
+  expect punch_now(edit volume, 1, 0, 1536) == :written
+  _ = volume.sync()
+  volume.reserve(1, 0, 1024)
+  expect picture(volume, 1) == "uu" and volume.free_blocks() == 3404
+
+  // Only a later sync frees the one that's given back again.
+  _ = volume.punch(1, 512, 512)
+  expect drain(edit volume) == [:written, :synced] and volume.free_blocks() == 3405
+  expect sync_now(edit volume) == :synced and volume.free_blocks() == 3406
+
+  Device.crash()
+  volume = Volume.mount()
+  expect picture(volume, 1) == "u" and read_now(edit volume, 1, 0, 9999) == bytes_of(zeros(1536))
+}
+
+test "new blocks are placed in line with the ones that the same write takes again" {
+  var volume = volume_with(3 * 512)
+  expect punch_now(edit volume, 1, 0, 512) == :written and sync_now(edit volume) == :synced
+  expect punch_now(edit volume, 1, 512, 512) == :written
+  write_blocks(edit volume, 1, 0, 2)
+  expect volume.extents(1).size == 1 and volume.free_blocks() == 3404
 }
