@@ -4,6 +4,7 @@ import directio { FileId, Volume }
 import random
 import directio/device { Device, Geometry }
 import directio/sim_disk { SimDisk }
+import ./calls { punch_now, sync_now, truncate_now }
 
 const block_size = 64
 
@@ -161,4 +162,67 @@ test "large files end with few extents, however many small ones come before or m
 
   carry_out(edit volume, plan)
   expect most_extents(volume) <= few
+}
+
+test "reserved files have few extents, even once old ones are being removed"
+    with Device = SimDisk.new(Geometry { block_size: 512, block_count: 40_000 }, '?', 1) {
+  set_time_limit(120s)
+  var volume = Volume.format(), rng = random.new(1), oldest: FileId = 0
+  all = volume.free_blocks()
+  for file in 0..300 {
+    count = 1000 + file * 7919 % 9000
+    volume.create(u32(file))
+    while 5 * (all - volume.free_blocks() + count) > 4 * all {
+      volume.remove(oldest)
+      oldest += 1
+      expect sync_now(edit volume) == :synced
+    }
+
+    volume.reserve(u32(file), 0, count * 512)
+    var blocks = List.filled_by(count, i => i)
+    rng.shuffle(edit blocks)
+    for block in blocks { write(edit volume, u32(file), block * 512, 512) }
+    finish_all(edit volume)
+    expect volume.extents(u32(file)).size <= 3
+  }
+}
+
+// The sizes of the runs of data blocks that no file has, largest first.
+fn free_runs(volume: Volume, data_blocks: Int) -> List<Int> {
+  end = Device.geometry().block_count
+  var is_used = List.filled_by(end, block => block < end - data_blocks)
+  for file in volume.files() {
+    for extent in volume.extents(file) { is_used[extent.device_block..][..extent.count].fill(true) }
+  }
+
+  is_used.split_where(flag => flag).map(run => run.size).sorted().reversed()
+}
+
+test "a reservation in a file with no blocks takes as few extents as the free space allows" (
+  seed: u64,
+) with Device = SimDisk.new(Geometry { block_size, block_count: 900 }, '?', 1) {
+  var volume = Volume.format(max_files: 9), rng = random.new(seed)
+  (all, file_count) = (volume.free_blocks(), rng.between(1, 8))
+  for file in 0..=file_count { volume.create(u32(file)) }
+  for _ in 0..10 {
+    // The other files cut up the space, with idle runs and with room to grow.
+    for _ in 0..10 {
+      file = u32(rng.between(1, file_count))
+      (offset, size) = (rng.below(100) * block_size, rng.between(1, 20) * block_size)
+      if rng.chance(0.6) {
+        volume.reserve(file, offset, size) catch :no_space {}
+      } else {
+        expect punch_now(edit volume, file, offset, size) == :written
+      }
+    }
+
+    expect truncate_now(edit volume, 0, 0) == :written and sync_now(edit volume) == :synced
+    if rng.chance(0.3) { volume = Volume.mount() }
+    (runs, count) = (free_runs(volume, all), rng.between(0, volume.free_blocks()))
+    var fewest = 0
+    while runs[..fewest].sum() < count { fewest += 1 }
+
+    volume.reserve(0, [0, 1, 50, 1 << 40][rng.below(4)] * block_size, count * block_size)
+    expect volume.extents(0).size == fewest
+  }
 }
