@@ -1,7 +1,7 @@
 # Notes
 
 ## Open questions
-- May an extend lengthen a damaged file? The ticket for `extend` lists no such refusal, but that file's last block may hold bytes that a crash left beyond its length, and an extend sends no command that could clear them. I kept rule 10, so it's refused with `damaged_file`, just where a write that ended there would be. That includes a file whose bad block has since been punched, since it still counts as damaged. A truncate to the present length ends the damage, if it succeeds.
+- What should a reservation do in a file that has no blocks, but has given some back there that no sync has freed? One rule says that it takes those again, and another that it takes as few extents as the free space allows. I let the first win, since it's what lets the call succeed on a full volume. So that file gets its old extents back, however many they were. With a sync in between, it gets the fewest.
 
 ## Rules that must always hold
 1. No read ever shows me bytes that a block's previous owner left there, even after a failed write or a crash. Where I wrote nothing, I read zeros.
@@ -17,7 +17,7 @@
 11. Bytes that a successful punch or truncate dropped never come back, however the file grows, nor after a crash once a later sync has succeeded.
 12. A block that I give back never shows my bytes in another file, or another file's bytes in mine, whenever the power fails.
 13. A punch never makes my write wait for a request that shares no block with my write.
-14. However long my recorders run, their extent lists stay within README.md's limit.
+14. However long my recorders run, if they submit their appends in order and no file is sparse, their extent lists stay within README.md's limit.
 15. I can use every block that `free_blocks()` counts. A write or a reservation is refused with `no_space` only if its blocks don't fit.
 16. An extend never changes a byte that I wrote, or holds back a request.
 17. A read-only mount never changes the device.
@@ -26,7 +26,7 @@
 
 ## Other rules
 - A device that silently changes what it has flushed is outside what the package promises. README.md says what that can cost.
-- "A few" extents means what README.md says under Placement, including its limit about files that have stopped growing. The recorders' limit needn't hold beside dozens of those either.
+- "A few" extents means what README.md says under "How many extents a file gets". The recorders' limit needn't hold beside dozens of files that have stopped growing.
 - No call moves data that's already written, or sends a command for the sake of placement.
 - A finished write or an extend isn't durable until a later `sync` succeeds.
 - A failed write may leave any of its own bytes, at the places that it aimed them at. It never moves the file's length, but until the next mount, what it left beyond the length may show once a later write or an extend moves the length past it.

@@ -55,8 +55,19 @@ For a longer tour, which draws the extents as they split and merge, run `stet ru
 
 `SimDisk` reorders commands, fails them at its `failure_rate`, tears writes and loses power. With `in_flight` and `finish`, you choose the order yourself. For another device, provide the port in device.stet, whose comment says what the volume relies on. A device that silently changes what it has flushed is outside what the package promises: a changed log can lose synced changes without warning, and show one file's bytes in another.
 
+## How many extents a file gets
+**A reservation in a file that has no blocks takes as few extents as the free space allows.** That's one if any free run is large enough, in whatever order you then fill it. So `reserve` a file whose size you know, in one call, before its first write. If you've just emptied the file, sync first, or it [takes its old blocks again](#giving-blocks-back), however they lay.
+
+The package can't know how large an unreserved file will be, so that gets less:
+- **While nothing has been removed, punched or truncated,** a file that's filled once, in any order, ends with a handful of extents, or a few dozen on a device that's nearly full. But if hundreds of files have grown, stopped and left their room unused, a later one may have to fill those gaps, with an extent for each.
+- **Once space is being reused,** only [recorders](#giving-blocks-back) have a limit. A file that's filled in random order can get thousands of extents, and at worst one for each block. In a trial that removed old files to stay under 80% full, files of up to 10,000 blocks had up to 1946. They had at most 11 when they were filled in order, and 2 when they were reserved.
+
+**No limit on extents holds beside a sparse file,** even for a recorder. Its blocks are spread out to leave room for its holes, which can cut up all of the free space. A reservation still takes as few extents as it can, but that may be hundreds.
+
+More extents only cost more commands. Every call still works, and every free block can be used.
+
 ## Lengthening a file
-`extend(file, length)` gives a file that length if it's shorter, and otherwise succeeds and changes nothing. Like `reserve`, it's done when it returns, and has no request number or outcome. To fill a file's pages in any order and read any of them meanwhile, call `reserve(file, 0, size)` and then `extend(file, size)`. For a sparse file, leave out the first.
+`extend(file, length)` gives a file that length if it's shorter, and otherwise succeeds and changes nothing. Like `reserve`, it's done when it returns, and has no request number or outcome. To fill a file's pages in any order and read any of them meanwhile, call `reserve(file, 0, size)` and then `extend(file, size)`. For a sparse file, leave out the first, but see what that [costs other files](#how-many-extents-a-file-gets).
 - It sends no command and takes no block, so it works on a full volume. Holes stay holes, and reserved blocks stay reserved.
 - The added part reads as if a write further on had moved the length: zeros, wherever you wrote nothing. So it may show bytes that a failed write has left there since the mount.
 - Requests in progress carry on. A later read stops at the new length, and sees every write that was submitted before it. A write that ends later moves the length only if it reaches further.
@@ -94,8 +105,9 @@ fn keep_newest(edit volume: Volume, file: FileId, size: Int) {
 }
 ```
 
-**Up to sixteen recorders keep at most 100 extents each, however long they run,** if their rates are up to four times apart and the volume is never more than 90% full. That needs no reserving, and holds across mounts. It counts the extents of writes that have succeeded, and is tested and not proved. Recorders that keep the same length of time usually have under 20. Beyond that limit, every call still works and every free block can be used, but a playback may take more commands:
+**Up to sixteen recorders keep at most 100 extents each, however long they run,** if each submits its appends in order, their rates are up to four times apart, the volume is never more than 90% full, and it has no sparse file. That needs no reserving, and holds across mounts. It counts the extents of writes that have succeeded, and is tested and not proved. Recorders that keep the same length of time usually have under 20. Beyond that limit, every call still works and every free block can be used, but a playback may take more commands:
 - **A fuller volume** settles at more extents. In trials, recorders had about 30 at 95% full, 90 at 98% and 200 at 99%.
+- **Appends that are submitted out of order** can take a recorder to many hundreds. The device may finish them in any order.
 - **More recorders, or rates further apart,** made little difference in trials with 256 files, and with rates 100 times apart.
 - **Files that have stopped growing** cut up the space around them. Each can cost a recorder up to three or four extents, so a few dozen can take it past 100.
 - **A volume that's already worn,** by an older version or by being too full, recovers as it's recorded over. At 90% full, that took about seven times as long as the recorders keep their data.
@@ -124,7 +136,7 @@ A crash can leave bytes beyond a file's length, so a mount reads each file's las
 - `damaged_files()` lists those files, in ascending order.
 - A damaged file keeps its length and blocks. It can be read, reserved, punched, truncated, removed, and written within its length, and each request ends as the device allows.
 - A write that would move its length is refused with `damaged_file`, which comes after `out_of_range` and `file_busy`, and before `no_space`. An empty write still succeeds.
-- So is an extend that would move its length, since that could show what the crash left. One that wouldn't still succeeds.
+- So is an extend that would move its length, since that could show what the crash left, and that's so even once its bad block has been punched. One that wouldn't still succeeds.
 - It stays damaged until a truncate of it succeeds, it's removed, or the next mount comes, which judges every file afresh.
 
 ## A device that has changed its size
@@ -138,7 +150,7 @@ If the device holds a volume that was formatted for another number or size of bl
 
 ## How it works
 - **Extents** (core/catalog.stet). A write first reserves unwritten blocks, in line with its file's other extents if it could join one of them. They're converted only when the device reports success, and are never read before that.
-- **Placement** (core/space.stet). A new extent is given room to grow: half of the largest free run, or with more than four files, eight times what comes before it in its file. A file that's filled once then ends with a handful of extents, or a few dozen on a device that's nearly full. But if hundreds of files have grown, stopped and left their room unused, a later one may have to fill those gaps, with an extent for each. So `reserve` a file whose size you know. An append first looks for an *idle* run, which was given back and which no file is growing into, and takes it from its start. So recorders reuse runs whole, and don't cut them finer each time round.
+- **Placement** (core/space.stet). A new extent is given room to grow: half of the largest free run, or with more than four files, eight times what comes before it in its file. A reservation that doesn't fit in one run takes the largest ones first. An append first looks for an *idle* run, which was given back and which no file is growing into, and takes it from its start. So recorders reuse runs whole, and don't cut them finer each time round.
 - **Order** (core/line.stet and core/transfers.stet). A request is cut into pieces, and only those on a busy block wait. So a stalled write delays nothing that doesn't touch its own blocks.
 - **Edges** (core/edges.stet). The rest of a partly covered block is zeroed if it's unwritten, and read back first if it's written.
 - **Punches and truncates** (core/transfers.stet, core/outgoing.stet and core/retired.stet). A punch's whole blocks stand in line apart from its partly covered ones, which are writes of zeros. A truncate punches the rest of the block that it cuts, and then drops the later ones. A block that's given back is remembered with its place, until a sync frees it.
@@ -205,7 +217,7 @@ The claims are beside the code, and their lemmas are in core/proofs/. `stet prov
 - **That every request ends,** and that `poll` and `wait` pass on each completion and outcome. No loop is proved to end, and no call is proved not to panic.
 - **Where extents are placed,** and so how few a file or a recorder has.
 
-tests/workload.tests runs random reads, writes, reservations, extends, punches, truncates, removals and syncs on disks of eight shapes, with blocks of 64 to 4096 bytes. Commands finish in any order, fail and tear into any mix of old and new bytes, and the power fails at any point, including during a mount or a format. It checks every byte that's read, every length, which blocks each file has or takes again, how many are free, and every `no_space`, `file_busy` and `past_end` against a plain file. It also stalls one write, and checks that every request that shares no block with it still ends, and compares a read-only mount with an ordinary one. tests/long_log.tests mounts and wipes logs of up to 601 blocks, which take several commands. tests/retries.tests fails each command of a mount or a format up to five times, and compares it with one that met no failure. tests/unreadable_log.tests makes any of the log's blocks unreadable, and checks just when a mount fails. tests/resized.tests mounts volumes on devices of other shapes. tests/damage.tests makes any of the files' blocks stay bad, through several crashes, and checks just which files are damaged and what each one shows. tests/few_extents.tests fills large files in any order, alone or among hundreds of small ones, and counts their extents. test/long_recordings.stet counts those of recorders for up to 500,000 rounds. test/random_recordings.stet draws recorders of every kind within the limit, and takes each set 30 times round the device. test/mixed_recordings.stet runs them beside other files, with headers and on a worn volume. tests/old_volume.tests mounts a volume that was written before blocks could be given back. test/largest_read.stet makes a read of 2^30 bytes, test/largest_punch.stet punches, rewrites and truncates 2^56 bytes with 200,000 extents, and test/largest_extend.stet extends a file to 2^56 bytes with 200,000 writes in flight.
+tests/workload.tests runs random reads, writes, reservations, extends, punches, truncates, removals and syncs on disks of eight shapes, with blocks of 64 to 4096 bytes. Commands finish in any order, fail and tear into any mix of old and new bytes, and the power fails at any point, including during a mount or a format. It checks every byte that's read, every length, which blocks each file has or takes again, how many are free, and every `no_space`, `file_busy` and `past_end` against a plain file. It also stalls one write, and checks that every request that shares no block with it still ends, and compares a read-only mount with an ordinary one. tests/long_log.tests mounts and wipes logs of up to 601 blocks, which take several commands. tests/retries.tests fails each command of a mount or a format up to five times, and compares it with one that met no failure. tests/unreadable_log.tests makes any of the log's blocks unreadable, and checks just when a mount fails. tests/resized.tests mounts volumes on devices of other shapes. tests/damage.tests makes any of the files' blocks stay bad, through several crashes, and checks just which files are damaged and what each one shows. tests/few_extents.tests fills large files in any order, alone or among hundreds of small ones, and counts their extents, and compares reservations with the fewest free runs that would hold them. test/long_recordings.stet counts those of recorders for up to 500,000 rounds. test/random_recordings.stet draws recorders of every kind within the limit, and takes each set 30 times round the device. test/mixed_recordings.stet runs them beside other files, with headers and on a worn volume. tests/old_volume.tests mounts a volume that was written before blocks could be given back. test/largest_read.stet makes a read of 2^30 bytes, test/largest_punch.stet punches, rewrites and truncates 2^56 bytes with 200,000 extents, and test/largest_extend.stet extends a file to 2^56 bytes with 200,000 writes in flight.
 
 ## What's checked at run time
 Indexes and sums panic if they're out of range. So does a reply to a read or a write that's of the wrong kind or size, or that has an unknown tag, and a commit that wouldn't fit in its half of the log. A sync, a format or a mount takes a reply of the wrong kind as a failure, and a mount panics at a read of the wrong size.

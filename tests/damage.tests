@@ -95,6 +95,7 @@ test "a damaged file can be punched, and stays damaged" with Device = disk_with_
   expect punch_now(edit volume, 1, 2, 1022) == :written and volume.damaged_files() == [1]
   expect read_now(edit volume, 1, 0, 999) == bytes_of("aa" + zeros(598))
   expect write_now(edit volume, 1, 600, "x") fails :damaged_file
+  expect volume.extend(1, 601) fails :damaged_file
   expect truncate_now(edit volume, 1, 600) == :written and volume.damaged_files() == []
 }
 
