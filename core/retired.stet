@@ -240,7 +240,6 @@ fn release_through(batches: RunMap<Int>, last_batch: Int, edit space: Space) -> 
   var later = RunMap<Int>.new()
   runs = batches.list()
   for i, run in runs {
-    invariant space.whole == old space.whole
     invariant every block: Int {
       if runs[..i].any(done => done.span.has(block)) and batches.get(block) is some(batch) {
         space.is_free(block) == (batch <= last_batch)

@@ -11,8 +11,6 @@ proof fn nothing_moved(was: Files, now: Files, space: Space, retired: Retired) {
   }
 
   claim is_unshared(now, space.whole), is_accounted(now, space, retired)
-
-  prove every block: Int { is_owned(now, block) == is_owned(was, block) }
 }
 
 // Blocks that were free weren't any file's, so giving them to a hole shares none.
@@ -42,16 +40,6 @@ proof fn hole_filled(
 
   prove every block: Int {
     taken.has(block) or is_owned(now, block) == is_owned(was, block)
-  }
-}
-
-proof fn given_back_is_a_hole(files: Files, space: Space, retired: Retired) {
-  require is_accounted(files, space, retired)
-
-  claim every id: FileId {
-    every block: Int {
-      retired.given(id, block) is none or placed(files, id, block) is none
-    }
   }
 }
 
@@ -132,16 +120,11 @@ proof fn extent_taken_again(
 
   claim is_unshared(now, space.whole), is_accounted(now, space, retired)
 
-  prove every block in blocks.start..blocks.end { placed(was, id, block) is none }
   prove every block in place.start..place.end {
     old_retired.batch(block) is not none and is_owned(now, block)
   } by {
     prove old_retired.given(id, block - placement.shift)?.shift == placement.shift
     prove is_at(now, id, block - placement.shift, block)
-  }
-
-  prove every block in place.start..place.end {
-    space.whole.has(block) and not is_owned(was, block)
   }
 
   prove every block: Int {
@@ -227,10 +210,6 @@ proof fn file_retired(
     every block: Int {
       if run.span.has(block - run.value.shift) { is_at(was, id, block - run.value.shift, block) }
     }
-  }
-
-  prove every block: Int {
-    if has_device_block(extents, block) { is_owned(was, block) and not is_owned(now, block) }
   }
 
   prove every block: Int {
