@@ -316,8 +316,9 @@ pub fn Volume.read(edit self, file: FileId, offset: Int, size: Int) -> RequestId
 
 // Submits a punch, which makes a range zeros and leaves the length alone. It takes its turn on each
 // block as a write does. The blocks that are wholly in the range are given back, unless a later
-// write or reservation covers them by then, and are free once a later sync succeeds. If it fails,
-// those are still cleared, and each of its other bytes is as before or zero.
+// write or reservation covers them by then, and are free once a later sync succeeds. Until then, a
+// write or a reservation there takes them again. If it fails, those blocks are still cleared, and
+// each of its other bytes is as before or zero.
 pub fn Volume.punch(edit self, file: FileId, offset: Int, size: Int) -> RequestId fails Refusal
     uses Device {
   claim if (old self).is_read_only() {

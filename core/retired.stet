@@ -23,6 +23,14 @@ pub type Retired {
     @batches.get(block) is not some(batch) or batch <= @open_batch
   }
   claim are_retired(@given_back, @batches)
+  // No block joins a batch that has been closed, so a commit frees none that came after it began.
+  claim every method {
+    @open_batch >= old @open_batch and every block: Int {
+      @batch(block) is not some(batch)
+        or batch == old @open_batch
+        or (old self).batch(block) == batch
+    }
+  }
 
 // Each block that a file may take again is retired, and is at no other place of any file.
 spec fn are_retired(given_back: Map<FileId, RunMap<GivenBack>>, batches: RunMap<Int>) -> Bool {
