@@ -35,6 +35,7 @@ fn main() {
       finish_all(edit volume)
       sync(edit volume)
       if volume.extents(1).size != count { panic("the file hasn't an extent for each write") }
+      if Volume.mount_read_only().extents(1).size != count { panic("a read-only mount lost some") }
 
       // This would take many minutes if each write searched all that was given back.
       (extents, free) = (volume.extents(1), volume.free_blocks())
