@@ -1,28 +1,18 @@
 # Notes
 
-## Open questions
-- What should a reservation do in a file that has no blocks, but has given some back there that no sync has freed? One rule says that it takes those again, and another that it takes as few extents as the free space allows. I let the first win, since it's what lets the call succeed on a full volume. So that file gets its old extents back, however many they were. With a sync in between, it gets the fewest.
-
 ## Rules that must always hold
-1. No read ever shows me bytes that a block's previous owner left there, even after a failed write or a crash. Where I wrote nothing, I read zeros.
-2. Writes that overlap take effect in the order that I submitted them, in whatever order the device finishes them.
-3. My write is never held back by a write that it shares no block with, not even by way of a third one.
-4. A write never changes a byte outside its own range, even if it covers only part of a block.
-5. A file's length moves forward only to the end of a write that has wholly succeeded, or to the length that I gave an extend that succeeded. It moves back only by a truncate that has succeeded.
-6. What had finished when I asked for a sync is still there after a crash, if that sync succeeded.
-7. No block belongs to two files or gets lost, and extents that can be joined are joined.
-8. A mount that succeeds after failed commands leaves all that I had synced as safe from the next crash as one that met no failure.
-9. Trouble with one file's data blocks never keeps me from my other files.
-10. Bytes that lay beyond a file's length after a crash never show, however a mount's commands fail, and whatever writes, syncs and crashes follow.
-11. Bytes that a successful punch or truncate dropped never come back, however the file grows, nor after a crash once a later sync has succeeded.
-12. A block that I give back never shows my bytes in another file, or another file's bytes in mine, whenever the power fails.
-13. A punch never makes my write wait for a request that shares no block with my write.
-14. However long my recorders run, if they submit their appends in order and no file is sparse, their extent lists stay within README.md's limit.
-15. I can use every block that `free_blocks()` counts. A write or a reservation is refused with `no_space` only if its blocks don't fit.
-16. An extend never changes a byte that I wrote, or holds back a request.
-17. A read-only mount never changes the device.
-18. A mount that succeeds gives me all that I had synced, whichever log blocks can't be read.
-19. Taking a block again never brings back bytes that I dropped, or shows one file's bytes in another, whenever the power fails.
+1. No read ever shows me bytes that a block's previous owner left there, or shows my bytes in another file. That's so after a failed write, whenever the power fails, and however blocks are given back or taken again. Where I wrote nothing, I read zeros.
+2. Bytes that a successful punch or truncate dropped never come back, however the file grows or takes its blocks again, nor after a crash once a later sync has succeeded.
+3. Bytes that lay beyond a file's length after a crash never show, however a mount's commands fail, and whatever writes, syncs and crashes follow.
+4. Writes that overlap take effect in the order that I submitted them, in whatever order the device finishes them.
+5. My write is never held back by a request that it shares no block with, not even by way of another write or a punch. An extend holds back no request.
+6. A write never changes a byte outside its own range, even if it covers only part of a block. An extend changes no byte that I wrote.
+7. A file's length moves forward only to the end of a write that has wholly succeeded, or to the length that I gave an extend that succeeded. It moves back only by a truncate that has succeeded.
+8. What had ended when I asked for a sync survives a crash, if that sync succeeded. A mount that succeeds gives me all of it and leaves it as safe from the next crash, whichever commands failed or log blocks couldn't be read.
+9. No block belongs to two files or gets lost, and I can use every block that `free_blocks()` counts. A write or a reservation is refused with `no_space` only if its blocks don't fit.
+10. Extents that can be joined are joined. However long my recorders run, if they submit their appends in order and no file is sparse, their extent lists stay within README.md's limit.
+11. Trouble with one file's data blocks never keeps me from my other files.
+12. A read-only mount never changes the device.
 
 ## Other rules
 - A device that silently changes what it has flushed is outside what the package promises. README.md says what that can cost.
