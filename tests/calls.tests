@@ -1,7 +1,7 @@
 // Helpers for tests that make their requests one at a time.
 
 import directio { Ending, FileId, Volume }
-import directio/device { Geometry }
+import directio/device { Device, Geometry }
 import directio/sim_disk { SimDisk }
 
 // Once it's formatted, it has 3407 free blocks.
@@ -63,6 +63,12 @@ pub fn truncate_now(edit volume: Volume, file: FileId, length: Int) -> Ending? {
 pub fn sync_now(edit volume: Volume) -> Ending? {
   _ = volume.sync()
   volume.wait()?.ending
+}
+
+// Makes the device's writes durable, without a sync. No command may be in flight.
+pub fn flush_device() {
+  Device.start_flush(0)
+  _ = Device.wait()
 }
 
 // How a read that gives this text ends.

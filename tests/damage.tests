@@ -3,7 +3,9 @@
 import directio { FileId, Volume }
 import random
 import directio/device { Device }
-import ./calls { bytes_of, picture, punch_now, read_now, sync_now, truncate_now, write_now, zeros }
+import ./calls {
+  bytes_of, flush_device, picture, punch_now, read_now, sync_now, truncate_now, write_now, zeros,
+}
 import ./faulty { FaultyDisk }
 
 fn device_block(volume: Volume, file: FileId, block: Int) -> Int {
@@ -128,8 +130,7 @@ test "a last block that can't be zeroed hides its tail until a later mount can"
   expect write_now(edit volume, 1, 600, "z".repeat(100)) == :written
 
   // The device keeps those bytes, though the volume never syncs.
-  Device.start_flush(0)
-  _ = Device.wait()
+  flush_device()
   Device.disk.crash()
   Device.unwritable.add(bad_block)
   volume = Volume.mount()

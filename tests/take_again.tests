@@ -4,8 +4,8 @@ import directio { Volume }
 import directio/device { Device, Geometry }
 import directio/sim_disk { SimDisk }
 import ./calls {
-  bytes_of, drain, picture, punch_now, read_now, sync_now, truncate_now, usual_disk, volume_with,
-  write_now, zeros,
+  bytes_of, drain, flush_device, picture, punch_now, read_now, sync_now, truncate_now, usual_disk,
+  volume_with, write_now, zeros,
 }
 
 with Device = usual_disk()
@@ -96,4 +96,39 @@ test "new blocks are placed in line with the ones that the same write takes agai
   expect punch_now(edit volume, 1, 512, 512) == :written
   write_blocks(edit volume, 1, 0, 2)
   expect volume.extents(1).size == 1 and volume.free_blocks() == 3404
+}
+
+test "an emptied file takes its old extents again, unless a sync has freed them" {
+  var volume = volume_with(0)
+  volume.create(2)
+  volume.reserve(2, 0, 1_744_384)
+  expect volume.free_blocks() == 0
+  for block in [0, 2, 4] {
+    expect punch_now(edit volume, 2, 512 * block, 512) == :written
+  }
+
+  expect sync_now(edit volume) == :synced
+  volume.reserve(1, 0, 1536)
+  expect volume.extents(1).size == 3
+  volume.remove(2)
+  expect sync_now(edit volume) == :synced
+
+  (has_sync, extent_count) = each((false, 3), (true, 1))
+  expect truncate_now(edit volume, 1, 0) == :written
+  if has_sync { expect sync_now(edit volume) == :synced }
+  volume.reserve(1, 0, 1536)
+  expect volume.extents(1).size == extent_count and volume.free_blocks() == 3404
+}
+
+test "a crash that undoes a punch can show a later write, unless a sync came between" {
+  var volume = volume_with(1000)
+  expect sync_now(edit volume) == :synced and punch_now(edit volume, 1, 0, 512) == :written
+  (has_sync, first_block) = each((false, zeros(10) + "x" + zeros(501)), (true, zeros(512)))
+  if has_sync { expect sync_now(edit volume) == :synced }
+  expect write_now(edit volume, 1, 10, "x") == :written
+  flush_device()
+
+  Device.crash()
+  volume = Volume.mount()
+  expect read_now(edit volume, 1, 0, 9999) == bytes_of(first_block + "a".repeat(488))
 }

@@ -3,8 +3,8 @@
 import directio { Outcome, Volume }
 import directio/device { Device }
 import ./calls {
-  bytes_of, drain, picture, read_now, sync_now, truncate_now, usual_disk, volume_with, write_now,
-  zeros,
+  bytes_of, drain, flush_device, picture, read_now, sync_now, truncate_now, usual_disk, volume_with,
+  write_now, zeros,
 }
 
 with Device = usual_disk()
@@ -107,4 +107,15 @@ test "the longest file can be truncated, and file_busy comes before too_large" {
   _ = volume.truncate(1, 7)
   expect volume.read(1, 0, 1 << 56) fails :file_busy
   expect drain(edit volume) == [:written] and picture(volume, 1) == "w"
+}
+
+test "a crash after an unsynced truncate can leave zeros in the middle of a file" {
+  var volume = volume_with(1000)
+  expect sync_now(edit volume) == :synced and truncate_now(edit volume, 1, 100) == :written
+  flush_device()
+
+  Device.crash()
+  volume = Volume.mount()
+  expect read_now(edit volume, 1, 0, 9999)
+    == bytes_of("a".repeat(100) + zeros(412) + "a".repeat(488))
 }

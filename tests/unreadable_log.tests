@@ -47,6 +47,21 @@ test "a mount doesn't need the older half of the log, beyond its first block" {
   for block in [1, 350, 403] { expect text_without([block], device, mount) is none }
 }
 
+test "a writable mount that does without a log block can make the next mount need it"
+    with Device = crashed_disk(0) {
+  Device.unreadable.add(298)
+  for mount in [Mount.read_only, :read_only, :writable] {
+    var volume = mount.run()
+    expect read_now(edit volume, 1, 0, 99) == bytes_of("hello")
+  }
+
+  for mount in Mount.all { expect mount.run() fails StartError.device_failed }
+
+  Device.unreadable.clear()
+  var volume = Volume.mount()
+  expect read_now(edit volume, 1, 0, 99) == bytes_of("hello")
+}
+
 // What a test knows of the log, just from watching the writes that the device is sent.
 type Watched { device: FaultyDisk, half_size: Int, text: Text = "" }
 
