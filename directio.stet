@@ -8,6 +8,8 @@ pub module
 
 import ./core/access { Access, keeps_lengths }
 import ./core/catalog { Catalog }
+import ./core/errors
+import ./core/file { max_length }
 import ./core/journal { Journal }
 import ./core/outcome
 import ./core/span { covering }
@@ -62,12 +64,12 @@ claim never uses transfers.clear_blocks except [Transfers.start_zeroing]
 const max_read_size = 1 << 30
 
 // A file is named by a number that its creator chooses.
-pub type FileId = catalog.FileId
-pub type Refusal = catalog.Refusal
+pub type FileId = file.FileId
+pub type Refusal = errors.Refusal
 pub type RequestId = outcome.RequestId
 pub type Ending = outcome.Ending
 pub type Outcome = outcome.Outcome
-pub type StartError = startup.StartError
+pub type StartError = errors.StartError
 pub type Interrupted = device.Interrupted
 
 // A run of a file's blocks that are consecutive on the device. Unwritten blocks read as zeros.
@@ -543,5 +545,5 @@ fn Volume.check_writable(self) fails Refusal {
 fn check_range(offset: Int, size: Int) fails Refusal {
   claim succeeds == (offset >= 0 and size >= 0 and offset + size <= 1 << 56)
 
-  if offset < 0 or size < 0 or size > catalog.max_length - offset { fail :out_of_range }
+  if offset < 0 or size < 0 or size > max_length - offset { fail :out_of_range }
 }

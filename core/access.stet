@@ -1,6 +1,7 @@
 // What a request asks for, and how its bytes fall on a file's blocks.
 
-import ./catalog { Catalog, FileId }
+import ./catalog { Catalog }
+import ./file { FileId }
 import ./outcome { RequestId }
 import ./span { Span }
 

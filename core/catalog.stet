@@ -3,16 +3,13 @@
 
 part proofs/catalog
 
+import ./errors { Refusal }
+import ./file { File, FileId, Placement, max_length }
 import ./records { ExtentRecord, HoleRecord, Malformed, Record }
 import ./retired { GivenBack, Retired }
 import ./runs { Run, RunMap, is_tidy }
 import ./space { Space }
 import ./span { Span, beyond }
-
-pub type FileId = u32
-
-// The largest size that Stet has.
-pub const max_length = 1 << 56
 
 // So few changes are always worth keeping, however small a snapshot would be.
 const few_changes = 256
@@ -26,32 +23,6 @@ const growth = 8
 // A recorder has stopped getting larger, so its new extent only needs room for one part in this
 // many of what it keeps. That leaves the larger runs for the recorders that keep more.
 const recorder_parts = 16
-
-// Why a call was turned down. A call that's refused changes nothing.
-pub table Refusal | message: Str {
-  no_such_file    | "there's no such file"
-  file_exists     | "the file already exists"
-  file_busy       | "the file has requests in progress"
-  too_many_files  | "the volume already has the max_files that it was formatted with"
-  no_space        | "the device hasn't enough free blocks"
-  out_of_range    | "offsets and sizes can't be negative, and a file ends by 2^56 bytes"
-  damaged_file    | "the mount couldn't check or clear the file's last block, so the file can't grow"
-  too_large       | "a read can't give more than 2^30 bytes"
-  past_end        | "a truncate can't make a file longer"
-  read_only       | "the volume was mounted read-only"
-}
-
-Refusal is Shown {
-  fn text(self) -> Text { @message }
-}
-
-// A block's number on the device is its number in the file plus `shift`. So two neighboring extents
-// can be joined exactly if their placements are equal.
-//
-// Until a block is written, the device still holds its previous owner's bytes there.
-pub data Placement { shift: Int, is_written: Bool }
-
-pub type File { pub readonly length: Int, pub readonly extents: RunMap<Placement> }
 
 // The changes that the log hasn't been given. They're dropped once a snapshot would be shorter.
 type Changes { records: List<Record>? = none, extent_count: Int = 0 }
@@ -366,7 +337,7 @@ pub fn Catalog.reserve(edit self, id: FileId, blocks: Span) fails Refusal {
       continue
     }
 
-    taken = file.place(part.span, edit @space, @files.size)
+    taken = place(file, part.span, edit @space, @files.size)
     placement = Placement { shift: taken.start - rest.start, is_written: false }
     filled = taken.shifted(-placement.shift)
     set_extent(edit @files, edit @changes, id, filled, placement)
@@ -853,39 +824,13 @@ fn extent_record(file: FileId, blocks: Span, placement: Placement) -> Record {
   })
 }
 
-pub fn File.placement(self, block: Int) -> Placement? {
-  claim result == @extents.get(block)
-
-  @extents.first_part(Span { start: block, end: block + 1 }).value
-}
-
-pub fn File.is_written(self, block: Int) -> Bool { @placement(block)?.is_written else false }
-
-// Returns the longest first part of a span that's consecutive on the device, written or not, and
-// its shift. If the span starts with a hole, it returns that, and no shift.
-pub fn File.first_stretch(self, blocks: Span) -> (Span, Int?) {
-  claim result.0.start == blocks.start < result.0.end <= blocks.end
-  claim every block in blocks.start..result.0.end { @extents.get(block)?.shift == result.1 }
-
-  first = @extents.first_part(blocks)
-  shift = first.value?.shift
-  var stretch = first.span
-  while stretch.end < blocks.end {
-    next = @extents.first_part(blocks.after(stretch))
-    if next.value?.shift != shift { break }
-    stretch.end = next.span.end
-  }
-
-  (stretch, shift)
-}
-
 // Takes device blocks for a first part of a hole. It prefers those in line with a neighboring
 // extent, however far off, so that the two join once the blocks between them are filled. Those have
 // to be free too. If they weren't, two files would share a stretch of the device block by block.
-fn File.place(self, hole: Span, edit space: Space, file_count: Int) -> Span {
+fn place(file: File, hole: Span, edit space: Space, file_count: Int) -> Span {
   claim space.has_given(old space, result) and result.end - result.start <= hole.end - hole.start
 
-  (left, right) = (@extents.before(hole.start), @extents.at_or_after(hole.end))
+  (left, right) = (file.extents.before(hole.start), file.extents.at_or_after(hole.end))
   for maybe in [left, right] {
     neighbor = maybe else continue
     shift = neighbor.value.shift
@@ -904,7 +849,7 @@ fn File.place(self, hole: Span, edit space: Space, file_count: Int) -> Span {
   room = if file_count <= few_files { Int.max_value() } else { growth * hole.start }
   if left?.span.end == hole.start and right is none {
     // This is an append. The file is taken for a recorder if it has dropped more than it keeps.
-    dropped = (@extents.at_or_after(0) else panic("there's one on the left")).span.start
+    dropped = (file.extents.at_or_after(0) else panic("there's one on the left")).span.start
     kept = hole.start - dropped
     needed = if dropped > kept { kept / recorder_parts } else { room }
     if space.take_idle(hole.count(), needed) is some(taken) { return taken }
@@ -914,6 +859,6 @@ fn File.place(self, hole: Span, edit space: Space, file_count: Int) -> Span {
     hole.count(),
     lead: hole.start - (left?.span.end else 0),
     room,
-    is_backward: left is none and not @extents.is_empty(),
+    is_backward: left is none and not file.extents.is_empty(),
   )
 }

@@ -5,7 +5,7 @@
 
 part proofs/line
 
-import ./catalog { FileId }
+import ./file { FileId }
 import ./outcome { RequestId }
 import ./runs { RunMap }
 import ./span { Span }

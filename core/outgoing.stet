@@ -3,7 +3,7 @@
 // A block is only kept under the newest punch that covers it. An earlier one may have a write
 // behind it, and if it hasn't, the newest gets its turn within the same call.
 
-import ./catalog { FileId }
+import ./file { FileId }
 import ./outcome { RequestId }
 import ./runs { Part, RunMap }
 import ./span { Span }

@@ -6,7 +6,7 @@
 // They're retired in numbered batches. A commit closes a batch when it begins, and if it succeeds,
 // frees what's left of that batch and of the earlier ones.
 
-import ./catalog { FileId }
+import ./file { FileId }
 import ./runs { Part, RunMap }
 import ./space { Space }
 import ./span { Span }

@@ -2,7 +2,9 @@
 // and tries it again if it fails.
 
 import ../device { Device, Interrupted, Reply }
-import ./catalog { Catalog, File, FileId, last_block_is_a_hole }
+import ./catalog { Catalog, last_block_is_a_hole }
+import ./errors { StartError }
+import ./file { File, FileId }
 import ./journal { Head, Journal }
 import ./layout { Layout, formatted_geometry }
 import ./outcome { Outcome }
@@ -13,18 +15,6 @@ import ./span { Span, beyond }
 const batch = 256
 
 const max_tries = 5
-
-pub table StartError | message: Str {
-  too_small          | "blocks are under 64 bytes, or the log for max_files leaves none for data"
-  not_a_volume       | "the device wasn't formatted, or is too small for any volume"
-  corrupt            | "the volume's log is damaged"
-  device_failed      | "the device failed every try of a command"
-  wrong_size         | "the volume was formatted for another number or size of blocks"
-}
-
-StartError is Shown {
-  fn text(self) -> Text { @message }
-}
 
 // Only a read-only volume has no journal.
 pub data Started { layout: Layout, catalog: Catalog, journal: Journal? }

@@ -17,8 +17,10 @@ import ./access {
   Access, changes_add_up, has_byte_from, is_cleared, keeps_lengths, last_byte_decides, may_change,
   reaches,
 }
-import ./catalog { Catalog, FileId, Refusal }
+import ./catalog { Catalog }
 import ./edges
+import ./errors { Refusal }
+import ./file { FileId }
 import ./line { Line, Ticket }
 import ./outcome { Ending, Outcome, RequestId }
 import ./outgoing { Outgoing }
