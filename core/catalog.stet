@@ -5,6 +5,7 @@ part proofs/catalog
 
 import ./errors { Refusal }
 import ./file { File, FileId, Placement, max_length }
+import ./placement { place, room_starts }
 import ./records { ExtentRecord, HoleRecord, Malformed, Record }
 import ./retired { GivenBack, Retired }
 import ./runs { Run, RunMap, is_tidy }
@@ -13,16 +14,6 @@ import ./span { Span, beyond }
 
 // So few changes are always worth keeping, however small a snapshot would be.
 const few_changes = 256
-
-// So few files can each be given half of the largest free run, without cutting the space up much.
-const few_files = 4
-
-// Among more files than that, a new extent gets room for its file to grow by this many times.
-const growth = 8
-
-// A recorder has stopped getting larger, so its new extent only needs room for one part in this
-// many of what it keeps. That leaves the larger runs for the recorders that keep more.
-const recorder_parts = 16
 
 // The changes that the log hasn't been given. They're dropped once a snapshot would be shorter.
 type Changes { records: List<Record>? = none, extent_count: Int = 0 }
@@ -652,22 +643,11 @@ pub fn Catalog.replay(edit self, record: Record) fails Malformed {
   }
 }
 
-// Works out which free runs are room for a file to grow into, since the log doesn't say. They're
-// the ones that follow an extent which has a hole after it.
+// Works out which free runs are idle, since the log doesn't say.
 pub fn Catalog.find_rooms(edit self) {
   claim identical(@files, old @files) and @space.whole == old @space.whole
 
-  var starts = Set<Int>()
-  for _, file in @files {
-    extents = file.extents.list()
-    for i, run in extents {
-      if extents.get(i + 1)?.span.start != run.span.end {
-        starts.add(run.span.end + run.value.shift)
-      }
-    }
-  }
-
-  @space.set_rooms(starts)
+  @space.set_rooms(room_starts(@files))
 }
 
 // Marks any of these blocks that are written as unwritten. They stay reserved.
@@ -822,43 +802,4 @@ fn extent_record(file: FileId, blocks: Span, placement: Placement) -> Record {
     count: blocks.count(),
     is_written: placement.is_written,
   })
-}
-
-// Takes device blocks for a first part of a hole. It prefers those in line with a neighboring
-// extent, however far off, so that the two join once the blocks between them are filled. Those have
-// to be free too. If they weren't, two files would share a stretch of the device block by block.
-fn place(file: File, hole: Span, edit space: Space, file_count: Int) -> Span {
-  claim space.has_given(old space, result) and result.end - result.start <= hole.end - hole.start
-
-  (left, right) = (file.extents.before(hole.start), file.extents.at_or_after(hole.end))
-  for maybe in [left, right] {
-    neighbor = maybe else continue
-    shift = neighbor.value.shift
-
-    // The hole's first block, and all that lie between it and the neighbor.
-    bridge = Span {
-      start: min(hole.start, neighbor.span.end),
-      end: max(hole.start + 1, neighbor.span.start),
-    }
-
-    if space.is_all_free(bridge.shifted(shift)) {
-      return space.take_from(hole.shifted(shift)) else panic("the bridge has its first block")
-    }
-  }
-
-  room = if file_count <= few_files { Int.max_value() } else { growth * hole.start }
-  if left?.span.end == hole.start and right is none {
-    // This is an append. The file is taken for a recorder if it has dropped more than it keeps.
-    dropped = (file.extents.at_or_after(0) else panic("there's one on the left")).span.start
-    kept = hole.start - dropped
-    needed = if dropped > kept { kept / recorder_parts } else { room }
-    if space.take_idle(hole.count(), needed) is some(taken) { return taken }
-  }
-
-  space.take_anywhere(
-    hole.count(),
-    lead: hole.start - (left?.span.end else 0),
-    room,
-    is_backward: left is none and not file.extents.is_empty(),
-  )
 }

@@ -1,4 +1,5 @@
-// The device's free blocks, and where among them to put a new extent.
+// The device's free blocks, in runs that can be found by place or by size. placement.stet chooses
+// among them.
 
 import sorted { SortedSet }
 import ./runs { RunMap }
@@ -83,55 +84,6 @@ pub fn Space.take_from(edit self, wanted: Span) -> Span? {
   taken
 }
 
-// Takes up to `count` blocks from the start of an idle run: the smallest that has `room` after
-// them, or else the largest. It returns none if `take_anywhere` would give more room than that one.
-// No run is split, so space that's used over and over isn't cut finer each time, and the runs that
-// are passed over grow as their neighbors are released.
-pub fn Space.take_idle(edit self, count: Int, room: Int) -> Span? {
-  require count > 0, room >= 0, @free_count > 0
-
-  claim if result is some(taken) {
-    @has_given(old self, taken) and taken.end - taken.start <= count
-  } else {
-    identical(self, old self)
-  }
-
-  (largest, _) = @largest_run()
-  spare = max(0, largest - count)
-
-  // It doesn't settle for a tiny part of the room that there is, since a file may have only begun
-  // to grow.
-  wanted = count + room.clamp(spare / 16, spare)
-  (size, start) = @idle.iter().at_least((wanted, @whole.start)).next() else try @idle.last()
-  if size < min(wanted, largest - spare / 2) { return none }
-  @take_from(Span { start, end: start + count }) else panic("the run is free")
-}
-
-// Takes up to `count` blocks from the largest free run. If it can, it leaves `lead` free blocks in
-// front of them, for the part of the file that comes before. It also leaves up to `room` on the
-// side that the file is growing toward, which later calls keep out of while there's a larger run.
-pub fn Space.take_anywhere(
-  edit self,
-  count: Int,
-  lead: Int,
-  room: Int = Int.max_value(),
-  is_backward: Bool = false,
-) -> Span {
-  require count > 0, lead >= 0, room >= 0, @free_count > 0
-
-  claim @has_given(old self, result) and result.end - result.start <= count
-
-  (size, start) = @largest_run()
-  front = if lead <= size - count { lead } else { 0 }
-  spare = max(0, size - count - front)
-
-  // Whatever is at the run's other end may grow too, so it keeps at least half of the spare blocks.
-  own = min(room, spare / 2)
-  gap = if start == @whole.start { 0 } else if is_backward { own } else { spare - own }
-  first = start + gap + front
-  @take_from(Span { start: first, end: first + count }) else panic("the run is free")
-}
-
 pub fn Space.release(edit self, span: Span) {
   require not span.is_empty()
   proved require span.is_within(@whole)
@@ -167,10 +119,16 @@ pub fn Space.set_rooms(edit self, starts: Set<Int>) {
   for run in @free.list() { @note(run.span, is_idle: not starts.has(run.span.start)) }
 }
 
-// Returns its count and start.
-fn Space.largest_run(self) -> (Int, Int) {
+// This and the next two return a run's count and start.
+pub fn Space.largest_run(self) -> (Int, Int) {
   room = @rooms.last() else return @idle.last() else panic("free blocks are in some run")
   max(room, @idle.last() else room)
+}
+
+pub fn Space.largest_idle_run(self) -> (Int, Int)? { @idle.last() }
+
+pub fn Space.smallest_idle_run(self, least_count: Int) -> (Int, Int)? {
+  @idle.iter().at_least((least_count, @whole.start)).next()
 }
 
 fn Space.note(edit self, run: Span, is_idle: Bool) {
