@@ -33,6 +33,7 @@ claim never uses Device.start_write except [
 ]
 
 claim never uses Catalog.mark_written except [Transfers.complete]
+claim never uses Catalog.restore except [startup.recover]
 
 // A command only counts as in flight if the device was given it, and a read's bytes and a write's
 // edges only come from the device's replies.

@@ -3,20 +3,15 @@
 
 part proofs/catalog
 
+import ./changes { Changes, extent_record, is_record_of }
 import ./errors { Refusal }
-import ./file { File, FileId, Placement, max_length }
+import ./file { File, FileId, Placement }
 import ./placement { place, room_starts }
-import ./records { ExtentRecord, HoleRecord, Malformed, Record }
+import ./records { HoleRecord, Record }
 import ./retired { GivenBack, Retired }
 import ./runs { Run, RunMap, is_tidy }
 import ./space { Space }
 import ./span { Span, beyond }
-
-// So few changes are always worth keeping, however small a snapshot would be.
-const few_changes = 256
-
-// The changes that the log hasn't been given. They're dropped once a snapshot would be shorter.
-type Changes { records: List<Record>? = none, extent_count: Int = 0 }
 
 type Files = Map<FileId, File>
 
@@ -24,7 +19,7 @@ pub type Catalog {
   pub readonly files: Map<FileId, File> = Map(),
   pub readonly space: Space,
   max_files: Int,
-  changes: Changes = Changes {},
+  changes: Changes = Changes.new(),
   pub readonly retired: Retired = Retired.new(),
 
   // The files whose last blocks may hold bytes from before the mount, beyond their lengths. Those
@@ -517,7 +512,7 @@ pub spec fn Catalog.has_truncated(
   }
 }
 
-fn Catalog.set_length(edit self, id: FileId, length: Int) {
+pub fn Catalog.set_length(edit self, id: FileId, length: Int) {
   claim @length(id) == length
   claim every other: FileId { other == id or @length(other) == (old self).length(other) }
   claim @has_same_blocks(old self)
@@ -529,118 +524,44 @@ fn Catalog.set_length(edit self, id: FileId, length: Int) {
   @changes.note(:file(id, length), @files.size)
 }
 
-// Returns the changes since the last call, or none if only a snapshot can describe them.
-pub fn Catalog.take_changes(edit self) -> List<Record>? { replace(edit @changes.records, some([])) }
+pub fn Catalog.take_changes(edit self) -> List<Record>? { @changes.take_records() }
 
-// Returns records that describe every file.
-pub fn Catalog.snapshot(self) -> List<Record> {
-  claim every record in result { @agrees_with(record) }
-  claim every id, _ in @files { @is_described(id, result) }
-
-  var all = List<Record>()
-  for id, file in @files {
-    invariant every record in all { @agrees_with(record) }
-    invariant every other, _ in @files { _rest.has(other) or @is_described(other, all) }
-
-    spec earlier = all
-    all.push(:file(id, file.length))
-    extents = file.extents.list()
-    prove every block: Int { @placement(id, block) == file.extents.get(block) }
-    for i, run in extents {
-      invariant every record in all { @agrees_with(record) }
-      invariant earlier.is_prefix_of(all) and all.size == earlier.size + 1 + i
-      invariant all[earlier.size] is :file(same, _) and same == id
-      invariant every j in 0..i {
-        is_record_of(all[earlier.size + 1 + j], id, extents[j].span, extents[j].value)
-      }
-
-      all.push(extent_record(id, run.span, run.value))
-    }
-
-    prove @is_described(id, all) by {
-      prove every j, run in extents {
-        every block in run.span.start..run.span.end {
-          mentions(all[earlier.size + 1 + j], id, block)
-        }
-      }
-    }
-  }
-
-  all
-}
-
-// What this record says is so. In particular, it only calls a block written if it is.
-pub spec fn Catalog.agrees_with(self, record: Record) -> Bool {
-  match record {
-    :file(id, length) => @length(id) == length
-    :extent(extent) => every block in extent.file_block..extent.file_block + extent.count {
-      @placement(extent.file, block) is some(placement)
-        and placement.shift == extent.device_block - extent.file_block
-        and placement.is_written == extent.is_written
-    }
-    :removal(id) => not @files.has(id)
-    :hole(hole) => every block in hole.file_block..hole.file_block + hole.count {
-      @placement(hole.file, block) is none
-    }
-  }
-}
-
-// The records give this file's length, and each of its blocks.
-pub spec fn Catalog.is_described(self, id: FileId, all: [Record]) -> Bool {
-  all.any(record => record is :file(same, _) and same == id) and every block: Int {
-    @placement(id, block) is none or all.any(record => mentions(record, id, block))
-  }
-}
-
-spec fn mentions(record: Record, id: FileId, block: Int) -> Bool {
-  record is :extent(extent)
-    and extent.file == id
-    and extent.file_block <= block < extent.file_block + extent.count
-}
-
-spec fn is_record_of(record: Record, id: FileId, blocks: Span, placement: Placement) -> Bool {
-  record is :extent(extent)
-    and extent.file == id
-    and extent.file_block == blocks.start
-    and extent.device_block == blocks.start + placement.shift
-    and extent.count == blocks.end - blocks.start
-    and extent.is_written == placement.is_written
-}
-
-// Applies a record from the log. It fails rather than give a block to two places.
-pub fn Catalog.replay(edit self, record: Record) fails Malformed {
+// Puts a file's blocks where an earlier mount had them. It gives up partway, and returns false,
+// rather than move a block or give one to two places.
+pub fn Catalog.restore(edit self, id: FileId, blocks: Span, placement: Placement) -> Bool {
   proved require @retired.is_empty()
 
-  claim @retired.is_empty()
-  claim if succeeds {
-    match record {
-      :file(id, length) => @length(id) == length and @has_same_blocks(old self)
-      :extent(extent) => @has_replayed(old self, extent, extent.count)
-      :removal(id) => not @files.has(id)
-      :hole(hole) =>
-        @has_given_back(old self, hole.file, hole.file_block, hole.file_block + hole.count)
+  claim if result { is_set(old @files, @files, id, blocks, placement) }
+  claim @has_same_lengths(old self)
+
+  var rest = blocks
+  while not rest.is_empty() {
+    invariant blocks.start <= rest.start <= max(blocks.start, blocks.end) and rest.end == blocks.end
+
+    // The blocks before `rest` are done.
+    invariant is_set(old @files, @files, id, Span { ..blocks, end: rest.start }, placement)
+    invariant every block: Int { @retired.given(id, block) is none }
+
+    spec before = self
+    part = @open_file(id).extents.first_part(rest)
+    prove every block in part.span.start..part.span.end { placed(@files, id, block) == part.value }
+    if part.value is some(known) {
+      if known.shift != placement.shift { return false }
+      set_extent(edit @files, edit @changes, id, part.span, placement)
+      proof nothing_moved(before.files, @files, @space, @retired)
+      rest = rest.after(part.span)
+    } else {
+      taken = @space.take_from(part.span.shifted(placement.shift)) else return false
+      filled = taken.shifted(-placement.shift)
+      set_extent(edit @files, edit @changes, id, filled, placement)
+      proof hole_filled(
+        before.files, @files, before.space, @space, @retired, id, filled, taken, placement,
+      )
+      rest = rest.after(filled)
     }
   }
 
-  match record {
-    :file(id, length) => {
-      if not @files.has(id) {
-        @create(id) catch _ { fail Malformed {} }
-      }
-
-      @set_length(id, length)
-    }
-    :extent(extent) => @replay_extent(extent)
-    :removal(id) => {
-      @remove(id) catch _ { fail Malformed {} }
-      @release(@retired.open_batch)
-    }
-    :hole(hole) => {
-      if not @files.has(hole.file) { fail Malformed {} }
-      @give_back(hole.file, Span { start: hole.file_block, end: hole.file_block + hole.count })
-      @release(@retired.open_batch)
-    }
-  }
+  true
 }
 
 // Works out which free runs are idle, since the log doesn't say.
@@ -691,61 +612,6 @@ pub spec fn Catalog.has_unwritten(self, was: Catalog, id: FileId, start: Int, en
   }
 }
 
-fn Catalog.replay_extent(edit self, extent: ExtentRecord) fails Malformed {
-  proved require @retired.is_empty()
-
-  claim if succeeds { @has_replayed(old self, extent, extent.count) }
-  claim @has_same_lengths(old self)
-
-  id = extent.file
-  blocks = Span { start: extent.file_block, end: extent.file_block + extent.count }
-  placement = Placement {
-    shift: extent.device_block - extent.file_block,
-    is_written: extent.is_written,
-  }
-
-  if not @files.has(id) or blocks.is_empty() or blocks.end > max_length { fail Malformed {} }
-
-  var rest = blocks
-  while not rest.is_empty() {
-    invariant @has_replayed(old self, extent, rest.start - blocks.start)
-    invariant every block: Int { @retired.given(id, block) is none }
-
-    spec before = self
-    part = @open_file(id).extents.first_part(rest)
-    prove every block in part.span.start..part.span.end { placed(@files, id, block) == part.value }
-    if part.value is some(known) {
-      if known.shift != placement.shift { fail Malformed {} }
-      set_extent(edit @files, edit @changes, id, part.span, placement)
-      proof nothing_moved(before.files, @files, @space, @retired)
-      rest = rest.after(part.span)
-    } else {
-      taken = @space.take_from(part.span.shifted(placement.shift)) else fail Malformed {}
-      filled = taken.shifted(-placement.shift)
-      set_extent(edit @files, edit @changes, id, filled, placement)
-      proof hole_filled(
-        before.files, @files, before.space, @space, @retired, id, filled, taken, placement,
-      )
-      rest = rest.after(filled)
-    }
-  }
-}
-
-// The record's first `count` blocks are as it says, and every other block is as it was.
-pub spec fn Catalog.has_replayed(self, was: Catalog, extent: ExtentRecord, count: Int) -> Bool {
-  every id: FileId {
-    every block: Int {
-      if id == extent.file and extent.file_block <= block < extent.file_block + count {
-        @placement(id, block) is some(placement)
-          and placement.shift == extent.device_block - extent.file_block
-          and placement.is_written == extent.is_written
-      } else {
-        @placement(id, block) == was.placement(id, block)
-      }
-    }
-  }
-}
-
 fn set_extent(
   edit files: Files,
   edit changes: Changes,
@@ -786,20 +652,4 @@ fn clear_extent(edit files: Files, edit changes: Changes, id: FileId, blocks: Sp
   changes.extent_count += extents.run_count
   hole = HoleRecord { file: id, file_block: blocks.start, count: blocks.count() }
   changes.note(:hole(hole), files.size)
-}
-
-fn Changes.note(edit self, change: Record, file_count: Int) {
-  edit records = @records else return
-  records.push(change)
-  if records.size > few_changes + file_count + @extent_count { @records = none }
-}
-
-fn extent_record(file: FileId, blocks: Span, placement: Placement) -> Record {
-  :extent(ExtentRecord {
-    file,
-    file_block: blocks.start,
-    device_block: blocks.start + placement.shift,
-    count: blocks.count(),
-    is_written: placement.is_written,
-  })
 }

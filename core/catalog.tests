@@ -1,4 +1,8 @@
 import random
+import ./file { max_length }
+import ./records { ExtentRecord, Malformed }
+import ./replay { replay }
+import ./snapshot { snapshot }
 
 fn span(start: Int, end: Int) -> Span { Span { start, end } }
 
@@ -64,11 +68,11 @@ test "blocks that are given back become a hole, and are only free once they're r
 
 test "after a replay, an append takes an idle run, and keeps out of the other files' room" {
   var catalog = catalog_of(100, 3)
-  catalog.replay(extent(0, 0, 100, 1))
-  catalog.replay(extent(1, 0, 101, 1))
-  catalog.replay(extent(1, 30, 131, 1))
-  catalog.replay(extent(1, 31, 165, 1))
-  catalog.replay(extent(2, 0, 199, 1))
+  replay(edit catalog, extent(0, 0, 100, 1))
+  replay(edit catalog, extent(1, 0, 101, 1))
+  replay(edit catalog, extent(1, 30, 131, 1))
+  replay(edit catalog, extent(1, 31, 165, 1))
+  replay(edit catalog, extent(2, 0, 199, 1))
   catalog.find_rooms()
 
   // File 1 may grow into the runs from 102 and 166, but not into the one from 132.
@@ -96,7 +100,7 @@ fn extent(file: FileId, file_block: Size, device_block: Size, count: Size) -> Re
 
 test "a log that would share, move or invent a block or a file is refused" {
   var catalog = catalog_of(10, 2)
-  catalog.replay(extent(0, 0, 102, 3))
+  replay(edit catalog, extent(0, 0, 102, 3))
   record = each(
     extent(1, 0, 100, 3),
     extent(0, 1, 108, 1),
@@ -109,7 +113,7 @@ test "a log that would share, move or invent a block or a file is refused" {
     Record.hole(HoleRecord { file: 2, file_block: 0, count: 1 }),
   )
 
-  expect catalog.replay(record) fails Malformed {}
+  expect replay(edit catalog, record) fails Malformed {}
 }
 
 test "a replayed hole frees its blocks for the records that follow" {
@@ -119,8 +123,8 @@ test "a replayed hole frees its blocks for the records that follow" {
   catalog.give_back(0, span(1, 3))
   catalog.release(catalog.close_batch())
   catalog.reserve(1, span(7, 9))
-  for record in (catalog.take_changes() else panic("they're few")) { replayed.replay(record) }
-  expect replayed.snapshot() == catalog.snapshot() and replayed.picture(1) == "uu"
+  for record in (catalog.take_changes() else panic("they're few")) { replay(edit replayed, record) }
+  expect snapshot(replayed) == snapshot(catalog) and replayed.picture(1) == "uu"
 }
 
 test "changes are kept until a snapshot would be shorter" {
@@ -130,5 +134,5 @@ test "changes are kept until a snapshot would be shorter" {
   expect catalog.take_changes() == [Record.file(0, 5)]
 
   for block in 0..1000 { catalog.reserve(0, span(block, block + 1)) }
-  expect catalog.take_changes() is none and catalog.snapshot().size == 2
+  expect catalog.take_changes() is none and snapshot(catalog).size == 2
 }

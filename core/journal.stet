@@ -10,6 +10,7 @@ import ./catalog { Catalog }
 import ./layout { Layout }
 import ./outcome { Ending, Outcome, RequestId }
 import ./records { Position }
+import ./snapshot { snapshot }
 
 // The journal has at most one command in flight, and no other command has a negative tag.
 pub const tag = -1
@@ -208,7 +209,7 @@ fn Journal.begin(edit self, edit catalog: Catalog) {
       position: Position { generation: @head.position.generation + 1 },
     }
 
-    commit.log(catalog.snapshot(), @layout)
+    commit.log(snapshot(catalog), @layout)
   }
 
   @commit = commit

@@ -9,6 +9,7 @@ import ./journal { Head, Journal }
 import ./layout { Layout, formatted_geometry }
 import ./outcome { Outcome }
 import ./records { Malformed, Position, Reader }
+import ./replay { replay }
 import ./span { Span, beyond }
 
 // How many of the log's blocks go in one command.
@@ -153,7 +154,7 @@ fn replay_log(layout: Layout) -> (Catalog, Head) {
 
   var catalog = Catalog.new(layout.data_blocks(), layout.max_files)
   for record in (newest.reader.committed_records() else fail Malformed {}) {
-    catalog.replay(record)
+    replay(edit catalog, record)
   }
 
   catalog.find_rooms()
