@@ -358,7 +358,7 @@ fn Catalog.take_again(edit self, id: FileId, blocks: Span) {
     invariant @has_taken_again(old self, id, blocks.start, rest.start)
 
     spec before = self
-    part = @retired.first_part(id, rest)
+    part = @retired.given_back.first_part(id, rest)
     if part.value is some(given) {
       @retired.take_again(id, part.span, given.shift)
       placement = Placement { shift: given.shift, is_written: false }
@@ -417,7 +417,7 @@ fn Catalog.count_needed(self, id: FileId, blocks: Span) -> Int fails Refusal {
     // The blocks before `rest` have been counted.
     invariant count == @needed_in(id, blocks.start, rest.start)
 
-    given = @retired.first_part(id, rest)
+    given = @retired.given_back.first_part(id, rest)
     part = file.extents.first_part(given.span)
     if given.value is none and part.value is none { count += part.span.count() }
     rest = rest.after(part.span)

@@ -7,7 +7,8 @@
 // frees what's left of that batch and of the earlier ones.
 
 import ./file { FileId }
-import ./runs { Part, RunMap }
+import ./file_runs { FileRuns }
+import ./runs { RunMap }
 import ./space { Space }
 import ./span { Span }
 
@@ -16,8 +17,8 @@ pub data GivenBack { shift: Int, batch: Int }
 
 pub type Retired {
   pub readonly open_batch: Int,
-  batches: RunMap<Int>,                        // By device block.
-  given_back: Map<FileId, RunMap<GivenBack>>,  // By file block. A removed file has none.
+  batches: RunMap<Int>,                          // By device block.
+  pub readonly given_back: FileRuns<GivenBack>,  // By file block. A removed file has none.
 }
   claim every block: Int {
     @batches.get(block) is not some(batch) or batch <= @open_batch
@@ -33,13 +34,13 @@ pub type Retired {
   }
 
 // Each block that a file may take again is retired, and is at no other place of any file.
-spec fn are_retired(given_back: Map<FileId, RunMap<GivenBack>>, batches: RunMap<Int>) -> Bool {
+spec fn are_retired(given_back: FileRuns<GivenBack>, batches: RunMap<Int>) -> Bool {
   every file: FileId {
     every block: Int {
-      if given_in(given_back, file, block) is some(given) {
+      if given_back.get(file, block) is some(given) {
         batches.get(block + given.shift) == given.batch and every other_file: FileId {
           every other: Int {
-            if given_in(given_back, other_file, other) is some(same)
+            if given_back.get(other_file, other) is some(same)
                 and other + same.shift == block + given.shift {
               other_file == file and other == block
             }
@@ -50,21 +51,12 @@ spec fn are_retired(given_back: Map<FileId, RunMap<GivenBack>>, batches: RunMap<
   }
 }
 
-spec fn given_in(
-  given_back: Map<FileId, RunMap<GivenBack>>,
-  file: FileId,
-  block: Int,
-) -> GivenBack? {
-  opaque
-  (try given_back.get(file)).get(block)
-}
-
 // The batch that this device block was retired in, or none if it isn't retired.
 pub spec fn Retired.batch(self, block: Int) -> Int? { @batches.get(block) }
 
 // What this file may take again at this place.
 pub spec fn Retired.given(self, file: FileId, block: Int) -> GivenBack? {
-  given_in(@given_back, file, block)
+  @given_back.get(file, block)
 }
 
 pub spec fn Retired.is_empty(self) -> Bool {
@@ -123,7 +115,7 @@ pub spec fn Retired.is_due(self, block: Int, last_batch: Int) -> Bool {
 pub fn Retired.new() -> Retired {
   claim result.is_empty()
 
-  Retired { open_batch: 0, batches: RunMap.new(), given_back: Map() }
+  Retired { open_batch: 0, batches: RunMap.new(), given_back: FileRuns.new() }
 }
 
 // Retires device blocks that no file may take again.
@@ -143,19 +135,7 @@ pub fn Retired.give_back(edit self, file: FileId, blocks: Span, shift: Int) {
   claim @has_set_given(old self, file, blocks, GivenBack { shift, batch: @open_batch })
 
   @add(blocks.shifted(shift))
-  given = GivenBack { shift, batch: @open_batch }
-  @given_back.get_or_insert_by(file, () => RunMap.new()).set(blocks, given)
-}
-
-// Returns the longest first part of a file's span that was given back alike, or that wasn't.
-pub fn Retired.first_part(self, file: FileId, blocks: Span) -> Part<GivenBack> {
-  require not blocks.is_empty()
-
-  claim result.span.start == blocks.start < result.span.end <= blocks.end
-  claim every block in blocks.start..result.span.end { @given(file, block) == result.value }
-
-  given = @given_back.get(file) else return Part { span: blocks, value: none }
-  given.first_part(blocks)
+  @given_back.set(file, blocks, GivenBack { shift, batch: @open_batch })
 }
 
 pub fn Retired.take_again(edit self, file: FileId, blocks: Span, shift: Int) {
@@ -177,8 +157,7 @@ pub fn Retired.take_again(edit self, file: FileId, blocks: Span, shift: Int) {
     }
   }
 
-  edit given = @given_back.get(file) else panic("the file gave them back")
-  given.clear(blocks)
+  @given_back.clear(file, blocks)
   @batches.clear(blocks.shifted(shift))
   prove @has_set_given(old self, file, blocks, none)
 }
@@ -188,7 +167,7 @@ pub fn Retired.forget(edit self, file: FileId) {
   claim identical(@batches, old @batches) and @open_batch == old @open_batch
   claim @has_forgotten(old self, file)
 
-  _ = @given_back.swap_remove(file)
+  @given_back.forget(file)
 }
 
 // Returns the number of the batch that it closes.
@@ -213,19 +192,7 @@ pub fn Retired.release(edit self, last_batch: Int, edit space: Space) {
 
   if @batches.is_empty() { return }
 
-  var given_back = Map<FileId, RunMap<GivenBack>>()
-  for file, given in @given_back {
-    invariant every id: FileId {
-      every block: Int {
-        given_in(given_back, id, block)
-          == if _rest.has(id) { none } else { kept(@given(id, block), last_batch) }
-      }
-    }
-
-    later = after_batch(given, last_batch)
-    if not later.is_empty() { given_back[file] = later }
-  }
-
+  given_back = @given_back.filter(given => given.batch > last_batch)
   batches = release_through(@batches, last_batch, edit space)
   self = Retired { open_batch: @open_batch, batches, given_back }
 }
@@ -259,17 +226,6 @@ fn release_through(batches: RunMap<Int>, last_batch: Int, edit space: Space) -> 
 
     prove batches.get(run.span.start) == run.value, batches.get(run.span.end - 1) == run.value
     if run.value <= last_batch { space.release(run.span) } else { later.set(run.span, run.value) }
-  }
-
-  later
-}
-
-fn after_batch(given: RunMap<GivenBack>, last_batch: Int) -> RunMap<GivenBack> {
-  claim every block: Int { result.get(block) == kept(given.get(block), last_batch) }
-
-  var later = RunMap<GivenBack>.new()
-  for run in given.list() {
-    if run.value.batch > last_batch { later.set(run.span, run.value) }
   }
 
   later

@@ -177,6 +177,21 @@ pub fn RunMap.clear(edit self, span: Span) {
   @assign(span, none)
 }
 
+// Returns the runs whose values pass a test.
+pub fn RunMap.filter(self, is_kept: pure fn(V) -> Bool) -> RunMap<V> {
+  claim every block: Int {
+    result.get(block)
+      == if @get(block) is some(value) and is_kept(value) { some(value) } else { none }
+  }
+
+  var kept = RunMap<V>.new()
+  for run in @list() {
+    if is_kept(run.value) { kept.set(run.span, run.value) }
+  }
+
+  kept
+}
+
 // Finds the leaf and the position of the first run that ends after a block.
 fn RunMap.locate(self, block: Int) -> (Int, Int) {
   claim 0 <= result.0 < @leaves.size and 0 <= result.1 <= @leaves[result.0].size
