@@ -6,8 +6,8 @@
 part proofs/line
 
 import ./file { FileId }
+import ./file_runs { FileRuns }
 import ./outcome { RequestId }
-import ./runs { RunMap }
 import ./span { Span }
 
 // What a piece is in line for.
@@ -18,8 +18,8 @@ type Place { ticket: Ticket, waiters: List<Int> = [] }
 // Pieces are known by small numbers, which the caller chooses.
 pub type Line {
   places: List<Place?> = [],
-  last: Map<FileId, RunMap<Int>> = Map(),  // The newest piece on each block.
-  ready: Deque<Int> = Deque(),  // Pieces whose turn has come, and that haven't been told.
+  last: FileRuns<Int> = FileRuns.new(),  // The newest piece on each block.
+  ready: Deque<Int> = Deque(),           // Pieces whose turn has come, and that haven't been told.
 }
   claim is_nested(@places)
   claim has_right_waiters(@places)
@@ -125,8 +125,8 @@ pub fn Line.new() -> Line {
 pub fn Line.is_busy(self, file: FileId) -> Bool {
   claim result == any piece: Int { @ticket(piece)?.file == file }
 
-  proof busy_if_last(@places, @last, file)
-  @last.get(file) is some(blocks) and not blocks.is_empty()
+  proof last_blocks_are_held(@places, @last, file)
+  @last.has_any(file)
 }
 
 // Whether a piece is in line for this block of a file, or for a later one.
@@ -136,7 +136,7 @@ pub fn Line.is_busy_from(self, file: FileId, block: Int) -> Bool {
   }
 
   proof last_blocks_are_held(@places, @last, file)
-  @last.get(file) is some(blocks) and blocks.at_or_after(block) is not none
+  @last.has_any_from(file, block)
 }
 
 pub fn Line.forget(edit self, file: FileId) {
@@ -145,9 +145,10 @@ pub fn Line.forget(edit self, file: FileId) {
   claim @has_same_others(old self, -1)
     and @has_given_all_turns() == (old self).has_given_all_turns()
 
-  _ = @last.swap_remove(file)
+  proof last_blocks_are_held(@places, @last, file)
+  @last.forget(file)
   prove every id: FileId {
-    every block: Int { last_on(@last, id, block) == last_on(old @last, id, block) }
+    every block: Int { @last.get(id, block) == (old @last).get(id, block) }
   }
 }
 
@@ -174,15 +175,8 @@ pub fn Line.join(edit self, piece: Size, wanted: Ticket) -> Span {
   claim @has_same_others(old self, piece)
   claim every other: Int { other == piece or @is_due(other) == (old self).is_due(other) }
 
-  edit last = @last.get_or_insert_by(wanted.file, () => RunMap.new())
-  part = last.first_part(wanted.blocks)
-  last.set(part.span, piece)
+  part = @last.set_first_part(wanted.file, wanted.blocks, piece)
   ticket = Ticket { ..wanted, blocks: part.span }
-  prove every block in part.span.start..part.span.end {
-    last_on(old @last, ticket.file, block) == part.value
-  }
-
-  prove is_made_last(old @last, @last, ticket, piece)
   @places.grow_to(piece + 1, none)
   @places[piece] = Place { ticket }
   if part.value is some(ahead) {
@@ -235,9 +229,8 @@ pub fn Line.leave(edit self, piece: Int) {
   proof waiters_are_first(old @places, @places, piece)
   kept = waiters.map(waiter => (@places[waiter] else panic("a waiter is in line")).ticket.blocks)
   prove every i, waiter in waiters { ticket_in(old @places, waiter)?.blocks == kept[i] }
-  edit last = @last.get(ticket.file) else panic("the piece is in its file's line")
   spec passed_on = kept
-  clear_gaps(edit last, ticket.blocks, kept)
+  clear_gaps(edit @last, ticket.file, ticket.blocks, kept)
   proof last_after_leaving(old @places, @places, old @last, @last, piece, ticket, passed_on)
   for i, waiter in waiters {
     invariant @ready.items() == (old @ready).items() + waiters[..i]
@@ -248,20 +241,22 @@ pub fn Line.leave(edit self, piece: Int) {
   proof ready_after_leaving(old @places, @places, (old @ready).items(), piece)
 }
 
-// Clears those of these blocks that aren't in any of the kept spans.
-fn clear_gaps(edit last: RunMap<Int>, blocks: Span, take kept: List<Span>) {
+// Clears those of a file's blocks that aren't in any of the kept spans.
+fn clear_gaps(edit last: FileRuns<Int>, file: FileId, blocks: Span, take kept: List<Span>) {
   proved require every span in kept { span.start < span.end and span.is_within(blocks) }
   proved require every j in 0..kept.size {
     every i in 0..j { not kept[i].overlaps(kept[j]) }
   }
 
-  claim every block: Int {
-    last.get(block)
-      == if blocks.has(block) and not (old kept).any(span => span.has(block)) {
-        none
-      } else {
-        (old last).get(block)
-      }
+  claim every id: FileId {
+    every block: Int {
+      last.get(id, block)
+        == if id == file and blocks.has(block) and not (old kept).any(span => span.has(block)) {
+          none
+        } else {
+          (old last).get(id, block)
+        }
+    }
   }
 
   in_order = kept.sorted_by(span => span.start)
@@ -269,18 +264,22 @@ fn clear_gaps(edit last: RunMap<Int>, blocks: Span, take kept: List<Span>) {
 
   for i, span in in_order {
     invariant free_from == if i == 0 { blocks.start } else { in_order[i - 1].end }
-    invariant every block: Int {
-      last.get(block)
-        == if blocks.start <= block < free_from and not in_order.any(each => each.has(block)) {
-          none
-        } else {
-          (old last).get(block)
-        }
+    invariant every id: FileId {
+      every block: Int {
+        last.get(id, block)
+          == if id == file
+              and blocks.start <= block < free_from
+              and not in_order.any(each => each.has(block)) {
+                none
+              } else {
+                (old last).get(id, block)
+              }
+      }
     }
 
-    if free_from < span.start { last.clear(Span { start: free_from, end: span.start }) }
+    if free_from < span.start { last.clear(file, Span { start: free_from, end: span.start }) }
     free_from = span.end
   }
 
-  if free_from < blocks.end { last.clear(Span { ..blocks, start: free_from }) }
+  if free_from < blocks.end { last.clear(file, Span { ..blocks, start: free_from }) }
 }

@@ -21,9 +21,9 @@ import ./catalog { Catalog }
 import ./edges
 import ./errors { Refusal }
 import ./file { FileId }
+import ./file_runs { FileRuns }
 import ./line { Line, Ticket }
 import ./outcome { Ending, Outcome, RequestId }
-import ./outgoing { Outgoing }
 import ./slab { Slab }
 import ./span { Span, covering }
 
@@ -88,13 +88,18 @@ type Purpose = fetch(Span) | store
 
 type Command { piece: Int, purpose: Purpose }
 
+// The punch that's to give each block back when its turn comes. A block is only kept under the
+// newest punch that covers it. An earlier one may have a write behind it, and if it hasn't, the
+// newest gets its turn within the same call.
+type Outgoing = FileRuns<RequestId>
+
 pub type Transfers {
   pub readonly block_size: Int,
   requests: Slab<Request> = Slab.new(),
   pieces: Slab<Piece> = Slab.new(),
   commands: Slab<Command> = Slab.new(),  // A command's slot is its tag.
   line: Line = Line.new(),               // A piece has the same number there as here.
-  outgoing: Outgoing = Outgoing.new(),
+  outgoing: Outgoing = FileRuns.new(),
   truncates: Map<FileId, Int> = Map(),  // The slot of each file's truncate in progress.
 
   // The slots of the requests that have had a piece that stops short of their end. Every other
@@ -244,7 +249,7 @@ pub fn Transfers.reserve(edit self, file: FileId, start: Int, end: Int, edit cat
   if start == end { return }
   blocks = covering(start, end, @block_size)
   catalog.reserve(file, blocks)
-  @outgoing.remove(file, blocks)
+  @outgoing.clear(file, blocks)
 }
 
 // Submits a write, whose blocks have been reserved.
@@ -349,6 +354,7 @@ pub fn Transfers.remove_file(edit self, file: FileId, edit catalog: Catalog) fai
   if @line.is_busy(file) { fail :file_busy }
   catalog.remove(file)
   @line.forget(file)
+  @outgoing.forget(file)
 }
 
 // Takes the device's reply to one of the commands that were started here.
@@ -564,7 +570,7 @@ fn Transfers.line_up(
       piece.shift = shift
       request.share_bytes(edit piece, @block_size)
     } else if request.access.kind is :punch and request.access.covers(piece.blocks, @block_size) {
-      @outgoing.add(request.access.file, piece.blocks, request.access.id)
+      @outgoing.set(request.access.file, piece.blocks, request.access.id)
     }
 
     if piece.blocks.end * @block_size < request.access.end { @split.add(request_slot) }
@@ -683,7 +689,7 @@ fn clear_blocks(punch: Access, blocks: Span, edit outgoing: Outgoing, edit catal
     part = outgoing.first_part(punch.file, rest)
     if part.value == punch.id {
       catalog.give_back(punch.file, part.span)
-      outgoing.remove(punch.file, part.span)
+      outgoing.clear(punch.file, part.span)
     } else {
       catalog.unwrite(punch.file, part.span)
     }
@@ -704,15 +710,15 @@ spec fn has_cleared(
 ) -> Bool {
   every id: FileId {
     every block: Int {
-      if id == punch.file and blocks.has(block) and old_outgoing.punch(id, block) == punch.id {
-        now.placement(id, block) is none and outgoing.punch(id, block) is none
+      if id == punch.file and blocks.has(block) and old_outgoing.get(id, block) == punch.id {
+        now.placement(id, block) is none and outgoing.get(id, block) is none
       } else if id == punch.file and blocks.has(block) {
         now.placement(id, block)?.shift == was.placement(id, block)?.shift
           and not now.is_written(id, block)
-          and outgoing.punch(id, block) == old_outgoing.punch(id, block)
+          and outgoing.get(id, block) == old_outgoing.get(id, block)
       } else {
         now.placement(id, block) == was.placement(id, block)
-          and outgoing.punch(id, block) == old_outgoing.punch(id, block)
+          and outgoing.get(id, block) == old_outgoing.get(id, block)
       }
     }
   }

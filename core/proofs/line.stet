@@ -7,11 +7,6 @@ spec fn waiters_in(places: [Place?], piece: Int) -> [Int] {
   if 0 <= piece < places.size and places[piece] is some(place) { place.waiters } else { [] }
 }
 
-spec fn last_on(last: Map<FileId, RunMap<Int>>, file: FileId, block: Int) -> Int? {
-  opaque
-  (try last.get(file)).get(block)
-}
-
 spec fn holds(places: [Place?], piece: Int, file: FileId, block: Int) -> Bool {
   ticket_in(places, piece) is some(ticket) and ticket.file == file and ticket.blocks.has(block)
 }
@@ -41,14 +36,14 @@ spec fn are_right_waiters(places: [Place?], piece: Int, waiters: [Int]) -> Bool 
     }
 }
 
-spec fn knows_the_last(places: [Place?], last: Map<FileId, RunMap<Int>>) -> Bool {
+spec fn knows_the_last(places: [Place?], last: FileRuns<Int>) -> Bool {
   opaque
   every file: FileId {
     every block: Int {
-      (last_on(last, file, block) is not some(newest) or holds(places, newest, file, block))
+      (last.get(file, block) is not some(newest) or holds(places, newest, file, block))
         and every piece: Int {
           if holds(places, piece, file, block) {
-            last_on(last, file, block) is some(newest)
+            last.get(file, block) is some(newest)
               and (piece == newest or is_ahead(places, piece, newest))
           }
         }
@@ -59,23 +54,6 @@ spec fn knows_the_last(places: [Place?], last: Map<FileId, RunMap<Int>>) -> Bool
 spec fn are_ready(places: [Place?], ready: [Int]) -> Bool {
   (every piece in ready { is_first_in(places, piece) }) and every j in 0..ready.size {
     every i in 0..j { ready[i] != ready[j] }
-  }
-}
-
-spec fn is_made_last(
-  was: Map<FileId, RunMap<Int>>,
-  now: Map<FileId, RunMap<Int>>,
-  ticket: Ticket,
-  piece: Int,
-) -> Bool {
-  every file: FileId {
-    every block: Int {
-      if file == ticket.file and ticket.blocks.has(block) {
-        last_on(now, file, block) is some(newest) and newest == piece
-      } else {
-        last_on(now, file, block) == last_on(was, file, block)
-      }
-    }
   }
 }
 
@@ -98,35 +76,18 @@ spec fn is_removed(was: [Place?], now: [Place?], piece: Int) -> Bool {
   }
 }
 
-proof fn busy_if_last(places: [Place?], last: Map<FileId, RunMap<Int>>, file: FileId) {
+// A piece's last block has some piece last in line, and such a piece holds that block.
+proof fn last_blocks_are_held(places: [Place?], last: FileRuns<Int>, file: FileId) {
   require is_nested(places), knows_the_last(places, last)
 
   claim every piece: Int {
     if ticket_in(places, piece) is some(ticket) and ticket.file == file {
-      last_on(last, file, ticket.blocks.start) is not none
+      last.get(file, ticket.blocks.end - 1) is not none
     }
   }
 
-  claim if last.get(file) is some(blocks) {
-    every block: Int {
-      if blocks.get(block) is some(piece) { ticket_in(places, piece)?.file == file }
-    }
-  }
-}
-
-proof fn last_blocks_are_held(places: [Place?], last: Map<FileId, RunMap<Int>>, file: FileId) {
-  require is_nested(places), knows_the_last(places, last)
-
-  claim every piece: Int {
-    if ticket_in(places, piece) is some(ticket) and ticket.file == file {
-      last.get(file) is some(blocks) and blocks.get(ticket.blocks.end - 1) is not none
-    }
-  }
-
-  claim if last.get(file) is some(blocks) {
-    every block: Int {
-      blocks.get(block) is not some(piece) or holds(places, piece, file, block)
-    }
+  claim every block: Int {
+    last.get(file, block) is not some(piece) or holds(places, piece, file, block)
   }
 
   prove every piece: Int {
@@ -140,8 +101,8 @@ proof fn last_blocks_are_held(places: [Place?], last: Map<FileId, RunMap<Int>>, 
 proof fn joined(
   was: [Place?],
   now: [Place?],
-  old_last: Map<FileId, RunMap<Int>>,
-  last: Map<FileId, RunMap<Int>>,
+  old_last: FileRuns<Int>,
+  last: FileRuns<Int>,
   piece: Size,
   ticket: Ticket,
   ahead: Int?,
@@ -155,10 +116,11 @@ proof fn joined(
   }
 
   require every block in ticket.blocks.start..ticket.blocks.end {
-    last_on(old_last, ticket.file, block) == ahead
+    old_last.get(ticket.file, block) == ahead
   }
 
-  require is_added(was, now, piece, ticket, ahead), is_made_last(old_last, last, ticket, piece)
+  require is_added(was, now, piece, ticket, ahead),
+    last.is_set(old_last, ticket.file, ticket.blocks, piece)
 
   claim is_nested(now), has_right_waiters(now), knows_the_last(now, last)
   claim is_first_in(now, piece) == (ahead is none)
@@ -214,8 +176,8 @@ proof fn waiters_are_first(was: [Place?], now: [Place?], piece: Int) {
 proof fn last_after_leaving(
   was: [Place?],
   now: [Place?],
-  old_last: Map<FileId, RunMap<Int>>,
-  last: Map<FileId, RunMap<Int>>,
+  old_last: FileRuns<Int>,
+  last: FileRuns<Int>,
   piece: Int,
   ticket: Ticket,
   kept: [Span],
@@ -229,13 +191,13 @@ proof fn last_after_leaving(
   require every i, waiter in waiters_in(was, piece) { ticket_in(was, waiter)?.blocks == kept[i] }
   require every file: FileId {
     every block: Int {
-      last_on(last, file, block)
+      last.get(file, block)
         == if file == ticket.file
             and ticket.blocks.has(block)
             and not kept.any(span => span.has(block)) {
               none
             } else {
-              last_on(old_last, file, block)
+              old_last.get(file, block)
             }
     }
   }

@@ -59,7 +59,7 @@ spec fn Transfers.suits_its_kind(self, slot: Int, piece: Piece, access: Access) 
 
 spec fn is_kept(outgoing: Outgoing, write: Access, blocks: Span) -> Bool {
   every block in blocks.start..blocks.end {
-    outgoing.punch(write.file, block) is not some(punch) or punch >= write.id
+    outgoing.get(write.file, block) is not some(punch) or punch >= write.id
   }
 }
 
@@ -464,7 +464,7 @@ pub spec fn Transfers.has_reserved(
 ) -> Bool {
   every block: Int {
     if start < end and block * @block_size < end and start < (block + 1) * @block_size {
-      catalog.placement(file, block) is not none and @outgoing.punch(file, block) is none
+      catalog.placement(file, block) is not none and @outgoing.get(file, block) is none
     }
   }
 }
