@@ -12,18 +12,16 @@ import ./core/errors
 import ./core/file { max_length }
 import ./core/journal { Journal }
 import ./core/outcome
+import ./core/recovery
 import ./core/span { covering }
 import ./core/startup { Started }
+import ./core/tails
 import ./core/transfers { Transfers }
 import ./device { Completion, Device }
 
 // Whatever is added later, the device is only reached by way of the functions that have claims
 // about it, and only a reply from the device makes a block written, apart from a mount's replay.
-claim never uses Device.start_read except [
-  Transfers.start_fetch,
-  startup.recover,
-  startup.zero_tail,
-]
+claim never uses Device.start_read except [Transfers.start_fetch, recovery.recover, tails.zero_tail]
 
 claim never uses Device.start_write except [
   Transfers.start_store,
@@ -33,7 +31,7 @@ claim never uses Device.start_write except [
 ]
 
 claim never uses Catalog.mark_written except [Transfers.complete]
-claim never uses Catalog.restore except [startup.recover]
+claim never uses Catalog.restore except [recovery.recover]
 
 // A command only counts as in flight if the device was given it, and a read's bytes and a write's
 // edges only come from the device's replies.
@@ -42,24 +40,24 @@ claim never uses transfers.Request.gather except [Transfers.take_reply]
 claim never uses transfers.Piece.keep_edges except [Transfers.take_reply]
 
 // Blocks are only freed by a commit, or as a mount replays one.
-claim never uses Catalog.release except [Journal.complete, startup.recover]
+claim never uses Catalog.release except [Journal.complete, recovery.recover]
 
 // A length only moves when a request ends, a file is extended, or a mount replays it.
 claim never uses Catalog.set_length except [
   Transfers.finish_request,
   Volume.extend,
-  startup.recover,
+  recovery.recover,
 ]
 
 // Blocks are only given back at a punch's turn or a truncate's end, or as a mount replays that.
 claim never uses Catalog.give_back except [
   transfers.clear_blocks,
   Transfers.finish_request,
-  startup.recover,
+  recovery.recover,
 ]
 
 // A block only becomes unwritten at a punch's turn, or in a mount.
-claim never uses Catalog.unwrite except [transfers.clear_blocks, startup.recover]
+claim never uses Catalog.unwrite except [transfers.clear_blocks, recovery.recover]
 claim never uses transfers.clear_blocks except [Transfers.start_zeroing]
 
 const max_read_size = 1 << 30
