@@ -33,7 +33,7 @@ claim never uses Device.start_write except [
 claim never uses Catalog.mark_written except [Transfers.complete]
 claim never uses Catalog.restore except [recovery.recover]
 
-// A command only counts as in flight if the device was given it, and a read's bytes and a write's
+// A command only counts as in flight if the device was given it, and a read's bytes and a piece's
 // edges only come from the device's replies.
 claim never uses Transfers.new_tag except [Transfers.start_fetch, Transfers.start_store]
 claim never uses transfers.Request.gather except [Transfers.take_reply]
@@ -177,7 +177,7 @@ pub fn Volume.reserve(edit self, file: FileId, offset: Int, size: Int) fails Ref
   }
 
   claim (fails :read_only) == (old self).is_read_only()
-  claim (fails :file_busy) == (old self).is_busy(file, offset, size)
+  claim (fails :file_busy) == (old self).overlaps_truncate(file, offset, size)
   claim if fails :no_space { (old self).lacks_space(file, offset, size) }
 
   @check_access(file, offset, size)
@@ -252,14 +252,14 @@ pub fn Volume.write(edit self, file: FileId, offset: Int, take bytes: List<u8>) 
   }
 
   claim (fails :read_only) == (old self).is_read_only()
-  claim (fails :file_busy) == (old self).is_busy(file, offset, bytes.size)
+  claim (fails :file_busy) == (old self).overlaps_truncate(file, offset, bytes.size)
   claim if fails :no_space { (old self).lacks_space(file, offset, bytes.size) }
   claim (fails :damaged_file)
     == ((old @catalog.damaged).has(file)
       and not (old self).is_read_only()
       and offset >= 0
       and bytes.size > 0
-      and not (old self).is_busy(file, offset, bytes.size)
+      and not (old self).overlaps_truncate(file, offset, bytes.size)
       and (old @catalog).length(file) is some(length)
       and length < offset + bytes.size <= 1 << 56)
 
@@ -361,7 +361,7 @@ pub fn Volume.truncate(edit self, file: FileId, length: Int) -> RequestId fails 
     fails :out_of_range
   } else if (old @catalog).length(file) is not some(present) {
     fails :no_such_file
-  } else if (old @transfers).is_busy_from(file, length) {
+  } else if (old @transfers).is_truncate_barred(file, length) {
     fails :file_busy
   } else if length > present {
     fails :past_end
@@ -511,7 +511,7 @@ fn Volume.complete(edit self, take completion: Completion) {
 spec fn Volume.is_read_only(self) -> Bool { @journal is none }
 
 // A write, a reservation or a punch is in range, and touches the blocks of a truncate in progress.
-spec fn Volume.is_busy(self, file: FileId, offset: Int, size: Int) -> Bool {
+spec fn Volume.overlaps_truncate(self, file: FileId, offset: Int, size: Int) -> Bool {
   not @is_read_only()
     and offset >= 0
     and size >= 0

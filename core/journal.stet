@@ -130,7 +130,7 @@ pub fn Journal.complete(
       and commit.is_at_last_flush()
   }
 
-  // A commit takes on no more syncs or removals once it has begun, and keeps its head.
+  // A commit takes on no more syncs or retired blocks once it has begun, and keeps its head.
   claim if @commit is some(commit) and commit.stage is not :flushing_data {
     (old @commit) is some(earlier)
       and commit.syncs == earlier.syncs
@@ -188,7 +188,8 @@ pub fn Journal.start_again(self) {
 
 // The records are fixed before the flush starts, since it doesn't cover writes that finish later.
 fn Journal.begin(edit self, edit catalog: Catalog) {
-  // It covers the syncs and the removals that have come so far.
+  // It covers the syncs that have come so far, and the blocks that removals, punches and truncates
+  // have retired.
   claim @commit is some(commit)
     and commit.syncs == old @waiting
     and commit.batch == old catalog.retired.open_batch < catalog.retired.open_batch

@@ -122,7 +122,8 @@ pub fn Line.new() -> Line {
   Line {}
 }
 
-pub fn Line.is_busy(self, file: FileId) -> Bool {
+// Whether a piece is in line for any block of a file.
+pub fn Line.has_piece_of(self, file: FileId) -> Bool {
   claim result == any piece: Int { @ticket(piece)?.file == file }
 
   proof last_blocks_are_held(@places, @last, file)
@@ -130,7 +131,7 @@ pub fn Line.is_busy(self, file: FileId) -> Bool {
 }
 
 // Whether a piece is in line for this block of a file, or for a later one.
-pub fn Line.is_busy_from(self, file: FileId, block: Int) -> Bool {
+pub fn Line.has_piece_from_block(self, file: FileId, block: Int) -> Bool {
   claim result == any piece: Int {
     @ticket(piece) is some(ticket) and ticket.file == file and block < ticket.blocks.end
   }
@@ -140,7 +141,7 @@ pub fn Line.is_busy_from(self, file: FileId, block: Int) -> Bool {
 }
 
 pub fn Line.forget(edit self, file: FileId) {
-  require not @is_busy(file)
+  require not @has_piece_of(file)
 
   claim @has_same_others(old self, -1)
     and @has_given_all_turns() == (old self).has_given_all_turns()

@@ -72,18 +72,20 @@ type Piece {
   // when its turn comes.
   shift: Int? = none,
 
-  // A write's whole blocks, and how many bytes at each end of them aren't its own.
+  // The whole blocks that it will store, and how many bytes at each end of them are outside its
+  // request's range. Within the range, they're a write's bytes, or a punch's or a truncate's zeros.
   bytes: List<u8> = [],
   front: Size = 0,
   back: Size = 0,
 
-  // What the device returned for a write's first and last blocks, and whether it has the bytes now.
+  // What the device returned for the first and last of those, and whether it has been sent them.
   read_first: ProofOnly<List<u8>?> = proof_only(none),
   read_last: ProofOnly<List<u8>?> = proof_only(none),
   is_sent: ProofOnly<Bool> = proof_only(false),
 }
 
-// What a command is for. The span is of the file's blocks. A write only fetches an edge's block.
+// What a command is for. The span is of the file's blocks. A piece that will store, whether for a
+// write, a punch or a truncate, only fetches an edge's block.
 type Purpose = fetch(Span) | store
 
 type Command { piece: Int, purpose: Purpose }
@@ -188,7 +190,7 @@ pub spec fn Transfers.is_truncating(self, file: FileId, start: Int, end: Int) ->
 }
 
 // A request in progress has bytes in the blocks of a truncate to this length, or is a truncate too.
-pub spec fn Transfers.is_busy_from(self, file: FileId, length: Int) -> Bool {
+pub spec fn Transfers.is_truncate_barred(self, file: FileId, length: Int) -> Bool {
   @accesses().any(
     other => other.file == file
       and (other.kind is :truncate or has_byte_from(other.start, other.end, length, @block_size))
@@ -199,7 +201,7 @@ pub spec fn Transfers.is_busy_from(self, file: FileId, length: Int) -> Bool {
 pub spec fn Transfers.admits(self, access: Access) -> Bool {
   @newest < access.id
     and if access.kind is :truncate {
-      not @is_busy_from(access.file, access.start)
+      not @is_truncate_barred(access.file, access.start)
     } else {
       not @is_truncating(access.file, access.start, access.end)
     }
@@ -328,12 +330,12 @@ pub fn Transfers.bars_truncate(
 ) -> Bool {
   proved require @is_at_rest(catalog), length >= 0
 
-  claim result == @is_busy_from(file, length)
+  claim result == @is_truncate_barred(file, length)
 
   proof truncates_are_listed(self, catalog)
   proof requests_are_in_line(self, catalog, file, length)
-  if not @line.is_busy(file) { return false }
-  if @truncates.has(file) or @line.is_busy_from(file, length / @block_size) { return true }
+  if not @line.has_piece_of(file) { return false }
+  if @truncates.has(file) or @line.has_piece_from_block(file, length / @block_size) { return true }
   @split.any(slot => {
     access = @requests.at(slot).access
     access.file == file and reaches(access.start, access.end, length, @block_size)
@@ -351,7 +353,7 @@ pub fn Transfers.remove_file(edit self, file: FileId, edit catalog: Catalog) fai
 
   claim (fails :file_busy) == any slot: Int { (old @line).ticket(slot)?.file == file }
 
-  if @line.is_busy(file) { fail :file_busy }
+  if @line.has_piece_of(file) { fail :file_busy }
   catalog.remove(file)
   @line.forget(file)
   @outgoing.forget(file)
@@ -373,7 +375,7 @@ pub fn Transfers.complete(edit self, tag: Int, take reply: Reply, edit catalog: 
   piece = @pieces.at(slot)
   proof back_in_flight(self, catalog, slot)
   if piece.commands_left > 0 { return }
-  if purpose is :fetch(_) and piece.shift is not none and not piece.has_failed {
+  if purpose is :fetch(_) and piece.will_store() and not piece.has_failed {
     @start_store(slot, proof_only(catalog))
   } else {
     spec access = @request_of(slot)
@@ -444,7 +446,7 @@ fn Transfers.take_reply(edit self, tag: Int, take reply: Reply, edit catalog: Ca
 
   claim if reply is :bytes(_) and not @is_storer(result.piece) { Request.gather called }
 
-  // A write's edge is only kept from the device's reply for that block.
+  // An edge is only kept from the device's reply for that block.
   claim before Piece.keep_edges(_, block, stored, _) {
     reply == :bytes(stored)
       and (old @commands).get(tag)?.purpose is some(:fetch(blocks))
@@ -459,7 +461,7 @@ fn Transfers.take_reply(edit self, tag: Int, take reply: Reply, edit catalog: Ca
   match (command.purpose, take reply) {
     (_, :failed) => piece.has_failed = true
     (:fetch(blocks), :bytes(stored))
-      if stored.size == blocks.count() * @block_size => if piece.shift is not none {
+      if stored.size == blocks.count() * @block_size => if piece.will_store() {
         prove catalog.is_written(request.access.file, blocks.start)
         piece.keep_edges(blocks.start, stored, proof_only(request))
       } else {
@@ -1054,6 +1056,11 @@ fn Piece.fill_with_zeros(edit self, request: Request, block_size: Int) {
   @back = max(0, @blocks.end * block_size - request.access.end)
   @bytes = List.filled(block_size, 0)
 }
+
+// Whether a piece ends by storing its blocks, so that all it fetches is their edges. A write's
+// does, and so does a punch's or a truncate's once its turn has found a partly covered block
+// written.
+fn Piece.will_store(self) -> Bool { @shift is not none }
 
 fn Piece.store_shift(self) -> Int { @shift else panic("the piece stores its blocks") }
 

@@ -176,7 +176,7 @@ spec fn Transfers.is_command_sound(self, catalog: Catalog, command: Command) -> 
   }
 }
 
-// These blocks are the piece's, and are written. For a write, they're one block.
+// These blocks are the piece's, and are written. If it will store, they're one block.
 spec fn Transfers.may_fetch(self, catalog: Catalog, slot: Int, blocks: Span) -> Bool {
   @pieces.get(slot) is some(piece)
     and blocks.start < blocks.end
@@ -256,7 +256,8 @@ spec fn Transfers.sees_to_edges(self, catalog: Catalog, slot: Int) -> Bool {
       or @is_fetching(slot, last))
 }
 
-// The piece has its share of the write's bytes, and each edge is zeros or what was read there.
+// The piece has its share of a write's bytes, or else zeros. Each edge is zeros or what was read
+// there.
 spec fn Piece.is_filled(self, request: Request, block_size: Int) -> Bool {
   (low, high) = (@blocks.start * block_size, @blocks.end * block_size)
   @front == max(0, request.access.start - low) < block_size
@@ -442,7 +443,7 @@ proof fn piece_changed(
   }
 }
 
-// Only a read's bytes may differ, and a write may have stored more.
+// Only a read's bytes may differ, and any other request may have stored more.
 spec fn is_same_request(now: Request?, was: Request?) -> Bool {
   a = now else return was is none
   b = was else return false
@@ -565,7 +566,7 @@ proof fn requests_are_in_line(transfers: Transfers, catalog: Catalog, file: File
     if transfers.line.ticket(piece) is some(ticket)
         and ticket.file == file
         and length / block_size < ticket.blocks.end {
-      transfers.is_busy_from(file, length)
+      transfers.is_truncate_barred(file, length)
     }
   } by {
     last_byte_decides(
