@@ -2,19 +2,13 @@
 // write in flight for each.
 
 import directio { Volume }
-import directio/device { Device, Geometry }
-import directio/sim_disk { SimDisk }
+import directio/device { Device }
+import ./calls { finish_writes, new_disk, sync_now }
 
 const count = 200_000
 
-fn finish_all(edit volume: Volume) {
-  while volume.wait() is some(outcome) {
-    if outcome.ending is :failed { panic("request {outcome.request} failed") }
-  }
-}
-
 fn main() {
-  var disk = SimDisk.new(Geometry { block_size: 128, block_count: 2 * count }, '?', 1)
+  var disk = new_disk(block_size: 128, block_count: 2 * count)
   with Device = edit disk {
     var volume = Volume.format()
     volume.create(1)
@@ -23,9 +17,8 @@ fn main() {
     // This would take many minutes if each one looked at the extents or the writes.
     for i in 1..=1 << 20 { volume.extend(1, i << 36) }
     if Device.outstanding() != count { panic("an extend took a command") }
-    finish_all(edit volume)
-    _ = volume.sync()
-    finish_all(edit volume)
+    finish_writes(edit volume)
+    if sync_now(edit volume) != :synced { panic("the sync failed") }
   }
 
   disk.crash()

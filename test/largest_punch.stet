@@ -2,24 +2,13 @@
 // its blocks again.
 
 import directio { Volume }
-import directio/device { Device, Geometry }
-import directio/sim_disk { SimDisk }
+import directio/device { Device }
+import ./calls { finish_writes, new_disk, sync_now }
 
 const count = 200_000
 
-fn finish_all(edit volume: Volume) {
-  while volume.wait() is some(outcome) {
-    if outcome.ending is :failed { panic("request {outcome.request} failed") }
-  }
-}
-
-fn sync(edit volume: Volume) {
-  _ = volume.sync()
-  finish_all(edit volume)
-}
-
 fn main() {
-  var disk = SimDisk.new(Geometry { block_size: 128, block_count: 2 * count }, '?', 1)
+  var disk = new_disk(block_size: 128, block_count: 2 * count)
   with Device = edit disk {
     var volume = Volume.format()
     volume.create(1)
@@ -32,8 +21,8 @@ fn main() {
         for _ in 0..count { _ = volume.truncate(1, 1 << 56) }
       }
 
-      finish_all(edit volume)
-      sync(edit volume)
+      finish_writes(edit volume)
+      if sync_now(edit volume) != :synced { panic("the sync failed") }
       if volume.extents(1).size != count { panic("the file hasn't an extent for each write") }
       if Volume.mount_read_only().extents(1).size != count { panic("a read-only mount lost some") }
 
@@ -41,14 +30,15 @@ fn main() {
       (extents, free) = (volume.extents(1), volume.free_blocks())
       _ = volume.punch(1, 0, 1 << 56)
       for i in 0..count { _ = volume.write(1, (1 << 56) - 1 - (i << 38), ['y']) }
-      finish_all(edit volume)
+      finish_writes(edit volume)
       if volume.extents(1) != extents or volume.free_blocks() != free {
         panic("the file didn't take its blocks again")
       }
 
       _ = if is_punch { volume.punch(1, 0, 1 << 56) } else { volume.truncate(1, 0) }
       if Device.outstanding() > 0 { panic("giving whole blocks back took a command") }
-      sync(edit volume)
+      finish_writes(edit volume)
+      if sync_now(edit volume) != :synced { panic("the sync failed") }
       volume = Volume.mount()
       if volume.free_blocks() != all { panic("some blocks weren't freed") }
       if volume.length(1) != (if is_punch { 1 << 56 } else { 0 }) { panic("the length is wrong") }

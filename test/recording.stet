@@ -3,6 +3,7 @@
 import directio { FileId, Volume }
 import directio/device { Device, Geometry }
 import directio/sim_disk { SimDisk }
+import ./calls { new_disk, punch_now, read_now, sync_now }
 
 // README.md's limit on a recorder's extents.
 pub const limit = 100
@@ -23,7 +24,7 @@ pub data Plan { recorders: List<Recorder>, trim_every: Int, mount_every: Int? = 
 pub unique type Recording { disk: SimDisk, pub volume: Volume, round: Int = 0 }
 
 pub fn Recording.new(geometry: Geometry) -> Recording {
-  var disk = SimDisk.new(geometry, '?', 1)
+  var disk = new_disk(geometry.block_size, geometry.block_count)
   volume = with Device = edit disk { Volume.format() }
   Recording { disk, volume }
 }
@@ -64,8 +65,11 @@ pub fn Recording.plays_back(edit self, recorder: Recorder) -> Bool {
   first = @first_kept(recorder)
   with Device = edit @disk {
     for count in first..@round - recorder.first_round {
-      _ = @volume.read(recorder.file, count * recorder.append_size, recorder.append_size)
-      if @volume.wait()?.ending != :bytes(recorder.packet(count)) { return false }
+      size = recorder.append_size
+      if read_now(edit @volume, recorder.file, count * size, size)
+          != :bytes(recorder.packet(count)) {
+        return false
+      }
     }
   }
 
@@ -81,15 +85,13 @@ pub fn Recording.write(edit self, file: FileId, offset: Int, take bytes: List<u8
 
 pub fn Recording.punch(edit self, file: FileId, offset: Int, size: Int) {
   with Device = edit @disk {
-    _ = @volume.punch(file, offset, size)
-    if @volume.wait()?.ending != :written { panic("a punch failed") }
+    if punch_now(edit @volume, file, offset, size) != :written { panic("a punch failed") }
   }
 }
 
 pub fn Recording.sync(edit self) {
   with Device = edit @disk {
-    _ = @volume.sync()
-    if @volume.wait()?.ending != :synced { panic("a sync failed") }
+    if sync_now(edit @volume) != :synced { panic("a sync failed") }
   }
 }
 

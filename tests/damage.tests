@@ -3,10 +3,11 @@
 import directio { FileId, Volume }
 import random
 import directio/device { Device }
-import ./calls {
+import ../test/calls {
   bytes_of, flush_device, picture, punch_now, read_now, sync_now, truncate_now, write_now, zeros,
 }
 import ./faulty { FaultyDisk }
+import ./volumes { two_synced_files }
 
 fn device_block(volume: Volume, file: FileId, block: Int) -> Int {
   extent = volume.extents(file).first_where(each => each.file_block + each.count > block)
@@ -14,21 +15,10 @@ fn device_block(volume: Volume, file: FileId, block: Int) -> Int {
   extent.device_block + block - extent.file_block
 }
 
-// File 1 has 600 bytes of "a", and file 2 has "hello". Both are synced.
-fn with_two_files() -> Volume {
-  var volume = Volume.format()
-  volume.create(1)
-  volume.create(2)
-  expect write_now(edit volume, 1, 0, "a".repeat(600)) == :written
-  expect write_now(edit volume, 2, 0, "hello") == :written
-  expect sync_now(edit volume) == :synced
-  volume
-}
-
 // File 1's second block can't be read.
 fn disk_with_bad_block() -> FaultyDisk {
   var device = FaultyDisk.new()
-  bad_block = with Device = edit device { device_block(with_two_files(), 1, 1) }
+  bad_block = with Device = edit device { device_block(two_synced_files(), 1, 1) }
   device.disk.crash()
   device.unreadable.add(bad_block)
   device.tries.clear()
@@ -125,7 +115,7 @@ test "an extend can't lengthen a damaged file until it's truncated"
 
 test "a last block that can't be zeroed hides its tail until a later mount can"
     with Device = FaultyDisk.new() {
-  var volume = with_two_files()
+  var volume = two_synced_files()
   bad_block = device_block(volume, 1, 1)
   expect write_now(edit volume, 1, 600, "z".repeat(100)) == :written
 

@@ -2,19 +2,12 @@
 
 import directio { Volume }
 import directio/device { Device }
-import ./calls {
-  bytes_of, drain, picture, read_now, sync_now, truncate_now, usual_disk, volume_with, write_now,
-  zeros,
+import ../test/calls {
+  bytes_of, drain, new_disk, picture, read_now, sync_now, truncate_now, write_now, zeros,
 }
+import ./volumes { two_files }
 
-with Device = usual_disk()
-
-// File 1 has this many of "a", and file 2 is empty.
-fn two_files(size: Int) -> Volume {
-  var volume = volume_with(size)
-  volume.create(2)
-  volume
-}
+with Device = new_disk()
 
 test "an extend sends no command and takes no block, and the added part reads as zeros" {
   var volume = two_files(0)

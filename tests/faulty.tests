@@ -2,6 +2,7 @@
 
 import directio/device { Completion, Device, Geometry }
 import directio/sim_disk { Command, SimDisk }
+import ../test/calls { new_disk }
 
 pub data FaultyDisk {
   disk: SimDisk,
@@ -22,8 +23,10 @@ pub data FaultyDisk {
 }
 
 pub fn FaultyDisk.new(block_size: Int = 512, block_count: Int = 4000, seed: Int = 1) -> FaultyDisk {
-  shape = Geometry { block_size, block_count }
-  FaultyDisk { disk: SimDisk.new(shape, '?', seed), shape }
+  FaultyDisk {
+    disk: new_disk(block_size, block_count, seed),
+    shape: Geometry { block_size, block_count },
+  }
 }
 
 pub fn FaultyDisk.plan(edit self, failures: [Int]) {

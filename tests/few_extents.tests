@@ -2,38 +2,30 @@
 
 import directio { FileId, Volume }
 import random
-import directio/device { Device, Geometry }
-import directio/sim_disk { SimDisk }
-import ./calls { punch_now, sync_now, truncate_now }
+import directio/device { Device }
+import ../test/calls { finish_writes, new_disk, punch_now, sync_now, truncate_now }
 
 const block_size = 64
 
 // It has about 10,000 data blocks.
-fn new_disk() -> SimDisk {
-  SimDisk.new(Geometry { block_size, block_count: 31_000 }, '?', 1)
-}
+with Device = new_disk(block_size, block_count: 31_000)
 
 fn write(edit volume: Volume, file: FileId, offset: Int, size: Int) {
   if Device.outstanding() >= 32 { expect volume.wait()?.ending == :written }
   _ = volume.write(file, offset, List.filled(size, u8(1)))
 }
 
-fn finish_all(edit volume: Volume) {
-  while volume.wait() is some(outcome) { expect outcome.ending == :written }
-}
-
 fn most_extents(volume: Volume) -> Int {
   volume.files().map(file => volume.extents(file).size).max() else 0
 }
 
-test "four files that are filled in random order don't take turns on the same blocks"
-    with Device = new_disk() {
+test "four files that are filled in random order don't take turns on the same blocks" {
   var volume = Volume.format(), rng = random.new(1)
   for file in 0..4 { volume.create(u32(file)) }
   var blocks = List.filled_by(4 * 2200, i => (u32(i % 4), i / 4))
   rng.shuffle(edit blocks)
   for (file, block) in blocks { write(edit volume, file, block * block_size, block_size) }
-  finish_all(edit volume)
+  finish_writes(edit volume)
   expect most_extents(volume) <= 10
 }
 
@@ -80,7 +72,7 @@ fn carry_out(edit volume: Volume, plan: [Planned]) {
     write(edit volume, each.file, each.offset, each.size)
   }
 
-  finish_all(edit volume)
+  finish_writes(edit volume)
 }
 
 // Plans to fill this many bytes in all, with up to six files. Most are filled in the given order.
@@ -98,8 +90,7 @@ fn plan_large_files(edit rng: random.Rng, total: Int, usual: Order) -> List<Plan
 // A large file here has hundreds or thousands of blocks.
 const few = 32
 
-test "files that are filled in any order, and at any times, end with few extents" (seed: u64)
-    with Device = new_disk() {
+test "files that are filled in any order, and at any times, end with few extents" (seed: u64) {
   set_time_limit(120s)
   var volume = Volume.format(), rng = random.new(seed)
   total = volume.free_blocks() * block_size * rng.between(70, 90) / 100
@@ -107,7 +98,7 @@ test "files that are filled in any order, and at any times, end with few extents
   expect most_extents(volume) <= few
 }
 
-test "small files don't cut up the space that a large one needs" with Device = new_disk() {
+test "small files don't cut up the space that a large one needs" {
   var volume = Volume.format()
   for file in 1..=500 {
     volume.create(u32(file))
@@ -118,12 +109,11 @@ test "small files don't cut up the space that a large one needs" with Device = n
   count = volume.free_blocks() / 2
   if each(true, false) { volume.reserve(0, 0, count * block_size) }
   for block in 0..count { write(edit volume, 0, block * block_size, block_size) }
-  finish_all(edit volume)
+  finish_writes(edit volume)
   expect volume.extents(0).size <= 10
 }
 
-test "a file that grows backward isn't cut off by each small file that's made meanwhile"
-    with Device = new_disk() {
+test "a file that grows backward isn't cut off by each small file that's made meanwhile" {
   var volume = Volume.format()
   for file in 0..=100 { volume.create(u32(file)) }
   for block in reverse 0..100 {
@@ -131,7 +121,7 @@ test "a file that grows backward isn't cut off by each small file that's made me
     write(edit volume, 0, block * block_size, block_size)
   }
 
-  finish_all(edit volume)
+  finish_writes(edit volume)
   expect volume.extents(0).size <= 2
 }
 
@@ -149,7 +139,7 @@ fn plan_small_files(edit rng: random.Rng) -> List<Planned> {
 
 test "large files end with few extents, however many small ones come before or meanwhile" (
   seed: u64,
-) with Device = new_disk() {
+) {
   set_time_limit(120s)
   var volume = Volume.format(), rng = random.new(seed)
   total = volume.free_blocks() * block_size * rng.between(1, 60) / 100
@@ -165,7 +155,7 @@ test "large files end with few extents, however many small ones come before or m
 }
 
 test "reserved files have few extents, even once old ones are being removed"
-    with Device = SimDisk.new(Geometry { block_size: 512, block_count: 40_000 }, '?', 1) {
+    with Device = new_disk(block_count: 40_000) {
   set_time_limit(120s)
   var volume = Volume.format(), rng = random.new(1), oldest: FileId = 0
   all = volume.free_blocks()
@@ -182,7 +172,7 @@ test "reserved files have few extents, even once old ones are being removed"
     var blocks = List.filled_by(count, i => i)
     rng.shuffle(edit blocks)
     for block in blocks { write(edit volume, u32(file), block * 512, 512) }
-    finish_all(edit volume)
+    finish_writes(edit volume)
     expect volume.extents(u32(file)).size <= 3
   }
 }
@@ -200,7 +190,7 @@ fn free_runs(volume: Volume, data_blocks: Int) -> List<Int> {
 
 test "a reservation in a file with no blocks takes as few extents as the free space allows" (
   seed: u64,
-) with Device = SimDisk.new(Geometry { block_size, block_count: 900 }, '?', 1) {
+) with Device = new_disk(block_size, block_count: 900) {
   var volume = Volume.format(max_files: 9), rng = random.new(seed)
   (all, file_count) = (volume.free_blocks(), rng.between(1, 8))
   for file in 0..=file_count { volume.create(u32(file)) }

@@ -2,9 +2,10 @@
 
 import directio { Outcome, Volume }
 import directio/device { Device }
-import ./calls { bytes_of, hello_volume, sync_now, usual_disk }
+import ../test/calls { bytes_of, new_disk, sync_now }
+import ./volumes { hello_volume }
 
-with Device = usual_disk()
+with Device = new_disk()
 
 test "max_files survives a mount, and a removal makes room at once" {
   var volume = Volume.format(max_files: 2)

@@ -4,14 +4,16 @@
 // "gone", was removed, and was made again with "hi".
 
 import directio { Volume }
-import directio/device { Device, Geometry }
-import directio/sim_disk { SimDisk }
-import ./calls { bytes_of, picture, punch_now, read_now, sync_now, truncate_now, zeros }
+import directio/device { Device }
+import ../test/calls {
+  bytes_of, new_disk, picture, punch_now, read_now, sync_now, truncate_now, zeros,
+}
 
 const image: [u8] = embed "old_volume.img"
 
-test "an older volume mounts, and can give blocks back"
-    with Device = SimDisk.new(Geometry { block_size: 128, block_count: 40 }, '?', 1) {
+with Device = new_disk(block_size: 128, block_count: 40)
+
+test "an older volume mounts, and can give blocks back" {
   Device.start_write(0, 0, copy image)
   _ = Device.wait()
   var volume = Volume.mount()
@@ -26,8 +28,7 @@ test "an older volume mounts, and can give blocks back"
     and picture(volume, 1) == ".w"
 }
 
-test "an older volume's files can be extended"
-    with Device = SimDisk.new(Geometry { block_size: 128, block_count: 40 }, '?', 1) {
+test "an older volume's files can be extended" {
   Device.start_write(0, 0, copy image)
   _ = Device.wait()
   var volume = Volume.mount()

@@ -2,12 +2,12 @@
 
 import directio { Outcome, Volume }
 import directio/device { Device }
-import ./calls {
-  bytes_of, drain, picture, punch_now, read_now, sync_now, usual_disk, volume_with, write_now,
-  zeros,
+import ../test/calls {
+  bytes_of, drain, new_disk, picture, punch_now, read_now, sync_now, write_now, zeros,
 }
+import ./volumes { volume_with }
 
-with Device = usual_disk()
+with Device = new_disk()
 
 test "a punch zeroes its edges, and gives back the blocks between them" {
   var volume = volume_with(2048)

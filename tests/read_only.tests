@@ -2,8 +2,9 @@
 
 import directio { Ending, StartError, Volume }
 import directio/device { Device }
-import ./calls { append_and_sync, bytes_of, hello_volume, read_now, sync_now }
+import ../test/calls { bytes_of, read_now, sync_now }
 import ./faulty { FaultyDisk }
+import ./volumes { append_and_sync, hello_volume }
 
 with Device = FaultyDisk.new()
 

@@ -3,9 +3,9 @@
 import directio { StartError, Volume }
 import random
 import directio/device { Device, Geometry }
-import directio/sim_disk { SimDisk }
-import ./calls { Mount, bytes_of, hello_volume, read_now, usual_disk }
+import ../test/calls { Mount, bytes_of, new_disk, read_now }
 import ./faulty { FaultyDisk }
+import ./volumes { hello_volume }
 
 // A device of this shape, which starts with as many of these bytes as fit.
 fn device_with(contents: [u8], block_size: Int, block_count: Int) -> FaultyDisk {
@@ -22,7 +22,7 @@ fn device_with(contents: [u8], block_size: Int, block_count: Int) -> FaultyDisk 
 }
 
 test "a device that has grown, shrunk or changed its block size doesn't look blank" {
-  var disk = usual_disk()
+  var disk = new_disk()
   _ = with Device = edit disk { hello_volume() }
   mount = each(Mount.all)
   (block_size, block_count) = each((512, 4001), (512, 3999), (1024, 2000))
@@ -37,7 +37,7 @@ test "a device that has grown, shrunk or changed its block size doesn't look bla
   }
 }
 
-test "a device that was never formatted isn't a volume" with Device = usual_disk() {
+test "a device that was never formatted isn't a volume" with Device = new_disk() {
   expect each(Mount.all).run() fails StartError.not_a_volume
 }
 
@@ -52,7 +52,7 @@ fn draw_geometry(edit rng: random.Rng) -> Geometry {
 test "a volume is only taken for a blank device if no volume could fit there" (seed: Int) {
   var rng = random.new(seed)
   formatted = draw_geometry(edit rng)
-  var disk = SimDisk.new(formatted, '?', 1)
+  var disk = new_disk(formatted.block_size, formatted.block_count)
   _ = with Device = edit disk { Volume.format(u32(rng.below(20))) } catch StartError(:too_small) {
     return
   }

@@ -2,14 +2,10 @@
 
 import directio { StartError, Volume }
 import random
-import directio/device { Device, Geometry }
-import directio/sim_disk { Command, SimDisk }
-import ./calls { bytes_of, read_now, sync_now, write_now }
+import directio/device { Device }
+import directio/sim_disk { Command }
+import ../test/calls { bytes_of, new_disk, read_now, sync_now, write_now }
 import ./faulty { FaultyDisk }
-
-fn new_disk(block_size: Int = 512, block_count: Int = 4000) -> SimDisk {
-  SimDisk.new(Geometry { block_size, block_count }, '?', 1)
-}
 
 fn sync_small_files() {
   var volume = Volume.format()

@@ -1,18 +1,17 @@
 // Writing or reserving a block that its file has given back, before a sync has freed it.
 
 import directio { Volume }
-import directio/device { Device, Geometry }
+import directio/device { Device }
 import directio/sim_disk { SimDisk }
-import ./calls {
-  bytes_of, drain, flush_device, picture, punch_now, read_now, sync_now, truncate_now, usual_disk,
-  volume_with, write_now, zeros,
+import ../test/calls {
+  bytes_of, drain, flush_device, new_disk, picture, punch_now, read_now, sync_now, truncate_now,
+  write_now, zeros,
 }
+import ./volumes { volume_with }
 
-with Device = usual_disk()
+with Device = new_disk()
 
-fn large_disk() -> SimDisk {
-  SimDisk.new(Geometry { block_size: 512, block_count: 40_000 }, '?', 1)
-}
+fn large_disk() -> SimDisk { new_disk(block_count: 40_000) }
 
 fn write_blocks(edit volume: Volume, file: u32, block: Int, count: Int) {
   expect write_now(edit volume, file, 512 * block, "a".repeat(512 * count)) == :written

@@ -2,12 +2,13 @@
 
 import directio { Outcome, Volume }
 import directio/device { Device }
-import ./calls {
-  bytes_of, drain, flush_device, picture, read_now, sync_now, truncate_now, usual_disk, volume_with,
-  write_now, zeros,
+import ../test/calls {
+  bytes_of, drain, flush_device, new_disk, picture, read_now, sync_now, truncate_now, write_now,
+  zeros,
 }
+import ./volumes { volume_with }
 
-with Device = usual_disk()
+with Device = new_disk()
 
 test "truncating to the present length returns an unused reservation" {
   var volume = volume_with(0)

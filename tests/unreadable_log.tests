@@ -4,8 +4,9 @@ import directio { StartError, Volume }
 import random
 import directio/device { Device }
 import directio/sim_disk { Command }
-import ./calls { Mount, append_and_sync, bytes_of, hello_volume, read_now, sync_now, write_now }
+import ../test/calls { Mount, bytes_of, read_now, sync_now, write_now }
 import ./faulty { FaultyDisk }
+import ./volumes { append_and_sync, hello_volume }
 
 // Appends to the hello volume, with a sync each time, and then crashes.
 fn crashed_disk(append_count: Int) -> FaultyDisk {

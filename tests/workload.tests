@@ -4,7 +4,7 @@ import directio { Ending, FileId, Outcome, RequestId, StartError, Volume }
 import random
 import directio/device { Device, Geometry }
 import directio/sim_disk { SimDisk }
-import ./calls { Mount }
+import ../test/calls { Mount }
 import ./faulty { FaultyDisk }
 import ./plain { PlainFile, leftover }
 

@@ -4,8 +4,8 @@
 import directio { Volume }
 import sim
 import tasks
-import directio/device { Completion, Device, Geometry }
-import directio/sim_disk { SimDisk }
+import directio/device { Completion, Device }
+import ../test/calls { new_disk }
 
 // Passes everything on, but changes the size of one read's reply.
 type Resizer { reads_to_skip: Int, change: Int }
@@ -27,7 +27,7 @@ Resizer is Device {
 
 // It reads the first block, both halves of the log, the file's last block, an edge and the file.
 fn mount_write_and_read(resizer: Resizer) -> Text {
-  with Device = SimDisk.new(Geometry { block_size: 128, block_count: 100 }, '?', 1) {
+  with Device = new_disk(block_size: 128, block_count: 100) {
     var volume = Volume.format(max_files: 4)
     volume.create(1)
     _ = volume.write(1, 0, copy "abc".bytes)

@@ -1,12 +1,12 @@
-// Helpers for tests that make their requests one at a time.
+// Helpers for the tests and the scripts. It isn't a .tests file, since a script can't import one.
 
 import directio { Ending, FileId, Volume }
 import directio/device { Device, Geometry }
 import directio/sim_disk { SimDisk }
 
-// Once it's formatted, it has 3407 free blocks.
-pub fn usual_disk() -> SimDisk {
-  SimDisk.new(Geometry { block_size: 512, block_count: 4000 }, '?', 1)
+// The disk is full of "?". With the usual shape, it has 3407 free blocks once it's formatted.
+pub fn new_disk(block_size: Int = 512, block_count: Int = 4000, seed: Int = 1) -> SimDisk {
+  SimDisk.new(Geometry { block_size, block_count }, '?', seed)
 }
 
 pub type Mount = writable | read_only
@@ -18,28 +18,7 @@ pub fn Mount.run(self) -> Volume {
   }
 }
 
-// File 1 has this many of "a", which aren't synced.
-pub fn volume_with(size: Int) -> Volume {
-  var volume = Volume.format()
-  volume.create(1)
-  expect write_now(edit volume, 1, 0, "a".repeat(size)) == :written
-  volume
-}
-
-// File 1 has "hello", which is synced. On the usual disk, that takes blocks 1 and 2 of the log.
-pub fn hello_volume() -> Volume {
-  var volume = Volume.format()
-  volume.create(1)
-  expect write_now(edit volume, 1, 0, "hello") == :written and sync_now(edit volume) == :synced
-  volume
-}
-
-// Appends an "x" to file 1, and syncs it.
-pub fn append_and_sync(edit volume: Volume) -> Ending? {
-  expect write_now(edit volume, 1, volume.length(1), "x") == :written
-  sync_now(edit volume)
-}
-
+// This and the next four submit a request and wait for it. No other may be in progress.
 pub fn write_now(edit volume: Volume, file: FileId, offset: Int, text: Str) -> Ending? {
   _ = volume.write(file, offset, copy text.bytes)
   volume.wait()?.ending
@@ -81,6 +60,13 @@ pub fn drain(edit volume: Volume) -> List<Ending> {
   var endings = List<Ending>()
   while volume.wait() is some(outcome) { endings.push(outcome.ending) }
   endings
+}
+
+// Waits for the writes, punches and truncates in progress, which all have to succeed.
+pub fn finish_writes(edit volume: Volume) {
+  if drain(edit volume).any(ending => ending != :written) {
+    panic("a request didn't end as written")
+  }
 }
 
 // A letter for each block up to a file's last: w if it's written, u if it isn't, and . for a hole.
