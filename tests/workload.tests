@@ -1,12 +1,13 @@
 // Random requests, failures and crashes on disks of several shapes, checked against plain files.
 
-import directio { Ending, FileId, Outcome, RequestId, StartError, Volume }
+import directio { FileId, Outcome, StartError, Volume }
 import random
 import directio/device { Device, Geometry }
 import directio/sim_disk { SimDisk }
-import ../test/calls { Mount }
+import ../test/calls { Mount, read_now }
 import ./faulty { FaultyDisk }
-import ./plain { PlainFile, leftover }
+import ./model { Found, Model, Places, Submitted }
+import ./plain { leftover }
 
 // Requests start within a file's first `reach` blocks. `ballast` is how many extents one more file
 // is given at the start, which makes every snapshot at least that long.
@@ -21,38 +22,6 @@ table Shape | block_size: Int | block_count: Int | file_count: u32 | reach: Int 
   long_log  | 64              | 1000             | 3               | 10         | 245
 }
 
-// Times are counts of the events so far. What a mount found dates from 0.
-type Time = Int
-const forever_later: Time = 1 << 60
-
-type Action = write(List<u8>) | read | punch | truncate
-
-// A truncate's range goes from its length to the end of the longest file.
-type Submitted { request: RequestId, offset: Int, action: Action, size: Int }
-type Ended { ending: Ending, at: Time }
-type Extended { length: Int, at: Time }
-
-// A block that a file no longer has, and that isn't free yet. It's covered once a sync has begun.
-type Retired { device_block: Int, is_covered: Bool = false }
-
-// One file, from its creation or the last mount until its removal.
-type Life {
-  file: FileId,
-  first_bytes: List<u8> = [],
-  created_at: Time = 0,
-  removed_at: Time = forever_later,
-  history: List<Submitted> = [],
-  extends: List<Extended> = [],
-  reserved_at: Map<Int, Time> = Map(),  // When the file got each block that it has.
-  given_back_at: Map<Int, Time> = Map(),
-  places: Map<Int, Int> = Map(),  // Where each block that it has is on the device.
-  retired: Map<Int, Retired> = Map(),
-
-  // The blocks that a punch or a truncate is to give back.
-  dropped_by: Map<Int, RequestId> = Map(),
-  is_damaged: Bool = false,
-}
-
 type World {
   shape: Shape,
   disk: SimDisk,
@@ -60,10 +29,7 @@ type World {
   rng: random.Rng,
   failure_rate: F64,
   data_blocks: Int,
-  now: Time = 0,
-  lives: List<Life> = [],
-  syncs: Map<RequestId, Time> = Map(),
-  endings: Map<RequestId, Ended> = Map(),
+  model: Model,
 }
 
 fn Shape.max_files(self) -> u32 {
@@ -75,7 +41,8 @@ fn World.new(seed: Int, failure_rate: F64, shape: Shape = :small) -> World {
   var disk = SimDisk.new(geometry, leftover, seed)
   volume = with Device = edit disk { Volume.format(shape.max_files()) }
   data_blocks = volume.free_blocks()
-  var world = World { shape, disk, volume, rng: random.new(seed), failure_rate, data_blocks }
+  (rng, model) = (random.new(seed), Model.new(shape.block_size))
+  var world = World { shape, disk, volume, rng, failure_rate, data_blocks, model }
   for i in 0..shape.ballast {
     world.create_if_missing(shape.file_count)
     world.reserve(shape.file_count, i << 30, 1)
@@ -84,53 +51,29 @@ fn World.new(seed: Int, failure_rate: F64, shape: Shape = :small) -> World {
   world
 }
 
-fn World.tick(edit self) -> Time {
-  @now += 1
-  @now
-}
-
 // Half of all sizes are whole blocks.
 fn World.random_size(edit self, blocks: Int) -> Int {
   block_size = @shape.block_size
   @rng.below(blocks) * block_size + (if @rng.chance(0.5) { 0 } else { @rng.below(block_size) })
 }
 
-fn World.life(self, file: FileId) -> edit Life {
-  @lives.last_where(life => life.file == file) else panic("the file was created")
-}
-
 fn World.create_if_missing(edit self, file: FileId) {
   @volume.create(file) catch :file_exists { return }
-  created_at = @tick()
-  @lives.push(Life { file, created_at })
+  @model.create(file)
 }
 
 fn World.remove(edit self, file: FileId) {
-  if @life(file).history.any(each => not @endings.has(each.request)) {
+  if @model.life(file).is_busy() {
     expect @volume.remove(file) fails :file_busy
     return
   }
 
   @volume.remove(file)
-  now = @tick()
-  edit life = @life(file)
-  life.removed_at = now
-  for block, device_block in life.places { life.retired[block] = Retired { device_block } }
+  now = @model.tick()
+  @model.life(file).remove(now)
 }
 
-// The blocks that these bytes need, and that the file hasn't been given yet.
-fn World.missing_blocks(self, file: FileId, offset: Int, size: Int) -> List<Int> {
-  var missing = List<Int>()
-  for at in offset..offset + size {
-    block = at / @shape.block_size
-    if missing.last() != block and not @life(file).reserved_at.has(block) { missing.push(block) }
-  }
-
-  missing
-}
-
-// A call takes again each block that the file has given back there, if no sync has freed it. It's
-// refused exactly if it needs more other blocks than are free, and otherwise takes just those.
+// A call is refused exactly if it needs more blocks than are free, and otherwise takes just those.
 fn World.note_blocks(
   edit self,
   file: FileId,
@@ -139,26 +82,15 @@ fn World.note_blocks(
   were_free: Int,
   is_refused: Bool,
 ) {
-  missing = @missing_blocks(file, offset, size)
-  needed = missing.count(block => not @life(file).retired.has(block))
+  needed = @model.life(file).count_needed(offset, size)
   expect is_refused == (needed > were_free)
   expect @volume.free_blocks() == if is_refused { were_free } else { were_free - needed }
   if is_refused { return }
-  (now, places) = (@tick(), @places_of(file))
-  for block in missing {
-    @life(file).reserved_at[block] = now
-    if @life(file).retired.swap_remove(block) is some(retired) {
-      expect places.get(block) == retired.device_block
-    }
-  }
-
-  @life(file).places = places
-  for at in offset..offset + size {
-    _ = @life(file).dropped_by.swap_remove(at / @shape.block_size)
-  }
+  (now, places) = (@model.tick(), @places_of(file))
+  @model.life(file).reserve(offset, size, places, now)
 }
 
-fn World.places_of(self, file: FileId) -> Map<Int, Int> {
+fn World.places_of(self, file: FileId) -> Places {
   var places = Map<Int, Int>()
   for extent in @volume.extents(file) {
     for i in 0..extent.count { places[extent.file_block + i] = extent.device_block + i }
@@ -167,42 +99,8 @@ fn World.places_of(self, file: FileId) -> Map<Int, Int> {
   places
 }
 
-// A file only loses a block to a punch or a truncate, and has lost it by the time that ends.
-fn World.note_given_back(edit self, file: FileId) {
-  (blocks, now) = (@places_of(file), @tick())
-  edit life = @lives.last_where(each => each.file == file) else panic("the file was created")
-  for block in life.reserved_at.keys() {
-    if not blocks.has(block) {
-      expect life.dropped_by.swap_remove(block) is not none
-      _ = life.reserved_at.swap_remove(block)
-      life.given_back_at[block] = now
-      device_block = life.places.swap_remove(block) else panic("the file had the block")
-      life.retired[block] = Retired { device_block }
-    }
-  }
-
-  expect blocks.size == life.reserved_at.size and blocks == life.places
-  expect life.dropped_by.all((_, request) => not @endings.has(request))
-}
-
-// The requests in progress whose ranges share a block with this one.
-fn World.touching(self, file: FileId, offset: Int, size: Int) -> List<Submitted> {
-  block_size = @shape.block_size
-  @life(file).history.filter(
-    each => not @endings.has(each.request)
-      and size > 0
-      and each.size > 0
-      and each.offset / block_size <= (offset + size - 1) / block_size
-      and offset / block_size <= (each.offset + each.size - 1) / block_size
-  )
-}
-
-fn World.meets_truncate(self, file: FileId, offset: Int, size: Int) -> Bool {
-  @touching(file, offset, size).any(each => each.action is :truncate)
-}
-
 fn World.reserve(edit self, file: FileId, offset: Int, size: Int) {
-  if @meets_truncate(file, offset, size) {
+  if @model.life(file).meets_truncate(offset, size) {
     expect @volume.reserve(file, offset, size) fails :file_busy
     return
   }
@@ -215,13 +113,13 @@ fn World.reserve(edit self, file: FileId, offset: Int, size: Int) {
 
 fn World.write(edit self, file: FileId, offset: Int, size: Int) {
   bytes = List.filled_by(size, _ => u8(@rng.between(1, leftover - 1)))
-  if @meets_truncate(file, offset, size) {
+  if @model.life(file).meets_truncate(offset, size) {
     with Device = edit @disk { expect @volume.write(file, offset, bytes) fails :file_busy }
     return
   }
 
   were_free = @volume.free_blocks()
-  if @life(file).is_damaged and size > 0 and offset + size > @life(file).first_bytes.size {
+  if size > 0 and @model.life(file).would_uncover_damage(offset + size) {
     with Device = edit @disk {
       expect @volume.write(file, offset, bytes) fails :damaged_file
     }
@@ -236,22 +134,22 @@ fn World.write(edit self, file: FileId, offset: Int, size: Int) {
   }
 
   @note_blocks(file, offset, size, were_free, is_refused: false)
-  @life(file).history.push(Submitted { request, offset, action: :write(bytes), size })
+  @model.life(file).submit(Submitted { request, offset, action: :write(bytes), size })
 }
 
 fn World.read(edit self, file: FileId, offset: Int, wanted: Int) {
-  size = max(0, min(wanted, @plain_length(@life(file), forever_later) - offset))
-  if @meets_truncate(file, offset, size) {
+  size = max(0, min(wanted, @model.life(file).length() - offset))
+  if @model.life(file).meets_truncate(offset, size) {
     with Device = edit @disk { expect @volume.read(file, offset, wanted) fails :file_busy }
     return
   }
 
   request = with Device = edit @disk { @volume.read(file, offset, wanted) }
-  @life(file).history.push(Submitted { request, offset, action: :read, size })
+  @model.life(file).submit(Submitted { request, offset, action: :read, size })
 }
 
 fn World.punch(edit self, file: FileId, offset: Int, size: Int) {
-  if @meets_truncate(file, offset, size) {
+  if @model.life(file).meets_truncate(offset, size) {
     with Device = edit @disk { expect @volume.punch(file, offset, size) fails :file_busy }
     return
   }
@@ -259,24 +157,13 @@ fn World.punch(edit self, file: FileId, offset: Int, size: Int) {
   were_free = @volume.free_blocks()
   request = with Device = edit @disk { @volume.punch(file, offset, size) }
   expect @volume.free_blocks() == were_free
-  punch = Submitted { request, offset, action: :punch, size }
-  @life(file).history.push(punch)
-  block_size = @shape.block_size
-  @life(file).note_dropped(punch, block_size)
-}
-
-fn Life.note_dropped(edit self, by: Submitted, block_size: Int) {
-  for block in @reserved_at.keys() {
-    if by.offset <= block * block_size and (block + 1) * block_size <= by.offset + by.size {
-      _ = @dropped_by.get_or_insert(block, by.request)
-    }
-  }
+  @model.life(file).submit(Submitted { request, offset, action: :punch, size })
 }
 
 fn World.truncate(edit self, file: FileId, length: Int) {
   size = (1 << 56) - length
-  is_busy = not @touching(file, length, size).is_empty()
-  is_past_end = length > @plain_length(@life(file), forever_later)
+  is_busy = not @model.life(file).touching(length, size).is_empty()
+  is_past_end = length > @model.life(file).length()
   were_free = @volume.free_blocks()
   with Device = edit @disk {
     if is_busy {
@@ -285,7 +172,7 @@ fn World.truncate(edit self, file: FileId, length: Int) {
       expect @volume.truncate(file, length) fails :past_end
     } else {
       request = @volume.truncate(file, length)
-      @life(file).history.push(Submitted { request, offset: length, action: :truncate, size })
+      @model.life(file).submit(Submitted { request, offset: length, action: :truncate, size })
     }
   }
 
@@ -294,51 +181,22 @@ fn World.truncate(edit self, file: FileId, length: Int) {
 
 fn World.extend(edit self, file: FileId, length: Int) {
   (were_free, extents) = (@volume.free_blocks(), @volume.extents(file))
-  if @meets_truncate(file, 0, 1 << 56) {
+  if @model.life(file).meets_truncate(0, 1 << 56) {
     expect @volume.extend(file, length) fails :file_busy
-  } else if @life(file).is_damaged and length > @life(file).first_bytes.size {
+  } else if @model.life(file).would_uncover_damage(length) {
     expect @volume.extend(file, length) fails :damaged_file
   } else {
     @volume.extend(file, length)
-    at = @tick()
-    @life(file).extends.push(Extended { length, at })
+    now = @model.tick()
+    @model.life(file).extend(length, now)
   }
 
   expect @volume.free_blocks() == were_free and @volume.extents(file) == extents
 }
 
-// A truncate does nothing to its file's blocks or damage unless it succeeds.
-fn World.note_written(edit self, request: RequestId) {
-  for edit life in @lives {
-    truncate = life.history.last_where(each => each.action is :truncate) else continue
-    if truncate.request == request {
-      life.note_dropped(truncate, @shape.block_size)
-      life.is_damaged = false
-    }
-  }
-}
-
-fn World.is_syncing(self) -> Bool { @syncs.any((request, _) => not @endings.has(request)) }
-
-fn World.cover_retired(edit self) {
-  for edit life in @lives {
-    for _, edit retired in life.retired { retired.is_covered = true }
-  }
-}
-
-// Syncs that came during another begin when that one ends.
-fn World.note_syncs_ended(edit self, ending: Ending) {
-  if ending == :synced {
-    for edit life in @lives { life.retired.retain((_, retired) => not retired.is_covered) }
-  }
-
-  if @is_syncing() { @cover_retired() }
-}
-
 fn World.sync(edit self) {
-  if not @is_syncing() { @cover_retired() }
   request = with Device = edit @disk { @volume.sync() }
-  @syncs[request] = @tick()
+  @model.sync(request)
 }
 
 fn World.submit_any(edit self) {
@@ -375,61 +233,28 @@ fn World.poll(edit self) -> Outcome? {
   with Device = edit @disk { @volume.poll() }
 }
 
+// Gives the model the outcomes that are ready, and compares the volume with it.
 fn World.collect(edit self) {
-  var sync_ending: Ending? = none
+  var outcomes = List<Outcome>()
   while @poll() is some(outcome) {
-    at = @tick()
-    expect @endings.put(outcome.request, Ended { ending: outcome.ending, at }) is none
     expect outcome.ending != :failed or @failure_rate > 0.0
-    if outcome.ending == :written { @note_written(outcome.request) }
-    if @syncs.has(outcome.request) { sync_ending = outcome.ending }
+    outcomes.push(outcome)
   }
 
-  if sync_ending is some(ending) { @note_syncs_ended(ending) }
-
+  @model.end(outcomes)
   for file in @volume.files() {
-    expect @volume.length(file) == @plain_length(@life(file), forever_later)
-    @note_given_back(file)
+    expect @volume.length(file) == @model.life(file).length()
+    (now, places) = (@model.tick(), @places_of(file))
+    @model.life(file).follow_blocks(places, now)
   }
 
-  expect @volume.damaged_files() == @volume.files().filter(file => @life(file).is_damaged)
-  expect @owned_blocks() + @volume.free_blocks() + @lives.sum(life => life.retired.size)
-    == @data_blocks
+  expect @volume.damaged_files() == @volume.files().filter(file => @model.life(file).is_damaged)
+  expect @owned_blocks() + @volume.free_blocks() + @model.retired_blocks().size == @data_blocks
 }
 
 fn World.settle(edit self) {
   while not @disk.in_flight().is_empty() { @finish_any() }
-  expect @lives.all(life => life.history.all(each => @endings.has(each.request)))
-  expect @syncs.all((request, _) => @endings.has(request))
-}
-
-fn World.was_written(self, request: RequestId, by_time: Time) -> Bool {
-  @endings.get(request) is some(ended) and ended.ending == :written and ended.at < by_time
-}
-
-fn World.plain_length(self, life: Life, time: Time) -> Int {
-  var length = life.first_bytes.size, truncated_at: Time = 0
-  for each in life.history {
-    if not @was_written(each.request, time) { continue }
-    if each.action is :write(_) and each.size > 0 { length = max(length, each.offset + each.size) }
-    if each.action is :truncate {
-      length = each.offset
-      truncated_at = (@endings.get(each.request) else panic("it has succeeded")).at
-    }
-  }
-
-  for each in life.extends {
-    if truncated_at < each.at < time { length = max(length, each.length) }
-  }
-
-  length
-}
-
-// Whether a file has had this length at any time from `since` on.
-fn World.has_had_length(self, life: Life, length: Int, since: Time) -> Bool {
-  @plain_length(life, since) == length
-    or @endings.any((_, ended) => ended.at >= since and @plain_length(life, ended.at + 1) == length)
-    or life.extends.any(each => each.at >= since and @plain_length(life, each.at + 1) == length)
+  expect @model.lives.all(life => not life.is_busy()) and not @model.is_syncing()
 }
 
 // Counts the files' blocks, and checks that none is shared or retired, that no two extents could be
@@ -450,7 +275,7 @@ fn World.owned_blocks(self) -> Int {
     }
   }
 
-  expect @lives.all(life => life.retired.all((_, retired) => not owned.has(retired.device_block)))
+  expect @model.retired_blocks().all(block => not owned.has(block))
   for command in @disk.in_flight() {
     for block in command.block..command.block + command.count {
       expect block < @shape.block_count - @data_blocks or owned.has(block)
@@ -458,45 +283,6 @@ fn World.owned_blocks(self) -> Int {
   }
 
   owned.size
-}
-
-// Goes through a file's requests in submission order, and checks each read. Only the requests that
-// had succeeded by `time` are sure to be in the file.
-fn World.replay(self, life: Life, time: Time) -> PlainFile {
-  var file = PlainFile.new()
-  file.apply(0, life.first_bytes, is_certain: true)
-  for each in life.history {
-    match each.action {
-      :write(bytes) => file.apply(each.offset, bytes, is_certain: @was_written(each.request, time))
-      :punch => {
-        (end, block_size) = (each.offset + each.size, @shape.block_size)
-        file.zero(each.offset, end, is_certain: @was_written(each.request, time))
-
-        // Even one that fails clears its whole blocks.
-        has_ended = @endings.get(each.request) is some(ended) and ended.at < time
-        file.zero(each.offset.round_up(block_size), end - end % block_size, is_certain: has_ended)
-      }
-      :truncate => {
-        has_succeeded = @was_written(each.request, forever_later)
-        end = if has_succeeded {
-          each.offset + each.size
-        } else {
-          each.offset.round_up(@shape.block_size)
-        }
-
-        file.zero(each.offset, end, is_certain: @was_written(each.request, time))
-      }
-      :read => if @endings.get(each.request)?.ending is some(:bytes(bytes)) {
-        expect bytes.size == each.size and file.find_wrong(each.offset, bytes) is none
-      }
-    }
-  }
-
-  file
-}
-
-fn World.expect_right_reads(self) {
-  for life in @lives { _ = @replay(life, forever_later) }
 }
 
 // Some runs keep few requests in flight, and others let them pile up.
@@ -524,49 +310,22 @@ fn World.crash_and_mount(edit self) {
 }
 
 fn World.contents(edit self, file: FileId) -> List<u8> {
-  with Device = edit @disk {
-    _ = @volume.read(file, 0, Int.max_value())
-    :bytes(bytes) = @volume.wait()?.ending else panic("the disk isn't failing")
-    bytes
-  }
+  ending = with Device = edit @disk { read_now(edit @volume, file, 0, Int.max_value()) }
+  :bytes(bytes) = ending else panic("the disk isn't failing")
+  bytes
 }
 
-// Checks what a mount found against the last sync that succeeded, and starts a new history from it.
+// Has the model check what a mount found, and start a new history from it.
 fn World.expect_recovered(edit self) {
-  var synced_at: Time = 1
-  for request, time in @syncs {
-    if @endings.get(request)?.ending == :synced { synced_at = max(synced_at, time) }
-  }
+  found = @volume.files().map(file => Found {
+    file,
+    bytes: @contents(file),
+    places: @places_of(file),
+    is_damaged: @volume.damaged_files().has(file),
+  })
 
-  for life in @lives {
-    is_durable = life.created_at < synced_at and life.removed_at == forever_later
-    if is_durable { expect @volume.files().has(life.file) }
-  }
-
-  var found = List<Life>()
-  for file in @volume.files() {
-    bytes = @contents(file)
-    places = @places_of(file)
-    reserved_at = Map.of(places.keys(), block => (block, 0))
-    expect @lives.any(
-      life => life.file == file
-        and life.removed_at > synced_at
-        and @has_had_length(life, bytes.size, since: synced_at)
-        and @replay(life, synced_at).find_wrong(0, bytes) is none
-        and life.reserved_at.all((block, time) => time > synced_at or reserved_at.has(block))
-        and reserved_at.all(
-          (block, _) => life.reserved_at.has(block)
-            or (life.given_back_at.get(block) else 0) > synced_at
-        )
-    )
-    is_damaged = @volume.damaged_files().has(file)
-    found.push(Life { file, first_bytes: bytes, reserved_at, places, is_damaged })
-  }
-
-  @lives = found
+  @model.recover(found)
   expect @owned_blocks() + @volume.free_blocks() == @data_blocks
-  @syncs.clear()
-  @endings.clear()
 }
 
 fn expect_reads_in_order(take start: World) {
@@ -577,7 +336,7 @@ fn expect_reads_in_order(take start: World) {
   for file in world.volume.files() { world.read(file, 0, Int.max_value()) }
   world.sync()
   world.settle()
-  world.expect_right_reads()
+  world.model.expect_right_reads()
   expect world.owned_blocks() + world.volume.free_blocks() == world.data_blocks
 }
 
@@ -586,7 +345,7 @@ fn expect_crashes_survived(take start: World, crash_count: Int) {
   for _ in 0..crash_count {
     steps = world.rng.below(150)
     world.run(steps)
-    world.expect_right_reads()
+    world.model.expect_right_reads()
     world.crash_and_mount()
     world.expect_recovered()
   }
@@ -624,8 +383,7 @@ fn World.expect_same_files(edit self, edit other: Volume) {
   expect other.files() == @volume.files() and other.free_blocks() == @volume.free_blocks()
   for file in other.files() {
     expect other.extents(file) == @volume.extents(file)
-    _ = other.read(file, 0, Int.max_value())
-    expect other.wait()?.ending == :bytes(@contents(file))
+    expect read_now(edit other, file, 0, Int.max_value()) == :bytes(@contents(file))
   }
 }
 
@@ -700,20 +458,20 @@ test "while one write is stalled, every request that shares no block with it end
     world.collect()
   }
 
-  expect world.syncs.all((request, _) => world.endings.has(request))
-  for life in world.lives {
+  expect not world.model.is_syncing()
+  for life in world.model.lives {
     for each in life.history {
       is_apart = life.file != 0
         or each.size == 0
         or (each.offset + each.size - 1) / block_size < offset / block_size
         or each.offset / block_size > (offset + size - 1) / block_size
 
-      if is_apart { expect world.endings.has(each.request) }
+      if is_apart { expect each.ended is not none }
     }
   }
 
   world.settle()
-  world.expect_right_reads()
+  world.model.expect_right_reads()
 }
 
 test "a crash while formatting leaves the old volume, the new one or none" (seed: Int) {
