@@ -123,11 +123,10 @@ fn Model.move_blocks(edit self, from: Stage, to: Stage) {
 
 // The device blocks that no file has, and that aren't free yet.
 pub fn Model.retired_blocks(self) -> List<Int> {
-  @lives.flat_map(life => life.blocks.filter_map((_, block) => if block.is_retired() {
-    some(block.device_block)
-  } else {
-    none
-  }))
+  @lives
+    .flat_map(life => life.blocks.values())
+    .filter(block => block.stage is :retired | :covered)
+    .map(block => block.device_block)
 }
 
 pub fn Model.expect_right_reads(self) {
@@ -228,8 +227,6 @@ pub fn Life.would_uncover_damage(self, length: Int) -> Bool {
 }
 
 fn Block.is_held(self) -> Bool { @stage is :held | :dropped(_) }
-
-fn Block.is_retired(self) -> Bool { @stage is :retired | :covered }
 
 // The blocks that these bytes are in.
 fn Life.blocks_of(self, offset: Int, size: Int) -> List<Int> {

@@ -7,6 +7,7 @@ import directio/sim_disk { Command }
 import ../test/calls { Mount, bytes_of, read_now, sync_now, write_now }
 import ./faulty { FaultyDisk }
 import ./volumes { append_and_sync, hello_volume }
+import ./world { Shape, World }
 
 // Appends to the hello volume, with a sync each time, and then crashes.
 fn crashed_disk(append_count: Int) -> FaultyDisk {
@@ -138,5 +139,27 @@ test "a mount fails just if an unreadable block could hold a part of the last sy
       blocks.any(block => newest <= block < needed_end or other <= block <= other + torn_count)
     expect text_without(blocks, watched.device, Mount.all[rng.below(2)])
       == if is_needed { none } else { some(watched.text) }
+  }
+}
+
+test "a mount that succeeds gives all that was synced, whichever log blocks it can't read" (
+  seed: Int,
+) {
+  set_time_limit(120s)
+  var world = World.new(seed, failure_rate: 0.1, shape: each(Shape.all))
+  world.run(150)
+  world.disk.crash()
+  crashed = world.faulty_copy()
+  world.crash_and_mount()
+  world.expect_recovered()
+
+  log_size = world.shape.block_count - world.data_blocks - 1
+  for _ in 0..8 {
+    unreadable =
+      Set.of(List.filled_by(world.rng.between(1, 3), _ => world.rng.between(1, log_size)))
+    with Device = FaultyDisk { ..crashed, unreadable } {
+      var volume = Mount.all[world.rng.below(2)].run() catch StartError(:device_failed) { continue }
+      world.expect_same_files(edit volume)
+    }
   }
 }
