@@ -15,23 +15,9 @@
 12. A read-only mount never changes the device.
 
 ## Other rules
-- A device that silently changes what it has flushed is outside what the package promises. README.md says what that can cost.
-- "A few" extents means what README.md says under "How many extents a file gets". The recorders' limit needn't hold beside dozens of files that have stopped growing.
-- No call moves data that's already written, or sends a command for the sake of placement.
-- A finished write or an extend isn't durable until a later `sync` succeeds.
-- A failed write may leave any of its own bytes, at the places that it aimed them at. It never moves the file's length, but until the next mount, what it left beyond the length may show once a later write or an extend moves the length past it.
 - Reads take their turn on a block as writes do. So a write waits for an earlier read of its blocks, and so does another read.
-- A read stops at the length that the file has when it's submitted, and within that length it sees every write that was submitted before it. So it doesn't see an append that's still in flight, unless the length already covers that.
-- A call that's refused changes nothing. A write that needs more blocks than are free is refused whole.
-- The blocks that a failed write reserved stay with its file, and so do those that a mount finds beyond a file's length. A punch or a truncate gives them back like any others.
-- An empty write succeeds, and doesn't move the length. Nor does reserving.
-- A crash may keep any part of an unsynced write within the recovered length, and none beyond it.
-- A file with a request in progress can't be removed. A removed file's blocks are free only after a later sync succeeds.
-- The volume keeps no list of bad blocks. A damaged file's blocks are reused like any others once it's removed, or gives them back.
 - A request is in progress until it ends, whether or not its outcome has been collected. A punch or a truncate that needs no command and waits for nothing ends within its own call.
-- An empty punch succeeds. An empty range touches no block, so it's never refused with `file_busy`.
-- A write or a reservation that's refused keeps no block from a punch.
-- A sync that fails loses nothing, and can be tried again.
-- A file ends by 2^56 bytes. Blocks have at least 64 bytes, and a volume holds the `max_files` that it was formatted with, 1024 by default.
-- A device that answers a read with the wrong number of bytes breaks the port's rules, and causes a panic, even if a mount was reading a file's last block. Its bytes are never used.
 - Request numbers start at 0 for each mount, and outcomes come in the order that requests end.
+- An empty write or punch succeeds, and doesn't move the length. An empty range touches no block, so it's never refused with `file_busy`.
+- The blocks that a failed write reserved stay with its file, and so do those that a mount finds beyond a file's length. A punch or a truncate gives them back like any others.
+- A sync that fails loses nothing.
