@@ -34,7 +34,6 @@ pub fn FileRuns.has_any(self, file: FileId) -> Bool {
   claim result == any block: Int { @get(file, block) is not none }
 
   runs = @files.get(file) else return false
-  prove every block: Int { @get(file, block) == runs.get(block) }
   not runs.is_empty()
 }
 
@@ -43,7 +42,6 @@ pub fn FileRuns.has_any_from(self, file: FileId, first: Int) -> Bool {
   claim result == any block: Int { first <= block and @get(file, block) is not none }
 
   runs = @files.get(file) else return false
-  prove every block: Int { @get(file, block) == runs.get(block) }
   run = runs.at_or_after(first) else return false
   prove @get(file, run.span.end - 1) is not none
   true

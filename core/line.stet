@@ -146,11 +146,7 @@ pub fn Line.forget(edit self, file: FileId) {
   claim @has_same_others(old self, -1)
     and @has_given_all_turns() == (old self).has_given_all_turns()
 
-  proof last_blocks_are_held(@places, @last, file)
   @last.forget(file)
-  prove every id: FileId {
-    every block: Int { @last.get(id, block) == (old @last).get(id, block) }
-  }
 }
 
 // Every piece but this one has the ticket that it had, and has its turn just if it had it.
@@ -229,7 +225,6 @@ pub fn Line.leave(edit self, piece: Int) {
     waiters_in(old @places, piece) == waiters
   proof waiters_are_first(old @places, @places, piece)
   kept = waiters.map(waiter => (@places[waiter] else panic("a waiter is in line")).ticket.blocks)
-  prove every i, waiter in waiters { ticket_in(old @places, waiter)?.blocks == kept[i] }
   spec passed_on = kept
   clear_gaps(edit @last, ticket.file, ticket.blocks, kept)
   proof last_after_leaving(old @places, @places, old @last, @last, piece, ticket, passed_on)

@@ -199,8 +199,6 @@ fn RunMap.locate(self, block: Int) -> (Int, Int) {
   claim is_cut(flat(@leaves), flat(@leaves[..result.0]).size + result.1, block)
 
   leaf = @ends.partition_point(end => end <= block)
-  proof if leaf > 0 { flat_around(@leaves[..leaf], leaf - 1) }
-
   (leaf, @leaves[leaf].partition_point(run => run.span.end <= block))
 }
 

@@ -373,7 +373,6 @@ pub fn Transfers.complete(edit self, tag: Int, take reply: Reply, edit catalog: 
   Command { piece: slot, purpose } = @take_reply(tag, reply, edit catalog)
   spec replied = catalog
   piece = @pieces.at(slot)
-  proof back_in_flight(self, catalog, slot)
   if piece.commands_left > 0 { return }
   if purpose is :fetch(_) and piece.will_store() and not piece.has_failed {
     @start_store(slot, proof_only(catalog))
@@ -765,6 +764,8 @@ fn Transfers.fetch_written(edit self, slot: Int, catalog: Catalog) {
   while not rest.is_empty() {
     invariant @is_sound(catalog, slot) and @has_same_job(old self, slot)
     invariant blocks.start <= rest.start and rest.end == blocks.end
+
+    // The written blocks before `rest` are being fetched.
     invariant every block in blocks.start..rest.start {
       if catalog.is_written(@file_of(slot), block) { @is_fetching(slot, block) }
     }

@@ -1,5 +1,5 @@
-// Logs that take several commands to read or wipe, as they do on a device of real size. Startup
-// handles 256 blocks at a time.
+// Logs that take several commands to read or wipe, as they do on a device of real size. A command
+// takes up to 256 blocks.
 
 import directio { StartError, Volume }
 import directio/device { Device }

@@ -153,11 +153,6 @@ proof fn three_runs<V: Plain + Equal>(new: [Run<V>?]) {
   }
 }
 
-proof fn tidy_join<V: Plain + Equal>(a: [Run<V>], b: [Run<V>]) {
-  claim is_tidy(a + b)
-    == (is_tidy(a) and is_tidy(b) and (a.size == 0 or b.size == 0 or precedes(a[a.size - 1], b[0])))
-}
-
 proof fn value_in_join<V: Plain + Equal>(a: [Run<V>], b: [Run<V>], block: Int) {
   claim value_in(a + b, block) == (value_in(a, block) else value_in(b, block))
 }
@@ -180,11 +175,7 @@ proof fn replaced<V: Plain + Equal>(
   claim is_tidy(front + new + back)
   claim is_assigned(front + touched + back, front + new + back, span, value)
 
-  tidy_join(front + touched, back)
-  tidy_join(front, touched)
-  tidy_join(front, new)
-  gap_is_empty(front, front.size)
-  gap_is_empty(back, 0)
+  // A block's value comes from whichever of the three lists has it.
   prove every block: Int {
     value_in(front + new + back, block)
       == if span.has(block) { value } else { value_in(front + touched + back, block) }
